@@ -6,6 +6,7 @@ import io
 import printf
 import settings
 import system
+import ./folders
 import ./rule_syntax
 import ./rules { Facts, Rule }
 
@@ -42,7 +43,7 @@ fn preview(rule_list: [Rule], files: [cli.File]) {
     facts = Facts {
       name: system.decode_file_name(name.bytes),
       size: file.size(),
-      opening: file.reader(max_bytes: rules.opening_size).read_all(),
+      opening: folders.read_opening(file),
     }
 
     folder = rules.choose_folder(rule_list, facts) else "(no rule matches)"

@@ -1,0 +1,99 @@
+// Looks at the watched folders. Nothing here changes a file.
+import error
+import file_details
+import io
+import system
+import unix
+import ./partials
+import ./rules { Facts }
+import ./sightings { FileId, Sighting }
+
+// Rules and the ledger know a folder by its name, which is the last part of its path.
+pub data Folder { name: Text, path: Path }
+
+pub data Listing {
+  // The regular files that can be read, apart from those with temporary names.
+  files: Map<Text, Sighting> = Map(),
+  // The names that have a partial companion.
+  awaited: Set<Text> = Set(),
+}
+
+pub fn Folder.at(path: Path) -> Folder {
+  _ = io.Folder.open_to_read(path)  // This fails if it isn't a folder.
+  name = path.name() else fail error.other("{path.display()} has to end in the folder's name")
+  Folder { name: system.decode_file_name(name.bytes), path }
+}
+
+pub fn Folder.file(self, name: Str) -> Path { "{@path}/{name}" }
+
+// Only opens the files that have changed since the earlier listing.
+pub fn Folder.list(self, earlier: Listing = Listing {}) -> Listing {
+  opened = io.Folder.open_to_read(@path)
+  names = opened.list_names()
+  var files = Map<Text, Sighting>()
+  for name in names {
+    if partials.is_temporary(name) { continue }
+    metadata = file_details.metadata_in(opened, name) else continue
+    if metadata.kind is not :file { continue }
+
+    if earlier.files.get(name) is some(seen) and is_same(seen, metadata) {
+      files[name] = seen
+    } else {
+      files[name] = @examine(opened.open(name), name) catch e {
+        // It's someone else's, or it has been removed or replaced since it was listed.
+        if e.reason is :denied | :missing | :link | :is_folder | :not_file { continue }
+        fail e
+      }
+    }
+  }
+
+  Listing { files, awaited: partials.awaited_names(names) }
+}
+
+fn Folder.examine(self, file: io.File, name: Str) -> Sighting {
+  // The metadata comes first, so that a write during the read shows as a change next time.
+  metadata = file_details.metadata_of(file)
+  Sighting {
+    id: identify(file, metadata.inode, name),
+    folder: @name,
+    facts: Facts { name, size: metadata.size, opening: read_opening(file) },
+    modified: metadata.modified,
+    changed: metadata.changed,
+  }
+}
+
+pub fn read_opening(file: io.File) -> List<u8> {
+  var opening = List<u8>()
+  file.read_with(max_bytes: rules.opening_size, piece => opening.extend(piece))
+  opening
+}
+
+fn identify(file: io.File, inode: Int, name: Str) -> FileId {
+  match FileInfo.id_of(file.handle) {
+    :ok(unix.FileIdentity { created: some(nanos), .. }) => :born(inode, nanos)
+    :ok(_) | :unsupported => :named(inode, name)
+    :failed(reason) => fail file.error(reason)
+  }
+}
+
+fn is_same(seen: Sighting, now: unix.Metadata) -> Bool {
+  (now.inode, now.size, now.changed) == (seen.inode(), seen.facts.size, seen.changed)
+}
+
+// Asks the disk and not a listing, which may be out of date.
+pub fn Folder.has_companion(self, name: Str) -> Bool {
+  partials.suffixes.any(suffix => {
+    // No file has a name that's too long.
+    io.exists(@file("{name}{suffix}")) catch io.Error { reason: :invalid, .. } { false }
+  })
+}
+
+// Whether the file is still as it was seen, with no companion, and nobody has it open for writing.
+// Where the system can't tell who has it open, as on a network disk, the rest has to do.
+pub fn Folder.is_at_rest(self, seen: Sighting) -> Bool {
+  path = @file(seen.facts.name)
+  not @has_companion(seen.facts.name)
+    and io.is_open_for_writing(path) != true
+    and file_details.metadata(path, false) is some(now)
+    and is_same(seen, now)
+}

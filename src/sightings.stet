@@ -1,0 +1,30 @@
+// What one look at a watched folder finds out about a file.
+import system { FileTime }
+import xxh
+import ./rules { Facts }
+
+// Identifies a file through renames and edits. An inode number alone won't do, since the next
+// download often gets that of a file that was just deleted, and a disk's device number can change
+// at a restart. On a disk that keeps no birth times, the name has to stand in for one.
+pub type FileId = born(inode: Int, nanos: Int) | named(inode: Int, name: Text)
+
+// What a copy has in common with its original. A move between disks makes such a copy.
+pub data Fingerprint { size: Int, modified: FileTime, opening_hash: u64 }
+
+pub data Sighting {
+  id: FileId,
+  folder: Text,
+  facts: Facts,
+  modified: FileTime,
+  changed: FileTime,  // the ctime, which a write or a rename sets, and no program can put back
+}
+
+pub fn Sighting.fingerprint(self) -> Fingerprint {
+  Fingerprint { size: @facts.size, modified: @modified, opening_hash: xxh.xxh64(@facts.opening, 0) }
+}
+
+pub fn Sighting.inode(self) -> Int {
+  match @id {
+    :born(inode, _) | :named(inode, _) => inode
+  }
+}
