@@ -1,0 +1,101 @@
+import ./rules
+
+// Files have the same fingerprint if they have the same `contents`, which is their inode by
+// default.
+fn file(inode: Int, path: Str, contents: Int? = none, changed: Int = 0) -> Sighting {
+  (folder, some(name)) = path.cut('/') else panic("a path has a folder")
+  Sighting {
+    id: :born(inode, 0),
+    folder,
+    facts: rules.Facts { name, size: 1, opening: "x" },
+    modified: FileTime.from_seconds(contents else inode),
+    changed: FileTime.from_seconds(changed),
+  }
+}
+
+fn Ledger.see(edit self, look: [Sighting], at: Duration = 0s) {
+  @observe(look, "Downloads", Moment.epoch() + at)
+}
+
+fn after_announcing() -> Ledger {
+  var ledger = Ledger.new()
+  ledger.see([file(1, "Downloads/a")])
+  ledger.announce_move(file(1, "Downloads/a"), "Documents")
+  ledger
+}
+
+fn after_sorting() -> Ledger {
+  var ledger = after_announcing()
+  ledger.see([file(1, "Documents/a")])
+  ledger
+}
+
+fn after_dragging_back() -> Ledger {
+  var ledger = after_sorting()
+  ledger.see([file(1, "Downloads/a")])
+  ledger
+}
+
+// Whether the last file of the look may be sorted after it.
+fn Ledger.would_sort(edit self, look: [Sighting], at: Duration = 0s) -> Bool {
+  @see(look, at)
+  @may_sort(look[look.size - 1])
+}
+
+test "only what arrives in the downloads folder is sorted, even after a rename there" {
+  var ledger = Ledger.new()
+  expect not ledger.would_sort([file(2, "Documents/b")])
+  expect ledger.would_sort([file(1, "Downloads/a")])
+  expect ledger.would_sort([file(1, "Downloads/renamed")])
+}
+
+test "a file that's dragged back stays, even if it's renamed and edited" {
+  var ledger = after_sorting()
+  expect not ledger.would_sort([file(1, "Downloads/renamed", contents: 2)])
+}
+
+test "a file that comes back from an unwatched folder or disk stays" {
+  var ledger = Ledger.new()
+  ledger.see([file(1, "Downloads/a")])
+  ledger.see([])
+  expect not ledger.would_sort([file(each(1, 2), "Downloads/a", contents: 1)], at: 24h)
+}
+
+test "a file that's copied back from another disk stays, before its original is removed" {
+  var ledger = after_sorting()
+  ledger.see([file(1, "Documents/a"), file(2, "Downloads/b")])
+  expect not ledger.would_sort([file(1, "Documents/a"), file(2, "Downloads/b", contents: 1)])
+  expect not ledger.would_sort([file(2, "Downloads/b", contents: 1)])
+}
+
+test "a file that's dragged back stays, however an editor saves it" {
+  var ledger = after_dragging_back()
+  halfway: List<List<Sighting>> = [
+    [file(1, "Downloads/a")],
+    [],
+    [file(1, "Downloads/a.bak")],
+    [file(1, "Downloads/a"), file(2, "Downloads/sed4Fx")],
+  ]
+  ledger.see(each(halfway))
+  expect not ledger.would_sort([file(2, "Downloads/a")], at: 1s)
+}
+
+test "a new download is sorted, though a deleted or sorted file had its name" {
+  var ledger = after_dragging_back()
+  ledger.see([])
+  expect ledger.would_sort([file(2, "Downloads/a")], at: 6s)
+
+  ledger = after_sorting()
+  expect ledger.would_sort([file(1, "Documents/a"), file(2, "Downloads/a")])
+}
+
+test "a move that was announced is tried again only if it never happened" {
+  changed = each(0, 1)
+  var ledger = after_announcing()
+  expect ledger.would_sort([file(1, "Downloads/a", changed: changed)]) == (changed == 0)
+}
+
+test "a hard link to a sorted file isn't a download" {
+  var ledger = after_sorting()
+  expect not ledger.would_sort([file(1, "Documents/a"), file(1, "Downloads/link")])
+}
