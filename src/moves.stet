@@ -1,0 +1,98 @@
+// The only code that moves or removes the owner's files.
+import file_details
+import io
+import ./folders { Folder }
+import ./sightings { Sighting }
+
+// The file was written to, moved or removed after it was seen, so it has been left alone.
+pub data Disturbed {}
+
+const max_name_bytes = 255  // Linux's limit
+
+// Moves the file to a free name in the target folder, and returns that name.
+pub fn move(seen: Sighting, source: Folder, target: Folder) -> Text {
+  // A rename begins with this sync, which can take seconds. Doing it here leaves the last check of
+  // the file right before the move.
+  io.sync(source.file(seen.facts.name)) catch io.Error { reason: :missing, .. } {
+    fail Disturbed {}
+  }
+
+  var number = 1
+  loop {
+    name = numbered_name(seen.facts.name, number)
+
+    // A browser may be saving straight to the target, and would replace a file of that name.
+    if not target.has_companion(name) and move_to(seen, source, target.file(name)) { return name }
+    number += 1
+  }
+}
+
+// Returns false if the name is taken.
+fn move_to(seen: Sighting, source: Folder, to: Path) -> Bool {
+  if not source.is_at_rest(seen) { fail Disturbed {} }
+  io.rename_new(source.file(seen.facts.name), to) catch e {
+    return match e.reason {
+      :exists => false
+      :cross_device => move_between_disks(seen, source, to)
+      else => fail e
+    }
+  }
+
+  true
+}
+
+fn move_between_disks(seen: Sighting, source: Folder, to: Path) -> Bool {
+  from = source.file(seen.facts.name)
+  was_copied = is_copy(from, to)
+  if was_copied {
+    // An earlier try was cut short, so finish that one.
+    io.sync(to)
+    io.sync_parent(to)
+  } else {
+    file_details.copy_new(from, to) catch io.Error { reason: :exists, .. } { return false }
+  }
+
+  if not source.is_at_rest(seen) {
+    if not was_copied { io.remove(to) }
+    fail Disturbed {}
+  }
+
+  io.remove(from)
+  true
+}
+
+// Whether `other` is a file of its own with the same bytes. A link to the original isn't.
+fn is_copy(original: Path, other: Path) -> Bool {
+  stat = io.stat_no_follow(other) else return false
+  first = io.open(original)
+  if stat.kind is not :file or stat.size != first.size() or stat.is_same_file(first.stat()) {
+    return false
+  }
+
+  second = io.open(other) catch io.Error { reason: :denied, .. } { return false }
+  var at: Size = 0
+  while first.next_at(edit at) is some(piece) {
+    if second.read_exact(at - piece.size, piece.size) != piece { return false }
+  }
+
+  true
+}
+
+// Gives a.tar.gz, a (2).tar.gz and so on, shortening the stem if the number needs the room.
+fn numbered_name(name: Str, number: Int) -> Text {
+  if number == 1 { return name }
+  (stem, extension) = split_extension(name)
+  ending = " ({number}){extension}"
+  if ending.size < max_name_bytes {
+    return stem.first_bytes(max_name_bytes - ending.size) + ending
+  }
+
+  // The part after the last dot is too long to be a real extension.
+  numbered_name(name.replace(".", " "), number)
+}
+
+fn split_extension(name: Str) -> (Str, Str) {
+  (before, some(_)) = name.cut_last('.') else return (name, "")
+  stem = before.trim_suffix(".tar")
+  (stem, name[stem.size..])
+}

@@ -1,0 +1,68 @@
+import system { FakeDisk }
+
+with Fs, Disk, FileInfo, FileControl = FakeDisk.new()
+
+// Makes in/a.pdf and the folder out, which is on the same disk or on another.
+fn prepare(is_other_disk: Bool) -> Sighting {
+  for folder in ["in", "out"] { io.make_folders("./{folder}") }
+  if is_other_disk { Fs.mount("out") }
+  io.save("in/a.pdf", "new")
+  Folder.at("in").list().files["a.pdf"]
+}
+
+fn move_out(seen: Sighting) -> Text { move(seen, Folder.at("in"), Folder.at("out")) }
+
+test "a move passes over a file, a link, a folder and a name that a browser is about to use" {
+  seen = prepare(each(false, true))
+  io.save("out/a.pdf", "old")
+  file_details.make_symlink("/here/in/a.pdf", "out/a (2).pdf")
+  io.make_folders("out/a (3).pdf")
+  io.save("out/a (4).pdf.crdownload", "half")
+
+  expect move_out(seen) == "a (5).pdf"
+  expect io.read_text("out/a.pdf") == "old" and io.read_text("out/a (5).pdf") == "new"
+  expect io.list_names("in").is_empty() and io.list_names("out").size == 5
+}
+
+test "a file that has changed or gained a companion since it was seen stays" {
+  seen = prepare(each(false, true))
+  io.save("in/{each("a.pdf", "a.pdf.part")}", "newer")
+  expect move_out(seen) fails Disturbed {}
+  expect io.list_names("out").is_empty()
+}
+
+test "a copy to another disk is taken back if its download has resumed" {
+  seen = prepare(true)
+  _writer = io.open_to_write("in/a.pdf")
+  expect move_between_disks(seen, Folder.at("in"), "out/a.pdf") fails Disturbed {}
+  expect io.list_names("in") == ["a.pdf"] and io.list_names("out").is_empty()
+}
+
+test "a move between disks that can't remove the original makes only one copy" {
+  seen = prepare(true)
+  file_details.chmod("in", 0o500)
+  for _ in 0..2 { expect move_out(seen) fails io.Error { reason: :denied, .. } }
+
+  file_details.chmod("in", 0o700)
+  expect move_out(seen) == "a.pdf"
+  expect io.list_names("in").is_empty() and io.list_names("out") == ["a.pdf"]
+}
+
+test "the file is whole in one of the folders, whenever the power fails" {
+  seen = prepare(each(false, true))
+  changes = each(0..=15)
+  Disk.power_loss_after = changes
+  name = move_out(seen) catch _ { "" }
+  if changes == 15 { expect name == "a.pdf" }  // So no step was left out.
+
+  Disk.restart(each(0..5))
+  expect Fs.files.get("in/a.pdf") == "new".bytes or Fs.files.get("out/a.pdf") == "new".bytes
+}
+
+test "a number goes before the extension, and the name still fits" {
+  expect numbered_name("a.b.tar.gz", 2) == "a.b (2).tar.gz"
+  expect numbered_name("a.tar", 2) == "a (2).tar"
+  expect numbered_name("README", 10) == "README (10)"
+  expect numbered_name("{"é".repeat(125)}.pdf", 2) == "{"é".repeat(123)} (2).pdf"
+  expect numbered_name("a.{"x".repeat(253)}", 2) == "a {"x".repeat(249)} (2)"
+}
