@@ -2,6 +2,7 @@
 //
 // It learns of moves by comparing each look at the folders with the one before, and not from the
 // system's events. So it works the same after lost events, a crash, or a week of not running.
+import bytes { Bytes }
 import system { FileTime }
 import ./sightings { FileId, Fingerprint, Sighting }
 
@@ -22,6 +23,8 @@ pub type Ledger {
   // The names that placed files have just given up, and when.
   vacated: Map<Text, Moment> = Map(),
 }
+
+pub Ledger is Bytes { is_saved = true }
 
 pub fn Ledger.new() -> Ledger { Ledger {} }
 

@@ -1,0 +1,62 @@
+import file_details
+import system { FakeDisk, FakeLog }
+
+with Fs, Disk, FileInfo, FileControl = FakeDisk.new(), Log = FakeLog.new()
+
+// Opens a sorter that sends each PDF from in/ to out/, once it has been quiet for five seconds.
+fn open_sorter() -> Sorter {
+  for name in ["in", "out", "state"] { io.make_folders("./{name}") }
+  Sorter.open(Setup {
+    downloads: Folder.at("in"),
+    watched: Map.of([Folder.at("in"), Folder.at("out")], folder => (folder.name, folder)),
+    rules: [
+      Rule { conditions: [:name(["keep*"])], folder: "in" },
+      Rule { conditions: [:name(["*.pdf"])], folder: "out" },
+    ],
+    settle: 5s,
+    state: "state",
+  })
+}
+
+// Returns what's in out/ after a wait and a pass.
+fn Sorter.sorted_after(edit self, time: Duration) -> Text {
+  _ = tasks.sleep(time)
+  _ = @pass()
+  io.list_names("out").join(" ")
+}
+
+test "a file moves once it has been quiet for long enough, if a rule sends it elsewhere" {
+  var sorter = open_sorter()
+  for name in ["a.pdf", "b.pdf", "keep.pdf", "c.txt"] { io.save("in/{name}", name) }
+  expect sorter.sorted_after(0s) == ""
+
+  io.append_lines("in/b.pdf", "more\n")
+  expect sorter.sorted_after(4s) == ""
+  expect sorter.sorted_after(1s) == "a.pdf"
+  expect sorter.sorted_after(4s) == "a.pdf b.pdf"
+  expect io.list_names("in") == ["c.txt", "keep.pdf"]
+}
+
+test "a move that fails is tried again a minute later" {
+  var sorter = open_sorter()
+  io.save("in/a.pdf", "a")
+  file_details.chmod("out", 0o500)
+  expect sorter.sorted_after(0s) == "" and sorter.sorted_after(5s) == ""
+  expect Log.lines.size == 1 and Log.lines[0].starts_with("couldn't move")
+
+  file_details.chmod("out", 0o700)
+  expect sorter.sorted_after(59s) == "" and sorter.sorted_after(1s) == "a.pdf"
+}
+
+test "nothing moves while the ledger can't be saved" {
+  var sorter = open_sorter()
+  io.save("in/a.pdf", "a")
+  expect sorter.sorted_after(0s) == ""
+
+  Fs.free_bytes = 0
+  expect sorter.sorted_after(5s) fails io.Error { reason: :full, .. }
+  expect io.exists("in/a.pdf")
+
+  Fs.free_bytes = 1_000_000
+  expect sorter.sorted_after(0s) == "a.pdf"
+}
