@@ -20,7 +20,7 @@ data Entry { folder: Text, name: Text, fingerprint: Fingerprint, standing: Stand
 
 pub type Ledger {
   entries: Map<FileId, Entry> = Map(),
-  // The names that placed files have just given up, and when.
+  // The names that placed files in the downloads folder have just given up, and when.
   vacated: Map<Text, Moment> = Map(),
 }
 
@@ -48,9 +48,9 @@ pub fn Ledger.withdraw_move(edit self, id: FileId) {
 pub fn Ledger.observe(edit self, look: [Sighting], downloads: Str, now: Moment) {
   present = @one_sighting_each(look)
   originals = @find_originals(present)
-  @note_vacated_names(present, now)
+  vacated = @note_vacated_names(present, downloads, now)
 
-  for id, seen in present { @record(seen, originals.get(id), downloads) }
+  for id, seen in present { @record(seen, originals.get(id), vacated, downloads) }
   for id in @find_departed(present) { @mark_gone(id) }
   @finish_copies()
 }
@@ -97,22 +97,36 @@ fn Ledger.find_originals(self, present: Map<FileId, Sighting>) -> Map<FileId, Fi
   originals
 }
 
-fn Ledger.note_vacated_names(edit self, present: Map<FileId, Sighting>, now: Moment) {
+// Returns the names under which a new file may be an edited version of a placed one.
+fn Ledger.note_vacated_names(
+  edit self,
+  present: Map<FileId, Sighting>,
+  downloads: Str,
+  now: Moment,
+) -> Set<Text> {
   @vacated.retain((_, since) => now - since <= replacement_time)
+  var names = Set.of(@vacated.keys())
   for id, entry in @entries {
     if entry.standing is not (:placed | :copied(_)) { continue }
-    if present.get(id)?.facts.name != entry.name { @vacated[entry.name] = now }
+    if present.get(id)?.facts.name == entry.name { continue }
+
+    // A file from another folder may have been dragged back and saved since the last look. After
+    // this one its name is free again, for an owner who deletes a file and fetches it afresh.
+    names.add(entry.name)
+    if entry.folder == downloads { @vacated[entry.name] = now }
   }
+
+  names
 }
 
-fn Ledger.record(edit self, seen: Sighting, original: FileId?, downloads: Str) {
+fn Ledger.record(edit self, seen: Sighting, original: FileId?, vacated: Set<Text>, downloads: Str) {
   name = seen.facts.name
   var standing: Standing = match @entries.get(seen.id) {
     none => if seen.folder == downloads { :fresh } else { :placed }
     some(entry) => entry.standing_after(seen)
   }
 
-  is_replacement = @vacated.has(name) and @entries.get(seen.id)?.name != name
+  is_replacement = vacated.has(name) and @entries.get(seen.id)?.name != name
   if standing is :fresh and is_replacement { standing = :placed }
   if original is some(id) { standing = :copied(id) }
   @entries[seen.id] = Entry { folder: seen.folder, name, fingerprint: seen.fingerprint(), standing }

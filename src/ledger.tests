@@ -89,6 +89,17 @@ test "a new download is sorted, though a deleted or sorted file had its name" {
   expect ledger.would_sort([file(1, "Documents/a"), file(2, "Downloads/a")])
 }
 
+test "a sorted file that's deleted and then downloaded again is sorted" {
+  var ledger = after_sorting()
+  ledger.see([])
+  expect ledger.would_sort([file(2, "Downloads/a")])
+}
+
+test "a file that's dragged back and saved between two looks stays" {
+  var ledger = after_sorting()
+  expect not ledger.would_sort([file(2, "Downloads/a")])
+}
+
 test "a move that was announced is tried again only if it never happened" {
   changed = each(0, 1)
   var ledger = after_announcing()

@@ -5,23 +5,36 @@ import file_details
 import io
 import printf
 import settings
+import sockets
 import system
-import ./folders
+import ./folders { Folder }
 import ./rule_syntax
 import ./rules { Facts, Rule }
+import ./sorter { Setup }
+import ./watcher
 
 // Sorts finished downloads into folders, and learns from the files that you move by hand.
 data Options {
   rules: cli.File?,  // the rules, by default ~/.config/downsort/rules
+  state: cli.File?,  // where to keep the ledger, by default ~/.local/state/downsort
   command: Command,
 }
 
 type Command =
-  | preview(files: Files)  // say which folder the rules choose for each file, and move nothing
+  | watch(downloads: cli.File, folders: Files, WatchOptions)  // sort downloads into the folders
+  | preview(files: Files)                                     // say where the rules send each file
+
+data WatchOptions {
+  settle: Duration = 5s,  // how long a download has to stay unchanged
+}
 
 type Files = List<cli.File> where it.size > 0
 
-Options is cli.Cli { rules as "--rules FILE", command as "COMMAND" }
+Options is cli.Cli {
+  rules as "--rules FILE", state as "--state FOLDER", command as "COMMAND"
+}
+
+WatchOptions is cli.Cli { settle as "--settle TIME" }
 
 fn Options.rules_file(self) -> Path {
   @rules?.path()
@@ -30,10 +43,49 @@ fn Options.rules_file(self) -> Path {
     else fail error.other("HOME isn't set, so pass --rules")
 }
 
+fn Options.state_folder(self) -> Path {
+  @state?.path()
+    else settings.path("XDG_STATE_HOME/downsort")
+    else settings.path("HOME/.local/state/downsort")
+    else fail error.other("HOME isn't set, so pass --state")
+}
+
 fn read_rules(file: Path) -> List<Rule> {
   rule_syntax.parse(io.read_text(file)) catch rule_syntax.InvalidRule(e) {
     fail error.other("{file.display()}, line {e.line_number}: {system.unquoted_line(e.problem)}")
   }
+}
+
+fn add_folder(edit watched: Map<Text, Folder>, folder: Folder) {
+  for name, other in watched {
+    if io.is_same_file(other.path, folder.path) {
+      fail error.other("{other.path.display()} and {folder.path.display()} are the same folder")
+    }
+
+    if name == folder.name { fail error.other("two of the folders are named {name}") }
+  }
+
+  watched[folder.name] = folder
+}
+
+fn watch(options: Options, downloads: Folder, others: [cli.File], settle: Duration) {
+  var watched = Map.of_pairs([(downloads.name, downloads)])
+  for other in others { add_folder(edit watched, Folder.at(other.path())) }
+
+  rule_list = read_rules(options.rules_file())
+  if rule_list.first_where(rule => not watched.has(rule.folder)) is some(rule) {
+    fail error.other("a rule sends files to {rule.folder}, which isn't one of the folders given")
+  }
+
+  state = options.state_folder()
+  io.make_private_folders(state)
+  if watched.any((_, folder) => io.is_same_file(folder.path, state)) {
+    fail error.other("the state folder can't be one that's watched")
+  }
+
+  setup = Setup { downloads, watched, rules: rule_list, settle, state }
+  (_, received) = sockets.until_signal([:int, :term, :hup], 10s, () => watcher.run(setup))
+  if received is some(signal) { Signals.exit_with_signal(signal) }
 }
 
 fn preview(rule_list: [Rule], files: [cli.File]) {
@@ -53,6 +105,8 @@ fn preview(rule_list: [Rule], files: [cli.File]) {
 
 fn run(options: Options) {
   match options.command {
+    :watch(downloads, others, how) =>
+      watch(options, Folder.at(downloads.path()), others, how.settle)
     :preview(files) => preview(read_rules(options.rules_file()), files)
   }
 }

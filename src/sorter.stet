@@ -50,6 +50,12 @@ pub fn Sorter.pass(edit self) -> Duration {
   if ready.is_empty() { wait } else { 0s }
 }
 
+// Records how the last moves ended.
+pub fn Sorter.close(edit self) {
+  @look()
+  @save()
+}
+
 fn Sorter.look(edit self) {
   var listings = Map<Text, Listing>(), look = List<Sighting>()
   for name, folder in @setup.watched {

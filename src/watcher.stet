@@ -1,0 +1,73 @@
+// The event loop, which runs a pass of the sorter whenever inotify reports a change.
+import error
+import io
+import tasks
+import unix
+import ./folders { Folder }
+import ./sorter { Setup, Sorter }
+
+// How long to gather events, so that a burst of them takes one pass.
+const gathering_time = 200ms
+
+type Watches { watcher: unix.Watcher, folders: Map<Int, Folder> }
+
+// Sorts until the task is canceled, or a watched folder goes away.
+pub fn run(setup: Setup) {
+  _lock = io.lock("{setup.state}/", 0s) catch io.Error { reason: :busy, .. } {
+    fail error.other("another downsort is using {setup.state.display()}")
+  }
+
+  // The watches begin before the first pass, so that nothing can arrive unseen between the two.
+  watches = Watches.open(setup.watched.values())
+  var worker = Sorter.open(setup)
+  while not tasks.is_canceled() {
+    wait = worker.pass() catch e {
+      if not tasks.is_canceled() { Log.line("will try again: {e}") }
+      sorter.retry_time
+    }
+
+    watches.wait_for_change(wait)
+  }
+
+  as_cleanup(() => worker.close())
+}
+
+fn Watches.open(watched: [Folder]) -> Watches {
+  watcher = match Watch.open() {
+    :ok(opened) => opened
+    :failed(reason) => fail error.other("can't watch folders: {reason}")
+  }
+
+  var by_id = Map<Int, Folder>()
+  for folder in watched {
+    match Watch.add(watcher, folder.path) {
+      :ok(id) => by_id[id] = folder
+      :failed(reason) => fail io.error(folder.path, reason)
+    }
+  }
+
+  Watches { watcher, folders: by_id }
+}
+
+fn Watches.wait_for_change(self, limit: Duration) {
+  var deadline = Clock.monotonic() + max(limit, gathering_time)
+  loop {
+    changes = match tasks.limit_waits(deadline - Clock.monotonic(), () => Watch.read(@watcher)) {
+      :ok(reported) => reported
+      :timed_out | :canceled => return
+      :failed(reason) => fail error.other("can't watch folders: {reason}")
+      :malformed => fail error.other("can't watch folders")
+    }
+
+    for change in changes {
+      if change.kind is :watch_ended {
+        fail error.other("{@folders[change.id].path.display()} was moved, removed or unmounted")
+      }
+
+      // A download reports thousands of writes, and only the close after them matters.
+      if change.kind is not :written {
+        deadline = min(deadline, Clock.monotonic() + gathering_time)
+      }
+    }
+  }
+}
