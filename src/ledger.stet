@@ -44,6 +44,11 @@ pub fn Ledger.withdraw_move(edit self, id: FileId) {
   }
 }
 
+// Notes that a file left its folder and came back between two looks, which they can't show.
+pub fn Ledger.note_return(edit self, id: FileId) {
+  if edit @entries.get(id) is some(entry) and entry.standing is :fresh { entry.standing = :placed }
+}
+
 // Takes in one look at all of the watched folders.
 pub fn Ledger.observe(edit self, look: [Sighting], downloads: Str, now: Moment) {
   present = @one_sighting_each(look)

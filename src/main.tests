@@ -117,6 +117,17 @@ test "a file that's dragged back stays, from any disk, and even if the sorter wa
   })
 }
 
+test "a download that's moved out and straight back stays" with scenarios {
+  with_machine(() => {
+    _ = start_watching()
+    download("a", "%PDF")
+    wait(1s)
+    drag("Downloads/a", "a")
+    drag("a", "Downloads/a")
+    expect files_later() == "Downloads/a"
+  })
+}
+
 test "a setup that can't work is refused" with scenarios {
   with_machine(() => {
     write_file("old/Pictures/a", "")

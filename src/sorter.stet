@@ -29,6 +29,8 @@ pub type Sorter {
   listings: Map<Text, Listing>,
   // When each download that looks finished may move, if it stays as it is until then.
   due: Map<Text, MonotonicTime> = Map(),
+  // The downloads that the system has reported as moved away since the last look.
+  moved_away: Set<Text> = Set(),
 }
 
 pub fn Sorter.open(setup: Setup) -> Sorter {
@@ -50,6 +52,10 @@ pub fn Sorter.pass(edit self) -> Duration {
   if ready.is_empty() { wait } else { 0s }
 }
 
+pub fn Sorter.note_moved_away(edit self, folder: Folder, name: Str) {
+  if folder.name == @setup.downloads.name { @moved_away.add(name) }
+}
+
 // Records how the last moves ended.
 pub fn Sorter.close(edit self) {
   @look()
@@ -65,8 +71,19 @@ fn Sorter.look(edit self) {
 
   downloads = @setup.downloads.name
   @ledger.observe(look, downloads, Clock.now())
+  @note_returns(@listings[downloads], listings[downloads])
   @due = @due_times(@listings[downloads], listings[downloads], Clock.monotonic())
   @listings = listings
+}
+
+fn Sorter.note_returns(edit self, before: Listing, after: Listing) {
+  for name in replace(edit @moved_away, Set()) {
+    earlier = before.files.get(name) else continue
+    seen = after.files.get(name) else continue
+
+    // If the ctime is the same, the report was about an earlier file of this name.
+    if seen.id == earlier.id and seen.changed != earlier.changed { @ledger.note_return(seen.id) }
+  }
 }
 
 fn Sorter.due_times(

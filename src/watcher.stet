@@ -1,6 +1,7 @@
 // The event loop, which runs a pass of the sorter whenever inotify reports a change.
 import error
 import io
+import system
 import tasks
 import unix
 import ./folders { Folder }
@@ -26,7 +27,7 @@ pub fn run(setup: Setup) {
       sorter.retry_time
     }
 
-    watches.wait_for_change(wait)
+    watches.wait_for_change(wait, edit worker)
   }
 
   as_cleanup(() => worker.close())
@@ -49,7 +50,7 @@ fn Watches.open(watched: [Folder]) -> Watches {
   Watches { watcher, folders: by_id }
 }
 
-fn Watches.wait_for_change(self, limit: Duration) {
+fn Watches.wait_for_change(self, limit: Duration, edit worker: Sorter) {
   var deadline = Clock.monotonic() + max(limit, gathering_time)
   loop {
     changes = match tasks.limit_waits(deadline - Clock.monotonic(), () => Watch.read(@watcher)) {
@@ -62,6 +63,10 @@ fn Watches.wait_for_change(self, limit: Duration) {
     for change in changes {
       if change.kind is :watch_ended {
         fail error.other("{@folders[change.id].path.display()} was moved, removed or unmounted")
+      }
+
+      if change.kind is :moved_away {
+        worker.note_moved_away(@folders[change.id], system.decode_file_name(change.name))
       }
 
       // A download reports thousands of writes, and only the close after them matters.
