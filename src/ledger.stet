@@ -4,9 +4,11 @@
 // system's events. So it works the same after lost events, a crash, or a week of not running.
 import bytes { Bytes }
 import system { FileTime }
+import ./corrections { Correction }
 import ./sightings { FileId, Fingerprint, Sighting }
 
-// Many editors save by putting a new file in the old one's place. This is how long they may take.
+// An editor's save or a move between disks replaces a file with a new one. This is how long it may
+// take for the new one to be seen, once the old one has gone.
 const replacement_time = 5s
 
 type Standing =
@@ -14,12 +16,14 @@ type Standing =
   | filing(to: Text, changed: FileTime)  // The sorter is about to move it, or just has.
   | placed  // It's where somebody put it.
   | copied(original: FileId)  // It's placed, and may be the first half of a move between disks.
-  | gone  // It was deleted, or is somewhere that isn't watched.
+  | gone(since: Moment)  // It was deleted, or is somewhere that isn't watched.
 
+data Place { folder: Text, name: Text }
 data Entry { folder: Text, name: Text, fingerprint: Fingerprint, standing: Standing }
 
 pub type Ledger {
   entries: Map<FileId, Entry> = Map(),
+  latest_corrections: Map<FileId, Correction> = Map(),
   // The names that placed files in the downloads folder have just given up, and when.
   vacated: Map<Text, Moment> = Map(),
 }
@@ -27,6 +31,11 @@ pub type Ledger {
 pub Ledger is Bytes { is_saved = true }
 
 pub fn Ledger.new() -> Ledger { Ledger {} }
+
+// The oldest comes first.
+pub fn Ledger.corrections(self) -> List<Correction> {
+  @latest_corrections.values().sorted_by(correction => correction.noticed)
+}
 
 pub fn Ledger.may_sort(self, seen: Sighting) -> Bool {
   @entries.get(seen.id) is some(entry) and entry.standing is :fresh and entry.is_at(seen)
@@ -52,12 +61,19 @@ pub fn Ledger.note_return(edit self, id: FileId) {
 // Takes in one look at all of the watched folders.
 pub fn Ledger.observe(edit self, look: [Sighting], downloads: Str, now: Moment) {
   present = @one_sighting_each(look)
-  originals = @find_originals(present)
+  originals = @find_originals(present, now)
   vacated = @note_vacated_names(present, downloads, now)
 
-  for id, seen in present { @record(seen, originals.get(id), vacated, downloads) }
-  for id in @find_departed(present) { @mark_gone(id) }
-  @finish_copies()
+  for id, seen in present {
+    if @entries.get(id) is some(entry) and entry.is_corrected_by(seen) {
+      @correct(seen, entry.expected_folder(), now)
+    }
+
+    @record(seen, originals.get(id), vacated, downloads)
+  }
+
+  for id in @find_departed(present) { @mark_gone(id, now) }
+  @finish_copies(present, now)
 }
 
 // A file is seen twice if it has hard links, or if it moved during the look. It hasn't left its
@@ -77,7 +93,7 @@ fn Ledger.one_sighting_each(self, look: [Sighting]) -> Map<FileId, Sighting> {
 }
 
 // Finds the files that have just become copies of known ones, and the likeliest original of each.
-fn Ledger.find_originals(self, present: Map<FileId, Sighting>) -> Map<FileId, FileId> {
+fn Ledger.find_originals(self, present: Map<FileId, Sighting>, now: Moment) -> Map<FileId, FileId> {
   written = present.filter_map((id, seen) => {
     is_written = seen.facts.size > 0 and @entries.get(id)?.fingerprint != seen.fingerprint()
     if is_written { some(seen) } else { none }
@@ -95,7 +111,13 @@ fn Ledger.find_originals(self, present: Map<FileId, Sighting>) -> Map<FileId, Fi
       @entries[id].standing is not :fresh or @entries[id].folder != seen.folder
     })
 
-    likeliest = candidates.min_by(id => (@entries[id].standing is :gone, present.has(id)))
+    // The likeliest has just gone, and was expected here.
+    likeliest = candidates.max_by(id => {
+      entry = @entries[id]
+      last_seen = if entry.standing is :gone(since) { since } else { now }
+      (last_seen, not present.has(id), entry.likeness(seen))
+    })
+
     if likeliest is some(original) { originals[seen.id] = original }
   }
 
@@ -138,27 +160,43 @@ fn Ledger.record(edit self, seen: Sighting, original: FileId?, vacated: Set<Text
 }
 
 fn Ledger.find_departed(self, present: Map<FileId, Sighting>) -> List<FileId> {
-  @entries.filter_map((id, entry) => if entry.standing is :gone or present.has(id) {
+  @entries.filter_map((id, entry) => if entry.standing is :gone(_) or present.has(id) {
     none
   } else {
     some(id)
   })
 }
 
-fn Ledger.mark_gone(edit self, id: FileId) {
+fn Ledger.mark_gone(edit self, id: FileId, now: Moment) {
   edit entry = @entries[id]
   entry.folder = entry.expected_folder()
-  entry.standing = :gone
+  entry.standing = :gone(now)
 }
 
-// A copy whose original has gone takes its place.
-fn Ledger.finish_copies(edit self) {
-  finished = @entries.filter_map((id, entry) => {
-    :copied(original) = entry.standing else return none
-    if @entries[original].standing is :gone { some(id) } else { none }
-  })
+// A copy whose original has just gone is that file, moved between disks.
+fn Ledger.finish_copies(edit self, present: Map<FileId, Sighting>, now: Moment) {
+  occupied = Set.of(present.map((_, seen) => Place { folder: seen.folder, name: seen.facts.name }))
+  for id, seen in present {
+    :copied(original_id) = copy @entries[id].standing else continue
+    original = @entries[original_id]
+    :gone(since) = original.standing else continue
+    @entries[id].standing = :placed
 
-  for id in finished { @entries[id].standing = :placed }
+    was_saved_over = occupied.has(Place { folder: original.folder, name: original.name })
+    if original.folder != seen.folder and now - since <= replacement_time and not was_saved_over {
+      _ = @latest_corrections.swap_remove(original_id)
+      @correct(seen, original.folder, now)
+    }
+  }
+}
+
+fn Ledger.correct(edit self, seen: Sighting, from: Str, now: Moment) {
+  @latest_corrections[seen.id] = Correction {
+    file: seen.facts,
+    from,
+    to: seen.folder,
+    noticed: now,
+  }
 }
 
 fn Entry.is_at(self, seen: Sighting) -> Bool { seen.folder == @folder and seen.facts.name == @name }
@@ -177,7 +215,11 @@ fn Entry.standing_after(self, seen: Sighting) -> Standing {
     // Either the sorter was stopped before it could move the file, or the owner has already dragged
     // it back. Only the ctime can tell which.
     :filing(_, changed) => if seen.changed == changed { :fresh } else { :placed }
-    :gone => :placed
+    :gone(_) => :placed
     :fresh | :placed | :copied(_) => @standing
   }
+}
+
+fn Entry.is_corrected_by(self, seen: Sighting) -> Bool {
+  seen.folder != @expected_folder() and @standing_after(seen) is not :fresh
 }

@@ -110,3 +110,61 @@ test "a hard link to a sorted file isn't a download" {
   var ledger = after_sorting()
   expect not ledger.would_sort([file(1, "Documents/a"), file(1, "Downloads/link")])
 }
+
+fn Ledger.corrected(self) -> Text {
+  @corrections().map(found => "{found.file.name} from {found.from} to {found.to}").join(", ")
+}
+
+test "the sorter's own move is no correction, however far it got" {
+  var ledger = after_announcing()
+  looks: List<List<Sighting>> = [
+    [file(1, "Downloads/a")],
+    [file(1, "Documents/a (2)")],
+    [file(1, "Downloads/a", changed: 1), file(1, "Documents/a", changed: 1)],
+    [file(1, "Downloads/a"), file(2, "Documents/a", contents: 1)],
+    [file(2, "Documents/a", contents: 1)],
+  ]
+  ledger.see(each(looks))
+  expect ledger.corrected() == ""
+}
+
+test "twins that the sorter sends to two other disks aren't taken for each other" {
+  (a, b) = (file(1, "Downloads/a"), file(2, "Downloads/b", contents: 1))
+  var ledger = Ledger.new()
+  ledger.see([a, b])
+  ledger.announce_move(a, "Documents")
+  ledger.announce_move(b, "Taxes")
+  ledger.see([file(3, "Documents/a", contents: 1), file(4, "Taxes/b", contents: 1)])
+  expect ledger.corrected() == ""
+}
+
+test "a drag is a correction, even before the sorter has seen its own move" {
+  var ledger = if each(false, true) { after_sorting() } else { after_announcing() }
+  to = each("Downloads", "Taxes")
+  ledger.see([file(each(1, 2), "{to}/a", contents: 1, changed: 1)])
+  expect ledger.corrected() == "a from Documents to {to}"
+}
+
+test "a file's second correction replaces its first" {
+  var ledger = after_dragging_back()
+  ledger.see([file(each(1, 2), "Taxes/a", contents: 1)])
+  expect ledger.corrected() == "a from Downloads to Taxes"
+}
+
+test "a copy becomes a correction when its original is removed, and not when that's saved" {
+  var ledger = after_sorting()
+  duplicate = file(2, "Taxes/a", contents: 1)
+  ledger.see([file(1, "Documents/a"), duplicate])
+  expect ledger.corrected() == ""
+
+  is_removed = each(false, true)
+  if is_removed { ledger.see([duplicate]) } else { ledger.see([file(3, "Documents/a"), duplicate]) }
+  expect ledger.corrected() == if is_removed { "a from Documents to Taxes" } else { "" }
+}
+
+test "renaming or deleting a file is no correction" {
+  var ledger = after_sorting()
+  ledger.see([file(1, "Documents/b")])
+  ledger.see([])
+  expect ledger.corrected() == ""
+}

@@ -8,6 +8,7 @@ import settings
 import sockets
 import system
 import ./folders { Folder }
+import ./ledger_file
 import ./rule_syntax
 import ./rules { Facts, Rule }
 import ./sorter { Setup }
@@ -22,7 +23,8 @@ data Options {
 
 type Command =
   | watch(downloads: cli.File, folders: Files, WatchOptions)  // sort downloads into the folders
-  | preview(files: Files)                                     // say where the rules send each file
+  | preview(files: Files)  // say where the rules send each file
+  | corrections  // list the files that you've moved by hand
 
 data WatchOptions {
   settle: Duration = 5s,  // how long a download has to stay unchanged
@@ -103,11 +105,18 @@ fn preview(rule_list: [Rule], files: [cli.File]) {
   }
 }
 
+fn list_corrections(state: Path) {
+  recorded = ledger_file.load(state).corrections()
+  if recorded.is_empty() { Console.print("No corrections yet.") }
+  for correction in recorded { Console.print(correction.describe()) }
+}
+
 fn run(options: Options) {
   match options.command {
     :watch(downloads, others, how) =>
       watch(options, Folder.at(downloads.path()), others, how.settle)
     :preview(files) => preview(read_rules(options.rules_file()), files)
+    :corrections => list_corrections(options.state_folder())
   }
 }
 

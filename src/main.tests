@@ -103,6 +103,7 @@ test "a file that's dragged back stays, from any disk, and even if the sorter wa
     process = start_watching()
     download("a", "%PDF")
     expect files_later() == "Documents/a"
+    expect run_command("corrections").stdout == "No corrections yet.\n"
 
     if not is_off {
       drag("Documents/a", "Downloads/a")
@@ -114,6 +115,7 @@ test "a file that's dragged back stays, from any disk, and even if the sorter wa
     if is_off { drag("Documents/a", "Downloads/a") }
     _ = start_watching()
     expect files_later() == "Downloads/a"
+    expect run_command("corrections").stdout == "2027-03-01  Documents -> Downloads  a (4 bytes)\n"
   })
 }
 
