@@ -66,14 +66,14 @@ pub fn Ledger.observe(edit self, look: [Sighting], downloads: Str, now: Moment) 
 
   for id, seen in present {
     if @entries.get(id) is some(entry) and entry.is_corrected_by(seen) {
-      @correct(seen, entry.expected_folder(), now)
+      @correct(seen, entry.expected_folder(), downloads, now)
     }
 
     @record(seen, originals.get(id), vacated, downloads)
   }
 
   for id in @find_departed(present) { @mark_gone(id, now) }
-  @finish_copies(present, now)
+  @finish_copies(present, downloads, now)
 }
 
 // A file is seen twice if it has hard links, or if it moved during the look. It hasn't left its
@@ -174,7 +174,7 @@ fn Ledger.mark_gone(edit self, id: FileId, now: Moment) {
 }
 
 // A copy whose original has just gone is that file, moved between disks.
-fn Ledger.finish_copies(edit self, present: Map<FileId, Sighting>, now: Moment) {
+fn Ledger.finish_copies(edit self, present: Map<FileId, Sighting>, downloads: Str, now: Moment) {
   occupied = Set.of(present.map((_, seen) => Place { folder: seen.folder, name: seen.facts.name }))
   for id, seen in present {
     :copied(original_id) = copy @entries[id].standing else continue
@@ -185,17 +185,18 @@ fn Ledger.finish_copies(edit self, present: Map<FileId, Sighting>, now: Moment) 
     was_saved_over = occupied.has(Place { folder: original.folder, name: original.name })
     if original.folder != seen.folder and now - since <= replacement_time and not was_saved_over {
       _ = @latest_corrections.swap_remove(original_id)
-      @correct(seen, original.folder, now)
+      @correct(seen, original.folder, downloads, now)
     }
   }
 }
 
-fn Ledger.correct(edit self, seen: Sighting, from: Str, now: Moment) {
+fn Ledger.correct(edit self, seen: Sighting, from: Str, downloads: Str, now: Moment) {
   @latest_corrections[seen.id] = Correction {
     file: seen.facts,
     from,
     to: seen.folder,
     noticed: now,
+    is_to_downloads: seen.folder == downloads,
   }
 }
 

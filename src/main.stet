@@ -12,6 +12,7 @@ import ./ledger_file
 import ./rule_syntax
 import ./rules { Facts, Rule }
 import ./sorter { Setup }
+import ./suggestions { MinExamples }
 import ./watcher
 
 // Sorts finished downloads into folders, and learns from the files that you move by hand.
@@ -25,9 +26,14 @@ type Command =
   | watch(downloads: cli.File, folders: Files, WatchOptions)  // sort downloads into the folders
   | preview(files: Files)  // say where the rules send each file
   | corrections  // list the files that you've moved by hand
+  | suggest(SuggestOptions)  // list the rules that your moves suggest
 
 data WatchOptions {
   settle: Duration = 5s,  // how long a download has to stay unchanged
+}
+
+data SuggestOptions {
+  examples: MinExamples = 3,  // how many corrections a rule needs
 }
 
 type Files = List<cli.File> where it.size > 0
@@ -111,12 +117,26 @@ fn list_corrections(state: Path) {
   for correction in recorded { Console.print(correction.describe()) }
 }
 
+fn list_suggestions(options: Options, min_examples: MinExamples) {
+  recorded = ledger_file.load(options.state_folder()).corrections()
+  found = suggestions.suggest(recorded, read_rules(options.rules_file()), min_examples)
+  Console.print(
+    if found.is_empty() {
+      "# Nothing to suggest."
+    } else {
+      "# To adopt a rule, put it at the top of your rules."
+    }
+  )
+  for suggestion in found { Console.print("\n{suggestion.describe()}") }
+}
+
 fn run(options: Options) {
   match options.command {
     :watch(downloads, others, how) =>
       watch(options, Folder.at(downloads.path()), others, how.settle)
     :preview(files) => preview(read_rules(options.rules_file()), files)
     :corrections => list_corrections(options.state_folder())
+    :suggest(how) => list_suggestions(options, how.examples)
   }
 }
 

@@ -161,3 +161,39 @@ test "the sorter stops if a watched folder goes away" with scenarios {
     expect process.stderr() == failure(`"Taxes" was moved, removed or unmounted`).stderr
   })
 }
+
+test "three corrections become a suggestion, which works when it's adopted" with scenarios {
+  with_machine(() => {
+    process = start_watching()
+    for number in 1..=3 {
+      expect run_command("suggest").stdout == "# Nothing to suggest.\n"
+      name = "invoice-{number}.pdf"
+      download(name, "%PDF")
+      wait(10s)
+      drag("Documents/{name}", "Taxes/{name}")
+      wait(1s)
+    }
+
+    suggested = run_command("suggest").stdout
+    expect suggested == """
+      # To adopt a rule, put it at the top of your rules.
+
+      name invoice*.pdf -> Taxes
+        # 2027-03-01  Documents -> Taxes  invoice-1.pdf (4 bytes)
+        # 2027-03-01  Documents -> Taxes  invoice-2.pdf (4 bytes)
+        # 2027-03-01  Documents -> Taxes  invoice-3.pdf (4 bytes)
+
+      """
+    expect run_command("suggest --examples 4").stdout == "# Nothing to suggest.\n"
+    expect run_command("suggest --examples 1").exit_code == 2
+
+    process.signal(:term)
+    wait(1s)
+    write_file(".config/downsort/rules", suggested + usual_rules)
+    _ = start_watching()
+    download("invoice-4.pdf", "%PDF 4")
+    wait(10s)
+    expect read_file("Taxes/invoice-4.pdf") == "%PDF 4"
+    expect run_command("suggest").stdout == "# Nothing to suggest.\n"
+  })
+}

@@ -82,6 +82,10 @@ let_it_sort
 let_it_sort
 check test -e Downloads/cat.jpg -a -e Downloads/renamed.pdf
 
+# Only those two moves are corrections.
+check test "$("$PROGRAM" corrections | cut -c 13-)" = "Pictures -> Downloads  cat.jpg (4 bytes)
+Documents -> Downloads  renamed.pdf (17 bytes)"
+
 # New downloads are sorted, though one may get a deleted file's inode and the next has its name.
 rm Documents/slow.pdf
 let_it_sort
