@@ -62,14 +62,16 @@ pub fn Ledger.note_return(edit self, id: FileId) {
 pub fn Ledger.observe(edit self, look: [Sighting], downloads: Str, now: Moment) {
   present = @one_sighting_each(look)
   originals = @find_originals(present, now)
-  vacated = @note_vacated_names(present, downloads, now)
+  suspect_names =
+    @note_vacated_names(present, downloads, now).union(@names_on_vacated_inodes(present))
+  @resume_moves(present, originals)
 
   for id, seen in present {
     if @entries.get(id) is some(entry) and entry.is_corrected_by(seen) {
       @correct(seen, entry.expected_folder(), downloads, now)
     }
 
-    @record(seen, originals.get(id), vacated, downloads)
+    @record(seen, originals.get(id), suspect_names, downloads)
   }
 
   for id in @find_departed(present) { @mark_gone(id, now) }
@@ -106,22 +108,37 @@ fn Ledger.find_originals(self, present: Map<FileId, Sighting>, now: Moment) -> M
 
   var originals = Map<FileId, FileId>()
   for seen in written {
-    // The twin of a fresh download, beside it, is just another download.
-    candidates = twins[seen.fingerprint()].filter(id => {
-      @entries[id].standing is not :fresh or @entries[id].folder != seen.folder
-    })
-
-    // The likeliest has just gone, and was expected here.
-    likeliest = candidates.max_by(id => {
-      entry = @entries[id]
-      last_seen = if entry.standing is :gone(since) { since } else { now }
-      (last_seen, not present.has(id), entry.likeness(seen))
-    })
-
-    if likeliest is some(original) { originals[seen.id] = original }
+    original = @choose_original(seen, twins[seen.fingerprint()], present, now) else continue
+    originals[seen.id] = original
   }
 
   originals
+}
+
+fn Ledger.choose_original(
+  self,
+  seen: Sighting,
+  twins: [FileId],
+  present: Map<FileId, Sighting>,
+  now: Moment,
+) -> FileId? {
+  var candidates = List<FileId>()
+  for id in twins {
+    // The twin of a fresh download beside it is just another download. If that one has gone, this
+    // is the same file with a new id, as after a rename on a disk that keeps no birth times.
+    if @entries[id].standing is not :fresh or @entries[id].folder != seen.folder {
+      candidates.push(id)
+    } else if not present.has(id) {
+      return none
+    }
+  }
+
+  // The likeliest has just gone, and was expected here.
+  candidates.max_by(id => {
+    entry = @entries[id]
+    last_seen = if entry.standing is :gone(since) { since } else { now }
+    (last_seen, not present.has(id), entry.likeness(seen))
+  })
 }
 
 // Returns the names under which a new file may be an edited version of a placed one.
@@ -134,7 +151,7 @@ fn Ledger.note_vacated_names(
   @vacated.retain((_, since) => now - since <= replacement_time)
   var names = Set.of(@vacated.keys())
   for id, entry in @entries {
-    if entry.standing is not (:placed | :copied(_)) { continue }
+    if not entry.is_placed() { continue }
     if present.get(id)?.facts.name == entry.name { continue }
 
     // A file from another folder may have been dragged back and saved since the last look. After
@@ -146,14 +163,46 @@ fn Ledger.note_vacated_names(
   names
 }
 
-fn Ledger.record(edit self, seen: Sighting, original: FileId?, vacated: Set<Text>, downloads: Str) {
+// With no birth times, a placed file that's renamed and edited has only its inode left to show.
+fn Ledger.names_on_vacated_inodes(self, present: Map<FileId, Sighting>) -> Set<Text> {
+  var inodes = Set<Int>(), names = Set<Text>()
+  for id, entry in @entries {
+    if id is :named(inode, _) and entry.is_placed() and not present.has(id) { inodes.add(inode) }
+  }
+
+  for id, _ in present {
+    if id is :named(inode, name) and inodes.has(inode) { names.add(name) }
+  }
+
+  names
+}
+
+// A file that's still here beside the sorter's copy of it wasn't dragged back, whatever its ctime
+// says. Its move to another disk was cut short.
+fn Ledger.resume_moves(edit self, present: Map<FileId, Sighting>, originals: Map<FileId, FileId>) {
+  for id, original in originals {
+    seen = present.get(original) else continue
+    entry = @entries[original]
+    if entry.is_at(seen) and entry.expected_folder() == present[id].folder {
+      @withdraw_move(original)
+    }
+  }
+}
+
+fn Ledger.record(
+  edit self,
+  seen: Sighting,
+  original: FileId?,
+  suspect_names: Set<Text>,
+  downloads: Str,
+) {
   name = seen.facts.name
   var standing: Standing = match @entries.get(seen.id) {
     none => if seen.folder == downloads { :fresh } else { :placed }
     some(entry) => entry.standing_after(seen)
   }
 
-  is_replacement = vacated.has(name) and @entries.get(seen.id)?.name != name
+  is_replacement = suspect_names.has(name) and @entries.get(seen.id)?.name != name
   if standing is :fresh and is_replacement { standing = :placed }
   if original is some(id) { standing = :copied(id) }
   @entries[seen.id] = Entry { folder: seen.folder, name, fingerprint: seen.fingerprint(), standing }
@@ -199,6 +248,8 @@ fn Ledger.correct(edit self, seen: Sighting, from: Str, downloads: Str, now: Mom
     is_to_downloads: seen.folder == downloads,
   }
 }
+
+fn Entry.is_placed(self) -> Bool { @standing is :placed | :copied(_) }
 
 fn Entry.is_at(self, seen: Sighting) -> Bool { seen.folder == @folder and seen.facts.name == @name }
 

@@ -1,4 +1,5 @@
 // These tests run the real main on a simulated machine.
+import sim
 import server/scenarios {
   CommandResult, HostProcess, main_host, read_file, run_command, start_command, wait, write_file,
 }
@@ -195,5 +196,183 @@ test "three corrections become a suggestion, which works when it's adopted" with
     wait(10s)
     expect read_file("Taxes/invoice-4.pdf") == "%PDF 4"
     expect run_command("suggest").stdout == "# Nothing to suggest.\n"
+  })
+}
+
+test "whatever fails, a download is filed once, and that's no correction" with scenarios {
+  set_time_limit(120s)
+  is_other_disk = each(false, true)
+  with_machine(() => {
+    if is_other_disk { main_host().edit_disk(disk => disk.mount("Pictures")) }
+    on_machine(() => io.save("Pictures/a.jpg", "old"))
+    download("kept", "%PDF")
+    process = start_watching()
+    wait(10s)
+    drag("Documents/kept", "Downloads/kept")
+    download("a.jpg", "new")
+
+    simulate(() => wait(10s))
+
+    process.signal(:kill)
+    wait(1s)
+    _ = start_watching()
+    expect files_later() == "Downloads/kept, Pictures/a (2).jpg, Pictures/a.jpg"
+    expect read_file("Pictures/a.jpg") == "old" and read_file("Pictures/a (2).jpg") == "new"
+    listed = run_command("corrections").stdout
+    expect listed.lines().size == 1 and listed.ends_with("Documents -> Downloads  kept (4 bytes)\n")
+  })
+}
+
+// Pauses the sorter at each file operation in turn as it sorts a.jpg, and interferes there.
+fn interfere_with_move(interfere: concurrent fn()) {
+  if each(false, true) { main_host().edit_disk(disk => disk.mount("Pictures")) }
+  download("a.jpg", "download")
+  _ = start_watching()
+
+  last_operation = 200
+  operation = each(1..=last_operation)
+  (_, interfered) = sim.pause_at_file_operation(operation, 1s, () => wait(10s), _ => interfere())
+  if operation == last_operation { expect interfered is none }  // So none was left out.
+  if interfered is none { interfere() }
+}
+
+test "a file that takes the name during a move isn't overwritten" with scenarios {
+  set_time_limit(120s)
+  with_machine(() => {
+    write_file("Taxes/mine", "mine")
+    interfere_with_move(() => on_machine(() => {
+      if io.exists("Pictures/a.jpg") { return }
+      io.create_new("Pictures/a.jpg", none).add("mine")
+      io.remove("Taxes/mine")
+    }))
+
+    expect files_later().split_text(", ").map(path => read_file(path))
+      == [some("download"), some("mine")]
+  })
+}
+
+test "a file that the owner drags away during a move ends up only there" with scenarios {
+  set_time_limit(120s)
+  with_machine(() => {
+    interfere_with_move(() => {
+      folder = if read_file("Downloads/a.jpg") is none { "Pictures" } else { "Downloads" }
+      drag("./{folder}/a.jpg", "Taxes/a.jpg")
+    })
+
+    expect files_later() == "Taxes/a.jpg"
+    listed = run_command("corrections").stdout
+    expect listed.lines().size == 1 and listed.ends_with(" -> Taxes  a.jpg (8 bytes)\n")
+  })
+}
+
+test "a download that replaces another during its move isn't lost" with scenarios {
+  set_time_limit(120s)
+  with_machine(() => {
+    download(".newer", "newer")
+    interfere_with_move(() => drag("Downloads/.newer", "Downloads/a.jpg"))
+    expect files_later()
+        .split_text(", ")
+        .map(path => read_file(path))
+        .count(text => text == "newer")
+      == 1
+  })
+}
+
+test "a file that's dragged back, edited and renamed while the sorter is off stays" with scenarios {
+  with_machine(() => {
+    process = start_watching()
+    download("a", "%PDF")
+    expect files_later() == "Documents/a"
+
+    process.signal(:kill)
+    drag("Documents/a", "Downloads/b")
+    on_machine(() => io.open_to_write("Downloads/b").add(" edited"))
+    _ = start_watching()
+    expect files_later() == "Downloads/b"
+  })
+}
+
+test "a download that's renamed twice is still sorted" with scenarios {
+  with_machine(() => {
+    _ = start_watching()
+    download("a", "picture")
+    for (from, to) in [("a", "b"), ("b", "c.jpg")] {
+      wait(1s)
+      drag("Downloads/{from}", "Downloads/{to}")
+    }
+
+    expect files_later() == "Pictures/c.jpg"
+  })
+}
+
+type Where = downloads | documents | pictures | unwatched
+
+type Step =
+  | download(is_matched: Bool)
+  | drag(file: u8, to: Where)
+  | edit_file(u8)
+  | rename(u8)
+  | stop_or_start
+
+type Steps = List<Step> where it.size <= 12
+data ModelFile { place: Where, name: Text, is_matched: Bool, is_unmoved: Bool = true }
+
+fn ModelFile.path(self) -> Path {
+  folder = ["Downloads", "Documents", "Pictures", "unwatched"][Int(@place)]
+  "./{folder}/{@name}"
+}
+
+test "files end up where a simple model puts them" (steps: Steps) with scenarios {
+  set_time_limit(120s)
+  with_machine(() => {
+    on_machine(() => io.make_folders("unwatched"))
+    main_host().edit_disk(disk => disk.mount("Pictures"))
+    var process = some(start_watching()), files = List<ModelFile>()
+    for number, step in steps {
+      match step {
+        :download(is_matched) => {
+          // The sorter can't know of a move until it has seen the file, so it's on for these.
+          if process is none { process = start_watching() }
+          download("file{number}", if is_matched { "%PDF {number}" } else { "text {number}" })
+          files.push(ModelFile { place: :downloads, name: "file{number}", is_matched })
+        }
+        :drag(_, _) | :edit_file(_) | :rename(_) if files.is_empty() => continue
+        :drag(pick, to) => {
+          edit file = files[Int(pick) % files.size]
+          if file.place == to { continue }
+
+          // A download's first move leaves no trace if it's undone before the sorter is back on.
+          if process is none and file.is_unmoved { process = start_watching() }
+          from = file.path()
+          (file.place, file.is_unmoved) = (to, false)
+          drag(from, file.path())
+        }
+        :edit_file(pick) => {
+          edit file = files[Int(pick) % files.size]
+
+          // Out of sight, an edit and a change of disks leave nothing to know a file by.
+          if process is none or file.place is :unwatched { continue }
+          file.is_matched = true
+          on_machine(() => io.open_to_write(file.path()).write_at(0, "%PDF {number}"))
+        }
+        :rename(pick) => {
+          edit file = files[Int(pick) % files.size]
+          from = file.path()
+          file.name = "file{number}"
+          drag(from, file.path())
+        }
+        :stop_or_start => match process.take() {
+          some(running) => running.signal(:kill)
+          none => process = start_watching()
+        }
+      }
+
+      wait(10s)
+      for edit file in files {
+        is_sorted = process is not none and file.is_unmoved and file.is_matched
+        if is_sorted { (file.place, file.is_unmoved) = (:documents, false) }
+        on_machine(() => expect io.exists(file.path()))
+      }
+    }
   })
 }

@@ -1,6 +1,7 @@
 // The only code that moves or removes the owner's files.
 import file_details
 import io
+import system { FileTime }
 import ./folders { Folder }
 import ./sightings { Sighting }
 
@@ -8,6 +9,7 @@ import ./sightings { Sighting }
 pub data Disturbed {}
 
 const max_name_bytes = 255  // Linux's limit
+const aside_prefix = ".downsort-moved-"
 
 // Moves the file to a free name in the target folder, and returns that name.
 pub fn move(seen: Sighting, source: Folder, target: Folder) -> Text {
@@ -32,7 +34,7 @@ fn move_to(seen: Sighting, source: Folder, to: Path) -> Bool {
   if not source.is_at_rest(seen) { fail Disturbed {} }
   io.rename_new(source.file(seen.facts.name), to) catch e {
     return match e.reason {
-      :exists => false
+      :exists => finish_rename(seen, source, to)
       :cross_device => move_between_disks(seen, source, to)
       else => fail e
     }
@@ -52,13 +54,61 @@ fn move_between_disks(seen: Sighting, source: Folder, to: Path) -> Bool {
     file_details.copy_new(from, to) catch io.Error { reason: :exists, .. } { return false }
   }
 
-  if not source.is_at_rest(seen) {
+  remove_original(seen, source) catch Disturbed(e) {
     if not was_copied { io.remove(to) }
+    fail e
+  }
+
+  true
+}
+
+// On some disks, a crash during a rename leaves both names. Returns false if `to` is another file.
+fn finish_rename(seen: Sighting, source: Folder, to: Path) -> Bool {
+  if not is_second_name(source.file(seen.facts.name), to) { return false }
+  io.sync_parent(to)
+  remove_original(seen, source)
+  true
+}
+
+fn is_second_name(original: Path, other: Path) -> Bool {
+  io.stat_no_follow(original) is some(first)
+    and io.stat_no_follow(other) is some(second)
+    and first.is_same_file(second)
+}
+
+// Removing it by name could remove a download that has just taken that name. So the file is first
+// set aside, where it can be checked with nobody else using it.
+fn remove_original(seen: Sighting, source: Folder) {
+  if not source.is_at_rest(seen) { fail Disturbed {} }
+  from = source.file(seen.facts.name)
+  aside = aside_name(seen.inode(), seen.facts.size, seen.modified)
+  io.rename_new(from, source.file(aside), durable: false) catch io.Error { reason: :missing, .. } {
     fail Disturbed {}
   }
 
-  io.remove(from)
+  if not remove_if_set_aside(source, aside) {
+    io.rename_new(source.file(aside), from)
+    fail Disturbed {}
+  }
+}
+
+// The name describes the file that was moved, so no other file can pass for it.
+fn aside_name(inode: Int, size: Int, modified: FileTime) -> Text {
+  "{aside_prefix}{inode}-{size}-{modified}"
+}
+
+fn remove_if_set_aside(source: Folder, name: Str) -> Bool {
+  stat = io.stat_no_follow(source.file(name)) else return false
+  if name != aside_name(stat.inode, stat.size, stat.modified) { return false }
+  io.remove(source.file(name))
   true
+}
+
+// Removes the originals that an earlier run had set aside when it was stopped.
+pub fn clean_up(source: Folder) {
+  for name in io.list_names(source.path) {
+    if name.starts_with(aside_prefix) { _ = remove_if_set_aside(source, name) }
+  }
 }
 
 // Whether `other` is a file of its own with the same bytes. A link to the original isn't.

@@ -34,6 +34,7 @@ pub type Sorter {
 }
 
 pub fn Sorter.open(setup: Setup) -> Sorter {
+  moves.clean_up(setup.downloads)
   listings = Map.of(setup.watched.keys(), name => (name, Listing {}))
   Sorter { setup, ledger: ledger_file.load(setup.state), listings }
 }
@@ -124,6 +125,15 @@ fn Sorter.plan(self, now: MonotonicTime) -> (List<Move>, Duration) {
 
 fn Sorter.save(edit self) {
   if @saved == @ledger { return }
+
+  // If a power cut undid a move that the ledger had recorded, it would look like a drag back. The
+  // downloads folder is last, so that a file's new name is on the disk before its old one is off.
+  for name, folder in @setup.watched {
+    if name != @setup.downloads.name { io.sync(folder.path) }
+  }
+
+  io.sync(@setup.downloads.path)
+
   @saved = none  // A save that fails may leave either version.
   ledger_file.save(@setup.state, @ledger)
   @saved = @ledger

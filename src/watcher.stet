@@ -5,10 +5,12 @@ import system
 import tasks
 import unix
 import ./folders { Folder }
+import ./partials
 import ./sorter { Setup, Sorter }
 
 // How long to gather events, so that a burst of them takes one pass.
 const gathering_time = 200ms
+const write_gathering_time = 3s
 
 type Watches { watcher: unix.Watcher, folders: Map<Int, Folder> }
 
@@ -69,10 +71,18 @@ fn Watches.wait_for_change(self, limit: Duration, edit worker: Sorter) {
         worker.note_moved_away(@folders[change.id], system.decode_file_name(change.name))
       }
 
-      // A download reports thousands of writes, and only the close after them matters.
-      if change.kind is not :written {
-        deadline = min(deadline, Clock.monotonic() + gathering_time)
-      }
+      if delay_after(change) is some(delay) { deadline = min(deadline, Clock.monotonic() + delay) }
     }
+  }
+}
+
+// Returns how soon a change needs a pass. A download reports thousands of writes, and mostly it's
+// the close or the rename after them that matters.
+fn delay_after(change: unix.Change) -> Duration? {
+  if change.kind is not :written { return gathering_time }
+  if partials.is_temporary(system.decode_file_name(change.name)) {
+    none
+  } else {
+    write_gathering_time
   }
 }
