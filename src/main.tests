@@ -125,8 +125,9 @@ test "a download that's moved out and straight back stays" with scenarios {
     _ = start_watching()
     download("a", "%PDF")
     wait(1s)
-    drag("Downloads/a", "a")
-    drag("a", "Downloads/a")
+    outside: Path = if each(false, true) { "/tmp/a" } else { "a" }  // /tmp is another disk.
+    drag("Downloads/a", outside)
+    drag(outside, "Downloads/a")
     expect files_later() == "Downloads/a"
   })
 }

@@ -83,7 +83,10 @@ fn Sorter.note_returns(edit self, before: Listing, after: Listing) {
     seen = after.files.get(name) else continue
 
     // If the ctime is the same, the report was about an earlier file of this name.
-    if seen.id == earlier.id and seen.changed != earlier.changed { @ledger.note_return(seen.id) }
+    if seen.changed == earlier.changed { continue }
+    if seen.id == earlier.id or seen.fingerprint() == earlier.fingerprint() {
+      @ledger.note_return(seen.id)
+    }
   }
 }
 

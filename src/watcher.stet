@@ -67,7 +67,8 @@ fn Watches.wait_for_change(self, limit: Duration, edit worker: Sorter) {
         fail error.other("{@folders[change.id].path.display()} was moved, removed or unmounted")
       }
 
-      if change.kind is :moved_away {
+      // A move to another disk is reported as a removal.
+      if change.kind is :moved_away | :removed {
         worker.note_moved_away(@folders[change.id], system.decode_file_name(change.name))
       }
 
