@@ -27,6 +27,12 @@ pub type Ledger {
   // The names that placed files in the downloads folder have just given up, and when.
   vacated: Map<Text, Moment> = Map(),
 }
+  // Once a file is to be left alone, nothing changes that.
+  claim every method {
+    every id: FileId {
+      if (old self).leaves_alone(id) { @leaves_alone(id) }
+    }
+  }
 
 pub Ledger is Bytes { is_saved = true }
 
@@ -37,7 +43,13 @@ pub fn Ledger.corrections(self) -> List<Correction> {
   @latest_corrections.values().sorted_by(correction => correction.noticed)
 }
 
+pub spec fn Ledger.leaves_alone(self, id: FileId) -> Bool {
+  @entries.get(id) is some(entry) and entry.standing is :placed | :copied(_) | :gone(_)
+}
+
 pub fn Ledger.may_sort(self, seen: Sighting) -> Bool {
+  claim if @leaves_alone(seen.id) { not result }
+
   @entries.get(seen.id) is some(entry) and entry.standing is :fresh and entry.is_at(seen)
 }
 
@@ -60,6 +72,11 @@ pub fn Ledger.note_return(edit self, id: FileId) {
 
 // Takes in one look at all of the watched folders.
 pub fn Ledger.observe(edit self, look: [Sighting], downloads: Str, now: Moment) {
+  // A file that's no longer in the folder where it was last seen is left alone from now on.
+  claim every id, known in old @entries {
+    @leaves_alone(id) or any seen in look { seen.id == id and seen.folder == known.folder }
+  }
+
   present = @one_sighting_each(look)
   originals = @find_originals(present, now)
   suspect_names =
@@ -67,6 +84,12 @@ pub fn Ledger.observe(edit self, look: [Sighting], downloads: Str, now: Moment) 
   @resume_moves(present, originals)
 
   for id, seen in present {
+    invariant every other, known in old @entries {
+      @leaves_alone(other)
+        or (@entries.get(other)?.folder == known.folder
+          and (_rest.has(other) or not present.has(other) or present[other].folder == known.folder))
+    }
+
     if @entries.get(id) is some(entry) and entry.is_corrected_by(seen) {
       @correct(seen, entry.expected_folder(), downloads, now)
     }
@@ -74,13 +97,15 @@ pub fn Ledger.observe(edit self, look: [Sighting], downloads: Str, now: Moment) 
     @record(seen, originals.get(id), suspect_names, downloads)
   }
 
-  for id in @find_departed(present) { @mark_gone(id, now) }
+  @mark_departed(present, now)
   @finish_copies(present, downloads, now)
 }
 
 // A file is seen twice if it has hard links, or if it moved during the look. It hasn't left its
 // place as long as it's still seen there.
 fn Ledger.one_sighting_each(self, look: [Sighting]) -> Map<FileId, Sighting> {
+  claim every id, chosen in result { chosen.id == id and look.has(chosen) }
+
   var present = Map<FileId, Sighting>()
   for seen in look {
     if present.get(seen.id) is some(rival) {
@@ -148,6 +173,8 @@ fn Ledger.note_vacated_names(
   downloads: Str,
   now: Moment,
 ) -> Set<Text> {
+  claim identical(@entries, old @entries)
+
   @vacated.retain((_, since) => now - since <= replacement_time)
   var names = Set.of(@vacated.keys())
   for id, entry in @entries {
@@ -180,6 +207,10 @@ fn Ledger.names_on_vacated_inodes(self, present: Map<FileId, Sighting>) -> Set<T
 // A file that's still here beside the sorter's copy of it wasn't dragged back, whatever its ctime
 // says. Its move to another disk was cut short.
 fn Ledger.resume_moves(edit self, present: Map<FileId, Sighting>, originals: Map<FileId, FileId>) {
+  claim every other: FileId {
+    @entries.get(other)?.folder == (old @entries).get(other)?.folder
+  }
+
   for id, original in originals {
     seen = present.get(original) else continue
     entry = @entries[original]
@@ -196,6 +227,11 @@ fn Ledger.record(
   suspect_names: Set<Text>,
   downloads: Str,
 ) {
+  // A file that has changed folders is left alone.
+  claim if (old @entries).get(seen.id) is some(known) and known.folder != seen.folder {
+    @leaves_alone(seen.id)
+  }
+
   name = seen.facts.name
   var standing: Standing = match @entries.get(seen.id) {
     none => if seen.folder == downloads { :fresh } else { :placed }
@@ -208,18 +244,14 @@ fn Ledger.record(
   @entries[seen.id] = Entry { folder: seen.folder, name, fingerprint: seen.fingerprint(), standing }
 }
 
-fn Ledger.find_departed(self, present: Map<FileId, Sighting>) -> List<FileId> {
-  @entries.filter_map((id, entry) => if entry.standing is :gone(_) or present.has(id) {
-    none
-  } else {
-    some(id)
-  })
-}
+fn Ledger.mark_departed(edit self, present: Map<FileId, Sighting>, now: Moment) {
+  claim every known, _ in old @entries { present.has(known) or @leaves_alone(known) }
 
-fn Ledger.mark_gone(edit self, id: FileId, now: Moment) {
-  edit entry = @entries[id]
-  entry.folder = entry.expected_folder()
-  entry.standing = :gone(now)
+  for id, edit entry in @entries {
+    if present.has(id) or entry.standing is :gone(_) { continue }
+    entry.folder = entry.expected_folder()
+    entry.standing = :gone(now)
+  }
 }
 
 // A copy whose original has just gone is that file, moved between disks.

@@ -9,11 +9,23 @@ import sockets
 import system
 import ./folders { Folder }
 import ./ledger_file
+import ./moves
 import ./rule_syntax
 import ./rules { Facts, Rule }
 import ./sorter { Setup }
 import ./suggestions { MinExamples }
 import ./watcher
+
+// Apart from the state folder, nothing on the disk is changed except by src/moves.stet.
+claim never uses files except [
+  files.read,
+  io.sync,
+  io.lock,
+  io.make_private_folders,
+  ledger_file.save,
+  moves.move,
+  moves.clean_up,
+]
 
 // Sorts finished downloads into folders, and learns from the files that you move by hand.
 data Options {

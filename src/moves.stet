@@ -13,6 +13,25 @@ const aside_prefix = ".downsort-moved-"
 
 // Moves the file to a free name in the target folder, and returns that name.
 pub fn move(seen: Sighting, source: Folder, target: Folder) -> Text {
+  // It only uses the calls that fail if their target's name is taken.
+  claim never uses files except [
+    files.read,
+    io.sync,
+    io.sync_parent,
+    io.rename_new,
+    file_details.copy_new,
+    io.remove,
+  ]
+
+  // The original is only removed once the target holds it too.
+  claim before remove_original(_, _) {
+    last file_details.copy_new returned _
+      or last is_copy returned true
+      or last is_second_name returned true
+  }
+
+  claim before io.rename_new(_, _, _) { last Folder.is_at_rest returned true }
+
   // A rename begins with this sync, which can take seconds. Doing it here leaves the last check of
   // the file right before the move.
   io.sync(source.file(seen.facts.name)) catch io.Error { reason: :missing, .. } {

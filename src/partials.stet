@@ -15,16 +15,34 @@ pub fn is_temporary(name: Str) -> Bool {
 
 // Returns the names that a partial companion among `names` is waiting to take.
 pub fn awaited_names(names: [Text]) -> Set<Text> {
-  var awaited = Set<Text>()
-  for name in names {
-    for suffix in suffixes {
-      if name.strip_suffix(suffix) is some(final_name) { awaited.add(final_name) }
-    }
+  claim every name in names { is_accounted_for(name, suffixes, result) }
 
-    awaited.extend(without_firefox_tag(name))
+  var awaited = Set<Text>()
+  for at, name in names {
+    invariant every earlier in names[..at] { is_accounted_for(earlier, suffixes, awaited) }
+
+    add_final_names(edit awaited, name)
   }
 
   awaited
+}
+
+spec fn is_accounted_for(name: Str, endings: [Text], awaited: Set<Text>) -> Bool {
+  every suffix in endings {
+    if name.strip_suffix(suffix) is some(final_name) { awaited.has(final_name) }
+  }
+}
+
+fn add_final_names(edit awaited: Set<Text>, name: Str) {
+  claim is_accounted_for(name, suffixes, awaited)
+  claim every earlier in old awaited { awaited.has(earlier) }
+
+  awaited.extend(without_firefox_tag(name))
+  for at, suffix in suffixes {
+    invariant is_accounted_for(name, suffixes[..at], awaited)
+
+    if name.strip_suffix(suffix) is some(final_name) { awaited.add(final_name) }
+  }
 }
 
 // Firefox fetches report.pdf into a file such as report.Xk3_a9Qz.pdf.part. Any part of that length

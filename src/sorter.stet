@@ -41,6 +41,13 @@ pub fn Sorter.open(setup: Setup) -> Sorter {
 
 // Returns how soon the next pass is needed, if nothing changes meanwhile.
 pub fn Sorter.pass(edit self) -> Duration {
+  // Only what was planned is moved, and only once the ledger has been saved.
+  claim before moves.move(seen, _, _) {
+    Sorter.save returned _
+      and last Sorter.plan returned planned
+      and planned.0.any(move => move.seen == seen)
+  }
+
   @look()
   (ready, wait) = @plan(Clock.monotonic())
   for move in ready { @ledger.announce_move(move.seen, move.to) }
@@ -96,6 +103,14 @@ fn Sorter.due_times(
   after: Listing,
   now: MonotonicTime,
 ) -> Map<Text, MonotonicTime> {
+  // No placeholder, partial file or file with a companion is ever due.
+  claim every name, _ in result {
+    after.files.get(name) is some(file)
+      and file.facts.size > 0
+      and not partials.is_temporary(name)
+      and not after.awaited.has(name)
+  }
+
   var due = Map<Text, MonotonicTime>()
   for name, seen in after.files {
     if not partials.looks_finished(name, seen.facts.size, after.awaited) { continue }
@@ -108,6 +123,10 @@ fn Sorter.due_times(
 
 // Returns the moves to make now, and how long it is until the next one is due.
 fn Sorter.plan(self, now: MonotonicTime) -> (List<Move>, Duration) {
+  claim if succeeds {
+    every move in result.0 { @ledger.may_sort(move.seen) }
+  }
+
   downloads = @setup.downloads
   var ready = List<Move>(), wait = retry_time
   for name, due in @due {

@@ -15,6 +15,18 @@ pub fn suggest(
   current: [Rule],
   min_examples: MinExamples,
 ) -> List<Suggestion> {
+  // A suggested rule agrees with every recorded correction that it matches.
+  claim every suggestion in result {
+    every correction in recorded {
+      if suggestion.rule.matches(correction.file) { correction.to == suggestion.rule.folder }
+    }
+  }
+
+  // It's listed with just those corrections.
+  claim every suggestion in result {
+    suggestion.examples == recorded.filter(correction => suggestion.rule.matches(correction.file))
+  }
+
   var unexplained = recorded.filter(correction => not is_explained(correction, current))
   var found = List<Suggestion>()
   for likeness in Likeness.all {
