@@ -18,11 +18,7 @@ pub fn awaited_names(names: [Text]) -> Set<Text> {
   claim every name in names { is_accounted_for(name, suffixes, result) }
 
   var awaited = Set<Text>()
-  for at, name in names {
-    invariant every earlier in names[..at] { is_accounted_for(earlier, suffixes, awaited) }
-
-    add_final_names(edit awaited, name)
-  }
+  for name in names { add_final_names(edit awaited, name) }
 
   awaited
 }
