@@ -1,7 +1,6 @@
 // The command line.
 import cli
 import error
-import file_details
 import io
 import printf
 import settings
@@ -10,6 +9,7 @@ import system
 import ./folders { Folder }
 import ./ledger_file
 import ./moves
+import ./partials
 import ./rule_syntax
 import ./rules { Facts, Rule }
 import ./sorter { Setup }
@@ -109,18 +109,19 @@ fn watch(options: Options, downloads: Folder, others: [cli.File], settle: Durati
 }
 
 fn preview(rule_list: [Rule], files: [cli.File]) {
-  for named in files {
-    file = file_details.open_regular_file(named.path())
-    name = named.path().name() else panic("a regular file's path ends in a name")
-    facts = Facts {
-      name: system.decode_file_name(name.bytes),
-      size: file.size(),
-      opening: folders.read_opening(file),
-    }
-
-    folder = rules.choose_folder(rule_list, facts) else "(no rule matches)"
-    Console.print(printf.replace_control_chars("{facts.name} -> {folder}"))
+  for file in files {
+    Console.print(printf.replace_control_chars(describe_choice(rule_list, file.path())))
   }
+}
+
+fn describe_choice(rule_list: [Rule], path: Path) -> Text {
+  name = path.name().map(last => system.decode_file_name(last.bytes)) else path.display()
+  stat = io.stat_no_follow(path) else fail io.error(path, :missing)
+  if stat.kind is not :file { return "{name} -> (not a regular file)" }
+  if not partials.looks_finished(name, stat.size, Set()) { return "{name} -> (unfinished)" }
+
+  facts = Facts { name, size: stat.size, opening: folders.read_opening(io.open(path)) }
+  "{name} -> {rules.choose_folder(rule_list, facts) else "(no rule matches)"}"
 }
 
 fn list_corrections(state: Path) {

@@ -1,4 +1,5 @@
 // These tests run the real main on a simulated machine.
+import file_details
 import sim
 import server/scenarios {
   CommandResult, HostProcess, main_host, read_file, run_command, start_command, wait, write_file,
@@ -58,6 +59,14 @@ test "preview says what the rules choose" with scenarios {
     write_file("Downloads/a.txt", "text")
     expect run_command("preview Downloads/paper Downloads/a.txt")
       == CommandResult { stdout: "paper -> Documents\na.txt -> (no rule matches)\n" }
+  })
+}
+
+test "preview goes on past what would never be sorted" with scenarios {
+  with_machine(() => {
+    write_file("a.part", "%PDF")
+    expect run_command("preview Taxes a.part")
+      == CommandResult { stdout: "Taxes -> (not a regular file)\na.part -> (unfinished)\n" }
   })
 }
 
