@@ -4,6 +4,9 @@
 - **Is a file that's dragged into the downloads folder from an unwatched one "moved by hand"?** If
   the sorter has never seen it, it looks just like a download that a program finished elsewhere and
   then moved in. It's sorted, once. Drag it back and it stays.
+- **Can rule 1 leave out moves that leave no trace?** Two kinds aren't noticed, so the file is
+  sorted: an unsorted download that leaves and returns while the sorter is off, and a file that's
+  edited out of its sight and also gets a new identity there, as by a move between disks.
 - **Is renaming a file moving it?** Not if it stays in its folder, since downloaders do that too.
 - **How many corrections are "repeated"?** Three, unless `--examples` says otherwise.
 - **What if one file is corrected twice?** The later correction replaces the earlier one. Otherwise
@@ -15,3 +18,32 @@
 3. No move overwrites anything, and no file is lost, even if the power fails.
 4. Only my own moves count as corrections, and never the sorter's.
 5. A suggested rule agrees with every recorded correction that it matches.
+
+## Other rules
+- Only regular files that can be read are sorted. Folders, links, empty files, hidden files and names
+  that end in `~` or a suffix listed in src/partials.stet always stay.
+- A download that was abandoned under its final name, with no companion, counts as finished. So does
+  one that stalls for the settle time where Linux can't say who has it open, as on a network disk.
+- Any move from one watched folder to another is a correction, whether or not the sorter filed that
+  file. A move to an unwatched folder isn't, but if the file comes back, it stays. Dates are in UTC.
+- When a file may have been moved by hand, it stays. That covers:
+  - a copy of a known file, with its size, modification time and opening bytes, as when `wget`
+    fetches the same file twice
+  - a new file that takes a kept download's name within five seconds, as in an editor's save
+  - a new file with the name of a filed one that went missing since the last look, which may have
+    been before the sorter was turned off
+  - on a disk that keeps no birth times, a new file with the inode of such a file, or with the inode
+    and name of any known one
+- If a folder on another disk already has the same bytes under the same name, that counts as the
+  moved file, and no second copy is made. A copy to another disk loses its extended attributes.
+- Linux can't check a file and rename it in one step. A file that replaces a download in the instant
+  between the two is moved in its place. On a disk with neither exclusive renames nor hard links, a
+  file that takes the target's name in that instant could be replaced.
+- A move that fails is logged, and tried again each minute. Nothing moves while the ledger can't be
+  saved, and a damaged ledger is refused and never replaced.
+- The ledger forgets no file, at about 100 bytes each. A correction also holds the file's first 512
+  bytes, so only its owner can read the ledger.
+- Watched folders need different names. If one is given a new name, its files count as moved there.
+- `watch` exits with 1 if a watched folder goes away, or if another is using its state folder.
+- A rule is only suggested if it would put right enough corrections that the current rules get wrong.
+  Rules on words in the name come first, then extensions, opening bytes, and extensions with sizes.
