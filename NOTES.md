@@ -32,6 +32,7 @@
   - a new file that takes a kept download's name within five seconds, as in an editor's save
   - a new file with the name of a filed one that went missing since the last look, which may have
     been before the sorter was turned off
+  - a download whose move a power cut undid, if its ctime has changed
   - on a disk that keeps no birth times, a new file with the inode of such a file, or with the inode
     and name of any known one
 - If a folder on another disk already has the same bytes under the same name, that counts as the

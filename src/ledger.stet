@@ -13,7 +13,8 @@ const replacement_time = 5s
 
 type Standing =
   | fresh  // It arrived in the downloads folder, and nobody has moved it.
-  | filing(to: Text, changed: FileTime)  // The sorter is about to move it, or just has.
+  | filing(to: Text, changed: FileTime)  // The sorter is about to move it, or may have.
+  | filed(to: Text)  // The sorter has moved it since the last look.
   | placed  // It's where somebody put it.
   | copied(original: FileId)  // It's placed, and may be the first half of a move between disks.
   | gone(since: Moment)  // It was deleted, or is somewhere that isn't watched.
@@ -44,7 +45,7 @@ pub fn Ledger.corrections(self) -> List<Correction> {
 }
 
 pub spec fn Ledger.leaves_alone(self, id: FileId) -> Bool {
-  @entries.get(id) is some(entry) and entry.standing is :placed | :copied(_) | :gone(_)
+  @entries.get(id) is some(entry) and entry.standing is :filed(_) | :placed | :copied(_) | :gone(_)
 }
 
 pub fn Ledger.may_sort(self, seen: Sighting) -> Bool {
@@ -56,6 +57,12 @@ pub fn Ledger.may_sort(self, seen: Sighting) -> Bool {
 // Notes that the next move of this file is the sorter's own. Save the ledger before making it.
 pub fn Ledger.announce_move(edit self, seen: Sighting, to: Str) {
   if @may_sort(seen) { @entries[seen.id].standing = :filing(to, seen.changed) }
+}
+
+pub fn Ledger.confirm_move(edit self, id: FileId) {
+  if edit @entries.get(id) is some(entry) and entry.standing is :filing(_, _) {
+    entry.standing = :filed(entry.expected_folder())
+  }
 }
 
 // Takes back the announcement of a move that wasn't made.
@@ -286,7 +293,7 @@ fn Entry.is_placed(self) -> Bool { @standing is :placed | :copied(_) }
 fn Entry.is_at(self, seen: Sighting) -> Bool { seen.folder == @folder and seen.facts.name == @name }
 
 fn Entry.expected_folder(self) -> Text {
-  if @standing is :filing(to, _) { to } else { @folder }
+  if @standing is :filing(to, _) | :filed(to) { to } else { @folder }
 }
 
 fn Entry.likeness(self, seen: Sighting) -> (Bool, Bool) {
@@ -299,11 +306,14 @@ fn Entry.standing_after(self, seen: Sighting) -> Standing {
     // Either the sorter was stopped before it could move the file, or the owner has already dragged
     // it back. Only the ctime can tell which.
     :filing(_, changed) => if seen.changed == changed { :fresh } else { :placed }
-    :gone(_) => :placed
+    :filed(_) | :gone(_) => :placed
     :fresh | :placed | :copied(_) => @standing
   }
 }
 
 fn Entry.is_corrected_by(self, seen: Sighting) -> Bool {
-  seen.folder != @expected_folder() and @standing_after(seen) is not :fresh
+  // A power cut can undo a rename and keep its ctime. Such a file stays, in case it was dragged
+  // back, but that's too unsure to learn from.
+  if @standing is :filing(_, _) and seen.folder == @folder { return false }
+  seen.folder != @expected_folder()
 }

@@ -119,6 +119,7 @@ test "the sorter's own move is no correction, however far it got" {
   var ledger = after_announcing()
   looks: List<List<Sighting>> = [
     [file(1, "Downloads/a")],
+    [file(1, "Downloads/a", changed: 1)],
     [file(1, "Documents/a (2)")],
     [file(1, "Downloads/a", changed: 1), file(1, "Documents/a", changed: 1)],
     [file(1, "Downloads/a"), file(2, "Documents/a", contents: 1)],
@@ -139,7 +140,9 @@ test "twins that the sorter sends to two other disks aren't taken for each other
 }
 
 test "a drag is a correction, even before the sorter has seen its own move" {
-  var ledger = if each(false, true) { after_sorting() } else { after_announcing() }
+  var ledger = after_announcing()
+  ledger.confirm_move(:born(1, 0))
+  if each(false, true) { ledger.see([file(1, "Documents/a")]) }
   to = each("Downloads", "Taxes")
   ledger.see([file(each(1, 2), "{to}/a", contents: 1, changed: 1)])
   expect ledger.corrected() == "a from Documents to {to}"

@@ -209,7 +209,12 @@ test "three corrections become a suggestion, which works when it's adopted" with
   })
 }
 
-test "whatever fails, a download is filed once, and that's no correction" with scenarios {
+fn ctime_of(path: Path) -> system.FileTime? {
+  main_host()
+    .run_function(() => (file_details.metadata(path, false) catch e { panic("{e}") })?.changed)
+}
+
+test "whatever fails, no file is lost or doubled, and no correction made up" with scenarios {
   set_time_limit(120s)
   is_other_disk = each(false, true)
   with_machine(() => {
@@ -220,14 +225,21 @@ test "whatever fails, a download is filed once, and that's no correction" with s
     wait(10s)
     drag("Documents/kept", "Downloads/kept")
     download("a.jpg", "new")
+    arrived = ctime_of("Downloads/a.jpg")
 
     simulate(() => wait(10s))
 
     process.signal(:kill)
     wait(1s)
+
+    // A power cut that undoes the rename but keeps its ctime looks just like a drag back.
+    looks_dragged_back =
+      ctime_of("Downloads/a.jpg") != arrived and read_file("Pictures/a (2).jpg") is none
+    place = if looks_dragged_back { "Downloads/a.jpg" } else { "Pictures/a (2).jpg" }
+
     _ = start_watching()
-    expect files_later() == "Downloads/kept, Pictures/a (2).jpg, Pictures/a.jpg"
-    expect read_file("Pictures/a.jpg") == "old" and read_file("Pictures/a (2).jpg") == "new"
+    expect files_later() == [place, "Downloads/kept", "Pictures/a.jpg"].sorted().join(", ")
+    expect read_file("Pictures/a.jpg") == "old" and read_file(place) == "new"
     listed = run_command("corrections").stdout
     expect listed.lines().size == 1 and listed.ends_with("Documents -> Downloads  kept (4 bytes)\n")
   })

@@ -176,5 +176,6 @@ fn Sorter.carry_out(edit self, move: Move) {
     return
   }
 
+  @ledger.confirm_move(move.seen.id)
   Log.line("sorted {name} -> {move.to}/{new_name}")
 }
