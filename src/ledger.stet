@@ -25,6 +25,8 @@ data Entry { folder: Text, name: Text, fingerprint: Fingerprint, standing: Stand
 pub type Ledger {
   entries: Map<FileId, Entry> = Map(),
   latest_corrections: Map<FileId, Correction> = Map(),
+  // For a file that has had a new id since it was first corrected, the id that it had then.
+  correction_keys: Map<FileId, FileId> = Map(),
   // The names that placed files in the downloads folder have just given up, and when.
   vacated: Map<Text, Moment> = Map(),
 }
@@ -97,7 +99,8 @@ pub fn Ledger.observe(edit self, look: [Sighting], downloads: Str, now: Moment) 
           and (_rest.has(other) or not present.has(other) or present[other].folder == known.folder))
     }
 
-    if @entries.get(id) is some(entry) and entry.is_corrected_by(seen) {
+    // A copy is judged by its original, even if it has the id of a file that has gone.
+    if @entries.get(id) is some(entry) and entry.is_corrected_by(seen) and not originals.has(id) {
       @correct(seen, entry.expected_folder(), downloads, now)
     }
 
@@ -128,10 +131,7 @@ fn Ledger.one_sighting_each(self, look: [Sighting]) -> Map<FileId, Sighting> {
 
 // Finds the files that have just become copies of known ones, and the likeliest original of each.
 fn Ledger.find_originals(self, present: Map<FileId, Sighting>, now: Moment) -> Map<FileId, FileId> {
-  written = present.filter_map((id, seen) => {
-    is_written = seen.facts.size > 0 and @entries.get(id)?.fingerprint != seen.fingerprint()
-    if is_written { some(seen) } else { none }
-  })
+  written = present.filter_map((_, seen) => if @may_be_new_copy(seen) { some(seen) } else { none })
 
   var twins = Map.of(written, seen => (seen.fingerprint(), List<FileId>()))
   for id, entry in @entries {
@@ -141,10 +141,19 @@ fn Ledger.find_originals(self, present: Map<FileId, Sighting>, now: Moment) -> M
   var originals = Map<FileId, FileId>()
   for seen in written {
     original = @choose_original(seen, twins[seen.fingerprint()], present, now) else continue
-    originals[seen.id] = original
+    if original != seen.id { originals[seen.id] = original }
   }
 
   originals
+}
+
+fn Ledger.may_be_new_copy(self, seen: Sighting) -> Bool {
+  if seen.facts.size <= 0 { return false }
+  entry = @entries.get(seen.id) else return true
+
+  // With no birth times, a file that keeps moving can get an id that it had several moves ago.
+  entry.fingerprint != seen.fingerprint()
+    or (seen.id is :named(_, _) and entry.standing is :gone(_))
 }
 
 fn Ledger.choose_original(
@@ -271,15 +280,24 @@ fn Ledger.finish_copies(edit self, present: Map<FileId, Sighting>, downloads: St
     @entries[id].standing = :placed
 
     was_saved_over = occupied.has(Place { folder: original.folder, name: original.name })
-    if original.folder != seen.folder and now - since <= replacement_time and not was_saved_over {
-      _ = @latest_corrections.swap_remove(original_id)
+    if was_saved_over and original.folder != seen.folder { continue }
+    @pass_on_correction(original_id, id)
+    if original.folder != seen.folder and now - since <= replacement_time {
       @correct(seen, original.folder, downloads, now)
     }
   }
 }
 
+fn Ledger.correction_key(self, id: FileId) -> FileId { @correction_keys.get(id) else id }
+
+// Notes that a file has a new id, so that its next correction replaces any that it has.
+fn Ledger.pass_on_correction(edit self, old_id: FileId, new_id: FileId) {
+  key = @correction_key(old_id)
+  if @latest_corrections.has(key) { @correction_keys[new_id] = key }
+}
+
 fn Ledger.correct(edit self, seen: Sighting, from: Str, downloads: Str, now: Moment) {
-  @latest_corrections[seen.id] = Correction {
+  @latest_corrections[@correction_key(seen.id)] = Correction {
     file: seen.facts,
     from,
     to: seen.folder,

@@ -171,3 +171,31 @@ test "renaming or deleting a file is no correction" {
   ledger.see([])
   expect ledger.corrected() == ""
 }
+
+// The same, on a disk that keeps no birth times.
+fn unborn(inode: Int, path: Str, contents: Int? = none) -> Sighting {
+  seen = file(inode, path, contents)
+  Sighting { ..seen, id: :named(inode, seen.facts.name) }
+}
+
+test "a second correction replaces the first, though a rename gave the file a new id" {
+  var ledger = Ledger.new()
+  for path in ["Documents/a", "Taxes/a", "Taxes/b", "Documents/b"] { ledger.see([unborn(1, path)]) }
+  expect ledger.corrected() == "b from Taxes to Documents"
+}
+
+test "a second correction replaces the first, though the file was on an unwatched disk" {
+  var ledger = after_dragging_back()
+  ledger.see([])
+  ledger.see([file(2, "Downloads/a", contents: 1)], at: 24h)
+  ledger.see([file(2, "Taxes/a", contents: 1)], at: 25h)
+  expect ledger.corrected() == "a from Downloads to Taxes"
+}
+
+test "a file that gets its old id again is corrected from where it last was" {
+  var ledger = Ledger.new()
+  ledger.see([unborn(1, "Downloads/a")])
+  ledger.see([unborn(2, "Pictures/a", contents: 1)])
+  ledger.see([unborn(1, "Taxes/a")])
+  expect ledger.corrected() == "a from Pictures to Taxes"
+}

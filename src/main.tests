@@ -1,16 +1,24 @@
 // These tests run the real main on a simulated machine.
 import file_details
 import sim
-import server/scenarios {
-  CommandResult, HostProcess, main_host, read_file, run_command, start_command, wait, write_file,
+import server/scenarios { CommandResult, main_host, read_file, run_command, wait, write_file }
+import ./machine {
+  BirthTimes, download, drag, files_later, listed_corrections, on_machine, start_watching,
+  watched_names,
 }
+import ./model { DiskKind, Steps }
 
-const watched_names: List<Text> = ["Downloads", "Documents", "Pictures", "Taxes"]
 const usual_rules = "name *.jpg -> Pictures\nbytes %PDF -> Documents\n"
 
-fn with_machine(scene: fn()) {
+fn with_machine(scene: fn()) { with_disk(:reusing_inodes, scene) }
+
+fn with_disk(kind: DiskKind, scene: fn()) {
   scenarios.run(
-    main,
+    () => if kind is :with_birth_times {
+      with FileInfo = BirthTimes {} { main() }
+    } else {
+      main()
+    },
     autostart: false,
     settings: ["HOME=/here"],
     files: [(".config/downsort/rules", usual_rules)],
@@ -19,34 +27,6 @@ fn with_machine(scene: fn()) {
       scene()
     },
   )
-}
-
-fn on_machine(action: fn() fails io.Error) {
-  main_host().run_function(() => action() catch e { panic("the test's own step failed: {e}") })
-}
-
-fn start_watching() -> HostProcess {
-  process = start_command("watch {watched_names.join(" ")}")
-  wait(1s)
-  process
-}
-
-fn download(name: Str, contents: Str) { on_machine(() => io.save("Downloads/{name}", contents)) }
-
-fn drag(from: Path, to: Path) {
-  on_machine(() => file_details.move(from, to) catch e { panic("{e}") })
-}
-
-// Lists every file, once the sorter has had time to act.
-fn files_later() -> Text {
-  wait(10s)
-  var paths = List<Text>()
-  on_machine(
-    () => for folder in watched_names {
-      for name in io.list_names("./{folder}") { paths.push("{folder}/{name}") }
-    }
-  )
-  paths.join(", ")
 }
 
 fn failure(message: Str) -> CommandResult {
@@ -327,74 +307,8 @@ test "a download that's renamed twice is still sorted" with scenarios {
   })
 }
 
-type Where = downloads | documents | pictures | unwatched
-
-type Step =
-  | download(is_matched: Bool)
-  | drag(file: u8, to: Where)
-  | edit_file(u8)
-  | rename(u8)
-  | stop_or_start
-
-type Steps = List<Step> where it.size <= 12
-data ModelFile { place: Where, name: Text, is_matched: Bool, is_unmoved: Bool = true }
-
-fn ModelFile.path(self) -> Path {
-  folder = ["Downloads", "Documents", "Pictures", "unwatched"][Int(@place)]
-  "./{folder}/{@name}"
-}
-
-test "files end up where a simple model puts them" (steps: Steps) with scenarios {
+test "files and corrections are as a simple model has them" (steps: Steps) with scenarios {
   set_time_limit(120s)
-  with_machine(() => {
-    on_machine(() => io.make_folders("unwatched"))
-    main_host().edit_disk(disk => disk.mount("Pictures"))
-    var process = some(start_watching()), files = List<ModelFile>()
-    for number, step in steps {
-      match step {
-        :download(is_matched) => {
-          // The sorter can't know of a move until it has seen the file, so it's on for these.
-          if process is none { process = start_watching() }
-          download("file{number}", if is_matched { "%PDF {number}" } else { "text {number}" })
-          files.push(ModelFile { place: :downloads, name: "file{number}", is_matched })
-        }
-        :drag(_, _) | :edit_file(_) | :rename(_) if files.is_empty() => continue
-        :drag(pick, to) => {
-          edit file = files[Int(pick) % files.size]
-          if file.place == to { continue }
-
-          // A download's first move leaves no trace if it's undone before the sorter is back on.
-          if process is none and file.is_unmoved { process = start_watching() }
-          from = file.path()
-          (file.place, file.is_unmoved) = (to, false)
-          drag(from, file.path())
-        }
-        :edit_file(pick) => {
-          edit file = files[Int(pick) % files.size]
-
-          // Out of sight, an edit and a change of disks leave nothing to know a file by.
-          if process is none or file.place is :unwatched { continue }
-          file.is_matched = true
-          on_machine(() => io.open_to_write(file.path()).write_at(0, "%PDF {number}"))
-        }
-        :rename(pick) => {
-          edit file = files[Int(pick) % files.size]
-          from = file.path()
-          file.name = "file{number}"
-          drag(from, file.path())
-        }
-        :stop_or_start => match process.take() {
-          some(running) => running.signal(:kill)
-          none => process = start_watching()
-        }
-      }
-
-      wait(10s)
-      for edit file in files {
-        is_sorted = process is not none and file.is_unmoved and file.is_matched
-        if is_sorted { (file.place, file.is_unmoved) = (:documents, false) }
-        on_machine(() => expect io.exists(file.path()))
-      }
-    }
-  })
+  kind = each(DiskKind.all)
+  with_disk(kind, () => model.play(kind, steps))
 }

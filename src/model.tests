@@ -1,0 +1,266 @@
+// A plain model of the owner's files. It's told what the owner does, so it knows where each file
+// should be and which moves were corrections. The real program has to work that out from the disk.
+import file_details
+import io
+import server/scenarios { HostProcess, main_host, read_file, wait }
+import ./machine { listed_corrections, on_machine }
+
+pub type DiskKind = with_birth_times | reusing_inodes
+
+// Pictures is on a disk of its own.
+pub table Place | folder: Str | is_watched: Bool {
+  downloads     | "Downloads" | true
+  documents     | "Documents" | true
+  pictures      | "Pictures"  | true
+  taxes         | "Taxes"     | true
+  unwatched     | "unwatched" | false
+}
+
+pub type Action = drag(to: Place) | rename | edit_in_place | delete
+pub type Step = download(is_matched: Bool) | act(file: u8, Action) | stop_or_start
+pub type Steps = List<Step> where it.size <= 12
+
+data Spot { place: Place, name: Text }
+
+// What the disk knows a file by. With birth times, the name is no part of it.
+data Identity { inode: Int, name: Text? }
+
+// A file as the sorter last saw it, and what has happened to it since.
+data LastSeen {
+  spot: Spot,
+  identity: Identity,
+  was_unsorted: Bool,
+  was_at_last_look: Bool = true,
+  is_moved: Bool = false,
+  is_edited: Bool = false,
+}
+
+data File {
+  spot: Spot,
+  contents: Text,
+  is_unsorted: Bool = true,  // Nobody has moved it from the downloads folder.
+  is_deleted: Bool = false,
+  seen: LastSeen? = none,
+  correction: Text? = none,
+}
+
+data Model { kind: DiskKind, files: List<File> = [] }
+
+fn Spot.path(self) -> Path { "./{@place.folder}/{@name}" }
+
+fn is_between_disks(from: Place, to: Place) -> Bool { (from is :pictures) != (to is :pictures) }
+
+fn File.is_in_sight(self) -> Bool { not @is_deleted and @spot.place.is_watched }
+
+fn File.destination(self) -> Place? {
+  if @contents.starts_with("%PDF") { :documents } else { none }
+}
+
+// Returns the position of a file that still exists.
+fn Model.pick(self, choice: u8) -> Int? {
+  var existing = List<Int>()
+  for at, file in @files {
+    if not file.is_deleted { existing.push(at) }
+  }
+
+  if existing.is_empty() { none } else { existing[Int(choice) % existing.size] }
+}
+
+// One file before and after a step.
+data Change { at: Int, before: File?, after: File }
+
+// Returns none for a step that can't be taken. `number` gives each step its own name and contents.
+fn Model.change_for(self, step: Step, number: Int) -> Change? {
+  match step {
+    :stop_or_start => none
+    :download(is_matched) => {
+      spot = Spot { place: :downloads, name: "file{number}" }
+      contents = if is_matched { "%PDF {number}" } else { "text {number}" }
+      Change { at: @files.size, before: none, after: File { spot, contents } }
+    }
+    :act(choice, action) => {
+      at = try @pick(choice)
+      Change { at, before: @files[at], after: try @files[at].after(action, number) }
+    }
+  }
+}
+
+fn File.after(self, action: Action, number: Int) -> File? {
+  var file = self
+  match action {
+    :drag(to) => {
+      if to == @spot.place { return none }
+      (file.spot.place, file.is_unsorted) = (to, false)
+    }
+    :rename => file.spot.name = "file{number}"
+    :edit_in_place => {
+      // Out of sight, an edit and a change of disks leave nothing to know a file by.
+      if not @is_in_sight() { return none }
+      file.contents = "%PDF {number}"
+    }
+    :delete => file.is_deleted = true
+  }
+
+  if edit file.seen is some(seen) {
+    if file.spot != @spot { seen.is_moved = true }
+    if file.contents != @contents { seen.is_edited = true }
+  }
+
+  file
+}
+
+fn Model.with_change(self, change: Change) -> Model {
+  var changed = self
+  if change.before is none {
+    changed.files.push(change.after)
+  } else {
+    changed.files[change.at] = change.after
+  }
+
+  changed
+}
+
+// Whether a look at the folders can tell what has happened since the last one. These are the cases
+// that NOTES.md leaves out. The sorter is turned on before a step that would lead to one.
+fn Model.can_be_told(self) -> Bool { @files.all(file => @is_traceable(file)) }
+
+fn Model.is_traceable(self, file: File) -> Bool {
+  // A download that has never been seen may have a vacated inode, or leave before it's known.
+  seen = file.seen else return file.is_unsorted and @kind is not :reusing_inodes
+  is_back_unnoticed = seen.was_unsorted
+    and not file.is_unsorted
+    and seen.was_at_last_look
+    and file.spot.place is :downloads
+  not is_back_unnoticed and not (seen.is_moved and seen.is_edited)
+}
+
+fn Model.identity_at(self, spot: Spot) -> Identity {
+  var inode = 0
+  on_machine(() => inode = (io.stat(spot.path()) else panic("{spot} is missing")).inode)
+  Identity { inode, name: if @kind is :with_birth_times { none } else { some(spot.name) } }
+}
+
+fn Model.note_seen(edit self, at: Int) {
+  file = @files[at]
+  @files[at].seen = LastSeen {
+    spot: file.spot,
+    identity: @identity_at(file.spot),
+    was_unsorted: file.is_unsorted,
+  }
+}
+
+// Records the owner's moves, as the sorter should when it looks at the folders.
+fn Model.look(edit self) {
+  for at in 0..@files.size {
+    if not @files[at].is_in_sight() {
+      if edit @files[at].seen is some(seen) { seen.was_at_last_look = false }
+      continue
+    }
+
+    file = @files[at]
+    if file.seen is some(seen) and seen.spot.place != file.spot.place {
+      // A file that comes back with a new identity looks like one that was fetched again.
+      if seen.was_at_last_look or seen.identity == @identity_at(file.spot) {
+        route = "{seen.spot.place.folder} -> {file.spot.place.folder}"
+        @files[at].correction = "{route}  {file.spot.name} ({file.contents.size} bytes)"
+      }
+    }
+
+    @note_seen(at)
+  }
+}
+
+fn Model.sort(edit self) {
+  for at in 0..@files.size {
+    file = @files[at]
+    if file.is_deleted or not file.is_unsorted { continue }
+    place = file.destination() else continue
+    (@files[at].spot.place, @files[at].is_unsorted) = (place, false)
+    @note_seen(at)
+  }
+}
+
+fn Model.expect_to_match_machine(self) {
+  existing = @files.filter(file => not file.is_deleted)
+  for place in Place.all {
+    here = existing.filter(file => file.spot.place == place)
+    on_machine(() => {
+      names = io.list_names("./{place.folder}").filter(name => name != keepsakes)
+      expect names == here.map(file => file.spot.name).sorted()
+      for file in here { expect io.read_text(file.spot.path()) == file.contents }
+    })
+  }
+
+  expect listed_corrections().sorted() == @files.filter_map(file => file.correction).sorted()
+}
+
+// Gives the sorter time to act, if it's on, and compares the machine with the model.
+fn Model.settle(edit self, is_on: Bool) {
+  if is_on { @look() }
+  wait(10s)
+  if is_on { @sort() }
+  @expect_to_match_machine()
+}
+
+const keepsakes = "keepsakes"
+
+// Links a file that's about to go into an unwatched subfolder, so that no other can get its inode.
+fn Model.keep_inode(self, spot: Spot) {
+  if @kind is :reusing_inodes { return }
+  folder: Path = "./{spot.place.folder}/{keepsakes}"
+  link: Path = "{folder}/{@identity_at(spot).inode}"
+  on_machine(() => {
+    io.make_folders(folder)
+    file_details.make_hard_link(spot.path(), link)
+  })
+}
+
+fn Model.make_on_machine(self, change: Change) {
+  after = change.after
+  before = change.before else return machine.download(after.spot.name, after.contents)
+  if after.is_deleted or is_between_disks(before.spot.place, after.spot.place) {
+    @keep_inode(before.spot)
+  }
+
+  if after.is_deleted {
+    on_machine(() => io.remove(before.spot.path()))
+  } else if after.spot != before.spot {
+    machine.drag(before.spot.path(), after.spot.path())
+  } else {
+    on_machine(() => io.open_to_write(after.spot.path()).write_at(0, after.contents))
+  }
+}
+
+// Takes each step in the model and on the machine, and expects them to agree after it.
+pub fn play(kind: DiskKind, steps: [Step]) {
+  on_machine(() => io.make_folders("unwatched"))
+  main_host().edit_disk(disk => disk.mount("Pictures"))
+  var model = Model { kind }, process = some(machine.start_watching())
+  for number, step in steps {
+    if step is :stop_or_start {
+      match process.take() {
+        some(running) => running.signal(:kill)
+        none => process = machine.start_watching()
+      }
+    } else {
+      if process is none
+          and model.change_for(step, number) is some(change)
+          and not model.with_change(change).can_be_told() {
+        process = machine.start_watching()
+        model.settle(is_on: true)
+      }
+
+      change = model.change_for(step, number) else continue
+      model.make_on_machine(change)
+      model = model.with_change(change)
+    }
+
+    model.settle(is_on: process is not none)
+  }
+
+  // Whatever was done while the sorter was off has to be noticed too.
+  if process is none {
+    _ = machine.start_watching()
+    model.settle(is_on: true)
+  }
+}
