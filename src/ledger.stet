@@ -2,6 +2,8 @@
 //
 // It learns of moves by comparing each look at the folders with the one before, and not from the
 // system's events. So it works the same after lost events, a crash, or a week of not running.
+part recognizing
+
 import bytes { Bytes }
 import system { FileTime }
 import ./corrections { Correction }
@@ -109,115 +111,6 @@ pub fn Ledger.observe(edit self, look: [Sighting], downloads: Str, now: Moment) 
 
   @mark_departed(present, now)
   @finish_copies(present, downloads, now)
-}
-
-// A file is seen twice if it has hard links, or if it moved during the look. It hasn't left its
-// place as long as it's still seen there.
-fn Ledger.one_sighting_each(self, look: [Sighting]) -> Map<FileId, Sighting> {
-  claim every id, chosen in result { chosen.id == id and look.has(chosen) }
-
-  var present = Map<FileId, Sighting>()
-  for seen in look {
-    if present.get(seen.id) is some(rival) {
-      entry = @entries.get(seen.id) else continue
-      if entry.likeness(seen) <= entry.likeness(rival) { continue }
-    }
-
-    present[seen.id] = seen
-  }
-
-  present
-}
-
-// Finds the files that have just become copies of known ones, and the likeliest original of each.
-fn Ledger.find_originals(self, present: Map<FileId, Sighting>, now: Moment) -> Map<FileId, FileId> {
-  written = present.filter_map((_, seen) => if @may_be_new_copy(seen) { some(seen) } else { none })
-
-  var twins = Map.of(written, seen => (seen.fingerprint(), List<FileId>()))
-  for id, entry in @entries {
-    if edit twins.get(entry.fingerprint) is some(ids) { ids.push(id) }
-  }
-
-  var originals = Map<FileId, FileId>()
-  for seen in written {
-    original = @choose_original(seen, twins[seen.fingerprint()], present, now) else continue
-    if original != seen.id { originals[seen.id] = original }
-  }
-
-  originals
-}
-
-fn Ledger.may_be_new_copy(self, seen: Sighting) -> Bool {
-  if seen.facts.size <= 0 { return false }
-  entry = @entries.get(seen.id) else return true
-
-  // With no birth times, a file that keeps moving can get an id that it had several moves ago.
-  entry.fingerprint != seen.fingerprint()
-    or (seen.id is :named(_, _) and entry.standing is :gone(_))
-}
-
-fn Ledger.choose_original(
-  self,
-  seen: Sighting,
-  twins: [FileId],
-  present: Map<FileId, Sighting>,
-  now: Moment,
-) -> FileId? {
-  var candidates = List<FileId>()
-  for id in twins {
-    // The twin of a fresh download beside it is just another download. If that one has gone, this
-    // is the same file with a new id, as after a rename on a disk that keeps no birth times.
-    if @entries[id].standing is not :fresh or @entries[id].folder != seen.folder {
-      candidates.push(id)
-    } else if not present.has(id) {
-      return none
-    }
-  }
-
-  // The likeliest has just gone, and was expected here.
-  candidates.max_by(id => {
-    entry = @entries[id]
-    last_seen = if entry.standing is :gone(since) { since } else { now }
-    (last_seen, not present.has(id), entry.likeness(seen))
-  })
-}
-
-// Returns the names under which a new file may be an edited version of a placed one.
-fn Ledger.note_vacated_names(
-  edit self,
-  present: Map<FileId, Sighting>,
-  downloads: Str,
-  now: Moment,
-) -> Set<Text> {
-  claim identical(@entries, old @entries)
-
-  @vacated.retain((_, since) => now - since <= replacement_time)
-  var names = Set.of(@vacated.keys())
-  for id, entry in @entries {
-    if not entry.is_placed() { continue }
-    if present.get(id)?.facts.name == entry.name { continue }
-
-    // A file from another folder may have been dragged back and saved since the last look. After
-    // this one its name is free again, for an owner who deletes a file and fetches it afresh.
-    names.add(entry.name)
-    if entry.folder == downloads { @vacated[entry.name] = now }
-  }
-
-  names
-}
-
-// With no birth times, a placed file that's renamed and edited has only its inode left to show.
-fn Ledger.names_on_vacated_inodes(self, present: Map<FileId, Sighting>) -> Set<Text> {
-  var inodes = Set<Int>(), names = Set<Text>()
-  for id, entry in @entries {
-    if id is :named(inode, _) and entry.is_placed() and not present.has(id) { inodes.add(inode) }
-  }
-
-  for id, _ in present {
-    if id is :named(inode, name) and inodes.has(inode) { names.add(name) }
-  }
-
-  names
 }
 
 // A file that's still here beside the sorter's copy of it wasn't dragged back, whatever its ctime
