@@ -26,6 +26,8 @@
   one that stalls for the settle time where Linux can't say who has it open, as on a network disk.
 - Any move from one watched folder to another is a correction, whether or not the sorter filed that
   file. A move to an unwatched folder isn't, but if the file comes back, it stays. Dates are in UTC.
+- A move is only a correction if the file is known to be the same one. On a disk that keeps no birth
+  times, one that was both edited and moved since the last look isn't.
 - When a file may have been moved by hand, it stays. That covers:
   - a copy of a known file, with its size, modification time and opening bytes, as when `wget`
     fetches the same file twice

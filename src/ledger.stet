@@ -226,5 +226,8 @@ fn Entry.is_corrected_by(self, seen: Sighting) -> Bool {
   // A power cut can undo a rename and keep its ctime. Such a file stays, in case it was dragged
   // back, but that's too unsure to learn from.
   if @standing is :filing(_, _) and seen.folder == @folder { return false }
+
+  // With no birth times, other contents may mean another file, which got a deleted one's inode.
+  if seen.id is :named(_, _) and seen.fingerprint() != @fingerprint { return false }
   seen.folder != @expected_folder()
 }

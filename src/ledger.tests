@@ -199,3 +199,11 @@ test "a file that gets its old id again is corrected from where it last was" {
   ledger.see([unborn(1, "Taxes/a")])
   expect ledger.corrected() == "a from Pictures to Taxes"
 }
+
+test "a download with the inode and name of a deleted file stays, but is no correction" {
+  var ledger = Ledger.new()
+  ledger.see([unborn(1, "Documents/a")])
+  if each(false, true) { ledger.see([]) }
+  expect not ledger.would_sort([unborn(1, "Downloads/a", contents: 2)], at: 24h)
+  expect ledger.corrected() == ""
+}
