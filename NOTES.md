@@ -10,7 +10,9 @@
 - **Is renaming a file moving it?** Not if it stays in its folder, since downloaders do that too.
 - **How many corrections are "repeated"?** Three, unless `--examples` says otherwise.
 - **What if one file is corrected twice?** The later correction replaces the earlier one. Otherwise
-  one slip of the mouse would rule out, for good, every suggestion that matches that file.
+  one slip of the mouse would rule out, for good, every suggestion that matches that file. An
+  editor's save makes a new file, so one that takes a corrected file's name as it goes counts as the
+  same file, and its next correction replaces that one.
 
 ## Rules that must always hold
 1. A file that I've moved by hand is never sorted again.
@@ -26,8 +28,9 @@
   one that stalls for the settle time where Linux can't say who has it open, as on a network disk.
 - Any move from one watched folder to another is a correction, whether or not the sorter filed that
   file. A move to an unwatched folder isn't, but if the file comes back, it stays. Dates are in UTC.
-- A move is only a correction if the file is known to be the same one. On a disk that keeps no birth
-  times, one that was both edited and moved since the last look isn't.
+- A move is only a correction if the file is known to be the same one. So it isn't if the file was
+  also saved by an editor since the last look, or edited at all on a disk that keeps no birth times.
+  Any earlier correction of that file then stands until its next.
 - When a file may have been moved by hand, it stays. That covers:
   - a copy of a known file, with its size, modification time and opening bytes, as when `wget`
     fetches the same file twice

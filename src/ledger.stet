@@ -92,6 +92,7 @@ pub fn Ledger.observe(edit self, look: [Sighting], downloads: Str, now: Moment) 
   originals = @find_originals(present, now)
   suspect_names =
     @note_vacated_names(present, downloads, now).union(@names_on_vacated_inodes(present))
+  for id, unsaved in @find_saves(present, originals, now) { @pass_on_correction(unsaved, id) }
   @resume_moves(present, originals)
 
   for id, seen in present {
@@ -157,7 +158,7 @@ fn Ledger.mark_departed(edit self, present: Map<FileId, Sighting>, now: Moment) 
   claim every known, _ in old @entries { present.has(known) or @leaves_alone(known) }
 
   for id, edit entry in @entries {
-    if present.has(id) or entry.standing is :gone(_) { continue }
+    if present.has(id) or entry.is_gone() { continue }
     entry.folder = entry.expected_folder()
     entry.standing = :gone(now)
   }
@@ -183,10 +184,11 @@ fn Ledger.finish_copies(edit self, present: Map<FileId, Sighting>, downloads: St
 
 fn Ledger.correction_key(self, id: FileId) -> FileId { @correction_keys.get(id) else id }
 
+fn Ledger.has_correction(self, id: FileId) -> Bool { @latest_corrections.has(@correction_key(id)) }
+
 // Notes that a file has a new id, so that its next correction replaces any that it has.
 fn Ledger.pass_on_correction(edit self, old_id: FileId, new_id: FileId) {
-  key = @correction_key(old_id)
-  if @latest_corrections.has(key) { @correction_keys[new_id] = key }
+  if @has_correction(old_id) { @correction_keys[new_id] = @correction_key(old_id) }
 }
 
 fn Ledger.correct(edit self, seen: Sighting, from: Str, downloads: Str, now: Moment) {
@@ -200,6 +202,8 @@ fn Ledger.correct(edit self, seen: Sighting, from: Str, downloads: Str, now: Mom
 }
 
 fn Entry.is_placed(self) -> Bool { @standing is :placed | :copied(_) }
+
+fn Entry.is_gone(self) -> Bool { @standing is :gone(_) }
 
 fn Entry.is_at(self, seen: Sighting) -> Bool { seen.folder == @folder and seen.facts.name == @name }
 

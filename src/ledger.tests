@@ -207,3 +207,52 @@ test "a download with the inode and name of a deleted file stays, but is no corr
   expect not ledger.would_sort([unborn(1, "Downloads/a", contents: 2)], at: 24h)
   expect ledger.corrected() == ""
 }
+
+// Both with and without birth times.
+fn either_file(has_birth_time: Bool, inode: Int, path: Str) -> Sighting {
+  if has_birth_time { file(inode, path) } else { unborn(inode, path) }
+}
+
+test "a second correction replaces the first, however an editor saved the file" {
+  is_born = each(false, true)
+  var ledger = Ledger.new()
+  for path in ["Documents/a", "Taxes/a"] { ledger.see([either_file(is_born, 1, path)]) }
+
+  halfway: List<List<Sighting>> = [
+    [either_file(is_born, 1, "Taxes/a")],
+    [],
+    [either_file(is_born, 1, "Taxes/a"), either_file(is_born, 2, "Taxes/sed4Fx")],
+    [either_file(is_born, 1, "Taxes/a.bak"), either_file(is_born, 2, "Taxes/a")],
+  ]
+  ledger.see(each(halfway))
+  ledger.see([either_file(is_born, 2, "Taxes/a")], at: 1s)
+  ledger.see([either_file(is_born, 2, "Documents/a")], at: 1m)
+  expect ledger.corrected() == "a from Taxes to Documents"
+}
+
+test "a save and a drag between two looks are no correction, but the next one replaces the first" {
+  var ledger = after_dragging_back()
+  ledger.see([file(2, "Documents/a")])
+  expect ledger.corrected() == "a from Documents to Downloads"
+
+  ledger.see([file(2, "Taxes/a")])
+  expect ledger.corrected() == "a from Documents to Taxes"
+}
+
+test "a correction isn't replaced by that of another file with the same name" {
+  var ledger = Ledger.new()
+  for path in ["Documents/a", "Taxes/a"] { ledger.see([file(1, path), file(2, "Pictures/a")]) }
+
+  // The first file is deleted. The other is saved, dragged to its place or fetched much later.
+  match each(1, 2, 3) {
+    1 => ledger.see([file(3, "Pictures/a")])
+    2 => ledger.see([file(3, "Taxes/a", contents: 2)])
+    else => {
+      ledger.see([])
+      ledger.see([file(3, "Taxes/a")], at: 6s)
+    }
+  }
+
+  ledger.see([file(3, "Books/a", contents: 4)], at: 1m)
+  expect ledger.corrections().map(correction => correction.to) == ["Taxes", "Books"]
+}

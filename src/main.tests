@@ -307,6 +307,23 @@ test "a download that's renamed twice is still sorted" with scenarios {
   })
 }
 
+test "a later correction replaces an earlier one, though an editor saved the file between them"
+    with scenarios {
+  with_disk(each(DiskKind.all), () => {
+    _ = start_watching()
+    download("a.pdf", "%PDF")
+    expect files_later() == "Documents/a.pdf"
+
+    drag("Documents/a.pdf", "Taxes/a.pdf")
+    wait(1s)
+    on_machine(() => io.save("Taxes/a.pdf", "%PDF saved"))
+    wait(1s)
+    drag("Taxes/a.pdf", "Documents/a.pdf")
+    wait(1s)
+    expect listed_corrections() == ["Taxes -> Documents  a.pdf (10 bytes)"]
+  })
+}
+
 test "files and corrections are as a simple model has them" (steps: Steps) with scenarios {
   set_time_limit(120s)
   kind = each(DiskKind.all)

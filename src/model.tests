@@ -16,7 +16,8 @@ pub table Place | folder: Str | is_watched: Bool {
   unwatched     | "unwatched" | false
 }
 
-pub type Action = drag(to: Place) | rename | edit_in_place | delete
+// A save is an editor's, which replaces the file with a new one.
+pub type Action = drag(to: Place) | rename | edit_in_place | save | delete
 pub type Step = download(is_matched: Bool) | act(file: u8, Action) | stop_or_start
 pub type Steps = List<Step> where it.size <= 12
 
@@ -33,6 +34,7 @@ data LastSeen {
   was_at_last_look: Bool = true,
   is_moved: Bool = false,
   is_edited: Bool = false,
+  has_new_inode: Bool = false,
 }
 
 data File {
@@ -42,6 +44,7 @@ data File {
   is_deleted: Bool = false,
   seen: LastSeen? = none,
   correction: Text? = none,
+  identities: List<Identity> = [],  // all that it has been seen with
 }
 
 data Model { kind: DiskKind, files: List<File> = [] }
@@ -67,7 +70,7 @@ fn Model.pick(self, choice: u8) -> Int? {
 }
 
 // One file before and after a step.
-data Change { at: Int, before: File?, after: File }
+data Change { at: Int, before: File?, after: File, is_replaced: Bool = false }
 
 // Returns none for a step that can't be taken. `number` gives each step its own name and contents.
 fn Model.change_for(self, step: Step, number: Int) -> Change? {
@@ -80,7 +83,8 @@ fn Model.change_for(self, step: Step, number: Int) -> Change? {
     }
     :act(choice, action) => {
       at = try @pick(choice)
-      Change { at, before: @files[at], after: try @files[at].after(action, number) }
+      after = try @files[at].after(action, number)
+      Change { at, before: @files[at], after, is_replaced: action is :save }
     }
   }
 }
@@ -93,7 +97,7 @@ fn File.after(self, action: Action, number: Int) -> File? {
       (file.spot.place, file.is_unsorted) = (to, false)
     }
     :rename => file.spot.name = "file{number}"
-    :edit_in_place => {
+    :edit_in_place | :save => {
       // Out of sight, an edit and a change of disks leave nothing to know a file by.
       if not @is_in_sight() { return none }
       file.contents = "%PDF {number}"
@@ -104,6 +108,9 @@ fn File.after(self, action: Action, number: Int) -> File? {
   if edit file.seen is some(seen) {
     if file.spot != @spot { seen.is_moved = true }
     if file.contents != @contents { seen.is_edited = true }
+    if action is :save or is_between_disks(@spot.place, file.spot.place) {
+      seen.has_new_inode = true
+    }
   }
 
   file
@@ -122,16 +129,29 @@ fn Model.with_change(self, change: Change) -> Model {
 
 // Whether a look at the folders can tell what has happened since the last one. These are the cases
 // that NOTES.md leaves out. The sorter is turned on before a step that would lead to one.
-fn Model.can_be_told(self) -> Bool { @files.all(file => @is_traceable(file)) }
+fn Model.can_be_told(self) -> Bool {
+  @files.all(file => {
+    file.is_traceable() and not @files.any(other => other != file and @may_confuse(file, other))
+  })
+}
 
-fn Model.is_traceable(self, file: File) -> Bool {
-  // A download that has never been seen may have a vacated inode, or leave before it's known.
-  seen = file.seen else return file.is_unsorted and @kind is not :reusing_inodes
-  is_back_unnoticed = seen.was_unsorted
-    and not file.is_unsorted
-    and seen.was_at_last_look
-    and file.spot.place is :downloads
+fn File.is_traceable(self) -> Bool {
+  seen = @seen else return @is_unsorted
+  is_back_unnoticed =
+    seen.was_unsorted and seen.was_at_last_look and not @is_unsorted and @spot.place is :downloads
   not is_back_unnoticed and not (seen.is_moved and seen.is_edited)
+}
+
+// Whether `file` may be taken for an edited version of `other`.
+fn Model.may_confuse(self, file: File, other: File) -> Bool {
+  last = other.seen else return false
+  if not last.was_at_last_look or file.is_deleted { return false }
+
+  is_missing = last.has_new_inode or not other.is_in_sight()
+  @kind is :reusing_inodes
+    and is_missing
+    and file.is_unsorted
+    and (file.seen?.has_new_inode else true)
 }
 
 fn Model.identity_at(self, spot: Spot) -> Identity {
@@ -142,11 +162,15 @@ fn Model.identity_at(self, spot: Spot) -> Identity {
 
 fn Model.note_seen(edit self, at: Int) {
   file = @files[at]
-  @files[at].seen = LastSeen {
-    spot: file.spot,
-    identity: @identity_at(file.spot),
-    was_unsorted: file.is_unsorted,
+  identity = @identity_at(file.spot)
+
+  // A file with an identity that had gone may have been taken away and brought back.
+  if file.seen?.identity != identity and file.identities.has(identity) {
+    @files[at].is_unsorted = false
   }
+
+  @files[at].identities.push(identity)
+  @files[at].seen = LastSeen { spot: file.spot, identity, was_unsorted: @files[at].is_unsorted }
 }
 
 // Records the owner's moves, as the sorter should when it looks at the folders.
@@ -218,7 +242,9 @@ fn Model.keep_inode(self, spot: Spot) {
 fn Model.make_on_machine(self, change: Change) {
   after = change.after
   before = change.before else return machine.download(after.spot.name, after.contents)
-  if after.is_deleted or is_between_disks(before.spot.place, after.spot.place) {
+  if after.is_deleted
+      or change.is_replaced
+      or is_between_disks(before.spot.place, after.spot.place) {
     @keep_inode(before.spot)
   }
 
@@ -226,6 +252,9 @@ fn Model.make_on_machine(self, change: Change) {
     on_machine(() => io.remove(before.spot.path()))
   } else if after.spot != before.spot {
     machine.drag(before.spot.path(), after.spot.path())
+  } else if change.is_replaced {
+    // This renames a new file over it.
+    on_machine(() => io.save(after.spot.path(), after.contents))
   } else {
     on_machine(() => io.open_to_write(after.spot.path()).write_at(0, after.contents))
   }

@@ -42,8 +42,7 @@ fn Ledger.may_be_new_copy(self, seen: Sighting) -> Bool {
   entry = @entries.get(seen.id) else return true
 
   // With no birth times, a file that keeps moving can get an id that it had several moves ago.
-  entry.fingerprint != seen.fingerprint()
-    or (seen.id is :named(_, _) and entry.standing is :gone(_))
+  entry.fingerprint != seen.fingerprint() or (seen.id is :named(_, _) and entry.is_gone())
 }
 
 fn Ledger.choose_original(
@@ -70,6 +69,72 @@ fn Ledger.choose_original(
     last_seen = if entry.standing is :gone(since) { since } else { now }
     (last_seen, not present.has(id), entry.likeness(seen))
   })
+}
+
+// Finds the files that may be an editor's new versions of known ones, and the likeliest old version
+// of each. All that the two have in common is a name.
+fn Ledger.find_saves(
+  self,
+  present: Map<FileId, Sighting>,
+  originals: Map<FileId, FileId>,
+  now: Moment,
+) -> Map<FileId, FileId> {
+  arrivals = present.filter_map((id, seen) => {
+    is_unmoved = @entries.get(id) is some(entry) and entry.is_at(seen) and not entry.is_gone()
+    if is_unmoved or @has_correction(id) { none } else { some(seen) }
+  })
+
+  var namesakes = Map.of(arrivals, seen => (seen.facts.name, List<FileId>()))
+  for id, entry in @entries {
+    if edit namesakes.get(entry.name) is some(ids) { ids.push(id) }
+  }
+
+  renamed = find_renamed(present, originals)
+  var saves = Map<FileId, FileId>()
+  for seen in arrivals {
+    came_from = @entries.get(originals.get(seen.id) else seen.id)
+    candidates = namesakes[seen.facts.name].filter(id => {
+      @entries[id].may_be_saved_as(seen, came_from, present.get(id) else renamed.get(id), now)
+    })
+
+    saves[seen.id] = candidates.max_by(id => @entries[id].folder == seen.folder) else continue
+  }
+
+  saves
+}
+
+// `came_from` is what's known of the new file, and `survivor` is this one if it's still there.
+fn Entry.may_be_saved_as(
+  self,
+  seen: Sighting,
+  came_from: Entry?,
+  survivor: Sighting?,
+  now: Moment,
+) -> Bool {
+  // The only known file that can be a new version is the editor's temporary one, beside the old.
+  if came_from is some(known) and not known.is_gone() {
+    if known.folder != @folder or seen.folder != @folder or survivor is not none { return false }
+  }
+
+  // Some editors keep the old version as a backup, beside the new.
+  if survivor is some(backup) { return backup.folder == seen.folder and backup.id != seen.id }
+  :gone(since) = @standing else return true
+  seen.folder == @folder and now - since <= replacement_time
+}
+
+// With no birth times, a rename gives a file a new id. Finds those files by their old ones.
+fn find_renamed(
+  present: Map<FileId, Sighting>,
+  originals: Map<FileId, FileId>,
+) -> Map<FileId, Sighting> {
+  var renamed = Map<FileId, Sighting>()
+  for id, original in originals {
+    if original is :named(inode, _) and inode == present[id].inode() {
+      renamed[original] = present[id]
+    }
+  }
+
+  renamed
 }
 
 // Returns the names under which a new file may be an edited version of a placed one.
