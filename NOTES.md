@@ -7,6 +7,10 @@
 - **Can rule 1 leave out moves that leave no trace?** Two kinds aren't noticed, so the file is
   sorted: an unsorted download that leaves and returns while the sorter is off, and a file that's
   edited out of its sight and also gets a new identity there, as by a move between disks.
+- **Should a download be sorted if a filed file of its name went missing while the sorter was off?**
+  It isn't, since it may be that file, dragged back and saved. It is if that file was only renamed or
+  moved on its own disk, though the same is left by an owner who drags it back, saves it and files
+  the editor's backup.
 - **Is renaming a file moving it?** Not if it stays in its folder, since downloaders do that too.
 - **How many corrections are "repeated"?** Three, unless `--examples` says otherwise.
 - **What if one file is corrected twice?** The later correction replaces the earlier one. Otherwise
@@ -34,9 +38,11 @@
 - When a file may have been moved by hand, it stays. That covers:
   - a copy of a known file, with its size, modification time and opening bytes, as when `wget`
     fetches the same file twice
-  - a new file that takes a kept download's name within five seconds, as in an editor's save
-  - a new file with the name of a filed one that went missing since the last look, which may have
-    been before the sorter was turned off
+  - a new file with the name of a filed or kept one that went missing since the last look, which may
+    have been before the sorter was turned off. A file goes missing when it's deleted, saved by an
+    editor, or moved to another disk or an unwatched folder
+  - a new file with the former name of a kept download, since that may be an editor's backup. Here
+    and above, a kept download's name is free again five seconds after that look
   - a download whose move a power cut undid, if its ctime has changed
   - on a disk that keeps no birth times, a new file with the inode of such a file, or with the inode
     and name of any known one

@@ -90,9 +90,13 @@ pub fn Ledger.observe(edit self, look: [Sighting], downloads: Str, now: Moment) 
 
   present = @one_sighting_each(look)
   originals = @find_originals(present, now)
-  suspect_names =
-    @note_vacated_names(present, downloads, now).union(@names_on_vacated_inodes(present))
-  for id, unsaved in @find_saves(present, originals, now) { @pass_on_correction(unsaved, id) }
+  renamed = find_renamed(present, originals)
+  vacated_names = @note_vacated_names(present, renamed, downloads, now)
+  suspects = @find_suspects(present, vacated_names)
+  for id, unsaved in @find_saves(present, originals, renamed, now) {
+    @pass_on_correction(unsaved, id)
+  }
+
   @resume_moves(present, originals)
 
   for id, seen in present {
@@ -107,7 +111,7 @@ pub fn Ledger.observe(edit self, look: [Sighting], downloads: Str, now: Moment) 
       @correct(seen, entry.expected_folder(), downloads, now)
     }
 
-    @record(seen, originals.get(id), suspect_names, downloads)
+    @record(seen, originals.get(id), suspects.has(id), downloads)
   }
 
   @mark_departed(present, now)
@@ -130,13 +134,7 @@ fn Ledger.resume_moves(edit self, present: Map<FileId, Sighting>, originals: Map
   }
 }
 
-fn Ledger.record(
-  edit self,
-  seen: Sighting,
-  original: FileId?,
-  suspect_names: Set<Text>,
-  downloads: Str,
-) {
+fn Ledger.record(edit self, seen: Sighting, original: FileId?, is_suspect: Bool, downloads: Str) {
   // A file that has changed folders is left alone.
   claim if (old @entries).get(seen.id) is some(known) and known.folder != seen.folder {
     @leaves_alone(seen.id)
@@ -148,8 +146,7 @@ fn Ledger.record(
     some(entry) => entry.standing_after(seen)
   }
 
-  is_replacement = suspect_names.has(name) and @entries.get(seen.id)?.name != name
-  if standing is :fresh and is_replacement { standing = :placed }
+  if standing is :fresh and is_suspect { standing = :placed }
   if original is some(id) { standing = :copied(id) }
   @entries[seen.id] = Entry { folder: seen.folder, name, fingerprint: seen.fingerprint(), standing }
 }

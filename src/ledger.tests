@@ -209,8 +209,8 @@ test "a download with the inode and name of a deleted file stays, but is no corr
 }
 
 // Both with and without birth times.
-fn either_file(has_birth_time: Bool, inode: Int, path: Str) -> Sighting {
-  if has_birth_time { file(inode, path) } else { unborn(inode, path) }
+fn either_file(has_birth_time: Bool, inode: Int, path: Str, contents: Int? = none) -> Sighting {
+  if has_birth_time { file(inode, path, contents) } else { unborn(inode, path, contents) }
 }
 
 test "a second correction replaces the first, however an editor saved the file" {
@@ -255,4 +255,29 @@ test "a correction isn't replaced by that of another file with the same name" {
 
   ledger.see([file(3, "Books/a", contents: 4)], at: 1m)
   expect ledger.corrections().map(correction => correction.to) == ["Taxes", "Books"]
+}
+
+test "a download is sorted if the file that had its name is still there under another" {
+  is_born = each(false, true)
+  var ledger = Ledger.new()
+  for path in ["Documents/a", each("Documents/a", "Downloads/a")] {
+    ledger.see([either_file(is_born, 1, path)])
+  }
+
+  renamed = either_file(is_born, 1, each("Documents/b", "Taxes/b"))
+  expect ledger.would_sort([renamed, either_file(is_born, 2, "Downloads/{each("a", "b")}")])
+}
+
+test "a file that's dragged back and saved stays, whatever else is left of it" {
+  is_born = each(false, true)
+  var ledger = Ledger.new()
+  ledger.see([either_file(is_born, 1, "Documents/a")])
+
+  // The editor left a backup, or the owner left a copy or another file in its place.
+  other = each(
+    either_file(is_born, 1, "Downloads/a.bak"),
+    either_file(is_born, 3, "Taxes/a", contents: 1),
+    either_file(is_born, 3, "Documents/a"),
+  )
+  expect not ledger.would_sort([other, either_file(is_born, 2, "Downloads/a")])
 }

@@ -6,7 +6,7 @@ import ./machine {
   BirthTimes, download, drag, files_later, listed_corrections, on_machine, start_watching,
   watched_names,
 }
-import ./model { DiskKind, Steps }
+import ./model { DiskKind, Step, Steps }
 
 const usual_rules = "name *.jpg -> Pictures\nbytes %PDF -> Documents\n"
 
@@ -324,8 +324,43 @@ test "a later correction replaces an earlier one, though an editor saved the fil
   })
 }
 
+test "a download is sorted, though a filed one had its name until the sorter was off"
+    with scenarios {
+  with_disk(each(DiskKind.all), () => {
+    process = start_watching()
+    download("statement.pdf", "%PDF January")
+    expect files_later() == "Documents/statement.pdf"
+
+    process.signal(:kill)
+    drag("Documents/statement.pdf", "Documents/jan.pdf")
+    download("statement.pdf", "%PDF February")
+    _ = start_watching()
+    expect files_later() == "Documents/jan.pdf, Documents/statement.pdf"
+    expect listed_corrections().is_empty()
+  })
+}
+
 test "files and corrections are as a simple model has them" (steps: Steps) with scenarios {
   set_time_limit(120s)
+  kind = each(DiskKind.all)
+  with_disk(kind, () => model.play(kind, steps))
+}
+
+// Random steps seldom keep to one file and one name for long, so this tries all the ways to.
+test "any three steps after a file is filed go as the model has them" with scenarios {
+  set_time_limit(120s)
+  choices: List<Step> = [
+    :act(0, :drag(:downloads)),
+    :act(0, :drag(:taxes)),
+    :act(0, :drag(:pictures)),
+    :act(0, :drag(:unwatched)),
+    :act(0, :rename(:unused)),
+    :act(0, :save),
+    :act(0, :delete),
+    :download(:a, true),
+    :stop_or_start,
+  ]
+  steps: List<Step> = [:download(:a, true), each(choices), each(choices), each(choices)]
   kind = each(DiskKind.all)
   with_disk(kind, () => model.play(kind, steps))
 }

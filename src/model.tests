@@ -5,7 +5,8 @@ import io
 import server/scenarios { HostProcess, main_host, read_file, wait }
 import ./machine { listed_corrections, on_machine }
 
-pub type DiskKind = with_birth_times | reusing_inodes
+// The last has no birth times either, and gives a new file the inode of one that has gone.
+pub type DiskKind = with_birth_times | without_birth_times | reusing_inodes
 
 // Pictures is on a disk of its own.
 pub table Place | folder: Str | is_watched: Bool {
@@ -16,9 +17,12 @@ pub table Place | folder: Str | is_watched: Bool {
   unwatched     | "unwatched" | false
 }
 
+// There are few names, so that they often repeat.
+pub type Name = a | b_jpg | unused
+
 // A save is an editor's, which replaces the file with a new one.
-pub type Action = drag(to: Place) | rename | edit_in_place | save | delete
-pub type Step = download(is_matched: Bool) | act(file: u8, Action) | stop_or_start
+pub type Action = drag(to: Place) | rename(Name) | edit_in_place | save | delete
+pub type Step = download(Name, is_matched: Bool) | act(file: u8, Action) | stop_or_start
 pub type Steps = List<Step> where it.size <= 12
 
 data Spot { place: Place, name: Text }
@@ -56,7 +60,34 @@ fn is_between_disks(from: Place, to: Place) -> Bool { (from is :pictures) != (to
 fn File.is_in_sight(self) -> Bool { not @is_deleted and @spot.place.is_watched }
 
 fn File.destination(self) -> Place? {
+  if @spot.name.ends_with(".jpg") { return :pictures }
   if @contents.starts_with("%PDF") { :documents } else { none }
+}
+
+fn Model.spell(self, name: Name, number: Int) -> Text {
+  // A file with the inode and name of another is taken for it, which ledger.tests tries.
+  unique_part = if name is :unused or @kind is :reusing_inodes { "{number}" } else { "" }
+  if name is :b_jpg { "b{unique_part}.jpg" } else { "a{unique_part}" }
+}
+
+fn Model.is_taken(self, spot: Spot) -> Bool {
+  @files.any(file => not file.is_deleted and file.spot == spot)
+}
+
+fn Model.free_spot(self, place: Place, name: Str) -> Spot {
+  (stem, extension) = if name.strip_suffix(".jpg") is some(stem) {
+    (stem, ".jpg")
+  } else {
+    (name, "")
+  }
+
+  var spot = Spot { place, name }, number = 1
+  while @is_taken(spot) {
+    number += 1
+    spot.name = "{stem} ({number}){extension}"
+  }
+
+  spot
 }
 
 // Returns the position of a file that still exists.
@@ -72,43 +103,44 @@ fn Model.pick(self, choice: u8) -> Int? {
 // One file before and after a step.
 data Change { at: Int, before: File?, after: File, is_replaced: Bool = false }
 
-// Returns none for a step that can't be taken. `number` gives each step its own name and contents.
+// Returns none for a step that can't be taken. `number` gives each step contents of its own.
 fn Model.change_for(self, step: Step, number: Int) -> Change? {
   match step {
     :stop_or_start => none
-    :download(is_matched) => {
-      spot = Spot { place: :downloads, name: "file{number}" }
+    :download(name, is_matched) => {
+      spot = Spot { place: :downloads, name: @spell(name, number) }
+      if @is_taken(spot) { return none }
       contents = if is_matched { "%PDF {number}" } else { "text {number}" }
       Change { at: @files.size, before: none, after: File { spot, contents } }
     }
     :act(choice, action) => {
       at = try @pick(choice)
-      after = try @files[at].after(action, number)
+      after = try @file_after(@files[at], action, number)
+      if after.spot != @files[at].spot and @is_taken(after.spot) { return none }
       Change { at, before: @files[at], after, is_replaced: action is :save }
     }
   }
 }
 
-fn File.after(self, action: Action, number: Int) -> File? {
-  var file = self
+fn Model.file_after(self, before: File, action: Action, number: Int) -> File? {
+  var file = before
   match action {
-    :drag(to) => {
-      if to == @spot.place { return none }
-      (file.spot.place, file.is_unsorted) = (to, false)
-    }
-    :rename => file.spot.name = "file{number}"
-    :edit_in_place | :save => {
-      // Out of sight, an edit and a change of disks leave nothing to know a file by.
-      if not @is_in_sight() { return none }
-      file.contents = "%PDF {number}"
-    }
+    :drag(to) => (file.spot.place, file.is_unsorted) = (to, false)
+    :rename(name) => file.spot.name = @spell(name, number)
+    :edit_in_place | :save => file.contents = "%PDF {number}"
     :delete => file.is_deleted = true
   }
 
+  if action is :drag(_) | :rename(_) and file.spot == before.spot { return none }
+
+  // Out of sight, an edit and a change of disks leave nothing to know a file by.
+  is_edited = file.contents != before.contents
+  if is_edited and not before.is_in_sight() { return none }
+
   if edit file.seen is some(seen) {
-    if file.spot != @spot { seen.is_moved = true }
-    if file.contents != @contents { seen.is_edited = true }
-    if action is :save or is_between_disks(@spot.place, file.spot.place) {
+    if is_edited { seen.is_edited = true }
+    if file.spot != before.spot { seen.is_moved = true }
+    if action is :save or is_between_disks(before.spot.place, file.spot.place) {
       seen.has_new_inode = true
     }
   }
@@ -148,10 +180,12 @@ fn Model.may_confuse(self, file: File, other: File) -> Bool {
   if not last.was_at_last_look or file.is_deleted { return false }
 
   is_missing = last.has_new_inode or not other.is_in_sight()
-  @kind is :reusing_inodes
-    and is_missing
-    and file.is_unsorted
-    and (file.seen?.has_new_inode else true)
+  is_new = file.seen?.has_new_inode else true
+  if @kind is :reusing_inodes and is_missing and is_new and file.is_unsorted { return true }
+
+  has_taken_name = file.spot.name == last.spot.name and (is_new or file.seen?.spot != file.spot)
+  may_be_backup = other.spot.place == file.spot.place and other.spot != last.spot
+  has_taken_name and (is_missing or may_be_backup or file.spot == last.spot)
 }
 
 fn Model.identity_at(self, spot: Spot) -> Identity {
@@ -199,7 +233,7 @@ fn Model.sort(edit self) {
     file = @files[at]
     if file.is_deleted or not file.is_unsorted { continue }
     place = file.destination() else continue
-    (@files[at].spot.place, @files[at].is_unsorted) = (place, false)
+    (@files[at].spot, @files[at].is_unsorted) = (@free_spot(place, file.spot.name), false)
     @note_seen(at)
   }
 }
@@ -221,6 +255,11 @@ fn Model.expect_to_match_machine(self) {
 // Gives the sorter time to act, if it's on, and compares the machine with the model.
 fn Model.settle(edit self, is_on: Bool) {
   if is_on { @look() }
+  for file in @files {
+    is_due = is_on and file.is_unsorted and not file.is_deleted
+    if is_due and file.destination() == :pictures { @keep_inode(file.spot) }
+  }
+
   wait(10s)
   if is_on { @sort() }
   @expect_to_match_machine()

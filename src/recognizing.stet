@@ -77,6 +77,7 @@ fn Ledger.find_saves(
   self,
   present: Map<FileId, Sighting>,
   originals: Map<FileId, FileId>,
+  renamed: Map<FileId, Sighting>,
   now: Moment,
 ) -> Map<FileId, FileId> {
   arrivals = present.filter_map((id, seen) => {
@@ -89,7 +90,6 @@ fn Ledger.find_saves(
     if edit namesakes.get(entry.name) is some(ids) { ids.push(id) }
   }
 
-  renamed = find_renamed(present, originals)
   var saves = Map<FileId, FileId>()
   for seen in arrivals {
     came_from = @entries.get(originals.get(seen.id) else seen.id)
@@ -141,6 +141,7 @@ fn find_renamed(
 fn Ledger.note_vacated_names(
   edit self,
   present: Map<FileId, Sighting>,
+  renamed: Map<FileId, Sighting>,
   downloads: Str,
   now: Moment,
 ) -> Set<Text> {
@@ -150,7 +151,11 @@ fn Ledger.note_vacated_names(
   var names = Set.of(@vacated.keys())
   for id, entry in @entries {
     if not entry.is_placed() { continue }
-    if present.get(id)?.facts.name == entry.name { continue }
+
+    // A file that's still in sight wasn't replaced, unless it's the backup that an editor left.
+    if (present.get(id) else renamed.get(id)) is some(seen) {
+      if seen.folder != downloads or seen.facts.name == entry.name { continue }
+    }
 
     // A file from another folder may have been dragged back and saved since the last look. After
     // this one its name is free again, for an owner who deletes a file and fetches it afresh.
@@ -162,15 +167,24 @@ fn Ledger.note_vacated_names(
 }
 
 // With no birth times, a placed file that's renamed and edited has only its inode left to show.
-fn Ledger.names_on_vacated_inodes(self, present: Map<FileId, Sighting>) -> Set<Text> {
-  var inodes = Set<Int>(), names = Set<Text>()
+fn Ledger.vacated_inodes(self, present: Map<FileId, Sighting>) -> Set<Int> {
+  var inodes = Set<Int>()
   for id, entry in @entries {
     if id is :named(inode, _) and entry.is_placed() and not present.has(id) { inodes.add(inode) }
   }
 
-  for id, _ in present {
-    if id is :named(inode, name) and inodes.has(inode) { names.add(name) }
+  inodes
+}
+
+// Finds the files that may be edited versions of placed ones, and so can't be taken for downloads.
+fn Ledger.find_suspects(self, present: Map<FileId, Sighting>, names: Set<Text>) -> Set<FileId> {
+  inodes = @vacated_inodes(present)
+  var suspects = Set<FileId>()
+  for id, seen in present {
+    name = seen.facts.name
+    is_in_vacancy = names.has(name) or (id is :named(inode, _) and inodes.has(inode))
+    if is_in_vacancy and @entries.get(id)?.name != name { suspects.add(id) }
   }
 
-  names
+  suspects
 }
