@@ -32,6 +32,8 @@
   one that stalls for the settle time where Linux can't say who has it open, as on a network disk.
 - Any move from one watched folder to another is a correction, whether or not the sorter filed that
   file. A move to an unwatched folder isn't, but if the file comes back, it stays. Dates are in UTC.
+- A copy that keeps its original's modification time counts as a move once the original goes, however
+  much later, unless another file takes its place. Of several copies, only the newest counts.
 - A move is only a correction if the file is known to be the same one. So it isn't if the file was
   also saved by an editor since the last look, or edited at all on a disk that keeps no birth times.
   Any earlier correction of that file then stands until its next.

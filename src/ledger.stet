@@ -2,7 +2,7 @@
 //
 // It learns of moves by comparing each look at the folders with the one before, and not from the
 // system's events. So it works the same after lost events, a crash, or a week of not running.
-part recognizing
+part learning, recognizing
 
 import bytes { Bytes }
 import system { FileTime }
@@ -21,7 +21,6 @@ type Standing =
   | copied(original: FileId)  // It's placed, and may be the first half of a move between disks.
   | gone(since: Moment)  // It was deleted, or is somewhere that isn't watched.
 
-data Place { folder: Text, name: Text }
 data Entry { folder: Text, name: Text, fingerprint: Fingerprint, standing: Standing }
 
 pub type Ledger {
@@ -88,53 +87,49 @@ pub fn Ledger.observe(edit self, look: [Sighting], downloads: Str, now: Moment) 
     @leaves_alone(id) or any seen in look { seen.id == id and seen.folder == known.folder }
   }
 
-  present = @one_sighting_each(look)
-  originals = @find_originals(present, now)
-  renamed = find_renamed(present, originals)
-  vacated_names = @note_vacated_names(present, renamed, downloads, now)
-  suspects = @find_suspects(present, vacated_names)
-  for id, unsaved in @find_saves(present, originals, renamed, now) {
-    @pass_on_correction(unsaved, id)
-  }
+  survey = @survey(look, downloads, now)
+  @learn_from(survey)
+  @update_entries(survey)
+}
 
-  @resume_moves(present, originals)
+fn Ledger.update_entries(edit self, survey: Survey) {
+  vacated_names = @note_vacated_names(survey)
+  suspects = @find_suspects(survey, vacated_names)
+  @resume_moves(survey)
 
-  for id, seen in present {
+  for id, seen in survey.present {
     invariant every other, known in old @entries {
       @leaves_alone(other)
         or (@entries.get(other)?.folder == known.folder
-          and (_rest.has(other) or not present.has(other) or present[other].folder == known.folder))
+          and (_rest.has(other)
+            or not survey.present.has(other)
+            or survey.present[other].folder == known.folder))
     }
 
-    // A copy is judged by its original, even if it has the id of a file that has gone.
-    if @entries.get(id) is some(entry) and entry.is_corrected_by(seen) and not originals.has(id) {
-      @correct(seen, entry.expected_folder(), downloads, now)
-    }
-
-    @record(seen, originals.get(id), suspects.has(id), downloads)
+    must_stay = suspects.has(id) or survey.originals.has(id)
+    @record(seen, must_stay, survey.spare_copies.get(id), survey.downloads)
   }
 
-  @mark_departed(present, now)
-  @finish_copies(present, downloads, now)
+  @mark_departed(survey.present, survey.now)
 }
 
 // A file that's still here beside the sorter's copy of it wasn't dragged back, whatever its ctime
 // says. Its move to another disk was cut short.
-fn Ledger.resume_moves(edit self, present: Map<FileId, Sighting>, originals: Map<FileId, FileId>) {
+fn Ledger.resume_moves(edit self, survey: Survey) {
   claim every other: FileId {
     @entries.get(other)?.folder == (old @entries).get(other)?.folder
   }
 
-  for id, original in originals {
-    seen = present.get(original) else continue
+  for id, original in survey.originals {
+    seen = survey.present.get(original) else continue
     entry = @entries[original]
-    if entry.is_at(seen) and entry.expected_folder() == present[id].folder {
+    if entry.is_at(seen) and entry.expected_folder() == survey.present[id].folder {
       @withdraw_move(original)
     }
   }
 }
 
-fn Ledger.record(edit self, seen: Sighting, original: FileId?, is_suspect: Bool, downloads: Str) {
+fn Ledger.record(edit self, seen: Sighting, must_stay: Bool, original: FileId?, downloads: Str) {
   // A file that has changed folders is left alone.
   claim if (old @entries).get(seen.id) is some(known) and known.folder != seen.folder {
     @leaves_alone(seen.id)
@@ -146,7 +141,7 @@ fn Ledger.record(edit self, seen: Sighting, original: FileId?, is_suspect: Bool,
     some(entry) => entry.standing_after(seen)
   }
 
-  if standing is :fresh and is_suspect { standing = :placed }
+  if standing is :fresh and must_stay { standing = :placed }
   if original is some(id) { standing = :copied(id) }
   @entries[seen.id] = Entry { folder: seen.folder, name, fingerprint: seen.fingerprint(), standing }
 }
@@ -161,46 +156,14 @@ fn Ledger.mark_departed(edit self, present: Map<FileId, Sighting>, now: Moment) 
   }
 }
 
-// A copy whose original has just gone is that file, moved between disks.
-fn Ledger.finish_copies(edit self, present: Map<FileId, Sighting>, downloads: Str, now: Moment) {
-  occupied = Set.of(present.map((_, seen) => Place { folder: seen.folder, name: seen.facts.name }))
-  for id, seen in present {
-    :copied(original_id) = copy @entries[id].standing else continue
-    original = @entries[original_id]
-    :gone(since) = original.standing else continue
-    @entries[id].standing = :placed
-
-    was_saved_over = occupied.has(Place { folder: original.folder, name: original.name })
-    if was_saved_over and original.folder != seen.folder { continue }
-    @pass_on_correction(original_id, id)
-    if original.folder != seen.folder and now - since <= replacement_time {
-      @correct(seen, original.folder, downloads, now)
-    }
-  }
-}
-
-fn Ledger.correction_key(self, id: FileId) -> FileId { @correction_keys.get(id) else id }
-
-fn Ledger.has_correction(self, id: FileId) -> Bool { @latest_corrections.has(@correction_key(id)) }
-
-// Notes that a file has a new id, so that its next correction replaces any that it has.
-fn Ledger.pass_on_correction(edit self, old_id: FileId, new_id: FileId) {
-  if @has_correction(old_id) { @correction_keys[new_id] = @correction_key(old_id) }
-}
-
-fn Ledger.correct(edit self, seen: Sighting, from: Str, downloads: Str, now: Moment) {
-  @latest_corrections[@correction_key(seen.id)] = Correction {
-    file: seen.facts,
-    from,
-    to: seen.folder,
-    noticed: now,
-    is_to_downloads: seen.folder == downloads,
-  }
-}
-
 fn Entry.is_placed(self) -> Bool { @standing is :placed | :copied(_) }
 
 fn Entry.is_gone(self) -> Bool { @standing is :gone(_) }
+
+// Whether it was there a moment ago, or may have been.
+fn Entry.is_recent(self, now: Moment) -> Bool {
+  if @standing is :gone(since) { now - since <= replacement_time } else { true }
+}
 
 fn Entry.is_at(self, seen: Sighting) -> Bool { seen.folder == @folder and seen.facts.name == @name }
 
@@ -218,17 +181,7 @@ fn Entry.standing_after(self, seen: Sighting) -> Standing {
     // Either the sorter was stopped before it could move the file, or the owner has already dragged
     // it back. Only the ctime can tell which.
     :filing(_, changed) => if seen.changed == changed { :fresh } else { :placed }
-    :filed(_) | :gone(_) => :placed
-    :fresh | :placed | :copied(_) => @standing
+    :fresh => :fresh
+    :filed(_) | :placed | :copied(_) | :gone(_) => :placed
   }
-}
-
-fn Entry.is_corrected_by(self, seen: Sighting) -> Bool {
-  // A power cut can undo a rename and keep its ctime. Such a file stays, in case it was dragged
-  // back, but that's too unsure to learn from.
-  if @standing is :filing(_, _) and seen.folder == @folder { return false }
-
-  // With no birth times, other contents may mean another file, which got a deleted one's inode.
-  if seen.id is :named(_, _) and seen.fingerprint() != @fingerprint { return false }
-  seen.folder != @expected_folder()
 }

@@ -281,3 +281,22 @@ test "a file that's dragged back and saved stays, whatever else is left of it" {
   )
   expect not ledger.would_sort([other, either_file(is_born, 2, "Downloads/a")])
 }
+
+test "a copy that the owner left somewhere is no correction when its original moves" {
+  var ledger = Ledger.new()
+  duplicate = unborn(2, "Taxes/a", contents: 1)
+  ledger.see([unborn(1, "Documents/a")])
+  if each(false, true) { ledger.see([unborn(1, "Documents/a"), duplicate]) }
+
+  is_renamed = each(false, true)
+  moved = if is_renamed { unborn(1, "Documents/b") } else { unborn(3, "Pictures/a", contents: 1) }
+  ledger.see([duplicate, Sighting { ..moved, changed: FileTime.from_seconds(1) }])
+  expect ledger.corrected() == if is_renamed { "" } else { "a from Documents to Pictures" }
+}
+
+test "a rename into another folder is a correction, though a new file has the old name" {
+  var ledger = Ledger.new()
+  ledger.see([unborn(1, "Documents/a")])
+  ledger.see([unborn(2, "Documents/a"), unborn(1, "Taxes/b")])
+  expect ledger.corrected() == "b from Documents to Taxes"
+}

@@ -185,7 +185,7 @@ fn Model.may_confuse(self, file: File, other: File) -> Bool {
 
   has_taken_name = file.spot.name == last.spot.name and (is_new or file.seen?.spot != file.spot)
   may_be_backup = other.spot.place == file.spot.place and other.spot != last.spot
-  has_taken_name and (is_missing or may_be_backup or file.spot == last.spot)
+  has_taken_name and (is_missing or may_be_backup)
 }
 
 fn Model.identity_at(self, spot: Spot) -> Identity {

@@ -1,6 +1,37 @@
 // Works out which of the files in a look are ones that the ledger knows, under whatever id or name.
 part of ledger
 
+data Place { folder: Text, name: Text }
+
+// One look at the folders, set beside what the ledger knew before it.
+data Survey {
+  downloads: Text,
+  now: Moment,
+  present: Map<FileId, Sighting>,
+  // The original of each file that has just become a copy.
+  originals: Map<FileId, FileId>,
+  // The original of each copy, new or not, that may still turn out to be half of a move.
+  spare_copies: Map<FileId, FileId>,
+  // The files that are surely still here under a new id, by their old one.
+  successors: Map<FileId, Sighting>,
+  // The copy that takes the place of each file that has gone, by that file's id.
+  heirs: Map<FileId, Sighting>,
+}
+
+fn Survey.find(self, id: FileId) -> Sighting? { @present.get(id) else @successors.get(id) }
+
+fn Ledger.survey(self, look: [Sighting], downloads: Str, now: Moment) -> Survey {
+  present = @one_sighting_each(look)
+  originals = @find_originals(present, now)
+  copies = @with_earlier_copies(present, originals)
+  successors = find_successors(present, originals)
+  heirs = @find_heirs(present, copies, successors)
+
+  var spare_copies = copies
+  spare_copies.retain((_, original) => present.has(original))
+  Survey { downloads, now, present, originals, spare_copies, successors, heirs }
+}
+
 // A file is seen twice if it has hard links, or if it moved during the look. It hasn't left its
 // place as long as it's still seen there.
 fn Ledger.one_sighting_each(self, look: [Sighting]) -> Map<FileId, Sighting> {
@@ -71,16 +102,68 @@ fn Ledger.choose_original(
   })
 }
 
-// Finds the files that may be an editor's new versions of known ones, and the likeliest old version
-// of each. All that the two have in common is a name.
-fn Ledger.find_saves(
+// Adds the copies that earlier looks found, if they haven't moved since.
+fn Ledger.with_earlier_copies(
   self,
   present: Map<FileId, Sighting>,
-  originals: Map<FileId, FileId>,
-  renamed: Map<FileId, Sighting>,
-  now: Moment,
+  take originals: Map<FileId, FileId>,
 ) -> Map<FileId, FileId> {
-  arrivals = present.filter_map((id, seen) => {
+  for id, seen in present {
+    entry = @entries.get(id) else continue
+    if entry.standing is :copied(original)
+        and entry.folder == seen.folder
+        and not originals.has(id) {
+      originals[id] = original
+    }
+  }
+
+  originals
+}
+
+// With no birth times, a rename gives a file a new id. It still has its inode.
+fn find_successors(
+  present: Map<FileId, Sighting>,
+  originals: Map<FileId, FileId>,
+) -> Map<FileId, Sighting> {
+  var successors = Map<FileId, Sighting>()
+  for id, original in originals {
+    seen = present[id]
+    if original is :named(inode, _) and inode == seen.inode() { successors[original] = seen }
+  }
+
+  successors
+}
+
+// A copy whose original has gone is that file, moved between disks. Of several, it's the newest.
+fn Ledger.find_heirs(
+  self,
+  present: Map<FileId, Sighting>,
+  copies: Map<FileId, FileId>,
+  successors: Map<FileId, Sighting>,
+) -> Map<FileId, Sighting> {
+  occupied = Set.of(present.map((_, seen) => Place { folder: seen.folder, name: seen.facts.name }))
+  var heirs = Map<FileId, Sighting>()
+  for id, original in copies {
+    if present.has(original) { continue }
+    (seen, entry) = (present[id], @entries[original])
+    if successors.get(original) is some(successor) {
+      if successor.id == id { heirs[original] = seen }
+      continue
+    }
+
+    folder = entry.expected_folder()
+    was_saved_over = seen.folder != folder and occupied.has(Place { folder, name: entry.name })
+    is_newest = if heirs.get(original) is some(rival) { seen.changed > rival.changed } else { true }
+    if is_newest and not was_saved_over { heirs[original] = seen }
+  }
+
+  heirs
+}
+
+// Finds the files that may be an editor's new versions of known ones, and the likeliest old version
+// of each. All that the two have in common is a name.
+fn Ledger.find_saves(self, survey: Survey) -> Map<FileId, FileId> {
+  arrivals = survey.present.filter_map((id, seen) => {
     is_unmoved = @entries.get(id) is some(entry) and entry.is_at(seen) and not entry.is_gone()
     if is_unmoved or @has_correction(id) { none } else { some(seen) }
   })
@@ -92,11 +175,10 @@ fn Ledger.find_saves(
 
   var saves = Map<FileId, FileId>()
   for seen in arrivals {
-    came_from = @entries.get(originals.get(seen.id) else seen.id)
-    candidates = namesakes[seen.facts.name].filter(id => {
-      @entries[id].may_be_saved_as(seen, came_from, present.get(id) else renamed.get(id), now)
-    })
-
+    came_from = @entries.get(survey.originals.get(seen.id) else seen.id)
+    candidates = namesakes[seen.facts.name].filter(
+      id => @entries[id].may_be_saved_as(seen, came_from, survey.find(id), survey.now)
+    )
     saves[seen.id] = candidates.max_by(id => @entries[id].folder == seen.folder) else continue
   }
 
@@ -118,42 +200,21 @@ fn Entry.may_be_saved_as(
 
   // Some editors keep the old version as a backup, beside the new.
   if survivor is some(backup) { return backup.folder == seen.folder and backup.id != seen.id }
-  :gone(since) = @standing else return true
-  seen.folder == @folder and now - since <= replacement_time
-}
-
-// With no birth times, a rename gives a file a new id. Finds those files by their old ones.
-fn find_renamed(
-  present: Map<FileId, Sighting>,
-  originals: Map<FileId, FileId>,
-) -> Map<FileId, Sighting> {
-  var renamed = Map<FileId, Sighting>()
-  for id, original in originals {
-    if original is :named(inode, _) and inode == present[id].inode() {
-      renamed[original] = present[id]
-    }
-  }
-
-  renamed
+  not @is_gone() or (seen.folder == @folder and @is_recent(now))
 }
 
 // Returns the names under which a new file may be an edited version of a placed one.
-fn Ledger.note_vacated_names(
-  edit self,
-  present: Map<FileId, Sighting>,
-  renamed: Map<FileId, Sighting>,
-  downloads: Str,
-  now: Moment,
-) -> Set<Text> {
+fn Ledger.note_vacated_names(edit self, survey: Survey) -> Set<Text> {
   claim identical(@entries, old @entries)
 
+  (downloads, now) = (survey.downloads, survey.now)
   @vacated.retain((_, since) => now - since <= replacement_time)
   var names = Set.of(@vacated.keys())
   for id, entry in @entries {
     if not entry.is_placed() { continue }
 
     // A file that's still in sight wasn't replaced, unless it's the backup that an editor left.
-    if (present.get(id) else renamed.get(id)) is some(seen) {
+    if survey.find(id) is some(seen) {
       if seen.folder != downloads or seen.facts.name == entry.name { continue }
     }
 
@@ -167,20 +228,22 @@ fn Ledger.note_vacated_names(
 }
 
 // With no birth times, a placed file that's renamed and edited has only its inode left to show.
-fn Ledger.vacated_inodes(self, present: Map<FileId, Sighting>) -> Set<Int> {
+fn Ledger.vacated_inodes(self, survey: Survey) -> Set<Int> {
   var inodes = Set<Int>()
   for id, entry in @entries {
-    if id is :named(inode, _) and entry.is_placed() and not present.has(id) { inodes.add(inode) }
+    if id is :named(inode, _) and entry.is_placed() and survey.find(id) is none {
+      inodes.add(inode)
+    }
   }
 
   inodes
 }
 
 // Finds the files that may be edited versions of placed ones, and so can't be taken for downloads.
-fn Ledger.find_suspects(self, present: Map<FileId, Sighting>, names: Set<Text>) -> Set<FileId> {
-  inodes = @vacated_inodes(present)
+fn Ledger.find_suspects(self, survey: Survey, names: Set<Text>) -> Set<FileId> {
+  inodes = @vacated_inodes(survey)
   var suspects = Set<FileId>()
-  for id, seen in present {
+  for id, seen in survey.present {
     name = seen.facts.name
     is_in_vacancy = names.has(name) or (id is :named(inode, _) and inodes.has(inode))
     if is_in_vacancy and @entries.get(id)?.name != name { suspects.add(id) }

@@ -1,0 +1,62 @@
+// Works out which moves were the owner's, and records each file's latest as a correction.
+part of ledger
+
+data OwnersMove { seen: Sighting, from: Text }
+
+// This compares the survey with the entries, so it has to come before they're updated.
+fn Ledger.learn_from(edit self, survey: Survey) {
+  owners_moves = @find_owners_moves(survey)
+  for id, unsaved in @find_saves(survey) { @pass_on_correction(unsaved, id) }
+  for id, heir in survey.heirs { @pass_on_correction(id, heir.id) }
+
+  for move in owners_moves {
+    @latest_corrections[@correction_key(move.seen.id)] = Correction {
+      file: move.seen.facts,
+      from: move.from,
+      to: move.seen.folder,
+      noticed: survey.now,
+      is_to_downloads: move.seen.folder == survey.downloads,
+    }
+  }
+}
+
+fn Ledger.find_owners_moves(self, survey: Survey) -> List<OwnersMove> {
+  var found = List<OwnersMove>()
+  for id, seen in survey.present {
+    // A copy is judged by its original, even if it has the id of a file that has gone.
+    if @entries.get(id) is some(entry)
+        and entry.is_corrected_by(seen)
+        and not survey.originals.has(id) {
+      found.push(OwnersMove { seen, from: entry.expected_folder() })
+    }
+  }
+
+  for id, seen in survey.heirs {
+    // A copy of a file that went long ago may have been fetched again.
+    entry = @entries[id]
+    if entry.expected_folder() != seen.folder and entry.is_recent(survey.now) {
+      found.push(OwnersMove { seen, from: entry.expected_folder() })
+    }
+  }
+
+  found
+}
+
+fn Entry.is_corrected_by(self, seen: Sighting) -> Bool {
+  // A power cut can undo a rename and keep its ctime. Such a file stays, in case it was dragged
+  // back, but that's too unsure to learn from.
+  if @standing is :filing(_, _) and seen.folder == @folder { return false }
+
+  // With no birth times, other contents may mean another file, which got a deleted one's inode.
+  if seen.id is :named(_, _) and seen.fingerprint() != @fingerprint { return false }
+  seen.folder != @expected_folder()
+}
+
+fn Ledger.correction_key(self, id: FileId) -> FileId { @correction_keys.get(id) else id }
+
+fn Ledger.has_correction(self, id: FileId) -> Bool { @latest_corrections.has(@correction_key(id)) }
+
+// Notes that a file has a new id, so that its next correction replaces any that it has.
+fn Ledger.pass_on_correction(edit self, old_id: FileId, new_id: FileId) {
+  if @has_correction(old_id) { @correction_keys[new_id] = @correction_key(old_id) }
+}
