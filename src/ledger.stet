@@ -156,7 +156,14 @@ fn Ledger.mark_departed(edit self, present: Map<FileId, Sighting>, now: Moment) 
   }
 }
 
-fn Entry.is_placed(self) -> Bool { @standing is :placed | :copied(_) }
+fn Entry.is_announced(self) -> Bool { @standing is :filing(_, _) | :filed(_) }
+
+fn Entry.is_bound_for(self, folder: Str) -> Bool {
+  @is_announced() and @expected_folder() == folder
+}
+
+// Whether the owner or the sorter has put it somewhere, or may have.
+fn Entry.is_put_away(self) -> Bool { @standing is not :fresh | :gone(_) }
 
 fn Entry.is_gone(self) -> Bool { @standing is :gone(_) }
 

@@ -300,3 +300,59 @@ test "a rename into another folder is a correction, though a new file has the ol
   ledger.see([unborn(2, "Documents/a"), unborn(1, "Taxes/b")])
   expect ledger.corrected() == "b from Documents to Taxes"
 }
+
+test "the sorter's copy is no correction if the owner deletes the original that it left" {
+  var ledger = after_announcing()
+  duplicate = file(2, "Documents/a", contents: 1)
+  ledger.see([file(1, "Downloads/a"), duplicate])
+  ledger.see([duplicate])
+  expect ledger.corrected() == ""
+}
+
+test "the sorter's copy is no correction if the owner has just deleted a twin" {
+  var ledger = Ledger.new()
+  ledger.see([file(1, "Downloads/a"), file(2, "Taxes/a", contents: 1)])
+  ledger.announce_move(file(1, "Downloads/a"), "Documents")
+  ledger.see([file(1, "Downloads/a"), file(3, "Documents/a", contents: 1)])
+  expect ledger.corrected() == ""
+}
+
+test "the owner's copy of a download is no correction when the sorter moves that" {
+  var ledger = Ledger.new()
+  duplicate = file(2, "Taxes/a", contents: 1)
+  ledger.see([file(1, "Downloads/a"), file(3, "Documents/a (2)")])
+  ledger.see([file(1, "Downloads/a"), file(3, "Documents/a (2)"), duplicate])
+  ledger.announce_move(file(1, "Downloads/a"), "Documents")
+  ledger.confirm_move(:born(1, 0))
+
+  // The folder had the same bytes already, so the sorter only removed the original.
+  ledger.see([file(3, "Documents/a (2)"), duplicate])
+  expect ledger.corrected() == ""
+}
+
+test "a file that's dragged back and edited stays, though the sorter never saw it filed" {
+  is_born = each(false, true)
+  download = either_file(is_born, 1, "Downloads/a")
+  var ledger = Ledger.new()
+  ledger.see([download])
+  ledger.announce_move(download, "Documents")
+  if each(false, true) { ledger.confirm_move(download.id) }
+
+  saved = either_file(is_born, 2, "Downloads/a")
+  renamed = Sighting {
+    ..either_file(is_born, 1, "Downloads/b", 2),
+    changed: FileTime.from_seconds(1),
+  }
+
+  expect not ledger.would_sort([each(saved, renamed)])
+}
+
+test "a download is sorted, though it has the name or inode of one that has just been filed" {
+  var ledger = Ledger.new()
+  ledger.see([unborn(1, "Downloads/a")])
+  ledger.announce_move(unborn(1, "Downloads/a"), "Pictures")
+  ledger.confirm_move(:named(1, "a"))
+
+  download = each(unborn(3, "Downloads/a"), unborn(1, "Downloads/b", contents: 3))
+  expect ledger.would_sort([unborn(2, "Pictures/a (2)", contents: 1), download])
+}

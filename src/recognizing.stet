@@ -10,7 +10,7 @@ data Survey {
   present: Map<FileId, Sighting>,
   // The original of each file that has just become a copy.
   originals: Map<FileId, FileId>,
-  // The original of each copy, new or not, that may still turn out to be half of a move.
+  // The original of each of the owner's copies, new or not, that may yet be half of a move.
   spare_copies: Map<FileId, FileId>,
   // The files that are surely still here under a new id, by their old one.
   successors: Map<FileId, Sighting>,
@@ -24,11 +24,14 @@ fn Ledger.survey(self, look: [Sighting], downloads: Str, now: Moment) -> Survey 
   present = @one_sighting_each(look)
   originals = @find_originals(present, now)
   copies = @with_earlier_copies(present, originals)
-  successors = find_successors(present, originals)
-  heirs = @find_heirs(present, copies, successors)
+  successors = @find_successors(present, originals)
+  heirs = @find_heirs(present, originals, copies, successors)
 
   var spare_copies = copies
-  spare_copies.retain((_, original) => present.has(original))
+  spare_copies.retain((id, original) => {
+    present.has(original) and not @entries[original].is_bound_for(present[id].folder)
+  })
+
   Survey { downloads, now, present, originals, spare_copies, successors, heirs }
 }
 
@@ -83,6 +86,10 @@ fn Ledger.choose_original(
   present: Map<FileId, Sighting>,
   now: Moment,
 ) -> FileId? {
+  // The sorter's own copy is never taken for the owner's.
+  announced = twins.filter(id => @entries[id].is_bound_for(seen.folder))
+  if announced.max_by(id => @entries[id].name == seen.facts.name) is some(id) { return id }
+
   var candidates = List<FileId>()
   for id in twins {
     // The twin of a fresh download beside it is just another download. If that one has gone, this
@@ -120,15 +127,18 @@ fn Ledger.with_earlier_copies(
   originals
 }
 
-// With no birth times, a rename gives a file a new id. It still has its inode.
-fn find_successors(
+// A new copy is surely the same file if the sorter made it, or if it has the same inode, as after a
+// rename on a disk that keeps no birth times.
+fn Ledger.find_successors(
+  self,
   present: Map<FileId, Sighting>,
   originals: Map<FileId, FileId>,
 ) -> Map<FileId, Sighting> {
   var successors = Map<FileId, Sighting>()
   for id, original in originals {
     seen = present[id]
-    if original is :named(inode, _) and inode == seen.inode() { successors[original] = seen }
+    is_renamed = original is :named(inode, _) and inode == seen.inode()
+    if is_renamed or @entries[original].is_bound_for(seen.folder) { successors[original] = seen }
   }
 
   successors
@@ -138,6 +148,7 @@ fn find_successors(
 fn Ledger.find_heirs(
   self,
   present: Map<FileId, Sighting>,
+  originals: Map<FileId, FileId>,
   copies: Map<FileId, FileId>,
   successors: Map<FileId, Sighting>,
 ) -> Map<FileId, Sighting> {
@@ -150,6 +161,9 @@ fn Ledger.find_heirs(
       if successor.id == id { heirs[original] = seen }
       continue
     }
+
+    // An earlier copy is no part of the sorter's move.
+    if entry.is_announced() and not originals.has(id) { continue }
 
     folder = entry.expected_folder()
     was_saved_over = seen.folder != folder and occupied.has(Place { folder, name: entry.name })
@@ -211,7 +225,7 @@ fn Ledger.note_vacated_names(edit self, survey: Survey) -> Set<Text> {
   @vacated.retain((_, since) => now - since <= replacement_time)
   var names = Set.of(@vacated.keys())
   for id, entry in @entries {
-    if not entry.is_placed() { continue }
+    if not entry.is_put_away() { continue }
 
     // A file that's still in sight wasn't replaced, unless it's the backup that an editor left.
     if survey.find(id) is some(seen) {
@@ -221,7 +235,7 @@ fn Ledger.note_vacated_names(edit self, survey: Survey) -> Set<Text> {
     // A file from another folder may have been dragged back and saved since the last look. After
     // this one its name is free again, for an owner who deletes a file and fetches it afresh.
     names.add(entry.name)
-    if entry.folder == downloads { @vacated[entry.name] = now }
+    if entry.expected_folder() == downloads { @vacated[entry.name] = now }
   }
 
   names
@@ -231,7 +245,7 @@ fn Ledger.note_vacated_names(edit self, survey: Survey) -> Set<Text> {
 fn Ledger.vacated_inodes(self, survey: Survey) -> Set<Int> {
   var inodes = Set<Int>()
   for id, entry in @entries {
-    if id is :named(inode, _) and entry.is_placed() and survey.find(id) is none {
+    if id is :named(inode, _) and entry.is_put_away() and survey.find(id) is none {
       inodes.add(inode)
     }
   }
