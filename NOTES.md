@@ -36,6 +36,7 @@
   much later, unless another file takes its place. Of several copies, only the newest counts.
 - A move is only a correction if the file is known to be the same one. So it isn't if the file was
   also saved by an editor since the last look, or edited at all on a disk that keeps no birth times.
+  Nor is an empty file known on another disk.
   Any earlier correction of that file then stands until its next.
 - When a file may have been moved by hand, it stays. That covers:
   - a copy of a known file, with its size, modification time and opening bytes, as when `wget`

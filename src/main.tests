@@ -357,10 +357,26 @@ test "any three steps after a file is filed go as the model has them" with scena
     :act(0, :rename(:unused)),
     :act(0, :save),
     :act(0, :delete),
-    :download(:a, true),
+    :download(:a, :pdf),
     :stop_or_start,
   ]
-  steps: List<Step> = [:download(:a, true), each(choices), each(choices), each(choices)]
+  steps: List<Step> = [:download(:a, :pdf), each(choices), each(choices), each(choices)]
   kind = each(DiskKind.all)
   with_disk(kind, () => model.play(kind, steps))
+}
+
+test "any three steps after a download begins go as the model has them" with scenarios {
+  set_time_limit(120s)
+  name = each(model.Name.a, :b_jpg)
+  choices: List<Step> = [
+    :download(name, :empty),
+    :download(name, :pdf),
+    :finish(0),
+    :discard(0),
+    :act(0, :edit_in_place),
+    :stop_or_start,
+  ]
+  first = Step.begin(name, each(model.Fetcher.all))
+  steps: List<Step> = [first, each(choices), each(choices), each(choices)]
+  with_disk(:with_birth_times, () => model.play(:with_birth_times, steps))
 }

@@ -22,8 +22,18 @@ pub type Name = a | b_jpg | unused
 
 // A save is an editor's, which replaces the file with a new one.
 pub type Action = drag(to: Place) | rename(Name) | edit_in_place | save | delete
-pub type Step = download(Name, is_matched: Bool) | act(file: u8, Action) | stop_or_start
-pub type Steps = List<Step> where it.size <= 12
+pub type Contents = pdf | text | empty
+pub type Fetcher = firefox | chrome | aria2
+
+pub type Step =
+  | download(Name, Contents)  // If it's empty or has a companion, it's a placeholder.
+  | begin(Name, Fetcher)      // A partial file appears.
+  | finish(partial: u8)       // It's renamed to its final name, over any placeholder.
+  | discard(partial: u8)      // It's removed, as a control file is when its download is done.
+  | act(file: u8, Action)
+  | stop_or_start
+
+pub type Steps = List<Step> where it.size <= 20
 
 data Spot { place: Place, name: Text }
 
@@ -51,7 +61,20 @@ data File {
   identities: List<Identity> = [],  // all that it has been seen with
 }
 
-data Model { kind: DiskKind, files: List<File> = [] }
+data Partial { name: Text, final_name: Text }
+
+data Model { kind: DiskKind, files: List<File> = [], partials: List<Partial> = [] }
+
+fn Fetcher.partial_for(self, final_name: Str) -> Partial {
+  stem = final_name.trim_suffix(".jpg")
+  name = match self {
+    :firefox => "{stem}.Xk3_a9Qz{final_name[stem.size..]}.part"
+    :chrome => "{final_name}.crdownload"
+    :aria2 => "{final_name}.aria2"
+  }
+
+  Partial { name, final_name }
+}
 
 fn Spot.path(self) -> Path { "./{@place.folder}/{@name}" }
 
@@ -59,9 +82,12 @@ fn is_between_disks(from: Place, to: Place) -> Bool { (from is :pictures) != (to
 
 fn File.is_in_sight(self) -> Bool { not @is_deleted and @spot.place.is_watched }
 
-fn File.destination(self) -> Place? {
-  if @spot.name.ends_with(".jpg") { return :pictures }
-  if @contents.starts_with("%PDF") { :documents } else { none }
+// Where the sorter should move the file now, if anywhere.
+fn Model.destination(self, file: File) -> Place? {
+  if file.is_deleted or not file.is_unsorted or file.contents.is_empty() { return none }
+  if @partials.any(partial => partial.final_name == file.spot.name) { return none }
+  if file.spot.name.ends_with(".jpg") { return :pictures }
+  if file.contents.starts_with("%PDF") { :documents } else { none }
 }
 
 fn Model.spell(self, name: Name, number: Int) -> Text {
@@ -100,18 +126,45 @@ fn Model.pick(self, choice: u8) -> Int? {
   if existing.is_empty() { none } else { existing[Int(choice) % existing.size] }
 }
 
+fn Model.pick_partial(self, choice: u8) -> Partial? {
+  if @partials.is_empty() { none } else { @partials[Int(choice) % @partials.size] }
+}
+
 // One file before and after a step.
-data Change { at: Int, before: File?, after: File, is_replaced: Bool = false }
+data Change {
+  at: Int,
+  before: File?,
+  after: File,
+  is_replaced: Bool = false,
+  finished: Partial? = none,
+}
 
 // Returns none for a step that can't be taken. `number` gives each step contents of its own.
 fn Model.change_for(self, step: Step, number: Int) -> Change? {
   match step {
-    :stop_or_start => none
-    :download(name, is_matched) => {
+    :stop_or_start | :begin(_, _) | :discard(_) => none
+    :download(name, kind) => {
       spot = Spot { place: :downloads, name: @spell(name, number) }
       if @is_taken(spot) { return none }
-      contents = if is_matched { "%PDF {number}" } else { "text {number}" }
+      contents = match kind {
+        :pdf => "%PDF {number}"
+        :text => "text {number}"
+        :empty => ""
+      }
+
       Change { at: @files.size, before: none, after: File { spot, contents } }
+    }
+    :finish(choice) => {
+      finished = try @pick_partial(choice)
+      spot = Spot { place: :downloads, name: finished.final_name }
+      at = @files.find_where(file => not file.is_deleted and file.spot == spot) else @files.size
+      before = @files.get(at)
+      after = match before {
+        some(placeholder) => try @file_after(placeholder, :save, number)
+        none => File { spot, contents: "%PDF {number}" }
+      }
+
+      Change { at, before, after, is_replaced: true, finished }
     }
     :act(choice, action) => {
       at = try @pick(choice)
@@ -133,6 +186,10 @@ fn Model.file_after(self, before: File, action: Action, number: Int) -> File? {
 
   if action is :drag(_) | :rename(_) and file.spot == before.spot { return none }
 
+  // An empty file with a new identity is like any other.
+  is_renewed = action is :rename(_) or is_between_disks(before.spot.place, file.spot.place)
+  if before.contents.is_empty() and is_renewed { return none }
+
   // Out of sight, an edit and a change of disks leave nothing to know a file by.
   is_edited = file.contents != before.contents
   if is_edited and not before.is_in_sight() { return none }
@@ -150,6 +207,7 @@ fn Model.file_after(self, before: File, action: Action, number: Int) -> File? {
 
 fn Model.with_change(self, change: Change) -> Model {
   var changed = self
+  changed.partials.retain(partial => change.finished != partial)
   if change.before is none {
     changed.files.push(change.after)
   } else {
@@ -231,8 +289,7 @@ fn Model.look(edit self) {
 fn Model.sort(edit self) {
   for at in 0..@files.size {
     file = @files[at]
-    if file.is_deleted or not file.is_unsorted { continue }
-    place = file.destination() else continue
+    place = @destination(file) else continue
     (@files[at].spot, @files[at].is_unsorted) = (@free_spot(place, file.spot.name), false)
     @note_seen(at)
   }
@@ -244,7 +301,8 @@ fn Model.expect_to_match_machine(self) {
     here = existing.filter(file => file.spot.place == place)
     on_machine(() => {
       names = io.list_names("./{place.folder}").filter(name => name != keepsakes)
-      expect names == here.map(file => file.spot.name).sorted()
+      partials = if place is :downloads { @partials.map(partial => partial.name) } else { [] }
+      expect names == (here.map(file => file.spot.name) + partials).sorted()
       for file in here { expect io.read_text(file.spot.path()) == file.contents }
     })
   }
@@ -256,8 +314,7 @@ fn Model.expect_to_match_machine(self) {
 fn Model.settle(edit self, is_on: Bool) {
   if is_on { @look() }
   for file in @files {
-    is_due = is_on and file.is_unsorted and not file.is_deleted
-    if is_due and file.destination() == :pictures { @keep_inode(file.spot) }
+    if is_on and @destination(file) == :pictures { @keep_inode(file.spot) }
   }
 
   wait(10s)
@@ -280,26 +337,45 @@ fn Model.keep_inode(self, spot: Spot) {
 
 fn Model.make_on_machine(self, change: Change) {
   after = change.after
-  before = change.before else return machine.download(after.spot.name, after.contents)
-  if after.is_deleted
-      or change.is_replaced
-      or is_between_disks(before.spot.place, after.spot.place) {
-    @keep_inode(before.spot)
+  if change.before is some(before) {
+    if after.is_deleted
+        or change.is_replaced
+        or is_between_disks(before.spot.place, after.spot.place) {
+      @keep_inode(before.spot)
+    }
+
+    if after.is_deleted { return on_machine(() => io.remove(before.spot.path())) }
+    if after.spot != before.spot { return machine.drag(before.spot.path(), after.spot.path()) }
   }
 
-  if after.is_deleted {
-    on_machine(() => io.remove(before.spot.path()))
-  } else if after.spot != before.spot {
-    machine.drag(before.spot.path(), after.spot.path())
-  } else if change.is_replaced {
-    // This renames a new file over it.
-    on_machine(() => io.save(after.spot.path(), after.contents))
-  } else {
-    on_machine(() => io.open_to_write(after.spot.path()).write_at(0, after.contents))
+  on_machine(() => {
+    if change.finished is some(partial) {
+      io.save("Downloads/{partial.name}", after.contents)
+      io.rename("Downloads/{partial.name}", after.spot.path())
+    } else if change.before is none or change.is_replaced {
+      io.save(after.spot.path(), after.contents)  // This renames a new file over any that's there.
+    } else {
+      io.open_to_write(after.spot.path()).write_at(0, after.contents)
+    }
+  })
+}
+
+// Takes a step of the owner's or a browser's, in the model and on the machine.
+fn Model.take_step(edit self, step: Step, number: Int) {
+  if step is :begin(name, fetcher) {
+    partial = fetcher.partial_for(@spell(name, number))
+    @partials.push_unique(partial)
+    machine.download(partial.name, "%PDF half")
+  } else if step is :discard(choice) and @pick_partial(choice) is some(partial) {
+    @partials.retain(other => other != partial)
+    on_machine(() => io.remove("Downloads/{partial.name}"))
+  } else if @change_for(step, number) is some(change) {
+    @make_on_machine(change)
+    self = @with_change(change)
   }
 }
 
-// Takes each step in the model and on the machine, and expects them to agree after it.
+// Takes each step, and expects the machine to agree with the model after it.
 pub fn play(kind: DiskKind, steps: [Step]) {
   on_machine(() => io.make_folders("unwatched"))
   main_host().edit_disk(disk => disk.mount("Pictures"))
@@ -310,19 +386,14 @@ pub fn play(kind: DiskKind, steps: [Step]) {
         some(running) => running.signal(:kill)
         none => process = machine.start_watching()
       }
-    } else {
-      if process is none
-          and model.change_for(step, number) is some(change)
-          and not model.with_change(change).can_be_told() {
-        process = machine.start_watching()
-        model.settle(is_on: true)
-      }
-
-      change = model.change_for(step, number) else continue
-      model.make_on_machine(change)
-      model = model.with_change(change)
+    } else if process is none
+        and model.change_for(step, number) is some(change)
+        and not model.with_change(change).can_be_told() {
+      process = machine.start_watching()
+      model.settle(is_on: true)
     }
 
+    model.take_step(step, number)
     model.settle(is_on: process is not none)
   }
 
