@@ -4,8 +4,20 @@ part of ledger
 data OwnersMove { seen: Sighting, from: Text }
 
 // This compares the survey with the entries, so it has to come before they're updated.
-fn Ledger.learn_from(edit self, survey: Survey) {
-  owners_moves = @find_owners_moves(survey)
+fn Ledger.learn_from(edit self, owners_moves: [OwnersMove], survey: Survey) {
+  claim identical(@entries, old @entries)
+  claim every key, correction in @latest_corrections {
+    (old @latest_corrections).get(key) == correction or any move in owners_moves {
+      correction.file == move.seen.facts
+        and correction.to == move.seen.folder
+        and correction.from == move.from
+    }
+  }
+
+  claim every move in owners_moves {
+    @latest_corrections.get(@correction_key(move.seen.id))?.noticed == survey.now
+  }
+
   for id, unsaved in @find_saves(survey) { @pass_on_correction(unsaved, id) }
   for id, heir in survey.heirs { @pass_on_correction(id, heir.id) }
 
@@ -21,6 +33,29 @@ fn Ledger.learn_from(edit self, survey: Survey) {
 }
 
 fn Ledger.find_owners_moves(self, survey: Survey) -> List<OwnersMove> {
+  claim every move in result {
+    (any id, seen in survey.present {
+      seen == move.seen
+        and @entries.get(id) is some(entry)
+        and entry.is_corrected_by(seen)
+        and entry.belongs_in(move.from)
+    })
+      or any id, heir in survey.heirs {
+        heir == move.seen
+          and @entries.get(id) is some(entry)
+          and entry.belongs_in(move.from)
+          and move.from != heir.folder
+      }
+  }
+
+  claim every id, seen in survey.present {
+    if @entries.get(id) is some(entry)
+        and entry.is_corrected_by(seen)
+        and not survey.originals.has(id) {
+      result.any(move => move.seen == seen)
+    }
+  }
+
   var found = List<OwnersMove>()
   for id, seen in survey.present {
     // A copy is judged by its original, even if it has the id of a file that has gone.

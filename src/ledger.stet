@@ -38,6 +38,16 @@ pub type Ledger {
     }
   }
 
+  // A correction may be replaced, but is never dropped.
+  claim every method {
+    every key, _ in old @latest_corrections { @latest_corrections.has(key) }
+  }
+
+  // Only a look at the folders records one, and nothing that the sorter says of its own moves.
+  claim every method except [observe, learn_from] {
+    identical(@latest_corrections, old @latest_corrections)
+  }
+
 pub Ledger is Bytes { is_saved = true }
 
 pub fn Ledger.new() -> Ledger { Ledger {} }
@@ -49,6 +59,49 @@ pub fn Ledger.corrections(self) -> List<Correction> {
 
 pub spec fn Ledger.leaves_alone(self, id: FileId) -> Bool {
   @entries.get(id) is some(entry) and entry.standing is :filed(_) | :placed | :copied(_) | :gone(_)
+}
+
+// Whether the sorter has announced that it moves this file to this folder.
+pub spec fn Ledger.expects_move(self, id: FileId, folder: Str) -> Bool {
+  @entries.get(id) is some(entry) and entry.standing is :filing(to, _) | :filed(to) and to == folder
+}
+
+// Whether a file is where a move of the sorter's would leave it: at the target, under its own id or
+// as a new copy, or at the source, if the move may never have been made.
+spec fn Ledger.is_sorters_doing(self, seen: Sighting) -> Bool {
+  match @entries.get(seen.id) {
+    some(entry) => @expects_move(seen.id, seen.folder)
+      or (entry.standing is :filing(_, _) and entry.folder == seen.folder)
+    none => any id, entry in @entries {
+      @expects_move(id, seen.folder) and entry.fingerprint == seen.fingerprint()
+    }
+  }
+}
+
+// Whether a file belonged in `from`, and now either it's in another folder, or it has gone and
+// there's a copy of it in another.
+spec fn Ledger.shows_move(self, look: [Sighting], seen: Sighting, from: Str) -> Bool {
+  from != seen.folder and any id, entry in @entries {
+    entry.belongs_in(from)
+      and (id == seen.id or (@is_copy(seen, id) and every other in look { other.id != id }))
+  }
+}
+
+spec fn Entry.belongs_in(self, folder: Str) -> Bool {
+  if @standing is :filing(to, _) | :filed(to) { to == folder } else { @folder == folder }
+}
+
+spec fn Ledger.is_copy(self, seen: Sighting, original: FileId) -> Bool {
+  @entries.get(original)?.fingerprint == seen.fingerprint()
+    or (@entries.get(seen.id) is some(entry) and entry.standing is :copied(id) and id == original)
+}
+
+spec fn Ledger.is_plainly_moved(self, seen: Sighting) -> Bool {
+  @entries.get(seen.id) is some(entry)
+    and entry.standing is not :gone(_)
+    and entry.fingerprint == seen.fingerprint()
+    and not entry.belongs_in(seen.folder)
+    and not @is_sorters_doing(seen)
 }
 
 pub fn Ledger.may_sort(self, seen: Sighting) -> Bool {
@@ -87,12 +140,38 @@ pub fn Ledger.observe(edit self, look: [Sighting], downloads: Str, now: Moment) 
     @leaves_alone(id) or any seen in look { seen.id == id and seen.folder == known.folder }
   }
 
+  // Each new correction is of a file that this look shows to have been moved, and not by the
+  // sorter.
+  claim every key, correction in @latest_corrections {
+    (old @latest_corrections).get(key) == correction or any seen in look {
+      correction.file == seen.facts
+        and correction.to == seen.folder
+        and (old self).shows_move(look, seen, correction.from)
+        and not (old self).is_sorters_doing(seen)
+    }
+  }
+
+  // A file that's found unchanged, and only in another folder, is corrected unless that's so.
+  claim every seen in look {
+    if (old self).is_plainly_moved(seen)
+        and look.all(other => other.id != seen.id or other == seen) {
+      @latest_corrections.get(@correction_key(seen.id))?.noticed == now
+    }
+  }
+
   survey = @survey(look, downloads, now)
-  @learn_from(survey)
+  owners_moves = @find_owners_moves(survey)
+  @learn_from(owners_moves, survey)
   @update_entries(survey)
 }
 
 fn Ledger.update_entries(edit self, survey: Survey) {
+  proved require every id, seen in survey.present { seen.id == id }
+  claim identical(@correction_keys, old @correction_keys)
+  claim every id, known in old @entries {
+    @leaves_alone(id) or survey.present.get(id)?.folder == known.folder
+  }
+
   vacated_names = @note_vacated_names(survey)
   suspects = @find_suspects(survey, vacated_names)
   @resume_moves(survey)

@@ -20,7 +20,25 @@ data Survey {
 
 fn Survey.find(self, id: FileId) -> Sighting? { @present.get(id) else @successors.get(id) }
 
+// A file that the sorter put where it is can only be traced to one that it was sending there.
+spec fn Ledger.is_fair_original(self, seen: Sighting, original: FileId) -> Bool {
+  @is_copy(seen, original) and (not @is_sorters_doing(seen) or @expects_move(original, seen.folder))
+}
+
 fn Ledger.survey(self, look: [Sighting], downloads: Str, now: Moment) -> Survey {
+  claim result.now == now
+  claim every id, chosen in result.present { chosen.id == id and look.has(chosen) }
+  claim every seen in look { result.present.has(seen.id) }
+  claim every id, _ in result.originals {
+    result.present.get(id) is some(seen) and @may_be_new_copy(seen)
+  }
+
+  claim every id, heir in result.heirs {
+    result.present.get(heir.id) == heir
+      and not result.present.has(id)
+      and @is_fair_original(heir, id)
+  }
+
   present = @one_sighting_each(look)
   originals = @find_originals(present, now)
   copies = @with_earlier_copies(present, originals)
@@ -39,6 +57,7 @@ fn Ledger.survey(self, look: [Sighting], downloads: Str, now: Moment) -> Survey 
 // place as long as it's still seen there.
 fn Ledger.one_sighting_each(self, look: [Sighting]) -> Map<FileId, Sighting> {
   claim every id, chosen in result { chosen.id == id and look.has(chosen) }
+  claim every seen in look { result.has(seen.id) }
 
   var present = Map<FileId, Sighting>()
   for seen in look {
@@ -55,25 +74,54 @@ fn Ledger.one_sighting_each(self, look: [Sighting]) -> Map<FileId, Sighting> {
 
 // Finds the files that have just become copies of known ones, and the likeliest original of each.
 fn Ledger.find_originals(self, present: Map<FileId, Sighting>, now: Moment) -> Map<FileId, FileId> {
-  written = present.filter_map((_, seen) => if @may_be_new_copy(seen) { some(seen) } else { none })
-
-  var twins = Map.of(written, seen => (seen.fingerprint(), List<FileId>()))
-  for id, entry in @entries {
-    if edit twins.get(entry.fingerprint) is some(ids) { ids.push(id) }
+  proved require every id, seen in present { seen.id == id }
+  claim every id, original in result {
+    present.get(id) is some(seen) and @may_be_new_copy(seen) and @is_fair_original(seen, original)
   }
 
+  written = present.filter_map((_, seen) => if @may_be_new_copy(seen) { some(seen) } else { none })
+  prove every seen in written { present.get(seen.id) == seen and @may_be_new_copy(seen) }
+  twins = @find_twins(written)
   var originals = Map<FileId, FileId>()
   for seen in written {
+    invariant every id, original in originals {
+      present.get(id) is some(found)
+        and @may_be_new_copy(found)
+        and @is_fair_original(found, original)
+    }
+
     original = @choose_original(seen, twins[seen.fingerprint()], present, now) else continue
+    prove present.get(seen.id) == seen and @may_be_new_copy(seen)
+    prove @is_fair_original(seen, original)
     if original != seen.id { originals[seen.id] = original }
   }
 
   originals
 }
 
+// Lists the known files that have each of these files' fingerprints.
+fn Ledger.find_twins(self, files: [Sighting]) -> Map<Fingerprint, List<FileId>> {
+  claim every fingerprint, ids in result {
+    every id in ids { @entries.get(id)?.fingerprint == fingerprint }
+  }
+
+  claim every id, entry in @entries {
+    if result.get(entry.fingerprint) is some(ids) { ids.has(id) }
+  }
+
+  var twins = Map<Fingerprint, List<FileId>>()
+  for seen in files { twins[seen.fingerprint()] = [] }
+  for id, entry in @entries {
+    if edit twins.get(entry.fingerprint) is some(ids) { ids.push(id) }
+  }
+
+  twins
+}
+
 fn Ledger.may_be_new_copy(self, seen: Sighting) -> Bool {
   if seen.facts.size <= 0 { return false }
   entry = @entries.get(seen.id) else return true
+  if entry.is_announced() { return false }
 
   // With no birth times, a file that keeps moving can get an id that it had several moves ago.
   entry.fingerprint != seen.fingerprint() or (seen.id is :named(_, _) and entry.is_gone())
@@ -86,6 +134,11 @@ fn Ledger.choose_original(
   present: Map<FileId, Sighting>,
   now: Moment,
 ) -> FileId? {
+  claim if result is some(chosen) { twins.has(chosen) }
+  claim if result is some(chosen) and any id in twins { @expects_move(id, seen.folder) } {
+    @expects_move(chosen, seen.folder)
+  }
+
   // The sorter's own copy is never taken for the owner's.
   announced = twins.filter(id => @entries[id].is_bound_for(seen.folder))
   if announced.max_by(id => @entries[id].name == seen.facts.name) is some(id) { return id }
@@ -113,18 +166,25 @@ fn Ledger.choose_original(
 fn Ledger.with_earlier_copies(
   self,
   present: Map<FileId, Sighting>,
-  take originals: Map<FileId, FileId>,
+  originals: Map<FileId, FileId>,
 ) -> Map<FileId, FileId> {
+  proved require every id, seen in present { seen.id == id }
+  claim every id, original in result {
+    originals.get(id) == original
+      or (present.get(id) is some(seen) and @is_fair_original(seen, original))
+  }
+
+  var copies = originals
   for id, seen in present {
     entry = @entries.get(id) else continue
     if entry.standing is :copied(original)
         and entry.folder == seen.folder
         and not originals.has(id) {
-      originals[id] = original
+      copies[id] = original
     }
   }
 
-  originals
+  copies
 }
 
 // A new copy is surely the same file if the sorter made it, or if it has the same inode, as after a
@@ -152,6 +212,11 @@ fn Ledger.find_heirs(
   copies: Map<FileId, FileId>,
   successors: Map<FileId, Sighting>,
 ) -> Map<FileId, Sighting> {
+  claim every original, heir in result {
+    not present.has(original)
+      and any id, chosen in copies { chosen == original and present.get(id) == heir }
+  }
+
   occupied = Set.of(present.map((_, seen) => Place { folder: seen.folder, name: seen.facts.name }))
   var heirs = Map<FileId, Sighting>()
   for id, original in copies {
