@@ -11,11 +11,24 @@ import ./sightings { FileId, Sighting }
 // Rules and the ledger know a folder by its name, which is the last part of its path.
 pub data Folder { name: Text, path: Path }
 
-pub data Listing {
+pub type Listing {
   // The regular files that can be read, apart from those with temporary names.
-  files: Map<Text, Sighting> = Map(),
+  pub readonly files: Map<Text, Sighting> = Map(),
   // The names that have a partial companion.
-  awaited: Set<Text> = Set(),
+  pub readonly awaited: Set<Text> = Set(),
+}
+  claim every name, seen in @files { seen.facts.name == name }
+
+pub fn Listing.new() -> Listing { Listing {} }
+
+// Whether it has this file, which isn't empty and has neither a temporary name nor a companion.
+pub spec fn Listing.has_finished(self, seen: Sighting) -> Bool {
+  name = seen.facts.name
+  @files.get(name) == seen
+    and seen.facts.size > 0
+    and not @awaited.has(name)
+    and not partials.is_temporary(name)
+    and every suffix in partials.suffixes { not name.ends_with(suffix) }
 }
 
 pub fn Folder.at(path: Path) -> Folder {
@@ -28,6 +41,13 @@ pub fn Folder.file(self, name: Str) -> Path { "{@path}/{name}" }
 
 // Only opens the files that have changed since the earlier listing.
 pub fn Folder.list(self, earlier: Listing = Listing {}) -> Listing {
+  // Every partial file in the folder marks its final name as awaited.
+  claim if succeeds {
+    last io.Folder.list_names returned listed and every name in listed {
+      partials.is_accounted_for(name, partials.suffixes, result.awaited)
+    }
+  }
+
   opened = io.Folder.open_to_read(@path)
   names = opened.list_names()
   var files = Map<Text, Sighting>()
@@ -82,6 +102,8 @@ fn is_same(seen: Sighting, now: unix.Metadata) -> Bool {
 
 // Asks the disk and not a listing, which may be out of date.
 pub fn Folder.has_companion(self, name: Str) -> Bool {
+  claim if succeeds and not result { io.exists never returned true }
+
   partials.suffixes.any(suffix => {
     // No file has a name that's too long.
     io.exists(@file("{name}{suffix}")) catch io.Error { reason: :invalid, .. } { false }
@@ -91,6 +113,22 @@ pub fn Folder.has_companion(self, name: Str) -> Bool {
 // Whether the file is still as it was seen, with no companion, and nobody has it open for writing.
 // Where the system can't tell who has it open, as on a network disk, the rest has to do.
 pub fn Folder.is_at_rest(self, seen: Sighting) -> Bool {
+  claim if succeeds and result {
+    last Folder.has_companion(folder, name) returned false
+      and folder.name == @name
+      and name == seen.facts.name
+  }
+
+  claim if succeeds and result {
+    last io.is_open_for_writing returned answer and answer != true
+  }
+
+  claim if succeeds and result {
+    last file_details.metadata returned some(now)
+      and now.size == seen.facts.size
+      and now.changed == seen.changed
+  }
+
   path = @file(seen.facts.name)
   not @has_companion(seen.facts.name)
     and io.is_open_for_writing(path) != true

@@ -52,3 +52,10 @@ test "a file with the longest name can be at rest" {
   folder = downloads_with([name])
   expect folder.is_at_rest(folder.list().files[name])
 }
+
+test "every kind of companion is found on the disk, though it came after the listing" {
+  folder = downloads_with(["a"])
+  seen = folder.list().files["a"]
+  io.save("Downloads/a{each(partials.suffixes)}", "half")
+  expect not folder.is_at_rest(seen)
+}

@@ -112,6 +112,8 @@ pub fn Ledger.may_sort(self, seen: Sighting) -> Bool {
 
 // Notes that the next move of this file is the sorter's own. Save the ledger before making it.
 pub fn Ledger.announce_move(edit self, seen: Sighting, to: Str) {
+  claim if (old self).may_sort(seen) { @expects_move(seen.id, to) }
+
   if @may_sort(seen) { @entries[seen.id].standing = :filing(to, seen.changed) }
 }
 

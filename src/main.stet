@@ -27,6 +27,9 @@ claim never uses files except [
   moves.clean_up,
 ]
 
+// So the claims on a pass cover every move.
+claim never uses moves.move except [sorter.Sorter.pass]
+
 // Sorts finished downloads into folders, and learns from the files that you move by hand.
 data Options {
   rules: cli.File?,  // the rules, by default ~/.config/downsort/rules

@@ -30,7 +30,12 @@ pub fn move(seen: Sighting, source: Folder, target: Folder) -> Text {
       or last is_second_name returned true
   }
 
-  claim before io.rename_new(_, _, _) { last Folder.is_at_rest returned true }
+  // The file is checked again before each rename.
+  claim before io.rename_new(_, _, _) {
+    last Folder.is_at_rest(folder, checked) returned true
+      and folder.name == source.name
+      and checked == seen
+  }
 
   // A rename begins with this sync, which can take seconds. Doing it here leaves the last check of
   // the file right before the move.

@@ -23,7 +23,7 @@ pub fn awaited_names(names: [Text]) -> Set<Text> {
   awaited
 }
 
-spec fn is_accounted_for(name: Str, endings: [Text], awaited: Set<Text>) -> Bool {
+pub spec fn is_accounted_for(name: Str, endings: [Text], awaited: Set<Text>) -> Bool {
   every suffix in endings {
     if name.strip_suffix(suffix) is some(final_name) { awaited.has(final_name) }
   }

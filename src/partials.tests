@@ -21,3 +21,12 @@ test "a file doesn't wait for another file's companion" {
   expect is_finished_beside("a.pdf", each("ba.pdf.part", "a.zip.part", "a.v2.pdf.part", ".part"))
   expect is_finished_beside("a.part.pdf", "a.pdf")
 }
+
+// The claims take the list of suffixes as given, so this spells it out.
+test "each downloader's partial file waits, and so does its placeholder" {
+  suffix = each(
+    "part crdownload download opdownload partial filepart tmp aria2 ytdl !qB !ut".words().list()
+  )
+  expect not looks_finished("a.iso.{suffix}", 1, Set())
+  expect not is_finished_beside("a.iso", "a.iso.{suffix}")
+}

@@ -18,7 +18,9 @@ pub data Setup {
   rules: List<Rule>,
   settle: Duration,
   state: Path,
-} where rules.all(rule => watched.has(rule.folder))
+}
+  where rules.all(rule => watched.has(rule.folder))
+    and watched.all((name, folder) => folder.name == name)
 
 data Move { seen: Sighting, to: Text }
 
@@ -32,10 +34,16 @@ pub type Sorter {
   // The downloads that the system has reported as moved away since the last look.
   moved_away: Set<Text> = Set(),
 }
+  // No placeholder, partial file or file with a companion is ever due.
+  claim every name, _ in @due {
+    @listings.get(@setup.downloads.name) is some(listing)
+      and listing.files.get(name) is some(seen)
+      and listing.has_finished(seen)
+  }
 
 pub fn Sorter.open(setup: Setup) -> Sorter {
   moves.clean_up(setup.downloads)
-  listings = Map.of(setup.watched.keys(), name => (name, Listing {}))
+  listings = Map.of(setup.watched.keys(), name => (name, Listing.new()))
   Sorter { setup, ledger: ledger_file.load(setup.state), listings }
 }
 
@@ -48,9 +56,33 @@ pub fn Sorter.pass(edit self) -> Duration {
       and planned.0.any(move => move.seen == seen)
   }
 
+  // A file is only moved if this pass listed it in the downloads folder as finished.
+  claim before moves.move(seen, source, _) {
+    source.name == (old @setup).downloads.name
+      and any Folder.list(folder, _) returned listing {
+        folder.name == source.name and listing.has_finished(seen)
+      }
+  }
+
+  // It goes where the rules say, and the saved ledger already knows that move for the sorter's own.
+  claim before moves.move(seen, _, target) {
+    rules.choose_folder((old @setup).rules, seen.facts) == target.name
+      and any Sorter.save(sorter) returned _ {
+        sorter.saved is some(saved) and saved.expects_move(seen.id, target.name)
+      }
+  }
+
   @look()
   (ready, wait) = @plan(Clock.monotonic())
-  for move in ready { @ledger.announce_move(move.seen, move.to) }
+  for at, move in ready {
+    invariant every done in ready[..at] { @ledger.expects_move(done.seen.id, done.to) }
+    invariant every other in ready {
+      @ledger.may_sort(other.seen) or @ledger.expects_move(other.seen.id, other.to)
+    }
+
+    @ledger.announce_move(move.seen, move.to)
+  }
+
   @save()
 
   for move in ready {
@@ -71,8 +103,22 @@ pub fn Sorter.close(edit self) {
 }
 
 fn Sorter.look(edit self) {
+  claim if succeeds {
+    any Folder.list(folder, _) returned listing {
+      folder.name == @setup.downloads.name
+        and @listings.get(folder.name) is some(kept)
+        and identical(kept, listing)
+    }
+  }
+
   var listings = Map<Text, Listing>(), look = List<Sighting>()
   for name, folder in @setup.watched {
+    invariant every done, kept in listings {
+      any Folder.list(listed, _) returned listing {
+        listed.name == done and identical(kept, listing)
+      }
+    }
+
     listings[name] = folder.list(@listings[name])
     look.append(listings[name].files.values())
   }
@@ -103,12 +149,14 @@ fn Sorter.due_times(
   after: Listing,
   now: MonotonicTime,
 ) -> Map<Text, MonotonicTime> {
-  // No placeholder, partial file or file with a companion is ever due.
   claim every name, _ in result {
-    after.files.get(name) is some(file)
-      and file.facts.size > 0
-      and not partials.is_temporary(name)
-      and not after.awaited.has(name)
+    after.files.get(name) is some(seen) and after.has_finished(seen)
+  }
+
+  // A file that's new or has changed has the whole settle time to wait.
+  claim every name, time in result {
+    time == now + @setup.settle
+      or (before.files.get(name) == after.files.get(name) and @due.get(name) == time)
   }
 
   var due = Map<Text, MonotonicTime>()
@@ -125,6 +173,22 @@ fn Sorter.due_times(
 fn Sorter.plan(self, now: MonotonicTime) -> (List<Move>, Duration) {
   claim if succeeds {
     every move in result.0 { @ledger.may_sort(move.seen) }
+  }
+
+  claim if succeeds {
+    every move in result.0 {
+      @due.get(move.seen.facts.name) is some(time)
+        and time <= now
+        and @listings.get(@setup.downloads.name) is some(listing)
+        and listing.has_finished(move.seen)
+        and rules.choose_folder(@setup.rules, move.seen.facts) == move.to
+    }
+  }
+
+  claim if succeeds {
+    every first in result.0 {
+      every second in result.0 { first.seen.id != second.seen.id or first.to == second.to }
+    }
   }
 
   downloads = @setup.downloads
@@ -146,6 +210,13 @@ fn Sorter.plan(self, now: MonotonicTime) -> (List<Move>, Duration) {
 }
 
 fn Sorter.save(edit self) {
+  claim if succeeds { @saved == @ledger }
+
+  // It only counts a ledger as saved once that one has been written.
+  claim if @saved is some(saved) {
+    old @saved == saved or (last ledger_file.save(_, written) returned _ and written == saved)
+  }
+
   if @saved == @ledger { return }
 
   // If a power cut undid a move that the ledger had recorded, it would look like a drag back. The
@@ -169,7 +240,7 @@ fn Sorter.carry_out(edit self, move: Move) {
       io.Error(cause) => {
         // The file may have moved all the same, so the announcement stands until the next look.
         Log.line("couldn't move {name} to {move.to}: {cause}")
-        @due[name] = Clock.monotonic() + retry_time
+        if edit @due.get(name) is some(due) { due = Clock.monotonic() + retry_time }
       }
     }
 
