@@ -30,6 +30,13 @@ pub fn move(seen: Sighting, source: Folder, target: Folder) -> Text {
       or last is_second_name returned true
   }
 
+  // It removes nothing but a copy that it has made, or a file that it has checked under a name
+  // aside.
+  claim before io.remove(removed, _) {
+    (any file_details.copy_new(_, to, _) returned _ { to == removed })
+      or (last io.rename_new(_, aside, _) returned _ and aside == removed)
+  }
+
   // The file is checked again before each rename.
   claim before io.rename_new(_, _, _) {
     last Folder.is_at_rest(folder, checked) returned true
@@ -68,6 +75,16 @@ fn move_to(seen: Sighting, source: Folder, to: Path) -> Bool {
 }
 
 fn move_between_disks(seen: Sighting, source: Folder, to: Path) -> Bool {
+  // What's copied or compared is this file, and the target is on the disk before the original goes.
+  claim before remove_original(removed, folder) {
+    removed == seen
+      and folder.name == source.name
+      and (file_details.copy_new(source.file(seen.facts.name), to, true) returned _
+        or (is_copy(source.file(seen.facts.name), to) returned true
+          and io.sync(to) returned _
+          and io.sync_parent(to) returned _))
+  }
+
   from = source.file(seen.facts.name)
   was_copied = is_copy(from, to)
   if was_copied {
@@ -122,6 +139,8 @@ fn aside_name(inode: Int, size: Int, modified: FileTime) -> Text {
 }
 
 fn remove_if_set_aside(source: Folder, name: Str) -> Bool {
+  claim before io.remove(removed, _) { removed == source.file(name) }
+
   stat = io.stat_no_follow(source.file(name)) else return false
   if name != aside_name(stat.inode, stat.size, stat.modified) { return false }
   io.remove(source.file(name))
@@ -130,6 +149,9 @@ fn remove_if_set_aside(source: Folder, name: Str) -> Bool {
 
 // Removes the originals that an earlier run had set aside when it was stopped.
 pub fn clean_up(source: Folder) {
+  claim never uses files except [files.read, remove_if_set_aside]
+  claim before remove_if_set_aside(_, name) { name.starts_with(aside_prefix) }
+
   for name in io.list_names(source.path) {
     if name.starts_with(aside_prefix) { _ = remove_if_set_aside(source, name) }
   }

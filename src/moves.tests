@@ -66,3 +66,32 @@ test "a number goes before the extension, and the name still fits" {
   expect numbered_name("{"é".repeat(125)}.pdf", 2) == "{"é".repeat(123)} (2).pdf"
   expect numbered_name("a.{"x".repeat(253)}", 2) == "a {"x".repeat(249)} (2)"
 }
+
+test "a file of the same size on another disk isn't taken for a copy, wherever it differs" {
+  _ = prepare(true)
+  contents = "x".repeat(300_000)
+  at = each(0, contents.size / 2, contents.size - 1)
+  io.save("in/a.pdf", contents)
+  io.save("out/a.pdf", "{contents[..at]}y{contents[at + 1..]}")
+
+  expect move_out(Folder.at("in").list().files["a.pdf"]) == "a (2).pdf"
+  expect io.read_text("out/a (2).pdf") == contents
+}
+
+test "a file on another disk that can't be read isn't taken for a copy" {
+  seen = prepare(true)
+  io.save("out/a.pdf", "old")
+  file_details.chmod("out/a.pdf", 0)
+  expect move_out(seen) == "a (2).pdf"
+}
+
+test "cleaning up removes an original that was set aside, and no file that took its place" {
+  seen = prepare(false)
+  aside = aside_name(seen.inode(), seen.facts.size, seen.modified)
+  is_replaced = each(false, true)
+  if is_replaced { io.save("in/a.pdf", "newer") }
+  io.rename("in/a.pdf", "in/{aside}")
+
+  clean_up(Folder.at("in"))
+  expect io.exists("in/{aside}") == is_replaced
+}
