@@ -54,6 +54,10 @@ pub fn Ledger.new() -> Ledger { Ledger {} }
 
 // The oldest comes first.
 pub fn Ledger.corrections(self) -> List<Correction> {
+  // A suggestion is checked against this list, so none may be left out.
+  claim result.size == @latest_corrections.size
+  claim every _, correction in @latest_corrections { result.has(correction) }
+
   @latest_corrections.values().sorted_by(correction => correction.noticed)
 }
 

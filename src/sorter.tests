@@ -60,3 +60,22 @@ test "nothing moves while the ledger can't be saved" {
   Fs.free_bytes = 1_000_000
   expect sorter.sorted_after(0s) == "a.pdf"
 }
+
+test "a late report that a name was given up doesn't hold back the download that has it now" {
+  var sorter = open_sorter()
+  io.save("in/a.pdf", "a")
+  expect sorter.sorted_after(0s) == ""
+
+  sorter.note_moved_away(Folder.at("in"), "a.pdf")
+  expect sorter.sorted_after(5s) == "a.pdf"
+}
+
+test "a download waits out the settle time again after its companion has gone" {
+  var sorter = open_sorter()
+  for name in ["a.pdf", "a.pdf.aria2"] { io.save("in/{name}", name) }
+  expect sorter.sorted_after(0s) == "" and sorter.sorted_after(1m) == ""
+
+  io.remove("in/a.pdf.aria2")
+  expect sorter.sorted_after(0s) == "" and sorter.sorted_after(4s) == ""
+  expect sorter.sorted_after(1s) == "a.pdf"
+}

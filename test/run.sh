@@ -92,4 +92,22 @@ let_it_sort
 echo "%PDF again" > Downloads/slow.pdf
 wait_for Documents/slow.pdf
 
+# A file's later correction replaces its earlier one, though it was saved between them.
+echo "%PDF old" > Downloads/a.pdf
+wait_for Documents/a.pdf
+mv Documents/a.pdf Taxes
+let_it_sort
+sed -i s/old/new/ Taxes/a.pdf
+let_it_sort
+mv Taxes/a.pdf Documents
+let_it_sort
+check test "$("$PROGRAM" corrections | grep a.pdf | cut -c 13-)" = "Taxes -> Documents  a.pdf (9 bytes)"
+
+# A download is sorted, though a filed one had its name until the sorter was off.
+stop
+mv Documents/a.pdf Documents/jan.pdf
+echo "%PDF February" > Downloads/a.pdf
+start
+wait_for Documents/a.pdf
+
 stop
