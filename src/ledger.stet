@@ -157,7 +157,7 @@ pub fn Ledger.observe(edit self, look: [Sighting], downloads: Str, now: Moment) 
     }
   }
 
-  // A file that's found unchanged, and only in another folder, is corrected unless that's so.
+  // Any other file that's found unchanged in a different folder, and only there, gets one.
   claim every seen in look {
     if (old self).is_plainly_moved(seen)
         and look.all(other => other.id != seen.id or other == seen) {

@@ -18,7 +18,7 @@ data Survey {
   heirs: Map<FileId, Sighting>,
 }
 
-fn Survey.find(self, id: FileId) -> Sighting? { @present.get(id) else @successors.get(id) }
+fn Survey.find(self, id: FileId) -> read Sighting? { @present.get(id) else @successors.get(id) }
 
 // A file that the sorter put where it is can only be traced to one that it was sending there.
 spec fn Ledger.is_fair_original(self, seen: Sighting, original: FileId) -> Bool {
@@ -175,13 +175,9 @@ fn Ledger.with_earlier_copies(
   }
 
   var copies = originals
-  for id, seen in present {
-    entry = @entries.get(id) else continue
-    if entry.standing is :copied(original)
-        and entry.folder == seen.folder
-        and not originals.has(id) {
-      copies[id] = original
-    }
+  for id, entry in @entries {
+    :copied(original) = entry.standing else continue
+    if present.get(id)?.folder == entry.folder and not originals.has(id) { copies[id] = original }
   }
 
   copies
@@ -216,6 +212,9 @@ fn Ledger.find_heirs(
     not present.has(original)
       and any id, chosen in copies { chosen == original and present.get(id) == heir }
   }
+
+  // Most looks find none, and can skip listing every file's place.
+  if copies.all((_, original) => present.has(original)) { return Map() }
 
   occupied = Set.of(present.map((_, seen) => Place { folder: seen.folder, name: seen.facts.name }))
   var heirs = Map<FileId, Sighting>()
@@ -323,6 +322,7 @@ fn Ledger.find_suspects(self, survey: Survey, names: Set<Text>) -> Set<FileId> {
   inodes = @vacated_inodes(survey)
   var suspects = Set<FileId>()
   for id, seen in survey.present {
+    if seen.folder != survey.downloads { continue }
     name = seen.facts.name
     is_in_vacancy = names.has(name) or (id is :named(inode, _) and inodes.has(inode))
     if is_in_vacancy and @entries.get(id)?.name != name { suspects.add(id) }
