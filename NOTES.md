@@ -6,11 +6,15 @@
   then moved in. It's sorted, once. Drag it back and it stays.
 - **Can rule 1 leave out moves that leave no trace?** Two kinds aren't noticed, so the file is
   sorted: an unsorted download that leaves and returns while the sorter is off, and a file that's
-  edited out of its sight and also gets a new identity there, as by a move between disks.
+  edited out of its sight and also gets a new identity there, as by a move between disks or an
+  editor's save, unless one of the other rules below keeps it.
 - **Should a download be sorted if a filed file of its name went missing while the sorter was off?**
   It isn't, since it may be that file, dragged back and saved. It is if that file was only renamed or
   moved on its own disk, though the same is left by an owner who drags it back, saves it and files
   the editor's backup.
+- **Is a copy whose original is deleted a move?** Yes, however much later, since a slow move between
+  disks looks just the same. The copy has to keep the original's modification time, and no other file
+  may take the original's place. Of several copies, only the newest counts.
 - **Is renaming a file moving it?** Not if it stays in its folder, since downloaders do that too.
 - **How many corrections are "repeated"?** Three, unless `--examples` says otherwise.
 - **What if one file is corrected twice?** The later correction replaces the earlier one. Otherwise
@@ -32,12 +36,10 @@
   one that stalls for the settle time where Linux can't say who has it open, as on a network disk.
 - Any move from one watched folder to another is a correction, whether or not the sorter filed that
   file. A move to an unwatched folder isn't, but if the file comes back, it stays. Dates are in UTC.
-- A copy that keeps its original's modification time counts as a move once the original goes, however
-  much later, unless another file takes its place. Of several copies, only the newest counts.
 - A move is only a correction if the file is known to be the same one. So it isn't if the file was
   also saved by an editor since the last look, or edited at all on a disk that keeps no birth times.
-  Nor is an empty file known on another disk.
-  Any earlier correction of that file then stands until its next.
+  Nor is it if the file gets a new identity, as on another disk, while it's empty or has been out of
+  sight for over five seconds. Any earlier correction then stands until the file's next.
 - When a file may have been moved by hand, it stays. That covers:
   - a copy of a known file, with its size, modification time and opening bytes, as when `wget`
     fetches the same file twice

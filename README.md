@@ -53,19 +53,45 @@ A rule is one or more conditions joined by `and`, then `->` and a folder.
 Put quotes around a word that has spaces or is a keyword. Inside them, `\x89`, `\"` and `\\` are escapes.
 
 ## What's proved, and what isn't
-Proved:
-- Once a look at the folders finds that a known file has left its folder, the ledger never again
-  allows it to be sorted, and only files that it allows are moved. Recognizing the same file after a
-  restart, an editor's save or a move between disks is only tested.
-- A file isn't scheduled to move if it was listed as empty, with a temporary name or with a companion,
-  and a name plus a known suffix always counts as a companion. Listing the folder, keeping to that
-  schedule, Firefox's random names and open writers are only tested.
-- A move writes only by renames and copies that fail if the name is taken. It goes on to remove the
-  original only after a copy has succeeded or been found. That it copies, compares and removes the
-  right files is only tested.
-- A suggested rule agrees with every recorded correction that it matches, and its examples are just
-  those corrections. Matching, printing a rule and finding a suggestion at all are only tested.
+The proofs are about what downsort does with what it sees. That Linux tells it the truth is assumed.
 
-Only tested, on a simulated machine: kills, power cuts and failing disks lose no file and make up no
-correction, and the owner or a browser can interfere at any step of a move. The scripts in test/ run
-the built program on real disks. NOTES.md says which moves it can't see.
+**A file that you moved is never sorted again.** Proved: once a look at the folders finds that a
+known file has left its folder, the ledger never again allows it to be sorted, and only files that
+it allows are moved. Recognizing the same file after a restart, an editor's save or a move between
+disks is only tested.
+
+**Only finished downloads move.** Proved: a file is only moved if the same pass listed it in the
+downloads folder as not empty, with no temporary name, and with no companion that's its name plus a
+known suffix. It goes to the folder that the rules choose. A pass only picks files that are due, and
+one that's new or has changed isn't due for the settle time. Before each rename, the file is checked
+again for a companion, a writer, and another size or ctime. Only tested: the list of suffixes,
+Firefox's random names, and that those last checks ask about the right paths.
+
+**No move overwrites or loses a file.** Proved: a move writes only by renames and copies that fail
+if the name is taken. It goes on to remove the original only once the target was found to hold it
+too, and between disks only once that's synced. It removes nothing but its own copy or a file that
+it has just set aside. Only tested: comparing two files, checking the one that was set aside, and
+surviving kills, power cuts and failing disks.
+
+**Only your own moves are corrections.** Proved: the saved ledger announces each of the sorter's
+moves before it's made. Finding a file where an announced move would leave it, even as a new copy,
+is never a correction. Each correction is of a file that was found outside the folder where it
+belonged, or of a copy whose original has gone from there. Any other known file that's found
+unchanged, in one other folder, gets a correction, unless the last look had missed it. None is ever
+dropped, though one may be replaced. Only tested: that it's the same file's later correction that
+replaces it, which of several copies counts as the move, and that the ledger keeps an announcement
+until the next look.
+
+**A suggestion agrees with your corrections.** Proved: a suggested rule agrees with every recorded
+correction that it matches, and its examples are just those corrections. Matching, printing a rule
+and finding a suggestion at all are only tested.
+
+**That a finished download does get sorted** is only tested. The real program runs on a simulated
+machine beside a plain model, which knows where each file should be and which moves were
+corrections. The steps are downloads, placeholders, partial files, drags, renames, edits, saves,
+deletions and restarts, with names that repeat, two disks, and with and without birth times. The
+model turns the sorter on before a step that NOTES.md says it can't follow, so those cases, and your
+own copies of a file, only have examples. Other tests let you or a browser interfere at each step of
+a move, and the scripts in test/ run the built program on real disks.
+
+Checked when `watch` starts: every rule's folder is watched, and no two folders have the same name.
