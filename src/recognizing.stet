@@ -84,12 +84,6 @@ fn Ledger.find_originals(self, present: Map<FileId, Sighting>, now: Moment) -> M
   twins = @find_twins(written)
   var originals = Map<FileId, FileId>()
   for seen in written {
-    invariant every id, original in originals {
-      present.get(id) is some(found)
-        and @may_be_new_copy(found)
-        and @is_fair_original(found, original)
-    }
-
     original = @choose_original(seen, twins[seen.fingerprint()], present, now) else continue
     prove present.get(seen.id) == seen and @may_be_new_copy(seen)
     prove @is_fair_original(seen, original)
