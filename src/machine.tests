@@ -25,6 +25,15 @@ pub fn drag(from: Path, to: Path) {
   on_machine(() => file_details.move(from, to) catch e { panic("{e}") })
 }
 
+// As a file manager moves a file between disks. It replaces any file at `to`.
+pub fn drag_by_copying(from: Path, to: Path) {
+  on_machine(() => {
+    file_details.copy_new(from, "{to}~")
+    io.rename("{to}~", to)
+    io.remove(from)
+  })
+}
+
 // Lists every file, once the sorter has had time to act.
 pub fn files_later() -> Text {
   wait(10s)

@@ -3,8 +3,8 @@ import file_details
 import sim
 import server/scenarios { CommandResult, main_host, read_file, run_command, wait, write_file }
 import ./machine {
-  BirthTimes, download, drag, files_later, listed_corrections, on_machine, start_watching,
-  watched_names,
+  BirthTimes, download, drag, drag_by_copying, files_later, listed_corrections, on_machine,
+  start_watching, watched_names,
 }
 import ./model { DiskKind, Step, Steps }
 
@@ -264,6 +264,17 @@ test "a file that the owner drags away during a move ends up only there" with sc
     expect files_later() == "Taxes/a.jpg"
     listed = run_command("corrections").stdout
     expect listed.lines().size == 1 and listed.ends_with(" -> Taxes  a.jpg (8 bytes)\n")
+  })
+}
+
+test "a file that the owner drags to where the sorter is copying it isn't lost" with scenarios {
+  set_time_limit(120s)
+  with_machine(() => {
+    interfere_with_move(() => if read_file("Downloads/a.jpg") is not none {
+      drag_by_copying("Downloads/a.jpg", "Pictures/a.jpg")
+    })
+
+    expect files_later() == "Pictures/a.jpg" and read_file("Pictures/a.jpg") == "download"
   })
 }
 
