@@ -278,6 +278,52 @@ test "a file that the owner drags to where the sorter is copying it isn't lost" 
   })
 }
 
+type Meddling = delete | drag_to_target | drag_elsewhere | append | replace
+
+fn meddle_with_download(meddling: Meddling) {
+  original: Path = "Downloads/a.jpg"
+  if read_file("Downloads/a.jpg") is none { return }
+  match meddling {
+    :delete => on_machine(() => io.remove(original))
+    :drag_to_target => drag_by_copying(original, "Pictures/a.jpg")
+    :drag_elsewhere => drag(original, "Taxes/a.jpg")
+    :append => on_machine(() => io.open_to_write(original).add(" and more"))
+    :replace => on_machine(() => io.save(original, "newer"))
+  }
+}
+
+// What's in the files that the owner can see.
+fn visible_contents() -> List<Text> {
+  var contents = List<Text>()
+  on_machine(
+    () => for folder in watched_names {
+      for name in io.list_names("./{folder}") {
+        if not name.starts_with(".") { contents.push(io.read_text("./{folder}/{name}")) }
+      }
+    }
+  )
+  contents
+}
+
+test "whatever the owner does during a move, the sorter loses nothing that's left" with scenarios {
+  set_time_limit(120s)
+  (meddling, saves_over_target) = (each(Meddling.all), each(false, true))
+  with_machine(() => {
+    write_file("Taxes/.mine", "mine")
+    interfere_with_move(() => {
+      meddle_with_download(meddling)
+      if saves_over_target { drag_by_copying("Taxes/.mine", "Pictures/a.jpg") }
+      write_file("left", visible_contents().join("\n"))
+    })
+
+    wait(10s)
+    for contents in (read_file("left") else panic("nobody interfered")).lines() {
+      is_old_version = contents == "download" and meddling is :append | :replace
+      expect is_old_version or visible_contents().has(contents)
+    }
+  })
+}
+
 test "a download that replaces another during its move isn't lost" with scenarios {
   set_time_limit(120s)
   with_machine(() => {
