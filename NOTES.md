@@ -53,6 +53,8 @@
     and name of any known one
 - If a folder on another disk already has the same bytes under the same name, that counts as the
   moved file, and no second copy is made. A copy to another disk loses its extended attributes.
+- A copy to another disk is hidden until it's whole. If the original is deleted, or moved to another
+  disk, in the moment when both can be seen, the copy stays.
 - Linux can't check a file and rename it in one step. A file that replaces a download in the instant
   between the two is moved in its place. On a disk with neither exclusive renames nor hard links, a
   file that takes the target's name in that instant could be replaced.

@@ -69,9 +69,10 @@ Firefox's random names, and that those last checks ask about the right paths.
 
 **No move overwrites or loses a file.** Proved: a move writes only by renames and copies that fail
 if the name is taken. It goes on to remove the original only once the target was found to hold it
-too, and between disks only once that's synced. It removes nothing but its own copy or a file that
-it has just set aside. Only tested: comparing two files, checking the one that was set aside, and
-surviving kills, power cuts and failing disks.
+too, and between disks only once that's synced. It removes nothing but a hidden draft, a file that
+it has just set aside, or its own copy while the original still exists. Only tested: the checks that
+say so, which compare two files or ask which file has a name, and surviving kills, power cuts and
+failing disks.
 
 **Only your own moves are corrections.** Proved: the saved ledger announces each of the sorter's
 moves before it's made. Finding a file where an announced move would leave it, even as a new copy,

@@ -10,6 +10,7 @@ pub data Disturbed {}
 
 const max_name_bytes = 255  // Linux's limit
 const aside_prefix = ".downsort-moved-"
+const draft_prefix = ".downsort-copy-"
 
 // Moves the file to a free name in the target folder, and returns that name.
 pub fn move(seen: Sighting, source: Folder, target: Folder) -> Text {
@@ -20,21 +21,24 @@ pub fn move(seen: Sighting, source: Folder, target: Folder) -> Text {
     io.sync_parent,
     io.rename_new,
     file_details.copy_new,
-    io.remove,
+    remove_if_set_aside,
+    remove_draft,
+    take_back,
   ]
 
   // The original is only removed once the target holds it too.
   claim before remove_original(_, _) {
-    last file_details.copy_new returned _
-      or last is_copy returned true
-      or last is_second_name returned true
+    last place_copy returned _ or last is_copy returned true or last is_second_name returned true
   }
 
-  // It removes nothing but a copy that it has made, or a file that it has checked under a name
-  // aside.
-  claim before io.remove(removed, _) {
-    (any file_details.copy_new(_, to, _) returned _ { to == removed })
-      or (last io.rename_new(_, aside, _) returned _ and aside == removed)
+  // The only original that it removes is one that it has just set aside.
+  claim before remove_if_set_aside(folder, name) {
+    last io.rename_new(_, aside, _) returned _ and aside == folder.file(name)
+  }
+
+  // It only takes back its own copy, and only if the original was just found to exist still.
+  claim before take_back(_, at) {
+    place_copy(_, _, _, at) returned _ and last has_a_name returned true
   }
 
   // The file is checked again before each rename.
@@ -55,18 +59,19 @@ pub fn move(seen: Sighting, source: Folder, target: Folder) -> Text {
     name = numbered_name(seen.facts.name, number)
 
     // A browser may be saving straight to the target, and would replace a file of that name.
-    if not target.has_companion(name) and move_to(seen, source, target.file(name)) { return name }
+    if not target.has_companion(name) and move_to(seen, source, target, name) { return name }
     number += 1
   }
 }
 
 // Returns false if the name is taken.
-fn move_to(seen: Sighting, source: Folder, to: Path) -> Bool {
+fn move_to(seen: Sighting, source: Folder, target: Folder, name: Str) -> Bool {
+  to = target.file(name)
   if not source.is_at_rest(seen) { fail Disturbed {} }
   io.rename_new(source.file(seen.facts.name), to) catch e {
     return match e.reason {
       :exists => finish_rename(seen, source, to)
-      :cross_device => move_between_disks(seen, source, to)
+      :cross_device => move_between_disks(seen, source, target, to)
       else => fail e
     }
   }
@@ -74,33 +79,84 @@ fn move_to(seen: Sighting, source: Folder, to: Path) -> Bool {
   true
 }
 
-fn move_between_disks(seen: Sighting, source: Folder, to: Path) -> Bool {
+fn move_between_disks(seen: Sighting, source: Folder, target: Folder, to: Path) -> Bool {
   // What's copied or compared is this file, and the target is on the disk before the original goes.
   claim before remove_original(removed, folder) {
     removed == seen
       and folder.name == source.name
-      and (file_details.copy_new(source.file(seen.facts.name), to, true) returned _
+      and (place_copy(seen, _, _, to) returned _
         or (is_copy(source.file(seen.facts.name), to) returned true
           and io.sync(to) returned _
           and io.sync_parent(to) returned _))
   }
 
   from = source.file(seen.facts.name)
-  was_copied = is_copy(from, to)
-  if was_copied {
+  if is_copy(from, to) {
     // An earlier try was cut short, so finish that one.
     io.sync(to)
     io.sync_parent(to)
-  } else {
-    file_details.copy_new(from, to) catch io.Error { reason: :exists, .. } { return false }
+    remove_original(seen, source)
+    return true
+  }
+
+  if io.exists(to) { return false }
+  original = io.open(from)
+  made = place_copy(seen, source, target, to) catch io.Error { reason: :exists, .. } {
+    return false
   }
 
   remove_original(seen, source) catch Disturbed(e) {
-    if not was_copied { io.remove(to) }
+    // The owner could see both, and may have deleted the original or dragged it over the copy.
+    if not has_a_name(original) { return true }
+    take_back(made, to)
     fail e
   }
 
   true
+}
+
+// Copies the file to `to`, and returns the copy. That can take minutes, so it's made as a hidden
+// draft, which is dropped if the file was disturbed meanwhile.
+fn place_copy(seen: Sighting, source: Folder, target: Folder, to: Path) -> io.File {
+  claim if succeeds {
+    any file_details.copy_new(from, draft, is_durable) returned _ {
+      from == source.file(seen.facts.name)
+        and is_durable
+        and io.rename_new(draft, to, true) returned _
+    }
+  }
+
+  tag = file_tag(seen.inode(), seen.facts.size, seen.modified)
+  draft = target.file("{draft_prefix}{tag}")
+  remove_draft(target, tag)
+  {
+    file_details.copy_new(source.file(seen.facts.name), draft)
+    made = io.open(draft)
+    if not source.is_at_rest(seen) { fail Disturbed {} }
+    io.rename_new(draft, to)
+    made
+  } catch e {
+    as_cleanup(() => remove_draft(target, tag))
+    fail e
+  }
+}
+
+fn remove_draft(folder: Folder, tag: Str) {
+  io.remove(folder.file("{draft_prefix}{tag}"), durable: false)
+}
+
+fn has_a_name(file: io.File) -> Bool { file_details.metadata_of(file).links > 0 }
+
+// Removes the copy, unless another file has taken its name.
+fn take_back(made: io.File, at: Path) {
+  claim before io.remove(removed, _) { removed == at and last is_name_of(at, _) returned true }
+
+  if is_name_of(at, made) { io.remove(at) }
+}
+
+// As long as a file is open, no other can get its inode.
+fn is_name_of(path: Path, file: io.File) -> Bool {
+  io.stat_no_follow(path) is some(found) and found.is_same_file(file.stat())
 }
 
 // On some disks, a crash during a rename leaves both names. Returns false if `to` is another file.
@@ -133,9 +189,11 @@ fn remove_original(seen: Sighting, source: Folder) {
   }
 }
 
-// The name describes the file that was moved, so no other file can pass for it.
+// Describes the file that's being moved, so that no other file can pass for it.
+fn file_tag(inode: Int, size: Int, modified: FileTime) -> Text { "{inode}-{size}-{modified}" }
+
 fn aside_name(inode: Int, size: Int, modified: FileTime) -> Text {
-  "{aside_prefix}{inode}-{size}-{modified}"
+  "{aside_prefix}{file_tag(inode, size, modified)}"
 }
 
 fn remove_if_set_aside(source: Folder, name: Str) -> Bool {
@@ -147,13 +205,16 @@ fn remove_if_set_aside(source: Folder, name: Str) -> Bool {
   true
 }
 
-// Removes the originals that an earlier run had set aside when it was stopped.
-pub fn clean_up(source: Folder) {
-  claim never uses files except [files.read, remove_if_set_aside]
+// Removes the drafts, and the originals set aside, that an earlier run left when it was stopped.
+pub fn clean_up(folder: Folder) {
+  claim never uses files except [files.read, remove_if_set_aside, remove_draft]
   claim before remove_if_set_aside(_, name) { name.starts_with(aside_prefix) }
 
-  for name in io.list_names(source.path) {
-    if name.starts_with(aside_prefix) { _ = remove_if_set_aside(source, name) }
+  for name in io.list_names(folder.path) {
+    if name.starts_with(aside_prefix) { _ = remove_if_set_aside(folder, name) }
+    if name.strip_prefix(draft_prefix) is some(tag) {
+      remove_draft(folder, tag) catch e { Log.line("couldn't remove an unfinished copy: {e}") }
+    }
   }
 }
 

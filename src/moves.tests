@@ -1,6 +1,6 @@
-import system { FakeDisk }
+import system { FakeDisk, FakeLog }
 
-with Fs, Disk, FileInfo, FileControl = FakeDisk.new()
+with Fs, Disk, FileInfo, FileControl = FakeDisk.new(), Log = FakeLog.new()
 
 // Makes in/a.pdf and the folder out, which is on the same disk or on another.
 fn prepare(is_other_disk: Bool) -> Sighting {
@@ -34,7 +34,7 @@ test "a file that has changed or gained a companion since it was seen stays" {
 test "a copy to another disk is taken back if its download has resumed" {
   seen = prepare(true)
   _writer = io.open_to_write("in/a.pdf")
-  expect move_between_disks(seen, Folder.at("in"), "out/a.pdf") fails Disturbed {}
+  expect move_between_disks(seen, Folder.at("in"), Folder.at("out"), "out/a.pdf") fails Disturbed {}
   expect io.list_names("in") == ["a.pdf"] and io.list_names("out").is_empty()
 }
 
@@ -94,4 +94,11 @@ test "cleaning up removes an original that was set aside, and no file that took 
 
   clean_up(Folder.at("in"))
   expect io.exists("in/{aside}") == is_replaced
+}
+
+test "cleaning up removes a draft, and no other hidden file" {
+  _ = prepare(true)
+  for name in ["{draft_prefix}1-2-3", ".downsort"] { io.save("out/{name}", "new") }
+  clean_up(Folder.at("out"))
+  expect io.list_names("out") == [".downsort"]
 }

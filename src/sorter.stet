@@ -42,7 +42,7 @@ pub type Sorter {
   }
 
 pub fn Sorter.open(setup: Setup) -> Sorter {
-  moves.clean_up(setup.downloads)
+  for _, folder in setup.watched { moves.clean_up(folder) }
   listings = Map.of(setup.watched.keys(), name => (name, Listing.new()))
   Sorter { setup, ledger: ledger_file.load(setup.state), listings }
 }
