@@ -109,6 +109,28 @@ test "a file that's dragged back stays, from any disk, and even if the sorter wa
   })
 }
 
+test "a filed file that comes back from a USB stick stays" with scenarios {
+  with_disk(each(DiskKind.all), () => {
+    _ = start_watching()
+    wait(1500ms)
+    download("a", "%PDF")
+    expect files_later() == "Documents/a"
+
+    // FAT keeps times in steps of two seconds.
+    drag("Documents/a", "/tmp/b")
+    on_machine(() => {
+      exact = (io.stat("/tmp/b") else panic("it was just moved there")).modified
+      rounded = system.FileTime.from_seconds(exact.seconds / 2 * 2)
+      expect rounded != exact
+      file_details.set_times("/tmp/b", rounded, rounded)
+    })
+
+    wait(1m)
+    drag("/tmp/b", "Downloads/b")
+    expect files_later() == "Downloads/b"
+  })
+}
+
 test "a download that's moved out and straight back stays" with scenarios {
   with_machine(() => {
     _ = start_watching()
