@@ -356,3 +356,37 @@ test "a download is sorted, though it has the name or inode of one that has just
   download = each(unborn(3, "Downloads/a"), unborn(1, "Downloads/b", contents: 3))
   expect ledger.would_sort([unborn(2, "Pictures/a (2)", contents: 1), download])
 }
+
+// How finely other disks and copying programs keep a file's time.
+table Precision | nanos: Int {
+  exact         | 1
+  ntfs          | 100
+  microseconds  | 1000
+  milliseconds  | 1_000_000
+  exfat         | 10_000_000
+  seconds       | 1_000_000_000
+  fat           | 2_000_000_000
+}
+
+test "a move between disks is followed, however finely they keep the file's time" (
+  seconds: i32,
+  nanos: u32,
+) {
+  (time, step) = (Int(seconds) * 1_000_000_000 + Int(nanos), each(Precision.all).nanos)
+  (is_born, to) = (each(false, true), each("Downloads", "Taxes"))
+  original = Sighting {
+    ..either_file(is_born, 1, "Documents/a"),
+    modified: FileTime.from_nanos(time),
+  }
+
+  moved = Sighting {
+    ..either_file(is_born, 2, "{to}/a"),
+    modified: FileTime.from_nanos(time - time.floor_mod(step)),
+  }
+
+  var ledger = Ledger.new()
+  ledger.see([original])
+  if each(false, true) { ledger.see([original, moved]) }
+  expect not ledger.would_sort([moved])
+  expect ledger.corrected() == "a from Documents to {to}"
+}
