@@ -13,8 +13,9 @@
   moved on its own disk, though the same is left by an owner who drags it back, saves it and files
   the editor's backup.
 - **Is a copy whose original is deleted a move?** Yes, however much later, since a slow move between
-  disks looks just the same. The copy has to keep the original's modification time, and no other file
-  may take the original's place. Of several copies, only the newest counts.
+  disks looks just the same. The copy has to keep the original's modification time, though that
+  may be rounded down to two seconds, and no other file may take the original's place. Of several
+  copies, only the newest counts.
 - **Is renaming a file moving it?** Not if it stays in its folder, since downloaders do that too.
 - **How many corrections are "repeated"?** Three, unless `--examples` says otherwise.
 - **What if one file is corrected twice?** The later correction replaces the earlier one. Otherwise

@@ -1,3 +1,4 @@
+import codec
 import ./rules
 
 // Files have the same fingerprint if they have the same `contents`, which is their inode by
@@ -8,7 +9,7 @@ fn file(inode: Int, path: Str, contents: Int? = none, changed: Int = 0) -> Sight
     id: :born(inode, 0),
     folder,
     facts: rules.Facts { name, size: 1, opening: "x" },
-    modified: FileTime.from_seconds(contents else inode),
+    modified: FileTime.from_seconds(60 * (contents else inode)),
     changed: FileTime.from_seconds(changed),
   }
 }
@@ -389,4 +390,20 @@ test "a move between disks is followed, however finely they keep the file's time
   if each(false, true) { ledger.see([original, moved]) }
   expect not ledger.would_sort([moved])
   expect ledger.corrected() == "a from Documents to {to}"
+}
+
+test "a ledger that was saved with exact times still knows its files" {
+  // A file was dragged from Documents to Taxes, and then went out of sight.
+  saved = """
+    848da8b5c9abed46f46062c279061a8b40981f340933583424f81885610ab8159f526abba9fd4554617865734944
+    6f63756d656e7473001e33eb656163640683232fdf30fcfa417841610162c279061a8b40981f340933583424f818
+    84df304f35b36cf7fe4161c1ccb51ef38c6d6163640645546178657383e5b377defcfa1f2311048396c0805c621b
+    01f153651bd338fb0d0160
+    """
+  var ledger = bytes.try_decode<Ledger>(codec.from_hex(saved.replace("\n", "")) else [])
+    else panic("it's refused")
+  expect ledger.corrected() == "a from Documents to Taxes"
+
+  modified = FileTime.from_nanos(1_700_000_001_234_567_891)
+  expect not ledger.would_sort([Sighting { ..file(2, "Downloads/b"), modified }])
 }

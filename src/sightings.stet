@@ -1,4 +1,5 @@
 // What one look at a watched folder finds out about a file.
+import bytes { Bytes }
 import system { FileTime }
 import xxh
 import ./rules { Facts }
@@ -9,7 +10,26 @@ import ./rules { Facts }
 pub type FileId = born(inode: Int, nanos: Int) | named(inode: Int, name: Text)
 
 // What a copy has in common with its original. A move between disks makes such a copy.
-pub data Fingerprint { size: Int, modified: FileTime, opening_hash: u64 }
+pub data Fingerprint { size: Int, rough_time: FileTime, opening_hash: u64 }
+
+pub Fingerprint is Bytes {
+  version = 2
+  fn upgrade(take old: FingerprintV1) -> Fingerprint {
+    Fingerprint {
+      size: old.size,
+      rough_time: roughly(old.modified),
+      opening_hash: old.opening_hash,
+    }
+  }
+}
+
+data FingerprintV1 { size: Int, modified: FileTime, opening_hash: u64 }
+pub FingerprintV1 is Bytes
+
+// Disks and copying programs round a file's time down, to as much as two seconds on FAT.
+fn roughly(time: FileTime) -> FileTime {
+  FileTime.from_seconds(time.seconds - time.seconds.floor_mod(2))
+}
 
 pub data Sighting {
   id: FileId,
@@ -20,7 +40,11 @@ pub data Sighting {
 }
 
 pub fn Sighting.fingerprint(self) -> Fingerprint {
-  Fingerprint { size: @facts.size, modified: @modified, opening_hash: xxh.xxh64(@facts.opening, 0) }
+  Fingerprint {
+    size: @facts.size,
+    rough_time: roughly(@modified),
+    opening_hash: xxh.xxh64(@facts.opening, 0),
+  }
 }
 
 pub fn Sighting.inode(self) -> Int {
