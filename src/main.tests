@@ -143,6 +143,31 @@ test "a download that's moved out and straight back stays" with scenarios {
   })
 }
 
+test "a download that's moved out and back while the sorter is off stays" with scenarios {
+  with_machine(() => {
+    process = start_watching()
+    download("a", "%PDF")
+    wait(1s)
+    process.signal(:term)
+    wait(1s)
+    drag("Downloads/a", "Taxes/a")
+    drag("Taxes/a", "Downloads/a")
+    _ = start_watching()
+    expect files_later() == "Downloads/a"
+  })
+}
+
+test "a download that's moved out and straight back under another name stays" with scenarios {
+  with_machine(() => {
+    _ = start_watching()
+    download("a", "%PDF")
+    wait(1s)
+    drag("Downloads/a", "Taxes/a")
+    drag("Taxes/a", "Downloads/b")
+    expect files_later() == "Downloads/b"
+  })
+}
+
 test "a setup that can't work is refused" with scenarios {
   with_machine(() => {
     write_file("old/Pictures/a", "")

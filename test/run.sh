@@ -110,4 +110,18 @@ echo "%PDF February" > Downloads/a.pdf
 start
 wait_for Documents/a.pdf
 
+# A download that's moved out and back stays, even if the kernel has dropped the events.
+exec 3> Downloads/back.pdf
+echo "%PDF back" >&3
+let_it_sort
+kill -STOP "$sorter"
+exec 3>&-
+seq -f Taxes/.%.0f 10000 | xargs touch  # By default it keeps 16,384, and each file makes several.
+mv Downloads/back.pdf Elsewhere
+mv Elsewhere/back.pdf Downloads
+kill -CONT "$sorter"
+let_it_sort
+let_it_sort
+check test -e Downloads/back.pdf
+
 stop
