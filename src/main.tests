@@ -168,6 +168,38 @@ test "a download that's moved out and straight back under another name stays" wi
   })
 }
 
+test "wherever a download goes between two looks, it stays if it has left the folder"
+    with scenarios {
+  set_time_limit(120s)
+  folders: List<Path> = ["Downloads", "Taxes", "unwatched", "Pictures"]
+  stops = [each(0..folders.size), each(0..folders.size), 0]
+  names = [each("a", "b"), each("a", "b"), each("a", "b")]
+  (has_left, is_off) = (stops.any(stop => stop != 0), each(false, true))
+
+  // With no events to go by, that looks just like a rename, as NOTES.md says.
+  if is_off and has_left and names[2] != "a" { return }
+
+  with_disk(each(DiskKind.all), () => {
+    on_machine(() => io.make_folders("unwatched"))
+    main_host().edit_disk(disk => disk.mount("Pictures"))
+    process = start_watching()
+    download("a", "%PDF")
+    wait(1s)
+    if is_off { process.signal(:kill) }
+
+    var last = (0, "a"), is_touched = false
+    for at, stop in stops {
+      if (stop, names[at]) == last { continue }
+      drag("{folders[last.0]}/{last.1}", "{folders[stop]}/{names[at]}")
+      (last, is_touched) = ((stop, names[at]), true)
+    }
+
+    if is_off { _ = start_watching() }
+    may_have_left = has_left or (is_off and is_touched and last.1 == "a")
+    expect files_later() == "{if may_have_left { "Downloads" } else { "Documents" }}/{last.1}"
+  })
+}
+
 test "a setup that can't work is refused" with scenarios {
   with_machine(() => {
     write_file("old/Pictures/a", "")

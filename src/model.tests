@@ -227,9 +227,10 @@ fn Model.can_be_told(self) -> Bool {
 
 fn File.is_traceable(self) -> Bool {
   seen = @seen else return @is_unsorted
-  is_back_unnoticed =
+  is_back =
     seen.was_unsorted and seen.was_at_last_look and not @is_unsorted and @spot.place is :downloads
-  not is_back_unnoticed and not (seen.is_moved and seen.is_edited)
+  looks_renamed = is_back and @spot != seen.spot
+  not looks_renamed and not (seen.is_moved and seen.is_edited)
 }
 
 // Whether `file` may be taken for an edited version of `other`.
@@ -258,6 +259,11 @@ fn Model.note_seen(edit self, at: Int) {
 
   // A file with an identity that had gone may have been taken away and brought back.
   if file.seen?.identity != identity and file.identities.has(identity) {
+    @files[at].is_unsorted = false
+  }
+
+  // So may one that was only renamed, and then renamed back.
+  if file.seen is some(seen) and seen.is_moved and seen.spot == file.spot {
     @files[at].is_unsorted = false
   }
 
