@@ -4,10 +4,16 @@
 - **Is a file that's dragged into the downloads folder from an unwatched one "moved by hand"?** If
   the sorter has never seen it, it looks just like a download that a program finished elsewhere and
   then moved in. It's sorted, once. Drag it back and it stays.
-- **Can rule 1 leave out moves that leave no trace?** Two kinds aren't noticed, so the file is
-  sorted: an unsorted download that leaves and returns while the sorter is off, and a file that's
-  edited out of its sight and also gets a new identity there, as by a move between disks or an
-  editor's save, unless one of the other rules below keeps it.
+- **Can rule 1 leave out moves that look just like something else?** These aren't noticed, so the
+  file is sorted, unless one of the other rules below keeps it:
+  - a download that leaves and returns before the sorter has ever seen it
+  - one that leaves and returns while the sorter is off, and is also renamed or edited
+  - a file that's edited out of its sight and also gets a new identity there, as by a move between
+    disks or an editor's save
+  - a file that's copied back by something that doesn't keep its modification time, such as plain `cp`
+- **Should an unsorted download stay if only its ctime changed while the sorter was off?** It does,
+  for good, since that's all that a move out and back leaves. But so does `chmod`, a new hard link or
+  an extended attribute. The same goes while the kernel is dropping events.
 - **Should a download be sorted if a filed file of its name went missing while the sorter was off?**
   It isn't, since it may be that file, dragged back and saved. It is if that file was only renamed or
   moved on its own disk, though the same is left by an owner who drags it back, saves it and files

@@ -7,6 +7,7 @@ part learning, recognizing
 import bytes { Bytes }
 import system { FileTime }
 import ./corrections { Correction }
+import ./departures { Departures }
 import ./sightings { FileId, Fingerprint, Sighting }
 
 // An editor's save or a move between disks replaces a file with a new one. This is how long it may
@@ -21,7 +22,13 @@ type Standing =
   | copied(original: FileId)  // It's placed, and may be the first half of a move between disks.
   | gone(since: Moment)  // It was deleted, or is somewhere that isn't watched.
 
-data Entry { folder: Text, name: Text, fingerprint: Fingerprint, standing: Standing }
+data Entry {
+  folder: Text,
+  name: Text,
+  fingerprint: Fingerprint,
+  standing: Standing,
+  changed: FileTime? = none,  // its ctime, which older ledgers don't have
+}
 
 pub type Ledger {
   entries: Map<FileId, Entry> = Map(),
@@ -134,9 +141,14 @@ pub fn Ledger.withdraw_move(edit self, id: FileId) {
   }
 }
 
-// Notes that a file left its folder and came back between two looks, which they can't show.
-pub fn Ledger.note_return(edit self, id: FileId) {
-  if edit @entries.get(id) is some(entry) and entry.standing is :fresh { entry.standing = :placed }
+// Notes which downloads have left their folder and come back since the last look. It takes that
+// folder's files in the next look, before `observe` does.
+pub fn Ledger.note_returns(edit self, files: Map<Text, Sighting>, departures: Departures) {
+  for id in @find_returns(files, departures) {
+    if edit @entries.get(id) is some(entry) and entry.standing is :fresh {
+      entry.standing = :placed
+    }
+  }
 }
 
 // Takes in one look at all of the watched folders.
@@ -228,7 +240,13 @@ fn Ledger.record(edit self, seen: Sighting, must_stay: Bool, original: FileId?, 
 
   if standing is :fresh and must_stay { standing = :placed }
   if original is some(id) { standing = :copied(id) }
-  @entries[seen.id] = Entry { folder: seen.folder, name, fingerprint: seen.fingerprint(), standing }
+  @entries[seen.id] = Entry {
+    folder: seen.folder,
+    name,
+    fingerprint: seen.fingerprint(),
+    standing,
+    changed: seen.changed,
+  }
 }
 
 fn Ledger.mark_departed(edit self, present: Map<FileId, Sighting>, now: Moment) {

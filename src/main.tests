@@ -74,6 +74,23 @@ test "Firefox's placeholder stays until the partial file has replaced it" with s
   })
 }
 
+test "a download is sorted, though its placeholder was removed and made again" with scenarios {
+  with_disk(:without_birth_times, () => {
+    _ = start_watching()
+    download("a.jpg", "")
+    wait(300ms)
+    on_machine(() => {
+      file_details.make_hard_link("Downloads/a.jpg", "keepsake")  // The next gets another inode.
+      io.remove("Downloads/a.jpg")
+    })
+
+    download("a.jpg", "")
+    wait(1s)
+    download("a.jpg", "picture")
+    expect files_later() == "Pictures/a.jpg"
+  })
+}
+
 test "a download with a control file beside it stays until that has gone" with scenarios {
   with_machine(() => {
     _ = start_watching()

@@ -232,6 +232,37 @@ fn Ledger.find_heirs(
   heirs
 }
 
+// Finds the known files that may have left the downloads folder, and are now among its files again.
+fn Ledger.find_returns(self, files: Map<Text, Sighting>, departures: Departures) -> List<FileId> {
+  departed = departures.names()
+  if departed.is_empty() and departures.is_complete { return [] }
+
+  // A move sets the ctime. If that's the same, the event was about an earlier file of this name.
+  var ids = Set<FileId>(), copies = Set<Fingerprint>()
+  for _, seen in files {
+    if @entries.get(seen.id)?.changed == seen.changed { continue }
+    ids.add(seen.id)
+    if seen.facts.size > 0 { copies.add(seen.fingerprint()) }
+  }
+
+  @entries.filter_map((id, entry) => {
+    may_have_left = departed.has(entry.name)
+      or (not departures.is_complete
+        and files.get(entry.name) is some(seen)
+        and entry.is_only_touched(seen))
+    if may_have_left and (ids.has(id) or copies.has(entry.fingerprint)) { some(id) } else { none }
+  })
+}
+
+// Whether nothing has changed but the ctime, which is the only trace of a move out and back. A
+// write would have set the modification time to match.
+fn Entry.is_only_touched(self, seen: Sighting) -> Bool {
+  @changed is some(earlier)
+    and seen.changed != earlier
+    and seen.changed != seen.modified
+    and seen.fingerprint() == @fingerprint
+}
+
 // Finds the files that may be an editor's new versions of known ones, and the likeliest old version
 // of each. All that the two have in common is a name.
 fn Ledger.find_saves(self, survey: Survey) -> Map<FileId, FileId> {

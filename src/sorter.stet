@@ -1,6 +1,8 @@
 // One pass of the sorter: look at the folders, update the ledger, and move what's ready.
 import io
 import tasks
+import unix
+import ./departures { Departures }
 import ./folders { Folder, Listing }
 import ./ledger { Ledger }
 import ./ledger_file
@@ -31,8 +33,7 @@ pub type Sorter {
   listings: Map<Text, Listing>,
   // When each download that looks finished may move, if it stays as it is until then.
   due: Map<Text, MonotonicTime> = Map(),
-  // The downloads that the system has reported as moved away since the last look.
-  moved_away: Set<Text> = Set(),
+  departures: Departures = Departures.new(),
 }
   // No placeholder, partial file or file with a companion is ever due.
   claim every name, _ in @due {
@@ -44,7 +45,9 @@ pub type Sorter {
 pub fn Sorter.open(setup: Setup) -> Sorter {
   for _, folder in setup.watched { moves.clean_up(folder) }
   listings = Map.of(setup.watched.keys(), name => (name, Listing.new()))
-  Sorter { setup, ledger: ledger_file.load(setup.state), listings }
+  var opened = Sorter { setup, ledger: ledger_file.load(setup.state), listings }
+  opened.note_missed_events()
+  opened
 }
 
 // Returns how soon the next pass is needed, if nothing changes meanwhile.
@@ -92,12 +95,15 @@ pub fn Sorter.pass(edit self) -> Duration {
   if ready.is_empty() { wait } else { 0s }
 }
 
-pub fn Sorter.note_moved_away(edit self, folder: Folder, name: Str) {
-  if folder.name == @setup.downloads.name { @moved_away.add(name) }
+pub fn Sorter.note_change(edit self, folder: Folder, change: unix.Change) {
+  if folder.name == @setup.downloads.name { @departures.note(change) }
 }
+
+pub fn Sorter.note_missed_events(edit self) { @departures.note_missed_events() }
 
 // Records how the last moves ended.
 pub fn Sorter.close(edit self) {
+  @note_missed_events()  // The last ones may not have been read.
   @look()
   @save()
 }
@@ -124,23 +130,10 @@ fn Sorter.look(edit self) {
   }
 
   downloads = @setup.downloads.name
+  @ledger.note_returns(listings[downloads].files, replace(edit @departures, Departures.new()))
   @ledger.observe(look, downloads, Clock.now())
-  @note_returns(@listings[downloads], listings[downloads])
   @due = @due_times(@listings[downloads], listings[downloads], Clock.monotonic())
   @listings = listings
-}
-
-fn Sorter.note_returns(edit self, before: Listing, after: Listing) {
-  for name in replace(edit @moved_away, Set()) {
-    earlier = before.files.get(name) else continue
-    seen = after.files.get(name) else continue
-
-    // If the ctime is the same, the report was about an earlier file of this name.
-    if seen.changed == earlier.changed { continue }
-    if seen.id == earlier.id or seen.fingerprint() == earlier.fingerprint() {
-      @ledger.note_return(seen.id)
-    }
-  }
 }
 
 fn Sorter.due_times(

@@ -66,7 +66,7 @@ test "a late report that a name was given up doesn't hold back the download that
   io.save("in/a.pdf", "a")
   expect sorter.sorted_after(0s) == ""
 
-  sorter.note_moved_away(Folder.at("in"), "a.pdf")
+  sorter.note_change(Folder.at("in"), unix.Change { id: 0, kind: :moved_away, name: "a.pdf" })
   expect sorter.sorted_after(5s) == "a.pdf"
 }
 
@@ -78,4 +78,17 @@ test "a download waits out the settle time again after its companion has gone" {
   io.remove("in/a.pdf.aria2")
   expect sorter.sorted_after(0s) == "" and sorter.sorted_after(4s) == ""
   expect sorter.sorted_after(1s) == "a.pdf"
+}
+
+test "a download that's written in place as the sorter stops and starts is still sorted" {
+  var sorter = open_sorter()
+  io.save("in/a.pdf", "0".repeat(1000))
+  expect sorter.sorted_after(0s) == ""
+
+  // Neither its size nor its opening bytes change, and its time hardly does.
+  _ = tasks.sleep(10ms)
+  io.open_to_write("in/a.pdf").write_at(999, "1")
+  sorter.close()
+  sorter = open_sorter()
+  expect sorter.sorted_after(0s) == "" and sorter.sorted_after(5s) == "a.pdf"
 }

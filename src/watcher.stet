@@ -54,27 +54,36 @@ fn Watches.open(watched: [Folder]) -> Watches {
 
 fn Watches.wait_for_change(self, limit: Duration, edit worker: Sorter) {
   var deadline = Clock.monotonic() + max(limit, gathering_time)
-  loop {
-    changes = match tasks.limit_waits(deadline - Clock.monotonic(), () => Watch.read(@watcher)) {
-      :ok(reported) => reported
-      :timed_out | :canceled => return
-      :failed(reason) => fail error.other("can't watch folders: {reason}")
-      :malformed => fail error.other("can't watch folders")
-    }
-
+  while @report_changes(deadline - Clock.monotonic(), edit worker) is some(changes) {
     for change in changes {
-      if change.kind is :watch_ended {
-        fail error.other("{@folders[change.id].path.display()} was moved, removed or unmounted")
-      }
-
-      // A move to another disk is reported as a removal.
-      if change.kind is :moved_away | :removed {
-        worker.note_moved_away(@folders[change.id], system.decode_file_name(change.name))
-      }
-
       if delay_after(change) is some(delay) { deadline = min(deadline, Clock.monotonic() + delay) }
     }
   }
+
+  // If the program was paused, events may still be queued, and the pass has to know of them.
+  deadline = Clock.monotonic() + gathering_time
+  while Clock.monotonic() < deadline and @report_changes(1ms, edit worker) is not none {}
+}
+
+// Tells the sorter of the next changes, and returns them. Returns none if none came in time.
+fn Watches.report_changes(self, limit: Duration, edit worker: Sorter) -> List<unix.Change>? {
+  changes = match tasks.limit_waits(limit, () => Watch.read(@watcher)) {
+    :ok(reported) => reported
+    :timed_out | :canceled => return none
+    :failed(reason) => fail error.other("can't watch folders: {reason}")
+    :malformed => fail error.other("can't watch folders")
+  }
+
+  for change in changes {
+    match change.kind {
+      :watch_ended =>
+        fail error.other("{@folders[change.id].path.display()} was moved, removed or unmounted")
+      :events_lost => worker.note_missed_events()
+      else => worker.note_change(@folders[change.id], change)
+    }
+  }
+
+  changes
 }
 
 // Returns how soon a change needs a pass. A download reports thousands of writes, and mostly it's

@@ -1,0 +1,29 @@
+// What the system's events say has left the downloads folder since the last look. A look can't show
+// that, if the file has come back.
+import system
+import unix
+
+// It knows each file by the name that it had at that look.
+pub type Departures {
+  pub readonly is_complete: Bool,  // false if any events were missed
+  removed: Set<Text> = Set(),
+  moved: Map<Int, Text> = Map(),     // by the id that the two halves of a move share
+  renamed: Map<Text, Text> = Map(),  // by its new name
+}
+
+pub fn Departures.new() -> Departures { Departures { is_complete: true } }
+
+pub fn Departures.note_missed_events(edit self) { @is_complete = false }
+
+// Takes in an event of the downloads folder.
+pub fn Departures.note(edit self, change: unix.Change) {
+  name = system.decode_file_name(change.name)
+  match change.kind {
+    :removed => @removed.add(@renamed.swap_remove(name) else name)  // or moved to another disk
+    :moved_away => @moved[change.move_id] = @renamed.swap_remove(name) else name
+    :moved_here => if @moved.swap_remove(change.move_id) is some(first) { @renamed[name] = first }
+    else => {}
+  }
+}
+
+pub fn Departures.names(self) -> Set<Text> { @removed.union(Set.of(@moved.values())) }
