@@ -91,6 +91,19 @@ test "a download is sorted, though its placeholder was removed and made again" w
   })
 }
 
+test "a download is sorted, though it began under its final name" with scenarios {
+  with_disk(:with_birth_times, () => {
+    _ = start_watching()
+    download("a.jpg", "picture")
+    wait(1s)
+    drag("Downloads/a.jpg", "Downloads/a.jpg.part")
+    expect files_later() == "Downloads/a.jpg.part"
+
+    drag("Downloads/a.jpg.part", "Downloads/a.jpg")
+    expect files_later() == "Pictures/a.jpg"
+  })
+}
+
 test "a download with a control file beside it stays until that has gone" with scenarios {
   with_machine(() => {
     _ = start_watching()
