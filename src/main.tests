@@ -104,6 +104,33 @@ test "a download is sorted, though it began under its final name" with scenarios
   })
 }
 
+test "whatever names a file has in the downloads folder, only a move decides if it stays"
+    with scenarios {
+  set_time_limit(120s)
+  names = ["a.jpg", "b", "a.jpg.part", "a.crdownload", ".a", "a.jpg~"]
+  route = [each(names), each(names), each("a.jpg", "c.jpg")]
+  (was_dragged_back, restart_at) = (each(false, true), each(0..=route.size))
+  with_disk(:with_birth_times, () => {
+    var process = start_watching(), name = "a.jpg"
+    download(name, "picture")
+    wait(1s)
+    if was_dragged_back {
+      drag("Downloads/a.jpg", "Taxes/a.jpg")
+      wait(1s)
+      drag("Taxes/a.jpg", "Downloads/a.jpg")
+    }
+
+    for at, next in route {
+      if at == restart_at { process.signal(:kill) }
+      if next != name { drag("Downloads/{name}", "Downloads/{next}") }
+      name = next
+      if at == restart_at { process = start_watching() } else { wait(1s) }
+    }
+
+    expect files_later() == "{if was_dragged_back { "Downloads" } else { "Pictures" }}/{name}"
+  })
+}
+
 test "a download with a control file beside it stays until that has gone" with scenarios {
   with_machine(() => {
     _ = start_watching()
