@@ -23,6 +23,8 @@
   may be rounded down to two seconds, and no other file may take the original's place. Of several
   copies, only the newest counts.
 - **Is renaming a file moving it?** Not if it stays in its folder, since downloaders do that too.
+  But a download that can't be read for a while seems to have left, and so does one that has a
+  temporary name for a while on a disk that keeps no birth times. Both then stay.
 - **How many corrections are "repeated"?** Three, unless `--examples` says otherwise.
 - **What if one file is corrected twice?** The later correction replaces the earlier one. Otherwise
   one slip of the mouse would rule out, for good, every suggestion that matches that file. An

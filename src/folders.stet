@@ -12,7 +12,7 @@ import ./sightings { FileId, Sighting }
 pub data Folder { name: Text, path: Path }
 
 pub type Listing {
-  // The regular files that can be read, apart from those with temporary names.
+  // The regular files that can be read, apart from most that have temporary names.
   pub readonly files: Map<Text, Sighting> = Map(),
   // The names that have a partial companion.
   pub readonly awaited: Set<Text> = Set(),
@@ -39,8 +39,9 @@ pub fn Folder.at(path: Path) -> Folder {
 
 pub fn Folder.file(self, name: Str) -> Path { "{@path}/{name}" }
 
-// Only opens the files that have changed since the earlier listing.
-pub fn Folder.list(self, earlier: Listing = Listing {}) -> Listing {
+// Doesn't read a file again if it's as the earlier listing has it. A file with a temporary name is
+// left out, unless it's one of those that are `followed`.
+pub fn Folder.list(self, earlier: Listing = Listing {}, followed: Set<FileId> = Set()) -> Listing {
   // Every partial file in the folder marks its final name as awaited.
   claim if succeeds {
     last io.Folder.list_names returned listed and every name in listed {
@@ -52,19 +53,22 @@ pub fn Folder.list(self, earlier: Listing = Listing {}) -> Listing {
   names = opened.list_names()
   var files = Map<Text, Sighting>()
   for name in names {
-    if partials.is_temporary(name) { continue }
+    is_temporary = partials.is_temporary(name)
+    if is_temporary and followed.is_empty() { continue }
     metadata = file_details.metadata_in(opened, name) else continue
     if metadata.kind is not :file { continue }
 
-    if earlier.files.get(name) is some(seen) and is_same(seen, metadata) {
-      files[name] = seen
+    seen = if earlier.files.get(name) is some(known) and is_same(known, metadata) {
+      known
     } else {
-      files[name] = @examine(opened.open(name), name) catch e {
+      @examine(opened.open(name), name) catch e {
         // It's someone else's, or it has been removed or replaced since it was listed.
         if e.reason is :denied | :missing | :link | :is_folder | :not_file { continue }
         fail e
       }
     }
+
+    if not is_temporary or followed.has(seen.id) { files[name] = seen }
   }
 
   Listing { files, awaited: partials.awaited_names(names) }

@@ -121,6 +121,11 @@ pub fn Ledger.may_sort(self, seen: Sighting) -> Bool {
   @entries.get(seen.id) is some(entry) and entry.standing is :fresh and entry.is_at(seen)
 }
 
+// The downloads that nobody has moved.
+pub fn Ledger.unsorted(self) -> Set<FileId> {
+  Set.of(@entries.filter_map((id, entry) => if entry.standing is :fresh { some(id) } else { none }))
+}
+
 // Notes that the next move of this file is the sorter's own. Save the ledger before making it.
 pub fn Ledger.announce_move(edit self, seen: Sighting, to: Str) {
   claim if (old self).may_sort(seen) { @expects_move(seen.id, to) }

@@ -62,7 +62,7 @@ pub fn Sorter.pass(edit self) -> Duration {
   // A file is only moved if this pass listed it in the downloads folder as finished.
   claim before moves.move(seen, source, _) {
     source.name == (old @setup).downloads.name
-      and any Folder.list(folder, _) returned listing {
+      and any Folder.list(folder, _, _) returned listing {
         folder.name == source.name and listing.has_finished(seen)
       }
   }
@@ -110,26 +110,28 @@ pub fn Sorter.close(edit self) {
 
 fn Sorter.look(edit self) {
   claim if succeeds {
-    any Folder.list(folder, _) returned listing {
+    any Folder.list(folder, _, _) returned listing {
       folder.name == @setup.downloads.name
         and @listings.get(folder.name) is some(kept)
         and identical(kept, listing)
     }
   }
 
+  downloads = @setup.downloads.name
   var listings = Map<Text, Listing>(), look = List<Sighting>()
   for name, folder in @setup.watched {
     invariant every done, kept in listings {
-      any Folder.list(listed, _) returned listing {
+      any Folder.list(listed, _, _) returned listing {
         listed.name == done and identical(kept, listing)
       }
     }
 
-    listings[name] = folder.list(@listings[name])
+    // A download that's given a temporary name for a while hasn't been taken away.
+    followed = if name == downloads { @ledger.unsorted() } else { Set() }
+    listings[name] = folder.list(@listings[name], followed)
     look.append(listings[name].files.values())
   }
 
-  downloads = @setup.downloads.name
   @ledger.note_returns(listings[downloads].files, replace(edit @departures, Departures.new()))
   @ledger.observe(look, downloads, Clock.now())
   @due = @due_times(@listings[downloads], listings[downloads], Clock.monotonic())
