@@ -487,6 +487,25 @@ test "a file that's dragged back, edited and renamed while the sorter is off sta
   })
 }
 
+test "a file that's dragged back stays, though the sorter stops in the middle of its save"
+    with scenarios {
+  with_machine(() => {
+    process = start_watching()
+    download("a", "%PDF")
+    expect files_later() == "Documents/a"
+
+    drag("Documents/a", "Downloads/a")
+    wait(1s)
+    drag("Downloads/a", "Downloads/a~")
+    wait(1s)
+    process.signal(:kill)
+    download("a", "%PDF saved")
+    wait(1m)
+    _ = start_watching()
+    expect files_later() == "Downloads/a, Downloads/a~"
+  })
+}
+
 test "a download that's renamed twice is still sorted" with scenarios {
   with_machine(() => {
     _ = start_watching()
