@@ -407,3 +407,21 @@ test "a ledger that was saved with exact times still knows its files" {
   modified = FileTime.from_nanos(1_700_000_001_234_567_891)
   expect not ledger.would_sort([Sighting { ..file(2, "Downloads/b"), modified }])
 }
+
+test "a save is known for one, however late the next look comes" (save_ms: u16, delay_ms: u32) {
+  (is_born, folder) = (each(false, true), each("Downloads", "Taxes"))
+  var ledger = Ledger.new()
+  for path in ["Documents/a", "{folder}/a"] { ledger.see([either_file(is_born, 1, path)]) }
+  ledger.see([])
+
+  saved_at = Duration.from_ms(Int(save_ms) % 5000)
+  next_look = saved_at + Duration.from_ms(Int(delay_ms))
+  saved = Sighting {
+    ..either_file(is_born, 2, "{folder}/a"),
+    changed: FileTime.of(Moment.epoch() + saved_at),
+  }
+
+  expect not ledger.would_sort([saved], at: next_look)
+  ledger.see([Sighting { ..saved, folder: "Books" }], at: next_look + 1m)
+  expect ledger.corrected() == "a from {folder} to Books"
+}
