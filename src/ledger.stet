@@ -11,7 +11,7 @@ import ./departures { Departures }
 import ./sightings { FileId, Fingerprint, Sighting }
 
 // An editor's save or a move between disks replaces a file with a new one. This is how long it may
-// take for the new one to be seen, once the old one has gone.
+// take for the new one to appear, once the old one has gone.
 const replacement_time = 5s
 
 type Standing =

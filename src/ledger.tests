@@ -84,7 +84,7 @@ test "a file that's dragged back stays, however an editor saves it" {
 test "a new download is sorted, though a deleted or sorted file had its name" {
   var ledger = after_dragging_back()
   ledger.see([])
-  expect ledger.would_sort([file(2, "Downloads/a")], at: 6s)
+  expect ledger.would_sort([file(2, "Downloads/a", changed: 6)], at: 6s)
 
   ledger = after_sorting()
   expect ledger.would_sort([file(1, "Documents/a"), file(2, "Downloads/a")])
@@ -250,7 +250,7 @@ test "a correction isn't replaced by that of another file with the same name" {
     2 => ledger.see([file(3, "Taxes/a", contents: 2)])
     else => {
       ledger.see([])
-      ledger.see([file(3, "Taxes/a")], at: 6s)
+      ledger.see([file(3, "Taxes/a", changed: 6)], at: 6s)
     }
   }
 

@@ -303,7 +303,7 @@ fn Entry.may_be_saved_as(
 
   // Some editors keep the old version as a backup, beside the new.
   if survivor is some(backup) { return backup.folder == seen.folder and backup.id != seen.id }
-  not @is_gone() or (seen.folder == @folder and @is_recent(now))
+  not @is_gone() or (seen.folder == @folder and @is_recent(seen.arrived_by(now)))
 }
 
 // Returns the names under which a new file may be an edited version of a placed one.
@@ -311,8 +311,14 @@ fn Ledger.note_vacated_names(edit self, survey: Survey) -> Set<Text> {
   claim identical(@entries, old @entries)
 
   (downloads, now) = (survey.downloads, survey.now)
+  var names = Set<Text>()
+  for _, seen in survey.present {
+    if seen.folder != downloads { continue }
+    since = @vacated.get(seen.facts.name) else continue
+    if seen.arrived_by(now) - since <= replacement_time { names.add(seen.facts.name) }
+  }
+
   @vacated.retain((_, since) => now - since <= replacement_time)
-  var names = Set.of(@vacated.keys())
   for id, entry in @entries {
     if not entry.is_put_away() { continue }
 

@@ -52,3 +52,6 @@ pub fn Sighting.inode(self) -> Int {
     :born(inode, _) | :named(inode, _) => inode
   }
 }
+
+// The latest that it can have come to where it is, which may be long before the look that finds it.
+pub fn Sighting.arrived_by(self, now: Moment) -> Moment { min(@changed.moment(), now) }
