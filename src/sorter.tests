@@ -61,6 +61,20 @@ test "nothing moves while the ledger can't be saved" {
   expect sorter.sorted_after(0s) == "a.pdf"
 }
 
+test "a download that resumes while the ledger can't be saved is sorted afterwards" {
+  var sorter = open_sorter()
+  io.save("in/a.pdf", "a")
+  expect sorter.sorted_after(0s) == ""
+
+  Fs.free_bytes = 0
+  expect sorter.sorted_after(5s) fails io.Error { reason: :full, .. }
+
+  Fs.free_bytes = 1_000_000
+  _ = tasks.sleep(30s)
+  io.append_lines("in/a.pdf", "more\n")
+  expect sorter.sorted_after(0s) == "" and sorter.sorted_after(5s) == "a.pdf"
+}
+
 test "a late report that a name was given up doesn't hold back the download that has it now" {
   var sorter = open_sorter()
   io.save("in/a.pdf", "a")
