@@ -460,6 +460,20 @@ test "whatever the owner does during a move, the sorter loses nothing that's lef
   })
 }
 
+test "a download that's written to during its move is still sorted, as it ends up" with scenarios {
+  set_time_limit(120s)
+  at = each(0, "download".size)
+  with_machine(() => {
+    interfere_with_move(() => on_machine(() => {
+      original: Path = "Downloads/a.jpg"
+      if io.exists(original) { io.open_to_write(original).write_at(at, "!") }
+    }))
+
+    wait(2m)
+    expect files_later() == "Pictures/a.jpg" and listed_corrections().is_empty()
+  })
+}
+
 test "a download that replaces another during its move isn't lost" with scenarios {
   set_time_limit(120s)
   with_machine(() => {

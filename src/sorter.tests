@@ -75,6 +75,30 @@ test "a download that resumes while the ledger can't be saved is sorted afterwar
   expect sorter.sorted_after(0s) == "" and sorter.sorted_after(5s) == "a.pdf"
 }
 
+test "wherever a pass fails, a download that goes on afterwards is still sorted" {
+  var sorter = open_sorter()
+  if each(false, true) { Fs.mount("out") }
+  io.save("in/a.pdf", "a")
+  expect sorter.sorted_after(0s) == ""
+
+  (tried_before, last_change) = (Fs.changes_tried, 40)
+  change = each(0..=last_change)
+  Fs.failing_changes = [change]
+  _ = tasks.sleep(5s)
+  wait = sorter.pass() catch _ { retry_time }
+
+  // None is left out.
+  if change == last_change { expect Fs.changes_tried <= tried_before + change }
+  Fs.failing_changes = []
+
+  // The next look comes when the pass asks for it, or else when the download is written to.
+  if wait == 0s { _ = sorter.pass() }
+  _ = tasks.sleep(1s)
+  if io.exists("in/a.pdf") { io.append_lines("in/a.pdf", "more\n") }
+  for _ in 0..2 { _ = sorter.sorted_after(1m) }
+  expect not io.exists("in/a.pdf") and not io.list_names("out").is_empty()
+}
+
 test "a late report that a name was given up doesn't hold back the download that has it now" {
   var sorter = open_sorter()
   io.save("in/a.pdf", "a")
