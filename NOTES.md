@@ -57,7 +57,8 @@
     editor, or moved to another disk or an unwatched folder
   - a new file with the former name of a kept download, since that may be an editor's backup. Here
     and above, a kept download's name is free again five seconds after that look
-  - a download whose move a power cut undid, if its ctime has changed
+  - a download whose move failed, or was cut short by a kill or a power cut, if its ctime has changed
+    by the next look
   - on a disk that keeps no birth times, a new file with the inode of such a file, or with the inode
     and name of any known one
 - If a folder on another disk already has the same bytes under the same name, that counts as the

@@ -130,7 +130,11 @@ fn place_copy(seen: Sighting, source: Folder, target: Folder, to: Path) -> io.Fi
   draft = target.file("{draft_prefix}{tag}")
   remove_draft(target, tag)
   {
-    file_details.copy_new(source.file(seen.facts.name), draft)
+    file_details.copy_new(source.file(seen.facts.name), draft) catch e {
+      if not source.is_at_rest(seen) { fail Disturbed {} }  // A write makes the copy fail.
+      fail e
+    }
+
     made = io.open(draft)
     if not source.is_at_rest(seen) { fail Disturbed {} }
     io.rename_new(draft, to)

@@ -86,7 +86,11 @@ pub fn Sorter.pass(edit self) -> Duration {
     @ledger.announce_move(move.seen, move.to)
   }
 
-  @save()
+  @save() catch e {
+    // If the announcements stood, any change to these files would look like a drag back.
+    for move in ready { @ledger.withdraw_move(move.seen.id) }
+    fail e
+  }
 
   for move in ready {
     if tasks.is_canceled() { @ledger.withdraw_move(move.seen.id) } else { @carry_out(move) }
