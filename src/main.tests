@@ -325,6 +325,18 @@ test "three corrections become a suggestion, which works when it's adopted" with
   })
 }
 
+test "renaming a watched folder corrects none of its files" with scenarios {
+  with_machine(() => {
+    for number in 1..=3 { write_file("Taxes/{number}.pdf", "%PDF {number}") }
+    start_watching().signal(:kill)
+    drag("Taxes", "Tax")
+    _ = scenarios.start_command("watch Downloads Documents Pictures Tax")
+    wait(10s)
+    expect listed_corrections().is_empty()
+    expect run_command("suggest").stdout == "# Nothing to suggest.\n"
+  })
+}
+
 fn ctime_of(path: Path) -> system.FileTime? {
   main_host()
     .run_function(() => (file_details.metadata(path, false) catch e { panic("{e}") })?.changed)
