@@ -337,6 +337,31 @@ test "renaming a watched folder corrects none of its files" with scenarios {
   })
 }
 
+test "whichever folders are renamed, just the files that were dragged have corrections"
+    with scenarios {
+  set_time_limit(120s)
+  new_names = watched_names.map(name => if each(false, true) { "New{name}" } else { name })
+  dragged_to = each(0, 2, 3)
+  with_disk(each(DiskKind.all), () => {
+    for name in watched_names { write_file("{name}/old in {name}", name) }
+    process = start_watching()
+    for name in ["filed", "dragged"] { download(name, "%PDF {name}") }
+    wait(10s)
+    drag("Documents/dragged", "./{watched_names[dragged_to]}/dragged")
+    wait(1s)
+
+    process.signal(:kill)
+    for at, name in watched_names { drag("./{name}", "./{new_names[at]}") }
+    write_file(".config/downsort/rules", "bytes %PDF -> {new_names[1]}")
+    _ = scenarios.start_command("watch {new_names.join(" ")}")
+    wait(10s)
+
+    listed = listed_corrections()
+    expect listed.size == 1
+    expect listed[0].ends_with("-> {new_names[dragged_to]}  dragged (12 bytes)")
+  })
+}
+
 fn ctime_of(path: Path) -> system.FileTime? {
   main_host()
     .run_function(() => (file_details.metadata(path, false) catch e { panic("{e}") })?.changed)
