@@ -72,7 +72,8 @@
   saved, and a damaged ledger is refused and never replaced.
 - The ledger forgets no file, at about 100 bytes each. A correction also holds the file's first 512
   bytes, so only its owner can read the ledger.
-- Watched folders need different names. If one is given a new name, its files count as moved there.
+- Watched folders need different names. If one is given a new name, its files all stay where they
+  are. Only those that had a correction get one, in its place, from the old name to the new.
 - `watch` exits with 1 if a watched folder goes away, or if another is using its state folder.
 - A rule is only suggested if it would put right enough corrections that the current rules get wrong.
   Rules on words in the name come first, then extensions, opening bytes, and extensions with sizes.

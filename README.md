@@ -77,11 +77,12 @@ failing disks.
 **Only your own moves are corrections.** Proved: the saved ledger announces each of the sorter's
 moves before it's made. Finding a file where an announced move would leave it, even as a new copy,
 is never a correction. Each correction is of a file that was found outside the folder where it
-belonged, or of a copy whose original has gone from there. Any other known file that's found
-unchanged, in one other folder, gets a correction, unless the last look had missed it. None is ever
-dropped, though one may be replaced. Only tested: that it's the same file's later correction that
-replaces it, which of several copies counts as the move, and that the ledger keeps an announcement
-until the next look.
+belonged, or of a copy whose original has gone from there, and a file's first is only for a move out
+of a folder that's still watched. Any other known file that has left such a folder, and is found
+unchanged in one other, gets a correction, unless the last look had missed it. None is ever dropped,
+though one may be replaced. Only tested: that it's the same file's later correction that replaces it,
+what counts as a copy, which of several counts as the move, and that the ledger keeps an
+announcement for as long as the move may have been made.
 
 **A suggestion agrees with your corrections.** Proved: a suggested rule agrees with every recorded
 correction that it matches, and its examples are just those corrections. Matching, printing a rule

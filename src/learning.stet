@@ -4,7 +4,7 @@ part of ledger
 data OwnersMove { seen: Sighting, from: Text }
 
 // This compares the survey with the entries, so it has to come before they're updated.
-fn Ledger.learn_from(edit self, owners_moves: [OwnersMove], survey: Survey) {
+fn Ledger.learn_from(edit self, owners_moves: [OwnersMove], survey: Survey, watched: Set<Text>) {
   claim identical(@entries, old @entries)
   claim every key, correction in @latest_corrections {
     (old @latest_corrections).get(key) == correction or any move in owners_moves {
@@ -14,14 +14,31 @@ fn Ledger.learn_from(edit self, owners_moves: [OwnersMove], survey: Survey) {
     }
   }
 
+  claim every key, correction in @latest_corrections {
+    (old @latest_corrections).has(key) or watched.has(correction.from)
+  }
+
   claim every move in owners_moves {
-    @latest_corrections.get(@correction_key(move.seen.id))?.noticed == survey.now
+    if watched.has(move.from) {
+      @latest_corrections.get(@correction_key(move.seen.id))?.noticed == survey.now
+    }
   }
 
   for id, unsaved in @find_saves(survey) { @pass_on_correction(unsaved, id) }
   for id, heir in survey.heirs { @pass_on_correction(id, heir.id) }
 
-  for move in owners_moves {
+  // A folder that's no longer watched has most likely been renamed, with its files in it. That
+  // corrects none of them, but a correction that one has must follow it to the new name.
+  counted = owners_moves.filter(move => watched.has(move.from) or @has_correction(move.seen.id))
+  prove every move in owners_moves {
+    if watched.has(move.from) { counted.has(move) }
+  }
+
+  for at, move in counted {
+    invariant every done in counted[..at] {
+      @latest_corrections.get(@correction_key(done.seen.id))?.noticed == survey.now
+    }
+
     @latest_corrections[@correction_key(move.seen.id)] = Correction {
       file: move.seen.facts,
       from: move.from,
@@ -52,7 +69,7 @@ fn Ledger.find_owners_moves(self, survey: Survey) -> List<OwnersMove> {
     if @entries.get(id) is some(entry)
         and entry.is_corrected_by(seen)
         and not survey.originals.has(id) {
-      result.any(move => move.seen == seen)
+      result.any(move => move.seen == seen and move.from == entry.expected_folder())
     }
   }
 

@@ -107,10 +107,11 @@ spec fn Ledger.is_copy(self, seen: Sighting, original: FileId) -> Bool {
     or (@entries.get(seen.id) is some(entry) and entry.standing is :copied(id) and id == original)
 }
 
-spec fn Ledger.is_plainly_moved(self, seen: Sighting) -> Bool {
+spec fn Ledger.is_plainly_moved(self, seen: Sighting, watched: Set<Text>) -> Bool {
   @entries.get(seen.id) is some(entry)
     and entry.standing is not :gone(_)
     and entry.fingerprint == seen.fingerprint()
+    and watched.has(entry.expected_folder())
     and not entry.belongs_in(seen.folder)
     and not @is_sorters_doing(seen)
 }
@@ -157,7 +158,13 @@ pub fn Ledger.note_returns(edit self, files: Map<Text, Sighting>, departures: De
 }
 
 // Takes in one look at all of the watched folders.
-pub fn Ledger.observe(edit self, look: [Sighting], downloads: Str, now: Moment) {
+pub fn Ledger.observe(
+  edit self,
+  look: [Sighting],
+  watched: Set<Text>,
+  downloads: Str,
+  now: Moment,
+) {
   // A file that's no longer in the folder where it was last seen is left alone from now on.
   claim every id, known in old @entries {
     @leaves_alone(id) or any seen in look { seen.id == id and seen.folder == known.folder }
@@ -174,9 +181,14 @@ pub fn Ledger.observe(edit self, look: [Sighting], downloads: Str, now: Moment) 
     }
   }
 
+  // A file's first correction is for a move out of a folder that's watched.
+  claim every key, correction in @latest_corrections {
+    (old @latest_corrections).has(key) or watched.has(correction.from)
+  }
+
   // Any other file that's found unchanged in a different folder, and only there, gets one.
   claim every seen in look {
-    if (old self).is_plainly_moved(seen)
+    if (old self).is_plainly_moved(seen, watched)
         and look.all(other => other.id != seen.id or other == seen) {
       @latest_corrections.get(@correction_key(seen.id))?.noticed == now
     }
@@ -184,7 +196,7 @@ pub fn Ledger.observe(edit self, look: [Sighting], downloads: Str, now: Moment) 
 
   survey = @survey(look, downloads, now)
   owners_moves = @find_owners_moves(survey)
-  @learn_from(owners_moves, survey)
+  @learn_from(owners_moves, survey, watched)
   @update_entries(survey)
 }
 

@@ -15,7 +15,8 @@ fn file(inode: Int, path: Str, contents: Int? = none, changed: Int = 0) -> Sight
 }
 
 fn Ledger.see(edit self, look: [Sighting], at: Duration = 0s) {
-  @observe(look, "Downloads", Moment.epoch() + at)
+  watched: List<Text> = ["Downloads", "Documents", "Pictures", "Taxes", "Books"]
+  @observe(look, Set.of(watched), "Downloads", Moment.epoch() + at)
 }
 
 fn after_announcing() -> Ledger {

@@ -137,7 +137,7 @@ fn Sorter.look(edit self) {
   }
 
   @ledger.note_returns(listings[downloads].files, replace(edit @departures, Departures.new()))
-  @ledger.observe(look, downloads, Clock.now())
+  @ledger.observe(look, Set.of(listings.keys()), downloads, Clock.now())
   @due = @due_times(@listings[downloads], listings[downloads], Clock.monotonic())
   @listings = listings
 }
