@@ -63,9 +63,10 @@ disks is only tested.
 **Only finished downloads move.** Proved: a file is only moved if the same pass listed it in the
 downloads folder as not empty, with no temporary name, and with no companion that's its name plus a
 known suffix. It goes to the folder that the rules choose. A pass only picks files that are due, and
-one that's new or has changed isn't due for the settle time. Before each rename, the file is checked
-again for a companion, a writer, and another size or ctime. Only tested: the list of suffixes,
-Firefox's random names, and that those last checks ask about the right paths.
+one that's new or has changed isn't due for the settle time. Before each rename, the file has been
+checked again for such a companion, a writer, and another size or ctime. Only tested: the list of
+suffixes, that this check comes after any copying and asks for the right companions, and Firefox's
+random names, which only the listing looks for.
 
 **No move overwrites or loses a file.** Proved: a move writes only by renames and copies that fail
 if the name is taken. It goes on to remove the original only once the target was found to hold it

@@ -124,11 +124,14 @@ pub fn Folder.is_at_rest(self, seen: Sighting) -> Bool {
   }
 
   claim if succeeds and result {
-    last io.is_open_for_writing returned answer and answer != true
+    last io.is_open_for_writing(asked) returned answer
+      and asked == @file(seen.facts.name)
+      and answer != true
   }
 
   claim if succeeds and result {
-    last file_details.metadata returned some(now)
+    last file_details.metadata(asked, _) returned some(now)
+      and asked == @file(seen.facts.name)
       and now.size == seen.facts.size
       and now.changed == seen.changed
   }

@@ -21,10 +21,11 @@ pub fn move(seen: Sighting, source: Folder, target: Folder) -> Text {
     io.sync_parent,
     io.rename_new,
     file_details.copy_new,
-    remove_if_set_aside,
-    remove_draft,
-    take_back,
+    io.remove,
   ]
+
+  // These are the only ways in which it removes a file.
+  claim never uses io.remove except [remove_if_set_aside, remove_draft, take_back]
 
   // The original is only removed once the target holds it too.
   claim before remove_original(_, _) {
@@ -146,6 +147,9 @@ fn place_copy(seen: Sighting, source: Folder, target: Folder, to: Path) -> io.Fi
 }
 
 fn remove_draft(folder: Folder, tag: Str) {
+  claim never uses files except [io.remove]
+  claim before io.remove(removed, _) { removed == folder.file("{draft_prefix}{tag}") }
+
   io.remove(folder.file("{draft_prefix}{tag}"), durable: false)
 }
 
