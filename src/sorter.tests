@@ -130,3 +130,16 @@ test "a download that's written in place as the sorter stops and starts is still
   sorter = open_sorter()
   expect sorter.sorted_after(0s) == "" and sorter.sorted_after(5s) == "a.pdf"
 }
+
+test "a download that's moved out and back just as the sorter stops stays" {
+  var sorter = open_sorter()
+  io.save("in/a.pdf", "a")
+  expect sorter.sorted_after(0s) == ""
+
+  _ = tasks.sleep(1s)
+  io.rename("in/a.pdf", "a.pdf")
+  io.rename("a.pdf", "in/a.pdf")
+  sorter.close()
+  sorter = open_sorter()
+  expect sorter.sorted_after(0s) == "" and sorter.sorted_after(1m) == ""
+}
