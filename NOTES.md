@@ -10,7 +10,7 @@
   - one that leaves and returns while the sorter is off, and is also renamed or edited
   - a file that's edited out of its sight and also gets a new identity there, as by a move between
     disks or an editor's save
-  - a file that's copied back by something that doesn't keep its modification time, such as plain `cp`
+  - a file that's copied back without its modification time, as by plain `cp`
 - **Should an unsorted download stay if only its ctime changed while the sorter was off?** It does,
   for good, since that's all that a move out and back leaves. But so does `chmod`, a new hard link or
   an extended attribute. The same goes while the kernel is dropping events.
@@ -21,10 +21,14 @@
 - **Is a copy whose original is deleted a move?** Yes, however much later, since a slow move between
   disks looks just the same. The copy has to keep the original's modification time, though that
   may be rounded down to two seconds, and no other file may take the original's place. Of several
-  copies, only the newest counts.
+  copies, only the newest counts. So if `wget` fetches a filed file again, and I then delete the
+  filed one, that's a correction. The alternative is a time limit, which would miss slow moves.
 - **Is renaming a file moving it?** Not if it stays in its folder, since downloaders do that too.
   But a download that can't be read for a while seems to have left, and so does one that has a
   temporary name for a while on a disk that keeps no birth times. Both then stay.
+- **Should one file that can't be opened hold up all sorting?** It does, in any watched folder, unless
+  permission is the cause. Another program's lease, as Samba takes, does so until it's released, and a
+  read error for as long as it lasts. Skipping that file would make it seem to have left.
 - **How many corrections are "repeated"?** Three, unless `--examples` says otherwise.
 - **What if one file is corrected twice?** The later correction replaces the earlier one. Otherwise
   one slip of the mouse would rule out, for good, every suggestion that matches that file. An
@@ -50,8 +54,8 @@
   Nor is it if the file gets a new identity, as on another disk, while it's empty or has been out of
   sight for over five seconds. Any earlier correction then stands until the file's next.
 - When a file may have been moved by hand, it stays. That covers:
-  - a copy of a known file, with its size, modification time and opening bytes, as when `wget`
-    fetches the same file twice
+  - a copy of a known file, with its size, its first 512 bytes and its modification time to two
+    seconds, as when `wget` fetches the same file twice
   - a new file with the name of a filed or kept one that went missing since the last look, which may
     have been before the sorter was turned off. A file goes missing when it's deleted, saved by an
     editor, or moved to another disk or an unwatched folder
@@ -69,7 +73,8 @@
   between the two is moved in its place. On a disk with neither exclusive renames nor hard links, a
   file that takes the target's name in that instant could be replaced.
 - A move that fails is logged, and tried again each minute. Nothing moves while the ledger can't be
-  saved, and a damaged ledger is refused and never replaced.
+  saved. A ledger that's cut short or can't be decoded is refused and never replaced, but it has no
+  checksum, so a changed byte may go unnoticed.
 - The ledger forgets no file, at about 100 bytes each. A correction also holds the file's first 512
   bytes, so only its owner can read the ledger.
 - Watched folders need different names. If one is given a new name, its files all stay where they

@@ -46,7 +46,7 @@ A rule is one or more conditions joined by `and`, then `->` and a folder.
 
 | Condition | Met if |
 |-|-|
-| `name PATTERN...` | the whole name matches one of the patterns, in any case. `*` and `?` are wildcards |
+| `name PATTERN...` | the whole name matches one of the patterns, in any case. `*` and `?` are wildcards, and a backslash makes the next character plain |
 | `size < 20MB` | the size compares so, with `<`, `<=`, `>` or `>=`. 1kB is 1,000 bytes, and 1KiB is 1,024 |
 | `bytes TEXT`, `bytes TEXT at N` | those bytes are at the start, or at offset N, within the first 512 |
 
@@ -58,7 +58,7 @@ The proofs are about what downsort does with what it sees. That Linux tells it t
 **A file that you moved is never sorted again.** Proved: once a look at the folders finds that a
 known file has left its folder, the ledger never again allows it to be sorted, and only files that
 it allows are moved. Recognizing the same file after a restart, an editor's save or a move between
-disks is only tested.
+disks is only tested, and so is noticing one that leaves and comes back between two looks.
 
 **Only finished downloads move.** Proved: a file is only moved if the same pass listed it in the
 downloads folder as not empty, with no temporary name, and with no companion that's its name plus a
@@ -94,7 +94,8 @@ machine beside a plain model, which knows where each file should be and which mo
 corrections. The steps are downloads, placeholders, partial files, drags, renames, edits, saves,
 deletions and restarts, with names that repeat, two disks, and with and without birth times. The
 model turns the sorter on before a step that NOTES.md says it can't follow, so those cases, and your
-own copies of a file, only have examples. Other tests let you or a browser interfere at each step of
-a move, and the scripts in test/ run the built program on real disks.
+own copies of a file, only have examples. Other tests try the short trips and renames that a file
+can make between two looks, and let you or a browser interfere at each step of a move. The scripts in
+test/ run the built program on real disks.
 
 Checked when `watch` starts: every rule's folder is watched, and no two folders have the same name.
