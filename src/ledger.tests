@@ -374,6 +374,7 @@ test "a move between disks is followed, however finely they keep the file's time
   seconds: i32,
   nanos: u32,
 ) {
+  set_time_limit(120s)
   (time, step) = (Int(seconds) * 1_000_000_000 + Int(nanos), each(Precision.all).nanos)
   (is_born, to) = (each(false, true), each("Downloads", "Taxes"))
   original = Sighting {
