@@ -643,3 +643,42 @@ test "any three steps after a download begins go as the model has them" with sce
   steps: List<Step> = [first, each(choices), each(choices), each(choices)]
   with_disk(:with_birth_times, () => model.play(:with_birth_times, steps))
 }
+
+fn names_in(folder: Path) -> List<Text> {
+  main_host().run_function(() => io.list_names(folder) catch e { panic("{e}") })
+}
+
+test "a file stays if Firefox's partial file appears while it's waiting its turn" with scenarios {
+  with_machine(() => {
+    for number in 10..30 { download("{number}.pdf", "%PDF {number}") }
+    download("z.pdf", "%PDF old")
+    _ = start_watching()
+    scenarios.set_disk_fault(:slow(100ms))
+    scenarios.wait_for(1m, () => read_file("Documents/10.pdf") is not none)
+
+    write_file("Downloads/z.Xk3_a9Qz.pdf.part", "%PDF new")
+    wait(2s)
+    expect read_file("Downloads/29.pdf") is not none  // The batch is still going.
+    wait(1m)
+    expect names_in("Downloads") == ["z.Xk3_a9Qz.pdf.part", "z.pdf"]
+
+    drag("Downloads/z.Xk3_a9Qz.pdf.part", "Downloads/z.pdf")
+    wait(10s)
+    expect read_file("Documents/z.pdf") == "%PDF new" and listed_corrections().is_empty()
+  })
+}
+
+test "a file stays if Firefox's partial file appears while it's being copied" with scenarios {
+  with_machine(() => {
+    main_host().edit_disk(disk => disk.mount("Pictures"))
+    download("big.jpg", "picture")
+    _ = start_watching()
+    scenarios.set_disk_fault(:slow(2s))
+    scenarios.wait_for(1m, () => not names_in("Pictures").is_empty())
+
+    write_file("Downloads/big.Xk3_a9Qz.jpg.part", "half")
+    wait(1m)
+    expect files_later() == "Downloads/big.Xk3_a9Qz.jpg.part, Downloads/big.jpg"
+    expect listed_corrections().is_empty()
+  })
+}
