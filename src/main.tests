@@ -682,3 +682,29 @@ test "a file stays if Firefox's partial file appears while it's being copied" wi
     expect listed_corrections().is_empty()
   })
 }
+
+test "whenever a companion appears, and however slow the disk is, it keeps its file"
+    with scenarios {
+  set_time_limit(120s)
+  (companion, grace) = each(("b.Xk3_a9Qz.jpg.part", 1s), ("b.jpg.aria2", 0s))
+  (sync_time, last_sync) = (each(300ms, 3s), 30)
+  syncs = each(0..=last_sync)
+  with_machine(() => {
+    if each(false, true) { main_host().edit_disk(disk => disk.mount("Pictures")) }
+    for name in ["a.jpg", "b.jpg"] { download(name, name) }
+    _ = start_watching()
+    scenarios.set_disk_fault(:slow(sync_time))
+    wait(4s + sync_time * syncs + sync_time / 2)
+
+    write_file("Downloads/{companion}", "half")
+    wait(grace)
+    was_in_time = read_file("Downloads/b.jpg") is not none
+    if syncs == 0 { expect was_in_time }
+    if syncs == last_sync { expect not was_in_time }  // So no moment was left out.
+
+    wait(2m)
+    place = if was_in_time { "Downloads/b.jpg" } else { "Pictures/b.jpg" }
+    expect files_later() == [place, "Downloads/{companion}", "Pictures/a.jpg"].sorted().join(", ")
+    expect listed_corrections().is_empty()
+  })
+}
