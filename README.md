@@ -25,7 +25,9 @@ to standard error, and runs until it's stopped. Restart it after you edit the ru
 
 A download has finished when it isn't empty, has no temporary name and no partial companion (such as
 `.part`, `.crdownload` or `.aria2`), isn't open for writing, and hasn't changed for five seconds
-(`--settle`). If its new name is taken it gets a number, as in `report (2).pdf`.
+(`--settle`). If its new name is taken it gets a number, as in `report (2).pdf`. A companion counts
+up to the last moment before the move. One with Firefox's random name, such as
+`report.Xk3_a9Qz.pdf.part`, is only sure to count once it has been there for a second.
 
 Drag a file back, or into another watched folder, and that's a correction, even if downsort was off
 at the time. `downsort corrections` lists them, and after three of a kind (`--examples`):
@@ -64,9 +66,9 @@ disks is only tested, and so is noticing one that leaves and comes back between 
 downloads folder as not empty, with no temporary name, and with no companion that's its name plus a
 known suffix. It goes to the folder that the rules choose. A pass only picks files that are due, and
 one that's new or has changed isn't due for the settle time. Before each rename, the file has been
-checked again for such a companion, a writer, and another size or ctime. Only tested: the list of
-suffixes, that this check comes after any copying and asks for the right companions, and Firefox's
-random names, which only the listing looks for.
+checked again for a companion, a writer, and another size or ctime. Only tested: the list of
+suffixes, that this check comes after any copying and asks for the right companions, and that it
+finds Firefox's random names within a second.
 
 **No move overwrites or loses a file.** Proved: a move writes only by renames and copies that fail
 if the name is taken. It goes on to remove the original only once the target was found to hold it

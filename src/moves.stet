@@ -2,6 +2,7 @@
 import file_details
 import io
 import system { FileTime }
+import ./companions { Companions }
 import ./folders { Folder }
 import ./sightings { Sighting }
 
@@ -13,7 +14,7 @@ const aside_prefix = ".downsort-moved-"
 const draft_prefix = ".downsort-copy-"
 
 // Moves the file to a free name in the target folder, and returns that name.
-pub fn move(seen: Sighting, source: Folder, target: Folder) -> Text {
+pub fn move(seen: Sighting, source: Folder, target: Folder, edit nearby: Companions) -> Text {
   // It only uses the calls that fail if their target's name is taken.
   claim never uses files except [
     files.read,
@@ -28,7 +29,7 @@ pub fn move(seen: Sighting, source: Folder, target: Folder) -> Text {
   claim never uses io.remove except [remove_if_set_aside, remove_draft, take_back]
 
   // The original is only removed once the target holds it too.
-  claim before remove_original(_, _) {
+  claim before remove_original(_, _, _) {
     last place_copy returned _ or last is_copy returned true or last is_second_name returned true
   }
 
@@ -39,7 +40,7 @@ pub fn move(seen: Sighting, source: Folder, target: Folder) -> Text {
 
   // It only takes back its own copy, and only if the original was just found to exist still.
   claim before take_back(_, at) {
-    place_copy(_, _, _, at) returned _ and last has_a_name returned true
+    place_copy(_, _, _, at, _) returned _ and last has_a_name returned true
   }
 
   // The file is checked again before each rename.
@@ -49,8 +50,12 @@ pub fn move(seen: Sighting, source: Folder, target: Folder) -> Text {
       and checked == seen
   }
 
-  // A rename begins with this sync, which can take seconds. Doing it here leaves the last check of
-  // the file right before the move.
+  claim before io.rename_new(_, _, _) {
+    last Companions.is_awaited(_, name) returned false and name == seen.facts.name
+  }
+
+  // A durable rename would begin with this sync, which can take seconds. Doing it here leaves the
+  // last check of the file right before the move.
   io.sync(source.file(seen.facts.name)) catch io.Error { reason: :missing, .. } {
     fail Disturbed {}
   }
@@ -60,32 +65,57 @@ pub fn move(seen: Sighting, source: Folder, target: Folder) -> Text {
     name = numbered_name(seen.facts.name, number)
 
     // A browser may be saving straight to the target, and would replace a file of that name.
-    if not target.has_companion(name) and move_to(seen, source, target, name) { return name }
+    if not target.has_companion(name) and move_to(seen, source, target, name, edit nearby) {
+      return name
+    }
+
     number += 1
   }
 }
 
 // Returns false if the name is taken.
-fn move_to(seen: Sighting, source: Folder, target: Folder, name: Str) -> Bool {
-  to = target.file(name)
-  if not source.is_at_rest(seen) { fail Disturbed {} }
-  io.rename_new(source.file(seen.facts.name), to) catch e {
+fn move_to(
+  seen: Sighting,
+  source: Folder,
+  target: Folder,
+  name: Str,
+  edit nearby: Companions,
+) -> Bool {
+  (from, to) = (source.file(seen.facts.name), target.file(name))
+  check_undisturbed(seen, source, edit nearby)
+  io.rename_new(from, to, durable: false) catch e {
     return match e.reason {
-      :exists => finish_rename(seen, source, to)
-      :cross_device => move_between_disks(seen, source, target, to)
+      :exists => finish_rename(seen, source, to, edit nearby)
+      :cross_device => move_between_disks(seen, source, target, to, edit nearby)
       else => fail e
     }
   }
 
+  as_cleanup(() => {
+    io.sync_parent(to)
+    io.sync_parent(from)
+  })
+
   true
 }
 
-fn move_between_disks(seen: Sighting, source: Folder, target: Folder, to: Path) -> Bool {
+fn check_undisturbed(seen: Sighting, source: Folder, edit nearby: Companions) {
+  // A listing takes time, so it comes first.
+  if nearby.is_awaited(seen.facts.name) or not source.is_at_rest(seen) { fail Disturbed {} }
+}
+
+fn move_between_disks(
+  seen: Sighting,
+  source: Folder,
+  target: Folder,
+  to: Path,
+  edit nearby: Companions,
+) -> Bool {
   // What's copied or compared is this file, and the target is on the disk before the original goes.
-  claim before remove_original(removed, folder) {
+  claim before remove_original(removed, folder, _) {
     removed == seen
       and folder.name == source.name
-      and (place_copy(seen, _, _, to) returned _
+      and (place_copy(seen, _, _, to, _) returned _
         or (is_copy(source.file(seen.facts.name), to) returned true
           and io.sync(to) returned _
           and io.sync_parent(to) returned _))
@@ -96,17 +126,17 @@ fn move_between_disks(seen: Sighting, source: Folder, target: Folder, to: Path) 
     // An earlier try was cut short, so finish that one.
     io.sync(to)
     io.sync_parent(to)
-    remove_original(seen, source)
+    remove_original(seen, source, edit nearby)
     return true
   }
 
   if io.exists(to) { return false }
   original = io.open(from)
-  made = place_copy(seen, source, target, to) catch io.Error { reason: :exists, .. } {
+  made = place_copy(seen, source, target, to, edit nearby) catch io.Error { reason: :exists, .. } {
     return false
   }
 
-  remove_original(seen, source) catch Disturbed(e) {
+  remove_original(seen, source, edit nearby) catch Disturbed(e) {
     // The owner could see both, and may have deleted the original or dragged it over the copy.
     if not has_a_name(original) { return true }
     take_back(made, to)
@@ -118,7 +148,13 @@ fn move_between_disks(seen: Sighting, source: Folder, target: Folder, to: Path) 
 
 // Copies the file to `to`, and returns the copy. That can take minutes, so it's made as a hidden
 // draft, which is dropped if the file was disturbed meanwhile.
-fn place_copy(seen: Sighting, source: Folder, target: Folder, to: Path) -> io.File {
+fn place_copy(
+  seen: Sighting,
+  source: Folder,
+  target: Folder,
+  to: Path,
+  edit nearby: Companions,
+) -> io.File {
   claim if succeeds {
     any file_details.copy_new(from, draft, is_durable) returned _ {
       from == source.file(seen.facts.name)
@@ -132,12 +168,12 @@ fn place_copy(seen: Sighting, source: Folder, target: Folder, to: Path) -> io.Fi
   remove_draft(target, tag)
   {
     file_details.copy_new(source.file(seen.facts.name), draft) catch e {
-      if not source.is_at_rest(seen) { fail Disturbed {} }  // A write makes the copy fail.
+      check_undisturbed(seen, source, edit nearby)  // A write makes the copy fail.
       fail e
     }
 
     made = io.open(draft)
-    if not source.is_at_rest(seen) { fail Disturbed {} }
+    check_undisturbed(seen, source, edit nearby)
     io.rename_new(draft, to)
     made
   } catch e {
@@ -168,10 +204,10 @@ fn is_name_of(path: Path, file: io.File) -> Bool {
 }
 
 // On some disks, a crash during a rename leaves both names. Returns false if `to` is another file.
-fn finish_rename(seen: Sighting, source: Folder, to: Path) -> Bool {
+fn finish_rename(seen: Sighting, source: Folder, to: Path, edit nearby: Companions) -> Bool {
   if not is_second_name(source.file(seen.facts.name), to) { return false }
   io.sync_parent(to)
-  remove_original(seen, source)
+  remove_original(seen, source, edit nearby)
   true
 }
 
@@ -183,8 +219,8 @@ fn is_second_name(original: Path, other: Path) -> Bool {
 
 // Removing it by name could remove a download that has just taken that name. So the file is first
 // set aside, where it can be checked with nobody else using it.
-fn remove_original(seen: Sighting, source: Folder) {
-  if not source.is_at_rest(seen) { fail Disturbed {} }
+fn remove_original(seen: Sighting, source: Folder, edit nearby: Companions) {
+  check_undisturbed(seen, source, edit nearby)
   from = source.file(seen.facts.name)
   aside = aside_name(seen.inode(), seen.facts.size, seen.modified)
   io.rename_new(from, source.file(aside), durable: false) catch io.Error { reason: :missing, .. } {

@@ -10,7 +10,10 @@ fn prepare(is_other_disk: Bool) -> Sighting {
   Folder.at("in").list().files["a.pdf"]
 }
 
-fn move_out(seen: Sighting) -> Text { move(seen, Folder.at("in"), Folder.at("out")) }
+fn move_out(seen: Sighting) -> Text {
+  var nearby = Companions.new("in")
+  move(seen, Folder.at("in"), Folder.at("out"), edit nearby)
+}
 
 test "a move passes over a file, a link, a folder and a name that a browser is about to use" {
   seen = prepare(each(false, true))
@@ -34,7 +37,14 @@ test "a file that has changed or gained a companion since it was seen stays" {
 test "a copy to another disk is taken back if its download has resumed" {
   seen = prepare(true)
   _writer = io.open_to_write("in/a.pdf")
-  expect move_between_disks(seen, Folder.at("in"), Folder.at("out"), "out/a.pdf") fails Disturbed {}
+  var nearby = Companions.new("in")
+  expect move_between_disks(
+    seen,
+    Folder.at("in"),
+    Folder.at("out"),
+    "out/a.pdf",
+    edit nearby,
+  ) fails Disturbed {}
   expect io.list_names("in") == ["a.pdf"] and io.list_names("out").is_empty()
 }
 

@@ -2,6 +2,7 @@
 import io
 import tasks
 import unix
+import ./companions { Companions }
 import ./departures { Departures }
 import ./folders { Folder, Listing }
 import ./ledger { Ledger }
@@ -53,14 +54,14 @@ pub fn Sorter.open(setup: Setup) -> Sorter {
 // Returns how soon the next pass is needed, if nothing changes meanwhile.
 pub fn Sorter.pass(edit self) -> Duration {
   // Only what was planned is moved, and only once the ledger has been saved.
-  claim before moves.move(seen, _, _) {
+  claim before moves.move(seen, _, _, _) {
     Sorter.save returned _
       and last Sorter.plan returned planned
       and planned.0.any(move => move.seen == seen)
   }
 
   // A file is only moved if this pass listed it in the downloads folder as finished.
-  claim before moves.move(seen, source, _) {
+  claim before moves.move(seen, source, _, _) {
     source.name == (old @setup).downloads.name
       and any Folder.list(folder, _, _) returned listing {
         folder.name == source.name and listing.has_finished(seen)
@@ -68,7 +69,7 @@ pub fn Sorter.pass(edit self) -> Duration {
   }
 
   // It goes where the rules say, and the saved ledger already knows that move for the sorter's own.
-  claim before moves.move(seen, _, target) {
+  claim before moves.move(seen, _, target, _) {
     rules.choose_folder((old @setup).rules, seen.facts) == target.name
       and any Sorter.save(sorter) returned _ {
         sorter.saved is some(saved) and saved.expects_move(seen.id, target.name)
@@ -92,8 +93,13 @@ pub fn Sorter.pass(edit self) -> Duration {
     fail e
   }
 
+  var nearby = Companions.new(@setup.downloads.path)
   for move in ready {
-    if tasks.is_canceled() { @ledger.withdraw_move(move.seen.id) } else { @carry_out(move) }
+    if tasks.is_canceled() {
+      @ledger.withdraw_move(move.seen.id)
+    } else {
+      @carry_out(move, edit nearby)
+    }
   }
 
   if ready.is_empty() { wait } else { 0s }
@@ -231,9 +237,9 @@ fn Sorter.save(edit self) {
   @saved = @ledger
 }
 
-fn Sorter.carry_out(edit self, move: Move) {
+fn Sorter.carry_out(edit self, move: Move, edit nearby: Companions) {
   name = move.seen.facts.name
-  new_name = moves.move(move.seen, @setup.downloads, @setup.watched[move.to]) catch e {
+  new_name = moves.move(move.seen, @setup.downloads, @setup.watched[move.to], edit nearby) catch e {
     match e {
       moves.Disturbed(_) => @ledger.withdraw_move(move.seen.id)
       io.Error(cause) => {
