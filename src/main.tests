@@ -2,6 +2,7 @@
 import file_details
 import sim
 import server/scenarios { CommandResult, main_host, read_file, run_command, wait, write_file }
+import ./faults { Fault, FaultList, Faults, FaultyDisk }
 import ./machine {
   BirthTimes, download, drag, drag_by_copying, files_later, listed_corrections, on_machine,
   start_watching, watched_names,
@@ -12,13 +13,19 @@ const usual_rules = "name *.jpg -> Pictures\nbytes %PDF -> Documents\n"
 
 fn with_machine(scene: fn()) { with_disk(:reusing_inodes, scene) }
 
-fn with_disk(kind: DiskKind, scene: fn()) {
+fn with_disk(kind: DiskKind, scene: fn()) { with_program(() => main_on(kind), scene) }
+
+fn main_on(kind: DiskKind) -> u8 {
+  if kind is :with_birth_times {
+    with FileInfo = BirthTimes {} { main() }
+  } else {
+    main()
+  }
+}
+
+fn with_program(program: concurrent fn() -> u8, scene: fn()) {
   scenarios.run(
-    () => if kind is :with_birth_times {
-      with FileInfo = BirthTimes {} { main() }
-    } else {
-      main()
-    },
+    program,
     autostart: false,
     settings: ["HOME=/here"],
     files: [(".config/downsort/rules", usual_rules)],
@@ -706,5 +713,94 @@ test "whenever a companion appears, and however slow the disk is, it keeps its f
     place = if was_in_time { "Downloads/b.jpg" } else { "Pictures/b.jpg" }
     expect files_later() == [place, "Downloads/{companion}", "Pictures/a.jpg"].sorted().join(", ")
     expect listed_corrections().is_empty()
+  })
+}
+
+with Faults = FaultList {}
+
+// Pictures is on another disk, and `spoil` works.
+fn with_faulty_disk(kind: DiskKind, scene: fn()) {
+  with_program(
+    () => with FileInfo = FaultyDisk {}, Disk = FaultyDisk {} { main_on(kind) },
+    () => {
+      main_host().edit_disk(disk => disk.mount("Pictures"))
+      scene()
+    },
+  )
+}
+
+// The program can't read this file from now on, wherever it's moved, until `Faults.clear()`.
+fn spoil(path: Path, fault: Fault) {
+  on_machine(() => Faults.add((io.stat(path) else panic("it's missing")).inode, fault))
+}
+
+fn lines_naming(process: scenarios.HostProcess, name: Str) -> List<Text> {
+  process.stderr().lines().filter(line => line.contains(name)).map(line => copy line)
+}
+
+// Downloads a file, and expects it in Pictures at most two seconds after the settle time.
+fn expect_prompt_sorting(name: Str) {
+  download(name, name)
+  wait(7s)
+  expect read_file("Pictures/{name}") == name
+}
+
+test "a lease on a filed file holds up no download" with scenarios {
+  with_faulty_disk(each(DiskKind.all), () => {
+    var process = start_watching()
+    download("a.pdf", "%PDF")
+    expect files_later() == "Documents/a.pdf"
+
+    process.signal(:kill)
+    spoil("Documents/a.pdf", :lease)
+    process = start_watching()
+    expect_prompt_sorting("b.jpg")
+
+    wait(2m)
+    Faults.clear()
+    wait(1m)
+    expect lines_naming(process, "a.pdf") == [`can't read "Documents/a.pdf": it's busy`]
+    expect files_later() == "Documents/a.pdf, Pictures/b.jpg" and listed_corrections().is_empty()
+  })
+}
+
+test "a download waits out its read errors, and is then sorted" with scenarios {
+  with_faulty_disk(each(DiskKind.all), () => {
+    process = start_watching()
+    download("c.pdf", "%PDF")
+    wait(1s)
+    spoil("Downloads/c.pdf", :read_error(0))
+    wait(5m)
+    process.signal(:term)
+    expect process.wait_for_exit(1s) == 143
+
+    _ = start_watching()
+    expect_prompt_sorting("d.jpg")
+    wait(5m)
+    expect files_later() == "Downloads/c.pdf, Pictures/d.jpg"
+
+    Faults.clear()
+    wait(1m)
+    expect read_file("Documents/c.pdf") == "%PDF" and listed_corrections().is_empty()
+  })
+}
+
+test "a file that's dragged back while it can't be read stays, and is a correction" with scenarios {
+  with_faulty_disk(each(DiskKind.all), () => {
+    process = start_watching()
+    download("e.pdf", "%PDF")
+    expect files_later() == "Documents/e.pdf"
+
+    spoil("Documents/e.pdf", :read_error(0))
+    drag("Documents/e.pdf", "Downloads/e.pdf")
+    wait(10m)
+    Faults.clear()
+    wait(1m)
+    expect lines_naming(process, "e.pdf").size == 1
+
+    process.signal(:kill)
+    _ = start_watching()
+    expect files_later() == "Downloads/e.pdf"
+    expect listed_corrections() == ["Documents -> Downloads  e.pdf (4 bytes)"]
   })
 }
