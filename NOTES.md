@@ -24,11 +24,8 @@
   copies, only the newest counts. So if `wget` fetches a filed file again, and I then delete the
   filed one, that's a correction. The alternative is a time limit, which would miss slow moves.
 - **Is renaming a file moving it?** Not if it stays in its folder, since downloaders do that too.
-  But a download that can't be read for a while seems to have left, and so does one that has a
-  temporary name for a while on a disk that keeps no birth times. Both then stay.
-- **Should one file that can't be opened hold up all sorting?** It does, in any watched folder, unless
-  permission is the cause. Another program's lease, as Samba takes, does so until it's released, and a
-  read error for as long as it lasts. Skipping that file would make it seem to have left.
+  But a download that I have no permission to read for a while seems to have left, and so does one
+  that has a temporary name for a while on a disk that keeps no birth times. Both then stay.
 - **How many corrections are "repeated"?** Three, unless `--examples` says otherwise.
 - **What if one file is corrected twice?** The later correction replaces the earlier one. Otherwise
   one slip of the mouse would rule out, for good, every suggestion that matches that file. An
@@ -37,10 +34,11 @@
 
 ## Rules that must always hold
 1. A file that I've moved by hand is never sorted again.
-2. Only finished downloads move. A placeholder stays put while its partial companion exists.
+2. Only finished downloads move. A file stays put while its partial companion exists.
 3. No move overwrites anything, and no file is lost, even if the power fails.
 4. Only my own moves count as corrections, and never the sorter's.
 5. A suggested rule agrees with every recorded correction that it matches.
+6. A file that can't be read holds up no other, and a lease or a read error is never taken for my move.
 
 ## Other rules
 - Only regular files that can be read are sorted. Folders, links, empty files, hidden files and names
@@ -72,6 +70,14 @@
 - Linux can't check a file and rename it in one step. A file that replaces a download in the instant
   between the two is moved in its place. On a disk with neither exclusive renames nor hard links, a
   file that takes the target's name in that instant could be replaced.
+- A lease or a read error is noticed when the sorter needs the file: at the start, when it changes, and
+  just before its move. It's tried again within 40 seconds, or as soon as it changes. A lease is never
+  waited for, and a read counts as failed after a second and a half. So each file whose reads hang
+  costs that much at each try, and a copy that hangs costs as long as the disk takes to give up, once.
+- A move on one disk only reads the first 512 bytes, so an error further on doesn't stop it.
+- If I move a file while it can't be read, the correction is recorded once it can, from where it was
+  before the trouble. On a disk with no birth times, there's none if the sorter had never read it.
+- A file in the target folder that can't be read is never taken for a copy, so the download gets a number.
 - A move that fails is logged, and tried again each minute. Nothing moves while the ledger can't be
   saved. A ledger that's cut short or can't be decoded is refused and never replaced, but it has no
   checksum, so a changed byte may go unnoticed.

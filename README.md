@@ -29,6 +29,10 @@ A download has finished when it isn't empty, has no temporary name and no partia
 up to the last moment before the move. One with Firefox's random name, such as
 `report.Xk3_a9Qz.pdf.part`, is only sure to count once it has been there for a second.
 
+A file that can't be read, because of another program's lease or a read error, stays where it is and
+holds up no other. The log names it once, and it's sorted within a minute of being readable again,
+unless you've moved it meanwhile.
+
 Drag a file back, or into another watched folder, and that's a correction, even if downsort was off
 at the time. `downsort corrections` lists them, and after three of a kind (`--examples`):
 
@@ -81,11 +85,16 @@ failing disks.
 moves before it's made. Finding a file where an announced move would leave it, even as a new copy,
 is never a correction. Each correction is of a file that was found outside the folder where it
 belonged, or of a copy whose original has gone from there, and a file's first is only for a move out
-of a folder that's still watched. Any other known file that has left such a folder, and is found
+of a folder that's still watched. Any other known file that has left such a folder, and is read and found
 unchanged in one other, gets a correction, unless the last look had missed it. None is ever dropped,
 though one may be replaced. Only tested: that it's the same file's later correction that replaces it,
 what counts as a copy, which of several counts as the move, and that the ledger keeps an
 announcement for as long as the move may have been made.
+
+**A file that can't be read waits, and nothing else does.** Proved: a file is only moved after a
+read of opening bytes has succeeded in that move, and a correction is only of a file that has been
+read. Only tested: that other downloads go ahead in time, the log, and following a file while it
+can't be read. Leases are tried for real, and read errors only on the simulated disk.
 
 **A suggestion agrees with your corrections.** Proved: a suggested rule agrees with every recorded
 correction that it matches, and its examples are just those corrections. Matching, printing a rule

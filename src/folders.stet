@@ -3,23 +3,40 @@ import error
 import file_details
 import io
 import system
+import tasks
 import unix
 import ./partials
+import ./reading { Unreadable }
 import ./rules { Facts }
 import ./sightings { FileId, Sighting }
 
 // Rules and the ledger know a folder by its name, which is the last part of its path.
 pub data Folder { name: Text, path: Path }
 
+// How long a file that can't be read is left alone, unless it changes.
+pub const reread_time = 20s
+
+pub data Trouble { failure: Unreadable, next_try: MonotonicTime }
+
+fn Trouble.new(failure: Unreadable) -> Trouble {
+  Trouble { failure, next_try: Clock.monotonic() + reread_time }
+}
+
 pub type Listing {
-  // The regular files that can be read, apart from most that have temporary names.
+  // The regular files that the owner may read, apart from most that have temporary names.
   pub readonly files: Map<Text, Sighting> = Map(),
+  // Those that can't be read for now. If even its metadata can't, a file is only here.
+  pub readonly troubles: Map<Text, Trouble> = Map(),
   // The names that have a partial companion.
   pub readonly awaited: Set<Text> = Set(),
 }
   claim every name, seen in @files { seen.facts.name == name }
 
 pub fn Listing.new() -> Listing { Listing {} }
+
+pub fn Listing.note_trouble(edit self, name: Str, failure: Unreadable) {
+  @troubles[name] = Trouble.new(failure)
+}
 
 // Whether it has this file, which isn't empty and has neither a temporary name nor a companion.
 pub spec fn Listing.has_finished(self, seen: Sighting) -> Bool {
@@ -51,45 +68,89 @@ pub fn Folder.list(self, earlier: Listing = Listing {}, followed: Set<FileId> = 
 
   opened = io.Folder.open_to_read(@path)
   names = opened.list_names()
-  var files = Map<Text, Sighting>()
+  followed_inodes = Set.of(followed.map(id => id.inode()))
+  var listing = Listing { awaited: partials.awaited_names(names) }
   for name in names {
     is_temporary = partials.is_temporary(name)
-    if is_temporary and followed.is_empty() { continue }
-    metadata = file_details.metadata_in(opened, name) else continue
-    if metadata.kind is not :file { continue }
-
-    seen = if earlier.files.get(name) is some(known) and is_same(known, metadata) {
-      known
-    } else {
-      @examine(opened.open(name), name) catch e {
-        // It's someone else's, or it has been removed or replaced since it was listed.
-        if e.reason is :denied | :missing | :link | :is_folder | :not_file { continue }
-        fail e
-      }
+    if is_temporary and followed.is_empty() and not earlier.troubles.has(name) { continue }
+    found = reading.metadata(opened, name) catch Unreadable(failure) {
+      listing.note_trouble(name, failure)
+      continue
     }
 
-    if not is_temporary or followed.has(seen.id) { files[name] = seen }
+    metadata = found else continue
+    if metadata.kind is not :file { continue }
+    if is_temporary and not followed_inodes.has(metadata.inode) { continue }
+
+    (seen, trouble) = @look_at(name, metadata, earlier) else continue
+    if is_temporary
+        and seen.is_read()
+        and not followed.has(seen.id)
+        and not followed.has(seen.unread_id()) {
+      continue
+    }
+
+    listing.files[name] = seen
+    if trouble is some(lasting) { listing.troubles[name] = lasting }
   }
 
-  Listing { files, awaited: partials.awaited_names(names) }
+  listing
 }
 
-fn Folder.examine(self, file: io.File, name: Str) -> Sighting {
+// Returns none if the file is out of reach.
+fn Folder.look_at(
+  self,
+  name: Str,
+  metadata: unix.Metadata,
+  earlier: Listing,
+) -> (Sighting, Trouble?)? {
+  claim if succeeds and result is some((seen, _)) { seen.facts.name == name }
+
+  trouble = earlier.troubles.get(name)
+  known = if earlier.files.get(name) is some(seen) and is_same(seen, metadata) {
+    some(seen)
+  } else {
+    none
+  }
+
+  is_try_due = trouble is some(last) and last.next_try <= Clock.monotonic()
+  if known is some(seen) and not is_try_due { return (seen, trouble) }
+
+  examined = @examine(name, trouble?.failure.at) catch e {
+    match e {
+      Unreadable(failure) => return (known else @unread(name, metadata), Trouble.new(failure))
+      io.Error(cause) => if reading.is_out_of_reach(cause) { return none } else { fail cause }
+    }
+  }
+
+  (examined, none)
+}
+
+// `failed_at` is where the last read failed, which may be far beyond the opening bytes.
+fn Folder.examine(self, name: Str, failed_at: Size?) -> Sighting {
+  file = reading.open(@file(name))
+  if failed_at is some(at) { _ = reading.piece_at(file, at) }
+
   // The metadata comes first, so that a write during the read shows as a change next time.
   metadata = file_details.metadata_of(file)
   Sighting {
     id: identify(file, metadata.inode, name),
     folder: @name,
-    facts: Facts { name, size: metadata.size, opening: read_opening(file) },
+    facts: Facts { name, size: metadata.size, opening: reading.opening(file) },
     modified: metadata.modified,
     changed: metadata.changed,
   }
 }
 
-pub fn read_opening(file: io.File) -> List<u8> {
-  var opening = List<u8>()
-  file.read_with(max_bytes: rules.opening_size, piece => opening.extend(piece))
-  opening
+fn Folder.unread(self, name: Str, metadata: unix.Metadata) -> Sighting {
+  Sighting {
+    id: :unread(metadata.inode, metadata.modified),
+    folder: @name,
+    facts: Facts { name, size: metadata.size, opening: [] },
+    modified: metadata.modified,
+    changed: metadata.changed,
+    contents: :unread(none),
+  }
 }
 
 fn identify(file: io.File, inode: Int, name: Str) -> FileId {
@@ -115,7 +176,8 @@ pub fn Folder.has_companion(self, name: Str) -> Bool {
 }
 
 // Whether the file is still as it was seen, with no companion, and nobody has it open for writing.
-// Where the system can't tell who has it open, as on a network disk, the rest has to do.
+// Where the system can't tell who has it open, as on a network disk, the rest has to do. It fails
+// rather than wait for a lease.
 pub fn Folder.is_at_rest(self, seen: Sighting) -> Bool {
   claim if succeeds and result {
     last Folder.has_companion(folder, name) returned false
@@ -138,7 +200,7 @@ pub fn Folder.is_at_rest(self, seen: Sighting) -> Bool {
 
   path = @file(seen.facts.name)
   not @has_companion(seen.facts.name)
-    and io.is_open_for_writing(path) != true
+    and tasks.limit_waits(0s, () => io.is_open_for_writing(path)) != true
     and file_details.metadata(path, false) is some(now)
     and is_same(seen, now)
 }

@@ -50,6 +50,7 @@ fn Ledger.learn_from(edit self, owners_moves: [OwnersMove], survey: Survey, watc
 }
 
 fn Ledger.find_owners_moves(self, survey: Survey) -> List<OwnersMove> {
+  claim every move in result { move.seen.is_read() }
   claim every move in result {
     (any id, seen in survey.present {
       seen == move.seen
@@ -67,6 +68,7 @@ fn Ledger.find_owners_moves(self, survey: Survey) -> List<OwnersMove> {
 
   claim every id, seen in survey.present {
     if @entries.get(id) is some(entry)
+        and seen.is_read()
         and entry.is_corrected_by(seen)
         and not survey.originals.has(id) {
       result.any(move => move.seen == seen and move.from == entry.expected_folder())
@@ -77,6 +79,7 @@ fn Ledger.find_owners_moves(self, survey: Survey) -> List<OwnersMove> {
   for id, seen in survey.present {
     // A copy is judged by its original, even if it has the id of a file that has gone.
     if @entries.get(id) is some(entry)
+        and seen.is_read()
         and entry.is_corrected_by(seen)
         and not survey.originals.has(id) {
       found.push(OwnersMove { seen, from: entry.expected_folder() })
@@ -86,7 +89,8 @@ fn Ledger.find_owners_moves(self, survey: Survey) -> List<OwnersMove> {
   for id, seen in survey.heirs {
     // A copy of a file that went long ago may have been fetched again.
     entry = @entries[id]
-    if entry.expected_folder() != seen.folder and entry.is_recent(survey.now) {
+    appeared = if @was_unread(seen.id) { seen.arrived_by(survey.now) } else { survey.now }
+    if seen.is_read() and entry.expected_folder() != seen.folder and entry.is_recent(appeared) {
       found.push(OwnersMove { seen, from: entry.expected_folder() })
     }
   }

@@ -2,13 +2,14 @@
 //
 // It learns of moves by comparing each look at the folders with the one before, and not from the
 // system's events. So it works the same after lost events, a crash, or a week of not running.
-part learning, recognizing
+part learning, recognizing, unread
 
 import bytes { Bytes }
 import system { FileTime }
 import ./corrections { Correction }
 import ./departures { Departures }
-import ./sightings { FileId, Fingerprint, Sighting }
+import ./rules { Facts }
+import ./sightings { FileId, Fingerprint, Place, Sighting }
 
 // An editor's save or a move between disks replaces a file with a new one. This is how long it may
 // take for the new one to appear, once the old one has gone.
@@ -109,6 +110,7 @@ spec fn Ledger.is_copy(self, seen: Sighting, original: FileId) -> Bool {
 
 spec fn Ledger.is_plainly_moved(self, seen: Sighting, watched: Set<Text>) -> Bool {
   @entries.get(seen.id) is some(entry)
+    and seen.is_read()
     and entry.standing is not :gone(_)
     and entry.fingerprint == seen.fingerprint()
     and watched.has(entry.expected_folder())
@@ -147,10 +149,10 @@ pub fn Ledger.withdraw_move(edit self, id: FileId) {
   }
 }
 
-// Notes which downloads have left their folder and come back since the last look. It takes that
-// folder's files in the next look, before `observe` does.
-pub fn Ledger.note_returns(edit self, files: Map<Text, Sighting>, departures: Departures) {
-  for id in @find_returns(files, departures) {
+// Notes which downloads have left their folder and come back since the last look. It takes the next
+// look before `observe` does.
+pub fn Ledger.note_returns(edit self, look: [Sighting], downloads: Str, departures: Departures) {
+  for id in @find_returns(look, downloads, departures) {
     if edit @entries.get(id) is some(entry) and entry.standing is :fresh {
       entry.standing = :placed
     }
@@ -174,7 +176,8 @@ pub fn Ledger.observe(
   // sorter.
   claim every key, correction in @latest_corrections {
     (old @latest_corrections).get(key) == correction or any seen in look {
-      correction.file == seen.facts
+      seen.is_read()
+        and correction.file == seen.facts
         and correction.to == seen.folder
         and (old self).shows_move(look, seen, correction.from)
         and not (old self).is_sorters_doing(seen)
@@ -257,8 +260,18 @@ fn Ledger.record(edit self, seen: Sighting, must_stay: Bool, original: FileId?, 
 
   if standing is :fresh and must_stay { standing = :placed }
   if original is some(id) { standing = :copied(id) }
+
+  // A correction holds the file's opening bytes, so its move is left for a look that can read them.
+  folder = if not seen.is_read()
+      and @entries.get(seen.id) is some(entry)
+      and entry.is_corrected_by(seen) {
+    entry.expected_folder()
+  } else {
+    seen.folder
+  }
+
   @entries[seen.id] = Entry {
-    folder: seen.folder,
+    folder,
     name,
     fingerprint: seen.fingerprint(),
     standing,

@@ -427,3 +427,19 @@ test "a save is known for one, however late the next look comes" (save_ms: u16, 
   ledger.see([Sighting { ..saved, folder: "Books" }], at: next_look + 1m)
   expect ledger.corrected() == "a from {folder} to Books"
 }
+
+test "the sorter's copy is known for its own, though it can't be read at first" {
+  var ledger = after_announcing()
+  ledger.confirm_move(:born(1, 0))
+  (made, next) = (file(2, "Documents/a", contents: 1), file(3, "Downloads/a"))
+  var look: List<Sighting> = [
+    Sighting { ..made, id: made.unread_id(), contents: :unread(none) },
+    next,
+  ]
+  ledger.match_unread(edit look, [], Departures.new())
+  expect ledger.would_sort(look)
+
+  look = [Sighting { ..made, folder: "Taxes" }, next]
+  ledger.match_unread(edit look, [], Departures.new())
+  expect ledger.would_sort(look, at: 10m) and ledger.corrected() == "a from Documents to Taxes"
+}

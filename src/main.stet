@@ -10,6 +10,7 @@ import ./folders { Folder }
 import ./ledger_file
 import ./moves
 import ./partials
+import ./reading
 import ./rule_syntax
 import ./rules { Facts, Rule }
 import ./sorter { Setup }
@@ -123,7 +124,7 @@ fn describe_choice(rule_list: [Rule], path: Path) -> Text {
   if stat.kind is not :file { return "{name} -> (not a regular file)" }
   if not partials.looks_finished(name, stat.size, Set()) { return "{name} -> (unfinished)" }
 
-  facts = Facts { name, size: stat.size, opening: folders.read_opening(io.open(path)) }
+  facts = Facts { name, size: stat.size, opening: reading.opening(io.open(path), forever) }
   "{name} -> {rules.choose_folder(rule_list, facts) else "(no rule matches)"}"
 }
 

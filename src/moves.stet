@@ -4,6 +4,7 @@ import io
 import system { FileTime }
 import ./companions { Companions }
 import ./folders { Folder }
+import ./reading { Unreadable }
 import ./sightings { Sighting }
 
 // The file was written to, moved or removed after it was seen, so it has been left alone.
@@ -13,7 +14,8 @@ const max_name_bytes = 255  // Linux's limit
 const aside_prefix = ".downsort-moved-"
 const draft_prefix = ".downsort-copy-"
 
-// Moves the file to a free name in the target folder, and returns that name.
+// Moves the file to a free name in the target folder, and returns that name. If it fails with
+// `Disturbed` or `Unreadable`, the file hasn't moved.
 pub fn move(seen: Sighting, source: Folder, target: Folder, edit nearby: Companions) -> Text {
   // It only uses the calls that fail if their target's name is taken.
   claim never uses files except [
@@ -54,11 +56,17 @@ pub fn move(seen: Sighting, source: Folder, target: Folder, edit nearby: Compani
     last Companions.is_awaited(_, name) returned false and name == seen.facts.name
   }
 
+  // Nor is it moved unless it can still be read.
+  claim before io.rename_new(_, _, _) { reading.opening returned _ }
+
+  // While it's open, no other program can take a lease that the steps below would wait for.
+  from = source.file(seen.facts.name)
+  held = reading.open(from) catch io.Error { reason: :missing, .. } { fail Disturbed {} }
+
   // A durable rename would begin with this sync, which can take seconds. Doing it here leaves the
   // last check of the file right before the move.
-  io.sync(source.file(seen.facts.name)) catch io.Error { reason: :missing, .. } {
-    fail Disturbed {}
-  }
+  io.sync(from) catch io.Error { reason: :missing, .. } { fail Disturbed {} }
+  _ = reading.opening(held)
 
   var number = 1
   loop {
@@ -169,6 +177,12 @@ fn place_copy(
   {
     file_details.copy_new(source.file(seen.facts.name), draft) catch e {
       check_undisturbed(seen, source, edit nearby)  // A write makes the copy fail.
+
+      // The fault may be with either disk.
+      if e.reason is :other | :busy {
+        reading.check_whole(reading.open(source.file(seen.facts.name)))
+      }
+
       fail e
     }
 
@@ -262,7 +276,8 @@ pub fn clean_up(folder: Folder) {
   }
 }
 
-// Whether `other` is a file of its own with the same bytes. A link to the original isn't.
+// Whether `other` is a file of its own with the same bytes. A link to the original isn't, and nor
+// is a file that can't be read.
 fn is_copy(original: Path, other: Path) -> Bool {
   stat = io.stat_no_follow(other) else return false
   first = io.open(original)
@@ -270,10 +285,16 @@ fn is_copy(original: Path, other: Path) -> Bool {
     return false
   }
 
-  second = io.open(other) catch io.Error { reason: :denied, .. } { return false }
+  second = reading.open(other) catch e {
+    if e is io.Error(cause) and cause.reason is not :denied { fail cause }
+    return false
+  }
+
   var at: Size = 0
-  while first.next_at(edit at) is some(piece) {
-    if second.read_exact(at - piece.size, piece.size) != piece { return false }
+  while reading.piece_at(first, at) is some(piece) {
+    found = reading.piece_at(second, at) catch Unreadable(_) { return false }
+    if found != piece { return false }
+    at += piece.size
   }
 
   true

@@ -1,8 +1,6 @@
 // Works out which of the files in a look are ones that the ledger knows, under whatever id or name.
 part of ledger
 
-data Place { folder: Text, name: Text }
-
 // One look at the folders, set beside what the ledger knew before it.
 data Survey {
   downloads: Text,
@@ -113,7 +111,7 @@ fn Ledger.find_twins(self, files: [Sighting]) -> Map<Fingerprint, List<FileId>> 
 }
 
 fn Ledger.may_be_new_copy(self, seen: Sighting) -> Bool {
-  if seen.facts.size <= 0 { return false }
+  if seen.facts.size <= 0 or seen.contents is :unread(none) { return false }
   entry = @entries.get(seen.id) else return true
   if entry.is_announced() { return false }
 
@@ -137,8 +135,12 @@ fn Ledger.choose_original(
   announced = twins.filter(id => @entries[id].is_bound_for(seen.folder))
   if announced.max_by(id => @entries[id].name == seen.facts.name) is some(id) { return id }
 
+  was_unread = @was_unread(seen.id)
   var candidates = List<FileId>()
   for id in twins {
+    // A twin that was filed while this one waited to be read isn't its original.
+    if was_unread and @entries[id].changed is some(moved) and moved > seen.changed { continue }
+
     // The twin of a fresh download beside it is just another download. If that one has gone, this
     // is the same file with a new id, as after a rename on a disk that keeps no birth times.
     if @entries[id].standing is not :fresh or @entries[id].folder != seen.folder {
@@ -210,7 +212,7 @@ fn Ledger.find_heirs(
   // Most looks find none, and can skip listing every file's place.
   if copies.all((_, original) => present.has(original)) { return Map() }
 
-  occupied = Set.of(present.map((_, seen) => Place { folder: seen.folder, name: seen.facts.name }))
+  occupied = Set.of(present.map((_, seen) => seen.place()))
   var heirs = Map<FileId, Sighting>()
   for id, original in copies {
     if present.has(original) { continue }
@@ -233,13 +235,20 @@ fn Ledger.find_heirs(
 }
 
 // Finds the known files that may have left the downloads folder, and are now among its files again.
-fn Ledger.find_returns(self, files: Map<Text, Sighting>, departures: Departures) -> List<FileId> {
+fn Ledger.find_returns(
+  self,
+  look: [Sighting],
+  downloads: Str,
+  departures: Departures,
+) -> List<FileId> {
   departed = departures.names()
   if departed.is_empty() and departures.is_complete { return [] }
 
   // A move sets the ctime. If that's the same, the event was about an earlier file of this name.
-  var ids = Set<FileId>(), copies = Set<Fingerprint>()
-  for _, seen in files {
+  var ids = Set<FileId>(), copies = Set<Fingerprint>(), positions = Map<Text, Size>()
+  for at, seen in look {
+    if seen.folder != downloads { continue }
+    positions[seen.facts.name] = at
     if @entries.get(seen.id)?.changed == seen.changed { continue }
     ids.add(seen.id)
     if seen.facts.size > 0 { copies.add(seen.fingerprint()) }
@@ -248,8 +257,8 @@ fn Ledger.find_returns(self, files: Map<Text, Sighting>, departures: Departures)
   @entries.filter_map((id, entry) => {
     may_have_left = departed.has(entry.name)
       or (not departures.is_complete
-        and files.get(entry.name) is some(seen)
-        and entry.is_only_touched(seen))
+        and positions.get(entry.name) is some(at)
+        and entry.is_only_touched(look[at]))
     if may_have_left and (ids.has(id) or copies.has(entry.fingerprint)) { some(id) } else { none }
   })
 }
@@ -260,7 +269,7 @@ fn Entry.is_only_touched(self, seen: Sighting) -> Bool {
   @changed is some(earlier)
     and seen.changed != earlier
     and seen.changed != seen.modified
-    and seen.fingerprint() == @fingerprint
+    and (seen.fingerprint() == @fingerprint or seen.fingerprint().without_opening() == @fingerprint)
 }
 
 // Finds the files that may be an editor's new versions of known ones, and the likeliest old version

@@ -6,11 +6,25 @@ import ./rules { Facts }
 
 // Identifies a file through renames and edits. An inode number alone won't do, since the next
 // download often gets that of a file that was just deleted, and a disk's device number can change
-// at a restart. On a disk that keeps no birth times, the name has to stand in for one.
-pub type FileId = born(inode: Int, nanos: Int) | named(inode: Int, name: Text)
+// at a restart. On a disk that keeps no birth times, the name has to stand in for one. A file that
+// can't be read has the last kind until it can.
+pub type FileId =
+  | born(inode: Int, nanos: Int)
+  | named(inode: Int, name: Text)
+  | unread(inode: Int, modified: FileTime)
+
+pub fn FileId.inode(self) -> Int {
+  match self {
+    :born(inode, _) | :named(inode, _) | :unread(inode, _) => inode
+  }
+}
 
 // What a copy has in common with its original. A move between disks makes such a copy.
-pub data Fingerprint { size: Int, rough_time: FileTime, opening_hash: u64 }
+pub data Fingerprint { size: Int, rough_time: FileTime, opening_hash: u64? }
+
+pub fn Fingerprint.without_opening(self) -> Fingerprint {
+  Fingerprint { ..self, opening_hash: none }
+}
 
 pub Fingerprint is Bytes {
   version = 2
@@ -31,26 +45,41 @@ fn roughly(time: FileTime) -> FileTime {
   FileTime.from_seconds(time.seconds - time.seconds.floor_mod(2))
 }
 
+pub data Place { folder: Text, name: Text }
+
+// The facts of a file that can't be read have no opening bytes, but the ledger may know their hash.
+pub type Contents = was_read | unread(opening_hash: u64?)
+
 pub data Sighting {
   id: FileId,
   folder: Text,
   facts: Facts,
   modified: FileTime,
   changed: FileTime,  // the ctime, which a write or a rename sets, and no program can put back
+  contents: Contents = :was_read,
 }
+
+pub fn Sighting.is_read(self) -> Bool { @contents is :was_read }
+
+pub fn Sighting.unread_id(self) -> FileId { :unread(@inode(), @modified) }
+
+pub fn Sighting.place(self) -> Place { Place { folder: @folder, name: @facts.name } }
 
 pub fn Sighting.fingerprint(self) -> Fingerprint {
   Fingerprint {
     size: @facts.size,
     rough_time: roughly(@modified),
-    opening_hash: xxh.xxh64(@facts.opening, 0),
+    opening_hash: if @contents is :unread(hash) { hash } else { xxh.xxh64(@facts.opening, 0) },
   }
 }
 
-pub fn Sighting.inode(self) -> Int {
-  match @id {
-    :born(inode, _) | :named(inode, _) => inode
-  }
+pub fn Sighting.inode(self) -> Int { @id.inode() }
+
+// Whether the file hasn't changed since, though it may have become readable.
+pub fn Sighting.is_unchanged_in(self, later: Sighting) -> Bool {
+  self == later
+    or (not @is_read()
+      and (@id, @facts.size, @changed) == (later.unread_id(), later.facts.size, later.changed))
 }
 
 // The latest that it can have come to where it is, which may be long before the look that finds it.

@@ -9,8 +9,9 @@ import ./ledger { Ledger }
 import ./ledger_file
 import ./moves
 import ./partials
+import ./reading { Unreadable }
 import ./rules { Rule }
-import ./sightings { Sighting }
+import ./sightings { FileId, Place, Sighting }
 
 // How long to wait after a failure, and the longest time between two passes.
 pub const retry_time = 1m
@@ -128,7 +129,7 @@ fn Sorter.look(edit self) {
   }
 
   downloads = @setup.downloads.name
-  var listings = Map<Text, Listing>(), look = List<Sighting>()
+  var listings = Map<Text, Listing>(), look = List<Sighting>(), unknown = List<Place>()
   for name, folder in @setup.watched {
     invariant every done, kept in listings {
       any Folder.list(listed, _, _) returned listing {
@@ -140,12 +141,34 @@ fn Sorter.look(edit self) {
     followed = if name == downloads { @ledger.unsorted() } else { Set() }
     listings[name] = folder.list(@listings[name], followed)
     look.append(listings[name].files.values())
+    for file, _ in listings[name].troubles {
+      if not listings[name].files.has(file) { unknown.push(Place { folder: name, name: file }) }
+    }
   }
 
-  @ledger.note_returns(listings[downloads].files, replace(edit @departures, Departures.new()))
+  @log_new_troubles(listings)
+  departures = replace(edit @departures, Departures.new())
+  @ledger.match_unread(edit look, unknown, departures)
+  @ledger.note_returns(look, downloads, departures)
   @ledger.observe(look, Set.of(listings.keys()), downloads, Clock.now())
   @due = @due_times(@listings[downloads], listings[downloads], Clock.monotonic())
   @listings = listings
+}
+
+// A spell of trouble goes on if its file is edited or moved.
+fn Sorter.log_new_troubles(self, listings: Map<Text, Listing>) {
+  var troubled = Set<FileId>()
+  for _, listing in @listings {
+    troubled.extend(listing.troubles.filter_map((name, _) => listing.files.get(name)?.unread_id()))
+  }
+
+  for folder, listing in listings {
+    for name, trouble in listing.troubles {
+      is_known = @listings[folder].troubles.has(name)
+        or (listing.files.get(name) is some(seen) and troubled.has(seen.unread_id()))
+      if not is_known { Log.line("{trouble.failure}") }
+    }
+  }
 }
 
 fn Sorter.due_times(
@@ -161,13 +184,17 @@ fn Sorter.due_times(
   // A file that's new or has changed has the whole settle time to wait.
   claim every name, time in result {
     time == now + @setup.settle
-      or (before.files.get(name) == after.files.get(name) and @due.get(name) == time)
+      or (before.files.get(name) is some(known)
+        and after.files.get(name) is some(seen)
+        and known.is_unchanged_in(seen)
+        and @due.get(name) == time)
   }
 
   var due = Map<Text, MonotonicTime>()
   for name, seen in after.files {
     if not partials.looks_finished(name, seen.facts.size, after.awaited) { continue }
-    earlier = if before.files.get(name) == seen { @due.get(name) } else { none }
+    is_unchanged = before.files.get(name) is some(known) and known.is_unchanged_in(seen)
+    earlier = if is_unchanged { @due.get(name) } else { none }
     due[name] = earlier else (now + @setup.settle)
   }
 
@@ -186,6 +213,7 @@ fn Sorter.plan(self, now: MonotonicTime) -> (List<Move>, Duration) {
         and time <= now
         and @listings.get(@setup.downloads.name) is some(listing)
         and listing.has_finished(move.seen)
+        and not listing.troubles.has(move.seen.facts.name)
         and rules.choose_folder(@setup.rules, move.seen.facts) == move.to
     }
   }
@@ -197,18 +225,22 @@ fn Sorter.plan(self, now: MonotonicTime) -> (List<Move>, Duration) {
   }
 
   downloads = @setup.downloads
-  var ready = List<Move>(), wait = retry_time
+  has_trouble = @listings.any((_, listing) => not listing.troubles.is_empty())
+  var ready = List<Move>(), wait = if has_trouble { folders.reread_time } else { retry_time }
   for name, due in @due {
     seen = @listings[downloads.name].files[name]
-    if not @ledger.may_sort(seen) { continue }
+    if not @ledger.may_sort(seen) or @listings[downloads.name].troubles.has(name) { continue }
     to = rules.choose_folder(@setup.rules, seen.facts) else continue
     if to == downloads.name { continue }
 
     if due > now {
       wait = min(wait, due - now)
-    } else if downloads.is_at_rest(seen) {
-      ready.push(Move { seen, to })
+      continue
     }
+
+    // A failure mustn't stop the other moves. This file's own checks again, and deals with it.
+    may_be_at_rest = downloads.is_at_rest(seen) catch _ { true }
+    if may_be_at_rest { ready.push(Move { seen, to }) }
   }
 
   (ready, wait)
@@ -242,6 +274,11 @@ fn Sorter.carry_out(edit self, move: Move, edit nearby: Companions) {
   new_name = moves.move(move.seen, @setup.downloads, @setup.watched[move.to], edit nearby) catch e {
     match e {
       moves.Disturbed(_) => @ledger.withdraw_move(move.seen.id)
+      Unreadable(failure) => {
+        @ledger.withdraw_move(move.seen.id)
+        @listings[@setup.downloads.name].note_trouble(name, failure)
+        Log.line("{failure}")
+      }
       io.Error(cause) => {
         // The file may have moved all the same, so the announcement stands until the next look.
         Log.line("couldn't move {name} to {move.to}: {cause}")
