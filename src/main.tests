@@ -968,3 +968,27 @@ test "each spell of trouble is logged, and none starts the settle time again" wi
     expect files_later() == "Documents/a"
   })
 }
+
+test "preview sees companions, and goes on past a missing file" with scenarios {
+  with_machine(() => {
+    write_file(".config/downsort/rules", "name *.pdf *.iso -> Documents")
+    for name in ["a.iso", "a.iso.aria2", "r.pdf", "r.Xk3_a9Qz.pdf.part", "z.pdf"] {
+      download(name, name)
+    }
+
+    write_file("Other/a.iso", "other")
+    expect run_command(
+      "preview Downloads/a.iso Downloads/r.pdf Downloads/gone.pdf Downloads/z.pdf Other/a.iso"
+    )
+      == CommandResult {
+        ..failure(`"Downloads/gone.pdf": no such file or folder`),
+        stdout: """
+          a.iso -> (unfinished)
+          r.pdf -> (unfinished)
+          z.pdf -> Documents
+          a.iso -> Documents
+
+          """,
+      }
+  })
+}
