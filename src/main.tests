@@ -992,3 +992,55 @@ test "preview sees companions, and goes on past a missing file" with scenarios {
       }
   })
 }
+
+test "preview promises just the moves that watch then makes" with scenarios {
+  others: List<Text> = ["a.Xk3_a9Qz.jpg.part", "a.v2.jpg.part", "b.jpg.part", "a.jpg.part/inside"]
+  neighbor = each(others + partials.suffixes.map(suffix => "a.jpg{suffix}"))
+  with_machine(() => {
+    download("a.jpg", "picture")
+    write_file("{each("Downloads", "Taxes")}/{neighbor}", "half")
+    promised = run_command("preview {each("Downloads", "/here/Taxes/../Downloads")}/a.jpg")
+
+    _ = start_watching()
+    wait(10s)
+    outcome = if read_file("Pictures/a.jpg") is none { "(unfinished)" } else { "Pictures" }
+    expect promised == CommandResult { stdout: "a.jpg -> {outcome}\n" }
+  })
+}
+
+test "whichever files can't be read, preview answers for each in order" with scenarios {
+  set_time_limit(120s)
+  with_faulty_disk(:without_birth_times, () => {
+    var expected = CommandResult {}
+    for name in ["a", "b", "c"] {
+      write_file(name, "%PDF")
+      problem: Text = match each(0..=4) {
+        0 => {
+          scenarios.remove_file(name)
+          "no such file or folder"
+        }
+        1 => {
+          on_machine(() => file_details.chmod("./{name}", 0))
+          "access is denied"
+        }
+        2 => {
+          spoil("./{name}", :lease)
+          "it's busy"
+        }
+        3 => {
+          spoil("./{name}", :read_error(0))
+          "the system reported an error"
+        }
+        else => {
+          expected.stdout += "{name} -> Documents\n"
+          continue
+        }
+      }
+
+      expected.exit_code = 1
+      expected.stderr += failure("\"{name}\": {problem}").stderr
+    }
+
+    expect run_command("preview a b c") == expected
+  })
+}
