@@ -85,6 +85,8 @@
   bytes, so only its owner can read the ledger.
 - Watched folders need different names. If one is given a new name, its files all stay where they
   are. Only those that had a correction get one, in its place, from the old name to the new.
+- `preview` waits a second for a lease. It gives an error for a file whose folder it can't list, since
+  that may hold a companion.
 - `watch` exits with 1 if a watched folder goes away, or if another is using its state folder.
 - A rule is only suggested if it would put right enough corrections that the current rules get wrong.
   Rules on words in the name come first, then extensions, opening bytes, and extensions with sizes.

@@ -21,7 +21,9 @@ Build it with `stet build -o tmp/downsort`, and put that file on your PATH.
 The first folder is the one that's sorted, **including what's already in it.** To see beforehand
 what the rules would choose, run `downsort preview ~/Downloads/*`. All of the folders are watched,
 though not their subfolders, and rules name each by the last part of its path. `watch` logs its moves
-to standard error, and runs until it's stopped. Restart it after you edit the rules.
+to standard error, and runs until it's stopped. Restart it after you edit the rules. `preview` says
+`(unfinished)` for a file that's empty, has a temporary name or has a companion in its folder. It
+reports each file that's missing or can't be read on standard error, goes on, and then exits with 1.
 
 A download has finished when it isn't empty, has no temporary name and no partial companion (such as
 `.part`, `.crdownload` or `.aria2`), isn't open for writing, and hasn't changed for five seconds

@@ -6,6 +6,8 @@ import printf
 import settings
 import sockets
 import system
+import tasks
+import ./companions { Companions }
 import ./folders { Folder }
 import ./ledger_file
 import ./moves
@@ -112,19 +114,36 @@ fn watch(options: Options, downloads: Folder, others: [cli.File], settle: Durati
   if received is some(signal) { Signals.exit_with_signal(signal) }
 }
 
-fn preview(rule_list: [Rule], files: [cli.File]) {
+// Returns false if any of the files is missing or can't be read.
+fn preview(rule_list: [Rule], files: [cli.File]) -> Bool {
+  var by_folder = Map<Text, Companions>(), is_complete = true
   for file in files {
-    Console.print(printf.replace_control_chars(describe_choice(rule_list, file.path())))
+    folder: Path = "{file.setting().parent_folder()}"
+    edit nearby = by_folder.get_or_insert(folder.encoded(), Companions.new(folder))
+    line = describe_choice(rule_list, file.path(), edit nearby) catch e {
+      Log.line("downsort: {e}")
+      is_complete = false
+      continue
+    }
+
+    Console.print(printf.replace_control_chars(line))
   }
+
+  is_complete
 }
 
-fn describe_choice(rule_list: [Rule], path: Path) -> Text {
+fn describe_choice(rule_list: [Rule], path: Path, edit nearby: Companions) -> Text {
   name = path.name().map(last => system.decode_file_name(last.bytes)) else path.display()
   stat = io.stat_no_follow(path) else fail io.error(path, :missing)
   if stat.kind is not :file { return "{name} -> (not a regular file)" }
-  if not partials.looks_finished(name, stat.size, Set()) { return "{name} -> (unfinished)" }
+  if not partials.looks_finished(name, stat.size, Set()) or nearby.is_awaited(name) {
+    return "{name} -> (unfinished)"
+  }
 
-  facts = Facts { name, size: stat.size, opening: reading.opening(io.open(path), forever) }
+  // There's no later try, so this leaves time for a lease to be given up, or a disk to wake.
+  file = tasks.limit_waits(1s, () => io.open(path))
+  opening = reading.opening(file, forever) catch reading.Unreadable(e) { fail e.cause }
+  facts = Facts { name, size: stat.size, opening }
   "{name} -> {rules.choose_folder(rule_list, facts) else "(no rule matches)"}"
 }
 
@@ -147,18 +166,19 @@ fn list_suggestions(options: Options, min_examples: MinExamples) {
   for suggestion in found { Console.print("\n{suggestion.describe()}") }
 }
 
-fn run(options: Options) {
+fn run(options: Options) -> u8 {
   match options.command {
     :watch(downloads, others, how) =>
       watch(options, Folder.at(downloads.path()), others, how.settle)
-    :preview(files) => preview(read_rules(options.rules_file()), files)
+    :preview(files) => if not preview(read_rules(options.rules_file()), files) { return 1 }
     :corrections => list_corrections(options.state_folder())
     :suggest(how) => list_suggestions(options, how.examples)
   }
+
+  0
 }
 
 fn main() -> u8 {
   options = cli.read<Options>("downsort") catch e { return cli.report(e) }
-  run(options) catch e { return io.report(1, "downsort: {e}") }
-  0
+  run(options) catch e { io.report(1, "downsort: {e}") }
 }
