@@ -1,4 +1,5 @@
 // These tests run the real main on a simulated machine.
+import bytes
 import file_details
 import sim
 import server/scenarios { CommandResult, main_host, read_file, run_command, wait, write_file }
@@ -1042,5 +1043,65 @@ test "whichever files can't be read, preview answers for each in order" with sce
     }
 
     expect run_command("preview a b c") == expected
+  })
+}
+
+const ledger_path = ".local/state/downsort/ledger"
+
+fn stop(process: scenarios.HostProcess) {
+  process.signal(:term)
+  expect process.wait_for_exit(1s) == 143
+}
+
+fn drag_back_and_stop() {
+  process = start_watching()
+  download("a.pdf", "%PDF")
+  wait(10s)
+  drag("Documents/a.pdf", "Downloads/a.pdf")
+  wait(1s)
+  stop(process)
+}
+
+// Changes each byte of the ledger in turn.
+fn expect_damage_to_be_refused() {
+  saved = scenarios.read_file_bytes(ledger_path) else panic("the sorter has run")
+  for at in 0..saved.size {
+    var damaged = copy saved
+    damaged[at] ^= 1
+    write_file(ledger_path, damaged)
+    for command in ["corrections", "suggest", "watch Downloads Documents Pictures"] {
+      expect run_command(command) == failure("\"/here/{ledger_path}\" is damaged")
+    }
+
+    expect scenarios.read_file_bytes(ledger_path) == damaged
+  }
+}
+
+test "a ledger with a changed byte is refused, and nothing is touched" with scenarios {
+  with_machine(() => {
+    drag_back_and_stop()
+    download("b.jpg", "picture")
+    write_file("Pictures/.downsort-copy-1", "draft")
+    expect_damage_to_be_refused()
+    expect files_later() == "Downloads/a.pdf, Downloads/b.jpg, Pictures/.downsort-copy-1"
+  })
+}
+
+test "a ledger with no checksum opens, and gains one" with scenarios {
+  with_machine(() => {
+    drag_back_and_stop()
+    bare = main_host()
+      .run_function(() => bytes.encode(ledger_file.load(".local/state/downsort") catch e {
+        panic("{e}")
+      }))
+
+    write_file(ledger_path, bare)
+
+    process = start_watching()
+    download("b.jpg", "picture")
+    expect files_later() == "Downloads/a.pdf, Pictures/b.jpg"
+    stop(process)
+    expect listed_corrections() == ["Documents -> Downloads  a.pdf (4 bytes)"]
+    expect_damage_to_be_refused()
   })
 }
