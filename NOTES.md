@@ -39,6 +39,7 @@
 4. Only my own moves count as corrections, and never the sorter's.
 5. A suggested rule agrees with every recorded correction that it matches.
 6. A file that can't be read holds up no other, and a lease or a read error is never taken for my move.
+7. Nothing is sorted, listed or suggested from a damaged ledger.
 
 ## Other rules
 - Only regular files that can be read are sorted. Folders, links, empty files, hidden files and names
@@ -79,8 +80,9 @@
   before the trouble. On a disk with no birth times, there's none if the sorter had never read it.
 - A file in the target folder that can't be read is never taken for a copy, so the download gets a number.
 - A move that fails is logged, and tried again each minute. Nothing moves while the ledger can't be
-  saved. A ledger that's cut short or can't be decoded is refused and never replaced, but it has no
-  checksum, so a changed byte may go unnoticed.
+  saved. A ledger that's cut short or has a changed byte is refused and never replaced. One from a
+  version with no checksum is believed if it decodes, and gains one as soon as `watch` starts. That
+  version then refuses it.
 - The ledger forgets no file, at about 100 bytes each. A correction also holds the file's first 512
   bytes, so only its owner can read the ledger.
 - Watched folders need different names. If one is given a new name, its files all stay where they

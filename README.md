@@ -47,7 +47,8 @@ at the time. `downsort corrections` lists them, and after three of a kind (`--ex
       # 2027-01-06  Documents -> Taxes  invoice-3.pdf (7 bytes)
 
 What it remembers is in `~/.local/state/downsort`. `--rules`, `--state` and the XDG variables choose
-other places.
+other places. If the ledger there is damaged, `watch`, `corrections` and `suggest` say so, touch
+nothing and exit with 1.
 
 ## Rules
 A rule is one or more conditions joined by `and`, then `->` and a folder.
@@ -101,6 +102,10 @@ can't be read. Leases are tried for real, and read errors only on the simulated 
 **A suggestion agrees with your corrections.** Proved: a suggested rule agrees with every recorded
 correction that it matches, and its examples are just those corrections. Matching, printing a rule
 and finding a suggestion at all are only tested.
+
+**A damaged ledger is refused.** Proved: the check passes a ledger in the form that's saved, and
+fails it if any one byte differs. That each command goes through that check, and that ledgers from
+before it still open, is only tested.
 
 **That a finished download does get sorted** is only tested. The real program runs on a simulated
 machine beside a plain model, which knows where each file should be and which moves were

@@ -1,17 +1,62 @@
 // Keeps the ledger in the state folder. It's replaced whole, so readers need no lock.
 import bytes
+import crc
 import error
 import io
 import ./ledger { Ledger }
+
+// The file holds this mark, the ledger, its CRC-32 and the mark again. Earlier versions saved the
+// bare ledger, and with a mark at each end, no changed byte can make a file pass for one of theirs.
+const mark = "downsort"
+const crc_size = 4
 
 pub fn load(state: Path) -> Ledger {
   file: Path = "{state}/ledger"
   saved = io.read(file) catch io.Error { reason: :missing, .. } { return Ledger.new() }
 
   // Starting afresh would sort every file that the owner has dragged back.
-  bytes.try_decode<Ledger>(saved) else fail error.other("{file.display()} is damaged")
+  decode(saved) else fail error.other("{file.display()} is damaged")
 }
 
 pub fn save(state: Path, current: Ledger) {
-  io.save_private("{state}/ledger", bytes.encode(current))
+  io.save_private("{state}/ledger", wrap(bytes.encode(current)))
+}
+
+fn decode(saved: [u8]) -> Ledger? { bytes.try_decode<Ledger>(try unwrap(saved)) }
+
+fn wrap(body: [u8]) -> List<u8> {
+  claim result.starts_with(mark) and unwrap(result) == body
+
+  concat([mark, body, crc.crc32(0, body).be_bytes(), mark])
+}
+
+// Returns none if the file is damaged.
+fn unwrap(saved: [u8]) -> [u8]? {
+  if not saved.starts_with(mark) and not saved.ends_with(mark) { return saved }
+  inner = try (try saved.strip_prefix(mark)).strip_suffix(mark)
+  end = inner.size - crc_size
+  sum = try inner.be32(end)
+  if crc.crc32(0, inner[..end]) == sum { inner[..end] } else { none }
+}
+
+// No file that `wrap` makes is accepted once one of its bytes has changed.
+pub proof fn changed_byte_is_refused(saved: [u8], body: [u8], at: Int, byte: u8) {
+  require saved.size <= 1 << 48, saved.starts_with(mark), unwrap(saved) == body
+  require 0 <= at < saved.size, byte != saved[at]
+  claim unwrap(saved.with_item_at(at, byte)) is none
+
+  damaged = saved.with_item_at(at, byte)
+  (start, end) = (mark.size, saved.size - mark.size - crc_size)
+  prove body == saved[start..end]
+  if at < start {
+    prove damaged.ends_with(mark) and not damaged.starts_with(mark)
+  } else if at < end {
+    prove damaged[start..end] == body.with_item_at(at - start, byte)
+    crc.crc32_shows_change(0, body, at - start, byte)
+  } else if at < end + crc_size {
+    prove damaged[start..end] == body
+    prove damaged.be32(end) != saved.be32(end)
+  } else {
+    prove damaged.starts_with(mark) and not damaged.ends_with(mark)
+  }
 }

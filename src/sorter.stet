@@ -45,9 +45,13 @@ pub type Sorter {
   }
 
 pub fn Sorter.open(setup: Setup) -> Sorter {
+  // Nothing is touched if the ledger is damaged.
+  claim before moves.clean_up(_) { ledger_file.load returned _ }
+
+  loaded = ledger_file.load(setup.state)
   for _, folder in setup.watched { moves.clean_up(folder) }
   listings = Map.of(setup.watched.keys(), name => (name, Listing.new()))
-  var opened = Sorter { setup, ledger: ledger_file.load(setup.state), listings }
+  var opened = Sorter { setup, ledger: loaded, listings }
   opened.note_missed_events()
   opened
 }
