@@ -1,36 +1,7 @@
 # Notes
 
 ## Open questions
-- **Is a file that's dragged into the downloads folder from an unwatched one "moved by hand"?** If
-  the sorter has never seen it, it looks just like a download that a program finished elsewhere and
-  then moved in. It's sorted, once. Drag it back and it stays.
-- **Can rule 1 leave out moves that look just like something else?** These aren't noticed, so the
-  file is sorted, unless one of the other rules below keeps it:
-  - a download that leaves and returns before the sorter has ever seen it
-  - one that leaves and returns while the sorter is off, and is also renamed or edited
-  - a file that's edited out of its sight and also gets a new identity there, as by a move between
-    disks or an editor's save
-  - a file that's copied back without its modification time, as by plain `cp`
-- **Should an unsorted download stay if only its ctime changed while the sorter was off?** It does,
-  for good, since that's all that a move out and back leaves. But so does `chmod`, a new hard link or
-  an extended attribute. The same goes while the kernel is dropping events.
-- **Should a download be sorted if a filed file of its name went missing while the sorter was off?**
-  It isn't, since it may be that file, dragged back and saved. It is if that file was only renamed or
-  moved on its own disk, though the same is left by an owner who drags it back, saves it and files
-  the editor's backup.
-- **Is a copy whose original is deleted a move?** Yes, however much later, since a slow move between
-  disks looks just the same. The copy has to keep the original's modification time, though that
-  may be rounded down to two seconds, and no other file may take the original's place. Of several
-  copies, only the newest counts. So if `wget` fetches a filed file again, and I then delete the
-  filed one, that's a correction. The alternative is a time limit, which would miss slow moves.
-- **Is renaming a file moving it?** Not if it stays in its folder, since downloaders do that too.
-  But a download that I have no permission to read for a while seems to have left, and so does one
-  that has a temporary name for a while on a disk that keeps no birth times. Both then stay.
-- **How many corrections are "repeated"?** Three, unless `--examples` says otherwise.
-- **What if one file is corrected twice?** The later correction replaces the earlier one. Otherwise
-  one slip of the mouse would rule out, for good, every suggestion that matches that file. An
-  editor's save makes a new file, so one that takes a corrected file's name as it goes counts as the
-  same file, and its next correction replaces that one.
+None.
 
 ## Rules that must always hold
 1. A file that I've moved by hand is never sorted again.
@@ -52,12 +23,33 @@
   also saved by an editor since the last look, or edited at all on a disk that keeps no birth times.
   Nor is it if the file gets a new identity, as on another disk, while it's empty or has been out of
   sight for over five seconds. Any earlier correction then stands until the file's next.
+- A copy whose original is deleted is a move, however much later, since a slow move between disks
+  looks just the same. The copy has to keep the original's modification time, though that may be
+  rounded down to two seconds, and no other file may take the original's place. Of several copies,
+  only the newest counts. So if `wget` fetches a filed file again, and I then delete the filed one,
+  that's a correction.
+- A file's later correction replaces its earlier one. An editor's save makes a new file, so one that
+  takes a corrected file's name as it goes counts as the same file.
+- Renaming a file within its folder isn't moving it. But a download that I have no permission to read
+  for a while seems to have left, and so does one that has a temporary name for a while on a disk that
+  keeps no birth times. Both then stay.
+- A file that the sorter has never seen, dragged into the downloads folder from an unwatched one, is
+  sorted, once. Drag it back and it stays.
+- These moves aren't noticed, in spite of rule 1, so the file is sorted unless another rule keeps it:
+  - a download that leaves and returns before the sorter has ever seen it
+  - one that leaves and returns while the sorter is off, and is also renamed or edited
+  - a file that's edited out of its sight and also gets a new identity there, as by a move between
+    disks or an editor's save
+  - a file that's copied back without its modification time, as by plain `cp`
 - When a file may have been moved by hand, it stays. That covers:
   - a copy of a known file, with its size, its first 512 bytes and its modification time to two
     seconds, as when `wget` fetches the same file twice
   - a new file with the name of a filed or kept one that went missing since the last look, which may
     have been before the sorter was turned off. A file goes missing when it's deleted, saved by an
-    editor, or moved to another disk or an unwatched folder
+    editor, or moved to another disk or an unwatched folder. It doesn't when it's only renamed or
+    moved on its own disk, even as the backup that an editor left
+  - an unsorted download whose ctime alone changed while the sorter was off or the kernel was dropping
+    events. A move out and back does that, but so does `chmod`, a hard link or an extended attribute
   - a new file with the former name of a kept download, since that may be an editor's backup. Here
     and above, a kept download's name is free again five seconds after that look
   - a download whose move failed, or was cut short by a kill or a power cut, if its ctime has changed
