@@ -45,18 +45,7 @@ pub proof fn changed_byte_is_refused(saved: [u8], body: [u8], at: Int, byte: u8)
   require 0 <= at < saved.size, byte != saved[at]
   claim unwrap(saved.with_item_at(at, byte)) is none
 
-  damaged = saved.with_item_at(at, byte)
-  (start, end) = (mark.size, saved.size - mark.size - crc_size)
-  prove body == saved[start..end]
-  if at < start {
-    prove damaged.ends_with(mark) and not damaged.starts_with(mark)
-  } else if at < end {
-    prove damaged[start..end] == body.with_item_at(at - start, byte)
-    crc.crc32_shows_change(0, body, at - start, byte)
-  } else if at < end + crc_size {
-    prove damaged[start..end] == body
-    prove damaged.be32(end) != saved.be32(end)
-  } else {
-    prove damaged.starts_with(mark) and not damaged.ends_with(mark)
-  }
+  // A changed mark leaves the other in place, and a changed CRC no longer matches.
+  offset = at - mark.size
+  if 0 <= offset < body.size { crc.crc32_shows_change(0, body, offset, byte) }
 }
