@@ -436,10 +436,10 @@ test "the sorter's copy is known for its own, though it can't be read at first" 
     Sighting { ..made, id: made.unread_id(), contents: :unread(none) },
     next,
   ]
-  ledger.match_unread(edit look, [], Departures.new())
+  ledger.match_unread(edit look, Set(), Departures.new())
   expect ledger.would_sort(look)
 
   look = [Sighting { ..made, folder: "Taxes" }, next]
-  ledger.match_unread(edit look, [], Departures.new())
+  ledger.match_unread(edit look, Set(), Departures.new())
   expect ledger.would_sort(look, at: 10m) and ledger.corrected() == "a from Documents to Taxes"
 }

@@ -186,7 +186,7 @@ fn place_copy(
       fail e
     }
 
-    made = io.open(draft)
+    made = reading.open(draft)
     check_undisturbed(seen, source, edit nearby)
     io.rename_new(draft, to)
     made

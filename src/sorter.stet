@@ -133,7 +133,7 @@ fn Sorter.look(edit self) {
   }
 
   downloads = @setup.downloads.name
-  var listings = Map<Text, Listing>(), look = List<Sighting>(), unknown = List<Place>()
+  var listings = Map<Text, Listing>(), look = List<Sighting>(), unknown = Set<Place>()
   for name, folder in @setup.watched {
     invariant every done, kept in listings {
       any Folder.list(listed, _, _) returned listing {
@@ -146,7 +146,7 @@ fn Sorter.look(edit self) {
     listings[name] = folder.list(@listings[name], followed)
     look.append(listings[name].files.values())
     for file, _ in listings[name].troubles {
-      if not listings[name].files.has(file) { unknown.push(Place { folder: name, name: file }) }
+      if not listings[name].files.has(file) { unknown.add(Place { folder: name, name: file }) }
     }
   }
 

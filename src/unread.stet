@@ -7,7 +7,7 @@ part of ledger
 pub fn Ledger.match_unread(
   edit self,
   edit look: List<Sighting>,
-  unknown: [Place],
+  unknown: Set<Place>,
   departures: Departures,
 ) {
   for seen in look {
@@ -17,7 +17,7 @@ pub fn Ledger.match_unread(
   if unknown.is_empty() and look.all(seen => seen.is_read()) { return }
   departed = departures.names()
   @guess_files(edit look, departed)
-  for place in unknown { look.extend(@recall(place, departed)) }
+  if not unknown.is_empty() { look.append(@recall(unknown, departed)) }
 }
 
 fn Ledger.note_real_id(edit self, unread_id: FileId, id: FileId) {
@@ -57,13 +57,15 @@ fn Ledger.guess_files(self, edit look: List<Sighting>, departed: Set<Text>) {
   }
 }
 
-// Returns what was last seen of the file that should be in this place.
-fn Ledger.recall(self, place: Place, departed: Set<Text>) -> List<Sighting> {
+// Returns what was last seen of the files that should be in these places.
+fn Ledger.recall(self, places: Set<Place>, departed: Set<Text>) -> List<Sighting> {
   @entries.filter_map((id, entry) => {
-    if entry.name != place.name or not entry.may_be_at(place, departed) { return none }
+    folder = if entry.standing is :filed(to) { to } else { entry.folder }
+    place = Place { folder, name: entry.name }
+    if not places.has(place) or not entry.may_be_at(place, departed) { return none }
     some(Sighting {
       id,
-      folder: place.folder,
+      folder,
       facts: Facts { name: place.name, size: entry.fingerprint.size, opening: [] },
       modified: entry.fingerprint.rough_time,
       changed: entry.changed else entry.fingerprint.rough_time,
