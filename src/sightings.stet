@@ -77,6 +77,10 @@ pub fn Sighting.inode(self) -> Int { @id.inode() }
 
 // Whether the file hasn't changed since, though it may have become readable.
 pub fn Sighting.is_unchanged_in(self, later: Sighting) -> Bool {
+  claim if result {
+    @inode() == later.inode() and @facts.size == later.facts.size and @changed == later.changed
+  }
+
   self == later
     or (not @is_read()
       and (@id, @facts.size, @changed) == (later.unread_id(), later.facts.size, later.changed))
