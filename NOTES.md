@@ -1,7 +1,10 @@
 # Notes
 
 ## Open questions
-None.
+- **Is it enough to bound each hanging read?** Leases and prompt read errors cost next to nothing,
+  however many there are. But each file whose reads hang costs a second and a half at each try, so two
+  can delay a download by more than two seconds. A copy that hangs partway, or a hanging `stat`, costs
+  as long as the disk takes to give up. Avoiding that would take sorting on several threads.
 
 ## Rules that must always hold
 1. A file that I've moved by hand is never sorted again.
@@ -65,8 +68,7 @@ None.
   file that takes the target's name in that instant could be replaced.
 - A lease or a read error is noticed when the sorter needs the file: at the start, when it changes, and
   just before its move. It's tried again within 40 seconds, or as soon as it changes. A lease is never
-  waited for, and a read counts as failed after a second and a half. So each file whose reads hang
-  costs that much at each try, and a copy that hangs costs as long as the disk takes to give up, once.
+  waited for, and a read counts as failed after a second and a half.
 - A move on one disk only reads the first 512 bytes, so an error further on doesn't stop it.
 - If I move a file while it can't be read, the correction is recorded once it can, from where it was
   before the trouble. On a disk with no birth times, there's none if the sorter had never read it.
