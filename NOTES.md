@@ -1,10 +1,10 @@
 # Notes
 
 ## Open questions
-- **Is it enough to bound each hanging read?** Leases and prompt read errors cost next to nothing,
-  however many there are. But each file whose reads hang costs a second and a half at each try, so two
-  can delay a download by more than two seconds. A copy that hangs partway, or a hanging `stat`, costs
-  as long as the disk takes to give up. Avoiding that would take sorting on several threads.
+- **May `history` lag behind a crash until the next look?** It's given no folders, so it can't check
+  them. A move that a kill caught halfway, or one from the last moment before a power cut, is only
+  sure to be listed rightly once `watch` or `undo` has run. Avoiding that would take letting `history`
+  read folders that it wasn't given.
 
 ## Rules that must always hold
 1. A file that I've moved by hand is never sorted again.
@@ -13,7 +13,10 @@
 4. Only my own moves count as corrections, and never the sorter's.
 5. A suggested rule agrees with every recorded correction that it matches.
 6. A file that can't be read holds up no other, and a lease or a read error is never taken for my move.
-7. Nothing is sorted, listed or suggested from a damaged ledger.
+7. Nothing is sorted, undone, listed or suggested from a damaged ledger.
+8. Undo moves only files that the sorter itself put there, and never one that I've moved by hand.
+9. No undo overwrites or loses a file, or counts as a correction, even if the power fails.
+10. The history lists each of the sorter's moves once, and nothing else.
 
 ## Other rules
 - Only regular files that can be read are sorted. Folders, links, empty files, hidden files and names
@@ -69,6 +72,8 @@
 - A lease or a read error is noticed when the sorter needs the file: at the start, when it changes, and
   just before its move. It's tried again within 40 seconds, or as soon as it changes. A lease is never
   waited for, and a read counts as failed after a second and a half.
+- That bound is on each read, so two files whose reads hang can delay a download by over two seconds.
+  A copy that hangs partway, or a hanging `stat`, costs as long as the disk takes to give up.
 - A move on one disk only reads the first 512 bytes, so an error further on doesn't stop it.
 - If I move a file while it can't be read, the correction is recorded once it can, from where it was
   before the trouble. On a disk with no birth times, there's none if the sorter had never read it.
@@ -86,3 +91,20 @@
 - `watch` exits with 1 if a watched folder goes away, or if another is using its state folder.
 - A rule is only suggested if it would put right enough corrections that the current rules get wrong.
   Rules on words in the name come first, then extensions, opening bytes, and extensions with sizes.
+- The program reads only its rules, its state folder and what its command line names, except that
+  `preview` lists the names in each file's folder.
+- `undo` needs both folders of each selected move, even one that's already undone: the one where the
+  file was put, and as DOWNLOADS the one that it came from. It takes a folder that it isn't given to
+  be as it last was.
+- After an `undo` is cut short, the next with the same options also takes the moves that it had left,
+  even if they're now too old for `--since`. `watch` doesn't finish them, and a copy that the undo had
+  already made in Downloads stays there beside its original.
+- An undone file stays in Downloads if its ctime changes before `undo` ends or, if that's cut short,
+  before the next look. So does one that I drag there while an undo of it is waiting, and that's no
+  correction.
+- In the history, a new file that takes a filed one's place within five seconds, or between two looks,
+  is an editor's save. If the old one is still in sight, the line follows that instead, unless it's
+  named like a backup (`a.pdf.orig`, `a.bak`). A file that's both dragged and saved between two looks
+  is `(gone)`.
+- `--name` doesn't match folders' names. `--since` can't be negative, and selects any move that's
+  dated in the future.
