@@ -2,6 +2,7 @@ stet 55 sha384:26ddffcae810c9e652173bd82c143449b901fbec22662ef3d37be99e9c436ea6b
 
 // All that this program may access. If its code needs more, stet check says what to add.
 // `preview` lists the folder above each of its arguments, which nothing narrower can name.
+// test/reach.py fails if anything else needs that.
 limits src/main.stet
   may read anything
   may edit args, $HOME/.local/state/downsort, $XDG_STATE_HOME/downsort
