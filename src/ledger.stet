@@ -6,6 +6,7 @@ part learning, recognizing, unread
 
 import bytes { Bytes }
 import system { FileTime }
+import ./attempts { Attempt }
 import ./corrections { Correction }
 import ./departures { Departures }
 import ./rules { Facts }
@@ -38,6 +39,8 @@ pub type Ledger {
   correction_keys: Map<FileId, FileId> = Map(),
   // The names that placed files in the downloads folder have just given up, and when.
   vacated: Map<Text, Moment> = Map(),
+  // Goes up with each announcement, so that no two batches of moves have the same number.
+  pub readonly batch: Int = 0,
 }
   // Once a file is to be left alone, nothing changes that.
   claim every method {
@@ -133,17 +136,25 @@ pub fn Ledger.unsorted(self) -> Set<FileId> {
 pub fn Ledger.announce_move(edit self, seen: Sighting, to: Str) {
   claim if (old self).may_sort(seen) { @expects_move(seen.id, to) }
 
-  if @may_sort(seen) { @entries[seen.id].standing = :filing(to, seen.changed) }
+  if not @may_sort(seen) { return }
+  @entries[seen.id].standing = :filing(to, seen.changed)
+  @batch += 1
 }
 
-pub fn Ledger.confirm_move(edit self, id: FileId) {
+// Notes how far an announced move has got.
+pub fn Ledger.note_attempt(edit self, id: FileId, attempt: Attempt) {
+  if attempt.is_done() { @confirm_move(id) }
+  if attempt is :withdrawn { @withdraw_move(id) }
+}
+
+fn Ledger.confirm_move(edit self, id: FileId) {
   if edit @entries.get(id) is some(entry) and entry.standing is :filing(_, _) {
     entry.standing = :filed(entry.expected_folder())
   }
 }
 
 // Takes back the announcement of a move that wasn't made.
-pub fn Ledger.withdraw_move(edit self, id: FileId) {
+fn Ledger.withdraw_move(edit self, id: FileId) {
   if edit @entries.get(id) is some(entry) and entry.standing is :filing(_, _) {
     entry.standing = :fresh
   }

@@ -3,6 +3,7 @@ import bytes
 import crc
 import error
 import io
+import ./journal
 import ./ledger { Ledger }
 
 // The file holds this mark, the ledger, its CRC-32 and the mark again. Earlier versions saved the
@@ -11,6 +12,17 @@ const mark = "downsort"
 const crc_size = 4
 
 pub fn load(state: Path) -> Ledger {
+  // If the sorter saves between these two reads, the ledger has all that the journal had.
+  notes = journal.read(state)
+  var loaded = read_saved(state)
+  for note in notes {
+    if note.batch == loaded.batch { loaded.note_attempt(note.file, note.attempt) }
+  }
+
+  loaded
+}
+
+fn read_saved(state: Path) -> Ledger {
   file: Path = "{state}/ledger"
   saved = io.read(file) catch io.Error { reason: :missing, .. } { return Ledger.new() }
 
@@ -20,6 +32,7 @@ pub fn load(state: Path) -> Ledger {
 
 pub fn save(state: Path, current: Ledger) {
   io.save_private("{state}/ledger", wrap(bytes.encode(current)))
+  journal.discard(state)
 }
 
 fn decode(saved: [u8]) -> Ledger? { bytes.try_decode<Ledger>(try unwrap(saved)) }

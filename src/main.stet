@@ -9,6 +9,7 @@ import system
 import tasks
 import ./companions { Companions }
 import ./folders { Folder }
+import ./journal
 import ./ledger_file
 import ./moves
 import ./partials
@@ -25,6 +26,7 @@ claim never uses files except [
   io.sync,
   io.lock,
   io.make_private_folders,
+  journal.Journal.write,
   ledger_file.save,
   moves.move,
   moves.clean_up,

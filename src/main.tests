@@ -1105,3 +1105,20 @@ test "a ledger with no checksum opens, and gains one" with scenarios {
     expect_damage_to_be_refused()
   })
 }
+
+test "a drag back is a correction, though the sorter was killed later in that batch"
+    with scenarios {
+  with_machine(() => {
+    for name in ["a", "b", "c"] { download(name, "%PDF {name}") }
+    process = start_watching()
+    scenarios.set_disk_fault(:slow(1s))
+    scenarios.wait_for(1m, () => read_file("Documents/b") is not none)
+    process.signal(:kill)
+    scenarios.set_disk_fault(:ok)
+
+    drag("Documents/a", "Downloads/a")
+    _ = start_watching()
+    expect files_later() == "Downloads/a, Documents/b, Documents/c"
+    expect listed_corrections() == ["Documents -> Downloads  a (6 bytes)"]
+  })
+}

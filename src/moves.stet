@@ -2,8 +2,9 @@
 import file_details
 import io
 import system { FileTime }
-import ./companions { Companions }
+import ./batches { Batch }
 import ./folders { Folder }
+import ./journal { Journal }
 import ./reading { Unreadable }
 import ./sightings { Sighting }
 
@@ -16,7 +17,7 @@ const draft_prefix = ".downsort-copy-"
 
 // Moves the file to a free name in the target folder, and returns that name. If it fails with
 // `Disturbed` or `Unreadable`, the file hasn't moved.
-pub fn move(seen: Sighting, source: Folder, target: Folder, edit nearby: Companions) -> Text {
+pub fn move(seen: Sighting, source: Folder, target: Folder, edit batch: Batch) -> Text {
   // It only uses the calls that fail if their target's name is taken.
   claim never uses files except [
     files.read,
@@ -25,6 +26,7 @@ pub fn move(seen: Sighting, source: Folder, target: Folder, edit nearby: Compani
     io.rename_new,
     file_details.copy_new,
     io.remove,
+    Journal.write,
   ]
 
   // These are the only ways in which it removes a file.
@@ -53,7 +55,9 @@ pub fn move(seen: Sighting, source: Folder, target: Folder, edit nearby: Compani
   }
 
   claim before io.rename_new(_, _, _) {
-    last Companions.is_awaited(_, name) returned false and name == seen.facts.name
+    last Batch.is_awaited(_, folder, name) returned false
+      and folder.name == source.name
+      and name == seen.facts.name
   }
 
   // Nor is it moved unless it can still be read.
@@ -71,9 +75,10 @@ pub fn move(seen: Sighting, source: Folder, target: Folder, edit nearby: Compani
   var number = 1
   loop {
     name = numbered_name(seen.facts.name, number)
+    batch.journal.aim(seen.id, name, is_numbered: number > 1)
 
     // A browser may be saving straight to the target, and would replace a file of that name.
-    if not target.has_companion(name) and move_to(seen, source, target, name, edit nearby) {
+    if not target.has_companion(name) and move_to(seen, source, target, name, edit batch) {
       return name
     }
 
@@ -82,23 +87,19 @@ pub fn move(seen: Sighting, source: Folder, target: Folder, edit nearby: Compani
 }
 
 // Returns false if the name is taken.
-fn move_to(
-  seen: Sighting,
-  source: Folder,
-  target: Folder,
-  name: Str,
-  edit nearby: Companions,
-) -> Bool {
+fn move_to(seen: Sighting, source: Folder, target: Folder, name: Str, edit batch: Batch) -> Bool {
   (from, to) = (source.file(seen.facts.name), target.file(name))
-  check_undisturbed(seen, source, edit nearby)
+  batch.journal.go_on(:renamed)
+  check_undisturbed(seen, source, edit batch)
   io.rename_new(from, to, durable: false) catch e {
     return match e.reason {
-      :exists => finish_rename(seen, source, to, edit nearby)
-      :cross_device => move_between_disks(seen, source, target, to, edit nearby)
+      :exists => finish_rename(seen, source, to, edit batch)
+      :cross_device => move_between_disks(seen, source, target, to, edit batch)
       else => fail e
     }
   }
 
+  batch.journal.note_arrival(to)
   as_cleanup(() => {
     io.sync_parent(to)
     io.sync_parent(from)
@@ -107,9 +108,9 @@ fn move_to(
   true
 }
 
-fn check_undisturbed(seen: Sighting, source: Folder, edit nearby: Companions) {
+fn check_undisturbed(seen: Sighting, source: Folder, edit batch: Batch) {
   // A listing takes time, so it comes first.
-  if nearby.is_awaited(seen.facts.name) or not source.is_at_rest(seen) { fail Disturbed {} }
+  if batch.is_awaited(source, seen.facts.name) or not source.is_at_rest(seen) { fail Disturbed {} }
 }
 
 fn move_between_disks(
@@ -117,7 +118,7 @@ fn move_between_disks(
   source: Folder,
   target: Folder,
   to: Path,
-  edit nearby: Companions,
+  edit batch: Batch,
 ) -> Bool {
   // What's copied or compared is this file, and the target is on the disk before the original goes.
   claim before remove_original(removed, folder, _) {
@@ -134,17 +135,20 @@ fn move_between_disks(
     // An earlier try was cut short, so finish that one.
     io.sync(to)
     io.sync_parent(to)
-    remove_original(seen, source, edit nearby)
+    batch.journal.go_on(:found)
+    batch.journal.note_arrival(to)
+    remove_original(seen, source, edit batch)
     return true
   }
 
   if io.exists(to) { return false }
   original = io.open(from)
-  made = place_copy(seen, source, target, to, edit nearby) catch io.Error { reason: :exists, .. } {
+  made = place_copy(seen, source, target, to, edit batch) catch io.Error { reason: :exists, .. } {
     return false
   }
 
-  remove_original(seen, source, edit nearby) catch Disturbed(e) {
+  batch.journal.go_on(:copied)
+  remove_original(seen, source, edit batch) catch Disturbed(e) {
     // The owner could see both, and may have deleted the original or dragged it over the copy.
     if not has_a_name(original) { return true }
     take_back(made, to)
@@ -161,14 +165,16 @@ fn place_copy(
   source: Folder,
   target: Folder,
   to: Path,
-  edit nearby: Companions,
+  edit batch: Batch,
 ) -> io.File {
   claim if succeeds {
     any file_details.copy_new(from, draft, is_durable) returned _ {
-      from == source.file(seen.facts.name)
-        and is_durable
-        and io.rename_new(draft, to, true) returned _
+      from == source.file(seen.facts.name) and is_durable and io.rename_new(draft, to, _) returned _
     }
+  }
+
+  claim if succeeds {
+    after io.rename_new returned _ { io.sync_parent(to) returned _ }
   }
 
   tag = file_tag(seen.inode(), seen.facts.size, seen.modified)
@@ -176,7 +182,7 @@ fn place_copy(
   remove_draft(target, tag)
   {
     file_details.copy_new(source.file(seen.facts.name), draft) catch e {
-      check_undisturbed(seen, source, edit nearby)  // A write makes the copy fail.
+      check_undisturbed(seen, source, edit batch)  // A write makes the copy fail.
 
       // The fault may be with either disk.
       if e.reason is :other | :busy {
@@ -187,8 +193,11 @@ fn place_copy(
     }
 
     made = reading.open(draft)
-    check_undisturbed(seen, source, edit nearby)
-    io.rename_new(draft, to)
+    batch.journal.go_on(:copied)
+    check_undisturbed(seen, source, edit batch)
+    io.rename_new(draft, to, durable: false)
+    batch.journal.note_arrival(to)
+    as_cleanup(() => io.sync_parent(to))
     made
   } catch e {
     as_cleanup(() => remove_draft(target, tag))
@@ -218,10 +227,12 @@ fn is_name_of(path: Path, file: io.File) -> Bool {
 }
 
 // On some disks, a crash during a rename leaves both names. Returns false if `to` is another file.
-fn finish_rename(seen: Sighting, source: Folder, to: Path, edit nearby: Companions) -> Bool {
+fn finish_rename(seen: Sighting, source: Folder, to: Path, edit batch: Batch) -> Bool {
   if not is_second_name(source.file(seen.facts.name), to) { return false }
   io.sync_parent(to)
-  remove_original(seen, source, edit nearby)
+  batch.journal.go_on(:found)
+  remove_original(seen, source, edit batch)
+  batch.journal.note_arrival(to)  // Losing its other name has changed its ctime.
   true
 }
 
@@ -233,8 +244,8 @@ fn is_second_name(original: Path, other: Path) -> Bool {
 
 // Removing it by name could remove a download that has just taken that name. So the file is first
 // set aside, where it can be checked with nobody else using it.
-fn remove_original(seen: Sighting, source: Folder, edit nearby: Companions) {
-  check_undisturbed(seen, source, edit nearby)
+fn remove_original(seen: Sighting, source: Folder, edit batch: Batch) {
+  check_undisturbed(seen, source, edit batch)
   from = source.file(seen.facts.name)
   aside = aside_name(seen.inode(), seen.facts.size, seen.modified)
   io.rename_new(from, source.file(aside), durable: false) catch io.Error { reason: :missing, .. } {

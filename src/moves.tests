@@ -4,15 +4,15 @@ with Fs, Disk, FileInfo, FileControl = FakeDisk.new(), Log = FakeLog.new()
 
 // Makes in/a.pdf and the folder out, which is on the same disk or on another.
 fn prepare(is_other_disk: Bool) -> Sighting {
-  for folder in ["in", "out"] { io.make_folders("./{folder}") }
+  for folder in ["in", "out", "state"] { io.make_folders("./{folder}") }
   if is_other_disk { Fs.mount("out") }
   io.save("in/a.pdf", "new")
   Folder.at("in").list().files["a.pdf"]
 }
 
 fn move_out(seen: Sighting) -> Text {
-  var nearby = Companions.new("in")
-  move(seen, Folder.at("in"), Folder.at("out"), edit nearby)
+  var batch = Batch.new("state", 1)
+  move(seen, Folder.at("in"), Folder.at("out"), edit batch)
 }
 
 test "a move passes over a file, a link, a folder and a name that a browser is about to use" {
@@ -37,13 +37,14 @@ test "a file that has changed or gained a companion since it was seen stays" {
 test "a copy to another disk is taken back if its download has resumed" {
   seen = prepare(true)
   _writer = io.open_to_write("in/a.pdf")
-  var nearby = Companions.new("in")
+  var batch = Batch.new("state", 1)
+  batch.journal.aim(seen.id, "a.pdf", is_numbered: false)
   expect move_between_disks(
     seen,
     Folder.at("in"),
     Folder.at("out"),
     "out/a.pdf",
-    edit nearby,
+    edit batch,
   ) fails Disturbed {}
   expect io.list_names("in") == ["a.pdf"] and io.list_names("out").is_empty()
 }
@@ -60,10 +61,10 @@ test "a move between disks that can't remove the original makes only one copy" {
 
 test "the file is whole in one of the folders, whenever the power fails" {
   seen = prepare(each(false, true))
-  changes = each(0..=15)
+  changes = each(0..=30)
   Disk.power_loss_after = changes
   name = move_out(seen) catch _ { "" }
-  if changes == 15 { expect name == "a.pdf" }  // So no step was left out.
+  if changes == 30 { expect name == "a.pdf" }  // So no step was left out.
 
   Disk.restart(each(0..5))
   expect Fs.files.get("in/a.pdf") == "new".bytes or Fs.files.get("out/a.pdf") == "new".bytes

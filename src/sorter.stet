@@ -2,7 +2,7 @@
 import io
 import tasks
 import unix
-import ./companions { Companions }
+import ./batches { Batch }
 import ./departures { Departures }
 import ./folders { Folder, Listing }
 import ./ledger { Ledger }
@@ -94,16 +94,16 @@ pub fn Sorter.pass(edit self) -> Duration {
 
   @save() catch e {
     // If the announcements stood, any change to these files would look like a drag back.
-    for move in ready { @ledger.withdraw_move(move.seen.id) }
+    for move in ready { @ledger.note_attempt(move.seen.id, :withdrawn) }
     fail e
   }
 
-  var nearby = Companions.new(@setup.downloads.path)
+  var batch = Batch.new(@setup.state, @ledger.batch)
   for move in ready {
     if tasks.is_canceled() {
-      @ledger.withdraw_move(move.seen.id)
+      @ledger.note_attempt(move.seen.id, :withdrawn)
     } else {
-      @carry_out(move, edit nearby)
+      @carry_out(move, edit batch)
     }
   }
 
@@ -273,18 +273,19 @@ fn Sorter.save(edit self) {
   @saved = @ledger
 }
 
-fn Sorter.carry_out(edit self, move: Move, edit nearby: Companions) {
-  name = move.seen.facts.name
-  new_name = moves.move(move.seen, @setup.downloads, @setup.watched[move.to], edit nearby) catch e {
+fn Sorter.carry_out(edit self, move: Move, edit batch: Batch) {
+  (id, name) = (move.seen.id, move.seen.facts.name)
+  new_name = moves.move(move.seen, @setup.downloads, @setup.watched[move.to], edit batch) catch e {
     match e {
-      moves.Disturbed(_) => @ledger.withdraw_move(move.seen.id)
+      moves.Disturbed(_) => @ledger.note_attempt(id, batch.journal.withdraw(id))
       Unreadable(failure) => {
-        @ledger.withdraw_move(move.seen.id)
+        @ledger.note_attempt(id, batch.journal.withdraw(id))
         @listings[@setup.downloads.name].note_trouble(name, failure)
         Log.line("{failure}")
       }
       io.Error(cause) => {
         // The file may have moved all the same, so the announcement stands until the next look.
+        @ledger.note_attempt(id, batch.journal.so_far(id))
         Log.line("couldn't move {name} to {move.to}: {cause}")
         if edit @due.get(name) is some(due) { due = Clock.monotonic() + retry_time }
       }
@@ -293,6 +294,6 @@ fn Sorter.carry_out(edit self, move: Move, edit nearby: Companions) {
     return
   }
 
-  @ledger.confirm_move(move.seen.id)
+  @ledger.note_attempt(id, batch.journal.finish())
   Log.line("sorted {name} -> {move.to}/{new_name}")
 }
