@@ -2,13 +2,14 @@
 //
 // It learns of moves by comparing each look at the folders with the one before, and not from the
 // system's events. So it works the same after lost events, a crash, or a week of not running.
-part learning, recognizing, unread
+part learning, recognizing, settling, unread
 
 import bytes { Bytes }
 import system { FileTime }
-import ./attempts { Attempt }
+import ./attempts { Attempt, Progress }
 import ./corrections { Correction }
 import ./departures { Departures }
+import ./history { Move, Stage }
 import ./rules { Facts }
 import ./sightings { FileId, Fingerprint, Place, Sighting }
 
@@ -41,6 +42,10 @@ pub type Ledger {
   vacated: Map<Text, Moment> = Map(),
   // Goes up with each announcement, so that no two batches of moves have the same number.
   pub readonly batch: Int = 0,
+  // The sorter's moves in the order made, by what `batch` was once each was announced.
+  history: Map<Int, Move> = Map(),
+  // One for each move that's announced and not yet settled.
+  attempts: Map<FileId, Attempt> = Map(),
 }
   // Once a file is to be left alone, nothing changes that.
   claim every method {
@@ -139,10 +144,14 @@ pub fn Ledger.announce_move(edit self, seen: Sighting, to: Str) {
   if not @may_sort(seen) { return }
   @entries[seen.id].standing = :filing(to, seen.changed)
   @batch += 1
+  @history[@batch] = Move.new(seen, to)
+  @attempts[seen.id] = :announced
 }
 
 // Notes how far an announced move has got.
 pub fn Ledger.note_attempt(edit self, id: FileId, attempt: Attempt) {
+  if not @attempts.has(id) { return }
+  @attempts[id] = attempt
   if attempt.is_done() { @confirm_move(id) }
   if attempt is :withdrawn { @withdraw_move(id) }
 }

@@ -53,6 +53,14 @@ pub fn listed_corrections() -> List<Text> {
   printed.lines().map(line => copy line["2027-03-01  ".size..])
 }
 
+// The lines that `downsort history` prints, without their times.
+pub fn listed_moves(options: Str = "") -> List<Text> {
+  printed = run_command("history {options}")
+  expect printed.exit_code == 0 and printed.stdout != ""
+  if printed.stdout == "No moves.\n" { return [] }
+  printed.stdout.lines().map(line => copy line["2027-03-01 09:00  ".size..])
+}
+
 // The fake disk keeps no birth times. This gives every file the same one, which is as good as a
 // real one as long as the test lets no inode be used twice.
 pub data BirthTimes {}

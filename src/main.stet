@@ -45,6 +45,7 @@ data Options {
 type Command =
   | watch(downloads: cli.File, folders: Files, WatchOptions)  // sort downloads into the folders
   | preview(files: Files)  // say where the rules send each file
+  | history  // say where each download went
   | corrections  // list the files that you've moved by hand
   | suggest(SuggestOptions)  // list the rules that your moves suggest
 
@@ -149,6 +150,12 @@ fn describe_choice(rule_list: [Rule], path: Path, edit nearby: Companions) -> Te
   "{name} -> {rules.choose_folder(rule_list, facts) else "(no rule matches)"}"
 }
 
+fn list_history(state: Path) {
+  made = ledger_file.load(state).moves()
+  if made.is_empty() { Console.print("No moves.") }
+  for _, move in made { Console.print(move.describe()) }
+}
+
 fn list_corrections(state: Path) {
   recorded = ledger_file.load(state).corrections()
   if recorded.is_empty() { Console.print("No corrections yet.") }
@@ -173,6 +180,7 @@ fn run(options: Options) -> u8 {
     :watch(downloads, others, how) =>
       watch(options, Folder.at(downloads.path()), others, how.settle)
     :preview(files) => if not preview(read_rules(options.rules_file()), files) { return 1 }
+    :history => list_history(options.state_folder())
     :corrections => list_corrections(options.state_folder())
     :suggest(how) => list_suggestions(options, how.examples)
   }

@@ -5,8 +5,8 @@ import sim
 import server/scenarios { CommandResult, main_host, read_file, run_command, wait, write_file }
 import ./faults { Fault, FaultList, Faults, FaultyDisk }
 import ./machine {
-  BirthTimes, download, drag, drag_by_copying, files_later, listed_corrections, on_machine,
-  start_watching, watched_names,
+  BirthTimes, download, drag, drag_by_copying, files_later, listed_corrections, listed_moves,
+  on_machine, start_watching, watched_names,
 }
 import ./model { DiskKind, Step, Steps }
 
@@ -403,6 +403,8 @@ test "whatever fails, no file is lost or doubled, and no correction made up" wit
     expect read_file("Pictures/a.jpg") == "old" and read_file(place) == "new"
     listed = run_command("corrections").stdout
     expect listed.lines().size == 1 and listed.ends_with("Documents -> Downloads  kept (4 bytes)\n")
+    expect listed_moves()[1..].join("\n")
+      == if looks_dragged_back { "" } else { "a.jpg -> {place}" }
   })
 }
 
@@ -1069,7 +1071,7 @@ fn expect_damage_to_be_refused() {
     var damaged = copy saved
     damaged[at] ^= 1
     write_file(ledger_path, damaged)
-    for command in ["corrections", "suggest", "watch Downloads Documents Pictures"] {
+    for command in ["corrections", "history", "suggest", "watch Downloads Documents Pictures"] {
       expect run_command(command) == failure("\"/here/{ledger_path}\" is damaged")
     }
 
@@ -1109,16 +1111,103 @@ test "a ledger with no checksum opens, and gains one" with scenarios {
 test "a drag back is a correction, though the sorter was killed later in that batch"
     with scenarios {
   with_machine(() => {
-    for name in ["a", "b", "c"] { download(name, "%PDF {name}") }
-    process = start_watching()
-    scenarios.set_disk_fault(:slow(1s))
-    scenarios.wait_for(1m, () => read_file("Documents/b") is not none)
-    process.signal(:kill)
-    scenarios.set_disk_fault(:ok)
-
-    drag("Documents/a", "Downloads/a")
+    kill_during_batch()
+    drag("Documents/a.pdf", "Downloads/a.pdf")
     _ = start_watching()
-    expect files_later() == "Downloads/a, Documents/b, Documents/c"
-    expect listed_corrections() == ["Documents -> Downloads  a (6 bytes)"]
+    expect files_later() == "Downloads/a.pdf, Documents/b.pdf, Documents/c.pdf"
+    expect listed_corrections() == ["Documents -> Downloads  a.pdf (10 bytes)"]
+  })
+}
+
+// Downloads a file, and waits for it to be filed.
+fn fetch(name: Str, contents: Str = "") {
+  download(name, "%PDF {name}{contents}")
+  wait(10s)
+}
+
+test "history lists the sorter's moves in order, whether or not it's running" with scenarios {
+  with_machine(() => {
+    expect run_command("history") == CommandResult { stdout: "No moves.\n" }
+    write_file("Documents/report.pdf", "mine")
+    process = start_watching()
+    fetch("report.pdf")
+    wait(65m)
+    fetch("a\nb.jpg")
+    if each(false, true) { stop(process) }
+    expect run_command("history").stdout == """
+      2027-03-01 09:00  report.pdf -> Documents/report (2).pdf
+      2027-03-01 10:05  a\u{fffd}b.jpg -> Pictures/a\u{fffd}b.jpg
+
+      """
+  })
+}
+
+test "neither a move that fails nor the owner's is in the history" with scenarios {
+  with_machine(() => {
+    on_machine(() => file_details.chmod("Documents", 0o500))
+    _ = start_watching()
+    fetch("a.pdf")
+    wait(3m)
+    expect listed_moves().is_empty()
+
+    on_machine(() => file_details.chmod("Documents", 0o700))
+    drag("Downloads/a.pdf", "Documents/a.pdf")
+    wait(1s)
+    expect listed_moves().is_empty()
+  })
+}
+
+// Pictures is on another disk.
+fn with_two_disks(kind: DiskKind, scene: fn()) {
+  with_disk(kind, () => {
+    main_host().edit_disk(disk => disk.mount("Pictures"))
+    scene()
+  })
+}
+
+test "wherever a batch is cut short, each of its moves has one line" with scenarios {
+  set_time_limit(120s)
+  with_two_disks(:reusing_inodes, () => {
+    write_file("Pictures/c.jpg", "mine")
+    for name in ["a.pdf", "b.jpg", "c.jpg"] { download(name, "%PDF {name}") }
+    process = start_watching()
+    sim.set_max_delay(10ms)
+    simulate(only: [:crash, :power_loss, :error], () => wait(10s))
+    process.signal(:kill)
+    wait(1s)
+
+    _ = start_watching()
+    files = files_later()
+    routes = [
+      ("a.pdf", "Documents/a.pdf"),
+      ("b.jpg", "Pictures/b.jpg"),
+      ("c.jpg", "Pictures/c (2).jpg"),
+    ]
+    made = routes.filter(((name, _)) => not files.contains("Downloads/{name}"))
+    expect listed_moves().sorted() == made.map(((name, place)) => "{name} -> {place}")
+  })
+}
+
+// Kills the sorter while it syncs its move of b.pdf, which comes between a.pdf and c.pdf.
+fn kill_during_batch() {
+  for name in ["a.pdf", "b.pdf", "c.pdf"] { download(name, "%PDF {name}") }
+  process = start_watching()
+  scenarios.set_disk_fault(:slow(1s))
+  scenarios.wait_for(1m, () => read_file("Documents/b.pdf") is not none)
+  process.signal(:kill)
+  scenarios.set_disk_fault(:ok)
+  wait(1s)
+}
+
+test "after a kill the history has the moves that were made, and not one that the owner makes"
+    with scenarios {
+  with_disk(each(DiskKind.all), () => {
+    kill_during_batch()
+    made: List<Text> = ["a.pdf -> Documents/a.pdf", "b.pdf -> Documents/b.pdf"]
+    expect listed_moves() == made
+
+    drag("Downloads/c.pdf", "Documents/c.pdf")
+    _ = start_watching()
+    expect listed_moves() == made
   })
 }

@@ -272,12 +272,15 @@ fn Entry.is_only_touched(self, seen: Sighting) -> Bool {
     and (seen.fingerprint() == @fingerprint or seen.fingerprint().without_opening() == @fingerprint)
 }
 
+fn Ledger.is_unmoved(self, seen: Sighting) -> Bool {
+  @entries.get(seen.id) is some(entry) and entry.is_at(seen) and not entry.is_gone()
+}
+
 // Finds the files that may be an editor's new versions of known ones, and the likeliest old version
 // of each. All that the two have in common is a name.
 fn Ledger.find_saves(self, survey: Survey) -> Map<FileId, FileId> {
   arrivals = survey.present.filter_map((id, seen) => {
-    is_unmoved = @entries.get(id) is some(entry) and entry.is_at(seen) and not entry.is_gone()
-    if is_unmoved or @has_correction(id) { none } else { some(seen) }
+    if @is_unmoved(seen) or @has_correction(id) { none } else { some(seen) }
   })
 
   var namesakes = Map.of(arrivals, seen => (seen.facts.name, List<FileId>()))

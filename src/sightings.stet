@@ -47,6 +47,12 @@ fn roughly(time: FileTime) -> FileTime {
 
 pub data Place { folder: Text, name: Text }
 
+pub Place is Bytes
+
+pub Place is Shown {
+  fn text(self) -> Text { "{@folder}/{@name}" }
+}
+
 // The facts of a file that can't be read have no opening bytes, but the ledger may know their hash.
 pub type Contents = was_read | unread(opening_hash: u64?)
 

@@ -5,7 +5,7 @@ import unix
 import ./batches { Batch }
 import ./departures { Departures }
 import ./folders { Folder, Listing }
-import ./ledger { Ledger }
+import ./ledger { Ledger, Scope }
 import ./ledger_file
 import ./moves
 import ./partials
@@ -153,6 +153,7 @@ fn Sorter.look(edit self) {
   @log_new_troubles(listings)
   departures = replace(edit @departures, Departures.new())
   @ledger.match_unread(edit look, unknown, departures)
+  @ledger.settle_moves(look, Scope { watched: Set.of(listings.keys()), hidden: unknown })
   @ledger.note_returns(look, downloads, departures)
   @ledger.observe(look, Set.of(listings.keys()), downloads, Clock.now())
   @due = @due_times(@listings[downloads], listings[downloads], Clock.monotonic())

@@ -1,0 +1,133 @@
+// Works out how each announced move ended, from the notes on its progress and from a look.
+part of ledger
+
+// What a look could see. It says nothing of a hidden place, or of a folder that isn't watched.
+pub data Scope { watched: Set<Text>, hidden: Set<Place> }
+
+fn Scope.shows(self, place: Place) -> Bool { @watched.has(place.folder) and not @hidden.has(place) }
+
+// The positions of a look's files.
+data Index {
+  by_place: Map<Place, Size> = Map(),
+  by_inode: Map<(Text, Int), Size> = Map(),  // in each folder
+  unexplained: Set<Size> = Set(),  // the files that are new where they are, and no move's so far
+  last_noted: Moment? = none,
+}
+
+// What a look shows of one move.
+data Trace {
+  progress: Progress?,
+  arrival: Size?,      // the position of the file, or of its copy, in the target folder
+  is_untouched: Bool,  // The arrival is just as the move left it.
+  has_stayed: Bool,    // The file is still in the source folder, or may be.
+  is_made: Bool,
+}
+
+// The sorter's moves by their numbers, in the order made.
+pub fn Ledger.moves(self) -> Map<Int, Move> {
+  var made = copy @history
+  for _, edit move in made {
+    if move.stage is :filing and @progress_of(move) is some(progress) and progress.has_moved() {
+      move.complete(progress.name, progress.time)
+    }
+  }
+
+  made.retain((_, move) => move.stage is not :filing)
+  made
+}
+
+fn Ledger.progress_of(self, move: Move) -> Progress? {
+  if @attempts.get(move.file) is some(:begun(progress)) { progress } else { none }
+}
+
+// Takes the next look before `note_returns` and `observe` do.
+pub fn Ledger.settle_moves(edit self, look: [Sighting], scope: Scope) {
+  if @attempts.is_empty() { return }
+  var index = @index(look, scope), unmade = Set<Int>()
+  for number in @numbers_at(:filing) {
+    move = copy @history[number]
+    found = @trace(move, move.from, move.to, look, scope, edit index) else continue
+    _ = @attempts.swap_remove(move.file)
+    if found.is_made { @history[number] = as_filed(move, found, look) } else { unmade.add(number) }
+  }
+
+  @history.retain((number, move) => move.stage is not :filing or not unmade.has(number))
+}
+
+fn as_filed(take move: Move, found: Trace, look: [Sighting]) -> Move {
+  if found.progress is some(progress) { move.complete(progress.name, progress.time) }
+  seen = look[found.arrival else return move]
+  move.note_seen(seen)
+
+  // After a power cut, the last note may be of an earlier name, or there may be none.
+  if found.is_untouched {
+    move.complete(seen.facts.name, found.progress?.time else seen.changed.moment())
+  }
+
+  move
+}
+
+fn Ledger.numbers_at(self, stage: Stage) -> List<Int> {
+  @history.filter_map((number, move) => if move.stage == stage { some(number) } else { none })
+}
+
+fn Ledger.index(self, look: [Sighting], scope: Scope) -> Index {
+  noted = @attempts.filter_map((_, attempt) => if attempt is :begun(progress) {
+    some(progress.time)
+  } else {
+    none
+  })
+
+  var index = Index { last_noted: noted.max() }
+  for at, seen in look {
+    if not scope.shows(seen.place()) { continue }
+    index.by_place[seen.place()] = at
+    index.by_inode[(seen.folder, seen.inode())] = at
+    if not @is_unmoved(seen) { index.unexplained.add(at) }
+  }
+
+  index
+}
+
+// Finds the file itself at that place, or else under another name in its folder.
+fn Index.find(self, move: Move, place: Place, look: [Sighting]) -> Size? {
+  if @by_place.get(place) is some(at) and move.is_of(look[at]) { return at }
+  at = try @by_inode.get((place.folder, move.file.inode()))
+  if move.is_of(look[at]) { at } else { none }
+}
+
+// Returns none if the file has left for a place that the look doesn't show.
+fn Ledger.trace(
+  self,
+  move: Move,
+  source: Place,
+  goal: Place,
+  look: [Sighting],
+  scope: Scope,
+  edit index: Index,
+) -> Trace? {
+  (attempt, progress) = (@attempts[move.file], @progress_of(move))
+  target = Place { folder: goal.folder, name: progress?.name else goal.name }
+  has_stayed = not scope.shows(source) or index.find(move, source, look) is not none
+  if not has_stayed and not scope.shows(target) { return none }
+
+  var arrival = index.find(move, target, look)
+  if index.by_place.get(target) is some(at) {
+    is_new_copy = index.unexplained.has(at)
+      and move.resembles(look[at])
+      and (progress?.method == :copied or attempt.explains(look[at].changed, index.last_noted))
+    if is_new_copy or progress?.method == :found { arrival = at }
+  }
+
+  // A power cut can keep a rename and lose its ctime.
+  is_untouched = arrival is some(at)
+    and (attempt.explains(look[at].changed, index.last_noted) or look[at].changed == move.changed)
+  is_made = match progress {
+    some(noted) =>
+      noted.is_done or (not has_stayed and (noted.arrived is not none or arrival is not none))
+    none => not has_stayed and is_untouched
+  }
+
+  if arrival is some(at) { _ = index.unexplained.swap_remove(at) }
+  Trace { progress, arrival, is_untouched, has_stayed, is_made }
+}
