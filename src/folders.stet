@@ -27,6 +27,8 @@ pub type Listing {
   pub readonly files: Map<Text, Sighting> = Map(),
   // Those that can't be read for now. If even its metadata can't, a file is only here.
   pub readonly troubles: Map<Text, Trouble> = Map(),
+  // The regular files that the owner may not read.
+  pub readonly out_of_reach: Set<Text> = Set(),
   // The names that have a partial companion.
   pub readonly awaited: Set<Text> = Set(),
 }
@@ -82,7 +84,11 @@ pub fn Folder.list(self, earlier: Listing = Listing {}, followed: Set<FileId> = 
     if metadata.kind is not :file { continue }
     if is_temporary and not followed_inodes.has(metadata.inode) { continue }
 
-    (seen, trouble) = @look_at(name, metadata, earlier) else continue
+    (seen, trouble) = @look_at(name, metadata, earlier) else {
+      listing.out_of_reach.add(name)
+      continue
+    }
+
     if is_temporary
         and seen.is_read()
         and not followed.has(seen.id)

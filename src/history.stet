@@ -1,12 +1,19 @@
 // A move that the sorter made, and how it's shown.
+import cli
 import printf
 import system { FileTime }
 import time
+import ./rules
 import ./sightings { FileId, Fingerprint, Place, Sighting }
 
 pub type Stage =
   | filing  // It's announced, and no look has found out yet whether it was made.
   | filed
+
+pub type Presence = present | missing(since: Moment) | unwatched
+
+// What a look has found out about a filed file. It's `unwatched` if its folder no longer is.
+pub type News = seen(Sighting) | missing(Moment) | unwatched
 
 pub data Move {
   time: Moment,
@@ -15,8 +22,10 @@ pub data Move {
   stage: Stage = :filing,
   // The rest is the file as it was last seen.
   file: FileId,
+  place: Place,
   fingerprint: Fingerprint,
   changed: FileTime,
+  presence: Presence = :present,
 }
 
 pub fn Move.new(seen: Sighting, folder: Str) -> Move {
@@ -25,6 +34,7 @@ pub fn Move.new(seen: Sighting, folder: Str) -> Move {
     from: seen.place(),
     to: Place { folder, name: seen.facts.name },
     file: seen.id,
+    place: seen.place(),
     fingerprint: seen.fingerprint(),
     changed: seen.changed,
   }
@@ -32,10 +42,29 @@ pub fn Move.new(seen: Sighting, folder: Str) -> Move {
 
 pub fn Move.complete(edit self, name: Str, at: Moment) {
   (@stage, @to.name, @time) = (:filed, name, at)
+  @place = @to
 }
 
 pub fn Move.note_seen(edit self, seen: Sighting) {
   (@file, @fingerprint, @changed) = (seen.id, seen.fingerprint(), seen.changed)
+  (@place, @presence) = (seen.place(), :present)
+}
+
+pub fn Move.take_in(edit self, news: News) {
+  match news {
+    :seen(seen) => @note_seen(seen)
+    :missing(since) => @presence = :missing(since)
+    :unwatched => @presence = :unwatched
+  }
+}
+
+pub fn Move.is_unchanged_in(self, seen: Sighting) -> Bool {
+  @presence is :present
+    and seen.id == @file
+    and seen.changed == @changed
+    and seen.folder == @place.folder
+    and seen.facts.name == @place.name
+    and @resembles(seen)
 }
 
 // Whether it may be the file or a copy of it, as far as either could be read.
@@ -55,5 +84,27 @@ pub fn Move.is_of(self, seen: Sighting) -> Bool {
 pub fn Move.describe(self) -> Text {
   clock = time.time_of_day(@time)
   when = "{time.date(@time)} {clock.hour.zero_pad(2)}:{clock.minute.zero_pad(2)}"
-  printf.replace_control_chars("{when}  {@from.name} -> {@to}")
+  printf.replace_control_chars("{when}  {@from.name} -> {@to}{@remark()}")
+}
+
+fn Move.remark(self) -> Text {
+  if @presence is not :present { return "  (gone)" }
+  if @is_elsewhere() { "  (now {@place})" } else { "" }
+}
+
+fn Move.is_elsewhere(self) -> Bool { @presence is :present and @place != @to }
+
+pub data Selection {
+  since: Duration?,  // only the moves made within this time, such as 10m or 2d
+  name: Text?,       // only the moves with a file name that matches, as in a rule
+} where (since else 0s) >= 0s, "--since can't be negative"
+
+pub Selection is cli.Cli { since as "--since TIME", name as "--name PATTERN" }
+
+pub fn Selection.has(self, move: Move, now: Moment) -> Bool {
+  if @since is some(limit) and now - move.time > limit { return false }
+  pattern = @name else return true
+  rules.matches_name(pattern, move.from.name)
+    or rules.matches_name(pattern, move.to.name)
+    or (move.is_elsewhere() and rules.matches_name(pattern, move.place.name))
 }

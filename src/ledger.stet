@@ -2,14 +2,14 @@
 //
 // It learns of moves by comparing each look at the folders with the one before, and not from the
 // system's events. So it works the same after lost events, a crash, or a week of not running.
-part learning, recognizing, settling, unread
+part following, learning, recognizing, settling, unread
 
 import bytes { Bytes }
 import system { FileTime }
 import ./attempts { Attempt, Progress }
 import ./corrections { Correction }
 import ./departures { Departures }
-import ./history { Move, Stage }
+import ./history { Move, News, Stage }
 import ./rules { Facts }
 import ./sightings { FileId, Fingerprint, Place, Sighting }
 
@@ -186,6 +186,7 @@ pub fn Ledger.observe(
   watched: Set<Text>,
   downloads: Str,
   now: Moment,
+  hidden: Set<Place> = Set(),
 ) {
   // A file that's no longer in the folder where it was last seen is left alone from now on.
   claim every id, known in old @entries {
@@ -220,6 +221,7 @@ pub fn Ledger.observe(
   survey = @survey(look, downloads, now)
   owners_moves = @find_owners_moves(survey)
   @learn_from(owners_moves, survey, watched)
+  @follow_moves(survey, Scope { watched, hidden })
   @update_entries(survey)
 }
 

@@ -9,6 +9,7 @@ import system
 import tasks
 import ./companions { Companions }
 import ./folders { Folder }
+import ./history { Selection }
 import ./journal
 import ./ledger_file
 import ./moves
@@ -45,7 +46,7 @@ data Options {
 type Command =
   | watch(downloads: cli.File, folders: Files, WatchOptions)  // sort downloads into the folders
   | preview(files: Files)  // say where the rules send each file
-  | history  // say where each download went
+  | history(Selection)  // say where each download went
   | corrections  // list the files that you've moved by hand
   | suggest(SuggestOptions)  // list the rules that your moves suggest
 
@@ -150,10 +151,11 @@ fn describe_choice(rule_list: [Rule], path: Path, edit nearby: Companions) -> Te
   "{name} -> {rules.choose_folder(rule_list, facts) else "(no rule matches)"}"
 }
 
-fn list_history(state: Path) {
-  made = ledger_file.load(state).moves()
+fn list_history(state: Path, selection: Selection) {
+  now = Clock.now()
+  made = ledger_file.load(state).moves().values().filter(move => selection.has(move, now))
   if made.is_empty() { Console.print("No moves.") }
-  for _, move in made { Console.print(move.describe()) }
+  for move in made { Console.print(move.describe()) }
 }
 
 fn list_corrections(state: Path) {
@@ -180,7 +182,7 @@ fn run(options: Options) -> u8 {
     :watch(downloads, others, how) =>
       watch(options, Folder.at(downloads.path()), others, how.settle)
     :preview(files) => if not preview(read_rules(options.rules_file()), files) { return 1 }
-    :history => list_history(options.state_folder())
+    :history(selection) => list_history(options.state_folder(), selection)
     :corrections => list_corrections(options.state_folder())
     :suggest(how) => list_suggestions(options, how.examples)
   }

@@ -1211,3 +1211,93 @@ test "after a kill the history has the moves that were made, and not one that th
     expect listed_moves() == made
   })
 }
+
+// Files a.pdf to f.pdf, and does something else to each but the last.
+fn file_six_and_meddle() {
+  process = start_watching()
+  for letter in "abcdef".chars { fetch("{letter}.pdf") }
+  for (from, to) in [
+    ("Documents/a.pdf", "Taxes/a.pdf"),
+    ("Taxes/a.pdf", "Taxes/2026.pdf"),
+    ("Documents/c.pdf", "Taxes/c.pdf"),
+    ("Taxes/c.pdf", "Documents/c.pdf"),
+    ("Documents/d.pdf", "Documents/x.pdf"),
+  ] {
+    drag(path_of(from), path_of(to))
+    wait(3s)
+  }
+
+  on_machine(() => io.save("Documents/e.pdf", "%PDF saved"))
+  wait(3s)
+  scenarios.remove_file("Documents/b.pdf")
+  wait(3s)
+  stop(process)
+}
+
+fn path_of(place: Str) -> Path {
+  here: Path = "."
+  here.inside(place) else panic("it's below this folder")
+}
+
+test "history says what has become of each file" with scenarios {
+  with_two_disks(each(DiskKind.all), () => {
+    file_six_and_meddle()
+    lines: List<Text> = [
+      "a.pdf -> Documents/a.pdf  (now Taxes/2026.pdf)",
+      "b.pdf -> Documents/b.pdf  (gone)",
+      "c.pdf -> Documents/c.pdf",
+      "d.pdf -> Documents/d.pdf  (now Documents/x.pdf)",
+      "e.pdf -> Documents/e.pdf",
+      "f.pdf -> Documents/f.pdf",
+    ]
+    expect listed_moves() == lines and listed_moves("--name 2026*") == lines[..1]
+  })
+}
+
+test "history selects by time, by name or by both" with scenarios {
+  with_machine(() => {
+    _ = start_watching()
+    fetch("a.pdf")
+    wait(2h)
+    fetch("a.pdf", "second")
+    fetch("b.jpg")
+    all = listed_moves()
+    expect all.size == 3 and listed_moves("--since 2d") == all
+    expect listed_moves("--since 1h") == all[1..] and listed_moves("--since 1s").is_empty()
+    expect listed_moves("--name A.PDF") == all[..2] and listed_moves("--name *2?.pdf") == all[1..2]
+    expect listed_moves("--since 1h --name *.pdf") == all[1..2]
+    expect listed_moves("--name Documents*").is_empty()
+    expect run_command("history --since=-1h").exit_code == 2
+  })
+}
+
+test "a file is gone, though another is filed or dragged in its place" with scenarios {
+  (name, folder) = each(("a.pdf", "Documents"), ("a.jpg", "Pictures"))
+  with_two_disks(each(DiskKind.without_birth_times, :reusing_inodes), () => {
+    _ = start_watching()
+    fetch(name)
+    download(name, "%PDF the second")
+    wait(4s)
+    scenarios.remove_file("{folder}/{name}")
+    wait(10s)
+    line = "{name} -> {folder}/{name}"
+    expect listed_moves() == ["{line}  (gone)", line]
+
+    fetch("b{name}")
+    on_machine(() => io.rename("./{folder}/b{name}", "./{folder}/{name}"))
+    wait(1s)
+    expect listed_moves()[1..]
+      == ["{line}  (gone)", "b{name} -> {folder}/b{name}  (now {folder}/{name})"]
+  })
+}
+
+test "a move keeps its line, whatever the owner does with the file after a kill" with scenarios {
+  with_disk(each(DiskKind.all), () => {
+    kill_during_batch()
+    scenarios.remove_file("Documents/a.pdf")
+    drag("Documents/b.pdf", "Taxes/x.pdf")
+    _ = start_watching()
+    expect listed_moves()
+      == ["a.pdf -> Documents/a.pdf  (gone)", "b.pdf -> Documents/b.pdf  (now Taxes/x.pdf)"]
+  })
+}

@@ -34,7 +34,7 @@ fn Comparison.holds(self, size: Int, limit: Int) -> Bool {
   }
 }
 
-fn matches_name(pattern: Str, name: Str) -> Bool {
+pub fn matches_name(pattern: Str, name: Str) -> Bool {
   glob.matches_wildcard(unicode.fold_simple(pattern), unicode.fold_simple(name))
 }
 

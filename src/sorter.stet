@@ -153,11 +153,21 @@ fn Sorter.look(edit self) {
   @log_new_troubles(listings)
   departures = replace(edit @departures, Departures.new())
   @ledger.match_unread(edit look, unknown, departures)
-  @ledger.settle_moves(look, Scope { watched: Set.of(listings.keys()), hidden: unknown })
+  scope = scope_of(listings, unknown)
+  @ledger.settle_moves(look, scope)
   @ledger.note_returns(look, downloads, departures)
-  @ledger.observe(look, Set.of(listings.keys()), downloads, Clock.now())
+  @ledger.observe(look, scope.watched, downloads, Clock.now(), scope.hidden)
   @due = @due_times(@listings[downloads], listings[downloads], Clock.monotonic())
   @listings = listings
+}
+
+fn scope_of(listings: Map<Text, Listing>, unknown: Set<Place>) -> Scope {
+  var hidden = unknown
+  for folder, listing in listings {
+    for name in listing.out_of_reach { hidden.add(Place { folder, name }) }
+  }
+
+  Scope { watched: Set.of(listings.keys()), hidden }
 }
 
 // A spell of trouble goes on if its file is edited or moved.

@@ -26,6 +26,7 @@ fn Ledger.note_real_id(edit self, unread_id: FileId, id: FileId) {
   entry = @entries.get(unread_id) else return
   @entries[id] = entry
   @pass_on_correction(unread_id, id)
+  @follow_new_ids(Map.of_pairs([(unread_id, id)]))
   if entry.standing is :fresh {
     _ = @entries.swap_remove(unread_id)
   } else {
