@@ -9,6 +9,16 @@ import ./sightings { FileId, Fingerprint, Place, Sighting }
 pub type Stage =
   | filing  // It's announced, and no look has found out yet whether it was made.
   | filed
+  | undoing  // The same, of its undo.
+  | undone
+
+// Why an undo leaves a file. The first that applies is the one to give.
+pub table Reason | words: Str {
+  already_there  | "already there"
+  gone           | "gone"
+  moved_by_hand  | "moved by hand"
+  changed        | "changed"
+}
 
 pub type Presence = present | missing(since: Moment) | unwatched
 
@@ -20,6 +30,7 @@ pub data Move {
   from: Place,
   to: Place,
   stage: Stage = :filing,
+  hold: Reason? = none,  // the first of the reasons that last
   // The rest is the file as it was last seen.
   file: FileId,
   place: Place,
@@ -52,10 +63,41 @@ pub fn Move.note_seen(edit self, seen: Sighting) {
 
 pub fn Move.take_in(edit self, news: News) {
   match news {
-    :seen(seen) => @note_seen(seen)
+    :seen(seen) => {
+      if @reason_in(seen) is some(reason) { @hold_for(reason) }
+      @note_seen(seen)
+    }
     :missing(since) => @presence = :missing(since)
     :unwatched => @presence = :unwatched
   }
+}
+
+// What has happened to the file since it was last seen, if anything.
+fn Move.reason_in(self, seen: Sighting) -> Reason? {
+  is_touched = seen.changed != @changed or not @is_of(seen) or not @resembles(seen)
+  has_new_folder = seen.folder != @place.folder
+  was_moved = match @presence {
+    :present => has_new_folder
+    :missing(_) => has_new_folder or (is_touched and (@is_of(seen) or @resembles(seen)))
+    :unwatched => has_new_folder and is_touched  // Otherwise it's the folder that has a new name.
+  }
+
+  if was_moved { return :moved_by_hand }
+  if is_touched or seen.facts.name != @place.name { :changed } else { none }
+}
+
+pub fn Move.hold_for(edit self, reason: Reason) {
+  if @hold is some(earlier) and Int(earlier) < Int(reason) { return }
+  @hold = reason
+}
+
+pub fn Move.reason_to_leave(self) -> Reason? {
+  if @presence is not :present and @hold != :already_there { return :gone }
+  if @hold is none and @place != @to { :changed } else { @hold }
+}
+
+pub fn Move.may_undo(self, seen: Sighting) -> Bool {
+  @stage is :filed and @reason_to_leave() is none and @is_unchanged_in(seen)
 }
 
 pub fn Move.is_unchanged_in(self, seen: Sighting) -> Bool {
@@ -88,6 +130,7 @@ pub fn Move.describe(self) -> Text {
 }
 
 fn Move.remark(self) -> Text {
+  if @stage is :undone { return "  (undone)" }
   if @presence is not :present { return "  (gone)" }
   if @is_elsewhere() { "  (now {@place})" } else { "" }
 }

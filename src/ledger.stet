@@ -2,7 +2,7 @@
 //
 // It learns of moves by comparing each look at the folders with the one before, and not from the
 // system's events. So it works the same after lost events, a crash, or a week of not running.
-part following, learning, recognizing, settling, unread
+part following, learning, recognizing, releasing, settling, unread
 
 import bytes { Bytes }
 import system { FileTime }
@@ -47,8 +47,8 @@ pub type Ledger {
   // One for each move that's announced and not yet settled.
   attempts: Map<FileId, Attempt> = Map(),
 }
-  // Once a file is to be left alone, nothing changes that.
-  claim every method {
+  // Once a file is to be left alone, nothing changes that but an undo.
+  claim every method except [settle_undos] {
     every id: FileId {
       if (old self).leaves_alone(id) { @leaves_alone(id) }
     }
@@ -274,7 +274,6 @@ fn Ledger.record(edit self, seen: Sighting, must_stay: Bool, original: FileId?, 
     @leaves_alone(seen.id)
   }
 
-  name = seen.facts.name
   var standing: Standing = match @entries.get(seen.id) {
     none => if seen.folder == downloads { :fresh } else { :placed }
     some(entry) => entry.standing_after(seen)
@@ -292,13 +291,7 @@ fn Ledger.record(edit self, seen: Sighting, must_stay: Bool, original: FileId?, 
     seen.folder
   }
 
-  @entries[seen.id] = Entry {
-    folder,
-    name,
-    fingerprint: seen.fingerprint(),
-    standing,
-    changed: seen.changed,
-  }
+  @entries[seen.id] = Entry { ..Entry.new(seen, standing), folder }
 }
 
 fn Ledger.mark_departed(edit self, present: Map<FileId, Sighting>, now: Moment) {
@@ -308,6 +301,16 @@ fn Ledger.mark_departed(edit self, present: Map<FileId, Sighting>, now: Moment) 
     if present.has(id) or entry.is_gone() { continue }
     entry.folder = entry.expected_folder()
     entry.standing = :gone(now)
+  }
+}
+
+fn Entry.new(seen: Sighting, standing: Standing) -> Entry {
+  Entry {
+    folder: seen.folder,
+    name: seen.facts.name,
+    fingerprint: seen.fingerprint(),
+    standing,
+    changed: seen.changed,
   }
 }
 

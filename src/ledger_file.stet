@@ -11,6 +11,13 @@ import ./ledger { Ledger }
 const mark = "downsort"
 const crc_size = 4
 
+// Whatever may save the ledger holds this.
+pub fn lock(state: Path) -> io.Lock {
+  io.lock("{state}/", 0s) catch io.Error { reason: :busy, .. } {
+    fail error.other("another downsort is using {state.display()}")
+  }
+}
+
 pub fn load(state: Path) -> Ledger {
   // If the sorter saves between these two reads, the ledger has all that the journal had.
   notes = journal.read(state)

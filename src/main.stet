@@ -33,8 +33,8 @@ claim never uses files except [
   moves.clean_up,
 ]
 
-// So the claims on a pass cover every move.
-claim never uses moves.move except [sorter.Sorter.pass]
+// So the claims on a pass and an undo cover every move.
+claim never uses moves.move except [sorter.Sorter.pass, sorter.undo]
 
 // Sorts finished downloads into folders, and learns from the files that you move by hand.
 data Options {
@@ -47,6 +47,7 @@ type Command =
   | watch(downloads: cli.File, folders: Files, WatchOptions)  // sort downloads into the folders
   | preview(files: Files)  // say where the rules send each file
   | history(Selection)  // say where each download went
+  | undo(downloads: cli.File, folders: Files, UndoSelection)  // put sorted downloads back
   | corrections  // list the files that you've moved by hand
   | suggest(SuggestOptions)  // list the rules that your moves suggest
 
@@ -57,6 +58,9 @@ data WatchOptions {
 data SuggestOptions {
   examples: MinExamples = 3,  // how many corrections a rule needs
 }
+
+type UndoSelection = Selection
+  where it.since is not none or it.name is not none, "needs --since or --name"
 
 type Files = List<cli.File> where it.size > 0
 
@@ -98,24 +102,40 @@ fn add_folder(edit watched: Map<Text, Folder>, folder: Folder) {
   watched[folder.name] = folder
 }
 
-fn watch(options: Options, downloads: Folder, others: [cli.File], settle: Duration) {
+fn gather_folders(downloads: Folder, others: [cli.File]) -> Map<Text, Folder> {
   var watched = Map.of_pairs([(downloads.name, downloads)])
   for other in others { add_folder(edit watched, Folder.at(other.path())) }
+  watched
+}
 
-  rule_list = read_rules(options.rules_file())
-  if rule_list.first_where(rule => not watched.has(rule.folder)) is some(rule) {
-    fail error.other("a rule sends files to {rule.folder}, which isn't one of the folders given")
-  }
-
+fn prepare_state(options: Options, watched: Map<Text, Folder>) -> Path {
   state = options.state_folder()
   io.make_private_folders(state)
   if watched.any((_, folder) => io.is_same_file(folder.path, state)) {
     fail error.other("the state folder can't be one that's watched")
   }
 
+  state
+}
+
+fn watch(options: Options, downloads: Folder, others: [cli.File], settle: Duration) {
+  watched = gather_folders(downloads, others)
+  rule_list = read_rules(options.rules_file())
+  if rule_list.first_where(rule => not watched.has(rule.folder)) is some(rule) {
+    fail error.other("a rule sends files to {rule.folder}, which isn't one of the folders given")
+  }
+
+  state = prepare_state(options, watched)
   setup = Setup { downloads, watched, rules: rule_list, settle, state }
   (_, received) = sockets.until_signal([:int, :term, :hup], 10s, () => watcher.run(setup))
   if received is some(signal) { Signals.exit_with_signal(signal) }
+}
+
+// Returns false if any of the files couldn't be moved.
+fn undo(options: Options, downloads: Folder, others: [cli.File], selection: Selection) -> Bool {
+  watched = gather_folders(downloads, others)
+  state = prepare_state(options, watched)
+  sorter.undo(Setup { downloads, watched, rules: [], settle: 0s, state }, selection)
 }
 
 // Returns false if any of the files is missing or can't be read.
@@ -183,6 +203,14 @@ fn run(options: Options) -> u8 {
       watch(options, Folder.at(downloads.path()), others, how.settle)
     :preview(files) => if not preview(read_rules(options.rules_file()), files) { return 1 }
     :history(selection) => list_history(options.state_folder(), selection)
+    :undo(downloads, others, selection) => if not undo(
+      options,
+      Folder.at(downloads.path()),
+      others,
+      selection,
+    ) {
+      return 1
+    }
     :corrections => list_corrections(options.state_folder())
     :suggest(how) => list_suggestions(options, how.examples)
   }

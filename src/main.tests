@@ -1071,7 +1071,13 @@ fn expect_damage_to_be_refused() {
     var damaged = copy saved
     damaged[at] ^= 1
     write_file(ledger_path, damaged)
-    for command in ["corrections", "history", "suggest", "watch Downloads Documents Pictures"] {
+    for command in [
+      "corrections",
+      "history",
+      "suggest",
+      "{undo_command} --name *",
+      "watch Downloads Documents Pictures",
+    ] {
       expect run_command(command) == failure("\"/here/{ledger_path}\" is damaged")
     }
 
@@ -1299,5 +1305,152 @@ test "a move keeps its line, whatever the owner does with the file after a kill"
     _ = start_watching()
     expect listed_moves()
       == ["a.pdf -> Documents/a.pdf  (gone)", "b.pdf -> Documents/b.pdf  (now Taxes/x.pdf)"]
+  })
+}
+
+const undo_command = "undo Downloads Documents Pictures Taxes"
+
+fn undo_with(options: Str = "--since 1h") -> CommandResult {
+  run_command("{undo_command} {options}")
+}
+
+fn printing(lines: [Str]) -> CommandResult { CommandResult { stdout: lines.join("\n") + "\n" } }
+
+fn file_and_stop(names: [Str]) {
+  process = start_watching()
+  for at, name in names { fetch(name, "!".repeat(at)) }
+  stop(process)
+}
+
+test "a bad sort is undone, and the next watch sorts by the mended rules" with scenarios {
+  with_two_disks(each(DiskKind.all), () => {
+    write_file(".config/downsort/rules", "name * -> Documents")
+    write_file("Documents/r.pdf", "mine")
+    file_and_stop(["a.jpg", "r.pdf"])
+    write_file(".config/downsort/rules", "undo doesn't read this")
+    expect undo_with("--since 10m")
+      == printing(["Documents/a.jpg -> a.jpg", "Documents/r (2).pdf -> r.pdf"])
+    expect undo_with("--since 10m") == printing(["No moves."])
+
+    write_file(".config/downsort/rules", usual_rules)
+    _ = start_watching()
+    expect files_later() == "Documents/r (2).pdf, Documents/r.pdf, Pictures/a.jpg"
+    expect read_file("Documents/r.pdf") == "mine" and listed_corrections().is_empty()
+    expect listed_moves("--name *.JPG")
+      == ["a.jpg -> Documents/a.jpg  (undone)", "a.jpg -> Pictures/a.jpg"]
+  })
+}
+
+test "undo leaves each file that the owner has done something with, and says why" with scenarios {
+  with_two_disks(each(DiskKind.all), () => {
+    file_six_and_meddle()
+    before = listed_corrections()
+    expect undo_with() == printing([
+      "left Documents/a.pdf: moved by hand",
+      "left Documents/b.pdf: gone",
+      "left Documents/c.pdf: moved by hand",
+      "left Documents/d.pdf: changed",
+      "left Documents/e.pdf: changed",
+      "Documents/f.pdf -> f.pdf",
+    ])
+    expect before.size == 2 and listed_corrections() == before
+  })
+}
+
+test "undo first notices what was done while the sorter was off" with scenarios {
+  with_two_disks(each(DiskKind.all), () => {
+    file_and_stop(["a.pdf", "b.pdf"])
+    drag("Documents/a.pdf", "Downloads/a.pdf")
+    drag("Documents/b.pdf", "Taxes/b.pdf")
+    drag("Taxes/b.pdf", "Documents/b.pdf")
+    expect undo_with("--name *")
+      == printing(["left Documents/a.pdf: moved by hand", "left Documents/b.pdf: changed"])
+
+    _ = start_watching()
+    expect files_later() == "Downloads/a.pdf, Documents/b.pdf"
+    expect listed_corrections() == ["Documents -> Downloads  a.pdf (10 bytes)"]
+  })
+}
+
+test "an undone file gets a number if its name is taken or has a companion" with scenarios {
+  with_two_disks(each(DiskKind.all), () => {
+    file_and_stop(["old.pdf"])
+    wait(2h)
+    file_and_stop(["r.pdf", "r.pdf", "s.pdf"])
+    download("s.Xk3_a9Qz.pdf.part", "half")
+    expect undo_with("--since 1h --name *.pdf") == printing([
+      "Documents/r.pdf -> r.pdf",
+      "Documents/r (2).pdf -> r (2).pdf",
+      "Documents/s.pdf -> s (2).pdf",
+    ])
+    expect names_in("Documents") == ["old.pdf"]
+  })
+}
+
+test "an undone file gets a number, though the one that has its name has its bytes too"
+    with scenarios {
+  with_two_disks(:reusing_inodes, () => {
+    file_and_stop(["a.jpg"])
+    fetch("a.jpg")
+    expect undo_with() == printing(["Pictures/a.jpg -> a (2).jpg"])
+    expect files_later() == "Downloads/a (2).jpg, Downloads/a.jpg"
+  })
+}
+
+fn mtime_of(path: Path) -> system.FileTime? {
+  main_host().run_function(() => (io.stat(path) catch e { panic("{e}") })?.modified)
+}
+
+test "undo leaves a file that was there beforehand, and brings one back from another disk"
+    with scenarios {
+  with_two_disks(:reusing_inodes, () => {
+    write_file("Pictures/p.jpg", "%PDF p.jpg")
+    wait(24h * 7)
+    file_and_stop(["p.jpg", "q.jpg"])
+    modified = mtime_of("Pictures/q.jpg")
+    expect undo_with()
+      == printing(["left Pictures/p.jpg: already there", "Pictures/q.jpg -> q.jpg"])
+    expect names_in("Pictures") == ["p.jpg"]
+    expect read_file("Downloads/q.jpg") == "%PDF q.jpg!" and mtime_of("Downloads/q.jpg") == modified
+
+    drag("Downloads/q.jpg", "Taxes/q.jpg")
+    _ = start_watching()
+    expect files_later() == "Pictures/p.jpg, Taxes/q.jpg"
+    expect listed_corrections() == ["Downloads -> Taxes  q.jpg (11 bytes)"]
+  })
+}
+
+test "undo goes on past a file that's open for writing, and takes it later" with scenarios {
+  with_two_disks(each(DiskKind.all), () => {
+    file_and_stop(["a.pdf", "b.pdf"])
+    on_machine(() => {
+      _writer = io.open_to_write("Documents/a.pdf")
+      printed = undo_with()
+      expect printed.exit_code == 1 and printed.stdout == "Documents/b.pdf -> b.pdf\n"
+      expect printed.stderr.contains("Documents/a.pdf")
+    })
+
+    expect undo_with() == printing(["Documents/a.pdf -> a.pdf"])
+  })
+}
+
+test "an undo with no option, beside watch or without a folder changes nothing" with scenarios {
+  with_two_disks(:reusing_inodes, () => {
+    file_and_stop(["a.pdf", "b.jpg"])
+    process = start_watching()
+    expect undo_with() == failure("another downsort is using /here/.local/state/downsort")
+    stop(process)
+
+    write_file("Documents/.downsort-copy-1", "draft")
+    download("new", "text")
+    saved = scenarios.read_file_bytes(ledger_path)
+    expect undo_with("").exit_code == 2
+    expect run_command("undo Downloads Documents Taxes --since 1h")
+      == failure("\"b.jpg\" was moved to Pictures, which isn't one of the folders given")
+    expect run_command("undo Taxes Downloads Documents Pictures --since 1h")
+      == failure("\"a.pdf\" came from Downloads, which isn't the first folder given")
+    expect scenarios.read_file_bytes(ledger_path) == saved
+    expect files_later()
+      == "Downloads/new, Documents/.downsort-copy-1, Documents/a.pdf, Pictures/b.jpg"
   })
 }

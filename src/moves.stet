@@ -11,13 +11,28 @@ import ./sightings { Sighting }
 // The file was written to, moved or removed after it was seen, so it has been left alone.
 pub data Disturbed {}
 
+pub Disturbed is Shown {
+  fn text(self) -> LogLine {
+    "it's open for writing, has a partial companion or has just changed"
+  }
+}
+
+// A file that's put back gets the name that it had as a download.
+pub type Errand = file_away | put_back(name: Text)
+
 const max_name_bytes = 255  // Linux's limit
 const aside_prefix = ".downsort-moved-"
 const draft_prefix = ".downsort-copy-"
 
 // Moves the file to a free name in the target folder, and returns that name. If it fails with
 // `Disturbed` or `Unreadable`, the file hasn't moved.
-pub fn move(seen: Sighting, source: Folder, target: Folder, edit batch: Batch) -> Text {
+pub fn move(
+  seen: Sighting,
+  source: Folder,
+  target: Folder,
+  edit batch: Batch,
+  errand: Errand = :file_away,
+) -> Text {
   // It only uses the calls that fail if their target's name is taken.
   claim never uses files except [
     files.read,
@@ -72,13 +87,13 @@ pub fn move(seen: Sighting, source: Folder, target: Folder, edit batch: Batch) -
   io.sync(from) catch io.Error { reason: :missing, .. } { fail Disturbed {} }
   _ = reading.opening(held)
 
+  wanted = if errand is :put_back(name) { name } else { seen.facts.name }
   var number = 1
   loop {
-    name = numbered_name(seen.facts.name, number)
+    name = numbered_name(wanted, number)
     batch.journal.aim(seen.id, name, is_numbered: number > 1)
-
-    // A browser may be saving straight to the target, and would replace a file of that name.
-    if not target.has_companion(name) and move_to(seen, source, target, name, edit batch) {
+    if may_try(name, target, errand, edit batch)
+        and move_to(seen, source, target, name, edit batch, may_be_there: errand is :file_away) {
       return name
     }
 
@@ -86,15 +101,33 @@ pub fn move(seen: Sighting, source: Folder, target: Folder, edit batch: Batch) -
   }
 }
 
-// Returns false if the name is taken.
-fn move_to(seen: Sighting, source: Folder, target: Folder, name: Str, edit batch: Batch) -> Bool {
+fn may_try(name: Str, target: Folder, errand: Errand, edit batch: Batch) -> Bool {
+  if errand is not :file_away
+      and (io.stat_no_follow(target.file(name)) is not none or batch.is_awaited(target, name)) {
+    return false
+  }
+
+  // A browser may be saving straight to the target, and would replace a file of that name.
+  not target.has_companion(name)
+}
+
+// Returns false if the name is taken. If the file `may_be_there`, a copy of it or a link to it
+// under that name counts as the moved file.
+fn move_to(
+  seen: Sighting,
+  source: Folder,
+  target: Folder,
+  name: Str,
+  edit batch: Batch,
+  may_be_there: Bool,
+) -> Bool {
   (from, to) = (source.file(seen.facts.name), target.file(name))
   batch.journal.go_on(:renamed)
   check_undisturbed(seen, source, edit batch)
   io.rename_new(from, to, durable: false) catch e {
     return match e.reason {
-      :exists => finish_rename(seen, source, to, edit batch)
-      :cross_device => move_between_disks(seen, source, target, to, edit batch)
+      :exists => may_be_there and finish_rename(seen, source, to, edit batch)
+      :cross_device => move_between_disks(seen, source, target, to, edit batch, may_be_there)
       else => fail e
     }
   }
@@ -119,6 +152,7 @@ fn move_between_disks(
   target: Folder,
   to: Path,
   edit batch: Batch,
+  may_be_there: Bool,
 ) -> Bool {
   // What's copied or compared is this file, and the target is on the disk before the original goes.
   claim before remove_original(removed, folder, _) {
@@ -131,7 +165,7 @@ fn move_between_disks(
   }
 
   from = source.file(seen.facts.name)
-  if is_copy(from, to) {
+  if may_be_there and is_copy(from, to) {
     // An earlier try was cut short, so finish that one.
     io.sync(to)
     io.sync_parent(to)

@@ -45,6 +45,7 @@ test "a copy to another disk is taken back if its download has resumed" {
     Folder.at("out"),
     "out/a.pdf",
     edit batch,
+    may_be_there: true,
   ) fails Disturbed {}
   expect io.list_names("in") == ["a.pdf"] and io.list_names("out").is_empty()
 }

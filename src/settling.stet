@@ -27,9 +27,10 @@ data Trace {
 pub fn Ledger.moves(self) -> Map<Int, Move> {
   var made = copy @history
   for _, edit move in made {
-    if move.stage is :filing and @progress_of(move) is some(progress) and progress.has_moved() {
-      move.complete(progress.name, progress.time)
-    }
+    progress = @progress_of(move) else continue
+    if not progress.has_moved() { continue }
+    if move.stage is :filing { move.complete(progress.name, progress.time) }
+    if move.stage is :undoing { move.stage = :undone }
   }
 
   made.retain((_, move) => move.stage is not :filing)
@@ -42,9 +43,10 @@ fn Ledger.progress_of(self, move: Move) -> Progress? {
 
 // Takes the next look before `note_returns` and `observe` do.
 pub fn Ledger.settle_moves(edit self, look: [Sighting], scope: Scope) {
-  if @attempts.is_empty() { return }
+  numbers = @numbers_at(:filing)
+  if numbers.is_empty() { return }
   var index = @index(look, scope), unmade = Set<Int>()
-  for number in @numbers_at(:filing) {
+  for number in numbers {
     move = copy @history[number]
     found = @trace(move, move.from, move.to, look, scope, edit index) else continue
     _ = @attempts.swap_remove(move.file)
@@ -56,6 +58,8 @@ pub fn Ledger.settle_moves(edit self, look: [Sighting], scope: Scope) {
 
 fn as_filed(take move: Move, found: Trace, look: [Sighting]) -> Move {
   if found.progress is some(progress) { move.complete(progress.name, progress.time) }
+  if found.progress?.method == :found { move.hold_for(:already_there) }
+  if not found.is_untouched { move.hold_for(:changed) }
   seen = look[found.arrival else return move]
   move.note_seen(seen)
 
@@ -121,6 +125,7 @@ fn Ledger.trace(
 
   // A power cut can keep a rename and lose its ctime.
   is_untouched = arrival is some(at)
+    and move.resembles(look[at])
     and (attempt.explains(look[at].changed, index.last_noted) or look[at].changed == move.changed)
   is_made = match progress {
     some(noted) =>

@@ -1,10 +1,15 @@
 // One pass of the sorter: look at the folders, update the ledger, and move what's ready.
+part undoing
+
+import error
 import io
+import printf
 import tasks
 import unix
 import ./batches { Batch }
 import ./departures { Departures }
 import ./folders { Folder, Listing }
+import ./history { Selection }
 import ./ledger { Ledger, Scope }
 import ./ledger_file
 import ./moves
@@ -48,8 +53,13 @@ pub fn Sorter.open(setup: Setup) -> Sorter {
   // Nothing is touched if the ledger is damaged.
   claim before moves.clean_up(_) { ledger_file.load returned _ }
 
-  loaded = ledger_file.load(setup.state)
+  opened = Sorter.load(setup)
   for _, folder in setup.watched { moves.clean_up(folder) }
+  opened
+}
+
+fn Sorter.load(setup: Setup) -> Sorter {
+  loaded = ledger_file.load(setup.state)
   listings = Map.of(setup.watched.keys(), name => (name, Listing.new()))
   var opened = Sorter { setup, ledger: loaded, listings }
   opened.note_missed_events()
@@ -155,6 +165,7 @@ fn Sorter.look(edit self) {
   @ledger.match_unread(edit look, unknown, departures)
   scope = scope_of(listings, unknown)
   @ledger.settle_moves(look, scope)
+  @ledger.settle_undos(edit look, scope)
   @ledger.note_returns(look, downloads, departures)
   @ledger.observe(look, scope.watched, downloads, Clock.now(), scope.hidden)
   @due = @due_times(@listings[downloads], listings[downloads], Clock.monotonic())

@@ -5,6 +5,7 @@ import system
 import tasks
 import unix
 import ./folders { Folder }
+import ./ledger_file
 import ./partials
 import ./sorter { Setup, Sorter }
 
@@ -16,9 +17,7 @@ type Watches { watcher: unix.Watcher, folders: Map<Int, Folder> }
 
 // Sorts until the task is canceled, or a watched folder goes away.
 pub fn run(setup: Setup) {
-  _lock = io.lock("{setup.state}/", 0s) catch io.Error { reason: :busy, .. } {
-    fail error.other("another downsort is using {setup.state.display()}")
-  }
+  _lock = ledger_file.lock(setup.state)
 
   // The watches begin before the first pass, so that nothing can arrive unseen between the two.
   watches = Watches.open(setup.watched.values())

@@ -1,0 +1,95 @@
+// Puts filed downloads back.
+part of sorter
+
+// Returns false if any of the files couldn't be moved.
+pub fn undo(setup: Setup, selection: Selection) -> Bool {
+  _lock = ledger_file.lock(setup.state)
+  var sorter = Sorter.load(setup)
+  sorter.look()
+  now = Clock.now()
+  check_folders(setup, sorter.ledger.moves().values().filter(move => selection.has(move, now)))
+
+  // If a file that was set aside has another name, removing it changes that one's ctime.
+  for _, folder in setup.watched { moves.clean_up(folder) }
+  sorter.look()
+
+  var chosen = sorter.ledger.moves()
+  chosen.retain((_, move) => move.stage is not :undone and selection.has(move, now))
+  is_complete = sorter.put_back(chosen)
+  sorter.close()
+  is_complete
+}
+
+fn check_folders(setup: Setup, selected: [history.Move]) {
+  for move in selected {
+    if not setup.watched.has(move.to.folder) {
+      fail error.other(
+        "{move.from.name} was moved to {move.to.folder}, which isn't one of the folders given"
+      )
+    }
+
+    if move.from.folder != setup.downloads.name {
+      fail error.other(
+        "{move.from.name} came from {move.from.folder}, which isn't the first folder given"
+      )
+    }
+  }
+}
+
+fn Sorter.put_back(edit self, chosen: Map<Int, history.Move>) -> Bool {
+  var ready = Map<Int, Sighting>()
+  for number, move in chosen {
+    listing = @listings.get(move.to.folder) else continue
+    seen = listing.files.get(move.to.name) else continue
+    if @ledger.announce_undo(number, seen) { ready[number] = seen }
+  }
+
+  @save()
+  if chosen.is_empty() { Console.print("No moves.") }
+
+  var batch = Batch.new(@setup.state, @ledger.batch), is_complete = true
+  for number, move in chosen {
+    if move.reason_to_leave() is some(reason) {
+      Console.print(printf.replace_control_chars("left {move.to}: {reason.words}"))
+      continue
+    }
+
+    name = {
+      seen = ready.get(number) else fail error.other("it can't be read")
+      @move_back(move, seen, edit batch)
+    } catch e {
+      Log.line("downsort: couldn't put back {move.to}: {e}")
+      is_complete = false
+      continue
+    }
+
+    Console.print(printf.replace_control_chars("{move.to} -> {name}"))
+  }
+
+  is_complete
+}
+
+// Returns the file's name in the downloads folder.
+fn Sorter.move_back(edit self, move: history.Move, seen: Sighting, edit batch: Batch) -> Text {
+  errand = moves.Errand.put_back(move.from.name)
+  name = moves.move(
+    seen,
+    @setup.watched[move.to.folder],
+    @setup.downloads,
+    edit batch,
+    errand,
+  ) catch e {
+    // After an error of the disk's, the file may have moved all the same.
+    attempt = if e is io.Error(_) {
+      batch.journal.so_far(seen.id)
+    } else {
+      batch.journal.withdraw(seen.id)
+    }
+
+    @ledger.note_attempt(seen.id, attempt)
+    fail e
+  }
+
+  @ledger.note_attempt(seen.id, batch.journal.finish())
+  name
+}
