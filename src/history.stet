@@ -30,7 +30,8 @@ pub data Move {
   from: Place,
   to: Place,
   stage: Stage = :filing,
-  hold: Reason? = none,  // the first of the reasons that last
+  hold: Reason? = none,          // the first of the reasons that last
+  wanted_by: Selection? = none,  // an undo that has begun and not ended
   // The rest is the file as it was last seen.
   file: FileId,
   place: Place,
@@ -57,8 +58,9 @@ pub fn Move.complete(edit self, name: Str, at: Moment) {
 }
 
 pub fn Move.note_seen(edit self, seen: Sighting) {
-  (@file, @fingerprint, @changed) = (seen.id, seen.fingerprint(), seen.changed)
-  (@place, @presence) = (seen.place(), :present)
+  // The hash of a file that can't be read is only the ledger's guess.
+  if seen.is_read() or not @resembles(seen) { @fingerprint = seen.fingerprint() }
+  (@file, @place, @changed, @presence) = (seen.id, seen.place(), seen.changed, :present)
 }
 
 pub fn Move.take_in(edit self, news: News) {
@@ -112,9 +114,11 @@ pub fn Move.is_unchanged_in(self, seen: Sighting) -> Bool {
 // Whether it may be the file or a copy of it, as far as either could be read.
 pub fn Move.resembles(self, seen: Sighting) -> Bool {
   other = seen.fingerprint()
-  other == @fingerprint
-    or other == @fingerprint.without_opening()
-    or other.without_opening() == @fingerprint
+  if seen.is_read() {
+    other == @fingerprint or other.without_opening() == @fingerprint
+  } else {
+    other.without_opening() == @fingerprint.without_opening()
+  }
 }
 
 // Whether it's the file itself, and not a copy.
@@ -150,4 +154,9 @@ pub fn Selection.has(self, move: Move, now: Moment) -> Bool {
   rules.matches_name(pattern, move.from.name)
     or rules.matches_name(pattern, move.to.name)
     or (move.is_elsewhere() and rules.matches_name(pattern, move.place.name))
+}
+
+// An undo also takes up the work of the same one that was cut short, however long ago that was.
+pub fn Selection.has_for_undo(self, move: Move, now: Moment) -> Bool {
+  @has(move, now) or move.wanted_by == self
 }

@@ -9,7 +9,7 @@ import system { FileTime }
 import ./attempts { Attempt, Progress }
 import ./corrections { Correction }
 import ./departures { Departures }
-import ./history { Move, News, Stage }
+import ./history { Move, News, Selection, Stage }
 import ./rules { Facts }
 import ./sightings { FileId, Fingerprint, Place, Sighting }
 
@@ -46,6 +46,8 @@ pub type Ledger {
   history: Map<Int, Move> = Map(),
   // One for each move that's announced and not yet settled.
   attempts: Map<FileId, Attempt> = Map(),
+  // By their originals' ids, so that the next try can finish the move.
+  leftovers: Map<FileId, Leftover> = Map(),
 }
   // Once a file is to be left alone, nothing changes that but an undo.
   claim every method except [settle_undos] {

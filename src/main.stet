@@ -25,6 +25,7 @@ import ./watcher
 claim never uses files except [
   files.read,
   io.sync,
+  io.File.sync,
   io.lock,
   io.make_private_folders,
   journal.Journal.write,

@@ -414,7 +414,7 @@ fn interfere_with_move(interfere: concurrent fn()) {
   download("a.jpg", "download")
   _ = start_watching()
 
-  last_operation = 200
+  last_operation = 220
   operation = each(1..=last_operation)
   (_, interfered) = sim.pause_at_file_operation(operation, 1s, () => wait(10s), _ => interfere())
   if operation == last_operation { expect interfered is none }  // So none was left out.
@@ -1189,8 +1189,17 @@ test "wherever a batch is cut short, each of its moves has one line" with scenar
       ("b.jpg", "Pictures/b.jpg"),
       ("c.jpg", "Pictures/c (2).jpg"),
     ]
+
+    // A power cut can leave a download in place with a new ctime, and then it stays.
     made = routes.filter(((name, _)) => not files.contains("Downloads/{name}"))
     expect listed_moves().sorted() == made.map(((name, place)) => "{name} -> {place}")
+
+    // Nor is its own copy taken for one that was there beforehand.
+    scenarios.kill()
+    printed = undo_with()
+    expect printed.exit_code == 0
+    expect printed.stdout.trim_prefix("No moves.\n").lines().sorted().join("\n")
+      == made.map(((name, place)) => "{place} -> {name}").join("\n")
   })
 }
 
@@ -1452,5 +1461,82 @@ test "an undo with no option, beside watch or without a folder changes nothing" 
     expect scenarios.read_file_bytes(ledger_path) == saved
     expect files_later()
       == "Downloads/new, Documents/.downsort-copy-1, Documents/a.pdf, Pictures/b.jpg"
+  })
+}
+
+fn cut_undo_short() {
+  sim.set_max_delay(10ms)
+  _ = simulate(only: [:crash, :power_loss, :error], () => undo_with())
+  wait(1s)
+}
+
+test "wherever an undo is cut short, the same command finishes it" with scenarios {
+  set_time_limit(120s)
+  with_two_disks(:reusing_inodes, () => {
+    file_and_stop(["a.pdf", "b.jpg"])
+    cut_undo_short()
+    expect undo_with().exit_code == 0
+    expect files_later() == "Downloads/a.pdf, Downloads/b.jpg"
+    expect visible_contents() == ["%PDF a.pdf", "%PDF b.jpg!"]
+    expect listed_moves()
+      == ["a.pdf -> Documents/a.pdf  (undone)", "b.jpg -> Pictures/b.jpg  (undone)"]
+
+    _ = start_watching()
+    expect files_later() == "Documents/a.pdf, Pictures/b.jpg" and listed_corrections().is_empty()
+  })
+}
+
+test "an undo that's cut short is no correction, though names are taken and watch runs next"
+    with scenarios {
+  set_time_limit(120s)
+  with_two_disks(:reusing_inodes, () => {
+    file_and_stop(["a.pdf", "b.jpg"])
+    for name in ["a.pdf", "b.jpg"] { download(name, "mine") }
+    on_machine(() => io.save(".config/downsort/rules", ""))
+    cut_undo_short()
+    stop(start_watching())
+    expect undo_with().exit_code == 0
+    expect files_later()
+      == "Downloads/a (2).pdf, Downloads/a.pdf, Downloads/b (2).jpg, Downloads/b.jpg"
+    expect visible_contents() == ["%PDF a.pdf", "mine", "%PDF b.jpg!", "mine"]
+    expect listed_corrections().is_empty()
+  })
+}
+
+// Files a.pdf to c.pdf, and kills their undo while it syncs the first.
+fn kill_during_undo() {
+  file_and_stop(["a.pdf", "b.pdf", "c.pdf"])
+  scenarios.set_disk_fault(:slow(1s))
+  process = scenarios.start_command("{undo_command} --since 1h")
+  scenarios.wait_for(1m, () => read_file("Downloads/a.pdf") is not none)
+  process.signal(:kill)
+  scenarios.set_disk_fault(:ok)
+  wait(1s)
+}
+
+test "only the same undo finishes one that was killed, and however late" with scenarios {
+  with_machine(() => {
+    kill_during_undo()
+    wait(2h)
+    expect undo_with("--since 10m") == printing(["No moves."])
+    expect undo_with() == printing(["Documents/b.pdf -> b.pdf", "Documents/c.pdf -> c.pdf"])
+  })
+}
+
+test "the files that the owner moves after an undo was killed stay there" with scenarios {
+  with_disk(each(DiskKind.all), () => {
+    kill_during_undo()
+    drag("Downloads/a.pdf", "Documents/a.pdf")
+    drag("Documents/b.pdf", "Downloads/b.pdf")
+    drag("Documents/c.pdf", "Taxes/c.pdf")
+    drag("Taxes/c.pdf", "Documents/c.pdf")
+    expect undo_with() == printing([
+      "left Documents/a.pdf: changed",
+      "left Documents/b.pdf: moved by hand",
+      "left Documents/c.pdf: changed",
+    ])
+
+    _ = start_watching()
+    expect files_later() == "Downloads/b.pdf, Documents/a.pdf, Documents/c.pdf"
   })
 }

@@ -17,8 +17,9 @@ pub Disturbed is Shown {
   }
 }
 
-// A file that's put back gets the name that it had as a download.
-pub type Errand = file_away | put_back(name: Text)
+// A file that's put back gets the name that it had as a download, or that of the leftover from an
+// earlier try.
+pub type Errand = file_away | put_back(name: Text, leftover: Text?)
 
 const max_name_bytes = 255  // Linux's limit
 const aside_prefix = ".downsort-moved-"
@@ -37,6 +38,7 @@ pub fn move(
   claim never uses files except [
     files.read,
     io.sync,
+    io.File.sync,
     io.sync_parent,
     io.rename_new,
     file_details.copy_new,
@@ -87,7 +89,13 @@ pub fn move(
   io.sync(from) catch io.Error { reason: :missing, .. } { fail Disturbed {} }
   _ = reading.opening(held)
 
-  wanted = if errand is :put_back(name) { name } else { seen.facts.name }
+  if errand is :put_back(_, some(leftover)) {
+    if target.has_companion(leftover) or batch.is_awaited(target, leftover) { fail Disturbed {} }
+    batch.journal.aim(seen.id, leftover, is_numbered: true)
+    if move_to(seen, source, target, leftover, edit batch, may_be_there: true) { return leftover }
+  }
+
+  wanted = if errand is :put_back(name, _) { name } else { seen.facts.name }
   var number = 1
   loop {
     name = numbered_name(wanted, number)
@@ -134,6 +142,7 @@ fn move_to(
 
   batch.journal.note_arrival(to)
   as_cleanup(() => {
+    io.sync(to)  // Its new ctime is how a later look knows that nobody has touched it.
     io.sync_parent(to)
     io.sync_parent(from)
   })
@@ -231,7 +240,11 @@ fn place_copy(
     check_undisturbed(seen, source, edit batch)
     io.rename_new(draft, to, durable: false)
     batch.journal.note_arrival(to)
-    as_cleanup(() => io.sync_parent(to))
+    as_cleanup(() => {
+      made.sync()
+      io.sync_parent(to)
+    })
+
     made
   } catch e {
     as_cleanup(() => remove_draft(target, tag))
@@ -267,6 +280,7 @@ fn finish_rename(seen: Sighting, source: Folder, to: Path, edit batch: Batch) ->
   batch.journal.go_on(:found)
   remove_original(seen, source, edit batch)
   batch.journal.note_arrival(to)  // Losing its other name has changed its ctime.
+  io.sync(to)
   true
 }
 

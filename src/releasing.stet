@@ -2,12 +2,19 @@
 part of ledger
 
 // Returns false if the move can't be undone. Otherwise, save the ledger before moving the file.
-pub fn Ledger.announce_undo(edit self, number: Int, seen: Sighting) -> Bool {
+pub fn Ledger.announce_undo(edit self, number: Int, seen: Sighting, selection: Selection) -> Bool {
   if not @history[number].may_undo(seen) { return false }
   @history[number].stage = :undoing
+  @history[number].wanted_by = selection
   @attempts[seen.id] = :announced
   @batch += 1
   true
+}
+
+pub fn Ledger.end_undo(edit self, selection: Selection) {
+  for _, edit move in @history {
+    if move.wanted_by == selection { move.wanted_by = none }
+  }
 }
 
 pub fn Ledger.is_undoing(self) -> Bool { @history.any((_, move) => move.stage is :undoing) }
@@ -22,20 +29,29 @@ pub fn Ledger.settle_undos(edit self, edit look: List<Sighting>, scope: Scope) {
   for number in @numbers_at(:undoing) {
     move = copy @history[number]
     found = @trace(move, move.to, move.from, look, scope, edit index) else continue
-    attempt = @attempts.swap_remove(move.file)
+    attempt = copy @attempts[move.file]
+    @end_attempt(move.file, found)
     @history[number].stage = if found.is_made { :undone } else { :filed }
 
-    may_be_made = attempt != :withdrawn
-      and not found.has_stayed
-      and (found.arrival is not none
-        or newcomers.has((move.from.folder, move.fingerprint.without_opening())))
+    // A power cut can lose a rename and keep its ctime.
+    if index.find(move, move.to, look) is some(at)
+        and attempt.was_under_way(look[at].changed.moment(), index.last_noted) {
+      @history[number].changed = look[at].changed
+    }
+
+    has_arrived = found.arrival is not none
+      or newcomers.has((move.from.folder, move.fingerprint.without_opening()))
+    may_be_made = attempt is not :withdrawn and not found.has_stayed and has_arrived
     if found.is_made or may_be_made { @entries[move.file].folder = move.from.folder }
-    if found.is_made and found.arrival is some(at) {
-      // It isn't to be taken for a copy of the old entry once it can be read.
-      if not look[at].is_read() { look[at].contents = :unread(move.fingerprint.opening_hash) }
+
+    edit arrival = look[found.arrival else continue]
+    if not arrival.is_read() { arrival.contents = :unread(move.fingerprint.opening_hash) }
+    if found.is_made {
       @entries[move.file].standing = :gone(Moment.epoch())  // It leaves no vacancy.
-      @entries[look[at].id] = Entry.new(look[at], if found.is_untouched { :fresh } else { :placed })
-      new_ids[move.file] = look[at].id
+      @entries[arrival.id] = Entry.new(arrival, if found.is_untouched { :fresh } else { :placed })
+      new_ids[move.file] = arrival.id
+    } else if found.has_stayed and arrival.id != move.file {
+      @entries[arrival.id] = Entry.new(arrival, :placed)  // It's no half of a move of the owner's.
     }
   }
 

@@ -19,9 +19,14 @@ data Trace {
   progress: Progress?,
   arrival: Size?,      // the position of the file, or of its copy, in the target folder
   is_untouched: Bool,  // The arrival is just as the move left it.
+  was_there: Bool,     // The target folder had the file beforehand, and not from an earlier try.
   has_stayed: Bool,    // The file is still in the source folder, or may be.
   is_made: Bool,
+  leftover: Leftover?,
 }
+
+// A copy or a second name that a move had made when it was cut short.
+data Leftover { place: Place, changed: FileTime }
 
 // The sorter's moves by their numbers, in the order made.
 pub fn Ledger.moves(self) -> Map<Int, Move> {
@@ -37,6 +42,16 @@ pub fn Ledger.moves(self) -> Map<Int, Move> {
   made
 }
 
+// Where each move that was begun and not finished was taking its file.
+pub fn Ledger.unfinished_targets(self) -> List<Place> {
+  @history.filter_map((_, move) => {
+    if move.stage is :filed | :undone { return none }
+    progress = try @progress_of(move)
+    folder = if move.stage is :filing { move.to.folder } else { move.from.folder }
+    if progress.is_done { none } else { some(Place { folder, name: progress.name }) }
+  })
+}
+
 fn Ledger.progress_of(self, move: Move) -> Progress? {
   if @attempts.get(move.file) is some(:begun(progress)) { progress } else { none }
 }
@@ -49,7 +64,7 @@ pub fn Ledger.settle_moves(edit self, look: [Sighting], scope: Scope) {
   for number in numbers {
     move = copy @history[number]
     found = @trace(move, move.from, move.to, look, scope, edit index) else continue
-    _ = @attempts.swap_remove(move.file)
+    @end_attempt(move.file, found)
     if found.is_made { @history[number] = as_filed(move, found, look) } else { unmade.add(number) }
   }
 
@@ -58,7 +73,7 @@ pub fn Ledger.settle_moves(edit self, look: [Sighting], scope: Scope) {
 
 fn as_filed(take move: Move, found: Trace, look: [Sighting]) -> Move {
   if found.progress is some(progress) { move.complete(progress.name, progress.time) }
-  if found.progress?.method == :found { move.hold_for(:already_there) }
+  if found.was_there { move.hold_for(:already_there) }
   if not found.is_untouched { move.hold_for(:changed) }
   seen = look[found.arrival else return move]
   move.note_seen(seen)
@@ -110,29 +125,76 @@ fn Ledger.trace(
   scope: Scope,
   edit index: Index,
 ) -> Trace? {
-  (attempt, progress) = (@attempts[move.file], @progress_of(move))
-  target = Place { folder: goal.folder, name: progress?.name else goal.name }
-  has_stayed = not scope.shows(source) or index.find(move, source, look) is not none
-  if not has_stayed and not scope.shows(target) { return none }
-
-  var arrival = index.find(move, target, look)
-  if index.by_place.get(target) is some(at) {
-    is_new_copy = index.unexplained.has(at)
-      and move.resembles(look[at])
-      and (progress?.method == :copied or attempt.explains(look[at].changed, index.last_noted))
-    if is_new_copy or progress?.method == :found { arrival = at }
+  progress = @progress_of(move)
+  target = Place {
+    folder: goal.folder,
+    name: progress?.name else @leftover_name(move.file, goal.folder) else goal.name,
   }
 
-  // A power cut can keep a rename and lose its ctime.
-  is_untouched = arrival is some(at)
-    and move.resembles(look[at])
-    and (attempt.explains(look[at].changed, index.last_noted) or look[at].changed == move.changed)
+  arrival = @find_arrival(move, target, look, index)
+
+  // A copy is only the moved file once the original has gone, and not if that was dragged away.
+  is_copy = arrival is some(at) and not move.is_of(look[at])
+  has_stayed = not scope.shows(source)
+    or index.find(move, source, look) is not none
+    or (is_copy
+      and scope.watched.any(
+        folder => index.find(move, Place { ..source, folder }, look) is not none
+      ))
+  if not has_stayed and not scope.shows(target) { return none }
+
+  is_untouched = arrival is some(at) and @is_untouched(move, look[at], index)
   is_made = match progress {
     some(noted) =>
       noted.is_done or (not has_stayed and (noted.arrived is not none or arrival is not none))
     none => not has_stayed and is_untouched
   }
 
+  was_there = progress?.method == :found and @leftovers.get(move.file)?.place != target
+  var leftover: Leftover? = none
+  if not is_made and not was_there {
+    if not scope.shows(target) {
+      leftover = (progress?.arrived).map(changed => Leftover { place: target, changed })
+        else @leftovers.get(move.file)
+    } else if is_untouched and arrival is some(at) {
+      leftover = Leftover { place: look[at].place(), changed: look[at].changed }
+    }
+  }
+
   if arrival is some(at) { _ = index.unexplained.swap_remove(at) }
-  Trace { progress, arrival, is_untouched, has_stayed, is_made }
+  Trace { progress, arrival, is_untouched, was_there, has_stayed, is_made, leftover }
+}
+
+fn Ledger.find_arrival(self, move: Move, target: Place, look: [Sighting], index: Index) -> Size? {
+  if index.by_place.get(target) is some(at) {
+    (seen, method) = (look[at], @progress_of(move)?.method)
+    is_own_copy = @leftovers.get(move.file)?.place == target
+      or (index.unexplained.has(at)
+        and (method == :copied or @attempts[move.file].explains(seen.changed, index.last_noted)))
+    if method == :found or (is_own_copy and move.resembles(seen)) { return at }
+  }
+
+  index.find(move, target, look)
+}
+
+fn Ledger.is_untouched(self, move: Move, seen: Sighting, index: Index) -> Bool {
+  if not move.resembles(seen) { return false }
+  if @leftovers.get(move.file) is some(leftover) and leftover.place == seen.place() {
+    if leftover.changed == seen.changed { return true }
+    if not move.is_of(seen) and @progress_of(move)?.method != :copied { return false }
+  }
+
+  // A power cut can keep a rename and lose its ctime.
+  seen.changed == move.changed or @attempts[move.file].explains(seen.changed, index.last_noted)
+}
+
+pub fn Ledger.leftover_name(self, id: FileId, folder: Str) -> Text? {
+  place = (try @leftovers.get(id)).place
+  if place.folder == folder { place.name } else { none }
+}
+
+fn Ledger.end_attempt(edit self, id: FileId, found: Trace) {
+  _ = @attempts.swap_remove(id)
+  _ = @leftovers.swap_remove(id)
+  if found.leftover is some(leftover) { @leftovers[id] = leftover }
 }

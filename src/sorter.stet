@@ -142,6 +142,7 @@ fn Sorter.look(edit self) {
     }
   }
 
+  @sync_unfinished_moves()
   downloads = @setup.downloads.name
   var listings = Map<Text, Listing>(), look = List<Sighting>(), unknown = Set<Place>()
   for name, folder in @setup.watched {
@@ -170,6 +171,18 @@ fn Sorter.look(edit self) {
   @ledger.observe(look, scope.watched, downloads, Clock.now(), scope.hidden)
   @due = @due_times(@listings[downloads], listings[downloads], Clock.monotonic())
   @listings = listings
+}
+
+// A file's new name has to be on the disk before `save` syncs the folder that it left, and its
+// ctime before the ledger relies on it.
+fn Sorter.sync_unfinished_moves(self) {
+  for place in @ledger.unfinished_targets() {
+    folder = @setup.watched.get(place.folder) else continue
+    io.sync(folder.path)
+
+    // It may not be there, or may be in trouble, which mustn't hold up the rest.
+    reading.open(folder.file(place.name)).sync() catch _ {}
+  }
 }
 
 fn scope_of(listings: Map<Text, Listing>, unknown: Set<Place>) -> Scope {

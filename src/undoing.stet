@@ -7,15 +7,19 @@ pub fn undo(setup: Setup, selection: Selection) -> Bool {
   var sorter = Sorter.load(setup)
   sorter.look()
   now = Clock.now()
-  check_folders(setup, sorter.ledger.moves().values().filter(move => selection.has(move, now)))
+  check_folders(
+    setup,
+    sorter.ledger.moves().values().filter(move => selection.has_for_undo(move, now)),
+  )
 
   // If a file that was set aside has another name, removing it changes that one's ctime.
   for _, folder in setup.watched { moves.clean_up(folder) }
   sorter.look()
 
   var chosen = sorter.ledger.moves()
-  chosen.retain((_, move) => move.stage is not :undone and selection.has(move, now))
-  is_complete = sorter.put_back(chosen)
+  chosen.retain((_, move) => move.stage is not :undone and selection.has_for_undo(move, now))
+  is_complete = sorter.put_back(chosen, selection)
+  sorter.ledger.end_undo(selection)
   sorter.close()
   is_complete
 }
@@ -36,12 +40,12 @@ fn check_folders(setup: Setup, selected: [history.Move]) {
   }
 }
 
-fn Sorter.put_back(edit self, chosen: Map<Int, history.Move>) -> Bool {
+fn Sorter.put_back(edit self, chosen: Map<Int, history.Move>, selection: Selection) -> Bool {
   var ready = Map<Int, Sighting>()
   for number, move in chosen {
     listing = @listings.get(move.to.folder) else continue
     seen = listing.files.get(move.to.name) else continue
-    if @ledger.announce_undo(number, seen) { ready[number] = seen }
+    if @ledger.announce_undo(number, seen, selection) { ready[number] = seen }
   }
 
   @save()
@@ -71,7 +75,7 @@ fn Sorter.put_back(edit self, chosen: Map<Int, history.Move>) -> Bool {
 
 // Returns the file's name in the downloads folder.
 fn Sorter.move_back(edit self, move: history.Move, seen: Sighting, edit batch: Batch) -> Text {
-  errand = moves.Errand.put_back(move.from.name)
+  errand = moves.Errand.put_back(move.from.name, @ledger.leftover_name(seen.id, move.from.folder))
   name = moves.move(
     seen,
     @setup.watched[move.to.folder],
