@@ -1,5 +1,6 @@
 // These tests run the real main on a simulated machine.
 import bytes
+import codec
 import file_details
 import sim
 import server/scenarios { CommandResult, main_host, read_file, run_command, wait, write_file }
@@ -1538,5 +1539,136 @@ test "the files that the owner moves after an undo was killed stay there" with s
 
     _ = start_watching()
     expect files_later() == "Downloads/b.pdf, Documents/a.pdf, Documents/c.pdf"
+  })
+}
+
+test "undo takes the files in a folder that it isn't given to be there still" with scenarios {
+  with_two_disks(:without_birth_times, () => {
+    file_and_stop(["a.pdf", "b.jpg"])
+    fetch("a.pdf", "second")
+    expect run_command("undo Downloads Pictures --name *.jpg")
+      == printing(["Pictures/b.jpg -> b.jpg"])
+    expect listed_moves("--name *.pdf") == ["a.pdf -> Documents/a.pdf"]
+
+    wait(1m)
+    process = start_watching()
+    expect files_later() == "Documents/a (2).pdf, Documents/a.pdf, Pictures/b.jpg"
+    stop(process)
+    expect undo_with("--name *.pdf")
+      == printing(["Documents/a.pdf -> a.pdf", "Documents/a (2).pdf -> a (2).pdf"])
+  })
+}
+
+test "undo goes on past a file that can't be read, and takes it later" with scenarios {
+  fault = each(Fault.lease, :read_error(0), :hanging_read, :stat_error)
+  (name, folder) = each(("a.pdf", "Documents"), ("a.jpg", "Pictures"))
+  with_faulty_disk(each(DiskKind.all), () => {
+    file_and_stop([name, "b.pdf"])
+    spoil("./{folder}/{name}", fault)
+    printed = undo_with()
+    expect printed.exit_code == 1 and printed.stdout == "Documents/b.pdf -> b.pdf\n"
+    expect printed.stderr.lines() is [cause, outcome]
+      and cause.starts_with("can't read \"{folder}/{name}\"")
+      and outcome == "downsort: couldn't put back {folder}/{name}: it can't be read"
+
+    Faults.clear()
+    expect undo_with() == printing(["{folder}/{name} -> {name}"])
+  })
+}
+
+test "a file that undo has no permission to move or to read hasn't gone" with scenarios {
+  with_machine(() => {
+    file_and_stop(["a.pdf", "b.pdf"])
+    on_machine(() => file_details.chmod("Documents", 0o500))
+    printed = undo_with()
+    expect printed.exit_code == 1 and printed.stdout == "" and printed.stderr.lines().size == 2
+
+    on_machine(() => file_details.chmod("Documents", 0o700))
+    on_machine(() => file_details.chmod("Documents/a.pdf", 0))
+    expect undo_with() == CommandResult {
+      ..failure("couldn't put back Documents/a.pdf: it can't be read"),
+      stdout: "Documents/b.pdf -> b.pdf\n",
+    }
+  })
+}
+
+test "undo leaves a file while it has a companion" with scenarios {
+  companion = "Documents/{each("a.pdf.aria2", "a.Xk3_a9Qz.pdf.part")}"
+  with_machine(() => {
+    file_and_stop(["a.pdf"])
+    write_file(companion, "half")
+    expect undo_with() == failure("couldn't put back Documents/a.pdf: {moves.Disturbed {}}")
+
+    scenarios.remove_file(companion)
+    expect undo_with() == printing(["Documents/a.pdf -> a.pdf"])
+  })
+}
+
+// Pauses an undo of a.jpg at each file operation in turn, and interferes there.
+fn interfere_with_undo(interfere: concurrent fn()) {
+  if each(false, true) { main_host().edit_disk(disk => disk.mount("Downloads")) }
+  file_and_stop(["a.jpg"])
+
+  last_operation = 350
+  operation = each(1..=last_operation)
+  (_, interfered) = sim.pause_at_file_operation(operation, 1m, () => undo_with(), _ => interfere())
+  if operation == last_operation { expect interfered is none }  // So none was left out.
+  if interfered is none { interfere() }
+}
+
+test "a file that takes the name during an undo isn't overwritten" with scenarios {
+  set_time_limit(120s)
+  with_machine(() => {
+    write_file("Taxes/mine", "mine")
+    interfere_with_undo(() => if read_file("Downloads/a.jpg") is none {
+      drag("Taxes/mine", "Downloads/a.jpg")
+    })
+
+    expect visible_contents().sorted() == ["%PDF a.jpg", "mine"] and names_in("Pictures").is_empty()
+  })
+}
+
+test "a file that the owner drags away during an undo ends up only there" with scenarios {
+  set_time_limit(120s)
+  with_machine(() => {
+    interfere_with_undo(() => {
+      folder = if read_file("Pictures/a.jpg") is none { "Downloads" } else { "Pictures" }
+      drag("./{folder}/a.jpg", "Taxes/a.jpg")
+      write_file("route", "{folder} -> Taxes  a.jpg (10 bytes)")
+    })
+
+    _ = start_watching()
+    expect files_later() == "Taxes/a.jpg" and read_file("route") == listed_corrections().join("\n")
+  })
+}
+
+// The last version with no history saved this, after it filed old.pdf in Documents.
+const ledger_without_history = """
+  646f776e736f7274848da8b5c9abed46f4606062c2438012476f6c642e70646685df304f35b36cb2aef7fe476f6c
+  642e706466c0796449446f63756d656e7473621b9633856b1b00b55b128400002f07e5b3fcfa02621b9033856b00
+  1f19f609472ef250180c6016fd456d646f776e736f7274
+  """
+
+test "an earlier version's moves aren't listed or undone" with scenarios {
+  with_machine(() => {
+    file_and_stop(["old.pdf"])
+    write_file(
+      ledger_path,
+      codec.from_hex(ledger_without_history.replace("\n", "")) else panic("it's hex"),
+    )
+    expect listed_moves().is_empty() and undo_with("--name *") == printing(["No moves."])
+
+    file_and_stop(["a.pdf", "b.jpg"])
+    expect undo_with("--name *")
+      == printing(["Documents/a.pdf -> a.pdf", "Pictures/b.jpg -> b.jpg"])
+  })
+}
+
+test "undo moves nothing if a byte of the ledger has changed" with scenarios {
+  set_time_limit(120s)
+  with_machine(() => {
+    file_and_stop(["a.pdf"])
+    expect_damage_to_be_refused()
+    expect files_later() == "Documents/a.pdf"
   })
 }

@@ -41,6 +41,8 @@ pub type Sorter {
   // When each download that looks finished may move, if it stays as it is until then.
   due: Map<Text, MonotonicTime> = Map(),
   departures: Departures = Departures.new(),
+  // The files that are taken to be as they last were, since undo wasn't given their folders.
+  unlisted: Set<Place> = Set(),
 }
   // No placeholder, partial file or file with a companion is ever due.
   claim every name, _ in @due {
@@ -144,7 +146,7 @@ fn Sorter.look(edit self) {
 
   @sync_unfinished_moves()
   downloads = @setup.downloads.name
-  var listings = Map<Text, Listing>(), look = List<Sighting>(), unknown = Set<Place>()
+  var listings = Map<Text, Listing>(), look = List<Sighting>(), unknown = copy @unlisted
   for name, folder in @setup.watched {
     invariant every done, kept in listings {
       any Folder.list(listed, _, _) returned listing {

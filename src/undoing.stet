@@ -5,6 +5,7 @@ part of sorter
 pub fn undo(setup: Setup, selection: Selection) -> Bool {
   _lock = ledger_file.lock(setup.state)
   var sorter = Sorter.load(setup)
+  sorter.unlisted = sorter.ledger.places_outside(Set.of(setup.watched.keys()))
   sorter.look()
   now = Clock.now()
   check_folders(

@@ -58,15 +58,26 @@ fn Ledger.guess_files(self, edit look: List<Sighting>, departed: Set<Text>) {
   }
 }
 
+// Where the files in any other folders were last seen.
+pub fn Ledger.places_outside(self, folders: Set<Text>) -> Set<Place> {
+  var places = Set.of(@history.map((_, move) => move.place))
+  for _, entry in @entries { places.add(entry.last_place()) }
+  places.retain(place => not folders.has(place.folder))
+  places
+}
+
+fn Entry.last_place(self) -> Place {
+  Place { folder: if @standing is :filed(to) { to } else { @folder }, name: @name }
+}
+
 // Returns what was last seen of the files that should be in these places.
 fn Ledger.recall(self, places: Set<Place>, departed: Set<Text>) -> List<Sighting> {
   @entries.filter_map((id, entry) => {
-    folder = if entry.standing is :filed(to) { to } else { entry.folder }
-    place = Place { folder, name: entry.name }
+    place = entry.last_place()
     if not places.has(place) or not entry.may_be_at(place, departed) { return none }
     some(Sighting {
       id,
-      folder,
+      folder: place.folder,
       facts: Facts { name: place.name, size: entry.fingerprint.size, opening: [] },
       modified: entry.fingerprint.rough_time,
       changed: entry.changed else entry.fingerprint.rough_time,
