@@ -12,6 +12,8 @@ fn Ledger.find_news(self, survey: Survey, scope: Scope) -> List<(Int, News)> {
     if not @is_unmoved(seen) { newcomers[seen.place()] = id }
   }
 
+  // A copy is no heir if another file has taken its original's place, but it's all that's left.
+  copies = Map.of_pairs(survey.originals.map((id, original) => (original, id)))
   for number, move in @history {
     if move.stage is not :filed or scope.hidden.has(move.place) { continue }
     if survey.present.get(move.file) is some(seen) and move.is_unchanged_in(seen) { continue }
@@ -20,6 +22,8 @@ fn Ledger.find_news(self, survey: Survey, scope: Scope) -> List<(Int, News)> {
     if not is_watched and move.presence is :present { found.push((number, :unwatched)) }
     if @find_file(move, survey, newcomers) is some(seen) {
       found.push((number, :seen(seen)))
+    } else if copies.get(move.file) is some(id) {
+      found.push((number, :seen(survey.present[id])))
     } else if is_watched and move.presence is not :missing(_) {
       found.push((number, :missing(survey.now)))
     }

@@ -1672,3 +1672,21 @@ test "undo moves nothing if a byte of the ledger has changed" with scenarios {
     expect files_later() == "Documents/a.pdf"
   })
 }
+
+test "any three steps before an undo go as the model has them" with scenarios {
+  set_time_limit(120s)
+  name = each(model.Name.a, :b_jpg)
+  choices: List<Step> = [
+    :act(0, :drag(:documents)),
+    :act(0, :drag(:pictures)),
+    :act(0, :drag(:unwatched)),
+    :act(0, :rename(:unused)),
+    :act(0, :save),
+    :download(name, :pdf),
+    :stop_or_start,
+    :undo,
+  ]
+  steps: List<Step> = [:download(name, :pdf), each(choices), each(choices), each(choices), :undo]
+  kind = each(DiskKind.all)
+  with_disk(kind, () => model.play(kind, steps))
+}

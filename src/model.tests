@@ -2,8 +2,8 @@
 // should be and which moves were corrections. The real program has to work that out from the disk.
 import file_details
 import io
-import server/scenarios { HostProcess, main_host, read_file, wait }
-import ./machine { listed_corrections, on_machine }
+import server/scenarios { CommandResult, HostProcess, main_host, read_file, run_command, wait }
+import ./machine { listed_corrections, listed_moves, on_machine }
 
 // The last has no birth times either, and gives a new file the inode of one that has gone.
 pub type DiskKind = with_birth_times | without_birth_times | reusing_inodes
@@ -32,6 +32,7 @@ pub type Step =
   | discard(partial: u8)      // It's removed, as a control file is when its download is done.
   | act(file: u8, Action)
   | stop_or_start
+  | undo  // The sorter is stopped, and all of its moves are selected.
 
 pub type Steps = List<Step> where it.size <= 20
 
@@ -63,7 +64,23 @@ data File {
 
 data Partial { name: Text, final_name: Text }
 
-data Model { kind: DiskKind, files: List<File> = [], partials: List<Partial> = [] }
+// One of the sorter's moves, and what the owner has done with its file since.
+data Line {
+  file: Int,
+  name: Text,
+  put: Spot,
+  last_seen: Spot?,
+  is_undone: Bool = false,
+  is_touched: Bool = false,
+  was_seen_away: Bool = false,  // A look didn't find it in that folder.
+}
+
+data Model {
+  kind: DiskKind,
+  files: List<File> = [],
+  partials: List<Partial> = [],
+  lines: List<Line> = [],
+}
 
 fn Fetcher.partial_for(self, final_name: Str) -> Partial {
   stem = final_name.trim_suffix(".jpg")
@@ -77,6 +94,21 @@ fn Fetcher.partial_for(self, final_name: Str) -> Partial {
 }
 
 fn Spot.path(self) -> Path { "./{@place.folder}/{@name}" }
+
+fn Spot.label(self) -> Text { "{@place.folder}/{@name}" }
+
+fn Line.describe(self) -> Text {
+  move = "{@name} -> {@put.label()}"
+  if @is_undone { return "{move}  (undone)" }
+  spot = @last_seen else return "{move}  (gone)"
+  if spot == @put { move } else { "{move}  (now {spot.label()})" }
+}
+
+fn Line.reason_to_leave(self) -> Str? {
+  if @last_seen is none { return "gone" }
+  if @was_seen_away { return "moved by hand" }
+  if @is_touched { "changed" } else { none }
+}
 
 fn is_between_disks(from: Place, to: Place) -> Bool { (from is :pictures) != (to is :pictures) }
 
@@ -108,7 +140,8 @@ fn Model.free_spot(self, place: Place, name: Str) -> Spot {
   }
 
   var spot = Spot { place, name }, number = 1
-  while @is_taken(spot) {
+  while @is_taken(spot)
+      or (place is :downloads and @partials.any(partial => partial.final_name == spot.name)) {
     number += 1
     spot.name = "{stem} ({number}){extension}"
   }
@@ -142,7 +175,7 @@ data Change {
 // Returns none for a step that can't be taken. `number` gives each step contents of its own.
 fn Model.change_for(self, step: Step, number: Int) -> Change? {
   match step {
-    :stop_or_start | :begin(_, _) | :discard(_) => none
+    :stop_or_start | :undo | :begin(_, _) | :discard(_) => none
     :download(name, kind) => {
       spot = Spot { place: :downloads, name: @spell(name, number) }
       if @is_taken(spot) { return none }
@@ -208,6 +241,10 @@ fn Model.file_after(self, before: File, action: Action, number: Int) -> File? {
 fn Model.with_change(self, change: Change) -> Model {
   var changed = self
   changed.partials.retain(partial => change.finished != partial)
+  for edit line in changed.lines {
+    if line.file == change.at { line.is_touched = true }
+  }
+
   if change.before is none {
     changed.files.push(change.after)
   } else {
@@ -273,6 +310,12 @@ fn Model.note_seen(edit self, at: Int) {
 
 // Records the owner's moves, as the sorter should when it looks at the folders.
 fn Model.look(edit self) {
+  for edit line in @lines {
+    file = @files[line.file]
+    line.last_seen = if file.is_in_sight() { some(file.spot) } else { none }
+    if line.last_seen?.place != line.put.place { line.was_seen_away = true }
+  }
+
   for at in 0..@files.size {
     if not @files[at].is_in_sight() {
       if edit @files[at].seen is some(seen) { seen.was_at_last_look = false }
@@ -293,11 +336,42 @@ fn Model.look(edit self) {
 }
 
 fn Model.sort(edit self) {
-  for at in 0..@files.size {
+  for at in List.filled_by(@files.size, at => at).sorted_by(at => copy @files[at].spot.name) {
     file = @files[at]
     place = @destination(file) else continue
     (@files[at].spot, @files[at].is_unsorted) = (@free_spot(place, file.spot.name), false)
     @note_seen(at)
+    put = @files[at].spot
+    @lines.push(Line { file: at, name: file.spot.name, put, last_seen: put })
+  }
+}
+
+// Undoes every move, in the model and on the machine.
+fn Model.undo(edit self) {
+  @look()
+  var expected = "", undone = List<Int>(), removed = List<Spot>()
+  for at in 0..@lines.size {
+    line = @lines[at]
+    if line.is_undone { continue }
+    if line.reason_to_leave() is some(reason) {
+      expected += "left {line.put.label()}: {reason}\n"
+      continue
+    }
+
+    if line.put.place is :pictures { removed.push(line.put) }
+    spot = @free_spot(:downloads, line.name)
+    (@files[line.file].spot, @lines[at].is_undone) = (spot, true)
+    expected += "{line.put.label()} -> {spot.name}\n"
+    undone.push(line.file)
+  }
+
+  printed = @run_undo(removed)
+  expect printed.exit_code == 0
+    and printed.stdout == if expected == "" { "No moves.\n" } else { expected }
+  for at in undone {
+    @note_seen(at)
+    @files[at].is_unsorted = true
+    if edit @files[at].seen is some(seen) { seen.was_unsorted = true }
   }
 }
 
@@ -313,6 +387,7 @@ fn Model.expect_to_match_machine(self) {
     })
   }
 
+  expect listed_moves() == @lines.map(line => line.describe())
   expect listed_corrections().sorted() == @files.filter_map(file => file.correction).sorted()
 }
 
@@ -339,6 +414,31 @@ fn Model.keep_inode(self, spot: Spot) {
     io.make_folders(folder)
     file_details.make_hard_link(spot.path(), link)
   })
+}
+
+// A link would count as a change, so the inodes that an undo frees are held open, and then used up.
+fn Model.run_undo(self, removed: [Spot]) -> CommandResult {
+  var printed = CommandResult {}, inodes = Set<Int>()
+  folder: Path = "Pictures/{keepsakes}"
+  on_machine(() => {
+    io.make_folders(folder)
+    var held = List<io.File>()
+    for spot in removed {
+      if @kind is not :reusing_inodes { held.push(io.open(spot.path())) }
+    }
+
+    printed = run_command("undo {machine.watched_names.join(" ")} --name *")
+    for file in held { inodes.add(file.stat().inode) }
+  })
+
+  on_machine(
+    () => while not inodes.is_empty() {
+      filler = io.create_new("{folder}/filler {io.list_names(folder).size}", none)
+      _ = inodes.swap_remove(filler.stat().inode)
+    }
+  )
+
+  printed
 }
 
 fn Model.make_on_machine(self, change: Change) {
@@ -392,6 +492,9 @@ pub fn play(kind: DiskKind, steps: [Step]) {
         some(running) => running.signal(:kill)
         none => process = machine.start_watching()
       }
+    } else if step is :undo {
+      if process.take() is some(running) { running.signal(:kill) }
+      model.undo()
     } else if process is none
         and model.change_for(step, number) is some(change)
         and not model.with_change(change).can_be_told() {
