@@ -40,6 +40,19 @@ pub data Move {
   presence: Presence = :present,
 }
 
+// Whether a later version is of the same move, and has forgotten neither an undo nor a hold.
+pub spec fn Move.is_kept_in(self, later: Move) -> Bool {
+  later.stage is not :filing
+    and (later.time, later.from, later.to) == (@time, @from, @to)
+    and (@stage is not :undone or later.stage is :undone)
+    and (@hold is none or later.hold is not none)
+}
+
+// Whether it's the file, where the sorter put it and with no sign that anyone has touched it.
+pub spec fn Move.is_as_filed(self, seen: Sighting) -> Bool {
+  @hold is none and seen.id == @file and seen.place() == @to and seen.changed == @changed
+}
+
 pub fn Move.new(seen: Sighting, folder: Str) -> Move {
   Move {
     time: Moment.epoch(),  // This and the new name aren't known until it's made.
@@ -57,6 +70,12 @@ pub fn Move.complete(edit self, name: Str, at: Moment) {
   @place = @to
 }
 
+pub fn Move.settle_undo(edit self, is_made: Bool, changed: FileTime) {
+  require @stage is :undoing
+
+  (@stage, @changed) = (if is_made { :undone } else { :filed }, changed)
+}
+
 pub fn Move.note_seen(edit self, seen: Sighting) {
   // The hash of a file that can't be read is only the ledger's guess.
   if seen.is_read() or not @resembles(seen) { @fingerprint = seen.fingerprint() }
@@ -64,6 +83,9 @@ pub fn Move.note_seen(edit self, seen: Sighting) {
 }
 
 pub fn Move.take_in(edit self, news: News) {
+  // Any move by hand sets the ctime, even one out and back.
+  claim if news is :seen(seen) and seen.changed != old @changed { @hold is not none }
+
   match news {
     :seen(seen) => {
       if @reason_in(seen) is some(reason) { @hold_for(reason) }
@@ -99,6 +121,8 @@ pub fn Move.reason_to_leave(self) -> Reason? {
 }
 
 pub fn Move.may_undo(self, seen: Sighting) -> Bool {
+  claim if result { @is_as_filed(seen) }
+
   @stage is :filed and @reason_to_leave() is none and @is_unchanged_in(seen)
 }
 

@@ -50,7 +50,7 @@ pub type Ledger {
   leftovers: Map<FileId, Leftover> = Map(),
 }
   // Once a file is to be left alone, nothing changes that but an undo.
-  claim every method except [settle_undos] {
+  claim every method except [settle_undos, move_entry_back] {
     every id: FileId {
       if (old self).leaves_alone(id) { @leaves_alone(id) }
     }
@@ -65,6 +65,16 @@ pub type Ledger {
   claim every method except [observe, learn_from] {
     identical(@latest_corrections, old @latest_corrections)
   }
+
+  claim every number, _ in @history { number <= @batch }
+
+  // Only the sorter's announcement adds to the history.
+  claim every method except [announce_move] {
+    every number, _ in @history { (old @history).has(number) }
+  }
+
+  // A move that's known to have been made keeps its line.
+  claim every method { @keeps_lines_of(old self) }
 
 pub Ledger is Bytes { is_saved = true }
 
@@ -81,6 +91,12 @@ pub fn Ledger.corrections(self) -> List<Correction> {
 
 pub spec fn Ledger.leaves_alone(self, id: FileId) -> Bool {
   @entries.get(id) is some(entry) and entry.standing is :filed(_) | :placed | :copied(_) | :gone(_)
+}
+
+spec fn Ledger.keeps_lines_of(self, earlier: Ledger) -> Bool {
+  every number, move in earlier.history {
+    move.stage is :filing or (@history.get(number) is some(later) and move.is_kept_in(later))
+  }
 }
 
 // Whether the sorter has announced that it moves this file to this folder.

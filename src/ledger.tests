@@ -443,3 +443,29 @@ test "the sorter's copy is known for its own, though it can't be read at first" 
   ledger.match_unread(edit look, Set(), Departures.new())
   expect ledger.would_sort(look, at: 10m) and ledger.corrected() == "a from Documents to Taxes"
 }
+
+test "an undo's copy is a download again, though it has its former id and can't be read at first" {
+  scope = Scope { watched: Set.of(["Downloads", "Pictures"].map(name => copy name)), hidden: Set() }
+  (download, filed) = (unborn(1, "Downloads/a"), unborn(2, "Pictures/a", contents: 1))
+  done = Attempt.begun(Progress { name: "a", method: :copied, time: Moment.epoch(), is_done: true })
+  var ledger = Ledger.new()
+  ledger.see([download])
+  ledger.announce_move(download, "Pictures")
+  ledger.note_attempt(download.id, done)
+  ledger.settle_moves([filed], scope)
+  ledger.see([filed])
+
+  expect ledger.announce_undo(1, filed, Selection { since: 1h, name: none })
+  ledger.note_attempt(filed.id, done)
+  for seen in [
+    Sighting { ..download, id: download.unread_id(), contents: :unread(none) },
+    download,
+  ] {
+    var look: List<Sighting> = [seen]
+    ledger.match_unread(edit look, Set(), Departures.new())
+    ledger.settle_undos(look, scope)
+    ledger.see(look, at: 1m)
+  }
+
+  expect ledger.may_sort(download) and ledger.corrected() == ""
+}

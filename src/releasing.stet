@@ -1,9 +1,15 @@
 // The ledger's side of an undo, which is the only way for a filed file to become a download again.
 part of ledger
 
+pub spec fn Ledger.expects_undo(self, number: Int, seen: Sighting) -> Bool {
+  @history.get(number) is some(move) and move.stage is :undoing and move.is_as_filed(seen)
+}
+
 // Returns false if the move can't be undone. Otherwise, save the ledger before moving the file.
 pub fn Ledger.announce_undo(edit self, number: Int, seen: Sighting, selection: Selection) -> Bool {
-  if not @history[number].may_undo(seen) { return false }
+  claim if result { @expects_undo(number, seen) }
+
+  if not @history[number].may_undo(seen) or @attempts.has(seen.id) { return false }
   @history[number].stage = :undoing
   @history[number].wanted_by = selection
   @attempts[seen.id] = :announced
@@ -17,43 +23,75 @@ pub fn Ledger.end_undo(edit self, selection: Selection) {
   }
 }
 
-pub fn Ledger.is_undoing(self) -> Bool { @history.any((_, move) => move.stage is :undoing) }
-
 // Moves the entries of the files that have been put back, so that the look shows no move to learn
 // from. It takes the look before `note_returns` and `observe` do.
-pub fn Ledger.settle_undos(edit self, edit look: List<Sighting>, scope: Scope) {
-  if not @is_undoing() { return }
+pub fn Ledger.settle_undos(edit self, look: [Sighting], scope: Scope) {
+  // All that may be sorted again is what has arrived in the downloads folder by an announced undo.
+  claim every id: FileId {
+    if (old self).leaves_alone(id) and not @leaves_alone(id) { (old self).is_put_back(id, look) }
+  }
+
+  pending = @moves_at(:undoing)
+  if pending.is_empty() { return }
   var index = @index(look, scope), new_ids = Map<FileId, FileId>()
   newcomers =
     Set.of(index.unexplained.map(at => (look[at].folder, look[at].fingerprint().without_opening())))
-  for number in @numbers_at(:undoing) {
-    move = copy @history[number]
+  for (number, move) in pending {
+    invariant @keeps_lines_of(old self)
+    invariant every other, _ in @history { (old @history).has(other) }
+    invariant every id: FileId {
+      if (old self).leaves_alone(id) and not @leaves_alone(id) { (old self).is_put_back(id, look) }
+    }
+
     found = @trace(move, move.to, move.from, look, scope, edit index) else continue
-    attempt = copy @attempts[move.file]
+    has_twin = newcomers.has((move.from.folder, move.fingerprint.without_opening()))
+    if found.is_made and found.arrival is some(at) { new_ids[move.file] = look[at].id }
+    @move_entry_back(move, found, look, has_twin)
+    changed = @changed_by_undo(move, look, index) else move.changed
+    @history[number].settle_undo(found.is_made, changed)
     @end_attempt(move.file, found)
-    @history[number].stage = if found.is_made { :undone } else { :filed }
-
-    // A power cut can lose a rename and keep its ctime.
-    if index.find(move, move.to, look) is some(at)
-        and attempt.was_under_way(look[at].changed.moment(), index.last_noted) {
-      @history[number].changed = look[at].changed
-    }
-
-    has_arrived = found.arrival is not none
-      or newcomers.has((move.from.folder, move.fingerprint.without_opening()))
-    may_be_made = attempt is not :withdrawn and not found.has_stayed and has_arrived
-    if found.is_made or may_be_made { @entries[move.file].folder = move.from.folder }
-
-    edit arrival = look[found.arrival else continue]
-    if not arrival.is_read() { arrival.contents = :unread(move.fingerprint.opening_hash) }
-    if found.is_made {
-      @entries[move.file].standing = :gone(Moment.epoch())  // It leaves no vacancy.
-      @entries[arrival.id] = Entry.new(arrival, if found.is_untouched { :fresh } else { :placed })
-      new_ids[move.file] = arrival.id
-    } else if found.has_stayed and arrival.id != move.file {
-      @entries[arrival.id] = Entry.new(arrival, :placed)  // It's no half of a move of the owner's.
-    }
   }
 
   @follow_new_ids(new_ids)
+}
+
+spec fn Ledger.is_put_back(self, id: FileId, look: [Sighting]) -> Bool {
+  any _, move in @history {
+    move.stage is :undoing and any seen in look {
+      seen.id == id and seen.folder == move.from.folder and move.resembles(seen)
+    }
+  }
+}
+
+// `has_twin` says that a file like this one has appeared in the downloads folder, under any name.
+fn Ledger.move_entry_back(edit self, move: Move, found: Trace, look: [Sighting], has_twin: Bool) {
+  claim identical(@history, old @history)
+  claim every id: FileId {
+    if (old self).leaves_alone(id) and not @leaves_alone(id) {
+      found.is_untouched and found.arrival is some(at) and look[at].id == id
+    }
+  }
+
+  may_be_made = @attempts[move.file] is not :withdrawn
+    and not found.has_stayed
+    and (found.arrival is not none or has_twin)
+  if found.is_made or may_be_made { @entries[move.file].folder = move.from.folder }
+
+  arrival = look[found.arrival else return]
+  if found.is_made {
+    @entries[move.file].standing = :gone(Moment.epoch())  // It leaves no vacancy.
+    @entries[arrival.id] = Entry.new(arrival, if found.is_untouched { :fresh } else { :placed })
+  } else if found.has_stayed and arrival.id != move.file {
+    @entries[arrival.id] = Entry.new(arrival, :placed)  // It's no half of a move of the owner's.
+  }
+}
+
+// A power cut can lose a rename and keep its ctime. Returns that ctime.
+fn Ledger.changed_by_undo(self, move: Move, look: [Sighting], index: Index) -> FileTime? {
+  changed = look[try index.find(move, move.to, look)].changed
+  if @attempts[move.file].was_under_way(changed.moment(), index.last_noted) {
+    changed
+  } else {
+    none
+  }
 }

@@ -14,6 +14,11 @@ data Index {
   last_noted: Moment? = none,
 }
 
+spec fn Index.is_of(self, look: [Sighting]) -> Bool {
+  (every place, at in @by_place { at < look.size and look[at].folder == place.folder })
+    and every key, at in @by_inode { at < look.size and look[at].folder == key.0 }
+}
+
 // What a look shows of one move.
 data Trace {
   progress: Progress?,
@@ -58,11 +63,13 @@ fn Ledger.progress_of(self, move: Move) -> Progress? {
 
 // Takes the next look before `note_returns` and `observe` do.
 pub fn Ledger.settle_moves(edit self, look: [Sighting], scope: Scope) {
-  numbers = @numbers_at(:filing)
-  if numbers.is_empty() { return }
+  pending = @moves_at(:filing)
+  if pending.is_empty() { return }
   var index = @index(look, scope), unmade = Set<Int>()
-  for number in numbers {
-    move = copy @history[number]
+  for (number, move) in pending {
+    invariant @keeps_lines_of(old self)
+    invariant every other, _ in @history { (old @history).has(other) }
+
     found = @trace(move, move.from, move.to, look, scope, edit index) else continue
     @end_attempt(move.file, found)
     if found.is_made { @history[number] = as_filed(move, found, look) } else { unmade.add(number) }
@@ -86,11 +93,19 @@ fn as_filed(take move: Move, found: Trace, look: [Sighting]) -> Move {
   move
 }
 
-fn Ledger.numbers_at(self, stage: Stage) -> List<Int> {
-  @history.filter_map((number, move) => if move.stage == stage { some(number) } else { none })
+fn Ledger.moves_at(self, stage: Stage) -> List<(Int, Move)> {
+  claim every pair in result { @history.get(pair.0) == pair.1 and pair.1.stage == stage }
+
+  @history.filter_map((number, move) => if move.stage == stage {
+    some((number, move))
+  } else {
+    none
+  })
 }
 
 fn Ledger.index(self, look: [Sighting], scope: Scope) -> Index {
+  claim result.is_of(look)
+
   noted = @attempts.filter_map((_, attempt) => if attempt is :begun(progress) {
     some(progress.time)
   } else {
@@ -125,12 +140,17 @@ fn Ledger.trace(
   scope: Scope,
   edit index: Index,
 ) -> Trace? {
-  progress = @progress_of(move)
-  target = Place {
-    folder: goal.folder,
-    name: progress?.name else @leftover_name(move.file, goal.folder) else goal.name,
+  proved require index.is_of(look)
+  claim index.is_of(look)
+  claim if result is some(found) and found.is_untouched {
+    found.arrival is some(at)
+      and at < look.size
+      and look[at].folder == goal.folder
+      and move.resembles(look[at])
   }
 
+  progress = @progress_of(move)
+  target = @target_of(move, goal)
   arrival = @find_arrival(move, target, look, index)
 
   // A copy is only the moved file once the original has gone, and not if that was dragged away.
@@ -163,6 +183,12 @@ fn Ledger.trace(
 
   if arrival is some(at) { _ = index.unexplained.swap_remove(at) }
   Trace { progress, arrival, is_untouched, was_there, has_stayed, is_made, leftover }
+}
+
+// Where the move was last known to be taking its file. `goal` is where it would if that was free.
+fn Ledger.target_of(self, move: Move, goal: Place) -> Place {
+  name = @progress_of(move)?.name else @leftover_name(move.file, goal.folder) else goal.name
+  Place { ..goal, name }
 }
 
 fn Ledger.find_arrival(self, move: Move, target: Place, look: [Sighting], index: Index) -> Size? {

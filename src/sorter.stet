@@ -168,7 +168,7 @@ fn Sorter.look(edit self) {
   @ledger.match_unread(edit look, unknown, departures)
   scope = scope_of(listings, unknown)
   @ledger.settle_moves(look, scope)
-  @ledger.settle_undos(edit look, scope)
+  @ledger.settle_undos(look, scope)
   @ledger.note_returns(look, downloads, departures)
   @ledger.observe(look, scope.watched, downloads, Clock.now(), scope.hidden)
   @due = @due_times(@listings[downloads], listings[downloads], Clock.monotonic())

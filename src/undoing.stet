@@ -3,6 +3,11 @@ part of sorter
 
 // Returns false if any of the files couldn't be moved.
 pub fn undo(setup: Setup, selection: Selection) -> Bool {
+  // Nothing is changed while `watch` is running, or if a folder is missing.
+  claim before Sorter.save(_) { may_go_ahead() }
+  claim before moves.clean_up(_) { may_go_ahead() }
+  claim never uses moves.move except [Sorter.put_back]
+
   _lock = ledger_file.lock(setup.state)
   var sorter = Sorter.load(setup)
   sorter.unlisted = sorter.ledger.places_outside(Set.of(setup.watched.keys()))
@@ -25,6 +30,8 @@ pub fn undo(setup: Setup, selection: Selection) -> Bool {
   is_complete
 }
 
+spec fn may_go_ahead() -> Bool { ledger_file.lock returned _ and check_folders returned _ }
+
 fn check_folders(setup: Setup, selected: [history.Move]) {
   for move in selected {
     if not setup.watched.has(move.to.folder) {
@@ -42,8 +49,19 @@ fn check_folders(setup: Setup, selected: [history.Move]) {
 }
 
 fn Sorter.put_back(edit self, chosen: Map<Int, history.Move>, selection: Selection) -> Bool {
+  // It only moves a file that's as the sorter left it, and once the saved ledger knows of the undo.
+  claim before moves.move(_, _, target, _) { target.name == (old @setup).downloads.name }
+
+  claim before moves.move(seen, _, _, _) {
+    any Sorter.save(sorter) returned _ {
+      sorter.saved is some(saved) and any number, _ in chosen { saved.expects_undo(number, seen) }
+    }
+  }
+
   var ready = Map<Int, Sighting>()
   for number, move in chosen {
+    invariant every done, file in ready { chosen.has(done) and @ledger.expects_undo(done, file) }
+
     listing = @listings.get(move.to.folder) else continue
     seen = listing.files.get(move.to.name) else continue
     if @ledger.announce_undo(number, seen, selection) { ready[number] = seen }

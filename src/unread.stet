@@ -44,12 +44,18 @@ fn Ledger.guess_files(self, edit look: List<Sighting>, departed: Set<Text>) {
     }
   }
 
+  returning = Map.of(@moves_at(:undoing), ((_, move)) => (@target_of(move, move.from), move))
   for edit seen in look {
     if seen.is_read() { continue }
     outline = seen.fingerprint()
     known = by_inode.get(seen.inode()) else []
     if known.first_where(id => @entries[id].fingerprint.without_opening() == outline) is some(id) {
       (seen.id, seen.contents) = (id, :unread(@entries[id].fingerprint.opening_hash))
+    } else if returning.get(seen.place()) is some(move) and move.resembles(seen) {
+      // It's an undo's copy. With no birth times, it may have the id that it had as a download.
+      seen.contents = :unread(move.fingerprint.opening_hash)
+      former = FileId.named(seen.inode(), seen.facts.name)
+      if @entries.has(former) { seen.id = former }
     } else if sent.get((seen.folder, outline)) is some(original) {
       seen.contents = :unread(original.opening_hash)  // It's the sorter's copy.
     } else if known.first_where(id => @entries[id].may_be_at(seen.place(), departed)) is some(id) {
