@@ -1311,10 +1311,11 @@ test "a move keeps its line, whatever the owner does with the file after a kill"
   with_disk(each(DiskKind.all), () => {
     kill_during_batch()
     scenarios.remove_file("Documents/a.pdf")
-    drag("Documents/b.pdf", "Taxes/x.pdf")
+    place = each("Taxes/x.pdf", "Downloads/b.pdf")
+    drag("Documents/b.pdf", path_of(place))
     _ = start_watching()
     expect listed_moves()
-      == ["a.pdf -> Documents/a.pdf  (gone)", "b.pdf -> Documents/b.pdf  (now Taxes/x.pdf)"]
+      == ["a.pdf -> Documents/a.pdf  (gone)", "b.pdf -> Documents/b.pdf  (now {place})"]
   })
 }
 
@@ -1689,4 +1690,25 @@ test "any three steps before an undo go as the model has them" with scenarios {
   steps: List<Step> = [:download(name, :pdf), each(choices), each(choices), each(choices), :undo]
   kind = each(DiskKind.all)
   with_disk(kind, () => model.play(kind, steps))
+}
+
+test "a file that's saved with a backup is still there, and one that's renamed is followed"
+    with scenarios {
+  (other, remark) = each(
+    ("a.pdf~", ""),
+    ("a.pdf.orig", ""),
+    ("a.bak", ""),
+    ("jan.pdf", "  (now Documents/jan.pdf)"),
+  )
+  with_disk(each(DiskKind.all), () => {
+    process = start_watching()
+    fetch("a.pdf")
+    drag("Documents/a.pdf", "Documents/{other}")
+    if other.ends_with("~") { wait(1s) }
+    write_file("Documents/a.pdf", "%PDF saved")
+    wait(10s)
+    stop(process)
+    expect listed_moves() == ["a.pdf -> Documents/a.pdf{remark}"]
+    expect undo_with() == printing(["left Documents/a.pdf: changed"])
+  })
 }

@@ -155,8 +155,10 @@ fn Ledger.trace(
 
   // A copy is only the moved file once the original has gone, and not if that was dragged away.
   is_copy = arrival is some(at) and not move.is_of(look[at])
+  is_at_source = index.find(move, source, look) is some(at)
+    and not (arrival is none and is_dragged_back(move, look[at], progress))
   has_stayed = not scope.shows(source)
-    or index.find(move, source, look) is not none
+    or is_at_source
     or (is_copy
       and scope.watched.any(
         folder => index.find(move, Place { ..source, folder }, look) is not none
@@ -189,6 +191,15 @@ fn Ledger.trace(
 fn Ledger.target_of(self, move: Move, goal: Place) -> Place {
   name = @progress_of(move)?.name else @leftover_name(move.file, goal.folder) else goal.name
   Place { ..goal, name }
+}
+
+// A power cut that undid the rename would have left the ctime from that, or an earlier one. This is
+// sure enough for a line in the history, but after an undo it would make a correction.
+fn is_dragged_back(move: Move, seen: Sighting, progress: Progress?) -> Bool {
+  move.stage is :filing
+    and progress is some(Progress { method: :renamed, arrived: some(arrived), .. })
+    and seen.changed > arrived
+    and move.resembles(seen)
 }
 
 fn Ledger.find_arrival(self, move: Move, target: Place, look: [Sighting], index: Index) -> Size? {
