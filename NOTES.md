@@ -82,8 +82,8 @@
   saved. A ledger that's cut short or has a changed byte is refused and never replaced. One from a
   version with no checksum is believed if it decodes, and gains one as soon as `watch` starts. That
   version then refuses it.
-- The ledger forgets no file, at about 100 bytes each. A correction also holds the file's first 512
-  bytes, so only its owner can read the ledger.
+- The ledger forgets no file, at about 100 bytes each, and no move, at about 170. A correction also
+  holds the file's first 512 bytes, so only its owner can read the ledger.
 - Watched folders need different names. If one is given a new name, its files all stay where they
   are. Only those that had a correction get one, in its place, from the old name to the new.
 - `preview` waits a second for a lease. It gives an error for a file whose folder it can't list, since
@@ -108,3 +108,6 @@
   is `(gone)`.
 - `--name` doesn't match folders' names. `--since` can't be negative, and selects any move that's
   dated in the future.
+- Earlier versions refuse a ledger that has a history.
+- A move whose record a crash has lost gets no line if I move, change or delete its file before the
+  next look. An undo whose record is lost then doesn't show as `(undone)`.

@@ -46,9 +46,40 @@ at the time. `downsort corrections` lists them, and after three of a kind (`--ex
       # 2027-01-06  Documents -> Taxes  invoice-2.pdf (7 bytes)
       # 2027-01-06  Documents -> Taxes  invoice-3.pdf (7 bytes)
 
+## History and undo
+`downsort history` lists the sorter's moves in the order made, with times in UTC:
+
+    2027-01-06 14:02  report.pdf -> Documents/report (2).pdf
+    2027-01-06 14:05  a.pdf -> Documents/a.pdf  (now Taxes/2026.pdf)
+
+A line may also end in `(undone)`, or in `(gone)` if the file is in no watched folder. That's as of
+the sorter's last look. `--since 10m` selects the moves made within that time, and `--name "*.jpg"`
+those where any file name on the line matches, as in a rule. After a kill, the one move that was under
+way may only be listed once `watch` or `undo` has run, and after a power cut so may the last few.
+
+To take back a bad sort, stop `watch`, and give `undo` the same folders and at least one of those
+options:
+
+    $ downsort undo ~/Downloads ~/Pictures ~/Videos ~/Documents ~/Documents/Taxes --since 1h
+    Documents/report (2).pdf -> report.pdf
+    left Documents/a.pdf: moved by hand
+
+Each file goes back under the name that it had, with a number if that's taken or has a companion. It's
+then a download again, for the next `watch` to sort, and that's no correction. A file is left if it was
+`already there` before the move, is `gone`, was `moved by hand`, or has been `changed`. One that's open
+for writing, has a companion, or can't be read or moved is named on standard error, the exit is 1, and
+a later `undo` can retry it. After a kill or a power cut, the same command finishes the job.
+
+**`changed` means renamed or edited, and also that downsort can't tell whether you moved the file.**
+A move out and back between two looks, as while the sorter is off, leaves only a new ctime. So does
+`chmod`, a hard link or an extended attribute, and after any of them the file is left. If a crash has
+lost the record of a move's own ctime, one within half a second of that move counts as the sorter's,
+and any other as yours.
+
+## State
 What it remembers is in `~/.local/state/downsort`. `--rules`, `--state` and the XDG variables choose
-other places. If the ledger there is damaged, `watch`, `corrections` and `suggest` say so, touch
-nothing and exit with 1.
+other places. If the ledger there is damaged, every command but `preview` says so, touches
+nothing and exits with 1.
 
 ## Rules
 A rule is one or more conditions joined by `and`, then `->` and a folder.
@@ -59,17 +90,19 @@ A rule is one or more conditions joined by `and`, then `->` and a folder.
 | `size < 20MB` | the size compares so, with `<`, `<=`, `>` or `>=`. 1kB is 1,000 bytes, and 1KiB is 1,024 |
 | `bytes TEXT`, `bytes TEXT at N` | those bytes are at the start, or at offset N, within the first 512 |
 
-Put quotes around a word that has spaces or is a keyword. Inside them, `\x89`, `\"` and `\\` are escapes.
+Put quotes around a word that has spaces or is a keyword. Inside them, `\x89`, `\"` and `\\` are
+escapes.
 
 ## What's proved, and what isn't
 The proofs are about what downsort does with what it sees. That Linux tells it the truth is assumed.
 
 **A file that you moved is never sorted again.** Proved: once a look at the folders finds that a
-known file has left its folder, the ledger never again allows it to be sorted, and only files that
-it allows are moved. Recognizing the same file after a restart, an editor's save or a move between
-disks is only tested, and so is noticing one that leaves and comes back between two looks.
+known file has left its folder, the ledger never again allows it to be sorted, except by an undo
+(below), and only files that it allows are sorted. Recognizing the same file after a restart, an
+editor's save or a move between disks is only tested, and so is noticing one that leaves and comes
+back between two looks.
 
-**Only finished downloads move.** Proved: a file is only moved if the same pass listed it in the
+**Only finished downloads move.** Proved: a file is only sorted if the same pass listed it in the
 downloads folder as not empty, with no temporary name, and with no companion that's its name plus a
 known suffix. It goes to the folder that the rules choose. A pass only picks files that are due, and
 one that's new or has changed isn't due for the settle time. Before each rename, the file has been
@@ -77,22 +110,36 @@ checked again for a companion, a writer, and another size or ctime. Only tested:
 suffixes, that this check comes after any copying and asks for the right companions, and that it
 finds Firefox's random names within a second.
 
-**No move overwrites or loses a file.** Proved: a move writes only by renames and copies that fail
-if the name is taken. It goes on to remove the original only once the target was found to hold it
-too, and between disks only once that's synced. It removes nothing but a hidden draft, a file that
-it has just set aside, or its own copy while the original still exists. Only tested: the checks that
-say so, which compare two files or ask which file has a name, and surviving kills, power cuts and
-failing disks.
+**No move overwrites or loses a file.** That includes an undo's. Proved: apart from its notes in the
+state folder, a move writes only by renames and copies that fail if the name is taken. It goes on to
+remove the original only once the target was found to hold it too, and between disks only once
+that's synced. It removes nothing but a hidden draft, a file that it has just set aside, or its own
+copy while the original still exists. Only tested: the checks that say so, which compare two files
+or ask which file has a name, and surviving kills, power cuts and failing disks.
 
 **Only your own moves are corrections.** Proved: the saved ledger announces each of the sorter's
 moves before it's made. Finding a file where an announced move would leave it, even as a new copy,
 is never a correction. Each correction is of a file that was found outside the folder where it
 belonged, or of a copy whose original has gone from there, and a file's first is only for a move out
-of a folder that's still watched. Any other known file that has left such a folder, and is read and found
-unchanged in one other, gets a correction, unless the last look had missed it. None is ever dropped,
-though one may be replaced. Only tested: that it's the same file's later correction that replaces it,
-what counts as a copy, which of several counts as the move, and that the ledger keeps an
-announcement for as long as the move may have been made.
+of a folder that's still watched. Any other known file that has left such a folder, and is read and
+found unchanged in one other, gets a correction, unless the last look had missed it. None is ever
+dropped, though one may be replaced. Only tested: that it's the same file's later correction that
+replaces it, what counts as a copy, which of several counts as the move, and that the ledger keeps
+an announcement for as long as the move may have been made.
+
+**Undo only takes back what the sorter put there.** Proved: it only moves a file that it saw where a
+move in the history put it, with the identity and ctime on record, and only after saving the ledger
+with that undo announced. Once the history is told of a new ctime for a file, which any move by hand
+gives it, that move can never be undone. The only file that an undo makes sortable is one in the
+folder that the move came from, with its file's size and rough time. It saves and moves nothing
+before it has the lock and has passed the check of its folders. Only tested: that check, the
+selection, the reasons, that each look tells the history of the right file, that an undo is never a
+correction, and finishing one after a kill, a power cut or an error at each step.
+
+**The history lists each move once.** Proved: only the sorter's announcement of a move adds to the
+ledger's history. Once a look has found that the move was made, it's never dropped, its time and
+names never change, and if it's undone it stays so. Only tested: deciding whether a move was made,
+what has become of its file, and what's printed.
 
 **A file that can't be read waits, and nothing else does.** Proved: a file is only moved after a
 read of opening bytes has succeeded in that move, and a correction is only of a file that has been
@@ -108,12 +155,15 @@ fails it if any one byte differs. That each command goes through that check, and
 before it still open, is only tested.
 
 **That a finished download does get sorted** is only tested. The real program runs on a simulated
-machine beside a plain model, which knows where each file should be and which moves were
-corrections. The steps are downloads, placeholders, partial files, drags, renames, edits, saves,
-deletions and restarts, with names that repeat, two disks, and with and without birth times. The
-model turns the sorter on before a step that NOTES.md says it can't follow, so those cases, and your
-own copies of a file, only have examples. Other tests try the short trips and renames that a file
-can make between two looks, and let you or a browser interfere at each step of a move. The scripts in
-test/ run the built program on real disks.
+machine beside a plain model, which knows where each file should be, which moves were corrections,
+and what `history` and `undo` should print. The steps are downloads, placeholders, partial files,
+drags, renames, edits, saves, deletions, undos and restarts, with names that repeat, two disks, and
+with and without birth times. The model turns the sorter on before a step that NOTES.md says it
+can't follow, so those cases, and your own copies of a file, only have examples. Other tests try the
+short trips and renames that a file can make between two looks, and let you or a browser interfere
+at each step of a move. The scripts in test/ run the built program on real disks.
 
 Checked when `watch` starts: every rule's folder is watched, and no two folders have the same name.
+
+package.stet has to say `may read anything`, since `preview` lists the folder above each file.
+test/reach.py fails if the compiler finds any other use of that.
