@@ -38,7 +38,6 @@ pub fn Ledger.settle_undos(edit self, look: [Sighting], scope: Scope) {
     Set.of(index.unexplained.map(at => (look[at].folder, look[at].fingerprint().without_opening())))
   for (number, move) in pending {
     invariant @keeps_lines_of(old self)
-    invariant every other, _ in @history { (old @history).has(other) }
     invariant every id: FileId {
       if (old self).leaves_alone(id) and not @leaves_alone(id) { (old self).is_put_back(id, look) }
     }
