@@ -131,10 +131,11 @@ an announcement for as long as the move may have been made.
 move in the history put it, with the identity and ctime on record, and only after saving the ledger
 with that undo announced. Once the history is told of a new ctime for a file, which any move by hand
 gives it, that move can never be undone. The only file that an undo makes sortable is one in the
-folder that the move came from, with its file's size and rough time. It saves and moves nothing
-before it has the lock and has passed the check of its folders. Only tested: that check, the
-selection, the reasons, that each look tells the history of the right file, that an undo is never a
-correction, and finishing one after a kill, a power cut or an error at each step.
+folder that the move came from, that resembles the moved file. It saves and moves nothing before it
+has the lock and has passed the check of its folders. Only tested: that check, the selection, the
+reasons, that each look tells the history of the right file, what resembles it, which ctime an
+unfinished move or undo made itself, that an undo is never a correction, and finishing one after a
+kill, a power cut or an error at each step.
 
 **The history lists each move once.** Proved: only the sorter's announcement of a move adds to the
 ledger's history. Once a look has found that the move was made, it's never dropped, its time and
