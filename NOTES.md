@@ -1,22 +1,28 @@
 # Notes
 
 ## Open questions
-- **May `history` lag behind a crash until the next look?** It's given no folders, so it can't check
-  them. A move that a kill caught halfway, or one from the last moment before a power cut, is only
-  sure to be listed rightly once `watch` or `undo` has run. Avoiding that would take letting `history`
-  read folders that it wasn't given.
+- **Should an old correction still rule out a suggestion under `--since`?** It does, since SPEC.md has
+  a rule agree with every recorded correction that it matches. So if I put one scan in Taxes last year
+  and three in Documents today, `suggest --since 30d` won't offer `name scan*.jpg -> Documents`, and
+  the old scan isn't shown as the reason. Dragging that one to Documents too lifts it.
+- **Should renaming a watched folder make its corrections recent?** It does, since each is replaced by
+  one from the old name to the new, dated when that was noticed. Keeping the old dates would change
+  what `corrections` prints without `--since`.
 
 ## Rules that must always hold
 1. A file that I've moved by hand is never sorted again.
 2. Only finished downloads move. A file stays put while its partial companion exists.
 3. No move overwrites anything, and no file is lost, even if the power fails.
 4. Only my own moves count as corrections, and never the sorter's.
-5. A suggested rule agrees with every recorded correction that it matches.
+5. A suggested rule agrees with every recorded correction that it matches, however old.
 6. A file that can't be read holds up no other, and a lease or a read error is never taken for my move.
 7. Nothing is sorted, undone, listed or suggested from a damaged ledger.
 8. Undo moves only files that the sorter itself put there, and never one that I've moved by hand.
 9. No undo overwrites or loses a file, or counts as a correction, even if the power fails.
-10. The history lists each of the sorter's moves once, and nothing else.
+10. The history lists each of the sorter's moves once, and nothing else. It may lag behind a crash
+    until the next look, by `watch` or `undo`.
+11. With `--since`, each suggested rule has enough recent examples, and no older correction is listed.
+12. `--since` forgets nothing. Without it, `corrections` and `suggest` go by every correction.
 
 ## Other rules
 - Only regular files that can be read are sorted. Folders, links, empty files, hidden files and names
@@ -91,6 +97,8 @@
 - `watch` exits with 1 if a watched folder goes away, or if another is using its state folder.
 - A rule is only suggested if it would put right enough corrections that the current rules get wrong.
   Rules on words in the name come first, then extensions, opening bytes, and extensions with sizes.
+  Within a kind, the one that most of those share comes first. With `--since`, only recent ones count,
+  for that order too.
 - The program reads only its rules, its state folder and what its command line names, except that
   `preview` lists the names in each file's folder.
 - `undo` needs both folders of each selected move, even one that's already undone: the one where the
@@ -106,8 +114,8 @@
   is an editor's save. If the old one is still in sight, the line follows that instead, unless it's
   named like a backup (`a.pdf.orig`, `a.bak`). A file that's both dragged and saved between two looks
   is `(gone)`.
-- `--name` doesn't match folders' names. `--since` can't be negative, and selects any move that's
-  dated in the future.
+- `--name` doesn't match folders' names. `--since` can't be negative, and selects any move or
+  correction that's exactly that old, or dated in the future.
 - Earlier versions refuse a ledger that has a history.
 - A move whose record a crash has lost gets no line if I move, change or delete its file before the
   next look. An undo whose record is lost then doesn't show as `(undone)`.
