@@ -3,6 +3,7 @@ import cli
 import printf
 import system { FileTime }
 import time
+import ./periods { Period }
 import ./rules
 import ./sightings { FileId, Fingerprint, Place, Sighting }
 
@@ -173,7 +174,7 @@ pub data Selection {
 pub Selection is cli.Cli { since as "--since TIME", name as "--name PATTERN" }
 
 pub fn Selection.has(self, move: Move, now: Moment) -> Bool {
-  if @since is some(limit) and now - move.time > limit { return false }
+  if not Period { since: @since, now }.has(move.time) { return false }
   pattern = @name else return true
   rules.matches_name(pattern, move.from.name)
     or rules.matches_name(pattern, move.to.name)
