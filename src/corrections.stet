@@ -1,6 +1,7 @@
 // A move that the owner made, and how it's shown.
 import printf
 import time
+import ./periods { Period }
 import ./rules { Facts }
 
 pub data Correction {
@@ -9,6 +10,14 @@ pub data Correction {
   to: Text,
   noticed: Moment,
   is_to_downloads: Bool = false,  // so it's also right if no rule matches the file
+}
+
+pub fn within(recorded: [Correction], period: Period) -> List<Correction> {
+  // It has no older correction and every other, in the same order.
+  claim result == recorded.filter(correction => not period.is_after(correction.noticed))
+  claim if period.since is none { result == recorded }
+
+  recorded.filter(correction => period.has(correction.noticed))
 }
 
 pub fn Correction.describe(self) -> Text {

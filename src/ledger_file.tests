@@ -25,6 +25,11 @@ test "an earlier version's ledger opens" {
     == ["a.pdf to Downloads"]
 }
 
+test "an earlier version's corrections keep their dates" {
+  expect load_earlier().corrections().map(found => "{found.noticed}")
+    == ["2027-01-06T12:11:35.844452Z"]
+}
+
 test "a ledger only loads as it was saved, and not with any other byte or cut short" {
   set_time_limit(120s)
   current = if each(false, true) { load_earlier() } else { Ledger.new() }

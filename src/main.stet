@@ -8,12 +8,14 @@ import sockets
 import system
 import tasks
 import ./companions { Companions }
+import ./corrections
 import ./folders { Folder }
 import ./history { Selection }
 import ./journal
 import ./ledger_file
 import ./moves
 import ./partials
+import ./periods { Period }
 import ./reading
 import ./rule_syntax
 import ./rules { Facts, Rule }
@@ -49,11 +51,15 @@ type Command =
   | preview(files: Files)  // say where the rules send each file
   | history(Selection)  // say where each download went
   | undo(downloads: cli.File, folders: Files, UndoSelection)  // put sorted downloads back
-  | corrections  // list the files that you've moved by hand
+  | corrections(CorrectionsOptions)  // list the files that you've moved by hand (takes --since)
   | suggest(SuggestOptions)  // list the rules that your moves suggest
 
 data WatchOptions {
   settle: Duration = 5s,  // how long a download has to stay unchanged
+}
+
+data CorrectionsOptions {
+  since: Duration?,  // only the corrections noticed within this time, such as 2h or 30d
 }
 
 data SuggestOptions {
@@ -70,6 +76,7 @@ Options is cli.Cli {
 }
 
 WatchOptions is cli.Cli { settle as "--settle TIME" }
+CorrectionsOptions is cli.Cli { since as "--since TIME" }
 
 fn Options.rules_file(self) -> Path {
   @rules?.path()
@@ -179,10 +186,16 @@ fn list_history(state: Path, selection: Selection) {
   for move in made { Console.print(move.describe()) }
 }
 
-fn list_corrections(state: Path) {
-  recorded = ledger_file.load(state).corrections()
-  if recorded.is_empty() { Console.print("No corrections yet.") }
-  for correction in recorded { Console.print(correction.describe()) }
+fn list_corrections(state: Path, since: Duration?) {
+  period = Period { since, now: Clock.now() }
+  recent = corrections.within(ledger_file.load(state).corrections(), period)
+  if recent.is_empty() {
+    Console.print(
+      if since is none { "No corrections yet." } else { "No corrections in that time." }
+    )
+  }
+
+  for correction in recent { Console.print(correction.describe()) }
 }
 
 fn list_suggestions(options: Options, min_examples: MinExamples) {
@@ -212,7 +225,7 @@ fn run(options: Options) -> u8 {
     ) {
       return 1
     }
-    :corrections => list_corrections(options.state_folder())
+    :corrections(how) => list_corrections(options.state_folder(), how.since)
     :suggest(how) => list_suggestions(options, how.examples)
   }
 

@@ -1074,6 +1074,7 @@ fn expect_damage_to_be_refused() {
     write_file(ledger_path, damaged)
     for command in [
       "corrections",
+      "corrections --since 1d",
       "history",
       "suggest",
       "{undo_command} --name *",
@@ -1710,5 +1711,117 @@ test "a file that's saved with a backup is still there, and one that's renamed i
     stop(process)
     expect listed_moves() == ["a.pdf -> Documents/a.pdf{remark}"]
     expect undo_with() == printing(["left Documents/a.pdf: changed"])
+  })
+}
+
+const day = 24h
+
+fn watch_by_extension() -> scenarios.HostProcess {
+  write_file(".config/downsort/rules", "name *.jpg -> Pictures\nname *.pdf -> Documents\n")
+  start_watching()
+}
+
+// Downloads each file, with seven bytes of its own, and drags it on once it has been filed.
+fn correct(names: Str, to: Str) {
+  for name in names.words() {
+    download(name, name.pad_start(7).last_bytes(7))
+    wait(10s)
+    filed_in = if name.ends_with(".jpg") { "Pictures" } else { "Documents" }
+    drag("./{filed_in}/{name}", "./{to}/{name}")
+    wait(2s)
+  }
+}
+
+// The machine starts on 2027-03-01, so this ends on 2027-04-30.
+fn change_habits() {
+  process = watch_by_extension()
+  correct("invoice-1.pdf invoice-2.pdf invoice-3.pdf", to: "Taxes")
+  wait(60 * day)
+  correct("scan-1.jpg scan-2.jpg scan-3.jpg", to: "Documents")
+  if each(false, true) { stop(process) }
+}
+
+const old_invoices: List<Text> =
+  [1, 2, 3].map(number => "2027-03-01  Documents -> Taxes  invoice-{number}.pdf (7 bytes)")
+
+const recent_scans: List<Text> =
+  [1, 2, 3].map(number => "2027-04-30  Pictures -> Documents  scan-{number}.jpg (7 bytes)")
+
+const none_in_that_time = CommandResult { stdout: "No corrections in that time.\n" }
+
+test "corrections --since lists only the recent ones, and forgets none" with scenarios {
+  with_machine(() => {
+    change_habits()
+    expect run_command("corrections --since 30d") == printing(recent_scans)
+    expect run_command("corrections") == printing(old_invoices + recent_scans)
+  })
+}
+
+test "corrections --since goes by the time and not the date, and says if there are none"
+    with scenarios {
+  with_machine(() => {
+    expect run_command("corrections --since 1h") == none_in_that_time
+    expect run_command("corrections") == printing(["No corrections yet."])
+
+    _ = watch_by_extension()
+    correct("a.pdf", to: "Taxes")
+    wait(2h)
+    listed = printing(["2027-03-01  Documents -> Taxes  a.pdf (7 bytes)"])
+    expect run_command("corrections --since 2h1m") == listed
+    expect run_command("corrections --since 1h59m") == none_in_that_time
+
+    scenarios.move_clock(-day)
+    expect run_command("corrections --since 0s") == listed
+  })
+}
+
+test "a move that's made while the sorter is off dates from its next look" with scenarios {
+  with_machine(() => {
+    process = watch_by_extension()
+    download("a.pdf", "7 bytes")
+    wait(10s)
+    stop(process)
+    drag("Documents/a.pdf", "Taxes/a.pdf")
+    wait(10 * day)
+    expect run_command("corrections --since 1d") == none_in_that_time
+
+    _ = start_watching()
+    expect run_command("corrections --since 1d")
+      == printing(["2027-03-11  Documents -> Taxes  a.pdf (7 bytes)"])
+  })
+}
+
+test "a correction dates from the renaming of its folder, but not from a restart or an edit"
+    with scenarios {
+  with_disk(each(DiskKind.all), () => {
+    process = watch_by_extension()
+    correct("a.pdf", to: "Taxes")
+    stop(process)
+    wait(10 * day)
+    restarted = start_watching()
+    write_file("Taxes/a.pdf", "%PDF saved")
+    wait(10s)
+    expect run_command("corrections --since 1d") == none_in_that_time
+
+    stop(restarted)
+    drag("Taxes", "Tax")
+    _ = scenarios.start_command("watch Downloads Documents Pictures Tax")
+    wait(1s)
+    expect run_command("corrections --since 1d")
+      == printing(["2027-03-11  Taxes -> Tax  a.pdf (10 bytes)"])
+  })
+}
+
+test "--since is in the help and refuses what history's does, and --name isn't taken"
+    with scenarios {
+  command = "corrections"
+  with_machine(() => {
+    for option in ["--since soon", "--since=-1h", "--since 99999999999999999d", "--since"] {
+      refusal = run_command("{command} {option}")
+      expect refusal.exit_code == 2 and refusal == run_command("history {option}")
+    }
+
+    expect run_command("{command} --name *").exit_code == 2
+    expect run_command("{command} --help").stdout.contains("--since TIME")
   })
 }
