@@ -52,7 +52,7 @@ type Command =
   | history(Selection)  // say where each download went
   | undo(downloads: cli.File, folders: Files, UndoSelection)  // put sorted downloads back
   | corrections(CorrectionsOptions)  // list the files that you've moved by hand (takes --since)
-  | suggest(SuggestOptions)  // list the rules that your moves suggest
+  | suggest(SuggestOptions)  // list the rules that your moves suggest (takes --since)
 
 data WatchOptions {
   settle: Duration = 5s,  // how long a download has to stay unchanged
@@ -64,6 +64,7 @@ data CorrectionsOptions {
 
 data SuggestOptions {
   examples: MinExamples = 3,  // how many corrections a rule needs
+  since: Duration?,  // count and list only the corrections noticed within this time, such as 30d
 }
 
 type UndoSelection = Selection
@@ -77,6 +78,7 @@ Options is cli.Cli {
 
 WatchOptions is cli.Cli { settle as "--settle TIME" }
 CorrectionsOptions is cli.Cli { since as "--since TIME" }
+SuggestOptions is cli.Cli { since as "--since TIME" }
 
 fn Options.rules_file(self) -> Path {
   @rules?.path()
@@ -198,9 +200,10 @@ fn list_corrections(state: Path, since: Duration?) {
   for correction in recent { Console.print(correction.describe()) }
 }
 
-fn list_suggestions(options: Options, min_examples: MinExamples) {
+fn list_suggestions(options: Options, how: SuggestOptions) {
+  period = Period { since: how.since, now: Clock.now() }
   recorded = ledger_file.load(options.state_folder()).corrections()
-  found = suggestions.suggest(recorded, read_rules(options.rules_file()), min_examples)
+  found = suggestions.suggest(recorded, read_rules(options.rules_file()), how.examples, period)
   Console.print(
     if found.is_empty() {
       "# Nothing to suggest."
@@ -226,7 +229,7 @@ fn run(options: Options) -> u8 {
       return 1
     }
     :corrections(how) => list_corrections(options.state_folder(), how.since)
-    :suggest(how) => list_suggestions(options, how.examples)
+    :suggest(how) => list_suggestions(options, how)
   }
 
   0

@@ -1077,6 +1077,7 @@ fn expect_damage_to_be_refused() {
       "corrections --since 1d",
       "history",
       "suggest",
+      "suggest --since 1d",
       "{undo_command} --name *",
       "watch Downloads Documents Pictures",
     ] {
@@ -1715,9 +1716,10 @@ test "a file that's saved with a backup is still there, and one that's renamed i
 }
 
 const day = 24h
+const extension_rules = "name *.jpg -> Pictures\nname *.pdf -> Documents\n"
 
 fn watch_by_extension() -> scenarios.HostProcess {
-  write_file(".config/downsort/rules", "name *.jpg -> Pictures\nname *.pdf -> Documents\n")
+  write_file(".config/downsort/rules", extension_rules)
   start_watching()
 }
 
@@ -1814,7 +1816,7 @@ test "a correction dates from the renaming of its folder, but not from a restart
 
 test "--since is in the help and refuses what history's does, and --name isn't taken"
     with scenarios {
-  command = "corrections"
+  command = each("corrections", "suggest")
   with_machine(() => {
     for option in ["--since soon", "--since=-1h", "--since 99999999999999999d", "--since"] {
       refusal = run_command("{command} {option}")
@@ -1823,5 +1825,69 @@ test "--since is in the help and refuses what history's does, and --name isn't t
 
     expect run_command("{command} --name *").exit_code == 2
     expect run_command("{command} --help").stdout.contains("--since TIME")
+  })
+}
+
+const nothing_to_suggest = CommandResult { stdout: "# Nothing to suggest.\n" }
+
+// Each rule comes with its examples.
+fn suggesting(found: [(Str, [Text])]) -> CommandResult {
+  var stdout = "# To adopt a rule, put it at the top of your rules.\n"
+  for (rule, examples) in found {
+    stdout.add("\n{rule}\n")
+    for example in examples { stdout.add("  # {example}\n") }
+  }
+
+  CommandResult { stdout }
+}
+
+const invoice_rule = "name invoice*.pdf -> Taxes"
+const scan_rule = "name scan*.jpg -> Documents"
+
+test "suggest --since goes by recent habits, and forgets no others" with scenarios {
+  with_machine(() => {
+    change_habits()
+    expect run_command("suggest --since 30d") == suggesting([(scan_rule, recent_scans)])
+    expect run_command("corrections") == printing(old_invoices + recent_scans)
+    for command in ["suggest", "suggest --since 90d"] {
+      expect run_command(command)
+        == suggesting([(invoice_rule, old_invoices), (scan_rule, recent_scans)])
+    }
+
+    write_file(".config/downsort/rules", "{scan_rule}\n{extension_rules}")
+    expect run_command("suggest --since 30d") == nothing_to_suggest
+  })
+}
+
+test "suggest --since neither counts nor lists older examples" with scenarios {
+  with_machine(() => {
+    _ = watch_by_extension()
+    correct("invoice-1.pdf invoice-2.pdf", to: "Taxes")
+    wait(60 * day)
+    correct("invoice-3.pdf invoice-4.pdf", to: "Taxes")
+    recent = [3, 4].map(number => "2027-04-30  Documents -> Taxes  invoice-{number}.pdf (7 bytes)")
+    expect run_command("suggest") == suggesting([(invoice_rule, old_invoices[..2] + recent)])
+    expect run_command("suggest --since 30d") == nothing_to_suggest
+    expect run_command("suggest --since 30d --examples 2") == suggesting([(invoice_rule, recent)])
+  })
+}
+
+test "an old correction rules out a suggestion under --since, until its file is moved again"
+    with scenarios {
+  with_machine(() => {
+    _ = watch_by_extension()
+    correct("invoice-1.pdf", to: "Pictures")
+    wait(60 * day)
+    correct("invoice-2.pdf invoice-3.pdf", to: "Taxes")
+    expect run_command("suggest --since 1d --examples 2") == nothing_to_suggest
+
+    drag("Pictures/invoice-1.pdf", "Taxes/invoice-1.pdf")
+    wait(2s)
+    examples: List<Text> = [
+      "2027-04-30  Documents -> Taxes  invoice-2.pdf (7 bytes)",
+      "2027-04-30  Documents -> Taxes  invoice-3.pdf (7 bytes)",
+      "2027-04-30  Pictures -> Taxes  invoice-1.pdf (7 bytes)",
+    ]
+    expect run_command("suggest --since 1d") == suggesting([(invoice_rule, examples)])
   })
 }

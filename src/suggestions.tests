@@ -12,8 +12,15 @@ fn moved(name: Str, to: Str, size: Int = 1, opening: Str = "") -> Correction {
 
 fn all_moved(names: Str, to: Str) -> List<Correction> { names.words().map(name => moved(name, to)) }
 
-fn suggested(recorded: [Correction], current: Str = "") -> Text {
-  suggest(recorded, rule_syntax.parse(current), 3)
+const all_time = Period { since: none, now: Moment.epoch() }
+const last_hour = Period { since: 1h, now: Moment.epoch() }
+
+fn aged(recorded: [Correction]) -> List<Correction> {
+  recorded.map(correction => Correction { ..correction, noticed: correction.noticed - 2h })
+}
+
+fn suggested(recorded: [Correction], current: Str = "", period: Period = all_time) -> Text {
+  suggest(recorded, rule_syntax.parse(current), 3, period)
     .map(found => rule_syntax.format(found.rule))
     .join("; ")
 }
@@ -52,26 +59,53 @@ test "files that were dragged back suggest a rule only while one would move them
   expect suggested(recorded) == ""
 }
 
+test "an older correction that disagrees still rules a suggestion out" {
+  older = aged(all_moved("scan-1.jpg", "Taxes"))
+  expect suggested(
+    older + all_moved("scan-2.jpg scan-3.jpg scan-4.jpg", "Papers"),
+    period: last_hour,
+  ) == ""
+  expect suggested(
+    older + all_moved("scan-2.pdf scan-3.pdf scan-4.pdf", "Papers"),
+    period: last_hour,
+  ) == "name scan*.pdf -> Papers"
+
+  large = [700, 900, 4000].map(size => moved("{size}.jpg", "Posters", size * 1_000_000))
+  expect suggested(older + large, period: last_hour) == "name *.jpg and size >= 500MB -> Posters"
+}
+
+test "older corrections neither make up the number nor decide the order" {
+  bills = aged(all_moved("bill-1.pdf bill-2.pdf", "Taxes"))
+    + all_moved("bill-3.pdf bill-4.pdf bill-5.pdf", "Taxes")
+  expect suggested(bills, "name bill-3.pdf -> Taxes", last_hour) == ""
+
+  recorded = bills + all_moved("scan-1.jpg scan-2.jpg scan-3.jpg scan-4.jpg", "Papers")
+  expect suggested(recorded) == "name bill*.pdf -> Taxes; name scan*.jpg -> Papers"
+  expect suggested(recorded, period: last_hour)
+    == "name scan*.jpg -> Papers; name bill*.pdf -> Taxes"
+}
+
 // There are few choices, so that generated corrections are often alike.
 type Stem = invoice | scan | my_scan | x
 type Extension = pdf | jpg
 data Drag { stem: Stem, extension: Extension, is_large: Bool, is_back: Bool, has_signature: Bool }
 
+fn Drag.correction(self) -> Correction {
+  moved(
+    "{@stem.name}.{@extension.name}",
+    if @is_back { "Downloads" } else { "Taxes" },
+    if @is_large { 5_000_000 } else { 5000 },
+    if @has_signature { "%PDF" } else { "" },
+  )
+}
+
 test "pasting the output above the rules puts its examples right, and nothing wrong" (
   drags: List<Drag>,
 ) {
-  recorded = drags.map(
-    drag => moved(
-      "{drag.stem.name}.{drag.extension.name}",
-      if drag.is_back { "Downloads" } else { "Taxes" },
-      if drag.is_large { 5_000_000 } else { 5000 },
-      if drag.has_signature { "%PDF" } else { "" },
-    )
-  )
-
+  recorded = drags.map(drag => drag.correction())
   current = "name *.pdf -> Taxes"
   before = rule_syntax.parse(current)
-  found = suggest(recorded, before, 2)
+  found = suggest(recorded, before, 2, all_time)
   after =
     rule_syntax.parse("{found.map(suggestion => suggestion.describe()).join("\n")}\n{current}")
   for correction in recorded {
@@ -79,4 +113,20 @@ test "pasting the output above the rules puts its examples right, and nothing wr
     expect rules.choose_folder(after, correction.file)
       == if is_example { some(correction.to) } else { rules.choose_folder(before, correction.file) }
   }
+}
+
+test "older corrections make no difference, unless one disagrees with a suggestion" (
+  earlier: List<Drag>,
+  lately: List<Drag>,
+) {
+  current = rule_syntax.parse("name *.pdf -> Taxes")
+  recent = lately.map(drag => drag.correction())
+  expected = suggest(recent, current, 2, all_time)
+  var older = aged(earlier.map(drag => drag.correction()))
+  older.retain(
+    correction => expected.all(
+      found => found.rule.folder == correction.to or not found.rule.matches(correction.file)
+    )
+  )
+  expect suggest(older + recent, current, 2, last_hour) == expected
 }
