@@ -47,9 +47,10 @@ pub fn files_later() -> Text {
 }
 
 // The lines that `downsort corrections` prints, without their dates.
-pub fn listed_corrections() -> List<Text> {
-  printed = run_command("corrections").stdout
-  if printed == "No corrections yet.\n" { return [] }
+pub fn listed_corrections(options: Str = "") -> List<Text> {
+  printed = run_command("corrections {options}").stdout
+  when_none = if options == "" { "No corrections yet.\n" } else { "No corrections in that time.\n" }
+  if printed == when_none { return [] }
   printed.lines().map(line => copy line["2027-03-01  ".size..])
 }
 

@@ -59,6 +59,7 @@ data File {
   is_deleted: Bool = false,
   seen: LastSeen? = none,
   correction: Text? = none,
+  recent_correction: Text? = none,  // the same, if the sorter only noticed it in this step
   identities: List<Identity> = [],  // all that it has been seen with
 }
 
@@ -328,6 +329,7 @@ fn Model.look(edit self) {
       if seen.was_at_last_look or seen.identity == @identity_at(file.spot) {
         route = "{seen.spot.place.folder} -> {file.spot.place.folder}"
         @files[at].correction = "{route}  {file.spot.name} ({file.contents.size} bytes)"
+        @files[at].recent_correction = @files[at].correction
       }
     }
 
@@ -389,6 +391,10 @@ fn Model.expect_to_match_machine(self) {
 
   expect listed_moves() == @lines.map(line => line.describe())
   expect listed_corrections().sorted() == @files.filter_map(file => file.correction).sorted()
+
+  // A step takes about ten seconds.
+  expect listed_corrections("--since 15s").sorted()
+    == @files.filter_map(file => file.recent_correction).sorted()
 }
 
 // Gives the sorter time to act, if it's on, and compares the machine with the model.
@@ -401,6 +407,7 @@ fn Model.settle(edit self, is_on: Bool) {
   wait(10s)
   if is_on { @sort() }
   @expect_to_match_machine()
+  for edit file in @files { file.recent_correction = none }
 }
 
 const keepsakes = "keepsakes"

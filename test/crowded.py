@@ -15,8 +15,8 @@ def write(path, text):
         file.write(text)
 
 
-def output(command):
-    return subprocess.check_output(COMMAND + [command], text=True).splitlines()
+def output(*arguments):
+    return subprocess.check_output([*COMMAND, *arguments], text=True).splitlines()
 
 
 def wait_for(what, is_done):
@@ -55,3 +55,7 @@ assert sorted(os.listdir("Downloads")) == sorted(kept)
 assert len(os.listdir("Documents")) == ALREADY_FILED + DOWNLOADS // 2 + 1
 suggested = output("suggest")
 assert suggested[2] == "name ticket*.pdf -> Downloads" and len(suggested) == 3 + len(kept)
+assert output("suggest", "--since", "1d") == suggested
+assert output("corrections", "--since", "1d") == output("corrections")
+assert output("suggest", "--since", "0s") == ["# Nothing to suggest."]
+assert output("corrections", "--since", "0s") == ["No corrections in that time."]
