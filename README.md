@@ -46,6 +46,12 @@ at the time. `downsort corrections` lists them, and after three of a kind (`--ex
       # 2027-01-06  Documents -> Taxes  invoice-2.pdf (7 bytes)
       # 2027-01-06  Documents -> Taxes  invoice-3.pdf (7 bytes)
 
+If your habits have changed, give either command `--since TIME`, such as `30d` or `2h30m`. A correction
+is recent if downsort noticed it within that time, so a move made while it was off dates from its next
+look. `corrections --since 30d` lists only the recent ones, and `suggest --since 30d` counts and lists
+only those. Nothing is forgotten, and **a rule that an older correction disagrees with is still not
+suggested.** `corrections` alone shows that one, and moving its file again replaces it.
+
 ## History and undo
 `downsort history` lists the sorter's moves in the order made, with times in UTC:
 
@@ -148,8 +154,14 @@ read. Only tested: that other downloads go ahead in time, the log, and following
 can't be read. Leases are tried for real, and read errors only on the simulated disk.
 
 **A suggestion agrees with your corrections.** Proved: a suggested rule agrees with every recorded
-correction that it matches, and its examples are just those corrections. Matching, printing a rule
-and finding a suggestion at all are only tested.
+correction that it matches, however old. Its examples are just those corrections, less any from before
+`--since`, and your current rules get at least `--examples` of them wrong. Matching, the folder that
+your rules choose, printing a rule and finding a suggestion at all are only tested.
+
+**`--since` selects just the recent corrections.** Proved: the selection has each one that's no older
+than that, in the same order, and no other. Without the option it has them all. Only tested: reading
+TIME, that each command passes it on with the clock's time and prints what was selected, and that a
+correction keeps its date until the file's next.
 
 **A damaged ledger is refused.** Proved: the check passes a ledger in the form that's saved, and
 fails it if any one byte differs. That each command goes through that check, and that ledgers from
@@ -157,12 +169,13 @@ before it still open, is only tested.
 
 **That a finished download does get sorted** is only tested. The real program runs on a simulated
 machine beside a plain model, which knows where each file should be, which moves were corrections,
-and what `history` and `undo` should print. The steps are downloads, placeholders, partial files,
-drags, renames, edits, saves, deletions, undos and restarts, with names that repeat, two disks, and
-with and without birth times. The model turns the sorter on before a step that NOTES.md says it
-can't follow, so those cases, and your own copies of a file, only have examples. Other tests try the
-short trips and renames that a file can make between two looks, and let you or a browser interfere
-at each step of a move. The scripts in test/ run the built program on real disks.
+which of those are recent, and what `history` and `undo` should print. The steps are downloads,
+placeholders, partial files, drags, renames, edits, saves, deletions, undos and restarts, with names
+that repeat, two disks, and with and without birth times. The model turns the sorter on before a step
+that NOTES.md says it can't follow, so those cases, and your own copies of a file, only have
+examples. Other tests try the short trips and renames that a file can make between two looks, and let
+you or a browser interfere at each step of a move. The scripts in test/ run the built program on real
+disks.
 
 Checked when `watch` starts: every rule's folder is watched, and no two folders have the same name.
 
