@@ -4,7 +4,8 @@
 - **Should an old correction still rule out a suggestion under `--since`?** It does, since SPEC.md has
   a rule agree with every recorded correction that it matches. So if I put one scan in Taxes last year
   and three in Documents today, `suggest --since 30d` won't offer `name scan*.jpg -> Documents`, and
-  the old scan isn't shown as the reason. Dragging that one to Documents too lifts it.
+  the old scan isn't shown as the reason. Dragging that one to Documents too lifts it, but if
+  I've deleted it, nothing does.
 - **Should renaming a watched folder make its corrections recent?** It does, since each is replaced by
   one from the old name to the new, dated when that was noticed. Keeping the old dates would change
   what `corrections` prints without `--since`.
