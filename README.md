@@ -101,37 +101,45 @@ escapes.
 
 ## What's proved, and what isn't
 The proofs are about what downsort does with what it sees. That Linux tells it the truth is assumed.
+Reading your rules and options, matching a rule to a file, and all that's printed are only tested.
+Each rule below is proved only in part. NOTES.md has the exceptions, and REVIEWS.md the known bugs.
 
-**A file that you moved is never sorted again.** Proved: once a look at the folders finds that a
-known file has left its folder, the ledger never again allows it to be sorted, except by an undo
-(below), and only files that it allows are sorted. Recognizing the same file after a restart, an
-editor's save or a move between disks is only tested, and so is noticing one that leaves and comes
-back between two looks.
+**A file that you moved is never sorted again.** downsort finds moves by comparing each look at the
+folders with its ledger, which is its record of the files that it has seen. Proved: once a look finds
+that a known file has left its folder, the ledger never again allows it to be sorted, except by an
+undo (below), and only files that it allows are sorted. Only tested: remembering and recognizing the
+same file after a restart, an editor's save or a move between disks, and noticing one that leaves and
+comes straight back. A very quick trip can be missed.
 
 **Only finished downloads move.** Proved: a file is only sorted if the same pass listed it in the
 downloads folder as not empty, with no temporary name, and with no companion that's its name plus a
-known suffix. It goes to the folder that the rules choose. A pass only picks files that are due, and
-one that's new or has changed isn't due for the settle time. Before each rename, the file has been
-checked again for a companion, a writer, and another size or ctime. Only tested: the list of
-suffixes, that this check comes after any copying and asks for the right companions, and that it
-finds Firefox's random names within a second.
+known suffix. Its move is aimed at the folder that the rules choose. Before each rename, the file has
+been checked again for a companion, a writer, and another size or ctime (the time of its last change
+of any kind). Only tested: that it waits the whole settle time and arrives in that folder, the list of
+suffixes, that the last check comes after any copying and asks for the right companions, and that it
+finds Firefox's random names within a second. Linux can't report a writer on a network disk, or for
+another user's file, and such a file moves all the same.
 
 **No move overwrites or loses a file.** That includes an undo's. Proved: apart from its notes in the
 state folder, a move writes only by renames and copies that fail if the name is taken. It goes on to
 remove the original only once the target was found to hold it too, and between disks only once
 that's synced. It removes nothing but a hidden draft, a file that it has just set aside, or its own
 copy while the original still exists. Only tested: the checks that say so, which compare two files
-or ask which file has a name, and surviving kills, power cuts and failing disks.
+or ask which file has a name, surviving kills, power cuts and failing disks, and that what's cleared
+away after one is safe to remove.
 
-**Only your own moves are corrections.** Proved: the saved ledger announces each of the sorter's
-moves before it's made. Finding a file where an announced move would leave it, even as a new copy,
+**Only your own moves are corrections.** Proved: the sorter announces each of its moves in the saved
+ledger before making it. Finding a file where an announced move would leave it, even as a new copy,
 is never a correction. Each correction is of a file that was found outside the folder where it
-belonged, or of a copy whose original has gone from there, and a file's first is only for a move out
-of a folder that's still watched. Any other known file that has left such a folder, and is read and
-found unchanged in one other, gets a correction, unless the last look had missed it. None is ever
-dropped, though one may be replaced. Only tested: that it's the same file's later correction that
-replaces it, what counts as a copy, which of several counts as the move, and that the ledger keeps
-an announcement for as long as the move may have been made.
+belonged, or of a copy whose original has gone from there. That doesn't prove that you moved it: a
+hard link, or another file that looks like a copy, can be taken for your move.
+
+**Your moves are recorded.** Proved: if one look sees a file in a watched folder, and the next reads
+it unchanged in just one other, it gets a correction, unless the sorter was moving it there itself.
+No correction is ever dropped, though one may be replaced. Only tested, for this rule and the last:
+moves between disks, what counts as a copy, which of several counts as the move, that only the same
+file's later correction replaces one, and that an announcement is kept for as long as its move may
+have been made.
 
 **Undo only takes back what the sorter put there.** Proved: it only moves a file that it saw where a
 move in the history put it, with the identity and ctime on record, and only after saving the ledger
@@ -145,8 +153,8 @@ kill, a power cut or an error at each step.
 
 **The history lists each move once.** Proved: only the sorter's announcement of a move adds to the
 ledger's history. Once a look has found that the move was made, it's never dropped, its time and
-names never change, and if it's undone it stays so. Only tested: deciding whether a move was made,
-what has become of its file, and what's printed.
+names never change, and if it's undone it stays so. Only tested: that each move gets just one line,
+deciding whether it was made, and what has become of its file.
 
 **A file that can't be read waits, and nothing else does.** Proved: a file is only moved after a
 read of opening bytes has succeeded in that move, and a correction is only of a file that has been
@@ -155,27 +163,29 @@ can't be read. Leases are tried for real, and read errors only on the simulated 
 
 **A suggestion agrees with your corrections.** Proved: a suggested rule agrees with every recorded
 correction that it matches, however old. Its examples are just those corrections, less any from before
-`--since`, and your current rules get at least `--examples` of them wrong. Matching, the folder that
-your rules choose, printing a rule and finding a suggestion at all are only tested.
+`--since`, and your current rules get at least `--examples` of them wrong. Only tested: that the
+command hands all of your corrections to this check, and that it finds a suggestion at all.
 
 **`--since` selects just the recent corrections.** Proved: the selection has each one that's no older
-than that, in the same order, and no other. Without the option it has them all. Only tested: reading
-TIME, that each command passes it on with the clock's time and prints what was selected, and that a
-correction keeps its date until the file's next.
+than that, in the same order, and no other. Without the option it has them all. Only tested: that each
+command selects by your TIME and the clock, and that a correction keeps its date until the file's next.
 
 **A damaged ledger is refused.** Proved: the check passes a ledger in the form that's saved, and
-fails it if any one byte differs. That each command goes through that check, and that ledgers from
-before it still open, is only tested.
+fails it if any one byte differs. Only tested: that it fails one that's cut short, that each command
+goes through it, and that ledgers from before it still open. A missing ledger counts as a first run, so
+files that you dragged back are then sorted again.
 
-**That a finished download does get sorted** is only tested. The real program runs on a simulated
-machine beside a plain model, which knows where each file should be, which moves were corrections,
-which of those are recent, and what `history` and `undo` should print. The steps are downloads,
-placeholders, partial files, drags, renames, edits, saves, deletions, undos and restarts, with names
-that repeat, two disks, and with and without birth times. The model turns the sorter on before a step
-that NOTES.md says it can't follow, so those cases, and your own copies of a file, only have
-examples. Other tests try the short trips and renames that a file can make between two looks, and let
-you or a browser interfere at each step of a move. The scripts in test/ run the built program on real
-disks.
+**That a finished download does get sorted** is only tested, and one that you rename while `watch` is
+running can be left for good.
+
+In the tests, the real program runs on a simulated machine beside a plain model, which knows where
+each file should be, which moves were corrections, which of those are recent, and what `history` and
+`undo` should print. The steps are downloads, placeholders, partial files, drags, renames, edits,
+saves, deletions, undos and restarts, with names that repeat, two disks, and with and without birth
+times. The model turns the sorter on before a step that NOTES.md says it can't follow, so those
+cases, and your own copies of a file, only have examples. Other tests try the short trips and
+renames that a file can make between two looks, and let you or a browser interfere at each step of a
+move. The scripts in test/ run the built program on real disks.
 
 Checked when `watch` starts: every rule's folder is watched, and no two folders have the same name.
 
