@@ -1891,3 +1891,21 @@ test "an old correction rules out a suggestion under --since, until its file is 
     expect run_command("suggest --since 1d") == suggesting([(invoice_rule, examples)])
   })
 }
+
+test "a download isn't lost if its new copy is deleted as soon as it appears" with scenarios {
+  with_two_disks(each(DiskKind.all), () => {
+    download("a.jpg", "download")
+    process = start_watching()
+    scenarios.set_disk_fault(:slow(1s))
+    scenarios.wait_for(1m, () => read_file("Pictures/a.jpg") is not none)
+    expect read_file("Downloads/a.jpg") == "download"
+    scenarios.remove_file("Pictures/a.jpg")
+    scenarios.set_disk_fault(:ok)
+    expect files_later() == "Downloads/a.jpg" and listed_moves().is_empty()
+    expect process.stderr().starts_with("couldn't move")
+
+    wait(1m)
+    expect files_later() == "Pictures/a.jpg" and listed_moves() == ["a.jpg -> Pictures/a.jpg"]
+    expect listed_corrections().is_empty()
+  })
+}
