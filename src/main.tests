@@ -1909,3 +1909,125 @@ test "a download isn't lost if its new copy is deleted as soon as it appears" wi
     expect listed_corrections().is_empty()
   })
 }
+
+// What the owner can do to the file at a move's target. A backdated edit keeps its size and time.
+type Mishap = delete | replace | overwrite | backdated_edit | truncate
+
+fn befall(path: Path, mishap: Mishap) {
+  on_machine(() => match mishap {
+    :delete => io.remove(path)
+    :replace => io.save(path, "small")
+    :overwrite => io.open_to_write(path).write_at(0, "edited")
+    :truncate => io.open_to_write(path).resize(1)
+    :backdated_edit => {
+      modified = (io.stat(path) else panic("it's there")).modified
+      io.open_to_write(path).write_at(0, "edited")
+      file_details.set_times(path, modified, modified)
+    }
+  })
+}
+
+// Pauses the program at each file operation in turn during `run`. If it has a.jpg in both
+// Downloads and Pictures by then, this interferes. Returns what `run` did, and whether it has.
+fn interfere_with_both<T>(
+  last_operation: Int,
+  run: concurrent fn() -> T,
+  interfere: concurrent fn(),
+) -> (T, Bool) {
+  operation = each(1..=last_operation)
+  (outcome, interfered) = sim.pause_at_file_operation(operation, 1m, run, _ => {
+    has_both = read_file("Downloads/a.jpg") is not none and read_file("Pictures/a.jpg") is not none
+    if has_both {
+      wait(10ms)
+      interfere()
+    }
+
+    has_both
+  })
+
+  if operation == last_operation { expect interfered is none }  // So none was left out.
+  (outcome, interfered else false)
+}
+
+test "whatever befalls the other copy of a download, that's moved or its move fails"
+    with scenarios {
+  set_time_limit(120s)
+  (mishap, was_there) = (each(Mishap.all), each(false, true))
+  with_two_disks(:with_birth_times, () => {
+    if was_there { write_file("Pictures/a.jpg", "download") }
+    download("a.jpg", "download")
+    process = start_watching()
+    (_, has_interfered) =
+      interfere_with_both(260, () => wait(10s), () => befall("Pictures/a.jpg", mishap))
+    if not has_interfered { return }
+
+    if read_file("Downloads/a.jpg") == "download" {
+      expect process.stderr().starts_with("couldn't move") and listed_moves().is_empty()
+    } else {
+      place = if read_file("Pictures/a.jpg") == "download" { "a.jpg" } else { "a (2).jpg" }
+      expect read_file("Pictures/{place}") == "download"
+      expect listed_moves() == ["a.jpg -> Pictures/{place}"]
+    }
+
+    wait(2m)
+    expect visible_contents().count(text => text == "download") == 1
+    expect listed_corrections().is_empty()
+  })
+}
+
+test "whatever befalls the other copy during an undo, the file is put back or that fails"
+    with scenarios {
+  set_time_limit(120s)
+  (mishap, is_retry) = (each(Mishap.all), each(false, true))
+  with_two_disks(:with_birth_times, () => {
+    file_and_stop(["a.jpg"])
+    if is_retry {
+      on_machine(() => file_details.chmod("Pictures", 0o500))
+      expect undo_with().exit_code == 1 and read_file("Downloads/a.jpg") == "%PDF a.jpg"
+      on_machine(() => file_details.chmod("Pictures", 0o700))
+    }
+
+    (printed, has_interfered) =
+      interfere_with_both(380, () => undo_with(), () => befall("Downloads/a.jpg", mishap))
+    if not has_interfered { return }
+
+    if read_file("Pictures/a.jpg") == "%PDF a.jpg" {
+      expect printed.exit_code == 1 and printed.stderr.contains("Pictures/a.jpg")
+      expect undo_with().exit_code == 0
+    } else {
+      expect printed.exit_code == 0
+    }
+
+    expect names_in("Pictures").is_empty() and listed_corrections().is_empty()
+    expect visible_contents().count(text => text == "%PDF a.jpg") == 1
+  })
+}
+
+// From the disk alone, nobody can tell whether the mishap came just before the kill or after it.
+test "wherever a move is killed, a mishap to the other copy loses nothing that's left"
+    with scenarios {
+  set_time_limit(120s)
+  (mishap, is_undo) = (each(Mishap.delete, :overwrite), each(false, true))
+  (source, target) = if is_undo { ("Pictures", "Downloads") } else { ("Downloads", "Pictures") }
+  with_two_disks(:with_birth_times, () => {
+    if is_undo { file_and_stop(["a.jpg"]) } else { download("a.jpg", "%PDF a.jpg") }
+    process = scenarios.start_command(
+      if is_undo { "{undo_command} --name *" } else { "watch {watched_names.join(" ")}" }
+    )
+
+    last_operation = 400
+    operation = each(1..=last_operation)
+    (_, killed) =
+      sim.pause_at_file_operation(operation, 1s, () => wait(10s), _ => process.signal(:kill))
+    if operation == last_operation { expect killed is none }  // So none was left out.
+    if names_in("./{source}").is_empty() or read_file("{target}/a.jpg") is none { return }
+
+    wait(1s)
+    befall("./{target}/a.jpg", mishap)
+    if each(false, true) { _ = undo_with() }
+    _ = start_watching()
+    expect not files_later().contains("/.")
+    expect visible_contents().count(text => text == "%PDF a.jpg") == 1
+    expect listed_corrections().is_empty()
+  })
+}
