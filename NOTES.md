@@ -13,7 +13,8 @@
 ## Rules that must always hold
 1. A file that I've moved by hand is never sorted again.
 2. Only finished downloads move. A file stays put while its partial companion exists.
-3. No move overwrites anything, and no file is lost, even if the power fails.
+3. No move overwrites anything, and no file is lost, even if the power fails. While a file still shows
+   in the folder that it's leaving, nothing that I do to the other copy loses it.
 4. Only my own moves count as corrections, and never the sorter's.
 5. A suggested rule agrees with every recorded correction that it matches, however old.
 6. A file that can't be read holds up no other, and a lease or a read error is never taken for my move.
@@ -72,7 +73,12 @@
 - If a folder on another disk already has the same bytes under the same name, that counts as the
   moved file, and no second copy is made. A copy to another disk loses its extended attributes.
 - A copy to another disk is hidden until it's whole. If the original is deleted, or moved to another
-  disk, in the moment when both can be seen, the copy stays.
+  disk, in the moment when both can be seen, the copy stays. So does a copy that I've changed.
+- If I delete, replace or edit the other copy while both can be seen, the move fails. If I only drag it
+  to another watched folder, or change its mode, it's still the moved file.
+- An original is hidden for an instant before it's removed. If a kill or a power cut leaves it so, the
+  next `watch` or `undo` removes it if a watched folder has the same bytes. Otherwise it gets its name
+  back, with a number if that's taken, even if I deleted or edited the copy on purpose meanwhile.
 - Linux can't check a file and rename it in one step. A file that replaces a download in the instant
   between the two is moved in its place. On a disk with neither exclusive renames nor hard links, a
   file that takes the target's name in that instant could be replaced.
@@ -84,7 +90,8 @@
 - A move on one disk only reads the first 512 bytes, so an error further on doesn't stop it.
 - If I move a file while it can't be read, the correction is recorded once it can, from where it was
   before the trouble. On a disk with no birth times, there's none if the sorter had never read it.
-- A file in the target folder that can't be read is never taken for a copy, so the download gets a number.
+- A file in the target folder that can't be read, or is open for writing, is never taken for a copy, so
+  the download gets a number.
 - A move that fails is logged, and tried again each minute. Nothing moves while the ledger can't be
   saved. A ledger that's cut short or has a changed byte is refused and never replaced. One from a
   version with no checksum is believed if it decodes, and gains one as soon as `watch` starts. That

@@ -122,11 +122,12 @@ another user's file, and such a file moves all the same.
 
 **No move overwrites or loses a file.** That includes an undo's. Proved: apart from its notes in the
 state folder, a move writes only by renames and copies that fail if the name is taken. It goes on to
-remove the original only once the target was found to hold it too, and between disks only once
-that's synced. It removes nothing but a hidden draft, a file that it has just set aside, or its own
-copy while the original still exists. Only tested: the checks that say so, which compare two files
-or ask which file has a name, surviving kills, power cuts and failing disks, and that what's cleared
-away after one is safe to remove.
+hide the original only once the target was found to hold it too, and between disks only once that's
+synced. It removes the original only if, with that hidden, it has checked again that another file holds
+the same bytes. The same goes for an original that a kill has left hidden. It removes nothing else but
+a hidden draft, or its own unchanged copy while the original still exists. Only tested: the checks that
+say so, which compare two files or go by a file's identity, size and times, giving a hidden original
+its name back, and surviving kills, power cuts and failing disks.
 
 **Only your own moves are corrections.** Proved: the sorter announces each of its moves in the saved
 ledger before making it. Finding a file where an announced move would leave it, even as a new copy,

@@ -3,10 +3,14 @@ import ./companions { Companions }
 import ./folders { Folder }
 import ./journal { Journal }
 
-pub type Batch { pub journal: Journal, companions: Map<Text, Companions> = Map() }
+pub type Batch {
+  pub journal: Journal,
+  pub readonly watched: List<Folder>,
+  companions: Map<Text, Companions> = Map(),
+}
 
-pub fn Batch.new(state: Path, number: Int) -> Batch {
-  Batch { journal: Journal.new(state, number) }
+pub fn Batch.new(state: Path, number: Int, take watched: List<Folder>) -> Batch {
+  Batch { journal: Journal.new(state, number), watched }
 }
 
 pub fn Batch.is_awaited(edit self, folder: Folder, name: Str) -> Bool {

@@ -1953,8 +1953,9 @@ test "whatever befalls the other copy of a download, that's moved or its move fa
     with scenarios {
   set_time_limit(120s)
   (mishap, was_there) = (each(Mishap.all), each(false, true))
-  with_two_disks(:with_birth_times, () => {
+  with_two_disks(:reusing_inodes, () => {
     if was_there { write_file("Pictures/a.jpg", "download") }
+    wait(day)
     download("a.jpg", "download")
     process = start_watching()
     (_, has_interfered) =
@@ -1979,7 +1980,7 @@ test "whatever befalls the other copy during an undo, the file is put back or th
     with scenarios {
   set_time_limit(120s)
   (mishap, is_retry) = (each(Mishap.all), each(false, true))
-  with_two_disks(:with_birth_times, () => {
+  with_two_disks(:reusing_inodes, () => {
     file_and_stop(["a.jpg"])
     if is_retry {
       on_machine(() => file_details.chmod("Pictures", 0o500))
@@ -2009,7 +2010,7 @@ test "wherever a move is killed, a mishap to the other copy loses nothing that's
   set_time_limit(120s)
   (mishap, is_undo) = (each(Mishap.delete, :overwrite), each(false, true))
   (source, target) = if is_undo { ("Pictures", "Downloads") } else { ("Downloads", "Pictures") }
-  with_two_disks(:with_birth_times, () => {
+  with_two_disks(:reusing_inodes, () => {
     if is_undo { file_and_stop(["a.jpg"]) } else { download("a.jpg", "%PDF a.jpg") }
     process = scenarios.start_command(
       if is_undo { "{undo_command} --name *" } else { "watch {watched_names.join(" ")}" }
@@ -2029,5 +2030,57 @@ test "wherever a move is killed, a mishap to the other copy loses nothing that's
     expect not files_later().contains("/.")
     expect visible_contents().count(text => text == "%PDF a.jpg") == 1
     expect listed_corrections().is_empty()
+  })
+}
+
+test "a copy that the owner drags on or only touches is still the moved file" with scenarios {
+  set_time_limit(120s)
+  (is_dragged, was_there) = (each(false, true), each(false, true))
+  with_two_disks(:reusing_inodes, () => {
+    if was_there { write_file("Pictures/a.jpg", "download") }
+    wait(day)
+    download("a.jpg", "download")
+    _ = start_watching()
+    (_, has_interfered) = interfere_with_both(
+      260,
+      () => wait(10s),
+      () => if is_dragged {
+        drag("Pictures/a.jpg", "Taxes/a.jpg")
+      } else {
+        on_machine(() => file_details.chmod("Pictures/a.jpg", 0o600))
+      },
+    )
+
+    if not has_interfered { return }
+    wait(2m)
+
+    // An old copy may be dragged away before the sorter comes to it, and is then a file of its own.
+    files = files_later()
+    expect listed_moves().size == 1
+    if is_dragged and was_there and files == "Pictures/a.jpg, Taxes/a.jpg" { return }
+
+    expect files == "{if is_dragged { "Taxes" } else { "Pictures" }}/a.jpg"
+    expect listed_corrections().size == if is_dragged { 1 } else { 0 }
+  })
+}
+
+test "the owner's edit of a new copy is kept, though the download changes too" with scenarios {
+  set_time_limit(120s)
+  with_two_disks(:reusing_inodes, () => {
+    download("a.jpg", "download")
+    _ = start_watching()
+    (_, has_interfered) = interfere_with_both(
+      260,
+      () => wait(10s),
+      () => {
+        befall("Pictures/a.jpg", :overwrite)
+        meddle_with_download(:append)
+      },
+    )
+
+    wait(2m)
+    if has_interfered {
+      expect visible_contents().sorted() == ["download and more", "editedad"]
+    }
   })
 }

@@ -7,6 +7,7 @@ import ./folders { Folder }
 import ./journal { Journal }
 import ./reading { Unreadable }
 import ./sightings { Sighting }
+import ./twins { Twin }
 
 // The file was written to, moved or removed after it was seen, so it has been left alone.
 pub data Disturbed {}
@@ -47,21 +48,27 @@ pub fn move(
   ]
 
   // These are the only ways in which it removes a file.
-  claim never uses io.remove except [remove_if_set_aside, remove_draft, take_back]
+  claim never uses io.remove except [remove_set_aside, remove_draft, take_back]
 
-  // The original is only removed once the target holds it too.
-  claim before remove_original(_, _, _) {
-    last place_copy returned _ or last is_copy returned true or last is_second_name returned true
+  // The original is only set aside once the target holds it too.
+  claim before remove_original(_, _, _, _) {
+    last place_copy returned _
+      or last Twin.by_comparing returned some(_)
+      or last Twin.by_link returned some(_)
   }
 
-  // The only original that it removes is one that it has just set aside.
-  claim before remove_if_set_aside(folder, name) {
-    last io.rename_new(_, aside, _) returned _ and aside == folder.file(name)
+  // The only original that it removes is one that it has just set aside. With that out of the
+  // owner's sight, it has found that another file still holds the same bytes.
+  claim before remove_set_aside(folder, name) {
+    last io.rename_new(_, aside, _) returned _
+      and aside == folder.file(name)
+      and last Twin.follow(_, original, _) returned some(_)
+      and original == aside
   }
 
   // It only takes back its own copy, and only if the original was just found to exist still.
-  claim before take_back(_, at) {
-    place_copy(_, _, _, at, _) returned _ and last has_a_name returned true
+  claim before take_back(made) {
+    last place_copy returned placed and identical(placed, made) and last has_a_name returned true
   }
 
   // The file is checked again before each rename.
@@ -163,24 +170,20 @@ fn move_between_disks(
   edit batch: Batch,
   may_be_there: Bool,
 ) -> Bool {
-  // What's copied or compared is this file, and the target is on the disk before the original goes.
-  claim before remove_original(removed, folder, _) {
+  // What's copied or compared is this file.
+  claim before remove_original(removed, folder, _, _) {
     removed == seen
       and folder.name == source.name
       and (place_copy(seen, _, _, to, _) returned _
-        or (is_copy(source.file(seen.facts.name), to) returned true
-          and io.sync(to) returned _
-          and io.sync_parent(to) returned _))
+        or Twin.by_comparing(source.file(seen.facts.name), to) returned some(_))
   }
 
   from = source.file(seen.facts.name)
-  if may_be_there and is_copy(from, to) {
+  if may_be_there and Twin.by_comparing(from, to) is some(found) {
     // An earlier try was cut short, so finish that one.
-    io.sync(to)
-    io.sync_parent(to)
     batch.journal.go_on(:found)
     batch.journal.note_arrival(to)
-    remove_original(seen, source, edit batch)
+    remove_original(seen, source, found, edit batch)
     return true
   }
 
@@ -191,10 +194,10 @@ fn move_between_disks(
   }
 
   batch.journal.go_on(:copied)
-  remove_original(seen, source, edit batch) catch Disturbed(e) {
+  remove_original(seen, source, made, edit batch) catch Disturbed(e) {
     // The owner could see both, and may have deleted the original or dragged it over the copy.
     if not has_a_name(original) { return true }
-    take_back(made, to)
+    take_back(made)
     fail e
   }
 
@@ -203,13 +206,7 @@ fn move_between_disks(
 
 // Copies the file to `to`, and returns the copy. That can take minutes, so it's made as a hidden
 // draft, which is dropped if the file was disturbed meanwhile.
-fn place_copy(
-  seen: Sighting,
-  source: Folder,
-  target: Folder,
-  to: Path,
-  edit batch: Batch,
-) -> io.File {
+fn place_copy(seen: Sighting, source: Folder, target: Folder, to: Path, edit batch: Batch) -> Twin {
   claim if succeeds {
     any file_details.copy_new(from, draft, is_durable) returned _ {
       from == source.file(seen.facts.name) and is_durable and io.rename_new(draft, to, _) returned _
@@ -236,16 +233,18 @@ fn place_copy(
     }
 
     made = reading.open(draft)
+    as_made = file_details.metadata_of(made)
     batch.journal.go_on(:copied)
     check_undisturbed(seen, source, edit batch)
     io.rename_new(draft, to, durable: false)
+    placed = Twin.just_placed(to, as_made)
     batch.journal.note_arrival(to)
     as_cleanup(() => {
       made.sync()
       io.sync_parent(to)
     })
 
-    made
+    placed
   } catch e {
     as_cleanup(() => remove_draft(target, tag))
     fail e
@@ -261,48 +260,61 @@ fn remove_draft(folder: Folder, tag: Str) {
 
 fn has_a_name(file: io.File) -> Bool { file_details.metadata_of(file).links > 0 }
 
-// Removes the copy, unless another file has taken its name.
-fn take_back(made: io.File, at: Path) {
-  claim before io.remove(removed, _) { removed == at and last is_name_of(at, _) returned true }
+// Removes the copy, unless the owner has changed it or another file has taken its name.
+fn take_back(made: Twin) {
+  claim before io.remove(removed, _) {
+    removed == made.path and last Twin.is_untouched returned true
+  }
 
-  if is_name_of(at, made) { io.remove(at) }
-}
-
-// As long as a file is open, no other can get its inode.
-fn is_name_of(path: Path, file: io.File) -> Bool {
-  io.stat_no_follow(path) is some(found) and found.is_same_file(file.stat())
+  if made.is_untouched() { io.remove(made.path) }
 }
 
 // On some disks, a crash during a rename leaves both names. Returns false if `to` is another file.
 fn finish_rename(seen: Sighting, source: Folder, to: Path, edit batch: Batch) -> Bool {
-  if not is_second_name(source.file(seen.facts.name), to) { return false }
+  link = Twin.by_link(source.file(seen.facts.name), to) else return false
   io.sync_parent(to)
   batch.journal.go_on(:found)
-  remove_original(seen, source, edit batch)
+  remove_original(seen, source, link, edit batch)
   batch.journal.note_arrival(to)  // Losing its other name has changed its ctime.
   io.sync(to)
   true
 }
 
-fn is_second_name(original: Path, other: Path) -> Bool {
-  io.stat_no_follow(original) is some(first)
-    and io.stat_no_follow(other) is some(second)
-    and first.is_same_file(second)
-}
-
-// Removing it by name could remove a download that has just taken that name. So the file is first
-// set aside, where it can be checked with nobody else using it.
-fn remove_original(seen: Sighting, source: Folder, edit batch: Batch) {
-  check_undisturbed(seen, source, edit batch)
+// Removing it by name could remove a download that has just taken that name, and while the owner
+// can see it, they may do away with its twin. So it's first set aside, and then both are checked.
+fn remove_original(seen: Sighting, source: Folder, take twin: Twin, edit batch: Batch) {
   from = source.file(seen.facts.name)
+
+  // Setting it aside changes its ctime, and a file that's put back then may have to stay for good.
+  if not twin.is_untouched() {
+    check_undisturbed(seen, source, edit batch)
+    twin = twin.follow(from, batch.watched) else fail io.error(twin.path, :changed)
+  }
+
+  check_undisturbed(seen, source, edit batch)
   aside = aside_name(seen.inode(), seen.facts.size, seen.modified)
   io.rename_new(from, source.file(aside), durable: false) catch io.Error { reason: :missing, .. } {
     fail Disturbed {}
   }
 
-  if not remove_if_set_aside(source, aside) {
-    io.rename_new(source.file(aside), from)
-    fail Disturbed {}
+  as_cleanup(() => {
+    if not is_set_aside(source, aside) { fail Disturbed {} }
+    _ = twin.follow(source.file(aside), batch.watched) else fail io.error(twin.path, :changed)
+    remove_set_aside(source, aside)
+  }) catch e {
+    restore(source, aside, seen.facts.name) catch io.Error { reason: :missing, .. } {}
+    fail e
+  }
+}
+
+// Gives a file that was set aside its name again, with a number if that has been taken.
+fn restore(folder: Folder, aside: Str, name: Str) {
+  var number = 1
+  loop {
+    to = folder.file(numbered_name(name, number))
+    number += 1
+    io.rename_new(folder.file(aside), to) catch io.Error { reason: :exists, .. } { continue }
+    return
   }
 }
 
@@ -313,50 +325,49 @@ fn aside_name(inode: Int, size: Int, modified: FileTime) -> Text {
   "{aside_prefix}{file_tag(inode, size, modified)}"
 }
 
-fn remove_if_set_aside(source: Folder, name: Str) -> Bool {
-  claim before io.remove(removed, _) { removed == source.file(name) }
-
-  stat = io.stat_no_follow(source.file(name)) else return false
-  if name != aside_name(stat.inode, stat.size, stat.modified) { return false }
-  io.remove(source.file(name))
-  true
+fn is_set_aside(folder: Folder, name: Str) -> Bool {
+  io.stat_no_follow(folder.file(name)) is some(stat)
+    and name == aside_name(stat.inode, stat.size, stat.modified)
 }
 
-// Removes the drafts, and the originals set aside, that an earlier run left when it was stopped.
-pub fn clean_up(folder: Folder) {
-  claim never uses files except [files.read, remove_if_set_aside, remove_draft]
-  claim before remove_if_set_aside(_, name) { name.starts_with(aside_prefix) }
+fn remove_set_aside(folder: Folder, name: Str) {
+  claim before io.remove(removed, _) { removed == folder.file(name) }
+
+  io.remove(folder.file(name))
+}
+
+// Clears away the drafts, and the originals set aside, that an earlier run left when it was
+// stopped. `name_of` says what an original was called, or none if it's to be left for a later run.
+pub fn clean_up(folder: Folder, watched: [Folder], name_of: fn(io.Stat) -> Text?) {
+  claim never uses files except [
+    files.read,
+    io.sync,
+    io.sync_parent,
+    io.rename_new,
+    remove_set_aside,
+    remove_draft,
+  ]
+
+  // An original is only removed if another file has just been found to hold the same bytes.
+  claim before remove_set_aside(source, name) {
+    name.starts_with(aside_prefix)
+      and last twins.find(original, _, _) returned some(_)
+      and original == source.file(name)
+  }
 
   for name in io.list_names(folder.path) {
-    if name.starts_with(aside_prefix) { _ = remove_if_set_aside(folder, name) }
     if name.strip_prefix(draft_prefix) is some(tag) {
       remove_draft(folder, tag) catch e { Log.line("couldn't remove an unfinished copy: {e}") }
     }
-  }
-}
 
-// Whether `other` is a file of its own with the same bytes. A link to the original isn't, and nor
-// is a file that can't be read.
-fn is_copy(original: Path, other: Path) -> Bool {
-  stat = io.stat_no_follow(other) else return false
-  first = io.open(original)
-  if stat.kind is not :file or stat.size != first.size() or stat.is_same_file(first.stat()) {
-    return false
+    if not name.starts_with(aside_prefix) or not is_set_aside(folder, name) { continue }
+    if twins.find(folder.file(name), watched, none) is not none {
+      remove_set_aside(folder, name)
+    } else if io.stat_no_follow(folder.file(name)) is some(stat) and name_of(stat) is some(former) {
+      restore(folder, name, former)
+      Log.line("couldn't move {former} from {folder.name}: its copy has gone or changed")
+    }
   }
-
-  second = reading.open(other) catch e {
-    if e is io.Error(cause) and cause.reason is not :denied { fail cause }
-    return false
-  }
-
-  var at: Size = 0
-  while reading.piece_at(first, at) is some(piece) {
-    found = reading.piece_at(second, at) catch Unreadable(_) { return false }
-    if found != piece { return false }
-    at += piece.size
-  }
-
-  true
 }
 
 // Gives a.tar.gz, a (2).tar.gz and so on, shortening the stem if the number needs the room.

@@ -10,8 +10,10 @@ fn prepare(is_other_disk: Bool) -> Sighting {
   Folder.at("in").list().files["a.pdf"]
 }
 
+fn both_folders() -> List<Folder> { [Folder.at("in"), Folder.at("out")] }
+
 fn move_out(seen: Sighting) -> Text {
-  var batch = Batch.new("state", 1)
+  var batch = Batch.new("state", 1, both_folders())
   move(seen, Folder.at("in"), Folder.at("out"), edit batch)
 }
 
@@ -37,7 +39,7 @@ test "a file that has changed or gained a companion since it was seen stays" {
 test "a copy to another disk is taken back if its download has resumed" {
   seen = prepare(true)
   _writer = io.open_to_write("in/a.pdf")
-  var batch = Batch.new("state", 1)
+  var batch = Batch.new("state", 1, both_folders())
   batch.journal.aim(seen.id, "a.pdf", is_numbered: false)
   expect move_between_disks(
     seen,
@@ -100,17 +102,27 @@ test "a file on another disk that can't be read isn't taken for a copy" {
 test "cleaning up removes an original that was set aside, and no file that took its place" {
   seen = prepare(false)
   aside = aside_name(seen.inode(), seen.facts.size, seen.modified)
+  io.save("out/a.pdf", "new")
   is_replaced = each(false, true)
   if is_replaced { io.save("in/a.pdf", "newer") }
   io.rename("in/a.pdf", "in/{aside}")
 
-  clean_up(Folder.at("in"))
-  expect io.exists("in/{aside}") == is_replaced
+  clean_up(Folder.at("in"), both_folders(), _ => "a.pdf")
+  expect io.list_names("in") == if is_replaced { [aside] } else { List<Text>() }
+}
+
+test "cleaning up puts back an original whose twin has gone, even if its name is taken" {
+  seen = prepare(true)
+  io.rename("in/a.pdf", "in/{aside_name(seen.inode(), seen.facts.size, seen.modified)}")
+  for folder in ["in", "out"] { io.save("./{folder}/a.pdf", "old") }
+
+  clean_up(Folder.at("in"), both_folders(), _ => "a.pdf")
+  expect io.list_names("in") == ["a (2).pdf", "a.pdf"] and io.read_text("in/a (2).pdf") == "new"
 }
 
 test "cleaning up removes a draft, and no other hidden file" {
   _ = prepare(true)
   for name in ["{draft_prefix}1-2-3", ".downsort"] { io.save("out/{name}", "new") }
-  clean_up(Folder.at("out"))
+  clean_up(Folder.at("out"), both_folders(), _ => none)
   expect io.list_names("out") == [".downsort"]
 }

@@ -57,6 +57,18 @@ pub fn Ledger.unfinished_targets(self) -> List<Place> {
   })
 }
 
+// Where the file with this inode, size and time was last seen, or was being sent under that name.
+pub fn Ledger.last_place_of(self, stat: system.Stat) -> Place? {
+  outline = Fingerprint.outline(stat.size, stat.modified)
+  known = @entries.filter_map((id, entry) => {
+    is_match = id.inode() == stat.inode and entry.fingerprint.without_opening() == outline
+    if is_match { some(entry) } else { none }
+  })
+
+  entry = try known.max_by(entry => (entry.is_announced(), not entry.is_gone()))
+  Place { folder: entry.expected_folder(), name: entry.name }
+}
+
 fn Ledger.progress_of(self, move: Move) -> Progress? {
   if @attempts.get(move.file) is some(:begun(progress)) { progress } else { none }
 }
@@ -180,6 +192,10 @@ fn Ledger.trace(
         else @leftovers.get(move.file)
     } else if is_untouched and arrival is some(at) {
       leftover = Leftover { place: look[at].place(), changed: look[at].changed }
+    } else if @leftovers.get(move.file) is some(earlier)
+        and index.by_place.get(earlier.place) is some(at)
+        and look[at].changed == earlier.changed {
+      leftover = earlier  // This try failed before it came to that name.
     }
   }
 
@@ -205,7 +221,10 @@ fn is_dragged_back(move: Move, seen: Sighting, progress: Progress?) -> Bool {
 fn Ledger.find_arrival(self, move: Move, target: Place, look: [Sighting], index: Index) -> Size? {
   if index.by_place.get(target) is some(at) {
     (seen, method) = (look[at], @progress_of(move)?.method)
+
+    // With no birth times, its copy can get the id of an old one that has just been deleted.
     is_own_copy = @leftovers.get(move.file)?.place == target
+      or @progress_of(move)?.arrived == seen.changed
       or (index.unexplained.has(at)
         and (method == :copied or @attempts[move.file].explains(seen.changed, index.last_noted)))
     if method == :found or (is_own_copy and move.resembles(seen)) { return at }

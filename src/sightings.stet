@@ -22,6 +22,10 @@ pub fn FileId.inode(self) -> Int {
 // What a copy has in common with its original. A move between disks makes such a copy.
 pub data Fingerprint { size: Int, rough_time: FileTime, opening_hash: u64? }
 
+pub fn Fingerprint.outline(size: Int, modified: FileTime) -> Fingerprint {
+  Fingerprint { size, rough_time: roughly(modified), opening_hash: none }
+}
+
 pub fn Fingerprint.without_opening(self) -> Fingerprint {
   Fingerprint { ..self, opening_hash: none }
 }

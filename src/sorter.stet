@@ -53,11 +53,19 @@ pub type Sorter {
 
 pub fn Sorter.open(setup: Setup) -> Sorter {
   // Nothing is touched if the ledger is damaged.
-  claim before moves.clean_up(_) { ledger_file.load returned _ }
+  claim before moves.clean_up(_, _, _) { ledger_file.load returned _ }
 
   opened = Sorter.load(setup)
-  for _, folder in setup.watched { moves.clean_up(folder) }
+  opened.clean_up()
   opened
+}
+
+// It may put a file back, so it has to come before the ledger takes in a look.
+fn Sorter.clean_up(self) {
+  watched = @setup.watched.values()
+  for folder in watched {
+    moves.clean_up(folder, watched, stat => @ledger.last_place_of(stat)?.name)
+  }
 }
 
 fn Sorter.load(setup: Setup) -> Sorter {
@@ -110,7 +118,7 @@ pub fn Sorter.pass(edit self) -> Duration {
     fail e
   }
 
-  var batch = Batch.new(@setup.state, @ledger.batch)
+  var batch = Batch.new(@setup.state, @ledger.batch, @setup.watched.values())
   for move in ready {
     if tasks.is_canceled() {
       @ledger.note_attempt(move.seen.id, :withdrawn)

@@ -5,12 +5,13 @@ part of sorter
 pub fn undo(setup: Setup, selection: Selection) -> Bool {
   // Nothing is changed while `watch` is running, or if a folder is missing.
   claim before Sorter.save(_) { may_go_ahead() }
-  claim before moves.clean_up(_) { may_go_ahead() }
+  claim before moves.clean_up(_, _, _) { may_go_ahead() }
   claim never uses moves.move except [Sorter.put_back]
 
   _lock = ledger_file.lock(setup.state)
   var sorter = Sorter.load(setup)
   sorter.unlisted = sorter.ledger.places_outside(Set.of(setup.watched.keys()))
+  loaded = sorter.ledger
   sorter.look()
   now = Clock.now()
   check_folders(
@@ -18,8 +19,10 @@ pub fn undo(setup: Setup, selection: Selection) -> Bool {
     sorter.ledger.moves().values().filter(move => selection.has_for_undo(move, now)),
   )
 
-  // If a file that was set aside has another name, removing it changes that one's ctime.
-  for _, folder in setup.watched { moves.clean_up(folder) }
+  // That look didn't show the files that an earlier run had set aside, so it's taken again.
+  sorter.ledger = loaded
+  sorter.note_missed_events()
+  sorter.clean_up()
   sorter.look()
 
   var chosen = sorter.ledger.moves()
@@ -70,7 +73,7 @@ fn Sorter.put_back(edit self, chosen: Map<Int, history.Move>, selection: Selecti
   @save()
   if chosen.is_empty() { Console.print("No moves.") }
 
-  var batch = Batch.new(@setup.state, @ledger.batch), is_complete = true
+  var batch = Batch.new(@setup.state, @ledger.batch, @setup.watched.values()), is_complete = true
   for number, move in chosen {
     if move.reason_to_leave() is some(reason) {
       Console.print(printf.replace_control_chars("left {move.to}: {reason.words}"))
