@@ -2084,3 +2084,29 @@ test "the owner's edit of a new copy is kept, though the download changes too" w
     }
   })
 }
+
+const state_folder: Path = ".local/state/downsort"
+const journal_path = ".local/state/downsort/journal"
+
+fn expect_journal_to_be_refused() {
+  refusal =
+    failure("\"/here/{journal_path}\" isn't downsort's journal, so move it or use another --state")
+  process = start_watching()
+  expect process.wait_for_exit(10s) == 1 and process.stderr() == refusal.stderr
+  expect undo_with() == refusal
+}
+
+test "the owner's own file named journal is refused, and nothing is changed" with scenarios {
+  with_machine(() => {
+    on_machine(() => io.make_private_folders(state_folder))
+    write_file(journal_path, "dear diary")
+    download("a.pdf", "%PDF")
+    expect_journal_to_be_refused()
+    expect names_in(state_folder) == ["journal"] and read_file(journal_path) == "dear diary"
+    expect files_later() == "Downloads/a.pdf"
+
+    drag("{state_folder}/journal", "diary")
+    _ = start_watching()
+    expect files_later() == "Documents/a.pdf"
+  })
+}
