@@ -2110,3 +2110,55 @@ test "the owner's own file named journal is refused, and nothing is changed" wit
     expect files_later() == "Documents/a.pdf"
   })
 }
+
+test "whenever the owner puts anything in the journal's place, it's kept" (opening: List<u8>)
+    with scenarios {
+  set_time_limit(120s)
+  contents = concat([each("", "\0\0\0\u{18}ftyp", "\0".repeat(5000)), opening, "dear diary"])
+  (is_running, has_run, is_link) = (each(false, true), each(false, true), each(false, true))
+  with_machine(() => {
+    on_machine(() => io.make_private_folders(state_folder))
+    if has_run { file_and_stop(["a.pdf"]) }
+    process = if is_running { some(start_watching()) } else { none }
+    write_file(if is_link { "diary" } else { journal_path }, contents)
+    if is_link {
+      on_machine(() => file_details.make_symlink("/here/diary", "{state_folder}/journal"))
+    }
+
+    fetch("b.pdf")
+    if process is some(running) {
+      expect running.stderr().starts_with("couldn't move") and running.stderr().contains("journal")
+      stop(running)
+    }
+
+    saved = scenarios.read_file_bytes(ledger_path)
+    expect_journal_to_be_refused()
+    expect names_in(state_folder).has("journal") and scenarios.read_file_bytes(ledger_path) == saved
+    expect scenarios.read_file_bytes(if is_link { "diary" } else { journal_path }) == contents
+    expect names_in("Downloads") == ["b.pdf"]
+  })
+}
+
+test "an empty file or a folder named journal is the owner's, if there's no ledger" with scenarios {
+  with_machine(() => {
+    on_machine(() => io.make_private_folders(state_folder))
+    write_file(each("{journal_path}", "{journal_path}/2027"), "")
+    expect_journal_to_be_refused()
+    expect names_in(state_folder) == ["journal"]
+  })
+}
+
+test "however much of its own journal a power cut leaves, the sorter goes on" with scenarios {
+  set_time_limit(120s)
+  with_machine(() => {
+    kill_during_batch()
+    saved = scenarios.read_file_bytes(journal_path) else panic("a batch was under way")
+    var torn = copy saved[..each(0..=min(saved.size, 200))]
+    if each(false, true) { torn.grow_to(saved.size, 0) }
+    write_file(journal_path, torn)
+
+    _ = start_watching()
+    expect files_later() == "Documents/a.pdf, Documents/b.pdf, Documents/c.pdf"
+    expect names_in(state_folder) == ["ledger"]
+  })
+}
