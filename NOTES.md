@@ -25,6 +25,7 @@
     until the next look, by `watch` or `undo`.
 11. With `--since`, each suggested rule has enough recent examples, and no older correction is listed.
 12. `--since` forgets nothing. Without it, `corrections` and `suggest` go by every correction.
+13. downsort never deletes or replaces a file of mine to keep its own records.
 
 ## Other rules
 - Only regular files that can be read are sorted. Folders, links, empty files, hidden files and names
@@ -96,6 +97,8 @@
   saved. A ledger that's cut short or has a changed byte is refused and never replaced. One from a
   version with no checksum is believed if it decodes, and gains one as soon as `watch` starts. That
   version then refuses it.
+- If I put a file named `journal` in the state folder while `watch` is running, each move fails until
+  I've taken it away. The commands that only list things don't mind it.
 - The ledger forgets no file, at about 100 bytes each, and no move, at about 170. A correction also
   holds the file's first 512 bytes, so only its owner can read the ledger.
 - Watched folders need different names. If one is given a new name, its files all stay where they

@@ -87,6 +87,12 @@ What it remembers is in `~/.local/state/downsort`. `--rules`, `--state` and the 
 other places. If the ledger there is damaged, every command but `preview` says so, touches
 nothing and exits with 1.
 
+While it moves files it also keeps a `journal` there. If you have something of that name, `watch` and
+`undo` say so, change nothing and exit with 1. **A file is taken for downsort's own, and removed, if it
+starts as every journal does.** Once there's a ledger, that includes what a power cut could leave of
+that start: a file with only the first few of those 15 bytes or none, and then nothing but zeros. So
+an empty one counts.
+
 ## Rules
 A rule is one or more conditions joined by `and`, then `->` and a folder.
 
@@ -175,6 +181,10 @@ command selects by your TIME and the clock, and that a correction keeps its date
 fails it if any one byte differs. Only tested: that it fails one that's cut short, that each command
 goes through it, and that ledgers from before it still open. A missing ledger counts as a first run, so
 files that you dragged back are then sorted again.
+
+**Your own `journal` is kept.** Proved: `watch` and `undo` check that name before they touch a file,
+and a file there is only removed or replaced right after another check has found it to be a journal.
+Only tested: those checks.
 
 **That a finished download does get sorted** is only tested, and one that you rename while `watch` is
 running can be left for good.

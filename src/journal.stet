@@ -3,6 +3,7 @@
 // A kill loses no note, but a power cut may lose those since the last sync.
 import bytes { Bytes }
 import crc
+import error
 import file_details
 import io
 import ./attempts { Attempt, Method, Progress }
@@ -15,6 +16,9 @@ pub Note is Bytes { is_saved = true }
 
 // Each note comes after its size and its CRC-32.
 const header_size = 8
+
+// The encoding of every note starts with these, which stand for the names of its fields.
+const field_names: List<u8> = [0x83, 0x8d, 0x64, 0xf8, 0xc5, 0xa9, 0xfd]
 
 pub type Journal {
   path: Path,
@@ -51,8 +55,36 @@ fn encode(note: Note) -> List<u8> {
   concat([u32(body.size).be_bytes(), crc.crc32(0, body).be_bytes(), body])
 }
 
+// Whether anything but a journal has the journal's name. One that `may_be_torn` can be cut short
+// anywhere, or end in zeros.
+fn is_taken(path: Path, may_be_torn: Bool) -> Bool {
+  stat = io.stat_no_follow(path) else return false
+  if stat.kind is not :file { return true }
+  saved = io.read(path)
+  kept = saved[..(saved.find_last_where(byte => byte != 0) else -1) + 1]
+  names = kept[min(header_size, kept.size)..].first_items(field_names.size)
+  has_small_size = kept.first_items(2).all(byte => byte == 0)
+  not (has_small_size and field_names.starts_with(names) and (may_be_torn or names == field_names))
+}
+
+// Fails if the owner has a file of their own where the journal goes.
+pub fn check_place(state: Path, may_be_torn: Bool) {
+  path = path_in(state)
+  if is_taken(path, may_be_torn) {
+    fail error.other("{path.display()} isn't downsort's journal, so move it or use another --state")
+  }
+}
+
+// The owner may have put a file there since the start.
+fn is_own(path: Path) -> Bool { io.exists(path) and not is_taken(path, may_be_torn: true) }
+
 // A journal that outlives this does no harm, so it needn't be synced.
-pub fn discard(state: Path) { io.remove(path_in(state), durable: false) }
+pub fn discard(state: Path) {
+  claim before io.remove(removed, _) { last is_own(removed) returned true }
+
+  path = path_in(state)
+  if is_own(path) { io.remove(path, durable: false) }
+}
 
 pub fn Journal.new(state: Path, batch: Int) -> Journal { Journal { path: path_in(state), batch } }
 
@@ -123,13 +155,21 @@ fn Journal.latest_note(self) -> Note {
 }
 
 fn Journal.write(edit self, note: Note, durable: Bool = false) {
+  // All that it replaces is what's left of an earlier try.
+  claim before io.save_private(replaced, _) { last is_own(replaced) returned true }
+
   encoded = encode(note)
   as_cleanup(() => {
     if @file is some(file) {
       file.write_at(@end, encoded)
       if durable { file.sync() }
     } else {
-      io.save_private(@path, encoded)
+      if is_own(@path) {
+        io.save_private(@path, encoded)
+      } else {
+        io.save_new_private(@path, encoded)
+      }
+
       @file = io.open_to_write(@path)
     }
   })

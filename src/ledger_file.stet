@@ -18,6 +18,12 @@ pub fn lock(state: Path) -> io.Lock {
   }
 }
 
+// Fails if saving here could cost the owner a file. No journal is begun until there's a ledger, so
+// only then can a power cut have torn one.
+pub fn check_folder(state: Path) {
+  journal.check_place(state, may_be_torn: io.exists("{state}/ledger"))
+}
+
 pub fn load(state: Path) -> Ledger {
   // If the sorter saves between these two reads, the ledger has all that the journal had.
   notes = journal.read(state)

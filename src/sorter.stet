@@ -52,8 +52,10 @@ pub type Sorter {
   }
 
 pub fn Sorter.open(setup: Setup) -> Sorter {
-  // Nothing is touched if the ledger is damaged.
-  claim before moves.clean_up(_, _, _) { ledger_file.load returned _ }
+  // Nothing is touched if the ledger is damaged, or the owner has a file named like the journal.
+  claim before moves.clean_up(_, _, _) {
+    ledger_file.load returned _ and ledger_file.check_folder returned _
+  }
 
   opened = Sorter.load(setup)
   opened.clean_up()
@@ -69,6 +71,7 @@ fn Sorter.clean_up(self) {
 }
 
 fn Sorter.load(setup: Setup) -> Sorter {
+  ledger_file.check_folder(setup.state)
   loaded = ledger_file.load(setup.state)
   listings = Map.of(setup.watched.keys(), name => (name, Listing.new()))
   var opened = Sorter { setup, ledger: loaded, listings }

@@ -3,7 +3,8 @@ part of sorter
 
 // Returns false if any of the files couldn't be moved.
 pub fn undo(setup: Setup, selection: Selection) -> Bool {
-  // Nothing is changed while `watch` is running, or if a folder is missing.
+  // Nothing is changed while `watch` is running, if a folder is missing, or if the owner has a file
+  // named like the journal.
   claim before Sorter.save(_) { may_go_ahead() }
   claim before moves.clean_up(_, _, _) { may_go_ahead() }
   claim never uses moves.move except [Sorter.put_back]
@@ -33,7 +34,9 @@ pub fn undo(setup: Setup, selection: Selection) -> Bool {
   is_complete
 }
 
-spec fn may_go_ahead() -> Bool { ledger_file.lock returned _ and check_folders returned _ }
+spec fn may_go_ahead() -> Bool {
+  ledger_file.lock returned _ and ledger_file.check_folder returned _ and check_folders returned _
+}
 
 fn check_folders(setup: Setup, selected: [history.Move]) {
   for move in selected {
