@@ -2162,3 +2162,64 @@ test "however much of its own journal a power cut leaves, the sorter goes on" wi
     expect names_in(state_folder) == ["ledger"]
   })
 }
+
+// The settle time isn't up until well after the look that's interrupted.
+test "whenever during a look a download makes a trip, it stays and the others don't"
+    with scenarios {
+  set_time_limit(120s)
+  (stop_over, new_name) =
+    each(("Taxes", "a"), ("Pictures", "a"), ("unwatched", "a"), ("Taxes", "z"))
+  (kind, restarts) = (each(DiskKind.with_birth_times, :reusing_inodes), each(false, true))
+  with_two_disks(kind, () => {
+    on_machine(() => io.make_folders("unwatched"))
+    process = start_watching()
+    download("a", "%PDF a")
+    wait(1s)
+    download("b", "%PDF other")
+
+    last_operation = 110
+    operation = each(1..=last_operation)
+    (_, made) = sim.pause_at_file_operation(
+      operation,
+      1s,
+      () => wait(1s),
+      _ => {
+        drag("Downloads/a", "./{stop_over}/a")
+        drag("./{stop_over}/a", "Downloads/{new_name}")
+      },
+    )
+
+    if operation == last_operation { expect made is none }  // So none was left out.
+    if made is none { return }
+    if restarts {
+      process.signal(:kill)
+      _ = start_watching()
+    }
+
+    wait(6s)
+    expect names_in("Downloads") == [new_name] and names_in("Documents") == ["b"]
+  })
+}
+
+test "a download that's renamed during a look, and then makes a trip, stays" with scenarios {
+  set_time_limit(120s)
+  with_disk(each(DiskKind.all), () => {
+    _ = start_watching()
+    download("a", "%PDF a")
+    wait(1s)
+    download("b", "%PDF other")
+
+    // This comes just after that look, and before the next.
+    (_, renamed) = sim.pause_at_file_operation(
+      each(1..=110),
+      1s,
+      () => wait(250ms),
+      _ => { drag("Downloads/a", "Downloads/c") },
+    )
+
+    if renamed is none { return }
+    drag("Downloads/c", "Taxes/c")
+    drag("Taxes/c", "Downloads/c")
+    expect files_later() == "Downloads/c, Documents/b"
+  })
+}
