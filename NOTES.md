@@ -80,8 +80,8 @@
 - An original is hidden for an instant before it's removed. If a kill or a power cut leaves it so, the
   next `watch` or `undo` removes it if a watched folder has the same bytes. Otherwise it gets its name
   back, with a number if that's taken, even if I deleted or edited the copy on purpose meanwhile.
-- Linux can't check a file and rename it in one step. A file that replaces a download in the instant
-  between the two is moved in its place. On a disk with neither exclusive renames nor hard links, a
+- Linux can't check a file and rename it in one step. Whatever has a download's name after the instant
+  between the two is moved, even if it has just been put there. On a disk with neither exclusive renames nor hard links, a
   file that takes the target's name in that instant could be replaced.
 - A lease or a read error is noticed when the sorter needs the file: at the start, when it changes, and
   just before its move. It's tried again within 40 seconds, or as soon as it changes. A lease is never

@@ -115,7 +115,7 @@ folders with its ledger, which is its record of the files that it has seen. Prov
 that a known file has left its folder, the ledger never again allows it to be sorted, except by an
 undo (below), and only files that it allows are sorted. Only tested: remembering and recognizing the
 same file after a restart, an editor's save or a move between disks, and noticing one that leaves and
-comes straight back. A very quick trip can be missed.
+comes straight back, however quickly.
 
 **Only finished downloads move.** Proved: a file is only sorted if the same pass listed it in the
 downloads folder as not empty, with no temporary name, and with no companion that's its name plus a

@@ -79,8 +79,9 @@ fn Sorter.load(setup: Setup) -> Sorter {
   opened
 }
 
-// Returns how soon the next pass is needed, if nothing changes meanwhile.
-pub fn Sorter.pass(edit self) -> Duration {
+// Returns how soon the next pass is needed, if nothing changes meanwhile. `catch_up` gives the
+// events of the downloads folder that haven't been noted yet.
+pub fn Sorter.pass(edit self, catch_up: fn() -> List<unix.Change>) -> Duration {
   // Only what was planned is moved, and only once the ledger has been saved.
   claim before moves.move(seen, _, _, _) {
     Sorter.save returned _
@@ -104,7 +105,7 @@ pub fn Sorter.pass(edit self) -> Duration {
       }
   }
 
-  @look()
+  @look(catch_up)
   (ready, wait) = @plan(Clock.monotonic())
   for at, move in ready {
     invariant every done in ready[..at] { @ledger.expects_move(done.seen.id, done.to) }
@@ -141,12 +142,16 @@ pub fn Sorter.note_missed_events(edit self) { @departures.note_missed_events() }
 
 // Records how the last moves ended.
 pub fn Sorter.close(edit self) {
-  @note_missed_events()  // The last ones may not have been read.
-  @look()
+  @look_without_events()
   @save()
 }
 
-fn Sorter.look(edit self) {
+fn Sorter.look_without_events(edit self) {
+  @note_missed_events()
+  @look(() => [])
+}
+
+fn Sorter.look(edit self, catch_up: fn() -> List<unix.Change>) {
   claim if succeeds {
     any Folder.list(folder, _, _) returned listing {
       folder.name == @setup.downloads.name
@@ -175,7 +180,13 @@ fn Sorter.look(edit self) {
   }
 
   @log_new_troubles(listings)
-  departures = replace(edit @departures, Departures.new())
+
+  // The listing may show the new ctime from a trip that was made meanwhile, and once the ledger has
+  // that, the trip's events would seem to be about an earlier file.
+  late = catch_up()
+  var departures = replace(edit @departures, Departures.during_look(late))
+  for change in late { departures.note(change) }
+
   @ledger.match_unread(edit look, unknown, departures)
   scope = scope_of(listings, unknown)
   @ledger.settle_moves(look, scope)

@@ -21,7 +21,7 @@ fn open_sorter() -> Sorter {
 // Returns what's in out/ after a wait and a pass.
 fn Sorter.sorted_after(edit self, time: Duration) -> Text {
   _ = tasks.sleep(time)
-  _ = @pass()
+  _ = @pass(() => [])
   io.list_names("out").join(" ")
 }
 
@@ -85,14 +85,14 @@ test "wherever a pass fails, a download that goes on afterwards is still sorted"
   change = each(0..=last_change)
   Fs.failing_changes = [change]
   _ = tasks.sleep(5s)
-  wait = sorter.pass() catch _ { retry_time }
+  wait = sorter.pass(() => []) catch _ { retry_time }
 
   // None is left out.
   if change == last_change { expect Fs.changes_tried <= tried_before + change }
   Fs.failing_changes = []
 
   // The next look comes when the pass asks for it, or else when the download is written to.
-  if wait == 0s { _ = sorter.pass() }
+  if wait == 0s { _ = sorter.pass(() => []) }
   _ = tasks.sleep(1s)
   if io.exists("in/a.pdf") { io.append_lines("in/a.pdf", "more\n") }
   for _ in 0..2 { _ = sorter.sorted_after(1m) }

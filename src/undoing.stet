@@ -13,7 +13,7 @@ pub fn undo(setup: Setup, selection: Selection) -> Bool {
   var sorter = Sorter.load(setup)
   sorter.unlisted = sorter.ledger.places_outside(Set.of(setup.watched.keys()))
   loaded = sorter.ledger
-  sorter.look()
+  sorter.look_without_events()
   now = Clock.now()
   check_folders(
     setup,
@@ -22,9 +22,8 @@ pub fn undo(setup: Setup, selection: Selection) -> Bool {
 
   // That look didn't show the files that an earlier run had set aside, so it's taken again.
   sorter.ledger = loaded
-  sorter.note_missed_events()
   sorter.clean_up()
-  sorter.look()
+  sorter.look_without_events()
 
   var chosen = sorter.ledger.moves()
   chosen.retain((_, move) => move.stage is not :undone and selection.has_for_undo(move, now))

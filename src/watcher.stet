@@ -13,6 +13,11 @@ import ./sorter { Setup, Sorter }
 const gathering_time = 200ms
 const write_gathering_time = 3s
 
+// A busy download reports changes without end, so catching up with them has to stop somewhere.
+const catching_up_time = 50ms
+const quiet_time = 5ms
+const min_full_read = 200  // A read that leaves changes in the queue returns more than this.
+
 type Watches { watcher: unix.Watcher, folders: Map<Int, Folder> }
 
 // Sorts until the task is canceled, or a watched folder goes away.
@@ -23,12 +28,19 @@ pub fn run(setup: Setup) {
   watches = Watches.open(setup.watched.values())
   var worker = Sorter.open(setup)
   while not tasks.is_canceled() {
-    wait = worker.pass() catch e {
+    var late = List<unix.Change>()
+    wait = worker.pass(() => {
+      late = watches.read_queued()
+      late.filter(
+        change => change.kind is :events_lost
+          or watches.folders[change.id].name == setup.downloads.name
+      )
+    }) catch e {
       if not tasks.is_canceled() { Log.line("will try again: {e}") }
       sorter.retry_time
     }
 
-    watches.wait_for_change(wait, edit worker)
+    watches.wait_for_change(wait, late, edit worker)
   }
 
   as_cleanup(() => worker.close())
@@ -51,12 +63,12 @@ fn Watches.open(watched: [Folder]) -> Watches {
   Watches { watcher, folders: by_id }
 }
 
-fn Watches.wait_for_change(self, limit: Duration, edit worker: Sorter) {
-  var deadline = Clock.monotonic() + max(limit, gathering_time)
+// `late` has the changes that came during the last pass, which the sorter already knows of.
+fn Watches.wait_for_change(self, limit: Duration, late: [unix.Change], edit worker: Sorter) {
+  @check_still_watched(late)
+  var deadline = bring_forward(Clock.monotonic() + max(limit, gathering_time), late)
   while @report_changes(deadline - Clock.monotonic(), edit worker) is some(changes) {
-    for change in changes {
-      if delay_after(change) is some(delay) { deadline = min(deadline, Clock.monotonic() + delay) }
-    }
+    deadline = bring_forward(deadline, changes)
   }
 
   // If the program was paused, events may still be queued, and the pass has to know of them.
@@ -73,16 +85,50 @@ fn Watches.report_changes(self, limit: Duration, edit worker: Sorter) -> List<un
     :malformed => fail error.other("can't watch folders")
   }
 
+  @check_still_watched(changes)
   for change in changes {
-    match change.kind {
-      :watch_ended =>
-        fail error.other("{@folders[change.id].path.display()} was moved, removed or unmounted")
-      :events_lost => worker.note_missed_events()
-      else => worker.note_change(@folders[change.id], change)
+    if change.kind is :events_lost {
+      worker.note_missed_events()
+    } else {
+      worker.note_change(@folders[change.id], change)
     }
   }
 
   changes
+}
+
+// Returns all the changes that were reported before this call, or else says that some were lost.
+fn Watches.read_queued(self) -> List<unix.Change> {
+  var changes = List<unix.Change>()
+  deadline = Clock.monotonic() + catching_up_time
+  loop {
+    match tasks.limit_waits(quiet_time, () => Watch.read(@watcher)) {
+      :ok(reported) => {
+        // The two halves of a rename belong together.
+        has_more = reported.size > min_full_read or reported.last()?.kind == :moved_away
+        changes.append(reported)
+        if Clock.monotonic() > deadline and not has_more { break }
+      }
+      :timed_out => break
+      :canceled if not tasks.is_canceled() => {}  // The time was up before it could try.
+      :canceled | :failed(_) | :malformed => {
+        changes.push(unix.Change { id: -1, kind: :events_lost })
+        break
+      }
+    }
+  }
+
+  changes
+}
+
+fn Watches.check_still_watched(self, changes: [unix.Change]) {
+  ended = changes.first_where(change => change.kind is :watch_ended) else return
+  fail error.other("{@folders[ended.id].path.display()} was moved, removed or unmounted")
+}
+
+fn bring_forward(deadline: MonotonicTime, changes: [unix.Change]) -> MonotonicTime {
+  delay = changes.filter_map(change => delay_after(change)).min() else return deadline
+  min(deadline, Clock.monotonic() + delay)
 }
 
 // Returns how soon a change needs a pass. A download reports thousands of writes, and mostly it's
