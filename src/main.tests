@@ -2223,3 +2223,36 @@ test "a download that's renamed during a look, and then makes a trip, stays" wit
     expect files_later() == "Downloads/c, Documents/b"
   })
 }
+
+fn link(from: Path, to: Path) { on_machine(() => file_details.make_hard_link(from, to)) }
+
+test "filing one name of a download on another disk is no correction" with scenarios {
+  folder = each("Downloads", "Taxes")
+  with_disk(:with_birth_times, () => {
+    main_host().edit_disk(disk => disk.mount("Documents"))
+    for number in 1..=3 {
+      download("invoice-{number}.pdf", "bytes {number}")
+      link("Downloads/invoice-{number}.pdf", "./{folder}/invoice-{number} (1).pdf")
+    }
+
+    _ = watch_by_extension()
+    wait(1m)
+    expect names_in("Documents").size == 3 and names_in("./{folder}").size == 3
+    expect run_command("corrections") == printing(["No corrections yet."])
+    expect run_command("suggest") == nothing_to_suggest
+  })
+}
+
+test "a drag is recorded where it went, and not where the file has a link" with scenarios {
+  with_disk(each(DiskKind.all), () => {
+    _ = watch_by_extension()
+    download("a.pdf", "7 bytes")
+    wait(10s)
+    link("Documents/a.pdf", "Pictures/a.pdf")
+    wait(3s)
+    drag("Documents/a.pdf", "Taxes/a.pdf")
+    wait(3s)
+    expect listed_corrections() == ["Documents -> Taxes  a.pdf (7 bytes)"]
+    expect listed_moves() == ["a.pdf -> Documents/a.pdf  (now Taxes/a.pdf)"]
+  })
+}
