@@ -2256,3 +2256,106 @@ test "a drag is recorded where it went, and not where the file has a link" with 
     expect listed_moves() == ["a.pdf -> Documents/a.pdf  (now Taxes/a.pdf)"]
   })
 }
+
+// One name of a file that has several. Each gets a correction of its own.
+data Linked { folder: Text, name: Text, correction: Text? = none }
+
+type LinkStep = link_into(Text) | drag_first(Text) | drag_last(Text) | rename_first
+
+fn Linked.path(self) -> Path { "./{@folder}/{@name}" }
+
+fn Linked.exists(self) -> Bool { names_in("./{@folder}").has(@name) }
+
+test "however many names a file has, just the owner's drags are corrections" with scenarios {
+  set_time_limit(120s)
+  choices: List<LinkStep> = [
+    :link_into("Downloads"),
+    :link_into("Taxes"),
+    :drag_first("Taxes"),
+    :drag_first("Pictures"),
+    :drag_last("Documents"),
+    :drag_last("Pictures"),
+    :rename_first,
+  ]
+  (steps, is_off) = ([each(choices), each(choices), each(choices)], each(false, true))
+  (name, filed_in) = each(("a", "Documents"), ("a.jpg", "Pictures"))
+  (second_in, kind) =
+    (each("Downloads", "Taxes"), each(DiskKind.with_birth_times, :without_birth_times))
+  with_two_disks(kind, () => {
+    // The links in `keepsakes` stop any inode from being used twice.
+    for folder in ["keepsakes", "Pictures/keepsakes"] {
+      on_machine(() => io.make_folders(path_of(folder)))
+    }
+
+    download(name, "%PDF")
+    var names: List<Linked> = [Linked { folder: filed_in, name }], kept = 0
+    names.push(Linked { folder: second_in, name: if second_in == "Taxes" { name } else { "z" } })
+
+    // With no birth times, a second name in Downloads is a download of its own.
+    if kind is :without_birth_times and second_in == "Downloads" { return }
+    link("Downloads/{name}", names[1].path())
+    var process = start_watching()
+    wait(10s)
+    for number, step in steps {
+      at = if step is :drag_last(_) { names.size - 1 } else { 0 }
+      before = copy names[at]
+      var after = before
+      match step {
+        :link_into(folder) | :drag_first(folder) | :drag_last(folder) => after.folder = folder
+        :rename_first => after.name = "renamed {number}"
+      }
+
+      if after.exists() { continue }
+      if step is :link_into(_) and before.folder == "Pictures" { continue }
+      if is_off { process.signal(:kill) }
+      if step is :link_into(_) {
+        link(before.path(), after.path())
+        names.push(Linked { ..after, correction: none })
+      } else {
+        if (before.folder == "Pictures") != (after.folder == "Pictures") {
+          kept += 1
+          link(
+            before.path(),
+            path_of("{if before.folder == "Pictures" { "Pictures/" } else { "" }}keepsakes/{kept}"),
+          )
+        }
+
+        drag(before.path(), after.path())
+        if after.folder != before.folder {
+          after.correction = "{before.folder} -> {after.folder}  {after.name} (4 bytes)"
+        }
+
+        names[at] = after
+      }
+
+      if is_off { process = start_watching() }
+      wait(10s)
+    }
+
+    expect listed_corrections().sorted() == names.filter_map(linked => linked.correction).sorted()
+    expect names.all(linked => linked.exists())
+    (put, place) = ("{filed_in}/{name}", "{names[0].folder}/{names[0].name}")
+    expect listed_moves() == ["{name} -> {put}{if place == put { "" } else { "  (now {place})" }}"]
+  })
+}
+
+test "wherever the sort of a file with other names is cut short, it's no correction"
+    with scenarios {
+  set_time_limit(120s)
+  (name, folder) = each(("a", "Documents"), ("a.jpg", "Pictures"))
+  with_two_disks(:with_birth_times, () => {
+    download(name, "%PDF")
+    for other in ["Downloads/z", "Taxes/{name}"] { link("Downloads/{name}", path_of(other)) }
+    process = start_watching()
+    last_operation = 260
+    operation = each(1..=last_operation)
+    (_, killed) =
+      sim.pause_at_file_operation(operation, 1s, () => wait(10s), _ => process.signal(:kill))
+    if operation == last_operation { expect killed is none }  // So none was left out.
+    if killed is none { return }
+
+    _ = start_watching()
+    expect files_later() == "Downloads/z, {folder}/{name}, Taxes/{name}"
+    expect listed_corrections().is_empty() and listed_moves() == ["{name} -> {folder}/{name}"]
+  })
+}
