@@ -15,7 +15,7 @@
 2. Only finished downloads move. A file stays put while its partial companion exists.
 3. No move overwrites anything, and no file is lost, even if the power fails. While a file still shows
    in the folder that it's leaving, nothing that I do to the other copy loses it.
-4. Only my own moves count as corrections, and never the sorter's.
+4. Only my own moves count as corrections, and never the sorter's, however many names the file has.
 5. A suggested rule agrees with every recorded correction that it matches, however old.
 6. A file that can't be read holds up no other, and a lease or a read error is never taken for my move.
 7. Nothing is sorted, undone, listed or suggested from a damaged ledger.
@@ -43,6 +43,9 @@
   rounded down to two seconds, and no other file may take the original's place. Of several copies,
   only the newest counts. So if `wget` fetches a filed file again, and I then delete the filed one,
   that's a correction.
+- Each name of a file with hard links counts as a file of its own, with its own correction. Only the
+  first to be seen is ever sorted, except on a disk that keeps no birth times. A link that I make later
+  counts as a copy, so deleting the original is then a move to it, unless there's a real copy too.
 - A file's later correction replaces its earlier one. An editor's save makes a new file, so one that
   takes a corrected file's name as it goes counts as the same file.
 - Renaming a file within its folder isn't moving it. But a download that I have no permission to read
@@ -127,6 +130,6 @@
   is `(gone)`.
 - `--name` doesn't match folders' names. `--since` can't be negative, and selects any move or
   correction that's exactly that old, or dated in the future.
-- Earlier versions refuse a ledger that has a history.
+- Earlier versions refuse a ledger that this one has saved.
 - A move whose record a crash has lost gets no line if I move, change or delete its file before the
   next look. An undo whose record is lost then doesn't show as `(undone)`.

@@ -46,6 +46,11 @@ at the time. `downsort corrections` lists them, and after three of a kind (`--ex
       # 2027-01-06  Documents -> Taxes  invoice-2.pdf (7 bytes)
       # 2027-01-06  Documents -> Taxes  invoice-3.pdf (7 bytes)
 
+If a file has hard links, downsort follows each name by itself. **When one name has gone since its last
+look and others have appeared, it takes the one most like it for your move:** one in the same folder,
+then one with the same name, and then the first in the order of your folders. So it can be wrong if you
+both link and move a file between two looks, as while it's off.
+
 If your habits have changed, give either command `--since TIME`, such as `30d` or `2h30m`. A correction
 is recent if downsort noticed it within that time, so a move made while it was off dates from its next
 look. `corrections --since 30d` lists only the recent ones, and `suggest --since 30d` counts and lists
@@ -138,8 +143,9 @@ its name back, and surviving kills, power cuts and failing disks.
 **Only your own moves are corrections.** Proved: the sorter announces each of its moves in the saved
 ledger before making it. Finding a file where an announced move would leave it, even as a new copy,
 is never a correction. Each correction is of a file that was found outside the folder where it
-belonged, or of a copy whose original has gone from there. That doesn't prove that you moved it: a
-hard link, or another file that looks like a copy, can be taken for your move.
+belonged, or of a copy whose original has gone from there. That doesn't prove that you moved it:
+another file that looks like a copy can be taken for your move, and telling a file's hard links apart
+is only tested.
 
 **Your moves are recorded.** Proved: if one look sees a file in a watched folder, and the next reads
 it unchanged in just one other, it gets a correction, unless the sorter was moving it there itself.

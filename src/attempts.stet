@@ -26,6 +26,11 @@ pub type Attempt = announced | begun(Progress) | withdrawn
 
 pub fn Attempt.is_done(self) -> Bool { self is :begun(progress) and progress.is_done }
 
+// Whether it ended with the original's removal, and not with a rename.
+pub fn Attempt.is_done_by_removal(self) -> Bool {
+  self is :begun(progress) and progress.is_done and progress.method is not :renamed
+}
+
 // Whether this move gave the file that ctime, so that nobody has touched it since. `last_noted` is
 // the time of the batch's last note.
 pub fn Attempt.explains(self, changed: FileTime, last_noted: Moment?) -> Bool {

@@ -145,6 +145,7 @@ fn Folder.examine(self, name: Str, failed_at: Size?) -> Sighting {
     facts: Facts { name, size: metadata.size, opening: reading.opening(file) },
     modified: metadata.modified,
     changed: metadata.changed,
+    has_links: metadata.links > 1,
   }
 }
 
@@ -156,6 +157,7 @@ fn Folder.unread(self, name: Str, metadata: unix.Metadata) -> Sighting {
     modified: metadata.modified,
     changed: metadata.changed,
     contents: :unread(none),
+    has_links: metadata.links > 1,
   }
 }
 

@@ -146,9 +146,10 @@ pub fn Move.resembles(self, seen: Sighting) -> Bool {
   }
 }
 
-// Whether it's the file itself, and not a copy.
+// Whether it's the file itself, and not a copy or another of its names.
 pub fn Move.is_of(self, seen: Sighting) -> Bool {
-  (seen.id is :born(_, _) and seen.id == @file)
+  if seen.id.is_link() and seen.id != @file { return false }
+  (seen.id is :born(_, _) | :linked(_, _, _) and seen.id == @file)
     or (seen.inode() == @file.inode() and @resembles(seen))
 }
 

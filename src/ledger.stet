@@ -2,7 +2,7 @@
 //
 // It learns of moves by comparing each look at the folders with the one before, and not from the
 // system's events. So it works the same after lost events, a crash, or a week of not running.
-part following, learning, recognizing, releasing, settling, unread
+part following, learning, linking, recognizing, releasing, settling, unread
 
 import bytes { Bytes }
 import system { FileTime }
@@ -31,6 +31,8 @@ data Entry {
   fingerprint: Fingerprint,
   standing: Standing,
   changed: FileTime? = none,  // its ctime, which older ledgers don't have
+  // The sorter has removed this name, so if its id turns up again, that's another.
+  is_copied_away: Bool = false,
 }
 
 pub type Ledger {
@@ -172,6 +174,11 @@ pub fn Ledger.note_attempt(edit self, id: FileId, attempt: Attempt) {
   @attempts[id] = attempt
   if attempt.is_done() { @confirm_move(id) }
   if attempt is :withdrawn { @withdraw_move(id) }
+
+  // With no birth times, the file itself can get its id again when it's dragged back.
+  if attempt.is_done_by_removal() and id is :born(_, _) and edit @entries.get(id) is some(entry) {
+    entry.is_copied_away = true
+  }
 }
 
 fn Ledger.confirm_move(edit self, id: FileId) {
@@ -293,7 +300,7 @@ fn Ledger.record(edit self, seen: Sighting, must_stay: Bool, original: FileId?, 
   }
 
   var standing: Standing = match @entries.get(seen.id) {
-    none => if seen.folder == downloads { :fresh } else { :placed }
+    none => if seen.folder == downloads and not seen.id.is_link() { :fresh } else { :placed }
     some(entry) => entry.standing_after(seen)
   }
 
@@ -343,10 +350,12 @@ fn Entry.is_put_away(self) -> Bool { @standing is not :fresh | :gone(_) }
 
 fn Entry.is_gone(self) -> Bool { @standing is :gone(_) }
 
-// Whether it was there a moment ago, or may have been.
-fn Entry.is_recent(self, now: Moment) -> Bool {
-  if @standing is :gone(since) { now - since <= replacement_time } else { true }
+fn Entry.last_seen(self, now: Moment) -> Moment {
+  if @standing is :gone(since) { since } else { now }
 }
+
+// Whether it was there a moment ago, or may have been.
+fn Entry.is_recent(self, now: Moment) -> Bool { now - @last_seen(now) <= replacement_time }
 
 fn Entry.is_at(self, seen: Sighting) -> Bool { seen.folder == @folder and seen.facts.name == @name }
 

@@ -51,8 +51,8 @@ fn Ledger.survey(self, look: [Sighting], downloads: Str, now: Moment) -> Survey 
   Survey { downloads, now, present, originals, spare_copies, successors, heirs }
 }
 
-// A file is seen twice if it has hard links, or if it moved during the look. It hasn't left its
-// place as long as it's still seen there.
+// A file is seen twice if it moved during the look. It hasn't left its place as long as it's still
+// seen there.
 fn Ledger.one_sighting_each(self, look: [Sighting]) -> Map<FileId, Sighting> {
   claim every id, chosen in result { chosen.id == id and look.has(chosen) }
   claim every seen in look { result.has(seen.id) }
@@ -150,11 +150,11 @@ fn Ledger.choose_original(
     }
   }
 
-  // The likeliest has just gone, and was expected here.
+  // The likeliest has just gone, is what this is a link to, was expected here, and is a first name.
   candidates.max_by(id => {
     entry = @entries[id]
-    last_seen = if entry.standing is :gone(since) { since } else { now }
-    (last_seen, not present.has(id), entry.likeness(seen))
+    is_linked = seen.has_links and id.inode() == seen.inode()
+    (entry.last_seen(now), not present.has(id), is_linked, entry.likeness(seen), not id.is_link())
   })
 }
 
@@ -227,11 +227,21 @@ fn Ledger.find_heirs(
 
     folder = entry.expected_folder()
     was_saved_over = seen.folder != folder and occupied.has(Place { folder, name: entry.name })
-    is_newest = if heirs.get(original) is some(rival) { seen.changed > rival.changed } else { true }
+    is_newest = if heirs.get(original) is some(rival) {
+      rank(seen, original) > rank(rival, original)
+    } else {
+      true
+    }
+
     if is_newest and not was_saved_over { heirs[original] = seen }
   }
 
   heirs
+}
+
+// A link to the original comes last, since the original's removal has just set its ctime.
+fn rank(heir: Sighting, original: FileId) -> (Bool, FileTime) {
+  (heir.inode() != original.inode(), heir.changed)
 }
 
 // Finds the known files that may have left the downloads folder, and are now among its files again.

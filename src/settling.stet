@@ -47,14 +47,18 @@ pub fn Ledger.moves(self) -> Map<Int, Move> {
   made
 }
 
-// Where each move that was begun and not finished was taking its file.
-pub fn Ledger.unfinished_targets(self) -> List<Place> {
-  @history.filter_map((_, move) => {
+// Where each move that was begun and isn't settled was taking its file.
+fn Ledger.targets(self) -> Map<FileId, Place> {
+  Map.of_pairs(@history.filter_map((_, move) => {
     if move.stage is :filed | :undone { return none }
     progress = try @progress_of(move)
     folder = if move.stage is :filing { move.to.folder } else { move.from.folder }
-    if progress.is_done { none } else { some(Place { folder, name: progress.name }) }
-  })
+    some((move.file, Place { folder, name: progress.name }))
+  }))
+}
+
+pub fn Ledger.unfinished_targets(self) -> List<Place> {
+  @targets().filter_map((id, place) => if @attempts[id].is_done() { none } else { some(place) })
 }
 
 // Where the file with this inode, size and time was last seen, or was being sent under that name.
@@ -128,7 +132,7 @@ fn Ledger.index(self, look: [Sighting], scope: Scope) -> Index {
   for at, seen in look {
     if not scope.shows(seen.place()) { continue }
     index.by_place[seen.place()] = at
-    index.by_inode[(seen.folder, seen.inode())] = at
+    if not seen.id.is_link() { index.by_inode[(seen.folder, seen.inode())] = at }
     if not @is_unmoved(seen) { index.unexplained.add(at) }
   }
 

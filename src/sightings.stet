@@ -7,15 +7,38 @@ import ./rules { Facts }
 // Identifies a file through renames and edits. An inode number alone won't do, since the next
 // download often gets that of a file that was just deleted, and a disk's device number can change
 // at a restart. On a disk that keeps no birth times, the name has to stand in for one. A file that
-// can't be read has the last kind until it can.
+// can't be read is `unread` until it can.
 pub type FileId =
   | born(inode: Int, nanos: Int)
   | named(inode: Int, name: Text)
   | unread(inode: Int, modified: FileTime)
+  | linked(inode: Int, nanos: Int, number: Int)  // another name of a `born` file
 
 pub fn FileId.inode(self) -> Int {
   match self {
-    :born(inode, _) | :named(inode, _) | :unread(inode, _) => inode
+    :born(inode, _) | :named(inode, _) | :unread(inode, _) | :linked(inode, _, _) => inode
+  }
+}
+
+// The ledger numbers a file's names from 0, and the first has the file's own id.
+pub fn FileId.link(self, number: Int) -> FileId {
+  match self {
+    :born(inode, nanos) if number > 0 => :linked(inode, nanos, number)
+    :named(inode, name) if number > 0 => :named(inode, "{name}/{number}")  // No name has a slash.
+    else => self
+  }
+}
+
+pub fn FileId.is_link(self) -> Bool {
+  self is :linked(_, _, _) or (self is :named(_, name) and name.has('/'))
+}
+
+// The id that the disk gives this name.
+pub fn FileId.file(self) -> FileId {
+  match self {
+    :linked(inode, nanos, _) => :born(inode, nanos)
+    :named(inode, name) => :named(inode, name.cut('/').0)
+    :born(_, _) | :unread(_, _) => self
   }
 }
 
@@ -67,6 +90,7 @@ pub data Sighting {
   modified: FileTime,
   changed: FileTime,  // the ctime, which a write or a rename sets, and no program can put back
   contents: Contents = :was_read,
+  has_links: Bool = false,  // It has another name somewhere.
 }
 
 pub fn Sighting.is_read(self) -> Bool { @contents is :was_read }

@@ -188,6 +188,7 @@ fn Sorter.look(edit self, catch_up: fn() -> List<unix.Change>) {
   for change in late { departures.note(change) }
 
   @ledger.match_unread(edit look, unknown, departures)
+  @ledger.match_links(edit look)
   scope = scope_of(listings, unknown)
   @ledger.settle_moves(look, scope)
   @ledger.settle_undos(look, scope)
