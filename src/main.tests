@@ -2359,3 +2359,36 @@ test "wherever the sort of a file with other names is cut short, it's no correct
     expect listed_corrections().is_empty() and listed_moves() == ["{name} -> {folder}/{name}"]
   })
 }
+
+test "a file that's dragged back and saved stays, though an undo left out its folder"
+    with scenarios {
+  with_disk(each(DiskKind.all), () => {
+    process = start_watching()
+    for name in ["a.pdf", "b.pdf"] { fetch(name) }
+    drag("Documents/a.pdf", "Taxes/a.pdf")
+    wait(3s)
+    stop(process)
+    drag("Taxes/a.pdf", "Downloads/a.pdf")
+    download("a.pdf", "%PDF saved")
+    expect run_command("undo Downloads Documents --name b.pdf")
+      == printing(["Documents/b.pdf -> b.pdf"])
+
+    wait(6s)
+    _ = start_watching()
+    expect files_later() == "Downloads/a.pdf, Documents/b.pdf"
+  })
+}
+
+test "a drag to another disk is a correction, though an undo left out that folder" with scenarios {
+  with_disk(each(DiskKind.all), () => {
+    main_host().edit_disk(disk => disk.mount("Taxes"))
+    file_and_stop(["a.pdf", "b.jpg"])
+    drag("Documents/a.pdf", "Taxes/a.pdf")
+    expect run_command("undo Downloads Documents Pictures --name b.jpg")
+      == printing(["Pictures/b.jpg -> b.jpg"])
+
+    wait(6s)
+    _ = start_watching()
+    expect listed_corrections() == ["Documents -> Taxes  a.pdf (10 bytes)"]
+  })
+}
