@@ -2392,3 +2392,93 @@ test "a drag to another disk is a correction, though an undo left out that folde
     expect listed_corrections() == ["Documents -> Taxes  a.pdf (10 bytes)"]
   })
 }
+
+// What the owner can do with a.pdf, or with its name.
+type Handling = drag_to(Text) | copy_to(Text) | link_to(Text) | rename | save | delete | fetch_again
+
+// Taxes is on another disk. Returns the file's new place.
+fn handle(place: (Text, Text), handling: Handling, number: Int) -> (Text, Text) {
+  (folder, name) = place
+  path: Path = "./{folder}/{name}"
+  if handling is :fetch_again {
+    if not names_in("Downloads").has("a.pdf") { download("a.pdf", "%PDF again {number}") }
+    return place
+  }
+
+  if not names_in("./{folder}").has(name) { return place }
+  if handling is :drag_to(to) | :copy_to(to) | :link_to(to) and names_in("./{to}").has(name) {
+    return place
+  }
+
+  match handling {
+    :drag_to(to) => {
+      drag(path, "./{to}/{name}")
+      return (to, name)
+    }
+    :rename => {
+      drag(path, "./{folder}/{number}.pdf")
+      return (folder, "{number}.pdf")
+    }
+    :copy_to(to) => on_machine(() => file_details.copy_new(path, "./{to}/{name}"))
+    :link_to(to) => if folder != "Taxes" { link(path, "./{to}/{name}") }
+    :save => on_machine(() => io.save(path, "%PDF saved {number}"))
+    :delete | :fetch_again => on_machine(() => io.remove(path))
+  }
+
+  place
+}
+
+// What `watch` makes of the owner's steps, after an undo that's given these folders. The first step
+// comes while it's running.
+fn outcome_after_undo(folders: Str, steps: [Handling], is_filed: Bool) -> Text {
+  var outcome = ""
+  with_disk(:without_birth_times, () => {
+    main_host().edit_disk(disk => disk.mount("Taxes"))
+    process = start_watching()
+    fetch("b.pdf")
+    download("a.pdf", if is_filed { "%PDF" } else { "no rule matches" })
+    wait(10s)
+    var place: (Text, Text) = (if is_filed { "Documents" } else { "Downloads" }, "a.pdf")
+    for number, step in steps {
+      place = handle(place, step, number)
+      wait(10s)
+      if number == 0 { stop(process) }
+    }
+
+    expect run_command("undo {folders} --name b.pdf") == printing(["Documents/b.pdf -> b.pdf"])
+    wait(6s)
+    _ = watch_by_extension()
+    outcome = [[files_later()], listed_corrections().sorted(), listed_moves()]
+      .flat_map(lines => lines)
+      .join("\n")
+  })
+
+  outcome
+}
+
+test "whatever the owner has done, the folders that an undo leaves out make no difference"
+    with scenarios {
+  set_time_limit(120s)
+  first = each(
+    Handling.drag_to("Taxes"),
+    :drag_to("Downloads"),
+    :copy_to("Downloads"),
+    :link_to("Pictures"),
+    :save,
+  )
+  choices: List<Handling> = [
+    :drag_to("Downloads"),
+    :drag_to("Documents"),
+    :drag_to("Pictures"),
+    :drag_to("Taxes"),
+    :copy_to("Downloads"),
+    :link_to("Downloads"),
+    :rename,
+    :save,
+    :delete,
+    :fetch_again,
+  ]
+  (steps, is_filed) = ([first, each(choices), each(choices)], each(false, true))
+  expect outcome_after_undo("Downloads Documents", steps, is_filed)
+    == outcome_after_undo(watched_names.join(" "), steps, is_filed)
+}
