@@ -26,6 +26,8 @@
 11. With `--since`, each suggested rule has enough recent examples, and no older correction is listed.
 12. `--since` forgets nothing. Without it, `corrections` and `suggest` go by every correction.
 13. downsort never deletes or replaces a file of mine to keep its own records.
+14. Leaving a folder out of an `undo` doesn't change what the next `watch` makes of the moves that I'd
+    made before it.
 
 ## Other rules
 - Only regular files that can be read are sorted. Folders, links, empty files, hidden files and names
@@ -116,8 +118,10 @@
 - The program reads only its rules, its state folder and what its command line names, except that
   `preview` lists the names in each file's folder.
 - `undo` needs both folders of each selected move, even one that's already undone: the one where the
-  file was put, and as DOWNLOADS the one that it came from. It takes a folder that it isn't given to
-  be as it last was.
+  file was put, and as DOWNLOADS the one that it came from. If it isn't given every folder of the
+  last `watch`, it says `gone` of a file that it can't find, but records nothing of that file, or of any
+  that may be a copy or a new version of it. `history` and `corrections` show those after the next
+  `watch`. With a ledger from an earlier version, every `undo` does that until `watch` has run.
 - After an `undo` is cut short, the next with the same options also takes the moves that it had left,
   even if they're now too old for `--since`. `watch` doesn't finish them, and a copy that the undo had
   already made in Downloads stays there beside its original.

@@ -79,7 +79,8 @@ Each file goes back under the name that it had, with a number if that's taken or
 then a download again, for the next `watch` to sort, and that's no correction. A file is left if it was
 `already there` before the move, is `gone`, was `moved by hand`, or has been `changed`. One that's open
 for writing, has a companion, or can't be read or moved is named on standard error, the exit is 1, and
-a later `undo` can retry it. After a kill or a power cut, the same command finishes the job.
+a later `undo` can retry it. You can leave out a folder that no selected move went to, and the next
+`watch` still finds what you've moved there or from there. After a kill or a power cut, the same command finishes the job.
 
 **`changed` means renamed or edited, and also that downsort can't tell whether you moved the file.**
 A move out and back between two looks, as while the sorter is off, leaves only a new ctime. So does
@@ -118,7 +119,9 @@ Each rule below is proved only in part. NOTES.md has the exceptions, and REVIEWS
 **A file that you moved is never sorted again.** downsort finds moves by comparing each look at the
 folders with its ledger, which is its record of the files that it has seen. Proved: once a look finds
 that a known file has left its folder, the ledger never again allows it to be sorted, except by an
-undo (below), and only files that it allows are sorted. Only tested: remembering and recognizing the
+undo (below), and only files that it allows are sorted. An `undo` that leaves out a folder may instead
+keep the file on record where it was, for the next `watch` to find missing. Only tested: which files
+those are, remembering and recognizing the
 same file after a restart, an editor's save or a move between disks, and noticing one that leaves and
 comes straight back, however quickly.
 

@@ -2,11 +2,16 @@
 part of ledger
 
 // This compares the survey with the entries, so it has to come before they're updated.
-fn Ledger.follow_moves(edit self, survey: Survey, scope: Scope) {
-  for (number, news) in @find_news(survey, scope) { @history[number].take_in(news) }
+fn Ledger.follow_moves(edit self, survey: Survey, scope: Scope, deferred: Set<FileId>) {
+  for (number, news) in @find_news(survey, scope, deferred) { @history[number].take_in(news) }
 }
 
-fn Ledger.find_news(self, survey: Survey, scope: Scope) -> List<(Int, News)> {
+fn Ledger.find_news(
+  self,
+  survey: Survey,
+  scope: Scope,
+  deferred: Set<FileId>,
+) -> List<(Int, News)> {
   var newcomers = Map<Place, FileId>(), found = List<(Int, News)>()
   for id, seen in survey.present {
     if not @is_unmoved(seen) { newcomers[seen.place()] = id }
@@ -15,7 +20,10 @@ fn Ledger.find_news(self, survey: Survey, scope: Scope) -> List<(Int, News)> {
   // A copy is no heir if another file has taken its original's place, but it's all that's left.
   copies = Map.of_pairs(survey.originals.map((id, original) => (original, id)))
   for number, move in @history {
-    if move.stage is not :filed or scope.hidden.has(move.place) { continue }
+    if move.stage is not :filed or scope.hidden.has(move.place) or deferred.has(move.file) {
+      continue
+    }
+
     if survey.present.get(move.file) is some(seen) and move.is_unchanged_in(seen) { continue }
 
     is_watched = scope.watched.has(move.place.folder)

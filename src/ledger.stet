@@ -2,7 +2,7 @@
 //
 // It learns of moves by comparing each look at the folders with the one before, and not from the
 // system's events. So it works the same after lost events, a crash, or a week of not running.
-part following, learning, linking, recognizing, releasing, settling, unread
+part deferring, following, learning, linking, recognizing, releasing, settling, unread
 
 import bytes { Bytes }
 import system { FileTime }
@@ -23,6 +23,7 @@ type Standing =
   | filed(to: Text)  // The sorter has moved it since the last look.
   | placed  // It's where somebody put it.
   | copied(original: FileId)  // It's placed, and may be the first half of a move between disks.
+  | away  // An undo found that it had left the downloads folder, and couldn't see where it went.
   | gone(since: Moment)  // It was deleted, or is somewhere that isn't watched.
 
 data Entry {
@@ -50,6 +51,8 @@ pub type Ledger {
   attempts: Map<FileId, Attempt> = Map(),
   // By their originals' ids, so that the next try can finish the move.
   leftovers: Map<FileId, Leftover> = Map(),
+  // The folders of the last `watch`, and of each `undo` since. Older ledgers have none.
+  watched: Set<Text> = Set(),
 }
   // Once a file is to be left alone, nothing changes that but an undo.
   claim every method except [settle_undos, move_entry_back] {
@@ -92,7 +95,8 @@ pub fn Ledger.corrections(self) -> List<Correction> {
 }
 
 pub spec fn Ledger.leaves_alone(self, id: FileId) -> Bool {
-  @entries.get(id) is some(entry) and entry.standing is :filed(_) | :placed | :copied(_) | :gone(_)
+  @entries.get(id) is some(entry)
+    and entry.standing is :filed(_) | :placed | :copied(_) | :away | :gone(_)
 }
 
 spec fn Ledger.keeps_lines_of(self, earlier: Ledger) -> Bool {
@@ -204,7 +208,8 @@ pub fn Ledger.note_returns(edit self, look: [Sighting], downloads: Str, departur
   }
 }
 
-// Takes in one look at all of the watched folders.
+// Takes in one look at all of the watched folders. It says nothing of the files that are
+// `deferred`.
 pub fn Ledger.observe(
   edit self,
   look: [Sighting],
@@ -212,10 +217,14 @@ pub fn Ledger.observe(
   downloads: Str,
   now: Moment,
   hidden: Set<Place> = Set(),
+  deferred: Set<FileId> = Set(),
 ) {
-  // A file that's no longer in the folder where it was last seen is left alone from now on.
+  // A file that's no longer in the folder where it was last seen is left alone from now on. One
+  // that's deferred keeps that folder, for a later look to go by.
   claim every id, known in old @entries {
-    @leaves_alone(id) or any seen in look { seen.id == id and seen.folder == known.folder }
+    @leaves_alone(id)
+      or (deferred.has(id) and @entries.get(id)?.folder == known.folder)
+      or any seen in look { seen.id == id and seen.folder == known.folder }
   }
 
   // Each new correction is of a file that this look shows to have been moved, and not by the
@@ -246,18 +255,20 @@ pub fn Ledger.observe(
   survey = @survey(look, downloads, now)
   owners_moves = @find_owners_moves(survey)
   @learn_from(owners_moves, survey, watched)
-  @follow_moves(survey, Scope { watched, hidden })
-  @update_entries(survey)
+  @follow_moves(survey, Scope { watched, hidden }, deferred)
+  @update_entries(survey, deferred)
 }
 
-fn Ledger.update_entries(edit self, survey: Survey) {
+fn Ledger.update_entries(edit self, survey: Survey, deferred: Set<FileId>) {
   proved require every id, seen in survey.present { seen.id == id }
   claim identical(@correction_keys, old @correction_keys)
   claim every id, known in old @entries {
-    @leaves_alone(id) or survey.present.get(id)?.folder == known.folder
+    @leaves_alone(id)
+      or (deferred.has(id) and @entries.get(id)?.folder == known.folder)
+      or survey.present.get(id)?.folder == known.folder
   }
 
-  vacated_names = @note_vacated_names(survey)
+  vacated_names = @note_vacated_names(survey, deferred)
   suspects = @find_suspects(survey, vacated_names)
   @resume_moves(survey)
 
@@ -274,7 +285,7 @@ fn Ledger.update_entries(edit self, survey: Survey) {
     @record(seen, must_stay, survey.spare_copies.get(id), survey.downloads)
   }
 
-  @mark_departed(survey.present, survey.now)
+  @mark_departed(survey.present, deferred, survey.now)
 }
 
 // A file that's still here beside the sorter's copy of it wasn't dragged back, whatever its ctime
@@ -319,11 +330,22 @@ fn Ledger.record(edit self, seen: Sighting, must_stay: Bool, original: FileId?, 
   @entries[seen.id] = Entry { ..Entry.new(seen, standing), folder }
 }
 
-fn Ledger.mark_departed(edit self, present: Map<FileId, Sighting>, now: Moment) {
-  claim every known, _ in old @entries { present.has(known) or @leaves_alone(known) }
+fn Ledger.mark_departed(
+  edit self,
+  present: Map<FileId, Sighting>,
+  deferred: Set<FileId>,
+  now: Moment,
+) {
+  claim every known, entry in old @entries {
+    if present.has(known) or deferred.has(known) {
+      @entries.get(known) == entry
+    } else {
+      @leaves_alone(known)
+    }
+  }
 
   for id, edit entry in @entries {
-    if present.has(id) or entry.is_gone() { continue }
+    if present.has(id) or deferred.has(id) or entry.is_gone() { continue }
     entry.folder = entry.expected_folder()
     entry.standing = :gone(now)
   }
@@ -346,7 +368,7 @@ fn Entry.is_bound_for(self, folder: Str) -> Bool {
 }
 
 // Whether the owner or the sorter has put it somewhere, or may have.
-fn Entry.is_put_away(self) -> Bool { @standing is not :fresh | :gone(_) }
+fn Entry.is_put_away(self) -> Bool { @standing is not :fresh | :away | :gone(_) }
 
 fn Entry.is_gone(self) -> Bool { @standing is :gone(_) }
 
@@ -374,6 +396,6 @@ fn Entry.standing_after(self, seen: Sighting) -> Standing {
     // it back. Only the ctime can tell which.
     :filing(_, changed) => if seen.changed == changed { :fresh } else { :placed }
     :fresh => :fresh
-    :filed(_) | :placed | :copied(_) | :gone(_) => :placed
+    :filed(_) | :placed | :copied(_) | :away | :gone(_) => :placed
   }
 }

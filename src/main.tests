@@ -2482,3 +2482,70 @@ test "whatever the owner has done, the folders that an undo leaves out make no d
   expect outcome_after_undo("Downloads Documents", steps, is_filed)
     == outcome_after_undo(watched_names.join(" "), steps, is_filed)
 }
+
+test "a download that an undo found missing stays, though it comes back under another name"
+    with scenarios {
+  with_disk(each(DiskKind.all), () => {
+    download("a", "no rule matches")
+    file_and_stop(["b.pdf"])
+    drag("Downloads/a", "Taxes/a")
+    expect run_command("undo Downloads Documents --name b.pdf").exit_code == 0
+
+    drag("Taxes/a", "Downloads/a.jpg")
+    _ = start_watching()
+    expect files_later() == "Downloads/a.jpg, Documents/b.pdf"
+  })
+}
+
+test "a drag to a folder that's left out is a correction, though the undo fills its place"
+    with scenarios {
+  with_two_disks(:without_birth_times, () => {
+    file_and_stop(["a.pdf"])
+    download("a.pdf", "no rule matches")
+    stop(start_watching())
+    on_machine(() => file_details.make_hard_link("Downloads/a.pdf", "keepsake"))
+    drag("Downloads/a.pdf", "Pictures/a.pdf")
+    expect run_command("undo Downloads Documents --name a.pdf")
+      == printing(["Documents/a.pdf -> a.pdf"])
+
+    wait(6s)
+    _ = start_watching()
+    expect files_later() == "Documents/a.pdf, Pictures/a.pdf"
+    expect listed_corrections() == ["Downloads -> Pictures  a.pdf (15 bytes)"]
+  })
+}
+
+test "undo says that a file is gone if it can't find it, and the next watch looks for itself"
+    with scenarios {
+  with_two_disks(each(DiskKind.all), () => {
+    file_and_stop(["a.pdf"])
+    drag("Documents/a.pdf", "Pictures/a.pdf")
+    expect run_command("undo Downloads Documents --name a.pdf")
+      == printing(["left Documents/a.pdf: gone"])
+
+    wait(1m)
+    _ = start_watching()
+    expect listed_moves() == ["a.pdf -> Documents/a.pdf  (now Pictures/a.pdf)"]
+  })
+}
+
+test "wherever a sort is killed, an undo without its folder leaves it for watch to finish"
+    with scenarios {
+  set_time_limit(120s)
+  with_two_disks(:reusing_inodes, () => {
+    download("a.jpg", "download")
+    process = start_watching()
+    last_operation = 260
+    operation = each(1..=last_operation)
+    (_, killed) =
+      sim.pause_at_file_operation(operation, 1s, () => wait(10s), _ => process.signal(:kill))
+    if operation == last_operation { expect killed is none }  // So none was left out.
+    if killed is none { return }
+
+    expect run_command("undo Downloads Documents --name b") == printing(["No moves."])
+    wait(6s)
+    _ = start_watching()
+    expect files_later() == "Pictures/a.jpg" and listed_moves() == ["a.jpg -> Pictures/a.jpg"]
+    expect listed_corrections().is_empty()
+  })
+}

@@ -212,7 +212,7 @@ fn Ledger.find_heirs(
   // Most looks find none, and can skip listing every file's place.
   if copies.all((_, original) => present.has(original)) { return Map() }
 
-  occupied = Set.of(present.map((_, seen) => seen.place()))
+  occupants = Map.of_pairs(present.map((id, seen) => (seen.place(), id)))
   var heirs = Map<FileId, Sighting>()
   for id, original in copies {
     if present.has(original) { continue }
@@ -226,7 +226,11 @@ fn Ledger.find_heirs(
     if entry.is_announced() and not originals.has(id) { continue }
 
     folder = entry.expected_folder()
-    was_saved_over = seen.folder != folder and occupied.has(Place { folder, name: entry.name })
+
+    // A known file can only be in the place of a deferred one if an undo has put it there.
+    was_saved_over = seen.folder != folder
+      and occupants.get(Place { folder, name: entry.name }) is some(occupant)
+      and (entry.is_gone() or not @is_unmoved(present[occupant]))
     is_newest = if heirs.get(original) is some(rival) {
       rank(seen, original) > rank(rival, original)
     } else {
@@ -329,7 +333,7 @@ fn Entry.may_be_saved_as(
 }
 
 // Returns the names under which a new file may be an edited version of a placed one.
-fn Ledger.note_vacated_names(edit self, survey: Survey) -> Set<Text> {
+fn Ledger.note_vacated_names(edit self, survey: Survey, deferred: Set<FileId>) -> Set<Text> {
   claim identical(@entries, old @entries)
 
   (downloads, now) = (survey.downloads, survey.now)
@@ -340,9 +344,13 @@ fn Ledger.note_vacated_names(edit self, survey: Survey) -> Set<Text> {
     if seen.arrived_by(now) - since <= replacement_time { names.add(seen.facts.name) }
   }
 
-  @vacated.retain((_, since) => now - since <= replacement_time)
+  // A deferred file may have one of these names.
+  if deferred.is_empty() {
+    @vacated.retain((_, since) => now - since <= replacement_time)
+  }
+
   for id, entry in @entries {
-    if not entry.is_put_away() { continue }
+    if not entry.is_put_away() or deferred.has(id) { continue }
 
     // A file that's still in sight wasn't replaced, unless it's the backup that an editor left.
     if survey.find(id) is some(seen) {

@@ -41,8 +41,7 @@ pub type Sorter {
   // When each download that looks finished may move, if it stays as it is until then.
   due: Map<Text, MonotonicTime> = Map(),
   departures: Departures = Departures.new(),
-  // The files that are taken to be as they last were, since undo wasn't given their folders.
-  unlisted: Set<Place> = Set(),
+  is_partial: Bool = false,  // It's for an undo that wasn't given every folder.
 }
   // No placeholder, partial file or file with a companion is ever due.
   claim every name, _ in @due {
@@ -57,7 +56,8 @@ pub fn Sorter.open(setup: Setup) -> Sorter {
     ledger_file.load returned _ and ledger_file.check_folder returned _
   }
 
-  opened = Sorter.load(setup)
+  var opened = Sorter.load(setup)
+  opened.ledger.note_watched(Set.of(setup.watched.keys()))
   opened.clean_up()
   opened
 }
@@ -66,7 +66,11 @@ pub fn Sorter.open(setup: Setup) -> Sorter {
 fn Sorter.clean_up(self) {
   watched = @setup.watched.values()
   for folder in watched {
-    moves.clean_up(folder, watched, stat => @ledger.last_place_of(stat)?.name)
+    moves.clean_up(folder, watched, stat => {
+      // Its copy may be in a folder that's left out.
+      place = try @ledger.last_place_of(stat)
+      if @is_partial and not @setup.watched.has(place.folder) { none } else { some(place.name) }
+    })
   }
 }
 
@@ -146,12 +150,13 @@ pub fn Sorter.close(edit self) {
   @save()
 }
 
-fn Sorter.look_without_events(edit self) {
+fn Sorter.look_without_events(edit self, may_guess: Bool = false) {
   @note_missed_events()
-  @look(() => [])
+  @look(() => [], may_guess)
 }
 
-fn Sorter.look(edit self, catch_up: fn() -> List<unix.Change>) {
+// If it `may_guess`, a file that it can't find has gone, even if some folders are left out.
+fn Sorter.look(edit self, catch_up: fn() -> List<unix.Change>, may_guess: Bool = false) {
   claim if succeeds {
     any Folder.list(folder, _, _) returned listing {
       folder.name == @setup.downloads.name
@@ -162,7 +167,7 @@ fn Sorter.look(edit self, catch_up: fn() -> List<unix.Change>) {
 
   @sync_unfinished_moves()
   downloads = @setup.downloads.name
-  var listings = Map<Text, Listing>(), look = List<Sighting>(), unknown = copy @unlisted
+  var listings = Map<Text, Listing>(), look = List<Sighting>(), unknown = Set<Place>()
   for name, folder in @setup.watched {
     invariant every done, kept in listings {
       any Folder.list(listed, _, _) returned listing {
@@ -189,11 +194,18 @@ fn Sorter.look(edit self, catch_up: fn() -> List<unix.Change>) {
 
   @ledger.match_unread(edit look, unknown, departures)
   @ledger.match_links(edit look)
-  scope = scope_of(listings, unknown)
+  var scope = scope_of(listings, unknown), deferred = Set<FileId>()
   @ledger.settle_moves(look, scope)
   @ledger.settle_undos(look, scope)
+  if @is_partial {
+    scope.hidden.add_all(@ledger.places_outside(scope.watched))
+    if not may_guess {
+      deferred = @ledger.defer_doubts(edit look, scope.watched, downloads, Clock.now())
+    }
+  }
+
   @ledger.note_returns(look, downloads, departures)
-  @ledger.observe(look, scope.watched, downloads, Clock.now(), scope.hidden)
+  @ledger.observe(look, scope.watched, downloads, Clock.now(), scope.hidden, deferred)
   @due = @due_times(@listings[downloads], listings[downloads], Clock.monotonic())
   @listings = listings
 }

@@ -11,21 +11,14 @@ pub fn undo(setup: Setup, selection: Selection) -> Bool {
 
   _lock = ledger_file.lock(setup.state)
   var sorter = Sorter.load(setup)
-  sorter.unlisted = sorter.ledger.places_outside(Set.of(setup.watched.keys()))
-  loaded = sorter.ledger
-  sorter.look_without_events()
+  sorter.is_partial = sorter.ledger.note_given(Set.of(setup.watched.keys()))
+  known = sorter.guess_moves()
   now = Clock.now()
-  check_folders(
-    setup,
-    sorter.ledger.moves().values().filter(move => selection.has_for_undo(move, now)),
-  )
-
-  // That look didn't show the files that an earlier run had set aside, so it's taken again.
-  sorter.ledger = loaded
+  check_folders(setup, known.values().filter(move => selection.has_for_undo(move, now)))
   sorter.clean_up()
   sorter.look_without_events()
 
-  var chosen = sorter.ledger.moves()
+  var chosen = if sorter.is_partial { sorter.guess_moves() } else { sorter.ledger.moves() }
   chosen.retain((_, move) => move.stage is not :undone and selection.has_for_undo(move, now))
   is_complete = sorter.put_back(chosen, selection)
   sorter.ledger.end_undo(selection)
@@ -35,6 +28,14 @@ pub fn undo(setup: Setup, selection: Selection) -> Bool {
 
 spec fn may_go_ahead() -> Bool {
   ledger_file.lock returned _ and ledger_file.check_folder returned _ and check_folders returned _
+}
+
+// The moves as a look at the given folders would have them. The ledger keeps none of that look,
+// which can't show a file that's set aside or in another folder.
+fn Sorter.guess_moves(edit self) -> Map<Int, history.Move> {
+  kept = @ledger
+  @look_without_events(may_guess: true)
+  replace(edit @ledger, kept).moves()
 }
 
 fn check_folders(setup: Setup, selected: [history.Move]) {

@@ -64,14 +64,6 @@ fn Ledger.guess_files(self, edit look: List<Sighting>, departed: Set<Text>) {
   }
 }
 
-// Where the files in any other folders were last seen.
-pub fn Ledger.places_outside(self, folders: Set<Text>) -> Set<Place> {
-  var places = Set.of(@history.map((_, move) => move.place))
-  for _, entry in @entries { places.add(entry.last_place()) }
-  places.retain(place => not folders.has(place.folder))
-  places
-}
-
 fn Entry.last_place(self) -> Place {
   Place { folder: if @standing is :filed(to) { to } else { @folder }, name: @name }
 }
@@ -97,7 +89,7 @@ fn Entry.may_be_at(self, place: Place, departed: Set<Text>) -> Bool {
   match @standing {
     :fresh | :filing(_, _) => place.folder == @folder and not departed.has(@name)
     :filed(_) | :placed | :copied(_) => place.folder == @expected_folder() and place.name == @name
-    :gone(_) => false
+    :away | :gone(_) => false
   }
 }
 

@@ -1,0 +1,120 @@
+// Keeps an undo that isn't given every folder from drawing conclusions that need the others. What
+// it can't be sure of stays in the ledger as it was, for the next look at all of them.
+part of ledger
+
+pub fn Ledger.note_watched(edit self, take folders: Set<Text>) { @watched = folders }
+
+// Returns whether an undo with these folders may be without one that matters.
+pub fn Ledger.note_given(edit self, folders: Set<Text>) -> Bool {
+  if @watched.is_empty() { return true }
+  @watched.add_all(folders)
+  @watched != folders
+}
+
+// Where the filed files in any other folders were last seen.
+pub fn Ledger.places_outside(self, folders: Set<Text>) -> Set<Place> {
+  var places = Set.of(@history.map((_, move) => move.place))
+  places.retain(place => not folders.has(place.folder))
+  places
+}
+
+// Takes the files that are in doubt out of the look, and returns their ids for `observe`. It comes
+// after `settle_undos`, and before `note_returns`.
+pub fn Ledger.defer_doubts(
+  edit self,
+  edit look: List<Sighting>,
+  watched: Set<Text>,
+  downloads: Str,
+  now: Moment,
+) -> Set<FileId> {
+  deferred = @find_doubts(@survey(look, downloads, now), watched)
+
+  // That a download has left its folder is sure, wherever it went.
+  here = look.filter(seen => seen.folder == downloads)
+  (ids, outlines) = (
+    Set.of(here.map(seen => seen.id)),
+    Set.of(here.map(seen => seen.fingerprint().without_opening())),
+  )
+  for id in deferred {
+    if edit @entries.get(id) is some(entry)
+        and entry.standing is :fresh
+        and not ids.has(id)
+        and not outlines.has(entry.fingerprint.without_opening()) {
+      entry.standing = :away
+    }
+  }
+
+  look.retain(seen => not deferred.has(seen.id))
+  deferred
+}
+
+// The known files that are in doubt, and all that another file could be traced to them by.
+data Doubts {
+  ids: Set<FileId> = Set(),
+  names: Set<Text> = Set(),
+  inodes: Set<Int> = Set(),
+  fingerprints: Set<Fingerprint> = Set(),
+}
+
+fn Doubts.add(edit self, id: FileId, known: Entry?) {
+  @ids.add(id)
+  entry = known else return
+  @names.add(entry.name)
+  @inodes.add(id.inode())
+  if entry.fingerprint.size > 0 { @fingerprints.add(entry.fingerprint) }
+}
+
+fn Doubts.may_concern(self, seen: Sighting) -> Bool {
+  not seen.is_read()
+    or @names.has(seen.facts.name)
+    or @inodes.has(seen.inode())
+    or @fingerprints.has(seen.fingerprint())
+    or @fingerprints.has(seen.fingerprint().without_opening())
+}
+
+// The file itself may be in a folder that's left out if this is a link to it, or another file that
+// has got its id on a disk with no birth times.
+fn Entry.is_surely(self, seen: Sighting, watched: Set<Text>) -> Bool {
+  folder = @last_place().folder
+  may_be_another =
+    seen.has_links or (seen.id is :named(_, _) and seen.fingerprint() != @fingerprint)
+  watched.has(folder) and (seen.folder == folder or not may_be_another)
+}
+
+fn Ledger.find_doubts(self, survey: Survey, watched: Set<Text>) -> Set<FileId> {
+  var doubts = Doubts {}
+  for id, entry in @entries {
+    is_found = survey.find(id) is some(seen) and entry.is_surely(seen, watched)
+    if not is_found and not entry.is_gone() { doubts.add(id, entry) }
+  }
+
+  // A file that's just as the sorter filed it has to be recorded, so that it can be undone.
+  as_filed = Set.of(@history.filter_map((_, move) => {
+    if move.is_unchanged_in(try survey.present.get(move.file)) { some(move.file) } else { none }
+  }))
+
+  // Any other that has changed may be a copy or a new version of one in doubt, and so on in turn.
+  changed = survey.present.filter_map((id, seen) => {
+    is_same = @is_unmoved(seen) and @entries[id].fingerprint == seen.fingerprint()
+    if is_same or as_filed.has(id) { none } else { some(seen) }
+  })
+
+  loop {
+    more = changed.filter(seen => not doubts.ids.has(seen.id) and doubts.may_concern(seen))
+    if more.is_empty() { break }
+    for seen in more {
+      doubts.add(seen.id, @entries.get(seen.id))
+      if survey.originals.get(seen.id) is some(id) and not survey.present.has(id) {
+        doubts.add(id, @entries[id])
+      }
+    }
+  }
+
+  // So is a copy that an earlier look found, which may now turn out to be half of a move.
+  var ids = copy doubts.ids
+  for id, entry in @entries {
+    if entry.standing is :copied(original) and doubts.ids.has(original) { ids.add(id) }
+  }
+
+  ids
+}
