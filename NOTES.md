@@ -1,14 +1,7 @@
 # Notes
 
 ## Open questions
-- **Should an old correction still rule out a suggestion under `--since`?** It does, since SPEC.md has
-  a rule agree with every recorded correction that it matches. So if I put one scan in Taxes last year
-  and three in Documents today, `suggest --since 30d` won't offer `name scan*.jpg -> Documents`, and
-  the old scan isn't shown as the reason. Dragging that one to Documents too lifts it, but if
-  I've deleted it, nothing does.
-- **Should renaming a watched folder make its corrections recent?** It does, since each is replaced by
-  one from the old name to the new, dated when that was noticed. Keeping the old dates would change
-  what `corrections` prints without `--since`.
+None.
 
 ## Rules that must always hold
 1. A file that I've moved by hand is never sorted again.
@@ -107,7 +100,8 @@
 - The ledger forgets no file, at about 100 bytes each, and no move, at about 170. A correction also
   holds the file's first 512 bytes, so only its owner can read the ledger.
 - Watched folders need different names. If one is given a new name, its files all stay where they
-  are. Only those that had a correction get one, in its place, from the old name to the new.
+  are. Only those that had a correction get one, in its place, from the old name to the new. It's
+  dated when that was noticed, so it's recent for `--since`.
 - `preview` waits a second for a lease. It gives an error for a file whose folder it can't list, since
   that may hold a companion.
 - `watch` exits with 1 if a watched folder goes away, or if another is using its state folder.
@@ -134,6 +128,8 @@
   is `(gone)`.
 - `--name` doesn't match folders' names. `--since` can't be negative, and selects any move or
   correction that's exactly that old, or dated in the future.
+- An old correction still rules out a suggestion under `--since`, and isn't shown as the reason. Moving
+  its file again lifts that, but deleting the file doesn't.
 - Earlier versions refuse a ledger that this one has saved.
 - A move whose record a crash has lost gets no line if I move, change or delete its file before the
   next look. An undo whose record is lost then doesn't show as `(undone)`.

@@ -1,4 +1,6 @@
 # Reviews
+Since mended: the first review's bugs 1 and 3, the second's bugs 1 and 2, and the deleted `journal`. The
+owner has made rules of NOTES.md's two questions. The other findings stand.
 
 ## 2027-01-07, at cfa1667
 I ran the built program on ext4 and tmpfs. Unless a case says otherwise, the rules are

@@ -2549,3 +2549,15 @@ test "wherever a sort is killed, an undo without its folder leaves it for watch 
     expect listed_corrections().is_empty()
   })
 }
+
+test "an old correction rules out a suggestion under --since, though its file is deleted"
+    with scenarios {
+  with_machine(() => {
+    _ = watch_by_extension()
+    correct("invoice-1.pdf", to: "Pictures")
+    scenarios.remove_file("Pictures/invoice-1.pdf")
+    wait(60 * day)
+    correct("invoice-2.pdf invoice-3.pdf", to: "Taxes")
+    expect run_command("suggest --since 1d --examples 2") == nothing_to_suggest
+  })
+}
