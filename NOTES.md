@@ -74,13 +74,14 @@ None.
 - A copy to another disk is hidden until it's whole. If the original is deleted, or moved to another
   disk, in the moment when both can be seen, the copy stays. So does a copy that I've changed.
 - If I delete, replace or edit the other copy while both can be seen, the move fails. If I only drag it
-  to another watched folder, or change its mode, it's still the moved file.
+  to another watched folder, or change its mode, it's still the moved file. That goes by its size and
+  times, so it can miss an edit that keeps its size and is backdated within a tick of the disk's clock.
 - An original is hidden for an instant before it's removed. If a kill or a power cut leaves it so, the
   next `watch` or `undo` removes it if a watched folder has the same bytes. Otherwise it gets its name
   back, with a number if that's taken, even if I deleted or edited the copy on purpose meanwhile.
 - Linux can't check a file and rename it in one step. Whatever has a download's name after the instant
-  between the two is moved, even if it has just been put there. On a disk with neither exclusive renames nor hard links, a
-  file that takes the target's name in that instant could be replaced.
+  between the two is moved, even if it has just been put there. On a disk with neither exclusive
+  renames nor hard links, a file that takes the target's name in that instant could be replaced.
 - A lease or a read error is noticed when the sorter needs the file: at the start, when it changes, and
   just before its move. It's tried again within 40 seconds, or as soon as it changes. A lease is never
   waited for, and a read counts as failed after a second and a half.

@@ -76,11 +76,12 @@ options:
     left Documents/a.pdf: moved by hand
 
 Each file goes back under the name that it had, with a number if that's taken or has a companion. It's
-then a download again, for the next `watch` to sort, and that's no correction. A file is left if it was
-`already there` before the move, is `gone`, was `moved by hand`, or has been `changed`. One that's open
-for writing, has a companion, or can't be read or moved is named on standard error, the exit is 1, and
-a later `undo` can retry it. You can leave out a folder that no selected move went to, and the next
-`watch` still finds what you've moved there or from there. After a kill or a power cut, the same command finishes the job.
+then a download again, for the next `watch` to sort, and that's no correction. A file is left if it
+was `already there` before the move, is `gone`, was `moved by hand`, or has been `changed`. One that's
+open for writing, has a companion, or can't be read or moved is named on standard error, the exit is
+1, and a later `undo` can retry it. You can leave out a folder that no selected move went to, and the
+next `watch` still finds what you've moved there or from there. After a kill or a power cut, the same
+command finishes the job.
 
 **`changed` means renamed or edited, and also that downsort can't tell whether you moved the file.**
 A move out and back between two looks, as while the sorter is off, leaves only a new ctime. So does
@@ -94,10 +95,10 @@ other places. If the ledger there is damaged, every command but `preview` says s
 nothing and exits with 1.
 
 While it moves files it also keeps a `journal` there. If you have something of that name, `watch` and
-`undo` say so, change nothing and exit with 1. **A file is taken for downsort's own, and removed, if it
-starts as every journal does.** Once there's a ledger, that includes what a power cut could leave of
-that start: a file with only the first few of those 15 bytes or none, and then nothing but zeros. So
-an empty one counts.
+`undo` say so, change nothing and exit with 1. **A file is taken for downsort's own, and removed, if
+it starts as every journal does.** Once there's a ledger, that includes what a power cut could leave
+of that start: a file with only the first few of those 15 bytes or none, and then nothing but zeros.
+So an empty one counts.
 
 ## Rules
 A rule is one or more conditions joined by `and`, then `->` and a folder.
@@ -121,9 +122,8 @@ folders with its ledger, which is its record of the files that it has seen. Prov
 that a known file has left its folder, the ledger never again allows it to be sorted, except by an
 undo (below), and only files that it allows are sorted. An `undo` that leaves out a folder may instead
 keep the file on record where it was, for the next `watch` to find missing. Only tested: which files
-those are, remembering and recognizing the
-same file after a restart, an editor's save or a move between disks, and noticing one that leaves and
-comes straight back, however quickly.
+those are, remembering and recognizing the same file after a restart, an editor's save or a move
+between disks, and noticing one that leaves and comes straight back, however quickly.
 
 **Only finished downloads move.** Proved: a file is only sorted if the same pass listed it in the
 downloads folder as not empty, with no temporary name, and with no companion that's its name plus a
@@ -137,18 +137,18 @@ another user's file, and such a file moves all the same.
 **No move overwrites or loses a file.** That includes an undo's. Proved: apart from its notes in the
 state folder, a move writes only by renames and copies that fail if the name is taken. It goes on to
 hide the original only once the target was found to hold it too, and between disks only once that's
-synced. It removes the original only if, with that hidden, it has checked again that another file holds
-the same bytes. The same goes for an original that a kill has left hidden. It removes nothing else but
-a hidden draft, or its own unchanged copy while the original still exists. Only tested: the checks that
-say so, which compare two files or go by a file's identity, size and times, giving a hidden original
-its name back, and surviving kills, power cuts and failing disks.
+synced. It removes the original only if, with that hidden, it has checked again that another file
+holds the same bytes. The same goes for an original that a kill has left hidden. It removes nothing
+else but a hidden draft, or its own unchanged copy while the original still exists. Only tested: the
+checks that say so, which compare two files or go by a file's identity, size and times, giving a
+hidden original its name back, and surviving kills, power cuts and failing disks.
 
 **Only your own moves are corrections.** Proved: the sorter announces each of its moves in the saved
-ledger before making it. Finding a file where an announced move would leave it, even as a new copy,
-is never a correction. Each correction is of a file that was found outside the folder where it
-belonged, or of a copy whose original has gone from there. That doesn't prove that you moved it:
-another file that looks like a copy can be taken for your move, and telling a file's hard links apart
-is only tested.
+ledger before making it. Finding a file where an announced move would leave it, even as a new copy, is
+never a correction. Each correction is of a file that was found outside the folder where it belonged,
+or of a copy whose original has gone from there. That doesn't prove that you moved it: another file
+that looks like a copy can be taken for your move, and telling a file's hard links apart is only
+tested.
 
 **Your moves are recorded.** Proved: if one look sees a file in a watched folder, and the next reads
 it unchanged in just one other, it gets a correction, unless the sorter was moving it there itself.
@@ -202,10 +202,11 @@ In the tests, the real program runs on a simulated machine beside a plain model,
 each file should be, which moves were corrections, which of those are recent, and what `history` and
 `undo` should print. The steps are downloads, placeholders, partial files, drags, renames, edits,
 saves, deletions, undos and restarts, with names that repeat, two disks, and with and without birth
-times. The model turns the sorter on before a step that NOTES.md says it can't follow, so those
-cases, and your own copies of a file, only have examples. Other tests try the short trips and
-renames that a file can make between two looks, and let you or a browser interfere at each step of a
-move. The scripts in test/ run the built program on real disks.
+times. The model turns the sorter on before a step that NOTES.md says it can't follow, so those cases,
+and your own copies of a file, only have examples. Other tests try the short trips and renames that a
+file can make between two looks or during one, and let you or a browser interfere with either copy at
+each step of a move. Others link and drag the names of one file, and compare an `undo` that leaves out
+folders with one that doesn't. The scripts in test/ run the built program on real disks.
 
 Checked when `watch` starts: every rule's folder is watched, and no two folders have the same name.
 

@@ -43,6 +43,8 @@ pub type Sorter {
   departures: Departures = Departures.new(),
   is_partial: Bool = false,  // It's for an undo that wasn't given every folder.
 }
+  claim every method { @is_partial == old @is_partial }
+
   // No placeholder, partial file or file with a companion is ever due.
   claim every name, _ in @due {
     @listings.get(@setup.downloads.name) is some(listing)
@@ -55,6 +57,8 @@ pub fn Sorter.open(setup: Setup) -> Sorter {
   claim before moves.clean_up(_, _, _) {
     ledger_file.load returned _ and ledger_file.check_folder returned _
   }
+
+  claim if succeeds { not result.is_partial }
 
   var opened = Sorter.load(setup)
   opened.ledger.note_watched(Set.of(setup.watched.keys()))
@@ -164,6 +168,9 @@ fn Sorter.look(edit self, catch_up: fn() -> List<unix.Change>, may_guess: Bool =
         and identical(kept, listing)
     }
   }
+
+  // Only an undo puts off what it finds.
+  claim if not old @is_partial { Ledger.defer_doubts never called }
 
   @sync_unfinished_moves()
   downloads = @setup.downloads.name
