@@ -22,6 +22,10 @@ pub fn Progress.has_moved(self) -> Bool {
   @is_done or (@method is :renamed and @arrived is not none)
 }
 
+pub fn Progress.may_have_set_aside(self) -> Bool {
+  @method is not :renamed and @arrived is not none and not @is_done
+}
+
 pub type Attempt = announced | begun(Progress) | withdrawn
 
 pub fn Attempt.is_done(self) -> Bool { self is :begun(progress) and progress.is_done }

@@ -2561,3 +2561,31 @@ test "an old correction rules out a suggestion under --since, though its file is
     expect run_command("suggest --since 1d --examples 2") == nothing_to_suggest
   })
 }
+
+test "an undo can be retried, though its file was put back and then couldn't be read"
+    with scenarios {
+  set_time_limit(120s)
+  with_faulty_disk(:without_birth_times, () => {
+    file_and_stop(["a.jpg"])
+    inode =
+      main_host().run_function(() => (io.stat("Pictures/a.jpg") catch e { panic("{e}") })?.inode)
+    (_, spoiled) = sim.pause_at_file_operation(
+      each(200..=380),
+      1m,
+      () => undo_with(),
+      _ => {
+        is_aside = names_in("Pictures").any(name => name.starts_with(".downsort-moved-"))
+        if is_aside {
+          spoil("Downloads/a.jpg", :stat_error)
+          Faults.add(inode else panic("it was filed"), :stat_error)
+        }
+
+        is_aside
+      },
+    )
+
+    if spoiled != true { return }
+    Faults.clear()
+    expect undo_with().exit_code == 0 and files_later() == "Downloads/a.jpg"
+  })
+}

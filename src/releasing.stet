@@ -42,6 +42,9 @@ pub fn Ledger.settle_undos(edit self, look: [Sighting], scope: Scope) {
       if (old self).leaves_alone(id) and not @leaves_alone(id) { (old self).is_put_back(id, look) }
     }
 
+    // If the file was set aside and put back, only a look that shows it can learn its new ctime.
+    if not scope.shows(move.to) and @progress_of(move)?.may_have_set_aside() == true { continue }
+
     found = @trace(move, move.to, move.from, look, scope, edit index) else continue
     has_twin = newcomers.has((move.from.folder, move.fingerprint.without_opening()))
     if found.is_made and found.arrival is some(at) { new_ids[move.file] = look[at].id }
