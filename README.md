@@ -115,7 +115,7 @@ escapes.
 ## What's proved, and what isn't
 The proofs are about what downsort does with what it sees. That Linux tells it the truth is assumed.
 Reading your rules and options, matching a rule to a file, and all that's printed are only tested.
-Each rule below is proved only in part. NOTES.md has the exceptions, and REVIEWS.md the known bugs.
+Each rule below is proved only in part. NOTES.md has the exceptions and the known limits.
 
 **A file that you moved is never sorted again.** downsort finds moves by comparing each look at the
 folders with its ledger, which is its record of the files that it has seen. Proved: once a look finds
