@@ -9,6 +9,7 @@ import ./machine {
   BirthTimes, download, drag, drag_by_copying, files_later, listed_corrections, listed_moves,
   on_machine, start_watching, watched_names,
 }
+import ./pauses { at_each_operation, during_sort, kill_during }
 import ./model { DiskKind, Step, Steps }
 
 const usual_rules = "name *.jpg -> Pictures\nbytes %PDF -> Documents\n"
@@ -409,17 +410,12 @@ test "whatever fails, no file is lost or doubled, and no correction made up" wit
   })
 }
 
-// Pauses the sorter at each file operation in turn as it sorts a.jpg, and interferes there.
+// Sorts a.jpg, on one disk and on two, and interferes at each step of that or just after it.
 fn interfere_with_move(interfere: concurrent fn()) {
   if each(false, true) { main_host().edit_disk(disk => disk.mount("Pictures")) }
   download("a.jpg", "download")
   _ = start_watching()
-
-  last_operation = 220
-  operation = each(1..=last_operation)
-  (_, interfered) = sim.pause_at_file_operation(operation, 1s, () => wait(10s), _ => interfere())
-  if operation == last_operation { expect interfered is none }  // So none was left out.
-  if interfered is none { interfere() }
+  if during_sort(interfere) is none { interfere() }
 }
 
 test "a file that takes the name during a move isn't overwritten" with scenarios {
@@ -1327,6 +1323,10 @@ fn undo_with(options: Str = "--since 1h") -> CommandResult {
   run_command("{undo_command} {options}")
 }
 
+fn during_undo<T>(act: concurrent fn() -> T) -> (CommandResult, T?) {
+  at_each_operation(:command, () => undo_with(), act)
+}
+
 fn printing(lines: [Str]) -> CommandResult { CommandResult { stdout: lines.join("\n") + "\n" } }
 
 fn file_and_stop(names: [Str]) {
@@ -1607,15 +1607,11 @@ test "undo leaves a file while it has a companion" with scenarios {
   })
 }
 
-// Pauses an undo of a.jpg at each file operation in turn, and interferes there.
+// Undoes the sort of a.jpg, on one disk and on two, and interferes at each step or just after.
 fn interfere_with_undo(interfere: concurrent fn()) {
   if each(false, true) { main_host().edit_disk(disk => disk.mount("Downloads")) }
   file_and_stop(["a.jpg"])
-
-  last_operation = 350
-  operation = each(1..=last_operation)
-  (_, interfered) = sim.pause_at_file_operation(operation, 1m, () => undo_with(), _ => interfere())
-  if operation == last_operation { expect interfered is none }  // So none was left out.
+  (_, interfered) = during_undo(interfere)
   if interfered is none { interfere() }
 }
 
@@ -1927,26 +1923,15 @@ fn befall(path: Path, mishap: Mishap) {
   })
 }
 
-// Pauses the program at each file operation in turn during `run`. If it has a.jpg in both
-// Downloads and Pictures by then, this interferes. Returns what `run` did, and whether it has.
-fn interfere_with_both<T>(
-  last_operation: Int,
-  run: concurrent fn() -> T,
-  interfere: concurrent fn(),
-) -> (T, Bool) {
-  operation = each(1..=last_operation)
-  (outcome, interfered) = sim.pause_at_file_operation(operation, 1m, run, _ => {
-    has_both = read_file("Downloads/a.jpg") is not none and read_file("Pictures/a.jpg") is not none
-    if has_both {
-      wait(10ms)
-      interfere()
-    }
+// Acts only if a.jpg shows in both Downloads and Pictures, and returns whether it does.
+fn if_in_both(act: fn()) -> Bool {
+  has_both = read_file("Downloads/a.jpg") is not none and read_file("Pictures/a.jpg") is not none
+  if has_both {
+    wait(10ms)  // A change in the same tick as the sorter's own could leave the same ctime.
+    act()
+  }
 
-    has_both
-  })
-
-  if operation == last_operation { expect interfered is none }  // So none was left out.
-  (outcome, interfered else false)
+  has_both
 }
 
 test "whatever befalls the other copy of a download, that's moved or its move fails"
@@ -1958,9 +1943,8 @@ test "whatever befalls the other copy of a download, that's moved or its move fa
     wait(day)
     download("a.jpg", "download")
     process = start_watching()
-    (_, has_interfered) =
-      interfere_with_both(260, () => wait(10s), () => befall("Pictures/a.jpg", mishap))
-    if not has_interfered { return }
+    interfered = during_sort(() => if_in_both(() => befall("Pictures/a.jpg", mishap)))
+    if interfered != true { return }
 
     if read_file("Downloads/a.jpg") == "download" {
       expect process.stderr().starts_with("couldn't move") and listed_moves().is_empty()
@@ -1988,9 +1972,8 @@ test "whatever befalls the other copy during an undo, the file is put back or th
       on_machine(() => file_details.chmod("Pictures", 0o700))
     }
 
-    (printed, has_interfered) =
-      interfere_with_both(380, () => undo_with(), () => befall("Downloads/a.jpg", mishap))
-    if not has_interfered { return }
+    (printed, interfered) = during_undo(() => if_in_both(() => befall("Downloads/a.jpg", mishap)))
+    if interfered != true { return }
 
     if read_file("Pictures/a.jpg") == "%PDF a.jpg" {
       expect printed.exit_code == 1 and printed.stderr.contains("Pictures/a.jpg")
@@ -2016,11 +1999,7 @@ test "wherever a move is killed, a mishap to the other copy loses nothing that's
       if is_undo { "{undo_command} --name *" } else { "watch {watched_names.join(" ")}" }
     )
 
-    last_operation = 400
-    operation = each(1..=last_operation)
-    (_, killed) =
-      sim.pause_at_file_operation(operation, 1s, () => wait(10s), _ => process.signal(:kill))
-    if operation == last_operation { expect killed is none }  // So none was left out.
+    _ = kill_during(:command, process)
     if names_in("./{source}").is_empty() or read_file("{target}/a.jpg") is none { return }
 
     wait(1s)
@@ -2041,17 +2020,15 @@ test "a copy that the owner drags on or only touches is still the moved file" wi
     wait(day)
     download("a.jpg", "download")
     _ = start_watching()
-    (_, has_interfered) = interfere_with_both(
-      260,
-      () => wait(10s),
-      () => if is_dragged {
+    interfered = during_sort(() => if_in_both(() => {
+      if is_dragged {
         drag("Pictures/a.jpg", "Taxes/a.jpg")
       } else {
         on_machine(() => file_details.chmod("Pictures/a.jpg", 0o600))
-      },
-    )
+      }
+    }))
 
-    if not has_interfered { return }
+    if interfered != true { return }
     wait(2m)
 
     // An old copy may be dragged away before the sorter comes to it, and is then a file of its own.
@@ -2069,17 +2046,13 @@ test "the owner's edit of a new copy is kept, though the download changes too" w
   with_two_disks(:reusing_inodes, () => {
     download("a.jpg", "download")
     _ = start_watching()
-    (_, has_interfered) = interfere_with_both(
-      260,
-      () => wait(10s),
-      () => {
-        befall("Pictures/a.jpg", :overwrite)
-        meddle_with_download(:append)
-      },
-    )
+    interfered = during_sort(() => if_in_both(() => {
+      befall("Pictures/a.jpg", :overwrite)
+      meddle_with_download(:append)
+    }))
 
     wait(2m)
-    if has_interfered {
+    if interfered == true {
       expect visible_contents().sorted() == ["download and more", "editedad"]
     }
   })
@@ -2177,19 +2150,15 @@ test "whenever during a look a download makes a trip, it stays and the others do
     wait(1s)
     download("b", "%PDF other")
 
-    last_operation = 110
-    operation = each(1..=last_operation)
-    (_, made) = sim.pause_at_file_operation(
-      operation,
-      1s,
+    (_, made) = at_each_operation(
+      :look,
       () => wait(1s),
-      _ => {
+      () => {
         drag("Downloads/a", "./{stop_over}/a")
         drag("./{stop_over}/a", "Downloads/{new_name}")
       },
     )
 
-    if operation == last_operation { expect made is none }  // So none was left out.
     if made is none { return }
     if restarts {
       process.signal(:kill)
@@ -2210,12 +2179,8 @@ test "a download that's renamed during a look, and then makes a trip, stays" wit
     download("b", "%PDF other")
 
     // This comes just after that look, and before the next.
-    (_, renamed) = sim.pause_at_file_operation(
-      each(1..=110),
-      1s,
-      () => wait(250ms),
-      _ => { drag("Downloads/a", "Downloads/c") },
-    )
+    (_, renamed) =
+      at_each_operation(:look, () => wait(250ms), () => drag("Downloads/a", "Downloads/c"))
 
     if renamed is none { return }
     drag("Downloads/c", "Taxes/c")
@@ -2346,13 +2311,7 @@ test "wherever the sort of a file with other names is cut short, it's no correct
   with_two_disks(:with_birth_times, () => {
     download(name, "%PDF")
     for other in ["Downloads/z", "Taxes/{name}"] { link("Downloads/{name}", path_of(other)) }
-    process = start_watching()
-    last_operation = 260
-    operation = each(1..=last_operation)
-    (_, killed) =
-      sim.pause_at_file_operation(operation, 1s, () => wait(10s), _ => process.signal(:kill))
-    if operation == last_operation { expect killed is none }  // So none was left out.
-    if killed is none { return }
+    if not kill_during(:sort, start_watching()) { return }
 
     _ = start_watching()
     expect files_later() == "Downloads/z, {folder}/{name}, Taxes/{name}"
@@ -2534,13 +2493,7 @@ test "wherever a sort is killed, an undo without its folder leaves it for watch 
   set_time_limit(120s)
   with_two_disks(:reusing_inodes, () => {
     download("a.jpg", "download")
-    process = start_watching()
-    last_operation = 260
-    operation = each(1..=last_operation)
-    (_, killed) =
-      sim.pause_at_file_operation(operation, 1s, () => wait(10s), _ => process.signal(:kill))
-    if operation == last_operation { expect killed is none }  // So none was left out.
-    if killed is none { return }
+    if not kill_during(:sort, start_watching()) { return }
 
     expect run_command("undo Downloads Documents --name b") == printing(["No moves."])
     wait(6s)
@@ -2569,20 +2522,15 @@ test "an undo can be retried, though its file was put back and then couldn't be 
     file_and_stop(["a.jpg"])
     inode =
       main_host().run_function(() => (io.stat("Pictures/a.jpg") catch e { panic("{e}") })?.inode)
-    (_, spoiled) = sim.pause_at_file_operation(
-      each(200..=380),
-      1m,
-      () => undo_with(),
-      _ => {
-        is_aside = names_in("Pictures").any(name => name.starts_with(".downsort-moved-"))
-        if is_aside {
-          spoil("Downloads/a.jpg", :stat_error)
-          Faults.add(inode else panic("it was filed"), :stat_error)
-        }
+    (_, spoiled) = during_undo(() => {
+      is_aside = names_in("Pictures").any(name => name.starts_with(".downsort-moved-"))
+      if is_aside {
+        spoil("Downloads/a.jpg", :stat_error)
+        Faults.add(inode else panic("it was filed"), :stat_error)
+      }
 
-        is_aside
-      },
-    )
+      is_aside
+    })
 
     if spoiled != true { return }
     Faults.clear()
