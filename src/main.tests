@@ -4,44 +4,20 @@ import codec
 import file_details
 import sim
 import server/scenarios { CommandResult, main_host, read_file, run_command, wait, write_file }
-import ./faults { Fault, FaultList, Faults, FaultyDisk }
-import ./machine {
-  BirthTimes, download, drag, drag_by_copying, files_later, listed_corrections, listed_moves,
-  on_machine, start_watching, watched_names,
+import ./model { Step, Steps }
+import ./scenes/helpers/commands {
+  correct, failure, file_and_stop, file_six_and_meddle, kill_during_batch, listed_corrections,
+  listed_moves, nothing_to_suggest, printing, start_watching, stop, undo_command, undo_with,
+  watch_by_extension, watch_command,
 }
-import ./pauses { at_each_operation, during_sort, kill_during }
-import ./model { DiskKind, Step, Steps }
-
-const usual_rules = "name *.jpg -> Pictures\nbytes %PDF -> Documents\n"
-
-fn with_machine(scene: fn()) { with_disk(:reusing_inodes, scene) }
-
-fn with_disk(kind: DiskKind, scene: fn()) { with_program(() => main_on(kind), scene) }
-
-fn main_on(kind: DiskKind) -> u8 {
-  if kind is :with_birth_times {
-    with FileInfo = BirthTimes {} { main() }
-  } else {
-    main()
-  }
+import ./scenes/helpers/faults { Fault, FaultList, spoil, with_faulty_disk, Faults }
+import ./scenes/helpers/machine {
+  DiskKind, chmod, day, download, drag, drag_by_copying, extension_rules, fetch, files_later,
+  give_own_disk, journal_path, ledger_path, link, metadata_of, names_in, on_machine, path_of,
+  rules_path, state_folder, usual_rules, visible_contents, watched_names, with_disk, with_machine,
+  with_two_disks,
 }
-
-fn with_program(program: concurrent fn() -> u8, scene: fn()) {
-  scenarios.run(
-    program,
-    autostart: false,
-    settings: ["HOME=/here"],
-    files: [(".config/downsort/rules", usual_rules)],
-    () => {
-      on_machine(() => for name in watched_names { io.make_folders("./{name}") })
-      scene()
-    },
-  )
-}
-
-fn failure(message: Str) -> CommandResult {
-  CommandResult { exit_code: 1, stderr: "downsort: {message}\n" }
-}
+import ./scenes/helpers/pauses { at_each_operation, during_sort, during_undo, kill_during }
 
 test "preview says what the rules choose" with scenarios {
   with_machine(() => {
@@ -156,7 +132,7 @@ test "a file that's dragged back stays, from any disk, and even if the sorter wa
     with scenarios {
   (is_other_disk, is_off) = (each(false, true), each(false, true))
   with_machine(() => {
-    if is_other_disk { main_host().edit_disk(disk => disk.mount("Documents")) }
+    if is_other_disk { give_own_disk("Documents") }
     process = start_watching()
     download("a", "%PDF")
     expect files_later() == "Documents/a"
@@ -167,8 +143,7 @@ test "a file that's dragged back stays, from any disk, and even if the sorter wa
       expect files_later() == "Downloads/a"
     }
 
-    process.signal(:term)
-    expect process.wait_for_exit(1s) == 143
+    stop(process)
     if is_off { drag("Documents/a", "Downloads/a") }
     _ = start_watching()
     expect files_later() == "Downloads/a"
@@ -186,7 +161,7 @@ test "a filed file that comes back from a USB stick stays" with scenarios {
     // FAT keeps times in steps of two seconds.
     drag("Documents/a", "/tmp/b")
     on_machine(() => {
-      exact = (io.stat("/tmp/b") else panic("it was just moved there")).modified
+      exact = metadata_of("/tmp/b").modified
       rounded = system.FileTime.from_seconds(exact.seconds / 2 * 2)
       expect rounded != exact
       file_details.set_times("/tmp/b", rounded, rounded)
@@ -215,7 +190,7 @@ test "a download that's moved out and back while the sorter is off stays" with s
     process = start_watching()
     download("a", "%PDF")
     wait(1s)
-    process.signal(:term)
+    stop(process)
     wait(1s)
     drag("Downloads/a", "Taxes/a")
     drag("Taxes/a", "Downloads/a")
@@ -246,9 +221,8 @@ test "wherever a download goes between two looks, it stays if it has left the fo
   // With no events to go by, that looks just like a rename, as NOTES.md says.
   if is_off and has_left and names[2] != "a" { return }
 
-  with_disk(each(DiskKind.all), () => {
+  with_two_disks(each(DiskKind.all), () => {
     on_machine(() => io.make_folders("unwatched"))
-    main_host().edit_disk(disk => disk.mount("Pictures"))
     process = start_watching()
     download("a", "%PDF")
     wait(1s)
@@ -324,9 +298,9 @@ test "three corrections become a suggestion, which works when it's adopted" with
     expect run_command("suggest --examples 4").stdout == "# Nothing to suggest.\n"
     expect run_command("suggest --examples 1").exit_code == 2
 
-    process.signal(:term)
+    stop(process)
     wait(1s)
-    write_file(".config/downsort/rules", suggested + usual_rules)
+    write_file(rules_path, suggested + usual_rules)
     _ = start_watching()
     download("invoice-4.pdf", "%PDF 4")
     wait(10s)
@@ -362,7 +336,7 @@ test "whichever folders are renamed, just the files that were dragged have corre
 
     process.signal(:kill)
     for at, name in watched_names { drag("./{name}", "./{new_names[at]}") }
-    write_file(".config/downsort/rules", "bytes %PDF -> {new_names[1]}")
+    write_file(rules_path, "bytes %PDF -> {new_names[1]}")
     _ = scenarios.start_command("watch {new_names.join(" ")}")
     wait(10s)
 
@@ -372,23 +346,18 @@ test "whichever folders are renamed, just the files that were dragged have corre
   })
 }
 
-fn ctime_of(path: Path) -> system.FileTime? {
-  main_host()
-    .run_function(() => (file_details.metadata(path, false) catch e { panic("{e}") })?.changed)
-}
-
 test "whatever fails, no file is lost or doubled, and no correction made up" with scenarios {
   set_time_limit(120s)
   is_other_disk = each(false, true)
   with_machine(() => {
-    if is_other_disk { main_host().edit_disk(disk => disk.mount("Pictures")) }
+    if is_other_disk { give_own_disk("Pictures") }
     on_machine(() => io.save("Pictures/a.jpg", "old"))
     download("kept", "%PDF")
     process = start_watching()
     wait(10s)
     drag("Documents/kept", "Downloads/kept")
     download("a.jpg", "new")
-    arrived = ctime_of("Downloads/a.jpg")
+    arrived = metadata_of("Downloads/a.jpg").changed
 
     simulate(() => wait(10s))
 
@@ -397,7 +366,7 @@ test "whatever fails, no file is lost or doubled, and no correction made up" wit
 
     // A power cut that undoes the rename but keeps its ctime looks just like a drag back.
     looks_dragged_back =
-      ctime_of("Downloads/a.jpg") != arrived and read_file("Pictures/a (2).jpg") is none
+      read_file("Pictures/a (2).jpg") is none and metadata_of("Downloads/a.jpg").changed != arrived
     place = if looks_dragged_back { "Downloads/a.jpg" } else { "Pictures/a (2).jpg" }
 
     _ = start_watching()
@@ -412,7 +381,7 @@ test "whatever fails, no file is lost or doubled, and no correction made up" wit
 
 // Sorts a.jpg, on one disk and on two, and interferes at each step of that or just after it.
 fn interfere_with_move(interfere: concurrent fn()) {
-  if each(false, true) { main_host().edit_disk(disk => disk.mount("Pictures")) }
+  if each(false, true) { give_own_disk("Pictures") }
   download("a.jpg", "download")
   _ = start_watching()
   if during_sort(interfere) is none { interfere() }
@@ -470,19 +439,6 @@ fn meddle_with_download(meddling: Meddling) {
     :append => on_machine(() => io.open_to_write(original).add(" and more"))
     :replace => on_machine(() => io.save(original, "newer"))
   }
-}
-
-// What's in the files that the owner can see.
-fn visible_contents() -> List<Text> {
-  var contents = List<Text>()
-  on_machine(
-    () => for folder in watched_names {
-      for name in io.list_names("./{folder}") {
-        if not name.starts_with(".") { contents.push(io.read_text("./{folder}/{name}")) }
-      }
-    }
-  )
-  contents
 }
 
 test "whatever the owner does during a move, the sorter loses nothing that's left" with scenarios {
@@ -651,10 +607,6 @@ test "any three steps after a download begins go as the model has them" with sce
   with_disk(:with_birth_times, () => model.play(:with_birth_times, steps))
 }
 
-fn names_in(folder: Path) -> List<Text> {
-  main_host().run_function(() => io.list_names(folder) catch e { panic("{e}") })
-}
-
 test "a file stays if Firefox's partial file appears while it's waiting its turn" with scenarios {
   with_machine(() => {
     for number in 10..30 { download("{number}.pdf", "%PDF {number}") }
@@ -676,8 +628,7 @@ test "a file stays if Firefox's partial file appears while it's waiting its turn
 }
 
 test "a file stays if Firefox's partial file appears while it's being copied" with scenarios {
-  with_machine(() => {
-    main_host().edit_disk(disk => disk.mount("Pictures"))
+  with_two_disks(:reusing_inodes, () => {
     download("big.jpg", "picture")
     _ = start_watching()
     scenarios.set_disk_fault(:slow(2s))
@@ -697,7 +648,7 @@ test "whenever a companion appears, and however slow the disk is, it keeps its f
   (sync_time, last_sync) = (each(300ms, 3s), 30)
   syncs = each(0..=last_sync)
   with_machine(() => {
-    if each(false, true) { main_host().edit_disk(disk => disk.mount("Pictures")) }
+    if each(false, true) { give_own_disk("Pictures") }
     for name in ["a.jpg", "b.jpg"] { download(name, name) }
     _ = start_watching()
     scenarios.set_disk_fault(:slow(sync_time))
@@ -717,22 +668,6 @@ test "whenever a companion appears, and however slow the disk is, it keeps its f
 }
 
 with Faults = FaultList {}
-
-// Pictures is on another disk, and `spoil` works.
-fn with_faulty_disk(kind: DiskKind, scene: fn()) {
-  with_program(
-    () => with FileInfo = FaultyDisk {}, Disk = FaultyDisk {} { main_on(kind) },
-    () => {
-      main_host().edit_disk(disk => disk.mount("Pictures"))
-      scene()
-    },
-  )
-}
-
-// The program can't read this file from now on, wherever it's moved, until `Faults.clear()`.
-fn spoil(path: Path, fault: Fault) {
-  on_machine(() => Faults.add((io.stat(path) else panic("it's missing")).inode, fault))
-}
 
 fn lines_naming(process: scenarios.HostProcess, name: Str) -> List<Text> {
   process.stderr().lines().filter(line => line.contains(name)).map(line => copy line)
@@ -771,8 +706,7 @@ test "a download waits out its read errors, and is then sorted" with scenarios {
     wait(1s)
     spoil("Downloads/c.pdf", :read_error(0))
     wait(5m)
-    process.signal(:term)
-    expect process.wait_for_exit(1s) == 143
+    stop(process)
 
     _ = start_watching()
     expect_prompt_sorting("d.jpg")
@@ -971,7 +905,7 @@ test "each spell of trouble is logged, and none starts the settle time again" wi
 
 test "preview sees companions, and goes on past a missing file" with scenarios {
   with_machine(() => {
-    write_file(".config/downsort/rules", "name *.pdf *.iso -> Documents")
+    write_file(rules_path, "name *.pdf *.iso -> Documents")
     for name in ["a.iso", "a.iso.aria2", "r.pdf", "r.Xk3_a9Qz.pdf.part", "z.pdf"] {
       download(name, name)
     }
@@ -1020,7 +954,7 @@ test "whichever files can't be read, preview answers for each in order" with sce
           "no such file or folder"
         }
         1 => {
-          on_machine(() => file_details.chmod("./{name}", 0))
+          chmod("./{name}", 0)
           "access is denied"
         }
         2 => {
@@ -1043,13 +977,6 @@ test "whichever files can't be read, preview answers for each in order" with sce
 
     expect run_command("preview a b c") == expected
   })
-}
-
-const ledger_path = ".local/state/downsort/ledger"
-
-fn stop(process: scenarios.HostProcess) {
-  process.signal(:term)
-  expect process.wait_for_exit(1s) == 143
 }
 
 fn drag_back_and_stop() {
@@ -1097,11 +1024,7 @@ test "a ledger with a changed byte is refused, and nothing is touched" with scen
 test "a ledger with no checksum opens, and gains one" with scenarios {
   with_machine(() => {
     drag_back_and_stop()
-    bare = main_host()
-      .run_function(() => bytes.encode(ledger_file.load(".local/state/downsort") catch e {
-        panic("{e}")
-      }))
-
+    bare = on_machine(() => bytes.encode(ledger_file.load(state_folder) catch e { panic("{e}") }))
     write_file(ledger_path, bare)
 
     process = start_watching()
@@ -1124,12 +1047,6 @@ test "a drag back is a correction, though the sorter was killed later in that ba
   })
 }
 
-// Downloads a file, and waits for it to be filed.
-fn fetch(name: Str, contents: Str = "") {
-  download(name, "%PDF {name}{contents}")
-  wait(10s)
-}
-
 test "history lists the sorter's moves in order, whether or not it's running" with scenarios {
   with_machine(() => {
     expect run_command("history") == CommandResult { stdout: "No moves.\n" }
@@ -1149,24 +1066,16 @@ test "history lists the sorter's moves in order, whether or not it's running" wi
 
 test "neither a move that fails nor the owner's is in the history" with scenarios {
   with_machine(() => {
-    on_machine(() => file_details.chmod("Documents", 0o500))
+    chmod("Documents", 0o500)
     _ = start_watching()
     fetch("a.pdf")
     wait(3m)
     expect listed_moves().is_empty()
 
-    on_machine(() => file_details.chmod("Documents", 0o700))
+    chmod("Documents", 0o700)
     drag("Downloads/a.pdf", "Documents/a.pdf")
     wait(1s)
     expect listed_moves().is_empty()
-  })
-}
-
-// Pictures is on another disk.
-fn with_two_disks(kind: DiskKind, scene: fn()) {
-  with_disk(kind, () => {
-    main_host().edit_disk(disk => disk.mount("Pictures"))
-    scene()
   })
 }
 
@@ -1202,17 +1111,6 @@ test "wherever a batch is cut short, each of its moves has one line" with scenar
   })
 }
 
-// Kills the sorter while it syncs its move of b.pdf, which comes between a.pdf and c.pdf.
-fn kill_during_batch() {
-  for name in ["a.pdf", "b.pdf", "c.pdf"] { download(name, "%PDF {name}") }
-  process = start_watching()
-  scenarios.set_disk_fault(:slow(1s))
-  scenarios.wait_for(1m, () => read_file("Documents/b.pdf") is not none)
-  process.signal(:kill)
-  scenarios.set_disk_fault(:ok)
-  wait(1s)
-}
-
 test "after a kill the history has the moves that were made, and not one that the owner makes"
     with scenarios {
   with_disk(each(DiskKind.all), () => {
@@ -1224,33 +1122,6 @@ test "after a kill the history has the moves that were made, and not one that th
     _ = start_watching()
     expect listed_moves() == made
   })
-}
-
-// Files a.pdf to f.pdf, and does something else to each but the last.
-fn file_six_and_meddle() {
-  process = start_watching()
-  for letter in "abcdef".chars { fetch("{letter}.pdf") }
-  for (from, to) in [
-    ("Documents/a.pdf", "Taxes/a.pdf"),
-    ("Taxes/a.pdf", "Taxes/2026.pdf"),
-    ("Documents/c.pdf", "Taxes/c.pdf"),
-    ("Taxes/c.pdf", "Documents/c.pdf"),
-    ("Documents/d.pdf", "Documents/x.pdf"),
-  ] {
-    drag(path_of(from), path_of(to))
-    wait(3s)
-  }
-
-  on_machine(() => io.save("Documents/e.pdf", "%PDF saved"))
-  wait(3s)
-  scenarios.remove_file("Documents/b.pdf")
-  wait(3s)
-  stop(process)
-}
-
-fn path_of(place: Str) -> Path {
-  here: Path = "."
-  here.inside(place) else panic("it's below this folder")
 }
 
 test "history says what has become of each file" with scenarios {
@@ -1317,35 +1188,17 @@ test "a move keeps its line, whatever the owner does with the file after a kill"
   })
 }
 
-const undo_command = "undo Downloads Documents Pictures Taxes"
-
-fn undo_with(options: Str = "--since 1h") -> CommandResult {
-  run_command("{undo_command} {options}")
-}
-
-fn during_undo<T>(act: concurrent fn() -> T) -> (CommandResult, T?) {
-  at_each_operation(:command, () => undo_with(), act)
-}
-
-fn printing(lines: [Str]) -> CommandResult { CommandResult { stdout: lines.join("\n") + "\n" } }
-
-fn file_and_stop(names: [Str]) {
-  process = start_watching()
-  for at, name in names { fetch(name, "!".repeat(at)) }
-  stop(process)
-}
-
 test "a bad sort is undone, and the next watch sorts by the mended rules" with scenarios {
   with_two_disks(each(DiskKind.all), () => {
-    write_file(".config/downsort/rules", "name * -> Documents")
+    write_file(rules_path, "name * -> Documents")
     write_file("Documents/r.pdf", "mine")
     file_and_stop(["a.jpg", "r.pdf"])
-    write_file(".config/downsort/rules", "undo doesn't read this")
+    write_file(rules_path, "undo doesn't read this")
     expect undo_with("--since 10m")
       == printing(["Documents/a.jpg -> a.jpg", "Documents/r (2).pdf -> r.pdf"])
     expect undo_with("--since 10m") == printing(["No moves."])
 
-    write_file(".config/downsort/rules", usual_rules)
+    write_file(rules_path, usual_rules)
     _ = start_watching()
     expect files_later() == "Documents/r (2).pdf, Documents/r.pdf, Pictures/a.jpg"
     expect read_file("Documents/r.pdf") == "mine" and listed_corrections().is_empty()
@@ -1410,21 +1263,18 @@ test "an undone file gets a number, though the one that has its name has its byt
   })
 }
 
-fn mtime_of(path: Path) -> system.FileTime? {
-  main_host().run_function(() => (io.stat(path) catch e { panic("{e}") })?.modified)
-}
-
 test "undo leaves a file that was there beforehand, and brings one back from another disk"
     with scenarios {
   with_two_disks(:reusing_inodes, () => {
     write_file("Pictures/p.jpg", "%PDF p.jpg")
     wait(24h * 7)
     file_and_stop(["p.jpg", "q.jpg"])
-    modified = mtime_of("Pictures/q.jpg")
+    modified = metadata_of("Pictures/q.jpg").modified
     expect undo_with()
       == printing(["left Pictures/p.jpg: already there", "Pictures/q.jpg -> q.jpg"])
     expect names_in("Pictures") == ["p.jpg"]
-    expect read_file("Downloads/q.jpg") == "%PDF q.jpg!" and mtime_of("Downloads/q.jpg") == modified
+    expect read_file("Downloads/q.jpg") == "%PDF q.jpg!"
+    expect metadata_of("Downloads/q.jpg").modified == modified
 
     drag("Downloads/q.jpg", "Taxes/q.jpg")
     _ = start_watching()
@@ -1496,7 +1346,7 @@ test "an undo that's cut short is no correction, though names are taken and watc
   with_two_disks(:reusing_inodes, () => {
     file_and_stop(["a.pdf", "b.jpg"])
     for name in ["a.pdf", "b.jpg"] { download(name, "mine") }
-    on_machine(() => io.save(".config/downsort/rules", ""))
+    on_machine(() => io.save(path_of(rules_path), ""))
     cut_undo_short()
     stop(start_watching())
     expect undo_with().exit_code == 0
@@ -1582,12 +1432,12 @@ test "undo goes on past a file that can't be read, and takes it later" with scen
 test "a file that undo has no permission to move or to read hasn't gone" with scenarios {
   with_machine(() => {
     file_and_stop(["a.pdf", "b.pdf"])
-    on_machine(() => file_details.chmod("Documents", 0o500))
+    chmod("Documents", 0o500)
     printed = undo_with()
     expect printed.exit_code == 1 and printed.stdout == "" and printed.stderr.lines().size == 2
 
-    on_machine(() => file_details.chmod("Documents", 0o700))
-    on_machine(() => file_details.chmod("Documents/a.pdf", 0))
+    chmod("Documents", 0o700)
+    chmod("Documents/a.pdf", 0)
     expect undo_with() == CommandResult {
       ..failure("couldn't put back Documents/a.pdf: it can't be read"),
       stdout: "Documents/b.pdf -> b.pdf\n",
@@ -1609,7 +1459,7 @@ test "undo leaves a file while it has a companion" with scenarios {
 
 // Undoes the sort of a.jpg, on one disk and on two, and interferes at each step or just after.
 fn interfere_with_undo(interfere: concurrent fn()) {
-  if each(false, true) { main_host().edit_disk(disk => disk.mount("Downloads")) }
+  if each(false, true) { give_own_disk("Downloads") }
   file_and_stop(["a.jpg"])
   (_, interfered) = during_undo(interfere)
   if interfered is none { interfere() }
@@ -1711,25 +1561,6 @@ test "a file that's saved with a backup is still there, and one that's renamed i
   })
 }
 
-const day = 24h
-const extension_rules = "name *.jpg -> Pictures\nname *.pdf -> Documents\n"
-
-fn watch_by_extension() -> scenarios.HostProcess {
-  write_file(".config/downsort/rules", extension_rules)
-  start_watching()
-}
-
-// Downloads each file, with seven bytes of its own, and drags it on once it has been filed.
-fn correct(names: Str, to: Str) {
-  for name in names.words() {
-    download(name, name.pad_start(7).last_bytes(7))
-    wait(10s)
-    filed_in = if name.ends_with(".jpg") { "Pictures" } else { "Documents" }
-    drag("./{filed_in}/{name}", "./{to}/{name}")
-    wait(2s)
-  }
-}
-
 // The machine starts on 2027-03-01, so this ends on 2027-04-30.
 fn change_habits() {
   process = watch_by_extension()
@@ -1824,8 +1655,6 @@ test "--since is in the help and refuses what history's does, and --name isn't t
   })
 }
 
-const nothing_to_suggest = CommandResult { stdout: "# Nothing to suggest.\n" }
-
 // Each rule comes with its examples.
 fn suggesting(found: [(Str, [Text])]) -> CommandResult {
   var stdout = "# To adopt a rule, put it at the top of your rules.\n"
@@ -1838,6 +1667,7 @@ fn suggesting(found: [(Str, [Text])]) -> CommandResult {
 }
 
 const invoice_rule = "name invoice*.pdf -> Taxes"
+
 const scan_rule = "name scan*.jpg -> Documents"
 
 test "suggest --since goes by recent habits, and forgets no others" with scenarios {
@@ -1850,7 +1680,7 @@ test "suggest --since goes by recent habits, and forgets no others" with scenari
         == suggesting([(invoice_rule, old_invoices), (scan_rule, recent_scans)])
     }
 
-    write_file(".config/downsort/rules", "{scan_rule}\n{extension_rules}")
+    write_file(rules_path, "{scan_rule}\n{extension_rules}")
     expect run_command("suggest --since 30d") == nothing_to_suggest
   })
 }
@@ -1916,7 +1746,7 @@ fn befall(path: Path, mishap: Mishap) {
     :overwrite => io.open_to_write(path).write_at(0, "edited")
     :truncate => io.open_to_write(path).resize(1)
     :backdated_edit => {
-      modified = (io.stat(path) else panic("it's there")).modified
+      modified = metadata_of(path).modified
       io.open_to_write(path).write_at(0, "edited")
       file_details.set_times(path, modified, modified)
     }
@@ -1967,9 +1797,9 @@ test "whatever befalls the other copy during an undo, the file is put back or th
   with_two_disks(:reusing_inodes, () => {
     file_and_stop(["a.jpg"])
     if is_retry {
-      on_machine(() => file_details.chmod("Pictures", 0o500))
+      chmod("Pictures", 0o500)
       expect undo_with().exit_code == 1 and read_file("Downloads/a.jpg") == "%PDF a.jpg"
-      on_machine(() => file_details.chmod("Pictures", 0o700))
+      chmod("Pictures", 0o700)
     }
 
     (printed, interfered) = during_undo(() => if_in_both(() => befall("Downloads/a.jpg", mishap)))
@@ -1995,9 +1825,8 @@ test "wherever a move is killed, a mishap to the other copy loses nothing that's
   (source, target) = if is_undo { ("Pictures", "Downloads") } else { ("Downloads", "Pictures") }
   with_two_disks(:reusing_inodes, () => {
     if is_undo { file_and_stop(["a.jpg"]) } else { download("a.jpg", "%PDF a.jpg") }
-    process = scenarios.start_command(
-      if is_undo { "{undo_command} --name *" } else { "watch {watched_names.join(" ")}" }
-    )
+    process =
+      scenarios.start_command(if is_undo { "{undo_command} --name *" } else { watch_command })
 
     _ = kill_during(:command, process)
     if names_in("./{source}").is_empty() or read_file("{target}/a.jpg") is none { return }
@@ -2024,7 +1853,7 @@ test "a copy that the owner drags on or only touches is still the moved file" wi
       if is_dragged {
         drag("Pictures/a.jpg", "Taxes/a.jpg")
       } else {
-        on_machine(() => file_details.chmod("Pictures/a.jpg", 0o600))
+        chmod("Pictures/a.jpg", 0o600)
       }
     }))
 
@@ -2057,9 +1886,6 @@ test "the owner's edit of a new copy is kept, though the download changes too" w
     }
   })
 }
-
-const state_folder: Path = ".local/state/downsort"
-const journal_path = ".local/state/downsort/journal"
 
 fn expect_journal_to_be_refused() {
   refusal =
@@ -2189,12 +2015,10 @@ test "a download that's renamed during a look, and then makes a trip, stays" wit
   })
 }
 
-fn link(from: Path, to: Path) { on_machine(() => file_details.make_hard_link(from, to)) }
-
 test "filing one name of a download on another disk is no correction" with scenarios {
   folder = each("Downloads", "Taxes")
   with_disk(:with_birth_times, () => {
-    main_host().edit_disk(disk => disk.mount("Documents"))
+    give_own_disk("Documents")
     for number in 1..=3 {
       download("invoice-{number}.pdf", "bytes {number}")
       link("Downloads/invoice-{number}.pdf", "./{folder}/invoice-{number} (1).pdf")
@@ -2340,7 +2164,7 @@ test "a file that's dragged back and saved stays, though an undo left out its fo
 
 test "a drag to another disk is a correction, though an undo left out that folder" with scenarios {
   with_disk(each(DiskKind.all), () => {
-    main_host().edit_disk(disk => disk.mount("Taxes"))
+    give_own_disk("Taxes")
     file_and_stop(["a.pdf", "b.jpg"])
     drag("Documents/a.pdf", "Taxes/a.pdf")
     expect run_command("undo Downloads Documents Pictures --name b.jpg")
@@ -2392,7 +2216,7 @@ fn handle(place: (Text, Text), handling: Handling, number: Int) -> (Text, Text) 
 fn outcome_after_undo(folders: Str, steps: [Handling], is_filed: Bool) -> Text {
   var outcome = ""
   with_disk(:without_birth_times, () => {
-    main_host().edit_disk(disk => disk.mount("Taxes"))
+    give_own_disk("Taxes")
     process = start_watching()
     fetch("b.pdf")
     download("a.pdf", if is_filed { "%PDF" } else { "no rule matches" })
@@ -2462,7 +2286,7 @@ test "a drag to a folder that's left out is a correction, though the undo fills 
     file_and_stop(["a.pdf"])
     download("a.pdf", "no rule matches")
     stop(start_watching())
-    on_machine(() => file_details.make_hard_link("Downloads/a.pdf", "keepsake"))
+    link("Downloads/a.pdf", "keepsake")
     drag("Downloads/a.pdf", "Pictures/a.pdf")
     expect run_command("undo Downloads Documents --name a.pdf")
       == printing(["Documents/a.pdf -> a.pdf"])
@@ -2520,13 +2344,12 @@ test "an undo can be retried, though its file was put back and then couldn't be 
   set_time_limit(120s)
   with_faulty_disk(:without_birth_times, () => {
     file_and_stop(["a.jpg"])
-    inode =
-      main_host().run_function(() => (io.stat("Pictures/a.jpg") catch e { panic("{e}") })?.inode)
+    inode = metadata_of("Pictures/a.jpg").inode
     (_, spoiled) = during_undo(() => {
       is_aside = names_in("Pictures").any(name => name.starts_with(".downsort-moved-"))
       if is_aside {
         spoil("Downloads/a.jpg", :stat_error)
-        Faults.add(inode else panic("it was filed"), :stat_error)
+        Faults.add(inode, :stat_error)
       }
 
       is_aside

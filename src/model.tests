@@ -3,10 +3,8 @@
 import file_details
 import io
 import server/scenarios { CommandResult, HostProcess, main_host, read_file, run_command, wait }
-import ./machine { listed_corrections, listed_moves, on_machine }
-
-// The last has no birth times either, and gives a new file the inode of one that has gone.
-pub type DiskKind = with_birth_times | without_birth_times | reusing_inodes
+import ./scenes/helpers/commands { listed_corrections, listed_moves }
+import ./scenes/helpers/machine { DiskKind, on_machine }
 
 // Pictures is on a disk of its own.
 pub table Place | folder: Str | is_watched: Bool {
@@ -286,8 +284,7 @@ fn Model.may_confuse(self, file: File, other: File) -> Bool {
 }
 
 fn Model.identity_at(self, spot: Spot) -> Identity {
-  var inode = 0
-  on_machine(() => inode = (io.stat(spot.path()) else panic("{spot} is missing")).inode)
+  inode = machine.metadata_of(spot.path()).inode
   Identity { inode, name: if @kind is :with_birth_times { none } else { some(spot.name) } }
 }
 
@@ -491,13 +488,13 @@ fn Model.take_step(edit self, step: Step, number: Int) {
 // Takes each step, and expects the machine to agree with the model after it.
 pub fn play(kind: DiskKind, steps: [Step]) {
   on_machine(() => io.make_folders("unwatched"))
-  main_host().edit_disk(disk => disk.mount("Pictures"))
-  var model = Model { kind }, process = some(machine.start_watching())
+  machine.give_own_disk("Pictures")
+  var model = Model { kind }, process = some(commands.start_watching())
   for number, step in steps {
     if step is :stop_or_start {
       match process.take() {
         some(running) => running.signal(:kill)
-        none => process = machine.start_watching()
+        none => process = commands.start_watching()
       }
     } else if step is :undo {
       if process.take() is some(running) { running.signal(:kill) }
@@ -505,7 +502,7 @@ pub fn play(kind: DiskKind, steps: [Step]) {
     } else if process is none
         and model.change_for(step, number) is some(change)
         and not model.with_change(change).can_be_told() {
-      process = machine.start_watching()
+      process = commands.start_watching()
       model.settle(is_on: true)
     }
 
@@ -515,7 +512,7 @@ pub fn play(kind: DiskKind, steps: [Step]) {
 
   // Whatever was done while the sorter was off has to be noticed too.
   if process is none {
-    _ = machine.start_watching()
+    _ = commands.start_watching()
     model.settle(is_on: true)
   }
 }

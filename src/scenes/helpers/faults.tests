@@ -3,6 +3,7 @@
 import sim
 import system { At, OpenFile }
 import tasks
+import ./machine { DiskKind, give_own_disk, main_on, metadata_of, with_program }
 
 pub type Fault =
   | lease                // Another program holds one, and won't give it up.
@@ -19,6 +20,20 @@ fn FaultList.add(edit self, inode: Int, fault: Fault) { @by_inode[inode] = fault
 fn FaultList.clear(edit self) { @by_inode = Map() }
 
 fn FaultList.of(self, inode: Int) -> Fault? { @by_inode.get(inode) }
+
+// Pictures is on another disk, and `spoil` works.
+pub fn with_faulty_disk(kind: DiskKind, scene: fn()) {
+  with_program(
+    () => with FileInfo = FaultyDisk {}, Disk = FaultyDisk {} { main_on(kind) },
+    () => {
+      give_own_disk("Pictures")
+      scene()
+    },
+  )
+}
+
+// The program can't read this file from now on, wherever it's moved, until `Faults.clear()`.
+pub fn spoil(path: Path, fault: Fault) { Faults.add(metadata_of(path).inode, fault) }
 
 fn fault_of(file: OpenFile) -> Fault? {
   :ok(metadata) = FileInfo.stat_of(file) else return none
@@ -41,9 +56,9 @@ fn runs_into_lease(at: At) -> Bool {
   true
 }
 
-pub data FaultyDisk {}
+data FaultyDisk {}
 
-pub FaultyDisk is Disk {
+FaultyDisk is Disk {
   fn open(self, at: At, mode: system.OpenMode, access: system.FileAccess) -> Disk.open {
     if runs_into_lease(at) { :failed(:busy) } else { Disk.open(at, mode, access) }
   }
@@ -75,7 +90,7 @@ pub FaultyDisk is Disk {
   forward free_space, close, real_path
 }
 
-pub FaultyDisk is FileInfo {
+FaultyDisk is FileInfo {
   fn stat(self, at: At, follow: Bool) -> FileInfo.stat {
     if fault_at(at) == :stat_error { :failed(:other) } else { FileInfo.stat(at, follow) }
   }

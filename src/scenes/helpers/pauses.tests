@@ -1,6 +1,7 @@
 // Pauses the program at each of its file operations in turn, so that a test can act at that moment.
 import sim
-import server/scenarios { HostProcess, wait }
+import server/scenarios { CommandResult, HostProcess, wait }
+import ./commands { undo_with }
 
 // A test runs once for each operation, so each limit is only a little above what its job takes. If
 // a job outgrows its limit the test fails, and the limit has to be raised.
@@ -25,6 +26,10 @@ pub fn at_each_operation<A, B>(
 
 pub fn during_sort<T>(act: concurrent fn() -> T) -> T? {
   at_each_operation(:sort, () => wait(10s), act).1
+}
+
+pub fn during_undo<T>(act: concurrent fn() -> T) -> (CommandResult, T?) {
+  at_each_operation(:command, () => undo_with(), act)
 }
 
 // Returns false if the job was over first.
