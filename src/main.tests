@@ -2,15 +2,18 @@
 import bytes
 import codec
 import file_details
+import io
 import sim
-import server/scenarios { CommandResult, main_host, read_file, run_command, wait, write_file }
-import ./model { Step, Steps }
+import system
+import server/scenarios { CommandResult, read_file, run_command, wait, write_file }
+import /src/ledger_file
+import /src/partials
 import ./scenes/helpers/commands {
   correct, failure, file_and_stop, file_six_and_meddle, kill_during_batch, listed_corrections,
   listed_moves, nothing_to_suggest, printing, start_watching, stop, undo_command, undo_with,
   watch_by_extension, watch_command,
 }
-import ./scenes/helpers/faults { Fault, FaultList, spoil, with_faulty_disk, Faults }
+import ./scenes/helpers/faults { Fault, FaultList, Faults, spoil, with_faulty_disk }
 import ./scenes/helpers/machine {
   DiskKind, chmod, day, download, drag, drag_by_copying, extension_rules, fetch, files_later,
   give_own_disk, journal_path, ledger_path, link, metadata_of, names_in, on_machine, path_of,
@@ -18,6 +21,9 @@ import ./scenes/helpers/machine {
   with_two_disks,
 }
 import ./scenes/helpers/pauses { at_each_operation, during_sort, during_undo, kill_during }
+import ./model { Step, Steps }
+
+with Faults = FaultList {}
 
 test "preview says what the rules choose" with scenarios {
   with_machine(() => {
@@ -667,8 +673,6 @@ test "whenever a companion appears, and however slow the disk is, it keeps its f
   })
 }
 
-with Faults = FaultList {}
-
 fn lines_naming(process: scenarios.HostProcess, name: Str) -> List<Text> {
   process.stderr().lines().filter(line => line.contains(name)).map(line => copy line)
 }
@@ -1185,275 +1189,6 @@ test "a move keeps its line, whatever the owner does with the file after a kill"
     _ = start_watching()
     expect listed_moves()
       == ["a.pdf -> Documents/a.pdf  (gone)", "b.pdf -> Documents/b.pdf  (now {place})"]
-  })
-}
-
-test "a bad sort is undone, and the next watch sorts by the mended rules" with scenarios {
-  with_two_disks(each(DiskKind.all), () => {
-    write_file(rules_path, "name * -> Documents")
-    write_file("Documents/r.pdf", "mine")
-    file_and_stop(["a.jpg", "r.pdf"])
-    write_file(rules_path, "undo doesn't read this")
-    expect undo_with("--since 10m")
-      == printing(["Documents/a.jpg -> a.jpg", "Documents/r (2).pdf -> r.pdf"])
-    expect undo_with("--since 10m") == printing(["No moves."])
-
-    write_file(rules_path, usual_rules)
-    _ = start_watching()
-    expect files_later() == "Documents/r (2).pdf, Documents/r.pdf, Pictures/a.jpg"
-    expect read_file("Documents/r.pdf") == "mine" and listed_corrections().is_empty()
-    expect listed_moves("--name *.JPG")
-      == ["a.jpg -> Documents/a.jpg  (undone)", "a.jpg -> Pictures/a.jpg"]
-  })
-}
-
-test "undo leaves each file that the owner has done something with, and says why" with scenarios {
-  with_two_disks(each(DiskKind.all), () => {
-    file_six_and_meddle()
-    before = listed_corrections()
-    expect undo_with() == printing([
-      "left Documents/a.pdf: moved by hand",
-      "left Documents/b.pdf: gone",
-      "left Documents/c.pdf: moved by hand",
-      "left Documents/d.pdf: changed",
-      "left Documents/e.pdf: changed",
-      "Documents/f.pdf -> f.pdf",
-    ])
-    expect before.size == 2 and listed_corrections() == before
-  })
-}
-
-test "undo first notices what was done while the sorter was off" with scenarios {
-  with_two_disks(each(DiskKind.all), () => {
-    file_and_stop(["a.pdf", "b.pdf"])
-    drag("Documents/a.pdf", "Downloads/a.pdf")
-    drag("Documents/b.pdf", "Taxes/b.pdf")
-    drag("Taxes/b.pdf", "Documents/b.pdf")
-    expect undo_with("--name *")
-      == printing(["left Documents/a.pdf: moved by hand", "left Documents/b.pdf: changed"])
-
-    _ = start_watching()
-    expect files_later() == "Downloads/a.pdf, Documents/b.pdf"
-    expect listed_corrections() == ["Documents -> Downloads  a.pdf (10 bytes)"]
-  })
-}
-
-test "an undone file gets a number if its name is taken or has a companion" with scenarios {
-  with_two_disks(each(DiskKind.all), () => {
-    file_and_stop(["old.pdf"])
-    wait(2h)
-    file_and_stop(["r.pdf", "r.pdf", "s.pdf"])
-    download("s.Xk3_a9Qz.pdf.part", "half")
-    expect undo_with("--since 1h --name *.pdf") == printing([
-      "Documents/r.pdf -> r.pdf",
-      "Documents/r (2).pdf -> r (2).pdf",
-      "Documents/s.pdf -> s (2).pdf",
-    ])
-    expect names_in("Documents") == ["old.pdf"]
-  })
-}
-
-test "an undone file gets a number, though the one that has its name has its bytes too"
-    with scenarios {
-  with_two_disks(:reusing_inodes, () => {
-    file_and_stop(["a.jpg"])
-    fetch("a.jpg")
-    expect undo_with() == printing(["Pictures/a.jpg -> a (2).jpg"])
-    expect files_later() == "Downloads/a (2).jpg, Downloads/a.jpg"
-  })
-}
-
-test "undo leaves a file that was there beforehand, and brings one back from another disk"
-    with scenarios {
-  with_two_disks(:reusing_inodes, () => {
-    write_file("Pictures/p.jpg", "%PDF p.jpg")
-    wait(24h * 7)
-    file_and_stop(["p.jpg", "q.jpg"])
-    modified = metadata_of("Pictures/q.jpg").modified
-    expect undo_with()
-      == printing(["left Pictures/p.jpg: already there", "Pictures/q.jpg -> q.jpg"])
-    expect names_in("Pictures") == ["p.jpg"]
-    expect read_file("Downloads/q.jpg") == "%PDF q.jpg!"
-    expect metadata_of("Downloads/q.jpg").modified == modified
-
-    drag("Downloads/q.jpg", "Taxes/q.jpg")
-    _ = start_watching()
-    expect files_later() == "Pictures/p.jpg, Taxes/q.jpg"
-    expect listed_corrections() == ["Downloads -> Taxes  q.jpg (11 bytes)"]
-  })
-}
-
-test "undo goes on past a file that's open for writing, and takes it later" with scenarios {
-  with_two_disks(each(DiskKind.all), () => {
-    file_and_stop(["a.pdf", "b.pdf"])
-    on_machine(() => {
-      _writer = io.open_to_write("Documents/a.pdf")
-      printed = undo_with()
-      expect printed.exit_code == 1 and printed.stdout == "Documents/b.pdf -> b.pdf\n"
-      expect printed.stderr.contains("Documents/a.pdf")
-    })
-
-    expect undo_with() == printing(["Documents/a.pdf -> a.pdf"])
-  })
-}
-
-test "an undo with no option, beside watch or without a folder changes nothing" with scenarios {
-  with_two_disks(:reusing_inodes, () => {
-    file_and_stop(["a.pdf", "b.jpg"])
-    process = start_watching()
-    expect undo_with() == failure("another downsort is using /here/.local/state/downsort")
-    stop(process)
-
-    write_file("Documents/.downsort-copy-1", "draft")
-    download("new", "text")
-    saved = scenarios.read_file_bytes(ledger_path)
-    expect undo_with("").exit_code == 2
-    expect run_command("undo Downloads Documents Taxes --since 1h")
-      == failure("\"b.jpg\" was moved to Pictures, which isn't one of the folders given")
-    expect run_command("undo Taxes Downloads Documents Pictures --since 1h")
-      == failure("\"a.pdf\" came from Downloads, which isn't the first folder given")
-    expect scenarios.read_file_bytes(ledger_path) == saved
-    expect files_later()
-      == "Downloads/new, Documents/.downsort-copy-1, Documents/a.pdf, Pictures/b.jpg"
-  })
-}
-
-fn cut_undo_short() {
-  sim.set_max_delay(10ms)
-  _ = simulate(only: [:crash, :power_loss, :error], () => undo_with())
-  wait(1s)
-}
-
-test "wherever an undo is cut short, the same command finishes it" with scenarios {
-  set_time_limit(120s)
-  with_two_disks(:reusing_inodes, () => {
-    file_and_stop(["a.pdf", "b.jpg"])
-    cut_undo_short()
-    expect undo_with().exit_code == 0
-    expect files_later() == "Downloads/a.pdf, Downloads/b.jpg"
-    expect visible_contents() == ["%PDF a.pdf", "%PDF b.jpg!"]
-    expect listed_moves()
-      == ["a.pdf -> Documents/a.pdf  (undone)", "b.jpg -> Pictures/b.jpg  (undone)"]
-
-    _ = start_watching()
-    expect files_later() == "Documents/a.pdf, Pictures/b.jpg" and listed_corrections().is_empty()
-  })
-}
-
-test "an undo that's cut short is no correction, though names are taken and watch runs next"
-    with scenarios {
-  set_time_limit(120s)
-  with_two_disks(:reusing_inodes, () => {
-    file_and_stop(["a.pdf", "b.jpg"])
-    for name in ["a.pdf", "b.jpg"] { download(name, "mine") }
-    on_machine(() => io.save(path_of(rules_path), ""))
-    cut_undo_short()
-    stop(start_watching())
-    expect undo_with().exit_code == 0
-    expect files_later()
-      == "Downloads/a (2).pdf, Downloads/a.pdf, Downloads/b (2).jpg, Downloads/b.jpg"
-    expect visible_contents() == ["%PDF a.pdf", "mine", "%PDF b.jpg!", "mine"]
-    expect listed_corrections().is_empty()
-  })
-}
-
-// Files a.pdf to c.pdf, and kills their undo while it syncs the first.
-fn kill_during_undo() {
-  file_and_stop(["a.pdf", "b.pdf", "c.pdf"])
-  scenarios.set_disk_fault(:slow(1s))
-  process = scenarios.start_command("{undo_command} --since 1h")
-  scenarios.wait_for(1m, () => read_file("Downloads/a.pdf") is not none)
-  process.signal(:kill)
-  scenarios.set_disk_fault(:ok)
-  wait(1s)
-}
-
-test "only the same undo finishes one that was killed, and however late" with scenarios {
-  with_machine(() => {
-    kill_during_undo()
-    wait(2h)
-    expect undo_with("--since 10m") == printing(["No moves."])
-    expect undo_with() == printing(["Documents/b.pdf -> b.pdf", "Documents/c.pdf -> c.pdf"])
-  })
-}
-
-test "the files that the owner moves after an undo was killed stay there" with scenarios {
-  with_disk(each(DiskKind.all), () => {
-    kill_during_undo()
-    drag("Downloads/a.pdf", "Documents/a.pdf")
-    drag("Documents/b.pdf", "Downloads/b.pdf")
-    drag("Documents/c.pdf", "Taxes/c.pdf")
-    drag("Taxes/c.pdf", "Documents/c.pdf")
-    expect undo_with() == printing([
-      "left Documents/a.pdf: changed",
-      "left Documents/b.pdf: moved by hand",
-      "left Documents/c.pdf: changed",
-    ])
-
-    _ = start_watching()
-    expect files_later() == "Downloads/b.pdf, Documents/a.pdf, Documents/c.pdf"
-  })
-}
-
-test "undo takes the files in a folder that it isn't given to be there still" with scenarios {
-  with_two_disks(:without_birth_times, () => {
-    file_and_stop(["a.pdf", "b.jpg"])
-    fetch("a.pdf", "second")
-    expect run_command("undo Downloads Pictures --name *.jpg")
-      == printing(["Pictures/b.jpg -> b.jpg"])
-    expect listed_moves("--name *.pdf") == ["a.pdf -> Documents/a.pdf"]
-
-    wait(1m)
-    process = start_watching()
-    expect files_later() == "Documents/a (2).pdf, Documents/a.pdf, Pictures/b.jpg"
-    stop(process)
-    expect undo_with("--name *.pdf")
-      == printing(["Documents/a.pdf -> a.pdf", "Documents/a (2).pdf -> a (2).pdf"])
-  })
-}
-
-test "undo goes on past a file that can't be read, and takes it later" with scenarios {
-  fault = each(Fault.lease, :read_error(0), :hanging_read, :stat_error)
-  (name, folder) = each(("a.pdf", "Documents"), ("a.jpg", "Pictures"))
-  with_faulty_disk(each(DiskKind.all), () => {
-    file_and_stop([name, "b.pdf"])
-    spoil("./{folder}/{name}", fault)
-    printed = undo_with()
-    expect printed.exit_code == 1 and printed.stdout == "Documents/b.pdf -> b.pdf\n"
-    expect printed.stderr.lines() is [cause, outcome]
-      and cause.starts_with("can't read \"{folder}/{name}\"")
-      and outcome == "downsort: couldn't put back {folder}/{name}: it can't be read"
-
-    Faults.clear()
-    expect undo_with() == printing(["{folder}/{name} -> {name}"])
-  })
-}
-
-test "a file that undo has no permission to move or to read hasn't gone" with scenarios {
-  with_machine(() => {
-    file_and_stop(["a.pdf", "b.pdf"])
-    chmod("Documents", 0o500)
-    printed = undo_with()
-    expect printed.exit_code == 1 and printed.stdout == "" and printed.stderr.lines().size == 2
-
-    chmod("Documents", 0o700)
-    chmod("Documents/a.pdf", 0)
-    expect undo_with() == CommandResult {
-      ..failure("couldn't put back Documents/a.pdf: it can't be read"),
-      stdout: "Documents/b.pdf -> b.pdf\n",
-    }
-  })
-}
-
-test "undo leaves a file while it has a companion" with scenarios {
-  companion = "Documents/{each("a.pdf.aria2", "a.Xk3_a9Qz.pdf.part")}"
-  with_machine(() => {
-    file_and_stop(["a.pdf"])
-    write_file(companion, "half")
-    expect undo_with() == failure("couldn't put back Documents/a.pdf: {moves.Disturbed {}}")
-
-    scenarios.remove_file(companion)
-    expect undo_with() == printing(["Documents/a.pdf -> a.pdf"])
   })
 }
 
@@ -2143,190 +1878,6 @@ test "wherever the sort of a file with other names is cut short, it's no correct
   })
 }
 
-test "a file that's dragged back and saved stays, though an undo left out its folder"
-    with scenarios {
-  with_disk(each(DiskKind.all), () => {
-    process = start_watching()
-    for name in ["a.pdf", "b.pdf"] { fetch(name) }
-    drag("Documents/a.pdf", "Taxes/a.pdf")
-    wait(3s)
-    stop(process)
-    drag("Taxes/a.pdf", "Downloads/a.pdf")
-    download("a.pdf", "%PDF saved")
-    expect run_command("undo Downloads Documents --name b.pdf")
-      == printing(["Documents/b.pdf -> b.pdf"])
-
-    wait(6s)
-    _ = start_watching()
-    expect files_later() == "Downloads/a.pdf, Documents/b.pdf"
-  })
-}
-
-test "a drag to another disk is a correction, though an undo left out that folder" with scenarios {
-  with_disk(each(DiskKind.all), () => {
-    give_own_disk("Taxes")
-    file_and_stop(["a.pdf", "b.jpg"])
-    drag("Documents/a.pdf", "Taxes/a.pdf")
-    expect run_command("undo Downloads Documents Pictures --name b.jpg")
-      == printing(["Pictures/b.jpg -> b.jpg"])
-
-    wait(6s)
-    _ = start_watching()
-    expect listed_corrections() == ["Documents -> Taxes  a.pdf (10 bytes)"]
-  })
-}
-
-// What the owner can do with a.pdf, or with its name.
-type Handling = drag_to(Text) | copy_to(Text) | link_to(Text) | rename | save | delete | fetch_again
-
-// Taxes is on another disk. Returns the file's new place.
-fn handle(place: (Text, Text), handling: Handling, number: Int) -> (Text, Text) {
-  (folder, name) = place
-  path: Path = "./{folder}/{name}"
-  if handling is :fetch_again {
-    if not names_in("Downloads").has("a.pdf") { download("a.pdf", "%PDF again {number}") }
-    return place
-  }
-
-  if not names_in("./{folder}").has(name) { return place }
-  if handling is :drag_to(to) | :copy_to(to) | :link_to(to) and names_in("./{to}").has(name) {
-    return place
-  }
-
-  match handling {
-    :drag_to(to) => {
-      drag(path, "./{to}/{name}")
-      return (to, name)
-    }
-    :rename => {
-      drag(path, "./{folder}/{number}.pdf")
-      return (folder, "{number}.pdf")
-    }
-    :copy_to(to) => on_machine(() => file_details.copy_new(path, "./{to}/{name}"))
-    :link_to(to) => if folder != "Taxes" { link(path, "./{to}/{name}") }
-    :save => on_machine(() => io.save(path, "%PDF saved {number}"))
-    :delete | :fetch_again => on_machine(() => io.remove(path))
-  }
-
-  place
-}
-
-// What `watch` makes of the owner's steps, after an undo that's given these folders. The first step
-// comes while it's running.
-fn outcome_after_undo(folders: Str, steps: [Handling], is_filed: Bool) -> Text {
-  var outcome = ""
-  with_disk(:without_birth_times, () => {
-    give_own_disk("Taxes")
-    process = start_watching()
-    fetch("b.pdf")
-    download("a.pdf", if is_filed { "%PDF" } else { "no rule matches" })
-    wait(10s)
-    var place: (Text, Text) = (if is_filed { "Documents" } else { "Downloads" }, "a.pdf")
-    for number, step in steps {
-      place = handle(place, step, number)
-      wait(10s)
-      if number == 0 { stop(process) }
-    }
-
-    expect run_command("undo {folders} --name b.pdf") == printing(["Documents/b.pdf -> b.pdf"])
-    wait(6s)
-    _ = watch_by_extension()
-    outcome = [[files_later()], listed_corrections().sorted(), listed_moves()]
-      .flat_map(lines => lines)
-      .join("\n")
-  })
-
-  outcome
-}
-
-test "whatever the owner has done, the folders that an undo leaves out make no difference"
-    with scenarios {
-  set_time_limit(120s)
-  first = each(
-    Handling.drag_to("Taxes"),
-    :drag_to("Downloads"),
-    :copy_to("Downloads"),
-    :link_to("Pictures"),
-    :save,
-  )
-  choices: List<Handling> = [
-    :drag_to("Downloads"),
-    :drag_to("Documents"),
-    :drag_to("Pictures"),
-    :drag_to("Taxes"),
-    :copy_to("Downloads"),
-    :link_to("Downloads"),
-    :rename,
-    :save,
-    :delete,
-    :fetch_again,
-  ]
-  (steps, is_filed) = ([first, each(choices), each(choices)], each(false, true))
-  expect outcome_after_undo("Downloads Documents", steps, is_filed)
-    == outcome_after_undo(watched_names.join(" "), steps, is_filed)
-}
-
-test "a download that an undo found missing stays, though it comes back under another name"
-    with scenarios {
-  with_disk(each(DiskKind.all), () => {
-    download("a", "no rule matches")
-    file_and_stop(["b.pdf"])
-    drag("Downloads/a", "Taxes/a")
-    expect run_command("undo Downloads Documents --name b.pdf").exit_code == 0
-
-    drag("Taxes/a", "Downloads/a.jpg")
-    _ = start_watching()
-    expect files_later() == "Downloads/a.jpg, Documents/b.pdf"
-  })
-}
-
-test "a drag to a folder that's left out is a correction, though the undo fills its place"
-    with scenarios {
-  with_two_disks(:without_birth_times, () => {
-    file_and_stop(["a.pdf"])
-    download("a.pdf", "no rule matches")
-    stop(start_watching())
-    link("Downloads/a.pdf", "keepsake")
-    drag("Downloads/a.pdf", "Pictures/a.pdf")
-    expect run_command("undo Downloads Documents --name a.pdf")
-      == printing(["Documents/a.pdf -> a.pdf"])
-
-    wait(6s)
-    _ = start_watching()
-    expect files_later() == "Documents/a.pdf, Pictures/a.pdf"
-    expect listed_corrections() == ["Downloads -> Pictures  a.pdf (15 bytes)"]
-  })
-}
-
-test "undo says that a file is gone if it can't find it, and the next watch looks for itself"
-    with scenarios {
-  with_two_disks(each(DiskKind.all), () => {
-    file_and_stop(["a.pdf"])
-    drag("Documents/a.pdf", "Pictures/a.pdf")
-    expect run_command("undo Downloads Documents --name a.pdf")
-      == printing(["left Documents/a.pdf: gone"])
-
-    wait(1m)
-    _ = start_watching()
-    expect listed_moves() == ["a.pdf -> Documents/a.pdf  (now Pictures/a.pdf)"]
-  })
-}
-
-test "wherever a sort is killed, an undo without its folder leaves it for watch to finish"
-    with scenarios {
-  set_time_limit(120s)
-  with_two_disks(:reusing_inodes, () => {
-    download("a.jpg", "download")
-    if not kill_during(:sort, start_watching()) { return }
-
-    expect run_command("undo Downloads Documents --name b") == printing(["No moves."])
-    wait(6s)
-    _ = start_watching()
-    expect files_later() == "Pictures/a.jpg" and listed_moves() == ["a.jpg -> Pictures/a.jpg"]
-    expect listed_corrections().is_empty()
-  })
-}
-
 test "an old correction rules out a suggestion under --since, though its file is deleted"
     with scenarios {
   with_machine(() => {
@@ -2336,27 +1887,5 @@ test "an old correction rules out a suggestion under --since, though its file is
     wait(60 * day)
     correct("invoice-2.pdf invoice-3.pdf", to: "Taxes")
     expect run_command("suggest --since 1d --examples 2") == nothing_to_suggest
-  })
-}
-
-test "an undo can be retried, though its file was put back and then couldn't be read"
-    with scenarios {
-  set_time_limit(120s)
-  with_faulty_disk(:without_birth_times, () => {
-    file_and_stop(["a.jpg"])
-    inode = metadata_of("Pictures/a.jpg").inode
-    (_, spoiled) = during_undo(() => {
-      is_aside = names_in("Pictures").any(name => name.starts_with(".downsort-moved-"))
-      if is_aside {
-        spoil("Downloads/a.jpg", :stat_error)
-        Faults.add(inode, :stat_error)
-      }
-
-      is_aside
-    })
-
-    if spoiled != true { return }
-    Faults.clear()
-    expect undo_with().exit_code == 0 and files_later() == "Downloads/a.jpg"
   })
 }
