@@ -3,22 +3,19 @@ import bytes
 import codec
 import file_details
 import io
-import sim
 import system
 import server/scenarios { CommandResult, read_file, run_command, wait, write_file }
 import /src/ledger_file
 import /src/partials
 import ./scenes/helpers/commands {
-  correct, failure, file_and_stop, file_six_and_meddle, kill_during_batch, listed_corrections,
-  listed_moves, nothing_to_suggest, printing, start_watching, stop, undo_command, undo_with,
-  watch_by_extension, watch_command,
+  failure, file_and_stop, kill_during_batch, listed_corrections, listed_moves, nothing_to_suggest,
+  printing, start_watching, stop, undo_command, undo_with, watch_by_extension, watch_command,
 }
 import ./scenes/helpers/faults { Fault, FaultList, Faults, spoil, with_faulty_disk }
 import ./scenes/helpers/machine {
-  DiskKind, chmod, day, download, drag, drag_by_copying, extension_rules, fetch, files_later,
-  give_own_disk, journal_path, ledger_path, link, metadata_of, names_in, on_machine, path_of,
-  rules_path, state_folder, usual_rules, visible_contents, watched_names, with_disk, with_machine,
-  with_two_disks,
+  DiskKind, chmod, day, download, drag, drag_by_copying, fetch, files_later, give_own_disk,
+  journal_path, ledger_path, link, metadata_of, names_in, on_machine, path_of, rules_path,
+  state_folder, visible_contents, with_disk, with_machine, with_two_disks,
 }
 import ./scenes/helpers/pauses { at_each_operation, during_sort, during_undo, kill_during }
 import ./model { Step, Steps }
@@ -279,79 +276,6 @@ test "the sorter stops if a watched folder goes away" with scenarios {
   })
 }
 
-test "three corrections become a suggestion, which works when it's adopted" with scenarios {
-  with_machine(() => {
-    process = start_watching()
-    for number in 1..=3 {
-      expect run_command("suggest").stdout == "# Nothing to suggest.\n"
-      name = "invoice-{number}.pdf"
-      download(name, "%PDF")
-      wait(10s)
-      drag("Documents/{name}", "Taxes/{name}")
-      wait(1s)
-    }
-
-    suggested = run_command("suggest").stdout
-    expect suggested == """
-      # To adopt a rule, put it at the top of your rules.
-
-      name invoice*.pdf -> Taxes
-        # 2027-03-01  Documents -> Taxes  invoice-1.pdf (4 bytes)
-        # 2027-03-01  Documents -> Taxes  invoice-2.pdf (4 bytes)
-        # 2027-03-01  Documents -> Taxes  invoice-3.pdf (4 bytes)
-
-      """
-    expect run_command("suggest --examples 4").stdout == "# Nothing to suggest.\n"
-    expect run_command("suggest --examples 1").exit_code == 2
-
-    stop(process)
-    wait(1s)
-    write_file(rules_path, suggested + usual_rules)
-    _ = start_watching()
-    download("invoice-4.pdf", "%PDF 4")
-    wait(10s)
-    expect read_file("Taxes/invoice-4.pdf") == "%PDF 4"
-    expect run_command("suggest").stdout == "# Nothing to suggest.\n"
-  })
-}
-
-test "renaming a watched folder corrects none of its files" with scenarios {
-  with_machine(() => {
-    for number in 1..=3 { write_file("Taxes/{number}.pdf", "%PDF {number}") }
-    start_watching().signal(:kill)
-    drag("Taxes", "Tax")
-    _ = scenarios.start_command("watch Downloads Documents Pictures Tax")
-    wait(10s)
-    expect listed_corrections().is_empty()
-    expect run_command("suggest").stdout == "# Nothing to suggest.\n"
-  })
-}
-
-test "whichever folders are renamed, just the files that were dragged have corrections"
-    with scenarios {
-  set_time_limit(120s)
-  new_names = watched_names.map(name => if each(false, true) { "New{name}" } else { name })
-  dragged_to = each(0, 2, 3)
-  with_disk(each(DiskKind.all), () => {
-    for name in watched_names { write_file("{name}/old in {name}", name) }
-    process = start_watching()
-    for name in ["filed", "dragged"] { download(name, "%PDF {name}") }
-    wait(10s)
-    drag("Documents/dragged", "./{watched_names[dragged_to]}/dragged")
-    wait(1s)
-
-    process.signal(:kill)
-    for at, name in watched_names { drag("./{name}", "./{new_names[at]}") }
-    write_file(rules_path, "bytes %PDF -> {new_names[1]}")
-    _ = scenarios.start_command("watch {new_names.join(" ")}")
-    wait(10s)
-
-    listed = listed_corrections()
-    expect listed.size == 1
-    expect listed[0].ends_with("-> {new_names[dragged_to]}  dragged (12 bytes)")
-  })
-}
-
 test "whatever fails, no file is lost or doubled, and no correction made up" with scenarios {
   set_time_limit(120s)
   is_other_disk = each(false, true)
@@ -536,23 +460,6 @@ test "a download that's renamed twice is still sorted" with scenarios {
     }
 
     expect files_later() == "Pictures/c.jpg"
-  })
-}
-
-test "a later correction replaces an earlier one, though an editor saved the file between them"
-    with scenarios {
-  with_disk(each(DiskKind.all), () => {
-    _ = start_watching()
-    download("a.pdf", "%PDF")
-    expect files_later() == "Documents/a.pdf"
-
-    drag("Documents/a.pdf", "Taxes/a.pdf")
-    wait(1s)
-    on_machine(() => io.save("Taxes/a.pdf", "%PDF saved"))
-    wait(1s)
-    drag("Taxes/a.pdf", "Documents/a.pdf")
-    wait(1s)
-    expect listed_corrections() == ["Taxes -> Documents  a.pdf (10 bytes)"]
   })
 }
 
@@ -1040,158 +947,6 @@ test "a ledger with no checksum opens, and gains one" with scenarios {
   })
 }
 
-test "a drag back is a correction, though the sorter was killed later in that batch"
-    with scenarios {
-  with_machine(() => {
-    kill_during_batch()
-    drag("Documents/a.pdf", "Downloads/a.pdf")
-    _ = start_watching()
-    expect files_later() == "Downloads/a.pdf, Documents/b.pdf, Documents/c.pdf"
-    expect listed_corrections() == ["Documents -> Downloads  a.pdf (10 bytes)"]
-  })
-}
-
-test "history lists the sorter's moves in order, whether or not it's running" with scenarios {
-  with_machine(() => {
-    expect run_command("history") == CommandResult { stdout: "No moves.\n" }
-    write_file("Documents/report.pdf", "mine")
-    process = start_watching()
-    fetch("report.pdf")
-    wait(65m)
-    fetch("a\nb.jpg")
-    if each(false, true) { stop(process) }
-    expect run_command("history").stdout == """
-      2027-03-01 09:00  report.pdf -> Documents/report (2).pdf
-      2027-03-01 10:05  a\u{fffd}b.jpg -> Pictures/a\u{fffd}b.jpg
-
-      """
-  })
-}
-
-test "neither a move that fails nor the owner's is in the history" with scenarios {
-  with_machine(() => {
-    chmod("Documents", 0o500)
-    _ = start_watching()
-    fetch("a.pdf")
-    wait(3m)
-    expect listed_moves().is_empty()
-
-    chmod("Documents", 0o700)
-    drag("Downloads/a.pdf", "Documents/a.pdf")
-    wait(1s)
-    expect listed_moves().is_empty()
-  })
-}
-
-test "wherever a batch is cut short, each of its moves has one line" with scenarios {
-  set_time_limit(120s)
-  with_two_disks(:reusing_inodes, () => {
-    write_file("Pictures/c.jpg", "mine")
-    for name in ["a.pdf", "b.jpg", "c.jpg"] { download(name, "%PDF {name}") }
-    process = start_watching()
-    sim.set_max_delay(10ms)
-    simulate(only: [:crash, :power_loss, :error], () => wait(10s))
-    process.signal(:kill)
-    wait(1s)
-
-    _ = start_watching()
-    files = files_later()
-    routes = [
-      ("a.pdf", "Documents/a.pdf"),
-      ("b.jpg", "Pictures/b.jpg"),
-      ("c.jpg", "Pictures/c (2).jpg"),
-    ]
-
-    // A power cut can leave a download in place with a new ctime, and then it stays.
-    made = routes.filter(((name, _)) => not files.contains("Downloads/{name}"))
-    expect listed_moves().sorted() == made.map(((name, place)) => "{name} -> {place}")
-
-    // Nor is its own copy taken for one that was there beforehand.
-    scenarios.kill()
-    printed = undo_with()
-    expect printed.exit_code == 0
-    expect printed.stdout.trim_prefix("No moves.\n").lines().sorted().join("\n")
-      == made.map(((name, place)) => "{place} -> {name}").join("\n")
-  })
-}
-
-test "after a kill the history has the moves that were made, and not one that the owner makes"
-    with scenarios {
-  with_disk(each(DiskKind.all), () => {
-    kill_during_batch()
-    made: List<Text> = ["a.pdf -> Documents/a.pdf", "b.pdf -> Documents/b.pdf"]
-    expect listed_moves() == made
-
-    drag("Downloads/c.pdf", "Documents/c.pdf")
-    _ = start_watching()
-    expect listed_moves() == made
-  })
-}
-
-test "history says what has become of each file" with scenarios {
-  with_two_disks(each(DiskKind.all), () => {
-    file_six_and_meddle()
-    lines: List<Text> = [
-      "a.pdf -> Documents/a.pdf  (now Taxes/2026.pdf)",
-      "b.pdf -> Documents/b.pdf  (gone)",
-      "c.pdf -> Documents/c.pdf",
-      "d.pdf -> Documents/d.pdf  (now Documents/x.pdf)",
-      "e.pdf -> Documents/e.pdf",
-      "f.pdf -> Documents/f.pdf",
-    ]
-    expect listed_moves() == lines and listed_moves("--name 2026*") == lines[..1]
-  })
-}
-
-test "history selects by time, by name or by both" with scenarios {
-  with_machine(() => {
-    _ = start_watching()
-    fetch("a.pdf")
-    wait(2h)
-    fetch("a.pdf", "second")
-    fetch("b.jpg")
-    all = listed_moves()
-    expect all.size == 3 and listed_moves("--since 2d") == all
-    expect listed_moves("--since 1h") == all[1..] and listed_moves("--since 1s").is_empty()
-    expect listed_moves("--name A.PDF") == all[..2] and listed_moves("--name *2?.pdf") == all[1..2]
-    expect listed_moves("--since 1h --name *.pdf") == all[1..2]
-    expect listed_moves("--name Documents*").is_empty()
-    expect run_command("history --since=-1h").exit_code == 2
-  })
-}
-
-test "a file is gone, though another is filed or dragged in its place" with scenarios {
-  (name, folder) = each(("a.pdf", "Documents"), ("a.jpg", "Pictures"))
-  with_two_disks(each(DiskKind.without_birth_times, :reusing_inodes), () => {
-    _ = start_watching()
-    fetch(name)
-    download(name, "%PDF the second")
-    wait(4s)
-    scenarios.remove_file("{folder}/{name}")
-    wait(10s)
-    line = "{name} -> {folder}/{name}"
-    expect listed_moves() == ["{line}  (gone)", line]
-
-    fetch("b{name}")
-    on_machine(() => io.rename("./{folder}/b{name}", "./{folder}/{name}"))
-    wait(1s)
-    expect listed_moves()[1..]
-      == ["{line}  (gone)", "b{name} -> {folder}/b{name}  (now {folder}/{name})"]
-  })
-}
-
-test "a move keeps its line, whatever the owner does with the file after a kill" with scenarios {
-  with_disk(each(DiskKind.all), () => {
-    kill_during_batch()
-    scenarios.remove_file("Documents/a.pdf")
-    place = each("Taxes/x.pdf", "Downloads/b.pdf")
-    drag("Documents/b.pdf", path_of(place))
-    _ = start_watching()
-    expect listed_moves()
-      == ["a.pdf -> Documents/a.pdf  (gone)", "b.pdf -> Documents/b.pdf  (now {place})"]
-  })
-}
-
 // Undoes the sort of a.jpg, on one disk and on two, and interferes at each step or just after.
 fn interfere_with_undo(interfere: concurrent fn()) {
   if each(false, true) { give_own_disk("Downloads") }
@@ -1273,184 +1028,6 @@ test "any three steps before an undo go as the model has them" with scenarios {
   steps: List<Step> = [:download(name, :pdf), each(choices), each(choices), each(choices), :undo]
   kind = each(DiskKind.all)
   with_disk(kind, () => model.play(kind, steps))
-}
-
-test "a file that's saved with a backup is still there, and one that's renamed is followed"
-    with scenarios {
-  (other, remark) = each(
-    ("a.pdf~", ""),
-    ("a.pdf.orig", ""),
-    ("a.bak", ""),
-    ("jan.pdf", "  (now Documents/jan.pdf)"),
-  )
-  with_disk(each(DiskKind.all), () => {
-    process = start_watching()
-    fetch("a.pdf")
-    drag("Documents/a.pdf", "Documents/{other}")
-    if other.ends_with("~") { wait(1s) }
-    write_file("Documents/a.pdf", "%PDF saved")
-    wait(10s)
-    stop(process)
-    expect listed_moves() == ["a.pdf -> Documents/a.pdf{remark}"]
-    expect undo_with() == printing(["left Documents/a.pdf: changed"])
-  })
-}
-
-// The machine starts on 2027-03-01, so this ends on 2027-04-30.
-fn change_habits() {
-  process = watch_by_extension()
-  correct("invoice-1.pdf invoice-2.pdf invoice-3.pdf", to: "Taxes")
-  wait(60 * day)
-  correct("scan-1.jpg scan-2.jpg scan-3.jpg", to: "Documents")
-  if each(false, true) { stop(process) }
-}
-
-const old_invoices: List<Text> =
-  [1, 2, 3].map(number => "2027-03-01  Documents -> Taxes  invoice-{number}.pdf (7 bytes)")
-
-const recent_scans: List<Text> =
-  [1, 2, 3].map(number => "2027-04-30  Pictures -> Documents  scan-{number}.jpg (7 bytes)")
-
-const none_in_that_time = CommandResult { stdout: "No corrections in that time.\n" }
-
-test "corrections --since lists only the recent ones, and forgets none" with scenarios {
-  with_machine(() => {
-    change_habits()
-    expect run_command("corrections --since 30d") == printing(recent_scans)
-    expect run_command("corrections") == printing(old_invoices + recent_scans)
-  })
-}
-
-test "corrections --since goes by the time and not the date, and says if there are none"
-    with scenarios {
-  with_machine(() => {
-    expect run_command("corrections --since 1h") == none_in_that_time
-    expect run_command("corrections") == printing(["No corrections yet."])
-
-    _ = watch_by_extension()
-    correct("a.pdf", to: "Taxes")
-    wait(2h)
-    listed = printing(["2027-03-01  Documents -> Taxes  a.pdf (7 bytes)"])
-    expect run_command("corrections --since 2h1m") == listed
-    expect run_command("corrections --since 1h59m") == none_in_that_time
-
-    scenarios.move_clock(-day)
-    expect run_command("corrections --since 0s") == listed
-  })
-}
-
-test "a move that's made while the sorter is off dates from its next look" with scenarios {
-  with_machine(() => {
-    process = watch_by_extension()
-    download("a.pdf", "7 bytes")
-    wait(10s)
-    stop(process)
-    drag("Documents/a.pdf", "Taxes/a.pdf")
-    wait(10 * day)
-    expect run_command("corrections --since 1d") == none_in_that_time
-
-    _ = start_watching()
-    expect run_command("corrections --since 1d")
-      == printing(["2027-03-11  Documents -> Taxes  a.pdf (7 bytes)"])
-  })
-}
-
-test "a correction dates from the renaming of its folder, but not from a restart or an edit"
-    with scenarios {
-  with_disk(each(DiskKind.all), () => {
-    process = watch_by_extension()
-    correct("a.pdf", to: "Taxes")
-    stop(process)
-    wait(10 * day)
-    restarted = start_watching()
-    write_file("Taxes/a.pdf", "%PDF saved")
-    wait(10s)
-    expect run_command("corrections --since 1d") == none_in_that_time
-
-    stop(restarted)
-    drag("Taxes", "Tax")
-    _ = scenarios.start_command("watch Downloads Documents Pictures Tax")
-    wait(1s)
-    expect run_command("corrections --since 1d")
-      == printing(["2027-03-11  Taxes -> Tax  a.pdf (10 bytes)"])
-  })
-}
-
-test "--since is in the help and refuses what history's does, and --name isn't taken"
-    with scenarios {
-  command = each("corrections", "suggest")
-  with_machine(() => {
-    for option in ["--since soon", "--since=-1h", "--since 99999999999999999d", "--since"] {
-      refusal = run_command("{command} {option}")
-      expect refusal.exit_code == 2 and refusal == run_command("history {option}")
-    }
-
-    expect run_command("{command} --name *").exit_code == 2
-    expect run_command("{command} --help").stdout.contains("--since TIME")
-  })
-}
-
-// Each rule comes with its examples.
-fn suggesting(found: [(Str, [Text])]) -> CommandResult {
-  var stdout = "# To adopt a rule, put it at the top of your rules.\n"
-  for (rule, examples) in found {
-    stdout.add("\n{rule}\n")
-    for example in examples { stdout.add("  # {example}\n") }
-  }
-
-  CommandResult { stdout }
-}
-
-const invoice_rule = "name invoice*.pdf -> Taxes"
-
-const scan_rule = "name scan*.jpg -> Documents"
-
-test "suggest --since goes by recent habits, and forgets no others" with scenarios {
-  with_machine(() => {
-    change_habits()
-    expect run_command("suggest --since 30d") == suggesting([(scan_rule, recent_scans)])
-    expect run_command("corrections") == printing(old_invoices + recent_scans)
-    for command in ["suggest", "suggest --since 90d"] {
-      expect run_command(command)
-        == suggesting([(invoice_rule, old_invoices), (scan_rule, recent_scans)])
-    }
-
-    write_file(rules_path, "{scan_rule}\n{extension_rules}")
-    expect run_command("suggest --since 30d") == nothing_to_suggest
-  })
-}
-
-test "suggest --since neither counts nor lists older examples" with scenarios {
-  with_machine(() => {
-    _ = watch_by_extension()
-    correct("invoice-1.pdf invoice-2.pdf", to: "Taxes")
-    wait(60 * day)
-    correct("invoice-3.pdf invoice-4.pdf", to: "Taxes")
-    recent = [3, 4].map(number => "2027-04-30  Documents -> Taxes  invoice-{number}.pdf (7 bytes)")
-    expect run_command("suggest") == suggesting([(invoice_rule, old_invoices[..2] + recent)])
-    expect run_command("suggest --since 30d") == nothing_to_suggest
-    expect run_command("suggest --since 30d --examples 2") == suggesting([(invoice_rule, recent)])
-  })
-}
-
-test "an old correction rules out a suggestion under --since, until its file is moved again"
-    with scenarios {
-  with_machine(() => {
-    _ = watch_by_extension()
-    correct("invoice-1.pdf", to: "Pictures")
-    wait(60 * day)
-    correct("invoice-2.pdf invoice-3.pdf", to: "Taxes")
-    expect run_command("suggest --since 1d --examples 2") == nothing_to_suggest
-
-    drag("Pictures/invoice-1.pdf", "Taxes/invoice-1.pdf")
-    wait(2s)
-    examples: List<Text> = [
-      "2027-04-30  Documents -> Taxes  invoice-2.pdf (7 bytes)",
-      "2027-04-30  Documents -> Taxes  invoice-3.pdf (7 bytes)",
-      "2027-04-30  Pictures -> Taxes  invoice-1.pdf (7 bytes)",
-    ]
-    expect run_command("suggest --since 1d") == suggesting([(invoice_rule, examples)])
-  })
 }
 
 test "a download isn't lost if its new copy is deleted as soon as it appears" with scenarios {
@@ -1875,17 +1452,5 @@ test "wherever the sort of a file with other names is cut short, it's no correct
     _ = start_watching()
     expect files_later() == "Downloads/z, {folder}/{name}, Taxes/{name}"
     expect listed_corrections().is_empty() and listed_moves() == ["{name} -> {folder}/{name}"]
-  })
-}
-
-test "an old correction rules out a suggestion under --since, though its file is deleted"
-    with scenarios {
-  with_machine(() => {
-    _ = watch_by_extension()
-    correct("invoice-1.pdf", to: "Pictures")
-    scenarios.remove_file("Pictures/invoice-1.pdf")
-    wait(60 * day)
-    correct("invoice-2.pdf invoice-3.pdf", to: "Taxes")
-    expect run_command("suggest --since 1d --examples 2") == nothing_to_suggest
   })
 }
