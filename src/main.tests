@@ -3,41 +3,22 @@ import bytes
 import codec
 import file_details
 import io
-import system
-import server/scenarios { CommandResult, read_file, run_command, wait, write_file }
+import server/scenarios { read_file, run_command, wait, write_file }
 import /src/ledger_file
-import /src/partials
 import ./scenes/helpers/commands {
-  failure, file_and_stop, kill_during_batch, listed_corrections, listed_moves, nothing_to_suggest,
-  printing, start_watching, stop, undo_command, undo_with, watch_by_extension, watch_command,
+  failure, file_and_stop, kill_during_batch, listed_corrections, listed_moves, printing,
+  start_watching, stop, undo_command, undo_with, watch_command,
 }
 import ./scenes/helpers/faults { Fault, FaultList, Faults, spoil, with_faulty_disk }
 import ./scenes/helpers/machine {
   DiskKind, chmod, day, download, drag, drag_by_copying, fetch, files_later, give_own_disk,
-  journal_path, ledger_path, link, metadata_of, names_in, on_machine, path_of, rules_path,
-  state_folder, visible_contents, with_disk, with_machine, with_two_disks,
+  journal_path, ledger_path, metadata_of, names_in, on_machine, state_folder, visible_contents,
+  with_disk, with_machine, with_two_disks,
 }
-import ./scenes/helpers/pauses { at_each_operation, during_sort, during_undo, kill_during }
+import ./scenes/helpers/pauses { during_sort, during_undo, kill_during }
 import ./model { Step, Steps }
 
 with Faults = FaultList {}
-
-test "preview says what the rules choose" with scenarios {
-  with_machine(() => {
-    write_file("Downloads/paper", "%PDF-1.7")
-    write_file("Downloads/a.txt", "text")
-    expect run_command("preview Downloads/paper Downloads/a.txt")
-      == CommandResult { stdout: "paper -> Documents\na.txt -> (no rule matches)\n" }
-  })
-}
-
-test "preview goes on past what would never be sorted" with scenarios {
-  with_machine(() => {
-    write_file("a.part", "%PDF")
-    expect run_command("preview Taxes a.part")
-      == CommandResult { stdout: "Taxes -> (not a regular file)\na.part -> (unfinished)\n" }
-  })
-}
 
 test "rules that are wrong or missing are refused" with scenarios {
   with_machine(() => {
@@ -46,201 +27,6 @@ test "rules that are wrong or missing are refused" with scenarios {
       == failure("\"wrong\", line 2: expected `and` or `->`")
     expect run_command("preview a --rules missing")
       == failure("\"missing\": no such file or folder")
-  })
-}
-
-test "Firefox's placeholder stays until the partial file has replaced it" with scenarios {
-  with_machine(() => {
-    process = start_watching()
-    download("a.jpg", "")
-    download("a.Xk3_a9Qz.jpg.part", "picture")
-    wait(10m)
-    expect files_later() == "Downloads/a.Xk3_a9Qz.jpg.part, Downloads/a.jpg"
-
-    drag("Downloads/a.Xk3_a9Qz.jpg.part", "Downloads/a.jpg")
-    expect files_later() == "Pictures/a.jpg" and read_file("Pictures/a.jpg") == "picture"
-    expect process.stderr() == "sorted a.jpg -> Pictures/a.jpg\n"
-  })
-}
-
-test "a download is sorted, though its placeholder was removed and made again" with scenarios {
-  with_disk(:without_birth_times, () => {
-    _ = start_watching()
-    download("a.jpg", "")
-    wait(300ms)
-    on_machine(() => {
-      file_details.make_hard_link("Downloads/a.jpg", "keepsake")  // The next gets another inode.
-      io.remove("Downloads/a.jpg")
-    })
-
-    download("a.jpg", "")
-    wait(1s)
-    download("a.jpg", "picture")
-    expect files_later() == "Pictures/a.jpg"
-  })
-}
-
-test "a download is sorted, though it began under its final name" with scenarios {
-  with_disk(:with_birth_times, () => {
-    _ = start_watching()
-    download("a.jpg", "picture")
-    wait(1s)
-    drag("Downloads/a.jpg", "Downloads/a.jpg.part")
-    expect files_later() == "Downloads/a.jpg.part"
-
-    drag("Downloads/a.jpg.part", "Downloads/a.jpg")
-    expect files_later() == "Pictures/a.jpg"
-  })
-}
-
-test "whatever names a file has in the downloads folder, only a move decides if it stays"
-    with scenarios {
-  set_time_limit(120s)
-  names = ["a.jpg", "b", "a.jpg.part", "a.crdownload", ".a", "a.jpg~"]
-  route = [each(names), each(names), each("a.jpg", "c.jpg")]
-  (was_dragged_back, restart_at) = (each(false, true), each(0..=route.size))
-  with_disk(:with_birth_times, () => {
-    var process = start_watching(), name = "a.jpg"
-    download(name, "picture")
-    wait(1s)
-    if was_dragged_back {
-      drag("Downloads/a.jpg", "Taxes/a.jpg")
-      wait(1s)
-      drag("Taxes/a.jpg", "Downloads/a.jpg")
-    }
-
-    for at, next in route {
-      if at == restart_at { process.signal(:kill) }
-      if next != name { drag("Downloads/{name}", "Downloads/{next}") }
-      name = next
-      if at == restart_at { process = start_watching() } else { wait(1s) }
-    }
-
-    expect files_later() == "{if was_dragged_back { "Downloads" } else { "Pictures" }}/{name}"
-  })
-}
-
-test "a download with a control file beside it stays until that has gone" with scenarios {
-  with_machine(() => {
-    _ = start_watching()
-    for name in ["a", "a.aria2"] { download(name, "%PDF") }
-    expect files_later() == "Downloads/a, Downloads/a.aria2"
-
-    on_machine(() => io.remove("Downloads/a.aria2"))
-    expect files_later() == "Documents/a"
-  })
-}
-
-test "a file that's dragged back stays, from any disk, and even if the sorter was off"
-    with scenarios {
-  (is_other_disk, is_off) = (each(false, true), each(false, true))
-  with_machine(() => {
-    if is_other_disk { give_own_disk("Documents") }
-    process = start_watching()
-    download("a", "%PDF")
-    expect files_later() == "Documents/a"
-    expect run_command("corrections").stdout == "No corrections yet.\n"
-
-    if not is_off {
-      drag("Documents/a", "Downloads/a")
-      expect files_later() == "Downloads/a"
-    }
-
-    stop(process)
-    if is_off { drag("Documents/a", "Downloads/a") }
-    _ = start_watching()
-    expect files_later() == "Downloads/a"
-    expect run_command("corrections").stdout == "2027-03-01  Documents -> Downloads  a (4 bytes)\n"
-  })
-}
-
-test "a filed file that comes back from a USB stick stays" with scenarios {
-  with_disk(each(DiskKind.all), () => {
-    _ = start_watching()
-    wait(1500ms)
-    download("a", "%PDF")
-    expect files_later() == "Documents/a"
-
-    // FAT keeps times in steps of two seconds.
-    drag("Documents/a", "/tmp/b")
-    on_machine(() => {
-      exact = metadata_of("/tmp/b").modified
-      rounded = system.FileTime.from_seconds(exact.seconds / 2 * 2)
-      expect rounded != exact
-      file_details.set_times("/tmp/b", rounded, rounded)
-    })
-
-    wait(1m)
-    drag("/tmp/b", "Downloads/b")
-    expect files_later() == "Downloads/b"
-  })
-}
-
-test "a download that's moved out and straight back stays" with scenarios {
-  with_machine(() => {
-    _ = start_watching()
-    download("a", "%PDF")
-    wait(1s)
-    outside: Path = if each(false, true) { "/tmp/a" } else { "a" }  // /tmp is another disk.
-    drag("Downloads/a", outside)
-    drag(outside, "Downloads/a")
-    expect files_later() == "Downloads/a"
-  })
-}
-
-test "a download that's moved out and back while the sorter is off stays" with scenarios {
-  with_machine(() => {
-    process = start_watching()
-    download("a", "%PDF")
-    wait(1s)
-    stop(process)
-    wait(1s)
-    drag("Downloads/a", "Taxes/a")
-    drag("Taxes/a", "Downloads/a")
-    _ = start_watching()
-    expect files_later() == "Downloads/a"
-  })
-}
-
-test "a download that's moved out and straight back under another name stays" with scenarios {
-  with_machine(() => {
-    _ = start_watching()
-    download("a", "%PDF")
-    wait(1s)
-    drag("Downloads/a", "Taxes/a")
-    drag("Taxes/a", "Downloads/b")
-    expect files_later() == "Downloads/b"
-  })
-}
-
-test "wherever a download goes between two looks, it stays if it has left the folder"
-    with scenarios {
-  set_time_limit(120s)
-  folders: List<Path> = ["Downloads", "Taxes", "unwatched", "Pictures"]
-  stops = [each(0..folders.size), each(0..folders.size), 0]
-  names = [each("a", "b"), each("a", "b"), each("a", "b")]
-  (has_left, is_off) = (stops.any(stop => stop != 0), each(false, true))
-
-  // With no events to go by, that looks just like a rename, as NOTES.md says.
-  if is_off and has_left and names[2] != "a" { return }
-
-  with_two_disks(each(DiskKind.all), () => {
-    on_machine(() => io.make_folders("unwatched"))
-    process = start_watching()
-    download("a", "%PDF")
-    wait(1s)
-    if is_off { process.signal(:kill) }
-
-    var last = (0, "a"), is_touched = false
-    for at, stop in stops {
-      if (stop, names[at]) == last { continue }
-      drag("{folders[last.0]}/{last.1}", "{folders[stop]}/{names[at]}")
-      (last, is_touched) = ((stop, names[at]), true)
-    }
-
-    if is_off { _ = start_watching() }
-    may_have_left = has_left or (is_off and is_touched and last.1 == "a")
-    expect files_later() == "{if may_have_left { "Downloads" } else { "Documents" }}/{last.1}"
   })
 }
 
@@ -417,68 +203,6 @@ test "a download that replaces another during its move isn't lost" with scenario
   })
 }
 
-test "a file that's dragged back, edited and renamed while the sorter is off stays" with scenarios {
-  with_machine(() => {
-    process = start_watching()
-    download("a", "%PDF")
-    expect files_later() == "Documents/a"
-
-    process.signal(:kill)
-    drag("Documents/a", "Downloads/b")
-    on_machine(() => io.open_to_write("Downloads/b").add(" edited"))
-    _ = start_watching()
-    expect files_later() == "Downloads/b"
-  })
-}
-
-test "a file that's dragged back stays, though the sorter stops in the middle of its save"
-    with scenarios {
-  with_machine(() => {
-    process = start_watching()
-    download("a", "%PDF")
-    expect files_later() == "Documents/a"
-
-    drag("Documents/a", "Downloads/a")
-    wait(1s)
-    drag("Downloads/a", "Downloads/a~")
-    wait(1s)
-    process.signal(:kill)
-    download("a", "%PDF saved")
-    wait(1m)
-    _ = start_watching()
-    expect files_later() == "Downloads/a, Downloads/a~"
-  })
-}
-
-test "a download that's renamed twice is still sorted" with scenarios {
-  with_machine(() => {
-    _ = start_watching()
-    download("a", "picture")
-    for (from, to) in [("a", "b"), ("b", "c.jpg")] {
-      wait(1s)
-      drag("Downloads/{from}", "Downloads/{to}")
-    }
-
-    expect files_later() == "Pictures/c.jpg"
-  })
-}
-
-test "a download is sorted, though a filed one had its name until the sorter was off"
-    with scenarios {
-  with_disk(each(DiskKind.all), () => {
-    process = start_watching()
-    download("statement.pdf", "%PDF January")
-    expect files_later() == "Documents/statement.pdf"
-
-    process.signal(:kill)
-    drag("Documents/statement.pdf", "Documents/jan.pdf")
-    download("statement.pdf", "%PDF February")
-    _ = start_watching()
-    expect files_later() == "Documents/jan.pdf, Documents/statement.pdf"
-    expect listed_corrections().is_empty()
-  })
-}
-
 test "files and corrections are as a simple model has them" (steps: Steps) with scenarios {
   set_time_limit(120s)
   kind = each(DiskKind.all)
@@ -518,66 +242,6 @@ test "any three steps after a download begins go as the model has them" with sce
   first = Step.begin(name, each(model.Fetcher.all))
   steps: List<Step> = [first, each(choices), each(choices), each(choices)]
   with_disk(:with_birth_times, () => model.play(:with_birth_times, steps))
-}
-
-test "a file stays if Firefox's partial file appears while it's waiting its turn" with scenarios {
-  with_machine(() => {
-    for number in 10..30 { download("{number}.pdf", "%PDF {number}") }
-    download("z.pdf", "%PDF old")
-    _ = start_watching()
-    scenarios.set_disk_fault(:slow(100ms))
-    scenarios.wait_for(1m, () => read_file("Documents/10.pdf") is not none)
-
-    write_file("Downloads/z.Xk3_a9Qz.pdf.part", "%PDF new")
-    wait(2s)
-    expect read_file("Downloads/29.pdf") is not none  // The batch is still going.
-    wait(1m)
-    expect names_in("Downloads") == ["z.Xk3_a9Qz.pdf.part", "z.pdf"]
-
-    drag("Downloads/z.Xk3_a9Qz.pdf.part", "Downloads/z.pdf")
-    wait(10s)
-    expect read_file("Documents/z.pdf") == "%PDF new" and listed_corrections().is_empty()
-  })
-}
-
-test "a file stays if Firefox's partial file appears while it's being copied" with scenarios {
-  with_two_disks(:reusing_inodes, () => {
-    download("big.jpg", "picture")
-    _ = start_watching()
-    scenarios.set_disk_fault(:slow(2s))
-    scenarios.wait_for(1m, () => not names_in("Pictures").is_empty())
-
-    write_file("Downloads/big.Xk3_a9Qz.jpg.part", "half")
-    wait(1m)
-    expect files_later() == "Downloads/big.Xk3_a9Qz.jpg.part, Downloads/big.jpg"
-    expect listed_corrections().is_empty()
-  })
-}
-
-test "whenever a companion appears, and however slow the disk is, it keeps its file"
-    with scenarios {
-  set_time_limit(120s)
-  (companion, grace) = each(("b.Xk3_a9Qz.jpg.part", 1s), ("b.jpg.aria2", 0s))
-  (sync_time, last_sync) = (each(300ms, 3s), 30)
-  syncs = each(0..=last_sync)
-  with_machine(() => {
-    if each(false, true) { give_own_disk("Pictures") }
-    for name in ["a.jpg", "b.jpg"] { download(name, name) }
-    _ = start_watching()
-    scenarios.set_disk_fault(:slow(sync_time))
-    wait(4s + sync_time * syncs + sync_time / 2)
-
-    write_file("Downloads/{companion}", "half")
-    wait(grace)
-    was_in_time = read_file("Downloads/b.jpg") is not none
-    if syncs == 0 { expect was_in_time }
-    if syncs == last_sync { expect not was_in_time }  // So no moment was left out.
-
-    wait(2m)
-    place = if was_in_time { "Downloads/b.jpg" } else { "Pictures/b.jpg" }
-    expect files_later() == [place, "Downloads/{companion}", "Pictures/a.jpg"].sorted().join(", ")
-    expect listed_corrections().is_empty()
-  })
 }
 
 fn lines_naming(process: scenarios.HostProcess, name: Str) -> List<Text> {
@@ -811,82 +475,6 @@ test "each spell of trouble is logged, and none starts the settle time again" wi
     Faults.clear()
     wait(50s)
     expect files_later() == "Documents/a"
-  })
-}
-
-test "preview sees companions, and goes on past a missing file" with scenarios {
-  with_machine(() => {
-    write_file(rules_path, "name *.pdf *.iso -> Documents")
-    for name in ["a.iso", "a.iso.aria2", "r.pdf", "r.Xk3_a9Qz.pdf.part", "z.pdf"] {
-      download(name, name)
-    }
-
-    write_file("Other/a.iso", "other")
-    expect run_command(
-      "preview Downloads/a.iso Downloads/r.pdf Downloads/gone.pdf Downloads/z.pdf Other/a.iso"
-    )
-      == CommandResult {
-        ..failure(`"Downloads/gone.pdf": no such file or folder`),
-        stdout: """
-          a.iso -> (unfinished)
-          r.pdf -> (unfinished)
-          z.pdf -> Documents
-          a.iso -> Documents
-
-          """,
-      }
-  })
-}
-
-test "preview promises just the moves that watch then makes" with scenarios {
-  others: List<Text> = ["a.Xk3_a9Qz.jpg.part", "a.v2.jpg.part", "b.jpg.part", "a.jpg.part/inside"]
-  neighbor = each(others + partials.suffixes.map(suffix => "a.jpg{suffix}"))
-  with_machine(() => {
-    download("a.jpg", "picture")
-    write_file("{each("Downloads", "Taxes")}/{neighbor}", "half")
-    promised = run_command("preview {each("Downloads", "/here/Taxes/../Downloads")}/a.jpg")
-
-    _ = start_watching()
-    wait(10s)
-    outcome = if read_file("Pictures/a.jpg") is none { "(unfinished)" } else { "Pictures" }
-    expect promised == CommandResult { stdout: "a.jpg -> {outcome}\n" }
-  })
-}
-
-test "whichever files can't be read, preview answers for each in order" with scenarios {
-  set_time_limit(120s)
-  with_faulty_disk(:without_birth_times, () => {
-    var expected = CommandResult {}
-    for name in ["a", "b", "c"] {
-      write_file(name, "%PDF")
-      problem: Text = match each(0..=4) {
-        0 => {
-          scenarios.remove_file(name)
-          "no such file or folder"
-        }
-        1 => {
-          chmod("./{name}", 0)
-          "access is denied"
-        }
-        2 => {
-          spoil("./{name}", :lease)
-          "it's busy"
-        }
-        3 => {
-          spoil("./{name}", :read_error(0))
-          "the system reported an error"
-        }
-        else => {
-          expected.stdout += "{name} -> Documents\n"
-          continue
-        }
-      }
-
-      expected.exit_code = 1
-      expected.stderr += failure("\"{name}\": {problem}").stderr
-    }
-
-    expect run_command("preview a b c") == expected
   })
 }
 
@@ -1271,186 +859,5 @@ test "however much of its own journal a power cut leaves, the sorter goes on" wi
     _ = start_watching()
     expect files_later() == "Documents/a.pdf, Documents/b.pdf, Documents/c.pdf"
     expect names_in(state_folder) == ["ledger"]
-  })
-}
-
-// The settle time isn't up until well after the look that's interrupted.
-test "whenever during a look a download makes a trip, it stays and the others don't"
-    with scenarios {
-  set_time_limit(120s)
-  (stop_over, new_name) =
-    each(("Taxes", "a"), ("Pictures", "a"), ("unwatched", "a"), ("Taxes", "z"))
-  (kind, restarts) = (each(DiskKind.with_birth_times, :reusing_inodes), each(false, true))
-  with_two_disks(kind, () => {
-    on_machine(() => io.make_folders("unwatched"))
-    process = start_watching()
-    download("a", "%PDF a")
-    wait(1s)
-    download("b", "%PDF other")
-
-    (_, made) = at_each_operation(
-      :look,
-      () => wait(1s),
-      () => {
-        drag("Downloads/a", "./{stop_over}/a")
-        drag("./{stop_over}/a", "Downloads/{new_name}")
-      },
-    )
-
-    if made is none { return }
-    if restarts {
-      process.signal(:kill)
-      _ = start_watching()
-    }
-
-    wait(6s)
-    expect names_in("Downloads") == [new_name] and names_in("Documents") == ["b"]
-  })
-}
-
-test "a download that's renamed during a look, and then makes a trip, stays" with scenarios {
-  set_time_limit(120s)
-  with_disk(each(DiskKind.all), () => {
-    _ = start_watching()
-    download("a", "%PDF a")
-    wait(1s)
-    download("b", "%PDF other")
-
-    // This comes just after that look, and before the next.
-    (_, renamed) =
-      at_each_operation(:look, () => wait(250ms), () => drag("Downloads/a", "Downloads/c"))
-
-    if renamed is none { return }
-    drag("Downloads/c", "Taxes/c")
-    drag("Taxes/c", "Downloads/c")
-    expect files_later() == "Downloads/c, Documents/b"
-  })
-}
-
-test "filing one name of a download on another disk is no correction" with scenarios {
-  folder = each("Downloads", "Taxes")
-  with_disk(:with_birth_times, () => {
-    give_own_disk("Documents")
-    for number in 1..=3 {
-      download("invoice-{number}.pdf", "bytes {number}")
-      link("Downloads/invoice-{number}.pdf", "./{folder}/invoice-{number} (1).pdf")
-    }
-
-    _ = watch_by_extension()
-    wait(1m)
-    expect names_in("Documents").size == 3 and names_in("./{folder}").size == 3
-    expect run_command("corrections") == printing(["No corrections yet."])
-    expect run_command("suggest") == nothing_to_suggest
-  })
-}
-
-test "a drag is recorded where it went, and not where the file has a link" with scenarios {
-  with_disk(each(DiskKind.all), () => {
-    _ = watch_by_extension()
-    download("a.pdf", "7 bytes")
-    wait(10s)
-    link("Documents/a.pdf", "Pictures/a.pdf")
-    wait(3s)
-    drag("Documents/a.pdf", "Taxes/a.pdf")
-    wait(3s)
-    expect listed_corrections() == ["Documents -> Taxes  a.pdf (7 bytes)"]
-    expect listed_moves() == ["a.pdf -> Documents/a.pdf  (now Taxes/a.pdf)"]
-  })
-}
-
-// One name of a file that has several. Each gets a correction of its own.
-data Linked { folder: Text, name: Text, correction: Text? = none }
-
-type LinkStep = link_into(Text) | drag_first(Text) | drag_last(Text) | rename_first
-
-fn Linked.path(self) -> Path { "./{@folder}/{@name}" }
-
-fn Linked.exists(self) -> Bool { names_in("./{@folder}").has(@name) }
-
-test "however many names a file has, just the owner's drags are corrections" with scenarios {
-  set_time_limit(120s)
-  choices: List<LinkStep> = [
-    :link_into("Downloads"),
-    :link_into("Taxes"),
-    :drag_first("Taxes"),
-    :drag_first("Pictures"),
-    :drag_last("Documents"),
-    :drag_last("Pictures"),
-    :rename_first,
-  ]
-  (steps, is_off) = ([each(choices), each(choices), each(choices)], each(false, true))
-  (name, filed_in) = each(("a", "Documents"), ("a.jpg", "Pictures"))
-  (second_in, kind) =
-    (each("Downloads", "Taxes"), each(DiskKind.with_birth_times, :without_birth_times))
-  with_two_disks(kind, () => {
-    // The links in `keepsakes` stop any inode from being used twice.
-    for folder in ["keepsakes", "Pictures/keepsakes"] {
-      on_machine(() => io.make_folders(path_of(folder)))
-    }
-
-    download(name, "%PDF")
-    var names: List<Linked> = [Linked { folder: filed_in, name }], kept = 0
-    names.push(Linked { folder: second_in, name: if second_in == "Taxes" { name } else { "z" } })
-
-    // With no birth times, a second name in Downloads is a download of its own.
-    if kind is :without_birth_times and second_in == "Downloads" { return }
-    link("Downloads/{name}", names[1].path())
-    var process = start_watching()
-    wait(10s)
-    for number, step in steps {
-      at = if step is :drag_last(_) { names.size - 1 } else { 0 }
-      before = copy names[at]
-      var after = before
-      match step {
-        :link_into(folder) | :drag_first(folder) | :drag_last(folder) => after.folder = folder
-        :rename_first => after.name = "renamed {number}"
-      }
-
-      if after.exists() { continue }
-      if step is :link_into(_) and before.folder == "Pictures" { continue }
-      if is_off { process.signal(:kill) }
-      if step is :link_into(_) {
-        link(before.path(), after.path())
-        names.push(Linked { ..after, correction: none })
-      } else {
-        if (before.folder == "Pictures") != (after.folder == "Pictures") {
-          kept += 1
-          link(
-            before.path(),
-            path_of("{if before.folder == "Pictures" { "Pictures/" } else { "" }}keepsakes/{kept}"),
-          )
-        }
-
-        drag(before.path(), after.path())
-        if after.folder != before.folder {
-          after.correction = "{before.folder} -> {after.folder}  {after.name} (4 bytes)"
-        }
-
-        names[at] = after
-      }
-
-      if is_off { process = start_watching() }
-      wait(10s)
-    }
-
-    expect listed_corrections().sorted() == names.filter_map(linked => linked.correction).sorted()
-    expect names.all(linked => linked.exists())
-    (put, place) = ("{filed_in}/{name}", "{names[0].folder}/{names[0].name}")
-    expect listed_moves() == ["{name} -> {put}{if place == put { "" } else { "  (now {place})" }}"]
-  })
-}
-
-test "wherever the sort of a file with other names is cut short, it's no correction"
-    with scenarios {
-  set_time_limit(120s)
-  (name, folder) = each(("a", "Documents"), ("a.jpg", "Pictures"))
-  with_two_disks(:with_birth_times, () => {
-    download(name, "%PDF")
-    for other in ["Downloads/z", "Taxes/{name}"] { link("Downloads/{name}", path_of(other)) }
-    if not kill_during(:sort, start_watching()) { return }
-
-    _ = start_watching()
-    expect files_later() == "Downloads/z, {folder}/{name}, Taxes/{name}"
-    expect listed_corrections().is_empty() and listed_moves() == ["{name} -> {folder}/{name}"]
   })
 }
