@@ -1,9 +1,8 @@
-// These tests run the real main on a simulated machine.
+// The command line, and how `watch` starts and stops. The other scenes are in scenes/, by subject.
 import io
 import server/scenarios { run_command, write_file }
 import ./scenes/helpers/commands { failure, start_watching }
-import ./scenes/helpers/machine { DiskKind, download, drag, on_machine, with_disk, with_machine }
-import ./model { Step, Steps }
+import ./scenes/helpers/machine { on_machine, with_machine }
 
 test "rules that are wrong or missing are refused" with scenarios {
   with_machine(() => {
@@ -45,63 +44,4 @@ test "the sorter stops if a watched folder goes away" with scenarios {
     expect process.wait_for_exit(1s) == 1
     expect process.stderr() == failure(`"Taxes" was moved, removed or unmounted`).stderr
   })
-}
-
-test "files and corrections are as a simple model has them" (steps: Steps) with scenarios {
-  set_time_limit(120s)
-  kind = each(DiskKind.all)
-  with_disk(kind, () => model.play(kind, steps))
-}
-
-// Random steps seldom keep to one file and one name for long, so this tries all the ways to.
-test "any three steps after a file is filed go as the model has them" with scenarios {
-  set_time_limit(120s)
-  choices: List<Step> = [
-    :act(0, :drag(:downloads)),
-    :act(0, :drag(:taxes)),
-    :act(0, :drag(:pictures)),
-    :act(0, :drag(:unwatched)),
-    :act(0, :rename(:unused)),
-    :act(0, :save),
-    :act(0, :delete),
-    :download(:a, :pdf),
-    :stop_or_start,
-  ]
-  steps: List<Step> = [:download(:a, :pdf), each(choices), each(choices), each(choices)]
-  kind = each(DiskKind.all)
-  with_disk(kind, () => model.play(kind, steps))
-}
-
-test "any three steps after a download begins go as the model has them" with scenarios {
-  set_time_limit(120s)
-  name = each(model.Name.a, :b_jpg)
-  choices: List<Step> = [
-    :download(name, :empty),
-    :download(name, :pdf),
-    :finish(0),
-    :discard(0),
-    :act(0, :edit_in_place),
-    :stop_or_start,
-  ]
-  first = Step.begin(name, each(model.Fetcher.all))
-  steps: List<Step> = [first, each(choices), each(choices), each(choices)]
-  with_disk(:with_birth_times, () => model.play(:with_birth_times, steps))
-}
-
-test "any three steps before an undo go as the model has them" with scenarios {
-  set_time_limit(120s)
-  name = each(model.Name.a, :b_jpg)
-  choices: List<Step> = [
-    :act(0, :drag(:documents)),
-    :act(0, :drag(:pictures)),
-    :act(0, :drag(:unwatched)),
-    :act(0, :rename(:unused)),
-    :act(0, :save),
-    :download(name, :pdf),
-    :stop_or_start,
-    :undo,
-  ]
-  steps: List<Step> = [:download(name, :pdf), each(choices), each(choices), each(choices), :undo]
-  kind = each(DiskKind.all)
-  with_disk(kind, () => model.play(kind, steps))
 }

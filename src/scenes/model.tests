@@ -3,27 +3,27 @@
 import file_details
 import io
 import server/scenarios { CommandResult, HostProcess, main_host, read_file, run_command, wait }
-import ./scenes/helpers/commands { listed_corrections, listed_moves }
-import ./scenes/helpers/machine { DiskKind, on_machine }
+import ./helpers/commands { listed_corrections, listed_moves }
+import ./helpers/machine { DiskKind, on_machine, with_disk }
 
 // Pictures is on a disk of its own.
-pub table Place | folder: Str | is_watched: Bool {
-  downloads     | "Downloads" | true
-  documents     | "Documents" | true
-  pictures      | "Pictures"  | true
-  taxes         | "Taxes"     | true
-  unwatched     | "unwatched" | false
+table Place | folder: Str | is_watched: Bool {
+  downloads | "Downloads" | true
+  documents | "Documents" | true
+  pictures  | "Pictures"  | true
+  taxes     | "Taxes"     | true
+  unwatched | "unwatched" | false
 }
 
 // There are few names, so that they often repeat.
-pub type Name = a | b_jpg | unused
+type Name = a | b_jpg | unused
 
 // A save is an editor's, which replaces the file with a new one.
-pub type Action = drag(to: Place) | rename(Name) | edit_in_place | save | delete
-pub type Contents = pdf | text | empty
-pub type Fetcher = firefox | chrome | aria2
+type Action = drag(to: Place) | rename(Name) | edit_in_place | save | delete
+type Contents = pdf | text | empty
+type Fetcher = firefox | chrome | aria2
 
-pub type Step =
+type Step =
   | download(Name, Contents)  // If it's empty or has a companion, it's a placeholder.
   | begin(Name, Fetcher)      // A partial file appears.
   | finish(partial: u8)       // It's renamed to its final name, over any placeholder.
@@ -32,7 +32,7 @@ pub type Step =
   | stop_or_start
   | undo  // The sorter is stopped, and all of its moves are selected.
 
-pub type Steps = List<Step> where it.size <= 20
+type Steps = List<Step> where it.size <= 20
 
 data Spot { place: Place, name: Text }
 
@@ -486,7 +486,7 @@ fn Model.take_step(edit self, step: Step, number: Int) {
 }
 
 // Takes each step, and expects the machine to agree with the model after it.
-pub fn play(kind: DiskKind, steps: [Step]) {
+fn play(kind: DiskKind, steps: [Step]) {
   on_machine(() => io.make_folders("unwatched"))
   machine.give_own_disk("Pictures")
   var model = Model { kind }, process = some(commands.start_watching())
@@ -515,4 +515,63 @@ pub fn play(kind: DiskKind, steps: [Step]) {
     _ = commands.start_watching()
     model.settle(is_on: true)
   }
+}
+
+test "files and corrections are as a simple model has them" (steps: Steps) with scenarios {
+  set_time_limit(120s)
+  kind = each(DiskKind.all)
+  with_disk(kind, () => play(kind, steps))
+}
+
+// Random steps seldom keep to one file and one name for long, so this tries all the ways to.
+test "any three steps after a file is filed go as the model has them" with scenarios {
+  set_time_limit(120s)
+  choices: List<Step> = [
+    :act(0, :drag(:downloads)),
+    :act(0, :drag(:taxes)),
+    :act(0, :drag(:pictures)),
+    :act(0, :drag(:unwatched)),
+    :act(0, :rename(:unused)),
+    :act(0, :save),
+    :act(0, :delete),
+    :download(:a, :pdf),
+    :stop_or_start,
+  ]
+  steps: List<Step> = [:download(:a, :pdf), each(choices), each(choices), each(choices)]
+  kind = each(DiskKind.all)
+  with_disk(kind, () => play(kind, steps))
+}
+
+test "any three steps after a download begins go as the model has them" with scenarios {
+  set_time_limit(120s)
+  name = each(Name.a, :b_jpg)
+  choices: List<Step> = [
+    :download(name, :empty),
+    :download(name, :pdf),
+    :finish(0),
+    :discard(0),
+    :act(0, :edit_in_place),
+    :stop_or_start,
+  ]
+  first = Step.begin(name, each(Fetcher.all))
+  steps: List<Step> = [first, each(choices), each(choices), each(choices)]
+  with_disk(:with_birth_times, () => play(:with_birth_times, steps))
+}
+
+test "any three steps before an undo go as the model has them" with scenarios {
+  set_time_limit(120s)
+  name = each(Name.a, :b_jpg)
+  choices: List<Step> = [
+    :act(0, :drag(:documents)),
+    :act(0, :drag(:pictures)),
+    :act(0, :drag(:unwatched)),
+    :act(0, :rename(:unused)),
+    :act(0, :save),
+    :download(name, :pdf),
+    :stop_or_start,
+    :undo,
+  ]
+  steps: List<Step> = [:download(name, :pdf), each(choices), each(choices), each(choices), :undo]
+  kind = each(DiskKind.all)
+  with_disk(kind, () => play(kind, steps))
 }
