@@ -1,31 +1,13 @@
 #!/usr/bin/env python3
 """Runs the built program on a crowded folder, while its owner drags files back."""
 import os
-import subprocess
 import sys
-import time
+
+from harness import output, wait_for, wait_for_file, watching, write
 
 DOWNLOADS = int(sys.argv[1]) if len(sys.argv) > 1 else 2000
 ALREADY_FILED = 5 * DOWNLOADS
-COMMAND = [os.environ["PROGRAM"], "--rules", "rules", "--state", "state"]
-
-
-def write(path, text):
-    with open(path, "w") as file:
-        file.write(text)
-
-
-def output(*arguments):
-    return subprocess.check_output([*COMMAND, *arguments], text=True).splitlines()
-
-
-def wait_for(what, is_done):
-    start = time.monotonic()
-    while not is_done():
-        assert sorter.poll() is None, "the sorter has stopped"
-        assert time.monotonic() - start < 300, f"gave up waiting for {what}"
-        time.sleep(0.05)
-
+SECONDS = 300
 
 os.mkdir("Downloads")
 os.mkdir("Documents")
@@ -36,20 +18,14 @@ for name in kept + [f"work-{number}.pdf" for number in range(DOWNLOADS // 2)]:
 for number in range(ALREADY_FILED):
     write(f"Documents/old-{number}.pdf", "%PDF")
 
-sorter = subprocess.Popen(
-    COMMAND + ["watch", "Downloads", "Documents", "--settle", "200ms"], stderr=subprocess.DEVNULL
-)
-try:
+with watching(["Downloads", "Documents"], seconds_to_stop=SECONDS) as sorter:
     for name in sorted(kept):
-        wait_for(name, lambda: os.path.exists(f"Documents/{name}"))
+        wait_for_file(f"Documents/{name}", sorter, SECONDS)
         os.rename(f"Documents/{name}", f"Downloads/{name}")
 
-    wait_for("the corrections", lambda: len(output("corrections")) == len(kept))
+    wait_for("the corrections", lambda: len(output("corrections")) == len(kept), sorter, SECONDS)
     write("Downloads/last", "%PDF last")
-    wait_for("the last download", lambda: os.path.exists("Documents/last"))
-finally:
-    sorter.terminate()
-    sorter.wait()
+    wait_for_file("Documents/last", sorter, SECONDS)
 
 assert sorted(os.listdir("Downloads")) == sorted(kept)
 assert len(os.listdir("Documents")) == ALREADY_FILED + DOWNLOADS // 2 + 1

@@ -4,35 +4,34 @@ import os
 import subprocess
 import sys
 import tempfile
-import time
+
+from harness import COMMAND, output, read, wait_for, write
 
 DOWNLOADS = int(sys.argv[1]) if len(sys.argv) > 1 else 600
-COMMAND = [os.environ["PROGRAM"], "--rules", "rules", "--state", "state"]
 FOLDERS = ["Downloads", "Documents", "Pictures"]
 WATCH = ["watch", *FOLDERS, "--settle", "200ms"]
 UNDO = ["undo", *FOLDERS, "--since", "1h"]
-
-
-def output(arguments):
-    return subprocess.check_output(COMMAND + arguments, text=True).splitlines()
 
 
 def kill_once(arguments, is_far_enough):
     process = subprocess.Popen(
         COMMAND + arguments, stdout=subprocess.DEVNULL, stderr=subprocess.DEVNULL
     )
-    start = time.monotonic()
     try:
-        while not is_far_enough(len(os.listdir("Downloads"))):
-            assert time.monotonic() - start < 300, f"gave up waiting for {arguments[0]}"
-            time.sleep(0.005)
+        wait_for(
+            "the moment to kill it",
+            lambda: is_far_enough(len(os.listdir("Downloads"))),
+            process,
+            seconds=300,
+            interval=0.005,
+        )
     finally:
         process.kill()
         process.wait()
 
 
 def history():
-    return [line.split("  ", 1)[1] for line in output(["history"])]
+    return [line.split("  ", 1)[1] for line in output("history")]
 
 
 places = {}
@@ -46,27 +45,24 @@ with tempfile.TemporaryDirectory(dir="/dev/shm") as other_disk:
     os.mkdir("Downloads")
     os.mkdir("Documents")
     os.symlink(other_disk, "Pictures")
-    with open("rules", "w") as file:
-        file.write("name *.jpg -> Pictures\nname *.pdf -> Documents\n")
+    write("rules", "name *.jpg -> Pictures\nname *.pdf -> Documents\n")
     for name in places:
-        with open(f"Downloads/{name}", "w") as file:
-            file.write(name)
+        write(f"Downloads/{name}", name)
 
     for stop in reversed(stops):
         kill_once(WATCH, lambda count: count <= stop)
-    assert output(["undo", *FOLDERS, "--name", "nothing"]) == ["No moves."]  # This takes a look.
+    assert output("undo", *FOLDERS, "--name", "nothing") == ["No moves."]  # This takes a look.
     assert history() == lines
 
     for stop in stops:
         kill_once(UNDO, lambda count: count > stop)
-    output(UNDO)
+    output(*UNDO)
     assert sorted(os.listdir("Downloads")) == list(places)
     assert os.listdir("Documents") == os.listdir("Pictures") == []
 
     kill_once(WATCH, lambda count: count == 0)
-    assert output(["undo", *FOLDERS, "--name", "nothing"]) == ["No moves."]
+    assert output("undo", *FOLDERS, "--name", "nothing") == ["No moves."]
     assert history() == [f"{line}  (undone)" for line in lines] + lines
-    assert output(["corrections"]) == ["No corrections yet."]
+    assert output("corrections") == ["No corrections yet."]
     for name, place in places.items():
-        with open(place) as file:
-            assert file.read() == name
+        assert read(place) == name

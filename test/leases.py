@@ -3,16 +3,12 @@
 import fcntl
 import os
 import signal
-import subprocess
-import time
 
-COMMAND = [os.environ["PROGRAM"], "--rules", "rules", "--state", "state"]
+from harness import output, read, wait_for_file, watching, write
+
+SECONDS = 20  # By default, Linux itself ends a lease after 45.
+
 signal.signal(signal.SIGIO, signal.SIG_IGN)
-
-
-def write(path, text):
-    with open(path, "w") as file:
-        file.write(text)
 
 
 def lease(path):
@@ -21,17 +17,9 @@ def lease(path):
     return held
 
 
-def wait_for(path):
-    start = time.monotonic()
-    while not os.path.exists(path):
-        # By default, Linux itself ends a lease after 45 seconds.
-        assert time.monotonic() - start < 20, f"gave up waiting for {path}"
-        time.sleep(0.05)
-
-
 def sort_another(name):
     write(f"Downloads/{name}", name)
-    wait_for(f"Documents/{name}")
+    wait_for_file(f"Documents/{name}", sorter, SECONDS)
 
 
 os.mkdir("Downloads")
@@ -42,11 +30,7 @@ for path in filed + ["Downloads/late.pdf", "Downloads/late.pdf.aria2"]:
     write(path, path)
 
 leases = [lease(path) for path in filed]
-with open("log", "w") as log:
-    sorter = subprocess.Popen(
-        COMMAND + ["watch", "Downloads", "Documents", "--settle", "200ms"], stderr=log
-    )
-try:
+with watching(["Downloads", "Documents"]) as sorter:
     sort_another("first.pdf")
 
     # This lease is on a file that the sorter has already read.
@@ -58,16 +42,10 @@ try:
 
     os.close(late)
     write("Downloads/late.pdf", "edited")  # This saves waiting for the next try.
-    wait_for("Documents/late.pdf")
+    wait_for_file("Documents/late.pdf", sorter, SECONDS)
 
-    sorter.terminate()
-    sorter.wait(20)
-finally:
-    sorter.kill()
-
-with open("log") as log:
-    troubles = [line for line in log if not line.startswith("sorted ")]
+troubles = [line for line in read("log").splitlines(True) if not line.startswith("sorted ")]
 assert sorted(troubles) == sorted(
     f"can't read \"{path}\": it's busy\n" for path in filed + ["Downloads/late.pdf"]
 )
-assert subprocess.check_output(COMMAND + ["corrections"]) == b"No corrections yet.\n"
+assert output("corrections") == ["No corrections yet."]

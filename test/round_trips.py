@@ -3,49 +3,21 @@
 import os
 import subprocess
 import sys
-import time
+
+from harness import wait_for_file, watching, write
 
 PDFS = int(sys.argv[1]) if len(sys.argv) > 1 else 500
 FOLDERS = ["Downloads", "Documents", "Pictures", "Taxes"]
-COMMAND = [os.environ["PROGRAM"], "--rules", "rules", "--state", "state", "watch", *FOLDERS]
 LOOP = 'for f in *.pdf; do mv "$f" ../Taxes/; mv "../Taxes/$f" .; done'
 
 
 def download(name):
-    with open(f"Downloads/{name}", "w") as file:
-        file.write(name)
-
-
-def wait_for(what, is_done):
-    start = time.monotonic()
-    while not is_done():
-        assert time.monotonic() - start < 120, f"gave up waiting for {what}"
-        time.sleep(0.05)
-
-
-def watch(settle, scene):
-    sorter = subprocess.Popen(COMMAND + ["--settle", settle], stderr=subprocess.DEVNULL)
-    try:
-        scene()
-    finally:
-        sorter.terminate()
-        sorter.wait()
-
-
-def make_trips():
-    wait_for("the first look", lambda: os.path.exists("state/ledger"))
-    subprocess.check_call(["sh", "-c", LOOP], cwd="Downloads")
-
-
-def let_it_sort():
-    download("last.jpg")
-    wait_for("the last download", lambda: os.path.exists("Pictures/last.jpg"))
+    write(f"Downloads/{name}", name)
 
 
 for folder in FOLDERS:
     os.mkdir(folder)
-with open("rules", "w") as file:
-    file.write("name *.jpg -> Pictures\nname *.pdf -> Documents\n")
+write("rules", "name *.jpg -> Pictures\nname *.pdf -> Documents\n")
 pdfs = [f"{number:05}.pdf" for number in range(PDFS)]
 for name in pdfs + [f"{number}.jpg" for number in range(50)]:
     download(name)
@@ -55,7 +27,13 @@ others = [f"0-{number}.txt" for number in range(10 * PDFS)]
 for name in others:
     download(name)
 
-watch("1h", make_trips)
-watch("200ms", let_it_sort)
+with watching(FOLDERS, settle="1h", seconds_to_stop=120) as sorter:
+    wait_for_file("state/ledger", sorter)  # It has taken its first look.
+    subprocess.check_call(["sh", "-c", LOOP], cwd="Downloads")
+
+with watching(FOLDERS, seconds_to_stop=120) as sorter:
+    download("last.jpg")
+    wait_for_file("Pictures/last.jpg", sorter)
+
 assert os.listdir("Documents") == [] and len(os.listdir("Pictures")) == 51
 assert sorted(os.listdir("Downloads")) == sorted(pdfs + others)
