@@ -10,6 +10,24 @@ import ./helpers/machine {
   with_machine,
 }
 
+test "corrections are listed in the order made, with their sizes in words" with scenarios {
+  with_machine(() => {
+    _ = watch_by_extension()
+    download("a.pdf", "a")
+    download("b.pdf", "b".repeat(1_234_567))
+    wait(10s)
+    for name in ["b.pdf", "a.pdf"] {
+      drag("Documents/{name}", "Taxes/{name}")
+      wait(3s)
+    }
+
+    expect run_command("corrections") == printing([
+      "2027-03-01  Documents -> Taxes  b.pdf (1,234,567 bytes)",
+      "2027-03-01  Documents -> Taxes  a.pdf (1 byte)",
+    ])
+  })
+}
+
 test "a later correction replaces an earlier one, though an editor saved the file between them"
     with scenarios {
   with_disk(each(DiskKind.all), () => {

@@ -2,7 +2,7 @@
 import io
 import server/scenarios { run_command, wait }
 import ./helpers/commands {
-  listed_corrections, listed_moves, nothing_to_suggest, printing, start_watching,
+  listed_corrections, listed_moves, nothing_to_suggest, printing, start_watching, stop, undo_with,
   watch_by_extension,
 }
 import ./helpers/machine {
@@ -39,6 +39,46 @@ test "a drag is recorded where it went, and not where the file has a link" with 
     wait(3s)
     expect listed_corrections() == ["Documents -> Taxes  a.pdf (7 bytes)"]
     expect listed_moves() == ["a.pdf -> Documents/a.pdf  (now Taxes/a.pdf)"]
+  })
+}
+
+test "of two names that appear while the sorter is off, the one most like the old is the move"
+    with scenarios {
+  (linked, now_at, corrected_to) = each(
+    ("Documents/b.pdf", "Documents/b.pdf", none),
+    ("Pictures/b.pdf", "Taxes/a.pdf", some("Taxes")),
+    ("Pictures/a.pdf", "Pictures/a.pdf", some("Pictures")),
+  )
+  with_disk(:with_birth_times, () => {
+    process = watch_by_extension()
+    download("a.pdf", "7 bytes")
+    wait(10s)
+    stop(process)
+    link("Documents/a.pdf", path_of(linked))
+    drag("Documents/a.pdf", "Taxes/a.pdf")
+
+    _ = start_watching()
+    expect listed_moves() == ["a.pdf -> Documents/a.pdf  (now {now_at})"]
+    expect run_command("corrections") == printing([
+      match corrected_to {
+        some(folder) => "2027-03-01  Documents -> {folder}  a.pdf (7 bytes)"
+        none => "No corrections yet."
+      },
+    ])
+  })
+}
+
+test "a download that already has a name in its folder just loses the other, and isn't undone"
+    with scenarios {
+  with_disk(:with_birth_times, () => {
+    download("a.pdf", "7 bytes")
+    link("Downloads/a.pdf", "Documents/a.pdf")
+    process = watch_by_extension()
+    expect files_later() == "Documents/a.pdf" and listed_corrections().is_empty()
+    expect listed_moves() == ["a.pdf -> Documents/a.pdf"]
+
+    stop(process)
+    expect undo_with("--name a.pdf") == printing(["left Documents/a.pdf: already there"])
   })
 }
 

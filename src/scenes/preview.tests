@@ -1,7 +1,7 @@
 // What `preview` says of each file.
 import server/scenarios { CommandResult, read_file, run_command, wait, write_file }
 import /src/partials
-import ./helpers/commands { failure, start_watching }
+import ./helpers/commands { failure, printing, start_watching }
 import ./helpers/faults { FaultList, Faults, spoil, with_faulty_disk }
 import ./helpers/machine { chmod, download, rules_path, with_machine }
 
@@ -13,6 +13,15 @@ test "preview says what the rules choose" with scenarios {
     write_file("Downloads/a.txt", "text")
     expect run_command("preview Downloads/paper Downloads/a.txt")
       == CommandResult { stdout: "paper -> Documents\na.txt -> (no rule matches)\n" }
+  })
+}
+
+test "the rules may have a byte order mark, CR LF and an escaped wildcard" with scenarios {
+  with_machine(() => {
+    write_file(rules_path, "\u{feff}name a\\*.pdf -> Taxes\r\nname *.pdf -> Documents\r\n")
+    for name in ["a*.pdf", "ab.pdf"] { download(name, "7 bytes") }
+    expect run_command("preview Downloads/a*.pdf Downloads/ab.pdf")
+      == printing(["a*.pdf -> Taxes", "ab.pdf -> Documents"])
   })
 }
 

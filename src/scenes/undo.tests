@@ -1,11 +1,13 @@
 // What `undo` puts back, what it leaves, and how it goes on after it's cut short.
+import file_details
 import io
 import sim
+import system
 import server/scenarios { CommandResult, read_file, run_command, wait, write_file }
 import /src/moves
 import ./helpers/commands {
   failure, file_and_stop, file_six_and_meddle, listed_corrections, listed_moves, printing,
-  start_watching, stop, undo_command, undo_with,
+  start_watching, stop, undo_command, undo_with, watch_by_extension,
 }
 import ./helpers/faults { Fault, FaultList, Faults, spoil, with_faulty_disk }
 import ./helpers/machine {
@@ -67,6 +69,27 @@ test "undo first notices what was done while the sorter was off" with scenarios 
   })
 }
 
+test "a file that goes into a subfolder and back was moved by hand, but is no correction"
+    with scenarios {
+  with_disk(each(DiskKind.all), () => {
+    on_machine(() => io.make_folders("Documents/Bills"))
+    process = watch_by_extension()
+    download("a.pdf", "7 bytes")
+    wait(10s)
+    drag("Documents/a.pdf", "Documents/Bills/a.pdf")
+    wait(3s)
+    expect listed_moves() == ["a.pdf -> Documents/a.pdf  (gone)"]
+      and listed_corrections().is_empty()
+
+    drag("Documents/Bills/a.pdf", "Documents/a.pdf")
+    wait(3s)
+    expect listed_moves() == ["a.pdf -> Documents/a.pdf"] and listed_corrections().is_empty()
+
+    stop(process)
+    expect undo_with("--name a.pdf") == printing(["left Documents/a.pdf: moved by hand"])
+  })
+}
+
 test "an undone file gets a number if its name is taken or has a companion" with scenarios {
   with_two_disks(each(DiskKind.all), () => {
     file_and_stop(["old.pdf"])
@@ -109,6 +132,25 @@ test "undo leaves a file that was there beforehand, and brings one back from ano
     _ = start_watching()
     expect files_later() == "Pictures/p.jpg, Taxes/q.jpg"
     expect listed_corrections() == ["Downloads -> Taxes  q.jpg (11 bytes)"]
+  })
+}
+
+test "a file keeps its mode and its exact time, on its way to another disk and back"
+    with scenarios {
+  with_two_disks(each(DiskKind.all), () => {
+    modified = system.FileTime.from_nanos(1_700_000_001_234_567_891)
+    download("a.jpg", "7 bytes")
+    chmod("Downloads/a.jpg", 0o640)
+    on_machine(() => file_details.set_times("Downloads/a.jpg", modified, modified))
+    process = watch_by_extension()
+    wait(10s)
+    filed = metadata_of("Pictures/a.jpg")
+    expect filed.mode == 0o640 and filed.modified == modified
+
+    stop(process)
+    expect undo_with("--name a.jpg") == printing(["Pictures/a.jpg -> a.jpg"])
+    undone = metadata_of("Downloads/a.jpg")
+    expect undone.mode == 0o640 and undone.modified == modified
   })
 }
 

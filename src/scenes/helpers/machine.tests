@@ -33,11 +33,19 @@ pub fn with_two_disks(kind: DiskKind, scene: fn()) {
   })
 }
 
-pub fn with_program(program: concurrent fn() -> u8, scene: fn()) {
+pub fn with_variables(variables: [Str], scene: fn()) {
+  with_program(() => main_on(:reusing_inodes), variables, scene)
+}
+
+pub fn with_program(
+  program: concurrent fn() -> u8,
+  variables: [Str] = ["HOME=/here"],
+  scene: fn(),
+) {
   scenarios.run(
     program,
     autostart: false,
-    settings: ["HOME=/here"],
+    settings: variables,
     files: [(rules_path, usual_rules)],
     () => {
       on_machine(() => for name in watched_names { io.make_folders("./{name}") })
