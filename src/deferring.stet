@@ -19,7 +19,7 @@ pub fn Ledger.places_outside(self, folders: Set<Text>) -> Set<Place> {
 }
 
 // Takes the files that are in doubt out of the look, and returns their ids for `observe`. It comes
-// after `settle_undos`, and before `note_returns`.
+// after `resolve_undos`, and before `note_returns`.
 pub fn Ledger.defer_doubts(
   edit self,
   edit look: List<Sighting>,

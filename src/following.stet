@@ -20,7 +20,7 @@ fn Ledger.find_news(
   // A copy is no heir if another file has taken its original's place, but it's all that's left.
   copies = Map.of_pairs(survey.originals.map((id, original) => (original, id)))
   for number, move in @history {
-    if move.stage is not :filed or scope.hidden.has(move.place) or deferred.has(move.file) {
+    if move.stage is not :filed or scope.blind_spots.has(move.place) or deferred.has(move.file) {
       continue
     }
 

@@ -71,7 +71,7 @@ pub fn Move.complete(edit self, name: Str, at: Moment) {
   @place = @to
 }
 
-pub fn Move.settle_undo(edit self, is_made: Bool, changed: FileTime) {
+pub fn Move.resolve_undo(edit self, is_made: Bool, changed: FileTime) {
   require @stage is :undoing
 
   (@stage, @changed) = (if is_made { :undone } else { :filed }, changed)

@@ -2,7 +2,7 @@
 //
 // It learns of moves by comparing each look at the folders with the one before, and not from the
 // system's events. So it works the same after lost events, a crash, or a week of not running.
-part deferring, following, learning, linking, recognizing, releasing, settling, unread
+part deferring, following, learning, linking, recognizing, releasing, resolving, unread
 
 import bytes { Bytes }
 import system { FileTime }
@@ -47,7 +47,7 @@ pub type Ledger {
   pub readonly batch: Int = 0,
   // The sorter's moves in the order made, by what `batch` was once each was announced.
   history: Map<Int, Move> = Map(),
-  // One for each move that's announced and not yet settled.
+  // One for each move that's announced and not yet resolved.
   attempts: Map<FileId, Attempt> = Map(),
   // By their originals' ids, so that the next try can finish the move.
   leftovers: Map<FileId, Leftover> = Map(),
@@ -55,7 +55,7 @@ pub type Ledger {
   watched: Set<Text> = Set(),
 }
   // Once a file is to be left alone, nothing changes that but an undo.
-  claim every method except [settle_undos, move_entry_back] {
+  claim every method except [resolve_undos, move_entry_back] {
     every id: FileId {
       if (old self).leaves_alone(id) { @leaves_alone(id) }
     }
@@ -216,7 +216,7 @@ pub fn Ledger.observe(
   watched: Set<Text>,
   downloads: Str,
   now: Moment,
-  hidden: Set<Place> = Set(),
+  blind_spots: Set<Place> = Set(),
   deferred: Set<FileId> = Set(),
 ) {
   // A file that's no longer in the folder where it was last seen is left alone from now on. One
@@ -255,7 +255,7 @@ pub fn Ledger.observe(
   survey = @survey(look, downloads, now)
   owners_moves = @find_owners_moves(survey)
   @learn_from(owners_moves, survey, watched)
-  @follow_moves(survey, Scope { watched, hidden }, deferred)
+  @follow_moves(survey, Scope { watched, blind_spots }, deferred)
   @update_entries(survey, deferred)
 }
 

@@ -131,7 +131,7 @@ test "the sorter's own move is no correction, however far it got" {
   expect ledger.corrected() == ""
 }
 
-test "twins that the sorter sends to two other disks aren't taken for each other" {
+test "lookalikes that the sorter sends to two other disks aren't taken for each other" {
   (a, b) = (file(1, "Downloads/a"), file(2, "Downloads/b", contents: 1))
   var ledger = Ledger.new()
   ledger.see([a, b])
@@ -311,7 +311,7 @@ test "the sorter's copy is no correction if the owner deletes the original that 
   expect ledger.corrected() == ""
 }
 
-test "the sorter's copy is no correction if the owner has just deleted a twin" {
+test "the sorter's copy is no correction if the owner has just deleted a lookalike" {
   var ledger = Ledger.new()
   ledger.see([file(1, "Downloads/a"), file(2, "Taxes/a", contents: 1)])
   ledger.announce_move(file(1, "Downloads/a"), "Documents")
@@ -445,14 +445,18 @@ test "the sorter's copy is known for its own, though it can't be read at first" 
 }
 
 test "an undo's copy is a download again, though it has its former id and can't be read at first" {
-  scope = Scope { watched: Set.of(["Downloads", "Pictures"].map(name => copy name)), hidden: Set() }
+  scope = Scope {
+    watched: Set.of(["Downloads", "Pictures"].map(name => copy name)),
+    blind_spots: Set(),
+  }
+
   (download, filed) = (unborn(1, "Downloads/a"), unborn(2, "Pictures/a", contents: 1))
   done = Attempt.begun(Progress { name: "a", method: :copied, time: Moment.epoch(), is_done: true })
   var ledger = Ledger.new()
   ledger.see([download])
   ledger.announce_move(download, "Pictures")
   ledger.note_attempt(download.id, done)
-  ledger.settle_moves([filed], scope)
+  ledger.resolve_moves([filed], scope)
   ledger.see([filed])
 
   expect ledger.announce_undo(1, filed, Selection { since: 1h, name: none })
@@ -463,7 +467,7 @@ test "an undo's copy is a download again, though it has its former id and can't 
   ] {
     var look: List<Sighting> = [seen]
     ledger.match_unread(edit look, Set(), Departures.new())
-    ledger.settle_undos(look, scope)
+    ledger.resolve_undos(look, scope)
     ledger.see(look, at: 1m)
   }
 

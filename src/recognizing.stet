@@ -79,10 +79,10 @@ fn Ledger.find_originals(self, present: Map<FileId, Sighting>, now: Moment) -> M
 
   written = present.filter_map((_, seen) => if @may_be_new_copy(seen) { some(seen) } else { none })
   prove every seen in written { present.get(seen.id) == seen and @may_be_new_copy(seen) }
-  twins = @find_twins(written)
+  lookalikes = @find_lookalikes(written)
   var originals = Map<FileId, FileId>()
   for seen in written {
-    original = @choose_original(seen, twins[seen.fingerprint()], present, now) else continue
+    original = @choose_original(seen, lookalikes[seen.fingerprint()], present, now) else continue
     prove present.get(seen.id) == seen and @may_be_new_copy(seen)
     prove @is_fair_original(seen, original)
     if original != seen.id { originals[seen.id] = original }
@@ -91,8 +91,9 @@ fn Ledger.find_originals(self, present: Map<FileId, Sighting>, now: Moment) -> M
   originals
 }
 
-// Lists the known files that have each of these files' fingerprints.
-fn Ledger.find_twins(self, files: [Sighting]) -> Map<Fingerprint, List<FileId>> {
+// Lists the lookalikes of each of these files, which are the known ones with its fingerprint. Only
+// src/twins.stet compares whole files.
+fn Ledger.find_lookalikes(self, files: [Sighting]) -> Map<Fingerprint, List<FileId>> {
   claim every fingerprint, ids in result {
     every id in ids { @entries.get(id)?.fingerprint == fingerprint }
   }
@@ -101,13 +102,13 @@ fn Ledger.find_twins(self, files: [Sighting]) -> Map<Fingerprint, List<FileId>> 
     if result.get(entry.fingerprint) is some(ids) { ids.has(id) }
   }
 
-  var twins = Map<Fingerprint, List<FileId>>()
-  for seen in files { twins[seen.fingerprint()] = [] }
+  var lookalikes = Map<Fingerprint, List<FileId>>()
+  for seen in files { lookalikes[seen.fingerprint()] = [] }
   for id, entry in @entries {
-    if edit twins.get(entry.fingerprint) is some(ids) { ids.push(id) }
+    if edit lookalikes.get(entry.fingerprint) is some(ids) { ids.push(id) }
   }
 
-  twins
+  lookalikes
 }
 
 fn Ledger.may_be_new_copy(self, seen: Sighting) -> Bool {
@@ -122,27 +123,27 @@ fn Ledger.may_be_new_copy(self, seen: Sighting) -> Bool {
 fn Ledger.choose_original(
   self,
   seen: Sighting,
-  twins: [FileId],
+  lookalikes: [FileId],
   present: Map<FileId, Sighting>,
   now: Moment,
 ) -> FileId? {
-  claim if result is some(chosen) { twins.has(chosen) }
-  claim if result is some(chosen) and any id in twins { @expects_move(id, seen.folder) } {
+  claim if result is some(chosen) { lookalikes.has(chosen) }
+  claim if result is some(chosen) and any id in lookalikes { @expects_move(id, seen.folder) } {
     @expects_move(chosen, seen.folder)
   }
 
   // The sorter's own copy is never taken for the owner's.
-  announced = twins.filter(id => @entries[id].is_bound_for(seen.folder))
+  announced = lookalikes.filter(id => @entries[id].is_bound_for(seen.folder))
   if announced.max_by(id => @entries[id].name == seen.facts.name) is some(id) { return id }
 
   was_unread = @was_unread(seen.id)
   var candidates = List<FileId>()
-  for id in twins {
-    // A twin that was filed while this one waited to be read isn't its original.
+  for id in lookalikes {
+    // A lookalike that was filed while this one waited to be read isn't its original.
     if was_unread and @entries[id].changed is some(moved) and moved > seen.changed { continue }
 
-    // The twin of a fresh download beside it is just another download. If that one has gone, this
-    // is the same file with a new id, as after a rename on a disk that keeps no birth times.
+    // The lookalike of a fresh download beside it is just another download. If that one has gone,
+    // this is the same file with a new id, as after a rename on a disk that keeps no birth times.
     if @entries[id].standing is not :fresh or @entries[id].folder != seen.folder {
       candidates.push(id)
     } else if not present.has(id) {

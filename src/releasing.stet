@@ -25,7 +25,7 @@ pub fn Ledger.end_undo(edit self, selection: Selection) {
 
 // Moves the entries of the files that have been put back, so that the look shows no move to learn
 // from. It takes the look before `note_returns` and `observe` do.
-pub fn Ledger.settle_undos(edit self, look: [Sighting], scope: Scope) {
+pub fn Ledger.resolve_undos(edit self, look: [Sighting], scope: Scope) {
   // All that may be sorted again is what has arrived in the downloads folder by an announced undo.
   claim every id: FileId {
     if (old self).leaves_alone(id) and not @leaves_alone(id) { (old self).is_put_back(id, look) }
@@ -46,11 +46,11 @@ pub fn Ledger.settle_undos(edit self, look: [Sighting], scope: Scope) {
     if not scope.shows(move.to) and @progress_of(move)?.may_have_set_aside() == true { continue }
 
     found = @trace(move, move.to, move.from, look, scope, edit index) else continue
-    has_twin = newcomers.has((move.from.folder, move.fingerprint.without_opening()))
+    has_lookalike = newcomers.has((move.from.folder, move.fingerprint.without_opening()))
     if found.is_made and found.arrival is some(at) { new_ids[move.file] = look[at].id }
-    @move_entry_back(move, found, look, has_twin)
+    @move_entry_back(move, found, look, has_lookalike)
     changed = @changed_by_undo(move, look, index) else move.changed
-    @history[number].settle_undo(found.is_made, changed)
+    @history[number].resolve_undo(found.is_made, changed)
     @end_attempt(move.file, found)
   }
 
@@ -65,8 +65,15 @@ spec fn Ledger.is_put_back(self, id: FileId, look: [Sighting]) -> Bool {
   }
 }
 
-// `has_twin` says that a file like this one has appeared in the downloads folder, under any name.
-fn Ledger.move_entry_back(edit self, move: Move, found: Trace, look: [Sighting], has_twin: Bool) {
+// `has_lookalike` says that a file like this one has appeared in the downloads folder, under any
+// name.
+fn Ledger.move_entry_back(
+  edit self,
+  move: Move,
+  found: Trace,
+  look: [Sighting],
+  has_lookalike: Bool,
+) {
   claim identical(@history, old @history)
   claim every id: FileId {
     if (old self).leaves_alone(id) and not @leaves_alone(id) {
@@ -76,7 +83,7 @@ fn Ledger.move_entry_back(edit self, move: Move, found: Trace, look: [Sighting],
 
   may_be_made = @attempts[move.file] is not :withdrawn
     and not found.has_stayed
-    and (found.arrival is not none or has_twin)
+    and (found.arrival is not none or has_lookalike)
   if found.is_made or may_be_made { @entries[move.file].folder = move.from.folder }
 
   arrival = look[found.arrival else return]

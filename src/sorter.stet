@@ -9,7 +9,7 @@ import unix
 import ./batches { Batch }
 import ./departures { Departures }
 import ./folders { Folder, Listing }
-import ./history { Selection }
+import ./history { Move, Selection }
 import ./ledger { Ledger, Scope }
 import ./ledger_file
 import ./moves
@@ -31,7 +31,7 @@ pub data Setup {
   where rules.all(rule => watched.has(rule.folder))
     and watched.all((name, folder) => folder.name == name)
 
-data Move { seen: Sighting, to: Text }
+data PlannedMove { seen: Sighting, to: Text }
 
 pub type Sorter {
   setup: Setup,
@@ -202,17 +202,17 @@ fn Sorter.look(edit self, catch_up: fn() -> List<unix.Change>, may_guess: Bool =
   @ledger.match_unread(edit look, unknown, departures)
   @ledger.match_links(edit look)
   var scope = scope_of(listings, unknown), deferred = Set<FileId>()
-  @ledger.settle_moves(look, scope)
-  @ledger.settle_undos(look, scope)
+  @ledger.resolve_moves(look, scope)
+  @ledger.resolve_undos(look, scope)
   if @is_partial {
-    scope.hidden.add_all(@ledger.places_outside(scope.watched))
+    scope.blind_spots.add_all(@ledger.places_outside(scope.watched))
     if not may_guess {
       deferred = @ledger.defer_doubts(edit look, scope.watched, downloads, Clock.now())
     }
   }
 
   @ledger.note_returns(look, downloads, departures)
-  @ledger.observe(look, scope.watched, downloads, Clock.now(), scope.hidden, deferred)
+  @ledger.observe(look, scope.watched, downloads, Clock.now(), scope.blind_spots, deferred)
   @due = @due_times(@listings[downloads], listings[downloads], Clock.monotonic())
   @listings = listings
 }
@@ -230,12 +230,12 @@ fn Sorter.sync_unfinished_moves(self) {
 }
 
 fn scope_of(listings: Map<Text, Listing>, unknown: Set<Place>) -> Scope {
-  var hidden = unknown
+  var blind_spots = unknown
   for folder, listing in listings {
-    for name in listing.out_of_reach { hidden.add(Place { folder, name }) }
+    for name in listing.out_of_reach { blind_spots.add(Place { folder, name }) }
   }
 
-  Scope { watched: Set.of(listings.keys()), hidden }
+  Scope { watched: Set.of(listings.keys()), blind_spots }
 }
 
 // A spell of trouble goes on if its file is edited or moved.
@@ -285,7 +285,7 @@ fn Sorter.due_times(
 }
 
 // Returns the moves to make now, and how long it is until the next one is due.
-fn Sorter.plan(self, now: MonotonicTime) -> (List<Move>, Duration) {
+fn Sorter.plan(self, now: MonotonicTime) -> (List<PlannedMove>, Duration) {
   claim if succeeds {
     every move in result.0 { @ledger.may_sort(move.seen) }
   }
@@ -309,7 +309,7 @@ fn Sorter.plan(self, now: MonotonicTime) -> (List<Move>, Duration) {
 
   downloads = @setup.downloads
   has_trouble = @listings.any((_, listing) => not listing.troubles.is_empty())
-  var ready = List<Move>(), wait = if has_trouble { folders.reread_time } else { retry_time }
+  var ready = List<PlannedMove>(), wait = if has_trouble { folders.reread_time } else { retry_time }
   for name, due in @due {
     seen = @listings[downloads.name].files[name]
     if not @ledger.may_sort(seen) or @listings[downloads.name].troubles.has(name) { continue }
@@ -323,7 +323,7 @@ fn Sorter.plan(self, now: MonotonicTime) -> (List<Move>, Duration) {
 
     // A failure mustn't stop the other moves. This file's own checks again, and deals with it.
     may_be_at_rest = downloads.is_at_rest(seen) catch _ { true }
-    if may_be_at_rest { ready.push(Move { seen, to }) }
+    if may_be_at_rest { ready.push(PlannedMove { seen, to }) }
   }
 
   (ready, wait)
@@ -352,7 +352,7 @@ fn Sorter.save(edit self) {
   @saved = @ledger
 }
 
-fn Sorter.carry_out(edit self, move: Move, edit batch: Batch) {
+fn Sorter.carry_out(edit self, move: PlannedMove, edit batch: Batch) {
   (id, name) = (move.seen.id, move.seen.facts.name)
   new_name = moves.move(move.seen, @setup.downloads, @setup.watched[move.to], edit batch) catch e {
     match e {

@@ -32,13 +32,13 @@ spec fn may_go_ahead() -> Bool {
 
 // The moves as a look at the given folders would have them. The ledger keeps none of that look,
 // which can't show a file that's set aside or in another folder.
-fn Sorter.guess_moves(edit self) -> Map<Int, history.Move> {
+fn Sorter.guess_moves(edit self) -> Map<Int, Move> {
   kept = @ledger
   @look_without_events(may_guess: true)
   replace(edit @ledger, kept).moves()
 }
 
-fn check_folders(setup: Setup, selected: [history.Move]) {
+fn check_folders(setup: Setup, selected: [Move]) {
   for move in selected {
     if not setup.watched.has(move.to.folder) {
       fail error.other(
@@ -54,7 +54,7 @@ fn check_folders(setup: Setup, selected: [history.Move]) {
   }
 }
 
-fn Sorter.put_back(edit self, chosen: Map<Int, history.Move>, selection: Selection) -> Bool {
+fn Sorter.put_back(edit self, chosen: Map<Int, Move>, selection: Selection) -> Bool {
   // It only moves a file that's as the sorter left it, and once the saved ledger knows of the undo.
   claim before moves.move(_, _, target, _) { target.name == (old @setup).downloads.name }
 
@@ -99,7 +99,7 @@ fn Sorter.put_back(edit self, chosen: Map<Int, history.Move>, selection: Selecti
 }
 
 // Returns the file's name in the downloads folder.
-fn Sorter.move_back(edit self, move: history.Move, seen: Sighting, edit batch: Batch) -> Text {
+fn Sorter.move_back(edit self, move: Move, seen: Sighting, edit batch: Batch) -> Text {
   errand = moves.Errand.put_back(move.from.name, @ledger.leftover_name(seen.id, move.from.folder))
   name = moves.move(
     seen,

@@ -7,19 +7,19 @@ import ./helpers/commands { listed_corrections, listed_moves }
 import ./helpers/machine { DiskKind, on_machine, with_disk }
 
 // Pictures is on a disk of its own.
-table Place | folder: Str | is_watched: Bool {
-  downloads | "Downloads" | true
-  documents | "Documents" | true
-  pictures  | "Pictures"  | true
-  taxes     | "Taxes"     | true
-  unwatched | "unwatched" | false
+table Folder | label: Str  | is_watched: Bool {
+  downloads  | "Downloads" | true
+  documents  | "Documents" | true
+  pictures   | "Pictures"  | true
+  taxes      | "Taxes"     | true
+  unwatched  | "unwatched" | false
 }
 
 // There are few names, so that they often repeat.
 type Name = a | b_jpg | unused
 
 // A save is an editor's, which replaces the file with a new one.
-type Action = drag(to: Place) | rename(Name) | edit_in_place | save | delete
+type Action = drag(to: Folder) | rename(Name) | edit_in_place | save | delete
 type Contents = pdf | text | empty
 type Fetcher = firefox | chrome | aria2
 
@@ -34,14 +34,14 @@ type Step =
 
 type Steps = List<Step> where it.size <= 20
 
-data Spot { place: Place, name: Text }
+data Place { folder: Folder, name: Text }
 
 // What the disk knows a file by. With birth times, the name is no part of it.
 data Identity { inode: Int, name: Text? }
 
 // A file as the sorter last saw it, and what has happened to it since.
 data LastSeen {
-  spot: Spot,
+  place: Place,
   identity: Identity,
   was_unsorted: Bool,
   was_at_last_look: Bool = true,
@@ -51,7 +51,7 @@ data LastSeen {
 }
 
 data File {
-  spot: Spot,
+  place: Place,
   contents: Text,
   is_unsorted: Bool = true,  // Nobody has moved it from the downloads folder.
   is_deleted: Bool = false,
@@ -67,8 +67,8 @@ data Partial { name: Text, final_name: Text }
 data Line {
   file: Int,
   name: Text,
-  put: Spot,
-  last_seen: Spot?,
+  put: Place,
+  last_seen: Place?,
   is_undone: Bool = false,
   is_touched: Bool = false,
   was_seen_away: Bool = false,  // A look didn't find it in that folder.
@@ -92,15 +92,15 @@ fn Fetcher.partial_for(self, final_name: Str) -> Partial {
   Partial { name, final_name }
 }
 
-fn Spot.path(self) -> Path { "./{@place.folder}/{@name}" }
+fn Place.path(self) -> Path { "./{@folder.label}/{@name}" }
 
-fn Spot.label(self) -> Text { "{@place.folder}/{@name}" }
+fn Place.label(self) -> Text { "{@folder.label}/{@name}" }
 
 fn Line.describe(self) -> Text {
   move = "{@name} -> {@put.label()}"
   if @is_undone { return "{move}  (undone)" }
-  spot = @last_seen else return "{move}  (gone)"
-  if spot == @put { move } else { "{move}  (now {spot.label()})" }
+  place = @last_seen else return "{move}  (gone)"
+  if place == @put { move } else { "{move}  (now {place.label()})" }
 }
 
 fn Line.reason_to_leave(self) -> Str? {
@@ -109,15 +109,15 @@ fn Line.reason_to_leave(self) -> Str? {
   if @is_touched { "changed" } else { none }
 }
 
-fn is_between_disks(from: Place, to: Place) -> Bool { (from is :pictures) != (to is :pictures) }
+fn is_between_disks(from: Folder, to: Folder) -> Bool { (from is :pictures) != (to is :pictures) }
 
-fn File.is_in_sight(self) -> Bool { not @is_deleted and @spot.place.is_watched }
+fn File.is_in_sight(self) -> Bool { not @is_deleted and @place.folder.is_watched }
 
 // Where the sorter should move the file now, if anywhere.
-fn Model.destination(self, file: File) -> Place? {
+fn Model.destination(self, file: File) -> Folder? {
   if file.is_deleted or not file.is_unsorted or file.contents.is_empty() { return none }
-  if @partials.any(partial => partial.final_name == file.spot.name) { return none }
-  if file.spot.name.ends_with(".jpg") { return :pictures }
+  if @partials.any(partial => partial.final_name == file.place.name) { return none }
+  if file.place.name.ends_with(".jpg") { return :pictures }
   if file.contents.starts_with("%PDF") { :documents } else { none }
 }
 
@@ -127,25 +127,25 @@ fn Model.spell(self, name: Name, number: Int) -> Text {
   if name is :b_jpg { "b{unique_part}.jpg" } else { "a{unique_part}" }
 }
 
-fn Model.is_taken(self, spot: Spot) -> Bool {
-  @files.any(file => not file.is_deleted and file.spot == spot)
+fn Model.is_taken(self, place: Place) -> Bool {
+  @files.any(file => not file.is_deleted and file.place == place)
 }
 
-fn Model.free_spot(self, place: Place, name: Str) -> Spot {
+fn Model.free_place(self, folder: Folder, name: Str) -> Place {
   (stem, extension) = if name.strip_suffix(".jpg") is some(stem) {
     (stem, ".jpg")
   } else {
     (name, "")
   }
 
-  var spot = Spot { place, name }, number = 1
-  while @is_taken(spot)
-      or (place is :downloads and @partials.any(partial => partial.final_name == spot.name)) {
+  var place = Place { folder, name }, number = 1
+  while @is_taken(place)
+      or (folder is :downloads and @partials.any(partial => partial.final_name == place.name)) {
     number += 1
-    spot.name = "{stem} ({number}){extension}"
+    place.name = "{stem} ({number}){extension}"
   }
 
-  spot
+  place
 }
 
 // Returns the position of a file that still exists.
@@ -176,24 +176,24 @@ fn Model.change_for(self, step: Step, number: Int) -> Change? {
   match step {
     :stop_or_start | :undo | :begin(_, _) | :discard(_) => none
     :download(name, kind) => {
-      spot = Spot { place: :downloads, name: @spell(name, number) }
-      if @is_taken(spot) { return none }
+      place = Place { folder: :downloads, name: @spell(name, number) }
+      if @is_taken(place) { return none }
       contents = match kind {
         :pdf => "%PDF {number}"
         :text => "text {number}"
         :empty => ""
       }
 
-      Change { at: @files.size, before: none, after: File { spot, contents } }
+      Change { at: @files.size, before: none, after: File { place, contents } }
     }
     :finish(choice) => {
       finished = try @pick_partial(choice)
-      spot = Spot { place: :downloads, name: finished.final_name }
-      at = @files.find_where(file => not file.is_deleted and file.spot == spot) else @files.size
+      place = Place { folder: :downloads, name: finished.final_name }
+      at = @files.find_where(file => not file.is_deleted and file.place == place) else @files.size
       before = @files.get(at)
       after = match before {
         some(placeholder) => try @file_after(placeholder, :save, number)
-        none => File { spot, contents: "%PDF {number}" }
+        none => File { place, contents: "%PDF {number}" }
       }
 
       Change { at, before, after, is_replaced: true, finished }
@@ -201,7 +201,7 @@ fn Model.change_for(self, step: Step, number: Int) -> Change? {
     :act(choice, action) => {
       at = try @pick(choice)
       after = try @file_after(@files[at], action, number)
-      if after.spot != @files[at].spot and @is_taken(after.spot) { return none }
+      if after.place != @files[at].place and @is_taken(after.place) { return none }
       Change { at, before: @files[at], after, is_replaced: action is :save }
     }
   }
@@ -210,16 +210,16 @@ fn Model.change_for(self, step: Step, number: Int) -> Change? {
 fn Model.file_after(self, before: File, action: Action, number: Int) -> File? {
   var file = before
   match action {
-    :drag(to) => (file.spot.place, file.is_unsorted) = (to, false)
-    :rename(name) => file.spot.name = @spell(name, number)
+    :drag(to) => (file.place.folder, file.is_unsorted) = (to, false)
+    :rename(name) => file.place.name = @spell(name, number)
     :edit_in_place | :save => file.contents = "%PDF {number}"
     :delete => file.is_deleted = true
   }
 
-  if action is :drag(_) | :rename(_) and file.spot == before.spot { return none }
+  if action is :drag(_) | :rename(_) and file.place == before.place { return none }
 
   // An empty file with a new identity is like any other.
-  is_renewed = action is :rename(_) or is_between_disks(before.spot.place, file.spot.place)
+  is_renewed = action is :rename(_) or is_between_disks(before.place.folder, file.place.folder)
   if before.contents.is_empty() and is_renewed { return none }
 
   // Out of sight, an edit and a change of disks leave nothing to know a file by.
@@ -228,8 +228,8 @@ fn Model.file_after(self, before: File, action: Action, number: Int) -> File? {
 
   if edit file.seen is some(seen) {
     if is_edited { seen.is_edited = true }
-    if file.spot != before.spot { seen.is_moved = true }
-    if action is :save or is_between_disks(before.spot.place, file.spot.place) {
+    if file.place != before.place { seen.is_moved = true }
+    if action is :save or is_between_disks(before.place.folder, file.place.folder) {
       seen.has_new_inode = true
     }
   }
@@ -264,8 +264,8 @@ fn Model.can_be_told(self) -> Bool {
 fn File.is_traceable(self) -> Bool {
   seen = @seen else return @is_unsorted
   is_back =
-    seen.was_unsorted and seen.was_at_last_look and not @is_unsorted and @spot.place is :downloads
-  looks_renamed = is_back and @spot != seen.spot
+    seen.was_unsorted and seen.was_at_last_look and not @is_unsorted and @place.folder is :downloads
+  looks_renamed = is_back and @place != seen.place
   not looks_renamed and not (seen.is_moved and seen.is_edited)
 }
 
@@ -278,19 +278,19 @@ fn Model.may_confuse(self, file: File, other: File) -> Bool {
   is_new = file.seen?.has_new_inode else true
   if @kind is :reusing_inodes and is_missing and is_new and file.is_unsorted { return true }
 
-  has_taken_name = file.spot.name == last.spot.name and (is_new or file.seen?.spot != file.spot)
-  may_be_backup = other.spot.place == file.spot.place and other.spot != last.spot
+  has_taken_name = file.place.name == last.place.name and (is_new or file.seen?.place != file.place)
+  may_be_backup = other.place.folder == file.place.folder and other.place != last.place
   has_taken_name and (is_missing or may_be_backup)
 }
 
-fn Model.identity_at(self, spot: Spot) -> Identity {
-  inode = machine.metadata_of(spot.path()).inode
-  Identity { inode, name: if @kind is :with_birth_times { none } else { some(spot.name) } }
+fn Model.identity_at(self, place: Place) -> Identity {
+  inode = machine.metadata_of(place.path()).inode
+  Identity { inode, name: if @kind is :with_birth_times { none } else { some(place.name) } }
 }
 
 fn Model.note_seen(edit self, at: Int) {
   file = @files[at]
-  identity = @identity_at(file.spot)
+  identity = @identity_at(file.place)
 
   // A file with an identity that had gone may have been taken away and brought back.
   if file.seen?.identity != identity and file.identities.has(identity) {
@@ -298,20 +298,20 @@ fn Model.note_seen(edit self, at: Int) {
   }
 
   // So may one that was only renamed, and then renamed back.
-  if file.seen is some(seen) and seen.is_moved and seen.spot == file.spot {
+  if file.seen is some(seen) and seen.is_moved and seen.place == file.place {
     @files[at].is_unsorted = false
   }
 
   @files[at].identities.push(identity)
-  @files[at].seen = LastSeen { spot: file.spot, identity, was_unsorted: @files[at].is_unsorted }
+  @files[at].seen = LastSeen { place: file.place, identity, was_unsorted: @files[at].is_unsorted }
 }
 
 // Records the owner's moves, as the sorter should when it looks at the folders.
 fn Model.look(edit self) {
   for edit line in @lines {
     file = @files[line.file]
-    line.last_seen = if file.is_in_sight() { some(file.spot) } else { none }
-    if line.last_seen?.place != line.put.place { line.was_seen_away = true }
+    line.last_seen = if file.is_in_sight() { some(file.place) } else { none }
+    if line.last_seen?.folder != line.put.folder { line.was_seen_away = true }
   }
 
   for at in 0..@files.size {
@@ -321,11 +321,11 @@ fn Model.look(edit self) {
     }
 
     file = @files[at]
-    if file.seen is some(seen) and seen.spot.place != file.spot.place {
+    if file.seen is some(seen) and seen.place.folder != file.place.folder {
       // A file that comes back with a new identity looks like one that was fetched again.
-      if seen.was_at_last_look or seen.identity == @identity_at(file.spot) {
-        route = "{seen.spot.place.folder} -> {file.spot.place.folder}"
-        @files[at].correction = "{route}  {file.spot.name} ({file.contents.size} bytes)"
+      if seen.was_at_last_look or seen.identity == @identity_at(file.place) {
+        route = "{seen.place.folder.label} -> {file.place.folder.label}"
+        @files[at].correction = "{route}  {file.place.name} ({file.contents.size} bytes)"
         @files[at].recent_correction = @files[at].correction
       }
     }
@@ -335,20 +335,20 @@ fn Model.look(edit self) {
 }
 
 fn Model.sort(edit self) {
-  for at in List.filled_by(@files.size, at => at).sorted_by(at => copy @files[at].spot.name) {
+  for at in List.filled_by(@files.size, at => at).sorted_by(at => copy @files[at].place.name) {
     file = @files[at]
-    place = @destination(file) else continue
-    (@files[at].spot, @files[at].is_unsorted) = (@free_spot(place, file.spot.name), false)
+    folder = @destination(file) else continue
+    (@files[at].place, @files[at].is_unsorted) = (@free_place(folder, file.place.name), false)
     @note_seen(at)
-    put = @files[at].spot
-    @lines.push(Line { file: at, name: file.spot.name, put, last_seen: put })
+    put = @files[at].place
+    @lines.push(Line { file: at, name: file.place.name, put, last_seen: put })
   }
 }
 
 // Undoes every move, in the model and on the machine.
 fn Model.undo(edit self) {
   @look()
-  var expected = "", undone = List<Int>(), removed = List<Spot>()
+  var expected = "", undone = List<Int>(), removed = List<Place>()
   for at in 0..@lines.size {
     line = @lines[at]
     if line.is_undone { continue }
@@ -357,10 +357,10 @@ fn Model.undo(edit self) {
       continue
     }
 
-    if line.put.place is :pictures { removed.push(line.put) }
-    spot = @free_spot(:downloads, line.name)
-    (@files[line.file].spot, @lines[at].is_undone) = (spot, true)
-    expected += "{line.put.label()} -> {spot.name}\n"
+    if line.put.folder is :pictures { removed.push(line.put) }
+    place = @free_place(:downloads, line.name)
+    (@files[line.file].place, @lines[at].is_undone) = (place, true)
+    expected += "{line.put.label()} -> {place.name}\n"
     undone.push(line.file)
   }
 
@@ -376,13 +376,13 @@ fn Model.undo(edit self) {
 
 fn Model.expect_to_match_machine(self) {
   existing = @files.filter(file => not file.is_deleted)
-  for place in Place.all {
-    here = existing.filter(file => file.spot.place == place)
+  for folder in Folder.all {
+    here = existing.filter(file => file.place.folder == folder)
     on_machine(() => {
-      names = io.list_names("./{place.folder}").filter(name => name != keepsakes)
-      partials = if place is :downloads { @partials.map(partial => partial.name) } else { [] }
-      expect names == (here.map(file => file.spot.name) + partials).sorted()
-      for file in here { expect io.read_text(file.spot.path()) == file.contents }
+      names = io.list_names("./{folder.label}").filter(name => name != keepsakes)
+      partials = if folder is :downloads { @partials.map(partial => partial.name) } else { [] }
+      expect names == (here.map(file => file.place.name) + partials).sorted()
+      for file in here { expect io.read_text(file.place.path()) == file.contents }
     })
   }
 
@@ -395,10 +395,10 @@ fn Model.expect_to_match_machine(self) {
 }
 
 // Gives the sorter time to act, if it's on, and compares the machine with the model.
-fn Model.settle(edit self, is_on: Bool) {
+fn Model.wait_and_compare(edit self, is_on: Bool) {
   if is_on { @look() }
   for file in @files {
-    if is_on and @destination(file) == :pictures { @keep_inode(file.spot) }
+    if is_on and @destination(file) == :pictures { @keep_inode(file.place) }
   }
 
   wait(10s)
@@ -410,25 +410,25 @@ fn Model.settle(edit self, is_on: Bool) {
 const keepsakes = "keepsakes"
 
 // Links a file that's about to go into an unwatched subfolder, so that no other can get its inode.
-fn Model.keep_inode(self, spot: Spot) {
+fn Model.keep_inode(self, place: Place) {
   if @kind is :reusing_inodes { return }
-  folder: Path = "./{spot.place.folder}/{keepsakes}"
-  link: Path = "{folder}/{@identity_at(spot).inode}"
+  folder: Path = "./{place.folder.label}/{keepsakes}"
+  link: Path = "{folder}/{@identity_at(place).inode}"
   on_machine(() => {
     io.make_folders(folder)
-    file_details.make_hard_link(spot.path(), link)
+    file_details.make_hard_link(place.path(), link)
   })
 }
 
 // A link would count as a change, so the inodes that an undo frees are held open, and then used up.
-fn Model.run_undo(self, removed: [Spot]) -> CommandResult {
+fn Model.run_undo(self, removed: [Place]) -> CommandResult {
   var printed = CommandResult {}, inodes = Set<Int>()
   folder: Path = "Pictures/{keepsakes}"
   on_machine(() => {
     io.make_folders(folder)
     var held = List<io.File>()
-    for spot in removed {
-      if @kind is not :reusing_inodes { held.push(io.open(spot.path())) }
+    for place in removed {
+      if @kind is not :reusing_inodes { held.push(io.open(place.path())) }
     }
 
     printed = run_command("undo {machine.watched_names.join(" ")} --name *")
@@ -450,22 +450,22 @@ fn Model.make_on_machine(self, change: Change) {
   if change.before is some(before) {
     if after.is_deleted
         or change.is_replaced
-        or is_between_disks(before.spot.place, after.spot.place) {
-      @keep_inode(before.spot)
+        or is_between_disks(before.place.folder, after.place.folder) {
+      @keep_inode(before.place)
     }
 
-    if after.is_deleted { return on_machine(() => io.remove(before.spot.path())) }
-    if after.spot != before.spot { return machine.drag(before.spot.path(), after.spot.path()) }
+    if after.is_deleted { return on_machine(() => io.remove(before.place.path())) }
+    if after.place != before.place { return machine.drag(before.place.path(), after.place.path()) }
   }
 
   on_machine(() => {
     if change.finished is some(partial) {
       io.save("Downloads/{partial.name}", after.contents)
-      io.rename("Downloads/{partial.name}", after.spot.path())
+      io.rename("Downloads/{partial.name}", after.place.path())
     } else if change.before is none or change.is_replaced {
-      io.save(after.spot.path(), after.contents)  // This renames a new file over any that's there.
+      io.save(after.place.path(), after.contents)  // This renames a new file over any that's there.
     } else {
-      io.open_to_write(after.spot.path()).write_at(0, after.contents)
+      io.open_to_write(after.place.path()).write_at(0, after.contents)
     }
   })
 }
@@ -503,17 +503,17 @@ fn play(kind: DiskKind, steps: [Step]) {
         and model.change_for(step, number) is some(change)
         and not model.with_change(change).can_be_told() {
       process = commands.start_watching()
-      model.settle(is_on: true)
+      model.wait_and_compare(is_on: true)
     }
 
     model.take_step(step, number)
-    model.settle(is_on: process is not none)
+    model.wait_and_compare(is_on: process is not none)
   }
 
   // Whatever was done while the sorter was off has to be noticed too.
   if process is none {
     _ = commands.start_watching()
-    model.settle(is_on: true)
+    model.wait_and_compare(is_on: true)
   }
 }
 

@@ -193,7 +193,7 @@ test "a filed file that can't be read hasn't gone, for its namesake or for its c
   })
 }
 
-test "a download that couldn't be read is sorted, though its twin was filed meanwhile"
+test "a download that couldn't be read is sorted, though its lookalike was filed meanwhile"
     with scenarios {
   with_faulty_disk(each(DiskKind.all), () => {
     for name in ["a", "b"] { write_file("Downloads/{name}", "%PDF") }

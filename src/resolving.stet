@@ -1,10 +1,12 @@
 // Works out how each announced move ended, from the notes on its progress and from a look.
 part of ledger
 
-// What a look could see. It says nothing of a hidden place, or of a folder that isn't watched.
-pub data Scope { watched: Set<Text>, hidden: Set<Place> }
+// What a look could see. It says nothing of a blind spot, or of a folder that isn't watched.
+pub data Scope { watched: Set<Text>, blind_spots: Set<Place> }
 
-fn Scope.shows(self, place: Place) -> Bool { @watched.has(place.folder) and not @hidden.has(place) }
+fn Scope.shows(self, place: Place) -> Bool {
+  @watched.has(place.folder) and not @blind_spots.has(place)
+}
 
 // The positions of a look's files.
 data Index {
@@ -47,7 +49,7 @@ pub fn Ledger.moves(self) -> Map<Int, Move> {
   made
 }
 
-// Where each move that was begun and isn't settled was taking its file.
+// Where each move that was begun and isn't resolved was taking its file.
 fn Ledger.targets(self) -> Map<FileId, Place> {
   Map.of_pairs(@history.filter_map((_, move) => {
     if move.stage is :filed | :undone { return none }
@@ -78,7 +80,7 @@ fn Ledger.progress_of(self, move: Move) -> Progress? {
 }
 
 // Takes the next look before `note_returns` and `observe` do.
-pub fn Ledger.settle_moves(edit self, look: [Sighting], scope: Scope) {
+pub fn Ledger.resolve_moves(edit self, look: [Sighting], scope: Scope) {
   pending = @moves_at(:filing)
   if pending.is_empty() { return }
   var index = @index(look, scope), unmade = Set<Int>()
