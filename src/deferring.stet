@@ -31,15 +31,12 @@ pub fn Ledger.defer_doubts(
 
   // That a download has left its folder is sure, wherever it went.
   here = look.filter(seen => seen.folder == downloads)
-  (ids, outlines) = (
-    Set.of(here.map(seen => seen.id)),
-    Set.of(here.map(seen => seen.fingerprint().without_opening())),
-  )
+  (ids, outlines) = (Set.of(here.map(seen => seen.id)), Set.of(here.map(seen => seen.outline())))
   for id in deferred {
     if edit @entries.get(id) is some(entry)
         and entry.standing is :fresh
         and not ids.has(id)
-        and not outlines.has(entry.fingerprint.without_opening()) {
+        and not outlines.has(entry.fingerprint.outline()) {
       entry.standing = :away
     }
   }
@@ -54,6 +51,7 @@ data Doubts {
   names: Set<Text> = Set(),
   inodes: Set<Int> = Set(),
   fingerprints: Set<Fingerprint> = Set(),
+  outlines: Set<Outline> = Set(),  // of those that have never been read
 }
 
 fn Doubts.add(edit self, id: FileId, known: Entry?) {
@@ -61,7 +59,12 @@ fn Doubts.add(edit self, id: FileId, known: Entry?) {
   entry = known else return
   @names.add(entry.name)
   @inodes.add(id.inode())
-  if entry.fingerprint.size > 0 { @fingerprints.add(entry.fingerprint) }
+  if entry.fingerprint.size <= 0 { return }
+  if entry.fingerprint.opening_hash is none {
+    @outlines.add(entry.fingerprint.outline())
+  } else {
+    @fingerprints.add(entry.fingerprint)
+  }
 }
 
 fn Doubts.may_concern(self, seen: Sighting) -> Bool {
@@ -69,7 +72,7 @@ fn Doubts.may_concern(self, seen: Sighting) -> Bool {
     or @names.has(seen.facts.name)
     or @inodes.has(seen.inode())
     or @fingerprints.has(seen.fingerprint())
-    or @fingerprints.has(seen.fingerprint().without_opening())
+    or @outlines.has(seen.outline())
 }
 
 // The file itself may be in a folder that's left out if this is a link to it, or another file that

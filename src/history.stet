@@ -138,12 +138,7 @@ pub fn Move.is_unchanged_in(self, seen: Sighting) -> Bool {
 
 // Whether it may be the file or a copy of it, as far as either could be read.
 pub fn Move.resembles(self, seen: Sighting) -> Bool {
-  other = seen.fingerprint()
-  if seen.is_read() {
-    other == @fingerprint or other.without_opening() == @fingerprint
-  } else {
-    other.without_opening() == @fingerprint.without_opening()
-  }
+  if seen.is_read() { @fingerprint.fits(seen) } else { @fingerprint.outline() == seen.outline() }
 }
 
 // Whether it's the file itself, and not a copy or another of its names.

@@ -11,7 +11,7 @@ import ./corrections { Correction }
 import ./departures { Departures }
 import ./history { Move, News, Selection, Stage }
 import ./rules { Facts }
-import ./sightings { FileId, Fingerprint, Place, Sighting }
+import ./sightings { FileId, Fingerprint, Outline, Place, Sighting }
 
 // An editor's save or a move between disks replaces a file with a new one. This is how long it may
 // take for the new one to appear, once the old one has gone.

@@ -284,7 +284,7 @@ fn Entry.is_only_touched(self, seen: Sighting) -> Bool {
   @changed is some(earlier)
     and seen.changed != earlier
     and seen.changed != seen.modified
-    and (seen.fingerprint() == @fingerprint or seen.fingerprint().without_opening() == @fingerprint)
+    and @fingerprint.fits(seen)
 }
 
 fn Ledger.is_unmoved(self, seen: Sighting) -> Bool {

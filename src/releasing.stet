@@ -34,8 +34,7 @@ pub fn Ledger.resolve_undos(edit self, look: [Sighting], scope: Scope) {
   pending = @moves_at(:undoing)
   if pending.is_empty() { return }
   var index = @index(look, scope), new_ids = Map<FileId, FileId>()
-  newcomers =
-    Set.of(index.unexplained.map(at => (look[at].folder, look[at].fingerprint().without_opening())))
+  newcomers = Set.of(index.unexplained.map(at => (look[at].folder, look[at].outline())))
   for (number, move) in pending {
     invariant @keeps_lines_of(old self)
     invariant every id: FileId {
@@ -46,7 +45,7 @@ pub fn Ledger.resolve_undos(edit self, look: [Sighting], scope: Scope) {
     if not scope.shows(move.to) and @progress_of(move)?.may_have_set_aside() == true { continue }
 
     found = @trace(move, move.to, move.from, look, scope, edit index) else continue
-    has_lookalike = newcomers.has((move.from.folder, move.fingerprint.without_opening()))
+    has_lookalike = newcomers.has((move.from.folder, move.fingerprint.outline()))
     if found.is_made and found.arrival is some(at) { new_ids[move.file] = look[at].id }
     @move_entry_back(move, found, look, has_lookalike)
     changed = @changed_by_undo(move, look, index) else move.changed

@@ -65,9 +65,9 @@ pub fn Ledger.unfinished_targets(self) -> List<Place> {
 
 // Where the file with this inode, size and time was last seen, or was being sent under that name.
 pub fn Ledger.last_place_of(self, stat: system.Stat) -> Place? {
-  outline = Fingerprint.outline(stat.size, stat.modified)
+  outline = Outline.new(stat.size, stat.modified)
   known = @entries.filter_map((id, entry) => {
-    is_match = id.inode() == stat.inode and entry.fingerprint.without_opening() == outline
+    is_match = id.inode() == stat.inode and entry.fingerprint.outline() == outline
     if is_match { some(entry) } else { none }
   })
 

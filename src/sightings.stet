@@ -42,15 +42,22 @@ pub fn FileId.file(self) -> FileId {
   }
 }
 
-// What a copy has in common with its original. A move between disks makes such a copy.
-pub data Fingerprint { size: Int, rough_time: FileTime, opening_hash: u64? }
+// A file's size and time, which are all that can be known of it without reading it.
+pub data Outline { size: Int, rough_time: FileTime }
 
-pub fn Fingerprint.outline(size: Int, modified: FileTime) -> Fingerprint {
-  Fingerprint { size, rough_time: roughly(modified), opening_hash: none }
+pub fn Outline.new(size: Int, modified: FileTime) -> Outline {
+  Outline { size, rough_time: roughly(modified) }
 }
 
-pub fn Fingerprint.without_opening(self) -> Fingerprint {
-  Fingerprint { ..self, opening_hash: none }
+// What a copy has in common with its original. A move between disks makes such a copy. There's no
+// hash if the file couldn't be read.
+pub data Fingerprint { size: Int, rough_time: FileTime, opening_hash: u64? }
+
+pub fn Fingerprint.outline(self) -> Outline { Outline { size: @size, rough_time: @rough_time } }
+
+// Whether the file matches all that this knows.
+pub fn Fingerprint.fits(self, seen: Sighting) -> Bool {
+  if @opening_hash is none { @outline() == seen.outline() } else { self == seen.fingerprint() }
 }
 
 pub Fingerprint is Bytes {
@@ -98,6 +105,8 @@ pub fn Sighting.is_read(self) -> Bool { @contents is :was_read }
 pub fn Sighting.unread_id(self) -> FileId { :unread(@inode(), @modified) }
 
 pub fn Sighting.place(self) -> Place { Place { folder: @folder, name: @facts.name } }
+
+pub fn Sighting.outline(self) -> Outline { Outline.new(@facts.size, @modified) }
 
 pub fn Sighting.fingerprint(self) -> Fingerprint {
   Fingerprint {

@@ -36,20 +36,20 @@ fn Ledger.note_real_id(edit self, unread_id: FileId, id: FileId) {
 
 fn Ledger.guess_files(self, edit look: List<Sighting>, departed: Set<Text>) {
   // A file that had gone is left alone anyway, and by now its inode may be another's.
-  var by_inode = Map<Int, List<FileId>>(), sent = Map<(Text, Fingerprint), Fingerprint>()
+  var by_inode = Map<Int, List<FileId>>(), sent = Map<(Text, Outline), Fingerprint>()
   for id, entry in @entries {
     if not entry.is_gone() { by_inode.get_or_insert(id.inode(), []).push(id) }
     if entry.is_announced() {
-      sent[(entry.expected_folder(), entry.fingerprint.without_opening())] = entry.fingerprint
+      sent[(entry.expected_folder(), entry.fingerprint.outline())] = entry.fingerprint
     }
   }
 
   returning = Map.of(@moves_at(:undoing), ((_, move)) => (@target_of(move, move.from), move))
   for edit seen in look {
     if seen.is_read() { continue }
-    outline = seen.fingerprint()
+    outline = seen.outline()
     known = by_inode.get(seen.inode()) else []
-    if known.first_where(id => @entries[id].fingerprint.without_opening() == outline) is some(id) {
+    if known.first_where(id => @entries[id].fingerprint.outline() == outline) is some(id) {
       (seen.id, seen.contents) = (id, :unread(@entries[id].fingerprint.opening_hash))
     } else if returning.get(seen.place()) is some(move) and move.resembles(seen) {
       // It's an undo's copy. With no birth times, it may have the id that it had as a download.
