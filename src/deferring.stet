@@ -78,7 +78,7 @@ fn Doubts.may_concern(self, seen: Sighting) -> Bool {
 // The file itself may be in a folder that's left out if this is a link to it, or another file that
 // has got its id on a disk with no birth times.
 fn Entry.is_surely(self, seen: Sighting, watched: Set<Text>) -> Bool {
-  folder = @last_place().folder
+  folder = @confirmed_place().folder
   may_be_another =
     seen.has_links or (seen.id is :named(_, _) and seen.fingerprint() != @fingerprint)
   watched.has(folder) and (seen.folder == folder or not may_be_another)

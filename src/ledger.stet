@@ -2,7 +2,7 @@
 //
 // It learns of moves by comparing each look at the folders with the one before, and not from the
 // system's events. So it works the same after lost events, a crash, or a week of not running.
-part deferring, following, learning, linking, recognizing, releasing, resolving, unread
+part deferring, entries, following, learning, linking, recognizing, releasing, resolving, unread
 
 import bytes { Bytes }
 import system { FileTime }
@@ -16,25 +16,6 @@ import ./sightings { FileId, Fingerprint, Outline, Place, Sighting }
 // An editor's save or a move between disks replaces a file with a new one. This is how long it may
 // take for the new one to appear, once the old one has gone.
 const replacement_time = 5s
-
-type Standing =
-  | fresh  // It arrived in the downloads folder, and nobody has moved it.
-  | filing(to: Text, changed: FileTime)  // The sorter is about to move it, or may have.
-  | filed(to: Text)  // The sorter has moved it since the last look.
-  | placed  // It's where somebody put it.
-  | copied(original: FileId)  // It's placed, and may be the first half of a move between disks.
-  | away  // An undo found that it had left the downloads folder, and couldn't see where it went.
-  | gone(since: Moment)  // It was deleted, or is somewhere that isn't watched.
-
-data Entry {
-  folder: Text,
-  name: Text,
-  fingerprint: Fingerprint,
-  standing: Standing,
-  changed: FileTime? = none,  // its ctime, which older ledgers don't have
-  // The sorter has removed this name, so if its id turns up again, that's another.
-  is_copied_away: Bool = false,
-}
 
 pub type Ledger {
   entries: Map<FileId, Entry> = Map(),
@@ -348,54 +329,5 @@ fn Ledger.mark_departed(
     if present.has(id) or deferred.has(id) or entry.is_gone() { continue }
     entry.folder = entry.expected_folder()
     entry.standing = :gone(now)
-  }
-}
-
-fn Entry.new(seen: Sighting, standing: Standing) -> Entry {
-  Entry {
-    folder: seen.folder,
-    name: seen.facts.name,
-    fingerprint: seen.fingerprint(),
-    standing,
-    changed: seen.changed,
-  }
-}
-
-fn Entry.is_announced(self) -> Bool { @standing is :filing(_, _) | :filed(_) }
-
-fn Entry.is_bound_for(self, folder: Str) -> Bool {
-  @is_announced() and @expected_folder() == folder
-}
-
-// Whether the owner or the sorter has put it somewhere, or may have.
-fn Entry.is_put_away(self) -> Bool { @standing is not :fresh | :away | :gone(_) }
-
-fn Entry.is_gone(self) -> Bool { @standing is :gone(_) }
-
-fn Entry.last_seen(self, now: Moment) -> Moment {
-  if @standing is :gone(since) { since } else { now }
-}
-
-// Whether it was there a moment ago, or may have been.
-fn Entry.is_recent(self, now: Moment) -> Bool { now - @last_seen(now) <= replacement_time }
-
-fn Entry.is_at(self, seen: Sighting) -> Bool { seen.folder == @folder and seen.facts.name == @name }
-
-fn Entry.expected_folder(self) -> Text {
-  if @standing is :filing(to, _) | :filed(to) { to } else { @folder }
-}
-
-fn Entry.likeness(self, seen: Sighting) -> (Bool, Bool) {
-  (seen.folder == @expected_folder(), seen.facts.name == @name)
-}
-
-fn Entry.standing_after(self, seen: Sighting) -> Standing {
-  if seen.folder != @folder { return :placed }
-  match @standing {
-    // Either the sorter was stopped before it could move the file, or the owner has already dragged
-    // it back. Only the ctime can tell which.
-    :filing(_, changed) => if seen.changed == changed { :fresh } else { :placed }
-    :fresh => :fresh
-    :filed(_) | :placed | :copied(_) | :away | :gone(_) => :placed
   }
 }

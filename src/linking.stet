@@ -44,7 +44,7 @@ fn Ledger.match_names(
   here = Set.of(places)
   for id in known {
     entry = @entries[id]
-    place = Place { folder: entry.folder, name: entry.name }
+    place = entry.seen_place()
     if targets.get(id) is some(target)
         and here.has(target)
         and (@attempts[id].is_done() or not here.has(place)) {
@@ -58,15 +58,15 @@ fn Ledger.match_names(
     }
   }
 
-  // A name that has left one place is the new one that's most like it, or else the first.
+  // A name that has left one place is the new one that's nearest to it, or else the first.
   var unmatched = places.filter(place => not matched.has(place))
   has_live_name = not matched.is_empty() or not missing.is_empty()
-  for wanted in [(true, false), (false, true), (false, false)] {
+  for least in [Nearness.same_folder, :same_name, :elsewhere] {
     for id in copy missing {
       entry = @entries[id]
-      at = unmatched.find_where(place => {
-        (place.folder == entry.expected_folder(), place.name == entry.name) >= wanted
-      }) else continue
+      at = unmatched.find_where(
+        place => entry.nearness(place.folder, place.name).rank >= least.rank
+      ) else continue
 
       matched[unmatched.remove(at)] = id
       missing.retain(other => other != id)
@@ -74,14 +74,13 @@ fn Ledger.match_names(
   }
 
   // Beside a name that's still here, any other is a new link, unless it's back where it had been.
-  var gone = known.filter(id => @entries[id].is_gone() and not @entries[id].is_copied_away)
+  var gone = known.filter_map(id => @gone_name(id))
   var count = known.size
   for place in unmatched {
-    likeliest = gone.find_max_by(
-      id => (@entries[id].last_place() == place, @entries[id].last_seen(Moment.epoch()))
-    )
-    if likeliest is some(at) and (not has_live_name or @entries[gone[at]].last_place() == place) {
-      matched[place] = gone.remove(at)
+    // The likeliest is one that was in this place, and then the last to go.
+    likeliest = gone.find_max_by(name => (name.place == place, name.since))
+    if likeliest is some(at) and (not has_live_name or gone[at].place == place) {
+      matched[place] = gone.remove(at).id
     } else {
       matched[place] = file.link(count)
       count += 1
@@ -89,4 +88,13 @@ fn Ledger.match_names(
   }
 
   matched
+}
+
+// A name that has gone, and may come back.
+data GoneName { id: FileId, place: Place, since: Moment }
+
+fn Ledger.gone_name(self, id: FileId) -> GoneName? {
+  entry = @entries[id]
+  :gone(since) = entry.standing else return none
+  if entry.is_copied_away { none } else { GoneName { id, place: entry.seen_place(), since } }
 }

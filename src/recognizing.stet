@@ -61,7 +61,7 @@ fn Ledger.one_sighting_each(self, look: [Sighting]) -> Map<FileId, Sighting> {
   for seen in look {
     if present.get(seen.id) is some(rival) {
       entry = @entries.get(seen.id) else continue
-      if entry.likeness(seen) <= entry.likeness(rival) { continue }
+      if entry.nearness_of(seen).rank <= entry.nearness_of(rival).rank { continue }
     }
 
     present[seen.id] = seen
@@ -155,7 +155,8 @@ fn Ledger.choose_original(
   candidates.max_by(id => {
     entry = @entries[id]
     is_linked = seen.has_links and id.inode() == seen.inode()
-    (entry.last_seen(now), not present.has(id), is_linked, entry.likeness(seen), not id.is_link())
+    nearness = entry.nearness_of(seen).rank
+    (entry.last_seen(now), not present.has(id), is_linked, nearness, not id.is_link())
   })
 }
 
@@ -226,11 +227,11 @@ fn Ledger.find_heirs(
     // An earlier copy is no part of the sorter's move.
     if entry.is_announced() and not originals.has(id) { continue }
 
-    folder = entry.expected_folder()
+    place = entry.expected_place()
 
     // A known file can only be in the place of a deferred one if an undo has put it there.
-    was_saved_over = seen.folder != folder
-      and occupants.get(Place { folder, name: entry.name }) is some(occupant)
+    was_saved_over = seen.folder != place.folder
+      and occupants.get(place) is some(occupant)
       and (entry.is_gone() or not @is_unmoved(present[occupant]))
     is_newest = if heirs.get(original) is some(rival) {
       rank(seen, original) > rank(rival, original)

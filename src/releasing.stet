@@ -87,7 +87,7 @@ fn Ledger.move_entry_back(
 
   arrival = look[found.arrival else return]
   if found.is_made {
-    @entries[move.file].standing = :gone(Moment.epoch())  // It leaves no vacancy.
+    @entries[move.file].retire()
     @entries[arrival.id] = Entry.new(arrival, if found.is_untouched { :fresh } else { :placed })
   } else if found.has_stayed and arrival.id != move.file {
     @entries[arrival.id] = Entry.new(arrival, :placed)  // It's no half of a move of the owner's.

@@ -63,8 +63,8 @@ pub fn Ledger.unfinished_targets(self) -> List<Place> {
   @targets().filter_map((id, place) => if @attempts[id].is_done() { none } else { some(place) })
 }
 
-// Where the file with this inode, size and time was last seen, or was being sent under that name.
-pub fn Ledger.last_place_of(self, stat: system.Stat) -> Place? {
+// Where the file with this inode, size and time belongs.
+pub fn Ledger.expected_place_of(self, stat: system.Stat) -> Place? {
   outline = Outline.new(stat.size, stat.modified)
   known = @entries.filter_map((id, entry) => {
     is_match = id.inode() == stat.inode and entry.fingerprint.outline() == outline
@@ -72,7 +72,7 @@ pub fn Ledger.last_place_of(self, stat: system.Stat) -> Place? {
   })
 
   entry = try known.max_by(entry => (entry.is_announced(), not entry.is_gone()))
-  Place { folder: entry.expected_folder(), name: entry.name }
+  entry.expected_place()
 }
 
 fn Ledger.progress_of(self, move: Move) -> Progress? {

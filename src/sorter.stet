@@ -72,7 +72,7 @@ fn Sorter.clean_up(self) {
   for folder in watched {
     moves.clean_up(folder, watched, stat => {
       // Its copy may be in a folder that's left out.
-      place = try @ledger.last_place_of(stat)
+      place = try @ledger.expected_place_of(stat)
       if @is_partial and not @setup.watched.has(place.folder) { none } else { some(place.name) }
     })
   }

@@ -30,7 +30,7 @@ fn Ledger.note_real_id(edit self, unread_id: FileId, id: FileId) {
   if entry.standing is :fresh {
     _ = @entries.swap_remove(unread_id)
   } else {
-    @entries[unread_id].standing = :gone(Moment.epoch())  // It leaves no vacancy.
+    @entries[unread_id].retire()
   }
 }
 
@@ -64,14 +64,10 @@ fn Ledger.guess_files(self, edit look: List<Sighting>, departed: Set<Text>) {
   }
 }
 
-fn Entry.last_place(self) -> Place {
-  Place { folder: if @standing is :filed(to) { to } else { @folder }, name: @name }
-}
-
 // Returns what was last seen of the files that should be in these places.
 fn Ledger.recall(self, places: Set<Place>, departed: Set<Text>) -> List<Sighting> {
   @entries.filter_map((id, entry) => {
-    place = entry.last_place()
+    place = entry.confirmed_place()
     if not places.has(place) or not entry.may_be_at(place, departed) { return none }
     some(Sighting {
       id,
@@ -88,7 +84,7 @@ fn Ledger.recall(self, places: Set<Place>, departed: Set<Text>) -> List<Sighting
 fn Entry.may_be_at(self, place: Place, departed: Set<Text>) -> Bool {
   match @standing {
     :fresh | :filing(_, _) => place.folder == @folder and not departed.has(@name)
-    :filed(_) | :placed | :copied(_) => place.folder == @expected_folder() and place.name == @name
+    :filed(_) | :placed | :copied(_) => place == @expected_place()
     :away | :gone(_) => false
   }
 }
