@@ -18,19 +18,12 @@ pub fn Ledger.places_outside(self, folders: Set<Text>) -> Set<Place> {
   places
 }
 
-// Takes the files that are in doubt out of the look, and returns their ids for `observe`. It comes
-// after `resolve_undos`, and before `note_returns`.
-pub fn Ledger.defer_doubts(
-  edit self,
-  edit look: List<Sighting>,
-  watched: Set<Text>,
-  downloads: Str,
-  now: Moment,
-) -> Set<FileId> {
-  deferred = @find_doubts(@survey(look, downloads, now), watched)
+// Takes the files that are in doubt out of the look, and out of its scope.
+pub fn Ledger.defer_doubts(edit self, edit look: Look) {
+  deferred = @find_doubts(@survey(look))
 
   // That a download has left its folder is sure, wherever it went.
-  here = look.filter(seen => seen.folder == downloads)
+  here = look.files.filter(seen => seen.folder == look.scope.downloads)
   (ids, outlines) = (Set.of(here.map(seen => seen.id)), Set.of(here.map(seen => seen.outline())))
   for id in deferred {
     if edit @entries.get(id) is some(entry)
@@ -41,8 +34,8 @@ pub fn Ledger.defer_doubts(
     }
   }
 
-  look.retain(seen => not deferred.has(seen.id))
-  deferred
+  look.files.retain(seen => not deferred.has(seen.id))
+  look.scope.deferred = deferred
 }
 
 // The known files that are in doubt, and all that another file could be traced to them by.
@@ -84,10 +77,10 @@ fn Entry.is_surely(self, seen: Sighting, watched: Set<Text>) -> Bool {
   watched.has(folder) and (seen.folder == folder or not may_be_another)
 }
 
-fn Ledger.find_doubts(self, survey: Survey, watched: Set<Text>) -> Set<FileId> {
+fn Ledger.find_doubts(self, survey: Survey) -> Set<FileId> {
   var doubts = Doubts {}
   for id, entry in @entries {
-    is_found = survey.find(id) is some(seen) and entry.is_surely(seen, watched)
+    is_found = survey.find(id) is some(seen) and entry.is_surely(seen, survey.scope.watched)
     if not is_found and not entry.is_gone() { doubts.add(id, entry) }
   }
 

@@ -1,17 +1,11 @@
 // Keeps track of what becomes of each file that the sorter has filed.
 part of ledger
 
-// This compares the survey with the entries, so it has to come before they're updated.
-fn Ledger.follow_moves(edit self, survey: Survey, scope: Scope, deferred: Set<FileId>) {
-  for (number, news) in @find_news(survey, scope, deferred) { @history[number].take_in(news) }
+fn Ledger.follow_moves(edit self, survey: Survey) {
+  for (number, news) in @find_news(survey) { @history[number].take_in(news) }
 }
 
-fn Ledger.find_news(
-  self,
-  survey: Survey,
-  scope: Scope,
-  deferred: Set<FileId>,
-) -> List<(Int, News)> {
+fn Ledger.find_news(self, survey: Survey) -> List<(Int, News)> {
   var newcomers = Map<Place, FileId>(), found = List<(Int, News)>()
   for id, seen in survey.present {
     if not @is_unmoved(seen) { newcomers[seen.place()] = id }
@@ -20,13 +14,10 @@ fn Ledger.find_news(
   // A copy is no heir if another file has taken its original's place, but it's all that's left.
   copies = Map.of_pairs(survey.originals.map((id, original) => (original, id)))
   for number, move in @history {
-    if move.stage is not :filed or scope.blind_spots.has(move.place) or deferred.has(move.file) {
-      continue
-    }
-
+    if move.stage is not :filed or survey.scope.passes_over(move.file, move.place) { continue }
     if survey.present.get(move.file) is some(seen) and move.is_unchanged_in(seen) { continue }
 
-    is_watched = scope.watched.has(move.place.folder)
+    is_watched = survey.scope.watched.has(move.place.folder)
     if not is_watched and move.presence is :present { found.push((number, :unwatched)) }
     if @find_file(move, survey, newcomers) is some(seen) {
       found.push((number, :seen(seen)))

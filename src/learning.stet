@@ -3,8 +3,7 @@ part of ledger
 
 data OwnersMove { seen: Sighting, from: Text }
 
-// This compares the survey with the entries, so it has to come before they're updated.
-fn Ledger.learn_from(edit self, owners_moves: [OwnersMove], survey: Survey, watched: Set<Text>) {
+fn Ledger.learn_from(edit self, owners_moves: [OwnersMove], survey: Survey) {
   claim identical(@entries, old @entries)
   claim every key, correction in @latest_corrections {
     (old @latest_corrections).get(key) == correction or any move in owners_moves {
@@ -15,11 +14,11 @@ fn Ledger.learn_from(edit self, owners_moves: [OwnersMove], survey: Survey, watc
   }
 
   claim every key, correction in @latest_corrections {
-    (old @latest_corrections).has(key) or watched.has(correction.from)
+    (old @latest_corrections).has(key) or survey.scope.watched.has(correction.from)
   }
 
   claim every move in owners_moves {
-    if watched.has(move.from) {
+    if survey.scope.watched.has(move.from) {
       @latest_corrections.get(@correction_key(move.seen.id))?.noticed == survey.now
     }
   }
@@ -29,9 +28,11 @@ fn Ledger.learn_from(edit self, owners_moves: [OwnersMove], survey: Survey, watc
 
   // A folder that's no longer watched has most likely been renamed, with its files in it. That
   // corrects none of them, but a correction that one has must follow it to the new name.
-  counted = owners_moves.filter(move => watched.has(move.from) or @has_correction(move.seen.id))
+  counted = owners_moves.filter(
+    move => survey.scope.watched.has(move.from) or @has_correction(move.seen.id)
+  )
   prove every move in owners_moves {
-    if watched.has(move.from) { counted.has(move) }
+    if survey.scope.watched.has(move.from) { counted.has(move) }
   }
 
   for at, move in counted {
@@ -44,7 +45,7 @@ fn Ledger.learn_from(edit self, owners_moves: [OwnersMove], survey: Survey, watc
       from: move.from,
       to: move.seen.folder,
       noticed: survey.now,
-      is_to_downloads: move.seen.folder == survey.downloads,
+      is_to_downloads: move.seen.folder == survey.scope.downloads,
     }
   }
 }

@@ -8,8 +8,8 @@ import bytes { Bytes }
 import system { FileTime }
 import ./attempts { Attempt, Progress }
 import ./corrections { Correction }
-import ./departures { Departures }
 import ./history { Move, News, Selection, Stage }
+import ./looks { Look, Scope }
 import ./rules { Facts }
 import ./sightings { FileId, Fingerprint, Outline, Place, Sighting }
 
@@ -179,77 +179,70 @@ fn Ledger.withdraw_move(edit self, id: FileId) {
   }
 }
 
-// Notes which downloads have left their folder and come back since the last look. It takes the next
-// look before `observe` does.
-pub fn Ledger.note_returns(edit self, look: [Sighting], downloads: Str, departures: Departures) {
-  for id in @find_returns(look, downloads, departures) {
+// Notes which downloads have left their folder and come back since the last look.
+pub fn Ledger.note_returns(edit self, look: Look) {
+  for id in @find_returns(look) {
     if edit @entries.get(id) is some(entry) and entry.standing is :fresh {
       entry.standing = :placed
     }
   }
 }
 
-// Takes in one look at all of the watched folders. It says nothing of the files that are
-// `deferred`.
-pub fn Ledger.observe(
-  edit self,
-  look: [Sighting],
-  watched: Set<Text>,
-  downloads: Str,
-  now: Moment,
-  blind_spots: Set<Place> = Set(),
-  deferred: Set<FileId> = Set(),
-) {
+// Records what the look shows: the owner's moves, what has become of each filed file, and where
+// every file is now.
+pub fn Ledger.observe(edit self, look: Look) {
   // A file that's no longer in the folder where it was last seen is left alone from now on. One
   // that's deferred keeps that folder, for a later look to go by.
   claim every id, known in old @entries {
     @leaves_alone(id)
-      or (deferred.has(id) and @entries.get(id)?.folder == known.folder)
-      or any seen in look { seen.id == id and seen.folder == known.folder }
+      or (look.scope.deferred.has(id) and @entries.get(id)?.folder == known.folder)
+      or any seen in look.files { seen.id == id and seen.folder == known.folder }
   }
 
   // Each new correction is of a file that this look shows to have been moved, and not by the
   // sorter.
   claim every key, correction in @latest_corrections {
-    (old @latest_corrections).get(key) == correction or any seen in look {
+    (old @latest_corrections).get(key) == correction or any seen in look.files {
       seen.is_read()
         and correction.file == seen.facts
         and correction.to == seen.folder
-        and (old self).shows_move(look, seen, correction.from)
+        and (old self).shows_move(look.files, seen, correction.from)
         and not (old self).is_sorters_doing(seen)
     }
   }
 
   // A file's first correction is for a move out of a folder that's watched.
   claim every key, correction in @latest_corrections {
-    (old @latest_corrections).has(key) or watched.has(correction.from)
+    (old @latest_corrections).has(key) or look.scope.watched.has(correction.from)
   }
 
   // Any other file that's found unchanged in a different folder, and only there, gets one.
-  claim every seen in look {
-    if (old self).is_plainly_moved(seen, watched)
-        and look.all(other => other.id != seen.id or other == seen) {
-      @latest_corrections.get(@correction_key(seen.id))?.noticed == now
+  claim every seen in look.files {
+    if (old self).is_plainly_moved(seen, look.scope.watched)
+        and look.files.all(other => other.id != seen.id or other == seen) {
+      @latest_corrections.get(@correction_key(seen.id))?.noticed == look.time
     }
   }
 
-  survey = @survey(look, downloads, now)
+  survey = @survey(look)
+
+  // These compare the survey with the entries as they were, so those are updated last.
   owners_moves = @find_owners_moves(survey)
-  @learn_from(owners_moves, survey, watched)
-  @follow_moves(survey, Scope { watched, blind_spots }, deferred)
-  @update_entries(survey, deferred)
+  @learn_from(owners_moves, survey)
+  @follow_moves(survey)
+  @update_entries(survey)
 }
 
-fn Ledger.update_entries(edit self, survey: Survey, deferred: Set<FileId>) {
+fn Ledger.update_entries(edit self, survey: Survey) {
   proved require every id, seen in survey.present { seen.id == id }
   claim identical(@correction_keys, old @correction_keys)
   claim every id, known in old @entries {
     @leaves_alone(id)
-      or (deferred.has(id) and @entries.get(id)?.folder == known.folder)
+      or (survey.scope.deferred.has(id) and @entries.get(id)?.folder == known.folder)
       or survey.present.get(id)?.folder == known.folder
   }
 
-  vacated_names = @note_vacated_names(survey, deferred)
+  vacated_names = @note_vacated_names(survey)
   suspects = @find_suspects(survey, vacated_names)
   @resume_moves(survey)
 
@@ -263,10 +256,10 @@ fn Ledger.update_entries(edit self, survey: Survey, deferred: Set<FileId>) {
     }
 
     must_stay = suspects.has(id) or survey.originals.has(id)
-    @record(seen, must_stay, survey.spare_copies.get(id), survey.downloads)
+    @record(seen, must_stay, survey.spare_copies.get(id), survey.scope.downloads)
   }
 
-  @mark_departed(survey.present, deferred, survey.now)
+  @mark_departed(survey)
 }
 
 // A file that's still here beside the sorter's copy of it wasn't dragged back, whatever its ctime
@@ -311,23 +304,14 @@ fn Ledger.record(edit self, seen: Sighting, must_stay: Bool, original: FileId?, 
   @entries[seen.id] = Entry { ..Entry.new(seen, standing), folder }
 }
 
-fn Ledger.mark_departed(
-  edit self,
-  present: Map<FileId, Sighting>,
-  deferred: Set<FileId>,
-  now: Moment,
-) {
+fn Ledger.mark_departed(edit self, survey: Survey) {
   claim every known, entry in old @entries {
-    if present.has(known) or deferred.has(known) {
-      @entries.get(known) == entry
-    } else {
-      @leaves_alone(known)
-    }
+    if survey.misses(known) { @leaves_alone(known) } else { @entries.get(known) == entry }
   }
 
   for id, edit entry in @entries {
-    if present.has(id) or deferred.has(id) or entry.is_gone() { continue }
+    if not survey.misses(id) or entry.is_gone() { continue }
     entry.folder = entry.expected_folder()
-    entry.standing = :gone(now)
+    entry.standing = :gone(survey.now)
   }
 }

@@ -14,10 +14,13 @@ fn file(inode: Int, path: Str, contents: Int? = none, changed: Int = 0) -> Sight
   }
 }
 
-fn Ledger.see(edit self, look: [Sighting], at: Duration = 0s) {
+fn look_at(files: [Sighting], at: Duration = 0s) -> Look {
   watched: List<Text> = ["Downloads", "Documents", "Pictures", "Taxes", "Books"]
-  @observe(look, Set.of(watched), "Downloads", Moment.epoch() + at)
+  scope = Scope { downloads: "Downloads", watched: Set.of(watched) }
+  Look { files, scope, time: Moment.epoch() + at }
 }
+
+fn Ledger.see(edit self, files: [Sighting], at: Duration = 0s) { @observe(look_at(files, at)) }
 
 fn after_announcing() -> Ledger {
   var ledger = Ledger.new()
@@ -39,9 +42,9 @@ fn after_dragging_back() -> Ledger {
 }
 
 // Whether the last file of the look may be sorted after it.
-fn Ledger.would_sort(edit self, look: [Sighting], at: Duration = 0s) -> Bool {
-  @see(look, at)
-  @may_sort(look[look.size - 1])
+fn Ledger.would_sort(edit self, files: [Sighting], at: Duration = 0s) -> Bool {
+  @see(files, at)
+  @may_sort(files[files.size - 1])
 }
 
 test "only what arrives in the downloads folder is sorted, even after a rename there" {
@@ -432,31 +435,24 @@ test "the sorter's copy is known for its own, though it can't be read at first" 
   var ledger = after_announcing()
   ledger.confirm_move(:born(1, 0))
   (made, next) = (file(2, "Documents/a", contents: 1), file(3, "Downloads/a"))
-  var look: List<Sighting> = [
-    Sighting { ..made, id: made.unread_id(), contents: :unread(none) },
-    next,
-  ]
-  ledger.match_unread(edit look, Set(), Departures.new())
-  expect ledger.would_sort(look)
+  var look = look_at([Sighting { ..made, id: made.unread_id(), contents: :unread(none) }, next])
+  ledger.match_unread(edit look)
+  expect ledger.would_sort(look.files)
 
-  look = [Sighting { ..made, folder: "Taxes" }, next]
-  ledger.match_unread(edit look, Set(), Departures.new())
-  expect ledger.would_sort(look, at: 10m) and ledger.corrected() == "a from Documents to Taxes"
+  look = look_at([Sighting { ..made, folder: "Taxes" }, next])
+  ledger.match_unread(edit look)
+  expect ledger.would_sort(look.files, at: 10m)
+    and ledger.corrected() == "a from Documents to Taxes"
 }
 
 test "an undo's copy is a download again, though it has its former id and can't be read at first" {
-  scope = Scope {
-    watched: Set.of(["Downloads", "Pictures"].map(name => copy name)),
-    blind_spots: Set(),
-  }
-
   (download, filed) = (unborn(1, "Downloads/a"), unborn(2, "Pictures/a", contents: 1))
   done = Attempt.begun(Progress { name: "a", method: :copied, time: Moment.epoch(), is_done: true })
   var ledger = Ledger.new()
   ledger.see([download])
   ledger.announce_move(download, "Pictures")
   ledger.note_attempt(download.id, done)
-  ledger.resolve_moves([filed], scope)
+  ledger.resolve_moves(look_at([filed]))
   ledger.see([filed])
 
   expect ledger.announce_undo(1, filed, Selection { since: 1h, name: none })
@@ -465,10 +461,10 @@ test "an undo's copy is a download again, though it has its former id and can't 
     Sighting { ..download, id: download.unread_id(), contents: :unread(none) },
     download,
   ] {
-    var look: List<Sighting> = [seen]
-    ledger.match_unread(edit look, Set(), Departures.new())
-    ledger.resolve_undos(look, scope)
-    ledger.see(look, at: 1m)
+    var look = look_at([seen], at: 1m)
+    ledger.match_unread(edit look)
+    ledger.resolve_undos(look)
+    ledger.observe(look)
   }
 
   expect ledger.may_sort(download) and ledger.corrected() == ""

@@ -2,25 +2,24 @@
 // them for separate files, and a new link for a copy.
 part of ledger
 
-// This comes after `match_unread`, and before any other use of the look.
-pub fn Ledger.match_links(self, edit look: List<Sighting>) {
-  linked = @find_linked(look)
+pub fn Ledger.match_links(self, edit files: List<Sighting>) {
+  linked = @find_linked(files)
   if linked.is_empty() { return }
   targets = @targets()
   for file, positions in linked {
-    ids = @match_names(file, positions.map(at => look[at].place()), targets)
-    for at in positions { look[at].id = ids[look[at].place()] }
+    ids = @match_names(file, positions.map(at => files[at].place()), targets)
+    for at in positions { files[at].id = ids[files[at].place()] }
   }
 }
 
 // The positions of the names of each file that has several, or has had.
-fn Ledger.find_linked(self, look: [Sighting]) -> Map<FileId, List<Size>> {
+fn Ledger.find_linked(self, files: [Sighting]) -> Map<FileId, List<Size>> {
   var known = Set<FileId>(), linked = Map<FileId, List<Size>>()
   for id, entry in @entries {
     if id.is_link() or entry.is_copied_away { known.add(id.file()) }
   }
 
-  for at, seen in look {
+  for at, seen in files {
     if seen.id is :unread(_, _) or (known.is_empty() and not seen.has_links) { continue }
     file = seen.id.file()
     if seen.has_links or known.has(file) { linked.get_or_insert(file, []).push(at) }

@@ -3,7 +3,7 @@ part of ledger
 
 // One look at the folders, set beside what the ledger knew before it.
 data Survey {
-  downloads: Text,
+  scope: Scope,
   now: Moment,
   present: Map<FileId, Sighting>,
   // The original of each file that has just become a copy.
@@ -18,15 +18,18 @@ data Survey {
 
 fn Survey.find(self, id: FileId) -> read Sighting? { @present.get(id) else @successors.get(id) }
 
+// Whether the look shows that no file has this id any longer.
+fn Survey.misses(self, id: FileId) -> Bool { not @present.has(id) and not @scope.deferred.has(id) }
+
 // A file that the sorter put where it is can only be traced to one that it was sending there.
 spec fn Ledger.is_fair_original(self, seen: Sighting, original: FileId) -> Bool {
   @is_copy(seen, original) and (not @is_sorters_doing(seen) or @expects_move(original, seen.folder))
 }
 
-fn Ledger.survey(self, look: [Sighting], downloads: Str, now: Moment) -> Survey {
-  claim result.now == now
-  claim every id, chosen in result.present { chosen.id == id and look.has(chosen) }
-  claim every seen in look { result.present.has(seen.id) }
+fn Ledger.survey(self, look: Look) -> Survey {
+  claim result.now == look.time and identical(result.scope, look.scope)
+  claim every id, chosen in result.present { chosen.id == id and look.files.has(chosen) }
+  claim every seen in look.files { result.present.has(seen.id) }
   claim every id, _ in result.originals {
     result.present.get(id) is some(seen) and @may_be_new_copy(seen)
   }
@@ -37,8 +40,8 @@ fn Ledger.survey(self, look: [Sighting], downloads: Str, now: Moment) -> Survey 
       and @is_fair_original(heir, id)
   }
 
-  present = @one_sighting_each(look)
-  originals = @find_originals(present, now)
+  present = @one_sighting_each(look.files)
+  originals = @find_originals(present, look.time)
   copies = @with_earlier_copies(present, originals)
   successors = @find_successors(present, originals)
   heirs = @find_heirs(present, originals, copies, successors)
@@ -48,17 +51,17 @@ fn Ledger.survey(self, look: [Sighting], downloads: Str, now: Moment) -> Survey 
     present.has(original) and not @entries[original].is_bound_for(present[id].folder)
   })
 
-  Survey { downloads, now, present, originals, spare_copies, successors, heirs }
+  Survey { scope: look.scope, now: look.time, present, originals, spare_copies, successors, heirs }
 }
 
 // A file is seen twice if it moved during the look. It hasn't left its place as long as it's still
 // seen there.
-fn Ledger.one_sighting_each(self, look: [Sighting]) -> Map<FileId, Sighting> {
-  claim every id, chosen in result { chosen.id == id and look.has(chosen) }
-  claim every seen in look { result.has(seen.id) }
+fn Ledger.one_sighting_each(self, files: [Sighting]) -> Map<FileId, Sighting> {
+  claim every id, chosen in result { chosen.id == id and files.has(chosen) }
+  claim every seen in files { result.has(seen.id) }
 
   var present = Map<FileId, Sighting>()
-  for seen in look {
+  for seen in files {
     if present.get(seen.id) is some(rival) {
       entry = @entries.get(seen.id) else continue
       if entry.nearness_of(seen).rank <= entry.nearness_of(rival).rank { continue }
@@ -251,19 +254,14 @@ fn rank(heir: Sighting, original: FileId) -> (Bool, FileTime) {
 }
 
 // Finds the known files that may have left the downloads folder, and are now among its files again.
-fn Ledger.find_returns(
-  self,
-  look: [Sighting],
-  downloads: Str,
-  departures: Departures,
-) -> List<FileId> {
-  departed = departures.names()
-  if departed.is_empty() and departures.is_complete { return [] }
+fn Ledger.find_returns(self, look: Look) -> List<FileId> {
+  departed = look.departures.names()
+  if departed.is_empty() and look.departures.is_complete { return [] }
 
   // A move sets the ctime. If that's the same, the event was about an earlier file of this name.
   var ids = Set<FileId>(), copies = Set<Fingerprint>(), positions = Map<Text, Size>()
-  for at, seen in look {
-    if seen.folder != downloads { continue }
+  for at, seen in look.files {
+    if seen.folder != look.scope.downloads { continue }
     positions[seen.facts.name] = at
     if @entries.get(seen.id)?.changed == seen.changed { continue }
     ids.add(seen.id)
@@ -272,9 +270,9 @@ fn Ledger.find_returns(
 
   @entries.filter_map((id, entry) => {
     may_have_left = departed.has(entry.name)
-      or (not departures.is_complete
+      or (not look.departures.is_complete
         and positions.get(entry.name) is some(at)
-        and entry.is_only_touched(look[at]))
+        and entry.is_only_touched(look.files[at]))
     if may_have_left and (ids.has(id) or copies.has(entry.fingerprint)) { some(id) } else { none }
   })
 }
@@ -335,10 +333,10 @@ fn Entry.may_be_saved_as(
 }
 
 // Returns the names under which a new file may be an edited version of a placed one.
-fn Ledger.note_vacated_names(edit self, survey: Survey, deferred: Set<FileId>) -> Set<Text> {
+fn Ledger.note_vacated_names(edit self, survey: Survey) -> Set<Text> {
   claim identical(@entries, old @entries)
 
-  (downloads, now) = (survey.downloads, survey.now)
+  (downloads, now) = (survey.scope.downloads, survey.now)
   var names = Set<Text>()
   for _, seen in survey.present {
     if seen.folder != downloads { continue }
@@ -347,12 +345,12 @@ fn Ledger.note_vacated_names(edit self, survey: Survey, deferred: Set<FileId>) -
   }
 
   // A deferred file may have one of these names.
-  if deferred.is_empty() {
+  if survey.scope.deferred.is_empty() {
     @vacated.retain((_, since) => now - since <= replacement_time)
   }
 
   for id, entry in @entries {
-    if not entry.is_put_away() or deferred.has(id) { continue }
+    if not entry.is_put_away() or survey.scope.deferred.has(id) { continue }
 
     // A file that's still in sight wasn't replaced, unless it's the backup that an editor left.
     if survey.find(id) is some(seen) {
@@ -385,7 +383,7 @@ fn Ledger.find_suspects(self, survey: Survey, names: Set<Text>) -> Set<FileId> {
   inodes = @vacated_inodes(survey)
   var suspects = Set<FileId>()
   for id, seen in survey.present {
-    if seen.folder != survey.downloads { continue }
+    if seen.folder != survey.scope.downloads { continue }
     name = seen.facts.name
     is_in_vacancy = names.has(name) or (id is :named(inode, _) and inodes.has(inode))
     if is_in_vacancy and @entries.get(id)?.name != name { suspects.add(id) }

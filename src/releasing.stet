@@ -24,8 +24,8 @@ pub fn Ledger.end_undo(edit self, selection: Selection) {
 }
 
 // Moves the entries of the files that have been put back, so that the look shows no move to learn
-// from. It takes the look before `note_returns` and `observe` do.
-pub fn Ledger.resolve_undos(edit self, look: [Sighting], scope: Scope) {
+// from.
+pub fn Ledger.resolve_undos(edit self, look: Look) {
   // All that may be sorted again is what has arrived in the downloads folder by an announced undo.
   claim every id: FileId {
     if (old self).leaves_alone(id) and not @leaves_alone(id) { (old self).is_put_back(id, look) }
@@ -33,8 +33,8 @@ pub fn Ledger.resolve_undos(edit self, look: [Sighting], scope: Scope) {
 
   pending = @moves_at(:undoing)
   if pending.is_empty() { return }
-  var index = @index(look, scope), new_ids = Map<FileId, FileId>()
-  newcomers = Set.of(index.unexplained.map(at => (look[at].folder, look[at].outline())))
+  var index = @index(look), new_ids = Map<FileId, FileId>()
+  newcomers = Set.of(index.unexplained.map(at => (look.files[at].folder, look.files[at].outline())))
   for (number, move) in pending {
     invariant @keeps_lines_of(old self)
     invariant every id: FileId {
@@ -42,11 +42,13 @@ pub fn Ledger.resolve_undos(edit self, look: [Sighting], scope: Scope) {
     }
 
     // If the file was set aside and put back, only a look that shows it can learn its new ctime.
-    if not scope.shows(move.to) and @progress_of(move)?.may_have_set_aside() == true { continue }
+    if not look.scope.shows(move.to) and @progress_of(move)?.may_have_set_aside() == true {
+      continue
+    }
 
-    found = @trace(move, move.to, move.from, look, scope, edit index) else continue
+    found = @trace(move, move.to, move.from, look, edit index) else continue
     has_lookalike = newcomers.has((move.from.folder, move.fingerprint.outline()))
-    if found.is_made and found.arrival is some(at) { new_ids[move.file] = look[at].id }
+    if found.is_made and found.arrival is some(at) { new_ids[move.file] = look.files[at].id }
     @move_entry_back(move, found, look, has_lookalike)
     changed = @changed_by_undo(move, look, index) else move.changed
     @history[number].resolve_undo(found.is_made, changed)
@@ -56,9 +58,9 @@ pub fn Ledger.resolve_undos(edit self, look: [Sighting], scope: Scope) {
   @follow_new_ids(new_ids)
 }
 
-spec fn Ledger.is_put_back(self, id: FileId, look: [Sighting]) -> Bool {
+spec fn Ledger.is_put_back(self, id: FileId, look: Look) -> Bool {
   any _, move in @history {
-    move.stage is :undoing and any seen in look {
+    move.stage is :undoing and any seen in look.files {
       seen.id == id and seen.folder == move.from.folder and move.resembles(seen)
     }
   }
@@ -66,17 +68,11 @@ spec fn Ledger.is_put_back(self, id: FileId, look: [Sighting]) -> Bool {
 
 // `has_lookalike` says that a file like this one has appeared in the downloads folder, under any
 // name.
-fn Ledger.move_entry_back(
-  edit self,
-  move: Move,
-  found: Trace,
-  look: [Sighting],
-  has_lookalike: Bool,
-) {
+fn Ledger.move_entry_back(edit self, move: Move, found: Trace, look: Look, has_lookalike: Bool) {
   claim identical(@history, old @history)
   claim every id: FileId {
     if (old self).leaves_alone(id) and not @leaves_alone(id) {
-      found.is_untouched and found.arrival is some(at) and look[at].id == id
+      found.is_untouched and found.arrival is some(at) and look.files[at].id == id
     }
   }
 
@@ -85,7 +81,7 @@ fn Ledger.move_entry_back(
     and (found.arrival is not none or has_lookalike)
   if found.is_made or may_be_made { @entries[move.file].folder = move.from.folder }
 
-  arrival = look[found.arrival else return]
+  arrival = look.files[found.arrival else return]
   if found.is_made {
     @entries[move.file].retire()
     @entries[arrival.id] = Entry.new(arrival, if found.is_untouched { :fresh } else { :placed })
@@ -95,8 +91,8 @@ fn Ledger.move_entry_back(
 }
 
 // A power cut can lose a rename and keep its ctime. Returns that ctime.
-fn Ledger.changed_by_undo(self, move: Move, look: [Sighting], index: Index) -> FileTime? {
-  changed = look[try index.find(move, move.to, look)].changed
+fn Ledger.changed_by_undo(self, move: Move, look: Look, index: Index) -> FileTime? {
+  changed = look.files[try index.find(move, move.to, look)].changed
   if @attempts[move.file].was_under_way(changed.moment(), index.last_noted) {
     changed
   } else {

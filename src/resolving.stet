@@ -1,13 +1,6 @@
 // Works out how each announced move ended, from the notes on its progress and from a look.
 part of ledger
 
-// What a look could see. It says nothing of a blind spot, or of a folder that isn't watched.
-pub data Scope { watched: Set<Text>, blind_spots: Set<Place> }
-
-fn Scope.shows(self, place: Place) -> Bool {
-  @watched.has(place.folder) and not @blind_spots.has(place)
-}
-
 // The positions of a look's files.
 data Index {
   by_place: Map<Place, Size> = Map(),
@@ -16,9 +9,10 @@ data Index {
   last_noted: Moment? = none,
 }
 
-spec fn Index.is_of(self, look: [Sighting]) -> Bool {
-  (every place, at in @by_place { at < look.size and look[at].folder == place.folder })
-    and every key, at in @by_inode { at < look.size and look[at].folder == key.0 }
+spec fn Index.is_of(self, look: Look) -> Bool {
+  (every place, at in @by_place {
+    at < look.files.size and look.files[at].folder == place.folder
+  }) and every key, at in @by_inode { at < look.files.size and look.files[at].folder == key.0 }
 }
 
 // What a look shows of one move.
@@ -79,16 +73,16 @@ fn Ledger.progress_of(self, move: Move) -> Progress? {
   if @attempts.get(move.file) is some(:begun(progress)) { progress } else { none }
 }
 
-// Takes the next look before `note_returns` and `observe` do.
-pub fn Ledger.resolve_moves(edit self, look: [Sighting], scope: Scope) {
+// Gives each move that was made its line in the history, and forgets each that wasn't.
+pub fn Ledger.resolve_moves(edit self, look: Look) {
   pending = @moves_at(:filing)
   if pending.is_empty() { return }
-  var index = @index(look, scope), unmade = Set<Int>()
+  var index = @index(look), unmade = Set<Int>()
   for (number, move) in pending {
     invariant @keeps_lines_of(old self)
     invariant every other, _ in @history { (old @history).has(other) }
 
-    found = @trace(move, move.from, move.to, look, scope, edit index) else continue
+    found = @trace(move, move.from, move.to, look, edit index) else continue
     @end_attempt(move.file, found)
     if found.is_made { @history[number] = as_filed(move, found, look) } else { unmade.add(number) }
   }
@@ -96,11 +90,11 @@ pub fn Ledger.resolve_moves(edit self, look: [Sighting], scope: Scope) {
   @history.retain((number, move) => move.stage is not :filing or not unmade.has(number))
 }
 
-fn as_filed(take move: Move, found: Trace, look: [Sighting]) -> Move {
+fn as_filed(take move: Move, found: Trace, look: Look) -> Move {
   if found.progress is some(progress) { move.complete(progress.name, progress.time) }
   if found.was_there { move.hold_for(:already_there) }
   if not found.is_untouched { move.hold_for(:changed) }
-  seen = look[found.arrival else return move]
+  seen = look.files[found.arrival else return move]
   move.note_seen(seen)
 
   // After a power cut, the last note may be of an earlier name, or there may be none.
@@ -121,7 +115,7 @@ fn Ledger.moves_at(self, stage: Stage) -> List<(Int, Move)> {
   })
 }
 
-fn Ledger.index(self, look: [Sighting], scope: Scope) -> Index {
+fn Ledger.index(self, look: Look) -> Index {
   claim result.is_of(look)
 
   noted = @attempts.filter_map((_, attempt) => if attempt is :begun(progress) {
@@ -131,8 +125,8 @@ fn Ledger.index(self, look: [Sighting], scope: Scope) -> Index {
   })
 
   var index = Index { last_noted: noted.max() }
-  for at, seen in look {
-    if not scope.shows(seen.place()) { continue }
+  for at, seen in look.files {
+    if not look.scope.shows(seen.place()) { continue }
     index.by_place[seen.place()] = at
     if not seen.id.is_link() { index.by_inode[(seen.folder, seen.inode())] = at }
     if not @is_unmoved(seen) { index.unexplained.add(at) }
@@ -142,10 +136,10 @@ fn Ledger.index(self, look: [Sighting], scope: Scope) -> Index {
 }
 
 // Finds the file itself at that place, or else under another name in its folder.
-fn Index.find(self, move: Move, place: Place, look: [Sighting]) -> Size? {
-  if @by_place.get(place) is some(at) and move.is_of(look[at]) { return at }
+fn Index.find(self, move: Move, place: Place, look: Look) -> Size? {
+  if @by_place.get(place) is some(at) and move.is_of(look.files[at]) { return at }
   at = try @by_inode.get((place.folder, move.file.inode()))
-  if move.is_of(look[at]) { at } else { none }
+  if move.is_of(look.files[at]) { at } else { none }
 }
 
 // Returns none if the file has left for a place that the look doesn't show.
@@ -154,17 +148,16 @@ fn Ledger.trace(
   move: Move,
   source: Place,
   goal: Place,
-  look: [Sighting],
-  scope: Scope,
+  look: Look,
   edit index: Index,
 ) -> Trace? {
   proved require index.is_of(look)
   claim index.is_of(look)
   claim if result is some(found) and found.is_untouched {
     found.arrival is some(at)
-      and at < look.size
-      and look[at].folder == goal.folder
-      and move.resembles(look[at])
+      and at < look.files.size
+      and look.files[at].folder == goal.folder
+      and move.resembles(look.files[at])
   }
 
   progress = @progress_of(move)
@@ -172,18 +165,18 @@ fn Ledger.trace(
   arrival = @find_arrival(move, target, look, index)
 
   // A copy is only the moved file once the original has gone, and not if that was dragged away.
-  is_copy = arrival is some(at) and not move.is_of(look[at])
+  is_copy = arrival is some(at) and not move.is_of(look.files[at])
   is_at_source = index.find(move, source, look) is some(at)
-    and not (arrival is none and is_dragged_back(move, look[at], progress))
-  has_stayed = not scope.shows(source)
+    and not (arrival is none and is_dragged_back(move, look.files[at], progress))
+  has_stayed = not look.scope.shows(source)
     or is_at_source
     or (is_copy
-      and scope.watched.any(
+      and look.scope.watched.any(
         folder => index.find(move, Place { ..source, folder }, look) is not none
       ))
-  if not has_stayed and not scope.shows(target) { return none }
+  if not has_stayed and not look.scope.shows(target) { return none }
 
-  is_untouched = arrival is some(at) and @is_untouched(move, look[at], index)
+  is_untouched = arrival is some(at) and @is_untouched(move, look.files[at], index)
   is_made = match progress {
     some(noted) =>
       noted.is_done or (not has_stayed and (noted.arrived is not none or arrival is not none))
@@ -193,14 +186,14 @@ fn Ledger.trace(
   was_there = progress?.method == :found and @leftovers.get(move.file)?.place != target
   var leftover: Leftover? = none
   if not is_made and not was_there {
-    if not scope.shows(target) {
+    if not look.scope.shows(target) {
       leftover = (progress?.arrived).map(changed => Leftover { place: target, changed })
         else @leftovers.get(move.file)
     } else if is_untouched and arrival is some(at) {
-      leftover = Leftover { place: look[at].place(), changed: look[at].changed }
+      leftover = Leftover { place: look.files[at].place(), changed: look.files[at].changed }
     } else if @leftovers.get(move.file) is some(earlier)
         and index.by_place.get(earlier.place) is some(at)
-        and look[at].changed == earlier.changed {
+        and look.files[at].changed == earlier.changed {
       leftover = earlier  // This try failed before it came to that name.
     }
   }
@@ -224,9 +217,9 @@ fn is_dragged_back(move: Move, seen: Sighting, progress: Progress?) -> Bool {
     and move.resembles(seen)
 }
 
-fn Ledger.find_arrival(self, move: Move, target: Place, look: [Sighting], index: Index) -> Size? {
+fn Ledger.find_arrival(self, move: Move, target: Place, look: Look, index: Index) -> Size? {
   if index.by_place.get(target) is some(at) {
-    (seen, method) = (look[at], @progress_of(move)?.method)
+    (seen, method) = (look.files[at], @progress_of(move)?.method)
 
     // With no birth times, its copy can get the id of an old one that has just been deleted.
     is_own_copy = @leftovers.get(move.file)?.place == target

@@ -10,8 +10,9 @@ import ./batches { Batch }
 import ./departures { Departures }
 import ./folders { Folder, Listing }
 import ./history { Move, Selection }
-import ./ledger { Ledger, Scope }
+import ./ledger { Ledger }
 import ./ledger_file
+import ./looks { Look, Scope }
 import ./moves
 import ./partials
 import ./reading { Unreadable }
@@ -174,7 +175,7 @@ fn Sorter.look(edit self, catch_up: fn() -> List<unix.Change>, may_guess: Bool =
 
   @sync_unfinished_moves()
   downloads = @setup.downloads.name
-  var listings = Map<Text, Listing>(), look = List<Sighting>(), unknown = Set<Place>()
+  var listings = Map<Text, Listing>()
   for name, folder in @setup.watched {
     invariant every done, kept in listings {
       any Folder.list(listed, _, _) returned listing {
@@ -185,10 +186,6 @@ fn Sorter.look(edit self, catch_up: fn() -> List<unix.Change>, may_guess: Bool =
     // A download that's given a temporary name for a while hasn't been taken away.
     followed = if name == downloads { @ledger.unsorted() } else { Set() }
     listings[name] = folder.list(@listings[name], followed)
-    look.append(listings[name].files.values())
-    for file, _ in listings[name].troubles {
-      if not listings[name].files.has(file) { unknown.add(Place { folder: name, name: file }) }
-    }
   }
 
   @log_new_troubles(listings)
@@ -199,20 +196,18 @@ fn Sorter.look(edit self, catch_up: fn() -> List<unix.Change>, may_guess: Bool =
   var departures = replace(edit @departures, Departures.during_look(late))
   for change in late { departures.note(change) }
 
-  @ledger.match_unread(edit look, unknown, departures)
-  @ledger.match_links(edit look)
-  var scope = scope_of(listings, unknown), deferred = Set<FileId>()
-  @ledger.resolve_moves(look, scope)
-  @ledger.resolve_undos(look, scope)
+  var look = look_from(listings, downloads, departures)
+  @ledger.match_unread(edit look)
+  @ledger.match_links(edit look.files)
+  @ledger.resolve_moves(look)
+  @ledger.resolve_undos(look)
   if @is_partial {
-    scope.blind_spots.add_all(@ledger.places_outside(scope.watched))
-    if not may_guess {
-      deferred = @ledger.defer_doubts(edit look, scope.watched, downloads, Clock.now())
-    }
+    look.scope.blind_spots.add_all(@ledger.places_outside(look.scope.watched))
+    if not may_guess { @ledger.defer_doubts(edit look) }
   }
 
-  @ledger.note_returns(look, downloads, departures)
-  @ledger.observe(look, scope.watched, downloads, Clock.now(), scope.blind_spots, deferred)
+  @ledger.note_returns(look)
+  @ledger.observe(look)
   @due = @due_times(@listings[downloads], listings[downloads], Clock.monotonic())
   @listings = listings
 }
@@ -229,13 +224,20 @@ fn Sorter.sync_unfinished_moves(self) {
   }
 }
 
-fn scope_of(listings: Map<Text, Listing>, unknown: Set<Place>) -> Scope {
-  var blind_spots = unknown
+fn look_from(listings: Map<Text, Listing>, downloads: Str, take departures: Departures) -> Look {
+  scope = Scope { downloads, watched: Set.of(listings.keys()) }
+  var look = Look { files: [], scope, time: Clock.now(), departures }
   for folder, listing in listings {
-    for name in listing.out_of_reach { blind_spots.add(Place { folder, name }) }
+    look.files.append(listing.files.values())
+    for name, _ in listing.troubles {
+      if not listing.files.has(name) { look.bare_names.add(Place { folder, name }) }
+    }
+
+    for name in listing.out_of_reach { look.scope.blind_spots.add(Place { folder, name }) }
   }
 
-  Scope { watched: Set.of(listings.keys()), blind_spots }
+  look.scope.blind_spots.add_all(look.bare_names)
+  look
 }
 
 // A spell of trouble goes on if its file is edited or moved.

@@ -2,22 +2,16 @@
 // ledger has to go by their inodes, sizes and times until it can check.
 part of ledger
 
-// Ties each file that can't be read, or couldn't before, to its entry. `unknown` has the places
-// where nothing but a name can be read. This comes before any other use of the look.
-pub fn Ledger.match_unread(
-  edit self,
-  edit look: List<Sighting>,
-  unknown: Set<Place>,
-  departures: Departures,
-) {
-  for seen in look {
+// Ties each file that can't be read, or couldn't before, to its entry.
+pub fn Ledger.match_unread(edit self, edit look: Look) {
+  for seen in look.files {
     if seen.is_read() and not @entries.has(seen.id) { @note_real_id(seen.unread_id(), seen.id) }
   }
 
-  if unknown.is_empty() and look.all(seen => seen.is_read()) { return }
-  departed = departures.names()
-  @guess_files(edit look, departed)
-  if not unknown.is_empty() { look.append(@recall(unknown, departed)) }
+  if look.bare_names.is_empty() and look.files.all(seen => seen.is_read()) { return }
+  departed = look.departures.names()
+  @guess_files(edit look.files, departed)
+  if not look.bare_names.is_empty() { look.files.append(@recall(look.bare_names, departed)) }
 }
 
 fn Ledger.note_real_id(edit self, unread_id: FileId, id: FileId) {
@@ -34,7 +28,7 @@ fn Ledger.note_real_id(edit self, unread_id: FileId, id: FileId) {
   }
 }
 
-fn Ledger.guess_files(self, edit look: List<Sighting>, departed: Set<Text>) {
+fn Ledger.guess_files(self, edit files: List<Sighting>, departed: Set<Text>) {
   // A file that had gone is left alone anyway, and by now its inode may be another's.
   var by_inode = Map<Int, List<FileId>>(), sent = Map<(Text, Outline), Fingerprint>()
   for id, entry in @entries {
@@ -45,7 +39,7 @@ fn Ledger.guess_files(self, edit look: List<Sighting>, departed: Set<Text>) {
   }
 
   returning = Map.of(@moves_at(:undoing), ((_, move)) => (@target_of(move, move.from), move))
-  for edit seen in look {
+  for edit seen in files {
     if seen.is_read() { continue }
     outline = seen.outline()
     known = by_inode.get(seen.inode()) else []
