@@ -1,5 +1,5 @@
 // One pass of the sorter: look at the folders, update the ledger, and move what's ready.
-part undoing
+part looking, undoing
 
 import error
 import io
@@ -158,102 +158,6 @@ pub fn Sorter.close(edit self) {
 fn Sorter.look_without_events(edit self, may_guess: Bool = false) {
   @note_missed_events()
   @look(() => [], may_guess)
-}
-
-// If it `may_guess`, a file that it can't find has gone, even if some folders are left out.
-fn Sorter.look(edit self, catch_up: fn() -> List<unix.Change>, may_guess: Bool = false) {
-  claim if succeeds {
-    any Folder.list(folder, _, _) returned listing {
-      folder.name == @setup.downloads.name
-        and @listings.get(folder.name) is some(kept)
-        and identical(kept, listing)
-    }
-  }
-
-  // Only an undo puts off what it finds.
-  claim if not old @is_partial { Ledger.defer_doubts never called }
-
-  @sync_unfinished_moves()
-  downloads = @setup.downloads.name
-  var listings = Map<Text, Listing>()
-  for name, folder in @setup.watched {
-    invariant every done, kept in listings {
-      any Folder.list(listed, _, _) returned listing {
-        listed.name == done and identical(kept, listing)
-      }
-    }
-
-    // A download that's given a temporary name for a while hasn't been taken away.
-    followed = if name == downloads { @ledger.unsorted() } else { Set() }
-    listings[name] = folder.list(@listings[name], followed)
-  }
-
-  @log_new_troubles(listings)
-
-  // The listing may show the new ctime from a trip that was made meanwhile, and once the ledger has
-  // that, the trip's events would seem to be about an earlier file.
-  late = catch_up()
-  var departures = replace(edit @departures, Departures.during_look(late))
-  for change in late { departures.note(change) }
-
-  var look = look_from(listings, downloads, departures)
-  @ledger.match_unread(edit look)
-  @ledger.match_links(edit look.files)
-  @ledger.resolve_moves(look)
-  @ledger.resolve_undos(look)
-  if @is_partial {
-    look.scope.blind_spots.add_all(@ledger.places_outside(look.scope.watched))
-    if not may_guess { @ledger.defer_doubts(edit look) }
-  }
-
-  @ledger.note_returns(look)
-  @ledger.observe(look)
-  @due = @due_times(@listings[downloads], listings[downloads], Clock.monotonic())
-  @listings = listings
-}
-
-// A file's new name has to be on the disk before `save` syncs the folder that it left, and its
-// ctime before the ledger relies on it.
-fn Sorter.sync_unfinished_moves(self) {
-  for place in @ledger.unfinished_targets() {
-    folder = @setup.watched.get(place.folder) else continue
-    io.sync(folder.path)
-
-    // It may not be there, or may be in trouble, which mustn't hold up the rest.
-    reading.open(folder.file(place.name)).sync() catch _ {}
-  }
-}
-
-fn look_from(listings: Map<Text, Listing>, downloads: Str, take departures: Departures) -> Look {
-  scope = Scope { downloads, watched: Set.of(listings.keys()) }
-  var look = Look { files: [], scope, time: Clock.now(), departures }
-  for folder, listing in listings {
-    look.files.append(listing.files.values())
-    for name, _ in listing.troubles {
-      if not listing.files.has(name) { look.bare_names.add(Place { folder, name }) }
-    }
-
-    for name in listing.out_of_reach { look.scope.blind_spots.add(Place { folder, name }) }
-  }
-
-  look.scope.blind_spots.add_all(look.bare_names)
-  look
-}
-
-// A spell of trouble goes on if its file is edited or moved.
-fn Sorter.log_new_troubles(self, listings: Map<Text, Listing>) {
-  var troubled = Set<FileId>()
-  for _, listing in @listings {
-    troubled.extend(listing.troubles.filter_map((name, _) => listing.files.get(name)?.unread_id()))
-  }
-
-  for folder, listing in listings {
-    for name, trouble in listing.troubles {
-      is_known = @listings[folder].troubles.has(name)
-        or (listing.files.get(name) is some(seen) and troubled.has(seen.unread_id()))
-      if not is_known { Log.line("{trouble.failure}") }
-    }
-  }
 }
 
 fn Sorter.due_times(
