@@ -4,22 +4,27 @@ part of ledger
 
 pub fn Ledger.note_watched(edit self, take folders: Set<Text>) { @watched = folders }
 
-// Returns whether an undo with these folders may be without one that matters.
-pub fn Ledger.note_given(edit self, folders: Set<Text>) -> Bool {
-  if @watched.is_empty() { return true }
-  @watched.add_all(folders)
-  @watched != folders
+pub fn Ledger.note_given(edit self, folders: Set<Text>) {
+  if not @watched.is_empty() { @watched.add_all(folders) }
 }
 
-// Where the filed files in any other folders were last seen.
-pub fn Ledger.places_outside(self, folders: Set<Text>) -> Set<Place> {
-  var places = Set.of(@history.map((_, move) => move.place))
-  places.retain(place => not folders.has(place.folder))
-  places
+// Whether these are surely all the folders that matter. An older ledger doesn't say which do.
+pub fn Ledger.is_covered_by(self, folders: Set<Text>) -> Bool {
+  not @watched.is_empty() and folders.has_all(@watched)
+}
+
+// A filed file in a folder that's left out is only out of sight. Otherwise that folder would count
+// as one that's no longer watched.
+pub fn Ledger.narrow_to_given(self, edit scope: Scope) {
+  if @is_covered_by(scope.watched) { return }
+  for _, move in @history {
+    if not scope.watched.has(move.place.folder) { scope.blind_spots.add(move.place) }
+  }
 }
 
 // Takes the files that are in doubt out of the look, and out of its scope.
 pub fn Ledger.defer_doubts(edit self, edit look: Look) {
+  if @is_covered_by(look.scope.watched) { return }
   deferred = @find_doubts(@survey(look))
 
   // That a download has left its folder is sure, wherever it went.

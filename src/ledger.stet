@@ -80,6 +80,13 @@ pub spec fn Ledger.leaves_alone(self, id: FileId) -> Bool {
     and entry.standing is :filed(_) | :placed | :copied(_) | :away | :gone(_)
 }
 
+// Whether it leaves alone each file that isn't among these in the folder where `earlier` had it.
+pub spec fn Ledger.leaves_alone_all_that_left(self, earlier: Ledger, files: [Sighting]) -> Bool {
+  every id, known in earlier.entries {
+    @leaves_alone(id) or any seen in files { seen.id == id and seen.folder == known.folder }
+  }
+}
+
 spec fn Ledger.keeps_lines_of(self, earlier: Ledger) -> Bool {
   every number, move in earlier.history {
     move.stage is :filing or (@history.get(number) is some(later) and move.is_kept_in(later))
@@ -181,6 +188,8 @@ fn Ledger.withdraw_move(edit self, id: FileId) {
 
 // Notes which downloads have left their folder and come back since the last look.
 pub fn Ledger.note_returns(edit self, look: Look) {
+  claim every id, known in old @entries { @entries.get(id)?.folder == known.folder }
+
   for id in @find_returns(look) {
     if edit @entries.get(id) is some(entry) and entry.standing is :fresh {
       entry.standing = :placed
@@ -228,6 +237,9 @@ pub fn Ledger.observe(edit self, look: Look) {
 
   // These compare the survey with the entries as they were, so those are updated last.
   owners_moves = @find_owners_moves(survey)
+  prove every move in owners_moves { look.files.has(move.seen) }
+  prove every move in owners_moves { @shows_move(look.files, move.seen, move.from) }
+  prove every move in owners_moves { not @is_sorters_doing(move.seen) }
   @learn_from(owners_moves, survey)
   @follow_moves(survey)
   @update_entries(survey)

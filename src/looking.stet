@@ -5,23 +5,42 @@
 // 3. `conclude` takes whatever else has changed for the owner's doing.
 part of sorter
 
-// `catch_up` gives the events of the downloads folder that haven't been noted yet. If it
-// `may_guess`, a file that it can't find has gone, even if some folders are left out.
-fn Sorter.look(edit self, catch_up: fn() -> List<unix.Change>, may_guess: Bool = false) {
-  // Only an undo puts off what it finds.
-  claim if not old @is_partial { Ledger.defer_doubts never called }
+// A look by `watch`. `catch_up` gives the events of the downloads folder that haven't been noted
+// yet.
+fn Sorter.look(edit self, catch_up: fn() -> List<unix.Change>) {
+  // Every known file that's no longer in its folder is left alone from now on.
+  claim if succeeds {
+    last identify(known, found) returned _
+      and @ledger.leaves_alone_all_that_left(known, found.files)
+  }
 
   var look = @gather(catch_up)
   identify(edit @ledger, edit look)
-  if @is_partial {
-    look.scope.blind_spots.add_all(@ledger.places_outside(look.scope.watched))
-    if not may_guess { @ledger.defer_doubts(edit look) }
-  }
-
   conclude(edit @ledger, look)
 }
 
+// A look by `undo`, which may not have been given every folder. What it can't be sure of then is
+// put off before anything is concluded from it.
+fn Sorter.look_for_undo(edit self) {
+  var look = @gather_without_events()
+  identify(edit @ledger, edit look)
+  @ledger.narrow_to_given(edit look.scope)
+  @ledger.defer_doubts(edit look)
+  conclude(edit @ledger, look)
+}
+
+// The history as it would be if a file that this look doesn't show had gone. That's what `undo`
+// goes by, but it's too unsure to record, since the file may be set aside or in another folder.
+fn moves_shown_by(take look: Look, ledger: Ledger) -> Map<Int, Move> {
+  var supposed = copy ledger
+  identify(edit supposed, edit look)
+  supposed.narrow_to_given(edit look.scope)
+  conclude(edit supposed, look)
+  supposed.moves()
+}
+
 fn Sorter.gather(edit self, catch_up: fn() -> List<unix.Change>) -> Look {
+  claim if succeeds { result.scope.deferred.is_empty() }
   claim if succeeds {
     any Folder.list(folder, _, _) returned listing {
       folder.name == @setup.downloads.name
@@ -46,7 +65,14 @@ fn Sorter.gather(edit self, catch_up: fn() -> List<unix.Change>) -> Look {
   look_from(@listings, downloads, departures)
 }
 
+fn Sorter.gather_without_events(edit self) -> Look {
+  @note_missed_events()
+  @gather(() => [])
+}
+
 fn identify(edit ledger: Ledger, edit look: Look) {
+  claim identical(look.scope, old look.scope)
+
   // Every later step knows a file by its id. One that can't be read has no real id yet, and needs
   // it before the names that share an id can each be given their own.
   ledger.match_unread(edit look)
@@ -59,6 +85,10 @@ fn identify(edit ledger: Ledger, edit look: Look) {
 }
 
 fn conclude(edit ledger: Ledger, look: Look) {
+  claim if look.scope.deferred.is_empty() {
+    ledger.leaves_alone_all_that_left(old ledger, look.files)
+  }
+
   // A download that has been out and back shows only by its ctime, which `observe` overwrites.
   ledger.note_returns(look)
   ledger.observe(look)

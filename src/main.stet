@@ -12,6 +12,7 @@ import ./corrections
 import ./folders { Folder }
 import ./history { Selection }
 import ./journal
+import ./ledger
 import ./ledger_file
 import ./moves
 import ./partials
@@ -38,6 +39,9 @@ claim never uses files except [
 
 // So the claims on a pass and an undo cover every move.
 claim never uses moves.move except [sorter.Sorter.pass, sorter.undo]
+
+// So the claim on `Sorter.look` covers every look that `watch` takes.
+claim never uses ledger.Ledger.observe except [sorter.Sorter.look, sorter.undo]
 
 // Sorts finished downloads into folders, and learns from the files that you move by hand.
 data Options {

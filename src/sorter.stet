@@ -32,6 +32,8 @@ pub data Setup {
   where rules.all(rule => watched.has(rule.folder))
     and watched.all((name, folder) => folder.name == name)
 
+fn Setup.folder_names(self) -> Set<Text> { Set.of(@watched.keys()) }
+
 data PlannedMove { seen: Sighting, to: Text }
 
 pub type Sorter {
@@ -42,10 +44,7 @@ pub type Sorter {
   // When each download that looks finished may move, if it stays as it is until then.
   due: Map<Text, MonotonicTime> = Map(),
   departures: Departures = Departures.new(),
-  is_partial: Bool = false,  // It's for an undo that wasn't given every folder.
 }
-  claim every method { @is_partial == old @is_partial }
-
   // No placeholder, partial file or file with a companion is ever due.
   claim every name, _ in @due {
     @listings.get(@setup.downloads.name) is some(listing)
@@ -59,22 +58,20 @@ pub fn Sorter.open(setup: Setup) -> Sorter {
     ledger_file.load returned _ and ledger_file.check_folder returned _
   }
 
-  claim if succeeds { not result.is_partial }
-
   var opened = Sorter.load(setup)
-  opened.ledger.note_watched(Set.of(setup.watched.keys()))
-  opened.clean_up()
+  opened.ledger.note_watched(setup.folder_names())
+  opened.clean_up(_ => true)
   opened
 }
 
-// It may put a file back, so it has to come before the ledger takes in a look.
-fn Sorter.clean_up(self) {
+// It may put a file back, so it has to come before the ledger takes in a look. It only does so if
+// it `can_search` the folder where the file's copy should be.
+fn Sorter.clean_up(self, can_search: fn(Str) -> Bool) {
   watched = @setup.watched.values()
   for folder in watched {
     moves.clean_up(folder, watched, stat => {
-      // Its copy may be in a folder that's left out.
       place = try @ledger.expected_place_of(stat)
-      if @is_partial and not @setup.watched.has(place.folder) { none } else { some(place.name) }
+      if can_search(place.folder) { some(place.name) } else { none }
     })
   }
 }
@@ -151,13 +148,9 @@ pub fn Sorter.note_missed_events(edit self) { @departures.note_missed_events() }
 
 // Records how the last moves ended.
 pub fn Sorter.close(edit self) {
-  @look_without_events()
-  @save()
-}
-
-fn Sorter.look_without_events(edit self, may_guess: Bool = false) {
   @note_missed_events()
-  @look(() => [], may_guess)
+  @look(() => [])
+  @save()
 }
 
 fn Sorter.due_times(

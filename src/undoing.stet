@@ -11,31 +11,35 @@ pub fn undo(setup: Setup, selection: Selection) -> Bool {
 
   _lock = ledger_file.lock(setup.state)
   var sorter = Sorter.load(setup)
-  sorter.is_partial = sorter.ledger.note_given(Set.of(setup.watched.keys()))
-  known = sorter.guess_moves()
+  given = setup.folder_names()
+  sorter.ledger.note_given(given)
+  has_every_folder = sorter.ledger.is_covered_by(given)
+
+  // The folders are checked before anything is touched, so this look can't wait for the clean-up.
+  known = sorter.apparent_moves()
   now = Clock.now()
   check_folders(setup, known.values().filter(move => selection.has_for_undo(move, now)))
-  sorter.clean_up()
-  sorter.look_without_events()
+  sorter.clean_up(folder => has_every_folder or given.has(folder))
+  sorter.look_for_undo()
 
-  var chosen = if sorter.is_partial { sorter.guess_moves() } else { sorter.ledger.moves() }
+  var chosen = if has_every_folder { sorter.ledger.moves() } else { sorter.apparent_moves() }
   chosen.retain((_, move) => move.stage is not :undone and selection.has_for_undo(move, now))
   is_complete = sorter.put_back(chosen, selection)
   sorter.ledger.end_undo(selection)
-  sorter.close()
+
+  // This records how the moves ended.
+  sorter.look_for_undo()
+  sorter.save()
   is_complete
+}
+
+fn Sorter.apparent_moves(edit self) -> Map<Int, Move> {
+  look = @gather_without_events()
+  moves_shown_by(look, @ledger)
 }
 
 spec fn may_go_ahead() -> Bool {
   ledger_file.lock returned _ and ledger_file.check_folder returned _ and check_folders returned _
-}
-
-// The moves as a look at the given folders would have them. The ledger keeps none of that look,
-// which can't show a file that's set aside or in another folder.
-fn Sorter.guess_moves(edit self) -> Map<Int, Move> {
-  kept = @ledger
-  @look_without_events(may_guess: true)
-  replace(edit @ledger, kept).moves()
 }
 
 fn check_folders(setup: Setup, selected: [Move]) {
