@@ -66,6 +66,15 @@ pub fn Move.new(seen: Sighting, folder: Str) -> Move {
   }
 }
 
+// The two ends of the move, or of its undo once that's announced.
+pub fn Move.source(self) -> read Place {
+  if @stage is :undoing { @to } else { @from }
+}
+
+pub fn Move.goal(self) -> read Place {
+  if @stage is :undoing { @from } else { @to }
+}
+
 pub fn Move.complete(edit self, name: Str, at: Moment) {
   (@stage, @to.name, @time) = (:filed, name, at)
   @place = @to

@@ -2,7 +2,16 @@
 //
 // It learns of moves by comparing each look at the folders with the one before, and not from the
 // system's events. So it works the same after lost events, a crash, or a week of not running.
-part deferring, entries, following, learning, linking, recognizing, releasing, resolving, unread
+part deferring
+part entries
+part following
+part learning
+part linking
+part recognizing
+part releasing
+part resolving
+part tracing
+part unread
 
 import bytes { Bytes }
 import system { FileTime }

@@ -46,12 +46,12 @@ pub fn Ledger.resolve_undos(edit self, look: Look) {
       continue
     }
 
-    found = @trace(move, move.to, move.from, look, edit index) else continue
+    found = @trace(move, look, edit index) else continue
     has_lookalike = newcomers.has((move.from.folder, move.fingerprint.outline()))
-    if found.is_made and found.arrival is some(at) { new_ids[move.file] = look.files[at].id }
+    if found.is_made() and found.arrival is some(at) { new_ids[move.file] = look.files[at].id }
     @move_entry_back(move, found, look, has_lookalike)
     changed = @changed_by_undo(move, look, index) else move.changed
-    @history[number].resolve_undo(found.is_made, changed)
+    @history[number].resolve_undo(found.is_made(), changed)
     @end_attempt(move.file, found)
   }
 
@@ -79,10 +79,10 @@ fn Ledger.move_entry_back(edit self, move: Move, found: Trace, look: Look, has_l
   may_be_made = @attempts[move.file] is not :withdrawn
     and not found.has_stayed
     and (found.arrival is not none or has_lookalike)
-  if found.is_made or may_be_made { @entries[move.file].folder = move.from.folder }
+  if found.is_made() or may_be_made { @entries[move.file].folder = move.from.folder }
 
   arrival = look.files[found.arrival else return]
-  if found.is_made {
+  if found.is_made() {
     @entries[move.file].retire()
     @entries[arrival.id] = Entry.new(arrival, if found.is_untouched { :fresh } else { :placed })
   } else if found.has_stayed and arrival.id != move.file {

@@ -38,7 +38,7 @@ fn Ledger.guess_files(self, edit files: List<Sighting>, departed: Set<Text>) {
     }
   }
 
-  returning = Map.of(@moves_at(:undoing), ((_, move)) => (@target_of(move, move.from), move))
+  returning = Map.of(@moves_at(:undoing), ((_, move)) => (@target_of(move), move))
   for edit seen in files {
     if seen.is_read() { continue }
     outline = seen.outline()
