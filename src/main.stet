@@ -24,7 +24,8 @@ import ./sorter { Setup }
 import ./suggestions { MinExamples }
 import ./watcher
 
-// Apart from the state folder, nothing on the disk is changed except by src/moves.stet.
+// Apart from the state folder, nothing on the disk is changed except by src/moves.stet and its
+// parts.
 claim never uses files except [
   files.read,
   io.sync,

@@ -1,10 +1,13 @@
 // The only code that moves or removes the owner's files.
+part hiding, recovering
+
 import file_details
 import io
 import system { FileTime }
 import ./batches { Batch }
 import ./folders { Folder }
 import ./journal { Journal }
+import ./numbering { numbered_name }
 import ./reading { Unreadable }
 import ./sightings { Sighting }
 import ./twins { Twin }
@@ -21,10 +24,6 @@ pub Disturbed is Shown {
 // A file that's put back gets the name that it had as a download, or that of the leftover from an
 // earlier try.
 pub type Errand = file_away | put_back(name: Text, leftover: Text?)
-
-const max_name_bytes = 255  // Linux's limit
-const aside_prefix = ".downsort-moved-"
-const draft_prefix = ".downsort-copy-"
 
 // Moves the file to a free name in the target folder, and returns that name. If it fails with
 // `Disturbed` or `Unreadable`, the file hasn't moved.
@@ -251,13 +250,6 @@ fn place_copy(seen: Sighting, source: Folder, target: Folder, to: Path, edit bat
   }
 }
 
-fn remove_draft(folder: Folder, tag: Str) {
-  claim never uses files except [io.remove]
-  claim before io.remove(removed, _) { removed == folder.file("{draft_prefix}{tag}") }
-
-  io.remove(folder.file("{draft_prefix}{tag}"), durable: false)
-}
-
 fn has_a_name(file: io.File) -> Bool { file_details.metadata_of(file).links > 0 }
 
 // Removes the copy, unless the owner has changed it or another file has taken its name.
@@ -305,86 +297,4 @@ fn remove_original(seen: Sighting, source: Folder, take twin: Twin, edit batch: 
     restore(source, aside, seen.facts.name) catch io.Error { reason: :missing, .. } {}
     fail e
   }
-}
-
-// Gives a file that was set aside its name again, with a number if that has been taken.
-fn restore(folder: Folder, aside: Str, name: Str) {
-  var number = 1
-  loop {
-    to = folder.file(numbered_name(name, number))
-    number += 1
-    io.rename_new(folder.file(aside), to) catch io.Error { reason: :exists, .. } { continue }
-    return
-  }
-}
-
-// Describes the file that's being moved, so that no other file can pass for it.
-fn file_tag(inode: Int, size: Int, modified: FileTime) -> Text { "{inode}-{size}-{modified}" }
-
-fn aside_name(inode: Int, size: Int, modified: FileTime) -> Text {
-  "{aside_prefix}{file_tag(inode, size, modified)}"
-}
-
-fn is_set_aside(folder: Folder, name: Str) -> Bool {
-  io.stat_no_follow(folder.file(name)) is some(stat)
-    and name == aside_name(stat.inode, stat.size, stat.modified)
-}
-
-fn remove_set_aside(folder: Folder, name: Str) {
-  claim before io.remove(removed, _) { removed == folder.file(name) }
-
-  io.remove(folder.file(name))
-}
-
-// Clears away the drafts, and the originals set aside, that an earlier run left when it was
-// stopped. `name_of` says what an original was called, or none if it's to be left for a later run.
-pub fn clean_up(folder: Folder, watched: [Folder], name_of: fn(io.Stat) -> Text?) {
-  claim never uses files except [
-    files.read,
-    io.sync,
-    io.sync_parent,
-    io.rename_new,
-    remove_set_aside,
-    remove_draft,
-  ]
-
-  // An original is only removed if another file has just been found to hold the same bytes.
-  claim before remove_set_aside(source, name) {
-    name.starts_with(aside_prefix)
-      and last twins.find(original, _, _) returned some(_)
-      and original == source.file(name)
-  }
-
-  for name in io.list_names(folder.path) {
-    if name.strip_prefix(draft_prefix) is some(tag) {
-      remove_draft(folder, tag) catch e { Log.line("couldn't remove an unfinished copy: {e}") }
-    }
-
-    if not name.starts_with(aside_prefix) or not is_set_aside(folder, name) { continue }
-    if twins.find(folder.file(name), watched, none) is not none {
-      remove_set_aside(folder, name)
-    } else if io.stat_no_follow(folder.file(name)) is some(stat) and name_of(stat) is some(former) {
-      restore(folder, name, former)
-      Log.line("couldn't move {former} from {folder.name}: its copy has gone or changed")
-    }
-  }
-}
-
-// Gives a.tar.gz, a (2).tar.gz and so on, shortening the stem if the number needs the room.
-fn numbered_name(name: Str, number: Int) -> Text {
-  if number == 1 { return name }
-  (stem, extension) = split_extension(name)
-  ending = " ({number}){extension}"
-  if ending.size < max_name_bytes {
-    return stem.first_bytes(max_name_bytes - ending.size) + ending
-  }
-
-  // The part after the last dot is too long to be a real extension.
-  numbered_name(name.replace(".", " "), number)
-}
-
-fn split_extension(name: Str) -> (Str, Str) {
-  (before, some(_)) = name.cut_last('.') else return (name, "")
-  stem = before.trim_suffix(".tar")
-  (stem, name[stem.size..])
 }

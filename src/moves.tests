@@ -73,14 +73,6 @@ test "the file is whole in one of the folders, whenever the power fails" {
   expect Fs.files.get("in/a.pdf") == "new".bytes or Fs.files.get("out/a.pdf") == "new".bytes
 }
 
-test "a number goes before the extension, and the name still fits" {
-  expect numbered_name("a.b.tar.gz", 2) == "a.b (2).tar.gz"
-  expect numbered_name("a.tar", 2) == "a (2).tar"
-  expect numbered_name("README", 10) == "README (10)"
-  expect numbered_name("{"é".repeat(125)}.pdf", 2) == "{"é".repeat(123)} (2).pdf"
-  expect numbered_name("a.{"x".repeat(253)}", 2) == "a {"x".repeat(249)} (2)"
-}
-
 test "a file of the same size on another disk isn't taken for a copy, wherever it differs" {
   _ = prepare(true)
   contents = "x".repeat(300_000)
