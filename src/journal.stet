@@ -88,14 +88,14 @@ pub fn discard(state: Path) {
 
 pub fn Journal.new(state: Path, batch: Int) -> Journal { Journal { path: path_in(state), batch } }
 
-// Comes before each try at a name.
+// Comes before each try at a name. src/moves.stet gives the order of a try's notes.
 pub fn Journal.aim(edit self, file: FileId, name: Str, is_numbered: Bool) {
   @current = (file, Progress { name, method: :renamed, time: Clock.now() })
   @is_numbered = is_numbered
 }
 
 // Comes before each rename, so that a ctime can show whose doing it was.
-pub fn Journal.go_on(edit self, method: Method) {
+pub fn Journal.note_intent(edit self, method: Method) {
   @progress().method = method
 
   // With no note, a look can only find a file by its inode, or as a new copy under its own name.

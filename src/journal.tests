@@ -10,7 +10,7 @@ fn note_moves(count: Int) -> Moment {
   for inode in 0..count {
     _ = tasks.sleep(70ms)
     written.aim(:born(inode, 0), "a", is_numbered: false)
-    written.go_on(:renamed)
+    written.note_intent(:renamed)
     _ = written.finish()
   }
 

@@ -1,4 +1,17 @@
 // The only code that moves or removes the owner's files.
+//
+// A move tries one name after another. Each try tells the journal of its steps, so that after a
+// crash a look can tell how far it got. It begins with `aim`, an intent and a plain rename, and
+// what follows depends on how that rename ends:
+//
+//   It works.                        arrival
+//   The name is a link to the file.  intent, remove the original, arrival
+//   Another disk has a twin there.   intent, arrival, remove the original
+//   Another disk has the name free.  copy, intent, rename the copy, arrival,
+//                                    intent, remove the original
+//
+// So every rename has an intent before it, including the one that sets an original aside. The
+// arrival is noted once the file at the target has its last ctime.
 part hiding, recovering
 
 import file_details
@@ -21,9 +34,27 @@ pub Disturbed is Shown {
   }
 }
 
-// A file that's put back gets the name that it had as a download, or that of the leftover from an
-// earlier try.
-pub type Errand = file_away | put_back(name: Text, leftover: Text?)
+pub type Errand =
+  | file_away
+  | put_back(name: Text)                // It gets the name that it had as a download.
+  | resume(leftover: Text, name: Text)  // The same, unless an earlier undo's leftover will do.
+
+// Whether a twin that already has the name counts as the moved file. One in the downloads folder
+// is a download of its own, unless an undo is known to have left it there.
+fn Errand.accepts_twin(self) -> Bool { self is not :put_back(_) }
+
+// One try at giving a file one name in the target folder.
+data Transfer {
+  seen: read Sighting,
+  source: read Folder,
+  target: read Folder,
+  name: Str,
+  errand: read Errand,
+}
+
+fn Transfer.from(self) -> Path { @source.file(@seen.facts.name) }
+
+fn Transfer.to(self) -> Path { @target.file(@name) }
 
 // Moves the file to a free name in the target folder, and returns that name. If it fails with
 // `Disturbed` or `Unreadable`, the file hasn't moved.
@@ -31,8 +62,8 @@ pub fn move(
   seen: Sighting,
   source: Folder,
   target: Folder,
+  errand: Errand,
   edit batch: Batch,
-  errand: Errand = :file_away,
 ) -> Text {
   // It only uses the calls that fail if their target's name is taken.
   claim never uses files except [
@@ -50,8 +81,8 @@ pub fn move(
   claim never uses io.remove except [remove_set_aside, remove_draft, take_back]
 
   // The original is only set aside once the target holds it too.
-  claim before remove_original(_, _, _, _) {
-    last place_copy returned _
+  claim before Transfer.remove_original(_, _, _) {
+    last Transfer.place_copy returned _
       or last Twin.by_comparing returned some(_)
       or last Twin.by_link returned some(_)
   }
@@ -67,7 +98,9 @@ pub fn move(
 
   // It only takes back its own copy, and only if the original was just found to exist still.
   claim before take_back(made) {
-    last place_copy returned placed and identical(placed, made) and last has_a_name returned true
+    last Transfer.place_copy returned placed
+      and identical(placed, made)
+      and last has_a_name returned true
   }
 
   // The file is checked again before each rename.
@@ -86,6 +119,16 @@ pub fn move(
   // Nor is it moved unless it can still be read.
   claim before io.rename_new(_, _, _) { reading.opening returned _ }
 
+  // The journal knows the file before any step, and knows how it's getting there before any rename.
+  claim before Journal.note_intent(_, _) {
+    last Journal.aim(_, file, _, _) returned _ and file == seen.id
+  }
+
+  claim before io.rename_new(_, _, _) { Journal.note_intent returned _ }
+  claim before Transfer.remove_original(_, _, _) {
+    last Journal.note_intent(_, method) returned _ and method is not :renamed
+  }
+
   // While it's open, no other program can take a lease that the steps below would wait for.
   from = source.file(seen.facts.name)
   held = reading.open(from) catch io.Error { reason: :missing, .. } { fail Disturbed {} }
@@ -95,53 +138,51 @@ pub fn move(
   io.sync(from) catch io.Error { reason: :missing, .. } { fail Disturbed {} }
   _ = reading.opening(held)
 
-  if errand is :put_back(_, some(leftover)) {
-    if target.has_companion(leftover) or batch.is_awaited(target, leftover) { fail Disturbed {} }
-    batch.journal.aim(seen.id, leftover, is_numbered: true)
-    if move_to(seen, source, target, leftover, edit batch, may_be_there: true) { return leftover }
-  }
+  :resume(leftover, name) =
+    errand else return move_to_free_name(seen, source, target, errand, edit batch)
+  if target.has_companion(leftover) or batch.is_awaited(target, leftover) { fail Disturbed {} }
+  batch.journal.aim(seen.id, leftover, is_numbered: true)
+  if Transfer { seen, source, target, name: leftover, errand }.make(edit batch) { return leftover }
+  move_to_free_name(seen, source, target, :put_back(name), edit batch)
+}
 
-  wanted = if errand is :put_back(name, _) { name } else { seen.facts.name }
+fn move_to_free_name(
+  seen: Sighting,
+  source: Folder,
+  target: Folder,
+  errand: Errand,
+  edit batch: Batch,
+) -> Text {
+  wanted = if errand is :put_back(name) { name } else { seen.facts.name }
   var number = 1
   loop {
     name = numbered_name(wanted, number)
     batch.journal.aim(seen.id, name, is_numbered: number > 1)
-    if may_try(name, target, errand, edit batch)
-        and move_to(seen, source, target, name, edit batch, may_be_there: errand is :file_away) {
-      return name
-    }
-
+    transfer = Transfer { seen, source, target, name, errand }
+    if transfer.may_use_name(edit batch) and transfer.make(edit batch) { return name }
     number += 1
   }
 }
 
-fn may_try(name: Str, target: Folder, errand: Errand, edit batch: Batch) -> Bool {
-  if errand is not :file_away
-      and (io.stat_no_follow(target.file(name)) is not none or batch.is_awaited(target, name)) {
+fn Transfer.may_use_name(self, edit batch: Batch) -> Bool {
+  if @errand is :put_back(_)
+      and (io.stat_no_follow(@to()) is not none or batch.is_awaited(@target, @name)) {
     return false
   }
 
   // A browser may be saving straight to the target, and would replace a file of that name.
-  not target.has_companion(name)
+  not @target.has_companion(@name)
 }
 
-// Returns false if the name is taken. If the file `may_be_there`, a copy of it or a link to it
-// under that name counts as the moved file.
-fn move_to(
-  seen: Sighting,
-  source: Folder,
-  target: Folder,
-  name: Str,
-  edit batch: Batch,
-  may_be_there: Bool,
-) -> Bool {
-  (from, to) = (source.file(seen.facts.name), target.file(name))
-  batch.journal.go_on(:renamed)
-  check_undisturbed(seen, source, edit batch)
+// Returns false if the name is taken, as does each of the ways below.
+fn Transfer.make(self, edit batch: Batch) -> Bool {
+  (from, to) = (@from(), @to())
+  batch.journal.note_intent(:renamed)
+  @check_undisturbed(edit batch)
   io.rename_new(from, to, durable: false) catch e {
     return match e.reason {
-      :exists => may_be_there and finish_rename(seen, source, to, edit batch)
-      :cross_device => move_between_disks(seen, source, target, to, edit batch, may_be_there)
+      :exists => @use_link(edit batch)
+      :cross_device => @use_earlier_copy(edit batch) or @copy_over(edit batch)
       else => fail e
     }
   }
@@ -156,44 +197,50 @@ fn move_to(
   true
 }
 
-fn check_undisturbed(seen: Sighting, source: Folder, edit batch: Batch) {
-  // A listing takes time, so it comes first.
-  if batch.is_awaited(source, seen.facts.name) or not source.is_at_rest(seen) { fail Disturbed {} }
+// On some disks, a crash during a rename leaves both names.
+fn Transfer.use_link(self, edit batch: Batch) -> Bool {
+  if not @errand.accepts_twin() { return false }
+  link = Twin.by_link(@from(), @to()) else return false
+  io.sync_parent(@to())
+  batch.journal.note_intent(:found)
+  @remove_original(link, edit batch)
+  batch.journal.note_arrival(@to())  // Losing its other name has changed its ctime.
+  io.sync(@to())
+  true
 }
 
-fn move_between_disks(
-  seen: Sighting,
-  source: Folder,
-  target: Folder,
-  to: Path,
-  edit batch: Batch,
-  may_be_there: Bool,
-) -> Bool {
-  // What's copied or compared is this file.
-  claim before remove_original(removed, folder, _, _) {
-    removed == seen
-      and folder.name == source.name
-      and (place_copy(seen, _, _, to, _) returned _
-        or Twin.by_comparing(source.file(seen.facts.name), to) returned some(_))
+// An earlier try may have been cut short once it had made its copy.
+fn Transfer.use_earlier_copy(self, edit batch: Batch) -> Bool {
+  // What's compared is this file.
+  claim before Transfer.remove_original(removing, _, _) {
+    removing.seen == @seen
+      and removing.source.name == @source.name
+      and Twin.by_comparing(@from(), @to()) returned some(_)
   }
 
-  from = source.file(seen.facts.name)
-  if may_be_there and Twin.by_comparing(from, to) is some(found) {
-    // An earlier try was cut short, so finish that one.
-    batch.journal.go_on(:found)
-    batch.journal.note_arrival(to)
-    remove_original(seen, source, found, edit batch)
-    return true
+  if not @errand.accepts_twin() { return false }
+  found = Twin.by_comparing(@from(), @to()) else return false
+  batch.journal.note_intent(:found)
+  batch.journal.note_arrival(@to())
+  @remove_original(found, edit batch)
+  true
+}
+
+fn Transfer.copy_over(self, edit batch: Batch) -> Bool {
+  // What's copied is this file.
+  claim before Transfer.remove_original(removing, _, _) {
+    removing.seen == @seen
+      and removing.source.name == @source.name
+      and last Transfer.place_copy(copying, _) returned _
+      and copying.seen == @seen
+      and copying.to() == @to()
   }
 
-  if io.exists(to) { return false }
-  original = io.open(from)
-  made = place_copy(seen, source, target, to, edit batch) catch io.Error { reason: :exists, .. } {
-    return false
-  }
-
-  batch.journal.go_on(:copied)
-  remove_original(seen, source, made, edit batch) catch Disturbed(e) {
+  if io.exists(@to()) { return false }
+  original = io.open(@from())
+  made = @place_copy(edit batch) catch io.Error { reason: :exists, .. } { return false }
+  batch.journal.note_intent(:copied)
+  @remove_original(made, edit batch) catch Disturbed(e) {
     // The owner could see both, and may have deleted the original or dragged it over the copy.
     if not has_a_name(original) { return true }
     take_back(made)
@@ -203,38 +250,37 @@ fn move_between_disks(
   true
 }
 
-// Copies the file to `to`, and returns the copy. That can take minutes, so it's made as a hidden
-// draft, which is dropped if the file was disturbed meanwhile.
-fn place_copy(seen: Sighting, source: Folder, target: Folder, to: Path, edit batch: Batch) -> Twin {
+// Copies the file to its new name, and returns the copy. That can take minutes, so it's made as a
+// hidden draft, which is dropped if the file was disturbed meanwhile.
+fn Transfer.place_copy(self, edit batch: Batch) -> Twin {
   claim if succeeds {
     any file_details.copy_new(from, draft, is_durable) returned _ {
-      from == source.file(seen.facts.name) and is_durable and io.rename_new(draft, to, _) returned _
+      from == @source.file(@seen.facts.name)
+        and is_durable
+        and io.rename_new(draft, @to(), _) returned _
     }
   }
 
   claim if succeeds {
-    after io.rename_new returned _ { io.sync_parent(to) returned _ }
+    after io.rename_new returned _ { io.sync_parent(@to()) returned _ }
   }
 
-  tag = file_tag(seen.inode(), seen.facts.size, seen.modified)
-  draft = target.file("{draft_prefix}{tag}")
-  remove_draft(target, tag)
+  (to, tag) = (@to(), file_tag(@seen.inode(), @seen.facts.size, @seen.modified))
+  draft = @target.file("{draft_prefix}{tag}")
+  remove_draft(@target, tag)
   {
-    file_details.copy_new(source.file(seen.facts.name), draft) catch e {
-      check_undisturbed(seen, source, edit batch)  // A write makes the copy fail.
+    file_details.copy_new(@from(), draft) catch e {
+      @check_undisturbed(edit batch)  // A write makes the copy fail.
 
       // The fault may be with either disk.
-      if e.reason is :other | :busy {
-        reading.check_whole(reading.open(source.file(seen.facts.name)))
-      }
-
+      if e.reason is :other | :busy { reading.check_whole(reading.open(@from())) }
       fail e
     }
 
     made = reading.open(draft)
     as_made = file_details.metadata_of(made)
-    batch.journal.go_on(:copied)
-    check_undisturbed(seen, source, edit batch)
+    batch.journal.note_intent(:copied)
+    @check_undisturbed(edit batch)
     io.rename_new(draft, to, durable: false)
     placed = Twin.just_placed(to, as_made)
     batch.journal.note_arrival(to)
@@ -245,7 +291,7 @@ fn place_copy(seen: Sighting, source: Folder, target: Folder, to: Path, edit bat
 
     placed
   } catch e {
-    as_cleanup(() => remove_draft(target, tag))
+    as_cleanup(() => remove_draft(@target, tag))
     fail e
   }
 }
@@ -261,40 +307,38 @@ fn take_back(made: Twin) {
   if made.is_untouched() { io.remove(made.path) }
 }
 
-// On some disks, a crash during a rename leaves both names. Returns false if `to` is another file.
-fn finish_rename(seen: Sighting, source: Folder, to: Path, edit batch: Batch) -> Bool {
-  link = Twin.by_link(source.file(seen.facts.name), to) else return false
-  io.sync_parent(to)
-  batch.journal.go_on(:found)
-  remove_original(seen, source, link, edit batch)
-  batch.journal.note_arrival(to)  // Losing its other name has changed its ctime.
-  io.sync(to)
-  true
-}
-
 // Removing it by name could remove a download that has just taken that name, and while the owner
 // can see it, they may do away with its twin. So it's first set aside, and then both are checked.
-fn remove_original(seen: Sighting, source: Folder, take twin: Twin, edit batch: Batch) {
-  from = source.file(seen.facts.name)
-
+fn Transfer.remove_original(self, take twin: Twin, edit batch: Batch) {
   // Setting it aside changes its ctime, and a file that's put back then may have to stay for good.
   if not twin.is_untouched() {
-    check_undisturbed(seen, source, edit batch)
-    twin = twin.follow(from, batch.watched) else fail io.error(twin.path, :changed)
+    @check_undisturbed(edit batch)
+    twin = twin.follow(@from(), batch.watched) else fail io.error(twin.path, :changed)
   }
 
-  check_undisturbed(seen, source, edit batch)
-  aside = aside_name(seen.inode(), seen.facts.size, seen.modified)
-  io.rename_new(from, source.file(aside), durable: false) catch io.Error { reason: :missing, .. } {
+  @check_undisturbed(edit batch)
+  aside = aside_name(@seen.inode(), @seen.facts.size, @seen.modified)
+  io.rename_new(
+    @from(),
+    @source.file(aside),
+    durable: false,
+  ) catch io.Error { reason: :missing, .. } {
     fail Disturbed {}
   }
 
   as_cleanup(() => {
-    if not is_set_aside(source, aside) { fail Disturbed {} }
-    _ = twin.follow(source.file(aside), batch.watched) else fail io.error(twin.path, :changed)
-    remove_set_aside(source, aside)
+    if not is_set_aside(@source, aside) { fail Disturbed {} }
+    _ = twin.follow(@source.file(aside), batch.watched) else fail io.error(twin.path, :changed)
+    remove_set_aside(@source, aside)
   }) catch e {
-    restore(source, aside, seen.facts.name) catch io.Error { reason: :missing, .. } {}
+    restore(@source, aside, @seen.facts.name) catch io.Error { reason: :missing, .. } {}
     fail e
+  }
+}
+
+fn Transfer.check_undisturbed(self, edit batch: Batch) {
+  // A listing takes time, so it comes first.
+  if batch.is_awaited(@source, @seen.facts.name) or not @source.is_at_rest(@seen) {
+    fail Disturbed {}
   }
 }

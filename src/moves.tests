@@ -14,7 +14,7 @@ fn both_folders() -> List<Folder> { [Folder.at("in"), Folder.at("out")] }
 
 fn move_out(seen: Sighting) -> Text {
   var batch = Batch.new("state", 1, both_folders())
-  move(seen, Folder.at("in"), Folder.at("out"), edit batch)
+  move(seen, Folder.at("in"), Folder.at("out"), :file_away, edit batch)
 }
 
 test "a move passes over a file, a link, a folder and a name that a browser is about to use" {
@@ -41,14 +41,9 @@ test "a copy to another disk is taken back if its download has resumed" {
   _writer = io.open_to_write("in/a.pdf")
   var batch = Batch.new("state", 1, both_folders())
   batch.journal.aim(seen.id, "a.pdf", is_numbered: false)
-  expect move_between_disks(
-    seen,
-    Folder.at("in"),
-    Folder.at("out"),
-    "out/a.pdf",
-    edit batch,
-    may_be_there: true,
-  ) fails Disturbed {}
+  (source, target, errand) = (Folder.at("in"), Folder.at("out"), Errand.file_away)
+  transfer = Transfer { seen, source, target, name: "a.pdf", errand }
+  expect transfer.copy_over(edit batch) fails Disturbed {}
   expect io.list_names("in") == ["a.pdf"] and io.list_names("out").is_empty()
 }
 

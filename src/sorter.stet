@@ -253,7 +253,13 @@ fn Sorter.save(edit self) {
 
 fn Sorter.carry_out(edit self, move: PlannedMove, edit batch: Batch) {
   (id, name) = (move.seen.id, move.seen.facts.name)
-  new_name = moves.move(move.seen, @setup.downloads, @setup.watched[move.to], edit batch) catch e {
+  new_name = moves.move(
+    move.seen,
+    @setup.downloads,
+    @setup.watched[move.to],
+    :file_away,
+    edit batch,
+  ) catch e {
     match e {
       moves.Disturbed(_) => @ledger.note_attempt(id, batch.journal.withdraw(id))
       Unreadable(failure) => {

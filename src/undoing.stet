@@ -104,13 +104,17 @@ fn Sorter.put_back(edit self, chosen: Map<Int, Move>, selection: Selection) -> B
 
 // Returns the file's name in the downloads folder.
 fn Sorter.move_back(edit self, move: Move, seen: Sighting, edit batch: Batch) -> Text {
-  errand = moves.Errand.put_back(move.from.name, @ledger.leftover_name(seen.id, move.from.folder))
+  errand: moves.Errand = match @ledger.leftover_name(seen.id, move.from.folder) {
+    some(leftover) => :resume(leftover, move.from.name)
+    none => :put_back(move.from.name)
+  }
+
   name = moves.move(
     seen,
     @setup.watched[move.to.folder],
     @setup.downloads,
-    edit batch,
     errand,
+    edit batch,
   ) catch e {
     // After an error of the disk's, the file may have moved all the same.
     attempt = if e is io.Error(_) {
