@@ -13,7 +13,7 @@ import ./history { Move, Selection }
 import ./ledger { Ledger }
 import ./ledger_file
 import ./looks { Look, Scope }
-import ./moves
+import ./moves { Errand }
 import ./partials
 import ./reading { Unreadable }
 import ./rules { Rule }
@@ -252,24 +252,16 @@ fn Sorter.save(edit self) {
 }
 
 fn Sorter.carry_out(edit self, move: PlannedMove, edit batch: Batch) {
-  (id, name) = (move.seen.id, move.seen.facts.name)
-  new_name = moves.move(
-    move.seen,
-    @setup.downloads,
-    @setup.watched[move.to],
-    :file_away,
-    edit batch,
-  ) catch e {
+  name = move.seen.facts.name
+  (source, target) = (@setup.downloads, @setup.watched[move.to])
+  new_name = make_move(edit @ledger, move.seen, source, target, :file_away, edit batch) catch e {
     match e {
-      moves.Disturbed(_) => @ledger.note_attempt(id, batch.journal.withdraw(id))
+      moves.Disturbed(_) => {}
       Unreadable(failure) => {
-        @ledger.note_attempt(id, batch.journal.withdraw(id))
         @listings[@setup.downloads.name].note_trouble(name, failure)
         Log.line("{failure}")
       }
       io.Error(cause) => {
-        // The file may have moved all the same, so the announcement stands until the next look.
-        @ledger.note_attempt(id, batch.journal.so_far(id))
         Log.line("couldn't move {name} to {move.to}: {cause}")
         if edit @due.get(name) is some(due) { due = Clock.monotonic() + retry_time }
       }
@@ -278,6 +270,31 @@ fn Sorter.carry_out(edit self, move: PlannedMove, edit batch: Batch) {
     return
   }
 
-  @ledger.note_attempt(id, batch.journal.finish())
   Log.line("sorted {name} -> {move.to}/{new_name}")
+}
+
+// Makes an announced move or undo, tells the ledger how it ended, and returns the file's new name.
+fn make_move(
+  edit ledger: Ledger,
+  seen: Sighting,
+  source: Folder,
+  target: Folder,
+  errand: Errand,
+  edit batch: Batch,
+) -> Text {
+  name = moves.move(seen, source, target, errand, edit batch) catch e {
+    // After an error of the disk's, the file may have moved all the same, so the announcement
+    // stands until the next look.
+    attempt = if e is io.Error(_) {
+      batch.journal.so_far(seen.id)
+    } else {
+      batch.journal.withdraw(seen.id)
+    }
+
+    ledger.note_attempt(seen.id, attempt)
+    fail e
+  }
+
+  ledger.note_attempt(seen.id, batch.journal.finish())
+  name
 }

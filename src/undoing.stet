@@ -104,29 +104,11 @@ fn Sorter.put_back(edit self, chosen: Map<Int, Move>, selection: Selection) -> B
 
 // Returns the file's name in the downloads folder.
 fn Sorter.move_back(edit self, move: Move, seen: Sighting, edit batch: Batch) -> Text {
-  errand: moves.Errand = match @ledger.leftover_name(seen.id, move.from.folder) {
+  errand: Errand = match @ledger.leftover_name(seen.id, move.from.folder) {
     some(leftover) => :resume(leftover, move.from.name)
     none => :put_back(move.from.name)
   }
 
-  name = moves.move(
-    seen,
-    @setup.watched[move.to.folder],
-    @setup.downloads,
-    errand,
-    edit batch,
-  ) catch e {
-    // After an error of the disk's, the file may have moved all the same.
-    attempt = if e is io.Error(_) {
-      batch.journal.so_far(seen.id)
-    } else {
-      batch.journal.withdraw(seen.id)
-    }
-
-    @ledger.note_attempt(seen.id, attempt)
-    fail e
-  }
-
-  @ledger.note_attempt(seen.id, batch.journal.finish())
-  name
+  source = @setup.watched[move.to.folder]
+  make_move(edit @ledger, seen, source, @setup.downloads, errand, edit batch)
 }
