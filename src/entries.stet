@@ -83,8 +83,8 @@ fn Entry.last_seen(self, now: Moment) -> Moment {
 // Whether it was there a moment ago, or may have been.
 fn Entry.is_recent(self, now: Moment) -> Bool { now - @last_seen(now) <= replacement_time }
 
-// Closes the entry of a file that goes on under another id. It's dated long ago, so that no new
-// file is taken for its copy or its next version, as one would be for a file that has just gone.
+// Closes the entry of a file that goes on under another id. It's dated long ago, since a new file
+// could be taken for the next version of one that has just gone, or for its move between disks.
 fn Entry.retire(edit self) { @standing = :gone(Moment.epoch()) }
 
 fn Entry.standing_after(self, seen: Sighting) -> Standing {

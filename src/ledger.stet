@@ -327,11 +327,15 @@ fn Ledger.record(edit self, seen: Sighting, must_stay: Bool, original: FileId?, 
 
 fn Ledger.mark_departed(edit self, survey: Survey) {
   claim every known, entry in old @entries {
-    if survey.misses(known) { @leaves_alone(known) } else { @entries.get(known) == entry }
+    if survey.present.has(known) or survey.scope.deferred.has(known) {
+      @entries.get(known) == entry
+    } else {
+      @leaves_alone(known)
+    }
   }
 
   for id, edit entry in @entries {
-    if not survey.misses(id) or entry.is_gone() { continue }
+    if survey.present.has(id) or survey.scope.deferred.has(id) or entry.is_gone() { continue }
     entry.folder = entry.expected_folder()
     entry.standing = :gone(survey.now)
   }

@@ -5,8 +5,7 @@
 // 3. `conclude` takes whatever else has changed for the owner's doing.
 part of sorter
 
-// A look by `watch`. `catch_up` gives the events of the downloads folder that haven't been noted
-// yet.
+// A look by `watch`. `catch_up` gives the downloads folder's events that haven't been noted yet.
 fn Sorter.look(edit self, catch_up: fn() -> List<unix.Change>) {
   // Every known file that's no longer in its folder is left alone from now on.
   claim if succeeds {
@@ -29,10 +28,10 @@ fn Sorter.look_for_undo(edit self) {
   conclude(edit @ledger, look)
 }
 
-// The history as it would be if a file that this look doesn't show had gone. That's what `undo`
+// The history as it would be if each file that a look doesn't show had gone. That's what `undo`
 // goes by, but it's too unsure to record, since the file may be set aside or in another folder.
-fn moves_shown_by(take look: Look, ledger: Ledger) -> Map<Int, Move> {
-  var supposed = copy ledger
+fn Sorter.apparent_moves(edit self) -> Map<Int, Move> {
+  var look = @gather_without_events(), supposed = copy @ledger
   identify(edit supposed, edit look)
   supposed.narrow_to_given(edit look.scope)
   conclude(edit supposed, look)
@@ -73,8 +72,8 @@ fn Sorter.gather_without_events(edit self) -> Look {
 fn identify(edit ledger: Ledger, edit look: Look) {
   claim identical(look.scope, old look.scope)
 
-  // Every later step knows a file by its id. One that can't be read has no real id yet, and needs
-  // it before the names that share an id can each be given their own.
+  // Every later step knows a file by its id. One that can't be read has to get that from its entry,
+  // before the names that share an id can each be given their own.
   ledger.match_unread(edit look)
   ledger.match_links(edit look.files)
 

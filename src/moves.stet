@@ -138,12 +138,15 @@ pub fn move(
   io.sync(from) catch io.Error { reason: :missing, .. } { fail Disturbed {} }
   _ = reading.opening(held)
 
-  :resume(leftover, name) =
-    errand else return move_to_free_name(seen, source, target, errand, edit batch)
-  if target.has_companion(leftover) or batch.is_awaited(target, leftover) { fail Disturbed {} }
-  batch.journal.aim(seen.id, leftover, is_numbered: true)
-  if Transfer { seen, source, target, name: leftover, errand }.make(edit batch) { return leftover }
-  move_to_free_name(seen, source, target, :put_back(name), edit batch)
+  if errand is :resume(leftover, name) {
+    if target.has_companion(leftover) or batch.is_awaited(target, leftover) { fail Disturbed {} }
+    batch.journal.aim(seen.id, leftover, is_numbered: true)
+    transfer = Transfer { seen, source, target, name: leftover, errand }
+    if transfer.make(edit batch) { return leftover }
+    return move_to_free_name(seen, source, target, :put_back(name), edit batch)
+  }
+
+  move_to_free_name(seen, source, target, errand, edit batch)
 }
 
 fn move_to_free_name(
@@ -215,7 +218,7 @@ fn Transfer.use_earlier_copy(self, edit batch: Batch) -> Bool {
   claim before Transfer.remove_original(removing, _, _) {
     removing.seen == @seen
       and removing.source.name == @source.name
-      and Twin.by_comparing(@from(), @to()) returned some(_)
+      and Twin.by_comparing(@source.file(@seen.facts.name), @to()) returned some(_)
   }
 
   if not @errand.accepts_twin() { return false }
@@ -310,19 +313,17 @@ fn take_back(made: Twin) {
 // Removing it by name could remove a download that has just taken that name, and while the owner
 // can see it, they may do away with its twin. So it's first set aside, and then both are checked.
 fn Transfer.remove_original(self, take twin: Twin, edit batch: Batch) {
+  from = @from()
+
   // Setting it aside changes its ctime, and a file that's put back then may have to stay for good.
   if not twin.is_untouched() {
     @check_undisturbed(edit batch)
-    twin = twin.follow(@from(), batch.watched) else fail io.error(twin.path, :changed)
+    twin = twin.follow(from, batch.watched) else fail io.error(twin.path, :changed)
   }
 
   @check_undisturbed(edit batch)
   aside = aside_name(@seen.inode(), @seen.facts.size, @seen.modified)
-  io.rename_new(
-    @from(),
-    @source.file(aside),
-    durable: false,
-  ) catch io.Error { reason: :missing, .. } {
+  io.rename_new(from, @source.file(aside), durable: false) catch io.Error { reason: :missing, .. } {
     fail Disturbed {}
   }
 

@@ -18,9 +18,6 @@ data Survey {
 
 fn Survey.find(self, id: FileId) -> read Sighting? { @present.get(id) else @successors.get(id) }
 
-// Whether the look shows that no file has this id any longer.
-fn Survey.misses(self, id: FileId) -> Bool { not @present.has(id) and not @scope.deferred.has(id) }
-
 // A file that the sorter put where it is can only be traced to one that it was sending there.
 spec fn Ledger.is_fair_original(self, seen: Sighting, original: FileId) -> Bool {
   @is_copy(seen, original) and (not @is_sorters_doing(seen) or @expects_move(original, seen.folder))

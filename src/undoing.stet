@@ -33,11 +33,6 @@ pub fn undo(setup: Setup, selection: Selection) -> Bool {
   is_complete
 }
 
-fn Sorter.apparent_moves(edit self) -> Map<Int, Move> {
-  look = @gather_without_events()
-  moves_shown_by(look, @ledger)
-}
-
 spec fn may_go_ahead() -> Bool {
   ledger_file.lock returned _ and ledger_file.check_folder returned _ and check_folders returned _
 }
