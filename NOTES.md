@@ -28,7 +28,8 @@ Where the program is known to break one, "Known limits" below says so.
 - Only regular files that can be read are sorted. Folders, links, hidden files and names that end in
   `~` or a suffix listed in src/partials.stet always stay.
 - A download that was abandoned under its final name, with no companion, counts as finished. So does
-  one that stalls for the settle time where Linux can't say who has it open.
+  one that stalls for the settle time where Linux can't say who has it open, as on a network disk or
+  for another user's file.
 - Renaming a file within its folder isn't moving it. But a download that I have no permission to read
   for a while seems to have left, and so does one that has a temporary name for a while on a disk that
   keeps no birth times. Both then stay.

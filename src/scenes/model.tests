@@ -1,5 +1,8 @@
 // A plain model of the owner's files. It's told what the owner does, so it knows where each file
 // should be and which moves were corrections. The real program has to work that out from the disk.
+//
+// Some steps can't be followed while the sorter is off, as NOTES.md says, so the model turns it on
+// before those. It makes no copies of a file either. The other scenes have examples of both.
 import file_details
 import io
 import server/scenarios { CommandResult, HostProcess, main_host, read_file, run_command, wait }
