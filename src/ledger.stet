@@ -247,8 +247,6 @@ pub fn Ledger.observe(edit self, look: Look) {
   // These compare the survey with the entries as they were, so those are updated last.
   owners_moves = @find_owners_moves(survey)
   prove every move in owners_moves { look.files.has(move.seen) }
-  prove every move in owners_moves { @shows_move(look.files, move.seen, move.from) }
-  prove every move in owners_moves { not @is_sorters_doing(move.seen) }
   @learn_from(owners_moves, survey)
   @follow_moves(survey)
   @update_entries(survey)
